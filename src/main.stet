@@ -1,0 +1,52 @@
+// magnifier FILE
+//
+// Shows a course reading in large letters, in reading order, until the student quits.
+import cli
+import io
+import screen_io { ScreenIo }
+import terminal
+import extra/term_ui as ui
+import ./view
+import ./words { Word }
+
+// Shows a reading in large letters. FILE is CSV, with a row for each word and the columns page,
+// left, top, width, height and text.
+data Options { file: cli.File }
+
+Options is cli.Cli { file as "FILE" }
+
+// How long the program has to finish after a signal such as SIGTERM.
+const time_to_stop = 5s
+
+// The mouse is left to the terminal, and Esc followed quickly by a letter is two keys.
+const screen_options = ui.Options { uses_mouse: false, uses_alt: false }
+
+// Takes over the terminal, runs the view until it ends, and then puts the terminal back.
+fn run_on_screen(edit reading: List<Word>) -> ui.Ending {
+  (ending, received) = terminal.full_screen(time_to_stop, screen => with ScreenIo = screen.io() {
+    ui.run(edit reading, screen_options, (edit draft, edit provider) => {
+      with ui.View = edit provider { view.show(draft) }
+    })
+  })
+
+  // If a signal stopped the program, it exits by that signal once main has returned.
+  if received is some(signal) { Signals.exit_with_signal(signal) }
+  ending
+}
+
+fn main() -> u8 {
+  options = cli.read<Options>("magnifier") catch e { return cli.report(e) }
+  contents = io.read_text(options.file.path()) catch e { return io.report(1, "magnifier: {e}") }
+  var reading = words.parse(contents) catch e {
+    return io.report(1, "magnifier: can't read {options.file}: {e}")
+  }
+
+  ending = run_on_screen(edit reading) catch e {
+    return io.report(1, "magnifier: can't use the terminal: {e}")
+  }
+
+  match ending {
+    :quit => 0
+    :interrupted => 130  // as a shell reports Ctrl-C
+  }
+}
