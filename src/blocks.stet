@@ -1,0 +1,125 @@
+// Groups a page's words into lines and blocks, by the white space between them.
+//
+// Distances here are multiples of the size of the type, so the file's unit doesn't matter.
+import ./clusters
+import ./geometry { Rect, around, median }
+import ./words { Word }
+
+// Spaces are up to 0.6 wide, and the tightest gutters between columns are 1.
+const widest_space = 0.8
+
+// Double spacing leaves about 1.3 between lines.
+const widest_leading = 1.6
+
+// A gap that's this much wider than the page's usual one ends a block.
+const paragraph_gap = 0.3
+
+// Two sizes of type count as different if one is this many times the other.
+const size_step = 1.15
+
+// Words from left to right. `size` is the height of most of them.
+pub type Line { pub readonly words: List<Word>, pub readonly rect: Rect, pub readonly size: F64 }
+  claim not @words.is_empty()
+
+pub fn Line.new(words: [Word]) -> Line {
+  require not words.is_empty()
+
+  Line {
+    words: words.sorted_by(word => word.rect.left),
+    rect: around(words.map(word => word.rect)),
+    size: median(words.map(word => word.rect.height())),
+  }
+}
+
+// Lines from top to bottom.
+pub type Block { pub readonly lines: List<Line>, pub readonly rect: Rect, pub readonly size: F64 }
+  claim not @lines.is_empty()
+
+pub fn Block.new(lines: [Line]) -> Block {
+  require not lines.is_empty()
+
+  Block {
+    lines: lines,
+    rect: around(lines.map(line => line.rect)),
+    size: median(lines.map(line => line.size)),
+  }
+}
+
+pub fn Block.words(self) -> List<Word> { @lines.flat_map(line => line.words) }
+
+pub fn Block.text(self) -> Text { @words().map(word => word.text).join(" ") }
+
+// Returns the blocks of one page, in no useful order.
+pub fn find(words: [Word]) -> List<Block> {
+  require not words.is_empty()
+
+  pieces = find_pieces(words)
+  widest_gap = usual_leading(pieces) + paragraph_gap
+  stacks = clusters.gather(
+    pieces,
+    piece => piece.rect,
+    piece => widest_gap * piece.size,
+    (upper, lower) => is_stacked(upper, lower),
+  )
+  stacks.map(stack => block_of(stack))
+}
+
+// A *piece* is a run of words with ordinary spaces between them. It's usually a whole line, but a
+// justified line may be stretched into several.
+fn find_pieces(words: [Word]) -> List<Line> {
+  usual_size = median(words.map(word => word.rect.height()))
+  runs = clusters.gather(
+    words,
+    word => word.rect,
+    _ => 0.0,
+    (a, b) => are_in_one_run(a.rect, b.rect, usual_size),
+  )
+  runs.map(run => Line(run))
+}
+
+fn are_in_one_run(a: Rect, b: Rect, usual_size: F64) -> Bool {
+  // A superscript or a dash is spaced like the text around it, however small it is.
+  smaller = max(min(a.height(), b.height()), usual_size)
+  is_drop_cap = max(a.height(), b.height()) > 2.0 * smaller
+  a.is_level_with(b) and a.gap_across(b) <= widest_space * smaller and not is_drop_cap
+}
+
+fn is_stacked(upper: Line, lower: Line) -> Bool {
+  upper.rect.gap_across(lower.rect) < 0.0
+    and max(upper.size, lower.size) < size_step * min(upper.size, lower.size)
+}
+
+// The gap that most lines on the page leave below them. `pieces` go from the top down.
+fn usual_leading(pieces: [Line]) -> F64 {
+  var gaps = List<F64>()
+  for index, upper in pieces {
+    for lower in pieces[index + 1..] {
+      gap = upper.rect.gap_down(lower.rect) / upper.size
+      if gap > widest_leading { break }
+      if is_stacked(upper, lower) {
+        gaps.push(max(gap, 0.0))
+        break
+      }
+    }
+  }
+
+  // Gaps between short paragraphs may outnumber those between lines, so this looks below the
+  // median.
+  if gaps.is_empty() { 0.0 } else { gaps.sorted_by(gap => gap)[gaps.size / 4] }
+}
+
+// Joins the pieces that are level with each other into lines.
+fn block_of(pieces: [Line]) -> Block {
+  var rows = List<List<Word>>(), shortest_in_row: Rect? = none
+  for piece in pieces.sorted_by(each => each.rect.top) {
+    if shortest_in_row is some(shortest) and shortest.is_level_with(piece.rect) {
+      rows[rows.size - 1].extend(piece.words)
+      if piece.rect.height() < shortest.height() { shortest_in_row = piece.rect }
+    } else {
+      rows.push(piece.words)
+      shortest_in_row = piece.rect
+    }
+  }
+
+  Block(rows.map(row => Line(row)))
+}

@@ -1,0 +1,54 @@
+import ./typesetter { Pages, Type, summary }
+
+// The file's order must not matter, so the words are given backward.
+fn blocks_on(pages: Pages) -> List<Block> {
+  find(pages.words.reversed()).sorted_by(block => (block.rect.left, block.rect.top))
+}
+
+fn summaries(pages: Pages) -> List<Text> { blocks_on(pages).map(block => summary(block.words())) }
+
+test "words make lines, and lines make a block" {
+  var pages = Pages {}
+  _ = pages.put(0.0, 0.0, 70.0, "one two three four five six")
+  [block] = blocks_on(pages) else panic("there should be one block")
+  expect block.lines.map(line => summary(line.words)) == ["one two three", "four five six"]
+}
+
+test "a gutter as narrow as the type is high parts two columns" {
+  var pages = Pages {}
+  pages.fill(0.0, 0.0, 89.0, 5, "left")
+  pages.fill(99.0, 0.0, 89.0, 5, "next")
+  expect summaries(pages) == ["left", "next"]
+}
+
+test "half a line of extra space parts two paragraphs, at any line spacing" {
+  var pages = Pages {}
+  style = Type { line_spacing: each(1.0, 1.2, 1.7, 2.3) }
+  below = pages.put(0.0, 0.0, 100.0, "first ".repeat(12), style)
+  _ = pages.put(0.0, below + 5.0, 100.0, "second ".repeat(12), style)
+  expect summaries(pages) == ["first", "second"]
+}
+
+test "a title doesn't join the columns that are close below it" {
+  var pages = Pages {}
+  pages.put_line(0.0, 0.0, "Title Title Title Title", 16.0)
+  pages.fill(0.0, 18.0, 89.0, 5, "left")
+  pages.fill(99.0, 18.0, 89.0, 5, "next")
+  expect summaries(pages) == ["Title", "left", "next"]
+}
+
+test "a superscript stays in its line, and so does a word that's a little crooked" {
+  var pages = Pages {}
+  pages.put_word(0.0, 10.0, "silt")
+  pages.put_word(20.0, 8.0, "1", 6.0)
+  pages.put_word(26.0, 11.5, "and")
+  pages.put_word(0.0, 22.0, "clay")
+  expect summaries(pages) == ["silt 1 and clay"]
+}
+
+test "a stretched line is put back together" {
+  var pages = Pages {}
+  text = "one two three four five six seven eight unquestionably nine ten eleven twelve"
+  _ = pages.put(0.0, 0.0, 110.0, text, Type { is_justified: true })
+  expect summaries(pages) == [text]
+}

@@ -1,0 +1,82 @@
+// Sets text on pages for the tests. Each letter is half as wide as the type is high.
+import ./geometry { Rect }
+import ./words { Word }
+
+pub data Type { size: F64 = 10.0, line_spacing: F64 = 1.2, is_justified: Bool = false }
+
+// `put` adds to page `page`.
+pub data Pages { words: List<Word> = [], page: Size = 1 }
+
+// Wraps `text` to `width`, and returns the top of the line that would come next.
+pub fn Pages.put(
+  edit self,
+  left: F64,
+  top: F64,
+  width: F64,
+  text: Str,
+  style: Type = Type {},
+) -> F64 {
+  lines = wrap(text, width, style.size)
+  var y = top
+  for index, line in lines {
+    is_stretched = style.is_justified and index < lines.size - 1 and line.size > 1
+    ink = line.sum(word => word_width(word, style.size))
+    space = if is_stretched { (width - ink) / F64(line.size - 1) } else { 0.3 * style.size }
+    var x = left
+    for word in line {
+      @put_word(x, y, word, style.size)
+      x += word_width(word, style.size) + space
+    }
+
+    y += style.line_spacing * style.size
+  }
+
+  y
+}
+
+pub fn Pages.put_line(edit self, left: F64, top: F64, text: Str, size: F64 = 10.0) {
+  _ = @put(left, top, 10_000.0, text, Type { size })
+}
+
+// Adds `rows` full lines, whose words are all `name`.
+pub fn Pages.fill(
+  edit self,
+  left: F64,
+  top: F64,
+  width: F64,
+  rows: Size,
+  name: Str,
+  size: F64 = 10.0,
+) {
+  per_line = wrap("{name} ".repeat(200), width, size)[0].size
+  _ = @put(left, top, width, "{name} ".repeat(per_line * rows), Type { size })
+}
+
+pub fn Pages.put_word(edit self, left: F64, top: F64, text: Str, size: F64 = 10.0) {
+  rect = Rect { left, top, right: left + word_width(text, size), bottom: top + size }
+  @words.push(Word { id: @words.size, page: @page, rect, text })
+}
+
+// Writes each run of the same word once, so that what `fill` added reads as its name.
+pub fn summary(words: [Word]) -> Text {
+  var texts = words.map(word => word.text)
+  texts.dedup()
+  texts.join(" ")
+}
+
+fn word_width(word: Str, size: F64) -> F64 { 0.5 * size * F64(word.char_count()) }
+
+fn wrap(text: Str, width: F64, size: F64) -> List<List<Text>> {
+  var lines = List<List<Text>>(), used = 0.0
+  for word in text.words() {
+    used += 0.3 * size + word_width(word, size)
+    if lines.is_empty() or used > width {
+      lines.push([])
+      used = word_width(word, size)
+    }
+
+    lines[lines.size - 1].push(word)
+  }
+
+  lines
+}
