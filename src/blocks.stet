@@ -1,6 +1,8 @@
 // Groups a page's words into lines and blocks, by the white space between them.
 //
 // Distances here are multiples of the size of the type, so the file's unit doesn't matter.
+part strays
+
 import ./clusters
 import ./geometry { Rect, around, median }
 import ./words { Word }
@@ -61,7 +63,7 @@ pub fn find(words: [Word]) -> List<Block> {
     piece => widest_gap * piece.size,
     (upper, lower) => is_stacked(upper, lower),
   )
-  stacks.map(stack => block_of(stack))
+  rejoin_strays(stacks.map(stack => block_of(stack)), pieces)
 }
 
 // A *piece* is a run of words with ordinary spaces between them. It's usually a whole line, but a

@@ -52,3 +52,52 @@ test "a stretched line is put back together" {
   _ = pages.put(0.0, 0.0, 110.0, text, Type { is_justified: true })
   expect summaries(pages) == [text]
 }
+
+test "the end of a stretched line is put back, though no line is directly below it" {
+  var pages = Pages {}
+  pages.put_line(0.0, 0.0, "one two")
+  pages.put_line(48.0, 0.0, "three")
+  pages.put_line(0.0, 12.0, "four")
+  pages.put_line(0.0, 30.0, "five six seven eight")
+  expect summaries(pages) == ["one two three four", "five six seven eight"]
+}
+
+test "a heading isn't joined to the column beside it, even just below a wide paragraph" {
+  var pages = Pages {}
+  pages.fill(0.0, 0.0, 188.0, 3, "wide")
+  pages.fill(0.0, 45.0, 89.0, 8, "left")
+  pages.put_line(99.0, 45.0, "Heading")
+  pages.fill(99.0, 65.0, 89.0, 6, "next")
+  expect summaries(pages) == ["wide", "left", "Heading", "next"]
+}
+
+test "the marks of a list stay with their items" {
+  var pages = Pages {}
+  (first, second) = each(("•", "•"), ("1.", "2."), ("(a)", "(b)"), ("[9]", "[10]"), ("1", "2"))
+  pages.put_word(0.0, 0.0, first)
+  pages.put_line(32.0, 0.0, "sand")
+  pages.put_line(32.0, 12.0, "grains")
+  pages.put_word(0.0, 24.0, second)
+  pages.put_line(32.0, 24.0, "clay")
+  pages.fill(0.0, 60.0, 100.0, 4, "text")
+  expect summaries(pages) == ["{first} sand grains {second} clay", "text"]
+}
+
+test "an equation's number isn't joined to the next column" {
+  var pages = Pages {}
+  pages.fill(0.0, 0.0, 89.0, 3, "left")
+  pages.put_word(74.0, 48.0, "(1)")
+  pages.fill(0.0, 72.0, 89.0, 3, "left")
+  pages.fill(99.0, 0.0, 89.0, 9, "next")
+  expect summaries(pages) == ["left", "left", "(1)", "next"]
+}
+
+test "a drop cap comes first in its paragraph" {
+  var pages = Pages {}
+  pages.put_word(0.0, each(-1.0, 1.0), "R", 34.0)
+  pages.put_line(19.0, 0.0, "ivers wander")
+  pages.put_line(19.0, 12.0, "over their")
+  pages.put_line(19.0, 24.0, "flood plains")
+  pages.put_line(0.0, 36.0, "for centuries")
+  expect summaries(pages) == ["R ivers wander over their flood plains for centuries"]
+}
