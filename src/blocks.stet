@@ -51,6 +51,11 @@ pub fn Block.words(self) -> List<Word> { @lines.flat_map(line => line.words) }
 
 pub fn Block.text(self) -> Text { @words().map(word => word.text).join(" ") }
 
+pub fn Block.is_larger_than(self, size: F64) -> Bool { @size >= size_step * size }
+
+// The rectangle that holds them all.
+pub fn extent(blocks: [Block]) -> Rect { around(blocks.map(block => block.rect)) }
+
 // Returns the blocks of one page, in no useful order.
 pub fn find(words: [Word]) -> List<Block> {
   require not words.is_empty()
