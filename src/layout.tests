@@ -1,0 +1,51 @@
+import ./typesetter { Pages, summary }
+
+test "pages are read in the order of their numbers, whatever order the file has" {
+  var pages = Pages { page: 12 }
+  pages.fill(0.0, 0.0, 190.0, 5, "c")
+  pages.page = 9
+  pages.fill(210.0, 0.0, 190.0, 5, "b")
+  pages.fill(0.0, 0.0, 190.0, 5, "a")
+  expect summary(analyze(pages.words).main.words) == "a b c"
+}
+
+// A few positions, sizes and texts, so that words often touch, overlap and repeat.
+type Step = Int where 0 <= it <= 12
+
+table Sample  | text: Str {
+  word        | "river"
+  long_word   | "sedimentation"
+  number      | "1"
+  next_number | "2"
+  bullet      | "•"
+  starred     | "bank*"
+  star        | "*"
+}
+
+data Scattered { page: Step, column: Step, row: Step, size: Step, sample: Sample }
+type Scatter = List<Scattered> where not it.is_empty()
+
+test "however words are scattered, each is in exactly one block" (scatter: Scatter) {
+  var pages = Pages {}
+  for word in scatter {
+    pages.page = word.page % 3
+    size = [6.0, 8.0, 10.0, 10.0, 24.0][word.size % 5]
+    pages.put_word(F64(word.column * 15), F64(word.row * 11), word.sample.text, size)
+  }
+
+  expect words_by_block(analyze(pages.words).main).sorted_by(word => word.id) == pages.words
+}
+
+fn words_by_block(passage: Passage) -> List<Word> {
+  var found = List<Word>()
+  while found.size < passage.words.size {
+    block = passage.block_at(found.size)
+    expect block.start == found.size and block.end > block.start
+    expect passage.words[block.start..block.end].all(
+      word => word.page == passage.words[block.start].page
+    )
+    found.extend(passage.words[block.start..block.end])
+  }
+
+  found
+}
