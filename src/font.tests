@@ -1,0 +1,51 @@
+fn picture(text: Str) -> List<Text> {
+  List.filled_by(height, row => {
+    letters = spell(text)
+      .map(glyph => glyph.map(column => if has_dot(column, row) { "#" } else { "." }).join(""))
+    letters.join(" ")
+  })
+}
+
+test "letters are drawn with their accents, and a capital makes room for one" {
+  expect picture("gïÉç") == [
+    ".... ... ...#. ....",
+    ".... #.# ..#.. ....",
+    ".... ... ..... ....",
+    ".### ##. ##### .###",
+    "#..# .#. #.... #...",
+    "#..# .#. ####. #...",
+    "#..# .#. #.... #...",
+    ".### ### ##### .###",
+    "...# ... ..... ...#",
+    "###. ... ..... .##.",
+  ]
+}
+
+test "every printable ASCII character has a glyph, and no two glyphs are the same" {
+  for byte in 32..127 { expect glyphs.has(Char(u8(byte))) }
+  for char, glyph in glyphs {
+    if not is_accent(char) {
+      expect glyphs.count((other, each) => each == glyph and not is_accent(other)) == 1
+    }
+  }
+}
+
+test "the same text looks the same however it's encoded" {
+  expect spell("e\u{301}") == spell("é")
+  expect spell("ﬁeld") == spell("field")
+  expect spell("a\u{200b}b") == spell("ab")
+}
+
+test "a symbol is never shown as something that means another thing" {
+  expect spell("10²") != spell("102")
+  expect spell("1¾") == spell("1\u{fffd}")
+  expect spell("≮") == spell("\u{fffd}")
+}
+
+test "a character that the font lacks is a box" {
+  expect spell(each("川", "\x1b", "\u{301}", "\u{200b}")) == [glyphs[unknown]]
+}
+
+test "any text has something to show" (text: Text) {
+  expect not spell(text).is_empty() and spell(text).all(glyph => not glyph.is_empty())
+}
