@@ -1,0 +1,115 @@
+// Wraps a block's large letters into rows that fit the window, and those into screens.
+//
+// Widths here are in the font's dots. At a magnification of 1, a dot is one column of the terminal
+// wide and half a row tall.
+import ./document { Passage, Span }
+import ./font { Glyph }
+
+// The fewest dots that hold the widest letter and a hyphen.
+const least_width = 16
+const terminal_rows_per_line = font.height / 2
+
+// Besides the blank column at each side of a piece.
+const word_space = 2
+const hyphen: Glyph = font.spell("-")[0]
+
+// The part of the terminal that the large letters have.
+pub data Window { columns: Size, rows: Size } where holds_a_letter(columns, rows)
+
+pub fn holds_a_letter(columns: Size, rows: Size) -> Bool {
+  columns >= least_width and rows >= terminal_rows_per_line
+}
+
+pub type Zoom = Size where it >= 1
+
+pub fn Window.largest_zoom(self) -> Zoom {
+  min(@columns / least_width, @rows / terminal_rows_per_line)
+}
+
+// A word of a passage, and a letter of it. The letter is 0 unless the student is partway through a
+// word that's too long for a row.
+pub data Place { word: Size, letter: Size = 0 }
+
+pub fn Place.is_before(self, other: Place) -> Bool {
+  @word < other.word or (@word == other.word and @letter < other.letter)
+}
+
+// A word, or as much of it as a row can hold. `is_cut` means that it goes on in the next row.
+pub data Piece { start: Place, left: Size, glyphs: List<Glyph>, is_cut: Bool }
+
+// The piece's dots from left to right, with a blank column at each side of every letter.
+pub fn Piece.columns(self) -> List<font.Column> {
+  shown = if @is_cut { @glyphs + [hyphen] } else { @glyphs }
+  [font.Column(0)] + shown.flat_map(glyph => glyph + [font.Column(0)])
+}
+
+// No row is empty.
+pub type Wrapped { rows: List<List<Piece>>, rows_per_screen: Size }
+
+pub fn wrap(passage: Passage, block: Span, window: Window, zoom: Zoom) -> Wrapped {
+  require zoom <= window.largest_zoom()
+
+  width = window.columns / zoom
+  var rows = List<List<Piece>>(), next_left = width
+  for word in block.start..block.end {
+    for piece in take cut(word, font.spell(passage.words[word].text), width) {
+      piece_width = width_of(piece.glyphs)
+      if piece.start.letter > 0 or piece.is_cut or next_left + piece_width > width {
+        rows.push([])
+        next_left = 0
+      }
+
+      rows[rows.size - 1].push(Piece { ..piece, left: next_left })
+      next_left += piece_width + word_space
+    }
+  }
+
+  Wrapped { rows, rows_per_screen: window.rows / (terminal_rows_per_line * zoom) }
+}
+
+fn width_of(glyphs: [Glyph]) -> Int { 1 + glyphs.sum(glyph => glyph.size + 1) }
+
+// Cuts a word into pieces that are each at most `width` wide.
+fn cut(word: Size, glyphs: [Glyph], width: Size) -> List<Piece> {
+  var pieces = List<Piece>(), start = 0
+  while start < glyphs.size {
+    rest = glyphs[start..]
+    is_cut = count_fitting(rest, width) < rest.size
+    count = if is_cut { count_fitting(rest, width - hyphen.size - 1) } else { rest.size }
+    if count == 0 { panic("a letter is wider than the narrowest window") }
+
+    pieces.push(Piece {
+      start: Place { word, letter: start },
+      left: 0,
+      glyphs: rest[..count],
+      is_cut,
+    })
+
+    start += count
+  }
+
+  pieces
+}
+
+fn count_fitting(glyphs: [Glyph], width: Int) -> Size {
+  var used = 1
+  for index, glyph in glyphs {
+    used += glyph.size + 1
+    if used > width { return index }
+  }
+
+  glyphs.size
+}
+
+// The rows of the screen that shows this place. Screens are counted from the top of the block, so
+// the text holds still while the student moves along it.
+pub fn Wrapped.screen_at(self, place: Place) -> [List<Piece>] {
+  row = @rows.partition_point(each => not place.is_before(each[0].start)) - 1
+  @rows[row - row % @rows_per_screen..].first_items(@rows_per_screen)
+}
+
+pub fn Wrapped.row_starts(self) -> List<Place> { @rows.map(row => row[0].start) }
+
+pub fn Wrapped.screen_starts(self) -> List<Place> {
+  @rows.chunks(@rows_per_screen).map(screen => screen[0][0].start)
+}
