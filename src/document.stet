@@ -6,6 +6,7 @@ import ./words { Word }
 // has the position at which each block begins.
 pub type Passage { pub readonly words: List<Word>, starts: List<Size> }
   claim not @words.is_empty()
+  claim every start in @starts { start <= @words.size }
 
 // Positions from `start` up to, but not including, `end`.
 pub data Span { start: Size, end: Size }
@@ -27,8 +28,23 @@ pub fn Passage.new(parts: [Block]) -> Passage {
 pub fn Passage.block_at(self, word: Size) -> Span {
   require word < @words.size
 
+  claim result.has(word) and result.end <= @words.size
+
   next = @starts.partition_point(start => start <= word)
   Span { start: @starts[next - 1], end: @starts.get(next) else @words.size }
+}
+
+// The words that are on the same page as this one.
+pub fn Passage.page_at(self, word: Size) -> Span {
+  require word < @words.size
+
+  claim result.has(word) and result.end <= @words.size
+
+  var span = Span { start: word, end: word + 1 }
+  page = @words[word].page
+  while span.start > 0 and @words[span.start - 1].page == page { span.start -= 1 }
+  while span.end < @words.size and @words[span.end].page == page { span.end += 1 }
+  span
 }
 
 pub type Document { pub readonly main: Passage }

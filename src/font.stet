@@ -55,7 +55,7 @@ fn is_accent(char: Char) -> Bool { char is '\u{300}'..='\u{36f}' }
 
 fn is_above(glyph: Glyph) -> Bool { glyph.any(column => column & above_small_letters != 0) }
 
-fn accented(base: Glyph, accent: Glyph) -> Glyph {
+fn accented(take base: Glyph, accent: Glyph) -> Glyph {
   var glyph = if is_above(accent) and is_above(base) {
     base.map(column => shortened(column))
   } else {
