@@ -7,7 +7,7 @@ import ./font { Glyph }
 
 // The fewest dots that hold the widest letter and a hyphen.
 const least_width = 16
-const terminal_rows_per_line = font.height / 2
+pub const terminal_rows_per_line = font.height / 2
 
 // Besides the blank column at each side of a piece.
 const word_space = 2

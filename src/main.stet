@@ -6,8 +6,10 @@ import io
 import screen_io { ScreenIo }
 import terminal
 import extra/term_ui as ui
-import ./view
-import ./words { Word }
+import ./layout
+import ./reader { Reader }
+import ./view { App }
+import ./words
 
 // Shows a reading in large letters. FILE is CSV, with a row for each word and the columns page,
 // left, top, width, height and text.
@@ -22,10 +24,10 @@ const time_to_stop = 5s
 const screen_options = ui.Options { uses_mouse: false, uses_alt: false }
 
 // Takes over the terminal, runs the view until it ends, and then puts the terminal back.
-fn run_on_screen(edit reading: List<Word>) -> ui.Ending {
+fn run_on_screen(edit app: App) -> ui.Ending {
   (ending, received) = terminal.full_screen(time_to_stop, screen => with ScreenIo = screen.io() {
-    ui.run(edit reading, screen_options, (edit draft, edit provider) => {
-      with ui.View = edit provider { view.show(draft) }
+    ui.run(edit app, screen_options, (edit draft, edit provider) => {
+      with ui.View = edit provider { view.show(edit draft) }
     })
   })
 
@@ -37,11 +39,12 @@ fn run_on_screen(edit reading: List<Word>) -> ui.Ending {
 fn main() -> u8 {
   options = cli.read<Options>("magnifier") catch e { return cli.report(e) }
   contents = io.read_text(options.file.path()) catch e { return io.report(1, "magnifier: {e}") }
-  var reading = words.parse(contents) catch e {
+  reading = words.parse(contents) catch e {
     return io.report(1, "magnifier: can't read {options.file}: {e}")
   }
 
-  ending = run_on_screen(edit reading) catch e {
+  var app = App { reader: Reader(layout.analyze(reading)) }
+  ending = run_on_screen(edit app) catch e {
     return io.report(1, "magnifier: can't use the terminal: {e}")
   }
 

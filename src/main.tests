@@ -22,7 +22,7 @@ test "q quits, and the terminal is put back" {
   run_as_written()
   Stdin.after(2s, "q")
   expect main() == 0 and Terminal.mode is :normal
-  expect Stdout.out.contains("word")
+  expect Stdout.out.contains("Rivers") and Stdout.out.contains("█")
 }
 
 test "Ctrl-C isn't a success" {
