@@ -47,15 +47,33 @@ pub fn Passage.page_at(self, word: Size) -> Span {
   span
 }
 
-pub type Document { pub readonly main: Passage }
+pub table Role | title: Str {
+  margin       | "Margin text"
+}
+
+// Text that continuous reading passes by. It's offered at the word of the main text that `anchor`
+// is the position of.
+pub data Detour { role: Role, passage: Passage, anchor: Size }
+
+// The detours are in the order of their anchors.
+pub type Document { pub readonly main: Passage, pub readonly detours: List<Detour> }
+  claim every detour in @detours { detour.anchor < @main.words.size }
 
 // `word_count` is how many words the file has.
-pub fn Document.new(word_count: Size, take main: Passage) -> Document {
-  if not has_each_word_once(word_count, main) { panic("the layout lost or repeated a word") }
-  Document { main }
+pub fn Document.new(word_count: Size, take main: Passage, take detours: List<Detour>) -> Document {
+  require every detour in detours { detour.anchor < main.words.size }
+
+  if not has_each_word_once(word_count, main, detours) {
+    panic("the layout lost or repeated a word")
+  }
+
+  detours.sort_by(detour => detour.anchor)
+  Document { main, detours }
 }
 
-fn has_each_word_once(word_count: Size, main: Passage) -> Bool {
-  ids = main.words.map(word => word.id).sorted()
-  ids == List.filled_by(word_count, id => Size(id))
+fn has_each_word_once(word_count: Size, main: Passage, detours: [Detour]) -> Bool {
+  ids = main.ids() + detours.flat_map(detour => detour.passage.ids())
+  ids.sorted() == List.filled_by(word_count, id => Size(id))
 }
+
+fn Passage.ids(self) -> List<Size> { @words.map(word => word.id) }

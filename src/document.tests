@@ -15,7 +15,8 @@ test "a word's block is found from its position" {
 
 test "the check notices a word that's lost, and one that's there twice" {
   var passage = two_blocks()
-  expect has_each_word_once(5, passage) and not has_each_word_once(6, passage)
+  expect has_each_word_once(5, passage, []) and not has_each_word_once(6, passage, [])
+  expect not has_each_word_once(5, passage, [Detour { role: :margin, passage, anchor: 0 }])
   passage.words[4].id = 0
-  expect not has_each_word_once(5, passage)
+  expect not has_each_word_once(5, passage, [])
 }

@@ -1,8 +1,15 @@
 // Works out a whole reading's layout from its words.
-import ./blocks
-import ./document { Document, Passage }
+import ./blocks { Block }
+import ./document { Detour, Document, Passage, Role }
+import ./margins { BlockId, Page }
 import ./order
 import ./words { Word }
+
+// A detour before the main text has been numbered. `anchor_id` is the id of a word of the page's
+// main text, or none to offer it where the page begins.
+data Aside { role: Role, blocks: List<Block>, anchor_id: Size? }
+
+data PageLayout { main: List<Block>, asides: List<Aside> }
 
 // The words may come in any order, and their ids count from 0.
 pub fn analyze(words: [Word]) -> Document {
@@ -10,11 +17,78 @@ pub fn analyze(words: [Word]) -> Document {
 
   body_size = body_size_of(words)
   by_page = words.sorted_by(word => word.page)
-  pages = by_page.chunks_by(word => word.page).map(page => blocks.find(page))
-  Document(words.size, Passage(pages.flat_map(page => order.arrange(page, body_size))))
+  pages = by_page
+    .chunks_by(word => word.page)
+    .map(page => Page { number: page[0].page, blocks: blocks.find(page) })
+  skipped = leaving_some_text(margins.find_repeated(pages, body_size), pages)
+
+  var layouts = List<PageLayout>()
+  for page_index, page in take pages {
+    var text = List<Block>(), repeated = List<Block>()
+    for index, block in take page.blocks {
+      if skipped.has(BlockId { page: page_index, block: index }) {
+        repeated.push(block)
+      } else {
+        text.push(block)
+      }
+    }
+
+    layouts.push(lay_out_page(text, repeated, body_size))
+  }
+
+  assemble(words.size, layouts)
 }
 
 // This looks above the median, since notes in small type may be longer than the text itself.
 fn body_size_of(words: [Word]) -> F64 {
   words.map(word => word.rect.height()).sorted_by(height => height)[words.size * 2 / 3]
+}
+
+// If all of the text is repeated, each page's longest block is taken to be its main text.
+fn leaving_some_text(take repeated: Set<BlockId>, pages: [Page]) -> Set<BlockId> {
+  if repeated.size < pages.sum(page => page.blocks.size) { return repeated }
+
+  for index, page in pages {
+    longest = page.blocks.find_max_by(block => block.words().size) else panic("a page has words")
+    _ = repeated.swap_remove(BlockId { page: index, block: longest })
+  }
+
+  repeated
+}
+
+fn lay_out_page(text: [Block], repeated: [Block], body_size: F64) -> PageLayout {
+  var asides = List<Aside>()
+  if not repeated.is_empty() {
+    asides.push(Aside {
+      role: :margin,
+      blocks: order.arrange(repeated, body_size),
+      anchor_id: none,
+    })
+  }
+
+  PageLayout { main: order.arrange(text, body_size), asides }
+}
+
+fn assemble(word_count: Size, pages: [PageLayout]) -> Document {
+  main = Passage(pages.flat_map(page => page.main))
+  var detours = List<Detour>(), page_start = 0
+  for page in pages {
+    ids = page.main.flat_map(block => block.words().map(word => word.id))
+    for aside in page.asides {
+      anchor = if aside.anchor_id is some(id) {
+        page_start + (ids.find(id) else panic("an anchor is in its page's main text"))
+      } else if ids.is_empty() and page_start > 0 {
+        // The page has no main text, so this is offered at the end of the one before.
+        page_start - 1
+      } else {
+        page_start
+      }
+
+      detours.push(Detour { role: aside.role, passage: Passage(aside.blocks), anchor })
+    }
+
+    page_start += ids.size
+  }
+
+  Document(word_count, main, detours)
 }

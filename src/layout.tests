@@ -9,6 +9,43 @@ test "pages are read in the order of their numbers, whatever order the file has"
   expect summary(analyze(pages.words).main.words) == "a b c"
 }
 
+// Each detour's role and text, and the word that it's offered at.
+fn detours_of(reading: Document) -> List<Text> {
+  reading.detours.map(
+    detour => "{detour.role} {summary(detour.passage.words)} @{reading.main.words[detour.anchor].text}"
+  )
+}
+
+fn put_head_and_number(edit pages: Pages) {
+  pages.put_line(100.0, 20.0, "Rivers")
+  pages.put_line(100.0, 700.0, "{pages.page}")
+}
+
+test "repeated margin text is left out of the main text, even on a page that has nothing else" {
+  var pages = Pages {}
+  for index, name in ["", "a", "", "b"] {
+    pages.page = index + 1
+    put_head_and_number(edit pages)
+    if name != "" { pages.fill(0.0, 60.0, 300.0, 30, name) }
+  }
+
+  reading = analyze(pages.words)
+  expect summary(reading.main.words) == "a b"
+  expect detours_of(reading)
+    == ["margin Rivers 1 @a", "margin Rivers 2 @a", "margin Rivers 3 @a", "margin Rivers 4 @b"]
+}
+
+test "a reading in which everything repeats still has a main text" {
+  var pages = Pages {}
+  for page in 1..=2 {
+    pages.page = page
+    put_head_and_number(edit pages)
+    pages.put_line(0.0, 60.0, "Sign here")
+  }
+
+  expect summary(analyze(pages.words).main.words) == "Sign here Sign here"
+}
+
 // A few positions, sizes and texts, so that words often touch, overlap and repeat.
 type Step = Int where 0 <= it <= 12
 
@@ -33,7 +70,10 @@ test "however words are scattered, each is in exactly one block" (scatter: Scatt
     pages.put_word(F64(word.column * 15), F64(word.row * 11), word.sample.text, size)
   }
 
-  expect words_by_block(analyze(pages.words).main).sorted_by(word => word.id) == pages.words
+  reading = analyze(pages.words)
+  found = words_by_block(reading.main)
+    + reading.detours.flat_map(detour => words_by_block(detour.passage))
+  expect found.sorted_by(word => word.id) == pages.words
 }
 
 fn words_by_block(passage: Passage) -> List<Word> {
