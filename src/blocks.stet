@@ -51,6 +51,10 @@ pub fn Block.words(self) -> List<Word> { @lines.flat_map(line => line.words) }
 
 pub fn Block.text(self) -> Text { @words().map(word => word.text).join(" ") }
 
+// Notes may be in 9 points below text in 10.
+pub fn is_smaller(size: F64, than: F64) -> Bool { size <= 0.93 * than }
+
+pub fn Block.is_smaller_than(self, size: F64) -> Bool { is_smaller(@size, size) }
 pub fn Block.is_larger_than(self, size: F64) -> Bool { @size >= size_step * size }
 
 // The rectangle that holds them all.

@@ -48,6 +48,7 @@ pub fn Passage.page_at(self, word: Size) -> Span {
 }
 
 pub table Role | title: Str {
+  footnote     | "Footnote"
   margin       | "Margin text"
 }
 

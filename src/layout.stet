@@ -1,6 +1,7 @@
 // Works out a whole reading's layout from its words.
 import ./blocks { Block }
 import ./document { Detour, Document, Passage, Role }
+import ./footnotes { Footnote }
 import ./margins { BlockId, Page }
 import ./order
 import ./words { Word }
@@ -57,7 +58,18 @@ fn leaving_some_text(take repeated: Set<BlockId>, pages: [Page]) -> Set<BlockId>
 }
 
 fn lay_out_page(text: [Block], repeated: [Block], body_size: F64) -> PageLayout {
-  var asides = List<Aside>()
+  var main = order.arrange(text, body_size)
+  notes = footnotes.take_from(edit main, body_size)
+
+  // This is done again, since a note that's wider than its column hides the gutter.
+  if not notes.is_empty() { main = order.arrange(main, body_size) }
+
+  var asides = notes.map(note => Aside {
+    role: :footnote,
+    blocks: note.blocks,
+    anchor_id: footnote_anchor(note, main),
+  })
+
   if not repeated.is_empty() {
     asides.push(Aside {
       role: :margin,
@@ -66,7 +78,19 @@ fn lay_out_page(text: [Block], repeated: [Block], body_size: F64) -> PageLayout 
     })
   }
 
-  PageLayout { main: order.arrange(text, body_size), asides }
+  PageLayout { main, asides }
+}
+
+// A note that no word refers to is offered at the end of its page, unless it's the rest of one from
+// the page before.
+fn footnote_anchor(note: Footnote, main: [Block]) -> Size? {
+  mark = try note.mark
+  footnotes.find_reference(mark, main) else last_id(try main.last())
+}
+
+fn last_id(block: Block) -> Size {
+  words = block.lines[block.lines.size - 1].words
+  words[words.size - 1].id
 }
 
 fn assemble(word_count: Size, pages: [PageLayout]) -> Document {

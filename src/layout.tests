@@ -46,6 +46,18 @@ test "a reading in which everything repeats still has a main text" {
   expect summary(analyze(pages.words).main.words) == "Sign here Sign here"
 }
 
+test "a footnote is offered at the word that refers to it, or else at the end of its page" {
+  var pages = Pages {}
+  pages.fill(0.0, 0.0, 190.0, 5, "a")
+  pages.put_line(0.0, 60.0, "silt² settles")
+  pages.fill(210.0, 0.0, 190.0, 6, "b")
+  pages.put_line(0.0, 90.0, "1 Lost", 8.0)
+  pages.put_line(0.0, 100.0, "2 Fine grains", 8.0)
+  reading = analyze(pages.words)
+  expect summary(reading.main.words) == "a silt² settles b"
+  expect detours_of(reading) == ["footnote 2 Fine grains @silt²", "footnote 1 Lost @b"]
+}
+
 // A few positions, sizes and texts, so that words often touch, overlap and repeat.
 type Step = Int where 0 <= it <= 12
 

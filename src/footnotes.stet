@@ -1,0 +1,149 @@
+// Finds a page's footnotes, and the words that refer to them.
+import unicode
+import ./blocks { Block, Line }
+import ./geometry { Rect }
+import ./words { Word }
+
+// What ties a note to the text: a number such as "12", or a sign such as "*" or "††".
+pub type Mark = number(Size) | sign(Text)
+
+// The rest of a note that began on an earlier page has no mark.
+pub data Footnote { mark: Mark?, blocks: List<Block> }
+
+const signs = "*†‡§"
+const superscript_digits = "⁰¹²³⁴⁵⁶⁷⁸⁹"
+const longest_number = 3
+
+// Takes the footnotes out of `page`, whose blocks are in reading order. They're the blocks at the
+// foot of a column that have a mark and are in small type, and any small type that follows them.
+pub fn take_from(edit page: List<Block>, body_size: F64) -> List<Footnote> {
+  var notes = List<Footnote>(), text = List<Block>(), last_note: Rect? = none
+  for block in page {
+    follows_note = last_note is some(above) and above.gap_across(block.rect) < 0.0
+    is_note = looks_like_note(block, body_size, follows_note) and is_at_foot(block, page, body_size)
+    if is_note { add_notes(edit notes, block, follows_note) } else { text.push(block) }
+    last_note = if is_note { block.rect } else { none }
+  }
+
+  page = text
+  notes
+}
+
+fn looks_like_note(block: Block, body_size: F64, follows_note: Bool) -> Bool {
+  if not block.is_smaller_than(body_size) { return has_raised_mark(block.lines[0]) }
+  follows_note or block.lines.any(line => mark_starting(line) is not none)
+}
+
+// Whether it's below the body's text, with none of that further down. A lone number doesn't count
+// as text, since it may be the page's.
+fn is_at_foot(block: Block, page: [Block], body_size: F64) -> Bool {
+  var has_text_above = false
+  for other in page {
+    if other.rect.gap_across(block.rect) >= 0.0
+        or looks_like_note(other, body_size, follows_note: true) {
+      continue
+    }
+
+    if other.rect.top < block.rect.top {
+      has_text_above = true
+    } else if other.text().to_int() is none {
+      return false
+    }
+  }
+
+  has_text_above
+}
+
+// Notes are often set with no space between them, so this starts one at each line that has a mark.
+fn add_notes(edit notes: List<Footnote>, block: Block, follows_note: Bool) {
+  var start = 0
+  for index, line in block.lines {
+    mark = mark_starting(line)
+    is_new = if index == 0 {
+      mark is not none or not follows_note
+    } else {
+      is_next_mark(mark, notes)
+    }
+
+    if not is_new { continue }
+
+    if index > 0 {
+      notes[notes.size - 1].blocks.push(Block(block.lines[start..index]))
+    }
+
+    notes.push(Footnote { mark, blocks: [] })
+    start = index
+  }
+
+  notes[notes.size - 1].blocks.push(Block(block.lines[start..]))
+}
+
+// A line in the middle of a note may happen to begin with a number, as in "12 March".
+fn is_next_mark(mark: Mark?, notes: [Footnote]) -> Bool {
+  if mark is some(:number(next)) and notes.last()?.mark is some(:number(last)) {
+    next == last + 1
+  } else {
+    mark is not none
+  }
+}
+
+// Reads "3", "3.", "[3]", "³" or "*", whether or not a space follows it.
+fn mark_starting(line: Line) -> Mark? {
+  (start, rest) = unicode.split_prefix_where(line.words[0].text.trim_prefix("["), is_mark_char)
+  after = rest.trim_chars(ascii_set(".)]"))
+
+  // This rules out "3rd", "3.5" and a number by itself.
+  has_text = if after.is_empty() {
+    line.words.size > 1
+  } else {
+    not (after[0].is_digit() or after[0] is 'a'..='z')
+  }
+
+  if has_text { read_mark(start) } else { none }
+}
+
+fn has_raised_mark(line: Line) -> Bool {
+  first = line.words[0]
+  mark_starting(line) is not none
+    and (is_raised(first, line)
+      or first.text.chars.first() is some(char) and superscript_digits.contains("{char}"))
+}
+
+fn is_raised(word: Word, line: Line) -> Bool {
+  line.words.any(other => blocks.is_smaller(word.rect.height(), other.rect.height()))
+}
+
+fn is_mark_char(char: Char) -> Bool {
+  char.is_digit() or signs.contains("{char}") or superscript_digits.contains("{char}")
+}
+
+fn read_mark(text: Str) -> Mark? {
+  if not text.is_empty() and text.chars.all(char => signs.contains("{char}")) { return :sign(text) }
+  digits = unicode.nfkd(text)
+  if digits.size > longest_number { return none }
+  :number(Size(try digits.parse_digits(10)))
+}
+
+// Returns the id of the first word in `text` that refers to the note with this mark.
+pub fn find_reference(mark: Mark, text: [Block]) -> Size? {
+  var weak_match: Size? = none
+  for block in text {
+    for line in block.lines {
+      for word in line.words {
+        (stem, ending) =
+          unicode.split_suffix_where(word.text.trim_end_chars(ascii_set(".,;:)]")), is_mark_char)
+        if read_mark(ending) != some(mark) { continue }
+
+        is_plain_number = ending[0].is_digit() and not stem.ends_with("[")
+        if not is_plain_number or (stem.is_empty() and is_raised(word, line)) { return word.id }
+
+        // A superscript may have been run into its word, as in "delta.3", but "CO2" looks the same.
+        if weak_match is none and stem.chars.any(char => unicode.is_letter(char)) {
+          weak_match = word.id
+        }
+      }
+    }
+  }
+
+  weak_match
+}
