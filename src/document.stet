@@ -49,6 +49,7 @@ pub fn Passage.page_at(self, word: Size) -> Span {
 
 pub table Role | title: Str {
   footnote     | "Footnote"
+  sidebar      | "Sidebar"
   margin       | "Margin text"
 }
 

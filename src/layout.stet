@@ -1,9 +1,11 @@
 // Works out a whole reading's layout from its words.
-import ./blocks { Block }
+import ./blocks { Block, extent }
 import ./document { Detour, Document, Passage, Role }
 import ./footnotes { Footnote }
+import ./geometry { Rect }
 import ./margins { BlockId, Page }
 import ./order
+import ./sidebars
 import ./words { Word }
 
 // A detour before the main text has been numbered. `anchor_id` is the id of a word of the page's
@@ -57,7 +59,8 @@ fn leaving_some_text(take repeated: Set<BlockId>, pages: [Page]) -> Set<BlockId>
   repeated
 }
 
-fn lay_out_page(text: [Block], repeated: [Block], body_size: F64) -> PageLayout {
+fn lay_out_page(take text: List<Block>, repeated: [Block], body_size: F64) -> PageLayout {
+  found_sidebars = sidebars.take_from(edit text, body_size)
   var main = order.arrange(text, body_size)
   notes = footnotes.take_from(edit main, body_size)
 
@@ -69,6 +72,11 @@ fn lay_out_page(text: [Block], repeated: [Block], body_size: F64) -> PageLayout 
     blocks: note.blocks,
     anchor_id: footnote_anchor(note, main),
   })
+
+  for sidebar in found_sidebars {
+    anchor_id = sidebar_anchor(extent(sidebar), main)
+    asides.push(Aside { role: :sidebar, blocks: order.arrange(sidebar, body_size), anchor_id })
+  }
 
   if not repeated.is_empty() {
     asides.push(Aside {
@@ -86,6 +94,18 @@ fn lay_out_page(text: [Block], repeated: [Block], body_size: F64) -> PageLayout 
 fn footnote_anchor(note: Footnote, main: [Block]) -> Size? {
   mark = try note.mark
   footnotes.find_reference(mark, main) else last_id(try main.last())
+}
+
+// A sidebar is offered at the end of the block that's beside its top, and so not in mid-paragraph.
+fn sidebar_anchor(sidebar: Rect, main: [Block]) -> Size? {
+  top_edge = Rect { ..sidebar, bottom: sidebar.top }
+  level = main.filter(block => block.rect.gap_down(sidebar) < 0.0)
+  choices = if level.is_empty() { main } else { level[..] }
+  last_id(
+    try choices.min_by(
+      block => max(block.rect.gap_down(top_edge), 0.0) + max(block.rect.gap_across(sidebar), 0.0)
+    )
+  )
 }
 
 fn last_id(block: Block) -> Size {

@@ -58,6 +58,15 @@ test "a footnote is offered at the word that refers to it, or else at the end of
   expect detours_of(reading) == ["footnote 2 Fine grains @silt²", "footnote 1 Lost @b"]
 }
 
+test "a sidebar is offered at the end of the paragraph beside it" {
+  var pages = Pages {}
+  for index, name in ["a", "b", "c"] { pages.fill(120.0, 80.0 * F64(index), 300.0, 6, name) }
+  pages.fill(0.0, 100.0, 100.0, 10, "aside", 8.0)
+  reading = analyze(pages.words)
+  expect summary(reading.main.words) == "a b c" and detours_of(reading) == ["sidebar aside @b"]
+  expect reading.main.words[reading.detours[0].anchor + 1].text == "c"
+}
+
 // A few positions, sizes and texts, so that words often touch, overlap and repeat.
 type Step = Int where 0 <= it <= 12
 

@@ -1,0 +1,104 @@
+// Finds a page's sidebars: text beside a column, where there isn't room for another column.
+//
+// It's the room that counts, and not the text's own width, since a heading or a list in an ordinary
+// column is narrow too.
+import ./blocks { Block, extent }
+import ./clusters
+import ./geometry { Rect, median }
+
+// A sidebar has less than this share of a column's width, gutters included.
+const narrow_share = 0.75
+
+// The most white space between two blocks of one sidebar, in sizes of the body's type.
+const widest_gap = 2.5
+
+// A block, and what it could be.
+data Candidate { block: Block, is_squeezed: Bool, may_join: Bool }
+
+// Takes the sidebars out of `page`. Neither result is in reading order.
+pub fn take_from(edit page: List<Block>, body_size: F64) -> List<List<Block>> {
+  prose = page.filter(block => is_prose(block, body_size))
+  if prose.is_empty() { return [] }
+
+  whole = extent(page)
+  column_width = median(prose.flat_map(block => block.words().map(_ => block.rect.width())))
+  candidates = page.map(block => {
+    is_narrow = block.rect.width() < narrow_share * column_width
+    is_squeezed = is_narrow and is_squeezed_in(block.rect, prose, whole, column_width, body_size)
+
+    // A sidebar in small type may carry on below the text beside it.
+    Candidate {
+      block,
+      is_squeezed,
+      may_join: is_squeezed or (is_narrow and block.is_smaller_than(body_size)),
+    }
+  })
+
+  stacks = clusters.gather(
+    candidates,
+    each => each.block.rect,
+    _ => widest_gap * body_size,
+    (a, b) => a.may_join and b.may_join and a.block.rect.gap_across(b.block.rect) < 0.0,
+  )
+
+  var found = List<List<Block>>()
+  page.clear()
+  for stack in stacks {
+    members = stack.map(each => each.block)
+    if stack.any(each => each.is_squeezed) and is_long_enough(members, body_size) {
+      found.push(members)
+    } else {
+      page.append(members)
+    }
+  }
+
+  found
+}
+
+fn is_prose(block: Block, body_size: F64) -> Bool {
+  block.lines.size >= 2
+    and not block.is_smaller_than(body_size)
+    and not block.is_larger_than(body_size)
+}
+
+// Whether the prose beside `rect`, and the edges of the page's text, leave it little room.
+fn is_squeezed_in(
+  rect: Rect,
+  prose: [Block],
+  whole: Rect,
+  column_width: F64,
+  body_size: F64,
+) -> Bool {
+  var left = whole.left, right = whole.right, widest_neighbor = 0.0
+  for block in prose {
+    beside = part_beside(block, rect, body_size) else continue
+    if beside.right <= rect.left {
+      left = max(left, beside.right)
+    } else {
+      right = min(right, beside.left)
+    }
+
+    widest_neighbor = max(widest_neighbor, block.rect.width())
+  }
+
+  right - left < narrow_share * min(widest_neighbor, column_width)
+}
+
+// That's all of the block, unless its lines wrap around `rect`.
+fn part_beside(block: Block, rect: Rect, body_size: F64) -> Rect? {
+  if block.rect.gap_down(rect) > widest_gap * body_size { return none }
+  if block.rect.gap_across(rect) >= 0.0 { return block.rect }
+
+  level = block.lines.map(line => line.rect).filter(line => line.gap_down(rect) < 0.0)
+  if level.is_empty() or level.any(line => line.gap_across(rect) < 0.0) { return none }
+  geometry.around(level)
+}
+
+// A line or two is more likely to be the end of the main text, or a heading that hangs beside it.
+fn is_long_enough(stack: [Block], body_size: F64) -> Bool {
+  if stack.all(block => block.is_smaller_than(body_size)) {
+    stack.sum(block => block.words().size) >= 3
+  } else {
+    stack.sum(block => block.lines.size) >= 3
+  }
+}
