@@ -53,6 +53,13 @@ pub table Role | title: Str {
   margin       | "Margin text"
 }
 
+// The student asks for margin text with a key of its own, so that it doesn't get in the way.
+pub type Kind = note | margin_text
+
+pub fn Role.kind(self) -> Kind {
+  if self is :margin { :margin_text } else { :note }
+}
+
 // Text that continuous reading passes by. It's offered at the word of the main text that `anchor`
 // is the position of.
 pub data Detour { role: Role, passage: Passage, anchor: Size }
@@ -71,6 +78,22 @@ pub fn Document.new(word_count: Size, take main: Passage, take detours: List<Det
 
   detours.sort_by(detour => detour.anchor)
   Document { main, detours }
+}
+
+// The positions in `detours` of those that are offered on the same page as this word of the main
+// text.
+pub fn Document.detours_near(self, word: Size, kind: Kind) -> List<Size> {
+  require word < @main.words.size
+
+  claim every index in result { index < @detours.size }
+
+  page = @main.page_at(word)
+  var found = List<Size>()
+  for index, detour in @detours {
+    if detour.role.kind() == kind and page.has(detour.anchor) { found.push(index) }
+  }
+
+  found
 }
 
 fn has_each_word_once(word_count: Size, main: Passage, detours: [Detour]) -> Bool {

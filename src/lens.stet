@@ -113,3 +113,8 @@ pub fn Wrapped.row_starts(self) -> List<Place> { @rows.map(row => row[0].start) 
 pub fn Wrapped.screen_starts(self) -> List<Place> {
   @rows.chunks(@rows_per_screen).map(screen => screen[0][0].start)
 }
+
+pub fn Wrapped.words_shown_at(self, place: Place) -> Span {
+  words = @screen_at(place).flat_map(row => row.map(piece => piece.start.word))
+  Span { start: words[0], end: words[words.size - 1] + 1 }
+}

@@ -1,60 +1,133 @@
 // Where the student is in a reading, and what each command does to that.
-import ./document { Document, Passage }
+import ./document { Detour, Document, Kind, Passage, Span }
 import ./lens { Place, Window, Wrapped, Zoom }
 import ./travel { Step }
 import ./words { Word }
 
-pub type Command = forward(Step) | back(Step) | to_start | to_end | zoom_in | zoom_out
+pub type Command =
+  | forward(Step)
+  | back(Step)
+  | to_start
+  | to_end
+  | take_detour(Kind)
+  | leave_detour
+  | zoom_in
+  | zoom_out
 
 // Why a command did nothing.
 pub table Refusal | message: Str {
   at_start        | "This is the start."
   at_end          | "This is the end."
+  no_note         | "This page has no footnote or sidebar."
+  no_margin_text  | "Nothing is skipped on this page."
   largest_zoom    | "Larger letters need a larger window."
   smallest_zoom   | "These are the smallest letters."
 }
 
-// The place is a word, and never a position on the screen, so it doesn't depend on the window or
-// the magnification.
+// `detour` is a position in the document's detours.
+pub data Visit { detour: Size, place: Place = Place { word: 0 } }
+
+// A place is a word, and never a position on the screen, so it doesn't depend on the window or the
+// magnification. `main_place` waits where it is during a visit.
 pub type Reader {
   pub readonly document: Frozen<Document>,
-  pub readonly place: Place = Place { word: 0 },
+  pub readonly main_place: Place = Place { word: 0 },
+  pub readonly visit: Visit? = none,
   chosen_zoom: Zoom = 1,
 }
-  claim @place.word < @document.main.words.size
+  // The student is always on a word.
+  claim @main_place.word < @document.main.words.size
+  claim if @visit is some(visit) {
+    visit.detour < @document.detours.size
+      and visit.place.word < @document.detours[visit.detour].passage.words.size
+  }
 
 pub fn Reader.new(take document: Document) -> Reader { Reader { document: Frozen.of(document) } }
 
-pub fn Reader.passage(self) -> read Passage { @document.main }
+// The detour that the student is on.
+pub fn Reader.detour(self) -> read Detour? { @document.detours[try @visit?.detour] }
 
-pub fn Reader.word(self) -> read Word { @passage().words[@place.word] }
+pub fn Reader.passage(self) -> read Passage {
+  if @visit is some(visit) { @document.detours[visit.detour].passage } else { @document.main }
+}
+
+pub fn Reader.place(self) -> Place { @visit?.place else @main_place }
+
+pub fn Reader.word(self) -> read Word { @passage().words[@place().word] }
 
 // A window that shrinks lowers the magnification only until it grows again.
 pub fn Reader.zoom(self, window: Window) -> Zoom { min(@chosen_zoom, window.largest_zoom()) }
 
 // The block that the student is in.
 pub fn Reader.wrapped(self, window: Window) -> Wrapped {
-  lens.wrap(@passage(), @passage().block_at(@place.word), window, @zoom(window))
+  lens.wrap(@passage(), @passage().block_at(@place().word), window, @zoom(window))
+}
+
+// The detour that `take_detour` would lead to. During a visit, it's the page's next one.
+pub fn Reader.offer(self, kind: Kind, window: Window) -> Size? {
+  claim if result is some(index) { index < @document.detours.size }
+
+  choices = @document.detours_near(@main_place.word, kind)
+  if @visit is some(visit) {
+    return choices.first_where(index => index > visit.detour) else choices.first()
+  }
+
+  shown = @wrapped(window).words_shown_at(@main_place)
+  choices.min_by(index => remoteness(@document.detours[index].anchor, @main_place.word, shown))
+}
+
+// An anchor on the screen comes first, and of those, one that's still ahead.
+fn remoteness(anchor: Size, word: Size, shown: Span) -> (Bool, Bool, Int) {
+  (not shown.has(anchor), shown.has(anchor) and anchor < word, (anchor - word).abs())
 }
 
 pub fn Reader.apply(edit self, command: Command, window: Window) {
   // Changing the magnification keeps the student's place.
-  claim if command is :zoom_in | :zoom_out { @place == old @place }
+  claim if command is :zoom_in | :zoom_out {
+    @main_place == old @main_place and @visit == old @visit
+  }
+
+  // Neither going on a detour, nor anything that's done there, nor coming back, changes the place
+  // in the main text.
+  claim if old @visit is not none or @visit is not none { @main_place == old @main_place }
+  claim if command is :leave_detour {
+    succeeds and @visit is none and @main_place == old @main_place
+  }
+
+  // Continuous reading keeps to the main text.
+  claim if old @visit is none and command is :forward(_) | :back(_) { @visit is none }
 
   zoom = @zoom(window)
   match command {
-    :forward(step) => {
-      @place = travel.forward(@passage(), @place, step, window, zoom) else fail Refusal.at_end
+    :forward(step) => @go(travel.forward(@passage(), @place(), step, window, zoom), :at_end)
+    :back(step) => @go(travel.back(@passage(), @place(), step, window, zoom), :at_start)
+    :to_start => @move_to(Place { word: 0 })
+    :to_end => @move_to(Place { word: @passage().words.size - 1 })
+    :take_detour(kind) => {
+      detour = @offer(kind, window)
+        else fail if kind is :note { Refusal.no_note } else { Refusal.no_margin_text }
+      @visit = Visit { detour }
     }
-    :back(step) => {
-      @place = travel.back(@passage(), @place, step, window, zoom) else fail Refusal.at_start
-    }
-    :to_start => @place = Place { word: 0 }
-    :to_end => @place = Place { word: @passage().words.size - 1 }
+    :leave_detour => @visit = none
     :zoom_in => {
       if zoom == window.largest_zoom() { fail Refusal.largest_zoom }
       @chosen_zoom = zoom + 1
     }
     :zoom_out => @chosen_zoom = Zoom.of(zoom - 1) else fail Refusal.smallest_zoom
   }
+}
+
+// A step off either end of a detour leads back to the main text.
+fn Reader.go(edit self, destination: Place?, refusal: Refusal) {
+  require if destination is some(place) { place.word < @passage().words.size }
+
+  if destination is some(place) { return @move_to(place) }
+  if @visit is none { fail refusal }
+  @visit = none
+}
+
+fn Reader.move_to(edit self, place: Place) {
+  require place.word < @passage().words.size
+
+  if edit @visit is some(visit) { visit.place = place } else { @main_place = place }
 }

@@ -1,5 +1,5 @@
 import ./layout
-import ./typesetter { Pages }
+import ./typesetter { Pages, Type, summary }
 
 // At the least magnification, this has two rows, each of which holds two short words.
 const window = Window { columns: 48, rows: 10 }
@@ -17,7 +17,7 @@ fn two_pages() -> Reader {
 fn stops(take reader: Reader, command: Command) -> Text {
   var seen = List<Text>()
   loop {
-    seen.push(if reader.place.letter == 0 { reader.word().text } else { "…" })
+    seen.push(if reader.place().letter == 0 { reader.word().text } else { "…" })
     reader.apply(command, window) catch _ { return seen.join(" ") }
   }
 }
@@ -46,12 +46,12 @@ test "going back makes the same stops" {
 test "magnifying and shrinking again keeps even the place within a long word" {
   var reader = two_pages()
   for _ in 0..3 { reader.apply(:forward(:screen), window) }
-  before = reader.place
+  before = reader.place()
   reader.apply(:zoom_in, window)
-  expect reader.zoom(window) == 2 and reader.place == before and before.letter > 0
+  expect reader.zoom(window) == 2 and reader.place() == before and before.letter > 0
   expect reader.apply(:zoom_in, window) fails :largest_zoom
   reader.apply(:zoom_out, window)
-  expect reader.zoom(window) == 1 and reader.place == before
+  expect reader.zoom(window) == 1 and reader.place() == before
   expect reader.apply(:zoom_out, window) fails :smallest_zoom
 }
 
@@ -59,4 +59,69 @@ test "the magnification comes back when the window does" {
   var reader = two_pages()
   reader.apply(:zoom_in, window)
   expect reader.zoom(Window { columns: 48, rows: 7 }) == 1 and reader.zoom(window) == 2
+}
+
+// Page 1 has two footnotes and a sidebar, page 2 has neither, and both have a running head.
+fn with_detours() -> Reader {
+  var pages = Pages {}
+  pages.put_line(0.0, 0.0, "Rivers")
+  _ = pages.put(0.0, 60.0, 130.0, "one a¹ b² hen ten men red sand and mud run out far off to sea")
+  _ = pages.put(140.0, 60.0, 30.0, "side bar text", Type { size: 8.0 })
+  pages.put_line(0.0, 200.0, "1 First note", 8.0)
+  pages.put_line(0.0, 210.0, "2 Second", 8.0)
+  pages.page = 2
+  pages.put_line(0.0, 0.0, "Rivers")
+  pages.put_line(0.0, 60.0, "the end")
+  Reader(layout.analyze(pages.words))
+}
+
+fn after(commands: [Command]) -> Reader {
+  var reader = with_detours()
+  for command in commands { reader.apply(command, window) }
+  reader
+}
+
+fn passage_text(reader: Reader) -> Text { summary(reader.passage().words) }
+
+const next_word: Command = :forward(:word)
+const take_note: Command = :take_detour(:note)
+
+test "continuous reading passes by the notes, the sidebar and the running head" {
+  expect stops(with_detours(), next_word)
+    == "one a¹ b² hen ten men red sand and mud run out far off to sea the end"
+}
+
+test "the detour that's offered is the next on the screen, or else the nearest" {
+  expect passage_text(after([take_note])) == "1 First note"
+  expect passage_text(after([next_word, next_word, take_note])) == "2 Second"
+  expect passage_text(after([:forward(:screen), take_note])) == "2 Second"
+  expect passage_text(after([:forward(:page), :back(:word), take_note])) == "side bar text"
+}
+
+test "the same command goes round the page's detours" {
+  expect passage_text(after([take_note, take_note, take_note])) == "side bar text"
+  expect passage_text(after([take_note, take_note, take_note, take_note])) == "1 First note"
+  expect after([:forward(:page), take_note]) fails :no_note
+}
+
+test "margin text is there for the asking" {
+  word = after([:forward(:page), :take_detour(:margin_text)]).word()
+  expect word.text == "Rivers" and word.page == 2
+}
+
+test "every way out of a detour leads back to the same word" {
+  way_out: Command = each(:leave_detour, :forward(:block), :back(:word), :forward(:page))
+  reader = after([next_word, take_note, :zoom_in, take_note, way_out])
+  expect reader.visit is none and reader.word().text == "a¹"
+}
+
+test "whatever is done, a detour and a change of size keep the word" (commands: List<Command>) {
+  var reader = with_detours(), left_from: Word? = none
+  for command in commands {
+    before = reader
+    reader.apply(command, window) catch _ { expect reader.word() == before.word() }
+    if command is :zoom_in | :zoom_out { expect reader.word() == before.word() }
+    if before.visit is none and reader.visit is not none { left_from = before.word() }
+    if before.visit is not none and reader.visit is none { expect some(reader.word()) == left_from }
+  }
 }

@@ -21,6 +21,9 @@ table command_for(key: Key) -> Command? {
   :char('p')                           => :back(:page)
   :home                                => :to_start
   :end                                 => :to_end
+  :enter                               => :take_detour(:note)
+  :char('m')                           => :take_detour(:margin_text)
+  :escape                              => :leave_detour
   :char('+') or :char('=')             => :zoom_in
   :char('-')                           => :zoom_out
   else                                 => none
@@ -52,7 +55,7 @@ fn reading(edit app: App, window: Window) {
 
   ui.canvas((edit frame) => {
     wrapped = app.reader.wrapped(window)
-    place = app.reader.place
+    place = app.reader.place()
     letters.draw(edit frame, wrapped.screen_at(place), app.reader.zoom(window), place.word)
   })
 }
