@@ -3,8 +3,13 @@ import ./blocks { Block }
 import ./words { Word }
 
 // Blocks that are read one after another. A word is known by its position in `words`, and `starts`
-// has the position at which each block begins.
-pub type Passage { pub readonly words: List<Word>, starts: List<Size> }
+// has the position at which each block begins. A footnote or a sidebar is offered at each of
+// `anchors`.
+pub type Passage {
+  pub readonly words: List<Word>,
+  starts: List<Size>,
+  pub readonly anchors: Set<Size> = Set(),
+}
   claim not @words.is_empty()
   claim every start in @starts { start <= @words.size }
 
@@ -77,6 +82,12 @@ pub fn Document.new(word_count: Size, take main: Passage, take detours: List<Det
   }
 
   detours.sort_by(detour => detour.anchor)
+  main.anchors = Set.of(detours.filter_map(detour => if detour.role.kind() is :note {
+    detour.anchor
+  } else {
+    none
+  }))
+
   Document { main, detours }
 }
 

@@ -118,17 +118,17 @@ t     u     v      w      x      y     z     0      1      2      3      4      
 ......  .....  .....  #...  ..#..  ....  ....  ....  .....  #....  .....  #...  .....  .....
 ......  .....  .....  #...  ..#..  ....  ....  ....  .....  #....  .....  #...  .....  .....
 
-φ      χ      ω        Δ        Σ      Ω      ►     �
-.....  .....  .......  .......  .....  .....  ....  .....
-.....  .....  .......  ...#...  #####  .###.  #...  #####
-..#..  .....  .......  ...#...  #....  #...#  ##..  #...#
-.###.  #...#  .#...#.  ..#.#..  .#...  #...#  ###.  #...#
-#.#.#  .#.#.  #.....#  ..#.#..  ..#..  #...#  ####  #...#
-#.#.#  .#.#.  #..#..#  .#...#.  .#...  .#.#.  ###.  #...#
-#.#.#  ..#..  #..#..#  .#...#.  #....  .#.#.  ##..  #...#
-.###.  .#.#.  .##.##.  #######  #####  ##.##  #...  #####
-..#..  .#.#.  .......  .......  .....  .....  ....  .....
-..#..  #...#  .......  .......  .....  .....  ....  .....
+φ      χ      ω        Δ        Σ      Ω      ►     ∎      �
+.....  .....  .......  .......  .....  .....  ....  .....  .....
+.....  .....  .......  ...#...  #####  .###.  #...  .....  #####
+..#..  .....  .......  ...#...  #....  #...#  ##..  .....  #...#
+.###.  #...#  .#...#.  ..#.#..  .#...  #...#  ###.  #####  #...#
+#.#.#  .#.#.  #.....#  ..#.#..  ..#..  #...#  ####  #####  #...#
+#.#.#  .#.#.  #..#..#  .#...#.  .#...  .#.#.  ###.  #####  #...#
+#.#.#  ..#..  #..#..#  .#...#.  #....  .#.#.  ##..  #####  #...#
+.###.  .#.#.  .##.##.  #######  #####  ##.##  #...  #####  #####
+..#..  .#.#.  .......  .......  .....  .....  ....  .....  .....
+..#..  #...#  .......  .......  .....  .....  ....  .....  .....
 
 ⁰    ¹    ²    ³    ⁴    ⁵    ⁶    ⁷    ⁸    ⁹    ⁻    ₀    ₁    ₂    ₃    ₄    ₅    ₆    ₇    ₈
 ###  .#.  ##.  ###  #.#  ###  .##  ###  ###  ###  ...  ...  ...  ...  ...  ...  ...  ...  ...  ...

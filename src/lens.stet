@@ -13,10 +13,14 @@ pub const terminal_rows_per_line = font.height / 2
 const word_space = 2
 const hyphen: Glyph = font.spell("-")[0]
 
+// The status line may be too small for the student to read, so these say the same in the text.
+const detour_cue: Glyph = font.spell("►")[0]
+const end_cue: Glyph = font.spell("∎")[0]
+
 // The part of the terminal that the large letters have.
 pub data Window { columns: Size, rows: Size } where holds_a_letter(columns, rows)
 
-pub fn holds_a_letter(columns: Size, rows: Size) -> Bool {
+pub fn holds_a_letter(columns: Int, rows: Int) -> Bool {
   columns >= least_width and rows >= terminal_rows_per_line
 }
 
@@ -34,7 +38,8 @@ pub fn Place.is_before(self, other: Place) -> Bool {
   @word < other.word or (@word == other.word and @letter < other.letter)
 }
 
-// A word, or as much of it as a row can hold. `is_cut` means that it goes on in the next row.
+// A word, or as much of it as a row can hold, or the cues that follow it. `is_cut` means that it
+// goes on in the next row.
 pub data Piece { start: Place, left: Size, glyphs: List<Glyph>, is_cut: Bool }
 
 // The piece's dots from left to right, with a blank column at each side of every letter.
@@ -52,9 +57,9 @@ pub fn wrap(passage: Passage, block: Span, window: Window, zoom: Zoom) -> Wrappe
   width = window.columns / zoom
   var rows = List<List<Piece>>(), next_left = width
   for word in block.start..block.end {
-    for piece in take cut(word, font.spell(passage.words[word].text), width) {
-      piece_width = width_of(piece.glyphs)
-      if piece.start.letter > 0 or piece.is_cut or next_left + piece_width > width {
+    for piece in take pieces_of(passage, word, width) {
+      piece_width = if piece.is_cut { width } else { width_of(piece.glyphs) }
+      if next_left + piece_width > width {
         rows.push([])
         next_left = 0
       }
@@ -65,6 +70,24 @@ pub fn wrap(passage: Passage, block: Span, window: Window, zoom: Zoom) -> Wrappe
   }
 
   Wrapped { rows, rows_per_screen: window.rows / (terminal_rows_per_line * zoom) }
+}
+
+// Cues are a piece of their own, so that they never cause a word to be cut.
+fn pieces_of(passage: Passage, word: Size, width: Size) -> List<Piece> {
+  glyphs = font.spell(passage.words[word].text)
+  var pieces = cut(word, glyphs, width), cues = List<Glyph>()
+  if passage.anchors.has(word) { cues.push(detour_cue) }
+  if word == passage.words.size - 1 { cues.push(end_cue) }
+  if not cues.is_empty() {
+    pieces.push(Piece {
+      start: Place { word, letter: glyphs.size },
+      left: 0,
+      glyphs: cues,
+      is_cut: false,
+    })
+  }
+
+  pieces
 }
 
 fn width_of(glyphs: [Glyph]) -> Int { 1 + glyphs.sum(glyph => glyph.size + 1) }

@@ -4,6 +4,7 @@ import ./blocks
 fn passage_of(text: Str) -> Passage {
   var pages = Pages {}
   _ = pages.put(0.0, 0.0, 300.0, text)
+  pages.put_line(0.0, 1000.0, "next")
   Passage(blocks.find(pages.words))
 }
 
@@ -34,6 +35,14 @@ test "the text holds still until the place leaves the screen" {
   expect text.screen_starts() == [Place { word: 0 }, Place { word: 2 }, Place { word: 4 }]
   expect text.screen_at(Place { word: each(2, 3) }).map(row => row[0].start.word) == [2, 3]
   expect text.screen_at(Place { word: 4 }).size == 1
+}
+
+test "a cue follows the last word, on the next row if there's no room for it" {
+  passage = passage_of("an")
+  (columns, row_count) = each((31, 1), (30, 2))
+  rows = wrap(passage, passage.block_at(1), Window { columns, rows: 5 }, 1).rows
+  expect rows.size == row_count
+  expect rows.flat_map(row => row.map(piece => piece.glyphs)) == [font.spell("next"), [end_cue]]
 }
 
 test "the narrowest window holds every letter" {

@@ -1,6 +1,6 @@
 // What the screen shows, and what each key does.
 import extra/term_ui as ui
-import extra/tui { Key, Style }
+import extra/tui { Frame, Key, Style }
 import ./lens { Window }
 import ./letters
 import ./reader { Command, Reader, Refusal }
@@ -29,18 +29,22 @@ table command_for(key: Key) -> Command? {
   else                                 => none
 }
 
+// The bar down the left of the window during a detour, and the space after it.
+const bar_columns = 3
+const status_rows = 2
+
 // This runs several times for each key, so it changes the state only inside a handler.
 pub fn show(edit app: App) {
   ui.with_size((columns, rows) => {
-    if lens.holds_a_letter(columns, rows) {
-      reading(edit app, Window { columns, rows })
+    text_columns = columns - bar_columns
+    text_rows = rows - status_rows
+    if lens.holds_a_letter(text_columns, text_rows) {
+      reading(edit app, Window { columns: text_columns, rows: text_rows })
     } else {
       ui.text("Please make the window larger.")
     }
   })
 
-  ui.label(status(app), style: Style { bold: true })
-  ui.label("Space read on   b back   + - size   q quit")
   if ui.is_pressed(:char('q')) { ui.quit() }
 }
 
@@ -53,19 +57,46 @@ fn reading(edit app: App, window: Window) {
     true
   })
 
-  ui.canvas((edit frame) => {
-    wrapped = app.reader.wrapped(window)
-    place = app.reader.place()
-    letters.draw(edit frame, wrapped.screen_at(place), app.reader.zoom(window), place.word)
+  ui.row(height: :fixed(window.rows), () => {
+    ui.canvas(width: :fixed(bar_columns), (edit frame) => {
+      if app.reader.visit is not none { draw_bar(edit frame) }
+    })
+
+    ui.canvas(
+      width: :fixed(window.columns),
+      (edit frame) => draw_text(edit frame, app.reader, window),
+    )
   })
+
+  ui.label(status(app), style: Style { bold: true })
+  ui.label(hints(app.reader, window))
+}
+
+fn draw_bar(edit frame: Frame) {
+  for row in 0..frame.rows { frame.put(0, row, "██", Style {}) }
+}
+
+fn draw_text(edit frame: Frame, reader: Reader, window: Window) {
+  wrapped = reader.wrapped(window)
+  place = reader.place()
+  letters.draw(edit frame, wrapped.screen_at(place), reader.zoom(window), place.word)
 }
 
 // The word is here in ordinary letters too, for a character that the font lacks.
 fn status(app: App) -> Text {
   word = app.reader.word()
-  if app.refusal is some(refusal) {
-    "Page {word.page}   {refusal.message}"
-  } else {
-    "Page {word.page}   {word.text}"
+  var parts: List<Text> = ["Page {word.page}"]
+  if app.reader.detour() is some(detour) { parts.push(detour.role.title) }
+  parts.push(if app.refusal is some(refusal) { refusal.message } else { word.text[..] })
+  parts.join("   ")
+}
+
+fn hints(reader: Reader, window: Window) -> Text {
+  var parts: List<Text> = ["Space read on"]
+  if reader.visit is not none { parts.push("Esc return") }
+  if reader.offer(:note, window) is some(index) and reader.visit?.detour != some(index) {
+    parts.push("Enter {reader.document.detours[index].role.title.lower_ascii()}")
   }
+
+  (parts + ["+ - size", "q quit"]).join("   ")
 }

@@ -30,7 +30,7 @@ fn page_with(text: Str) -> Pages {
 }
 
 fn top_lines(frame: tui.Frame, count: Size) -> List<Text> {
-  frame.text().lines()[..count].map(line => copy line.trim_end())
+  frame.text().lines()[..count].map(line => copy line.trim_prefix("   ").trim_end())
 }
 
 test "words are drawn in large letters, and + doubles them" {
@@ -63,6 +63,25 @@ test "the status line has the word, or why a key did nothing" {
   expect desk.status_after(right) == "Page 1 to"
   expect desk.status_after(" ") == "Page 1 This is the end."
   expect desk.status_after(right) == "Page 1 you"
+}
+
+fn page_with_note() -> Pages {
+  var pages = page_with("Hi to* you")
+  pages.put_line(0.0, 100.0, "* Yes", 8.0)
+  pages
+}
+
+test "a detour is offered with an arrow, and has a bar beside it" {
+  var desk = desk_with(page_with_note())
+  screen = desk.press(right).text()
+  expect screen.contains("███▀")
+    and screen.contains("Enter footnote")
+    and not screen.starts_with("██")
+
+  on_detour = desk.press("\r").text()
+  expect on_detour.starts_with("██") and on_detour.contains("Esc return")
+  expect desk.status_after(right) == "Page 1 Footnote Yes"
+  expect desk.status_after(each("\x1b", " ", right)) == "Page 1 to*"
 }
 
 test "the place is kept while the window is too small" {
