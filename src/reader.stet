@@ -7,6 +7,7 @@ import ./words { Word }
 pub type Command =
   | forward(Step)
   | back(Step)
+  | tour  // Goes forward a screen, but takes each footnote and sidebar on the way.
   | to_start
   | to_end
   | take_detour(Kind)
@@ -34,6 +35,9 @@ pub type Reader {
   pub readonly main_place: Place = Place { word: 0 },
   pub readonly visit: Visit? = none,
   chosen_zoom: Zoom = 1,
+  // Whether the tour has been round the detours at `main_place`, since the student came to that
+  // word.
+  has_toured_here: Bool = false,
 }
   // The student is always on a word.
   claim @main_place.word < @document.main.words.size
@@ -101,6 +105,7 @@ pub fn Reader.apply(edit self, command: Command, window: Window) {
   match command {
     :forward(step) => @go(travel.forward(@passage(), @place(), step, window, zoom), :at_end)
     :back(step) => @go(travel.back(@passage(), @place(), step, window, zoom), :at_start)
+    :tour => if @visit is some(visit) { @tour_detour(visit, window) } else { @tour_main(window) }
     :to_start => @move_to(Place { word: 0 })
     :to_end => @move_to(Place { word: @passage().words.size - 1 })
     :take_detour(kind) => {
@@ -108,7 +113,7 @@ pub fn Reader.apply(edit self, command: Command, window: Window) {
         else fail if kind is :note { Refusal.no_note } else { Refusal.no_margin_text }
       @visit = Visit { detour }
     }
-    :leave_detour => @visit = none
+    :leave_detour => @leave_detour()
     :zoom_in => {
       if zoom == window.largest_zoom() { fail Refusal.largest_zoom }
       @chosen_zoom = zoom + 1
@@ -123,11 +128,62 @@ fn Reader.go(edit self, destination: Place?, refusal: Refusal) {
 
   if destination is some(place) { return @move_to(place) }
   if @visit is none { fail refusal }
+  @leave_detour()
+}
+
+fn Reader.leave_detour(edit self) {
+  if @detour() is some(detour) and is_note_at(detour, @main_place.word) { @has_toured_here = true }
   @visit = none
+}
+
+fn Reader.tour_main(edit self, window: Window) {
+  require @visit is none
+
+  word = @main_place.word
+  if not @has_toured_here
+      and @document.detours.find_where(each => is_note_at(each, word)) is some(detour) {
+    @visit = Visit { detour }
+    return
+  }
+
+  next_screen = travel.forward(@document.main, @main_place, :screen, window, @zoom(window))
+  for passed in word + 1..(next_screen?.word else @document.main.words.size) {
+    if @document.main.anchors.has(passed) { return @move_to(Place { word: passed }) }
+  }
+
+  @go(next_screen, :at_end)
+}
+
+// Several detours may be offered at one word.
+fn Reader.tour_detour(edit self, visit: Visit, window: Window) {
+  require @visit == some(visit)
+
+  next_screen = travel.forward(@passage(), visit.place, :screen, window, @zoom(window))
+  if next_screen is some(place) { return @move_to(place) }
+
+  if is_note_at(@document.detours[visit.detour], @main_place.word) {
+    for detour in visit.detour + 1..@document.detours.size {
+      if is_note_at(@document.detours[detour], @main_place.word) {
+        @visit = Visit { detour }
+        return
+      }
+    }
+  }
+
+  @leave_detour()
+}
+
+fn is_note_at(detour: Detour, word: Size) -> Bool {
+  detour.anchor == word and detour.role.kind() is :note
 }
 
 fn Reader.move_to(edit self, place: Place) {
   require place.word < @passage().words.size
 
-  if edit @visit is some(visit) { visit.place = place } else { @main_place = place }
+  if edit @visit is some(visit) {
+    visit.place = place
+  } else {
+    if place.word != @main_place.word { @has_toured_here = false }
+    @main_place = place
+  }
 }

@@ -1,5 +1,6 @@
 import ./layout
 import ./typesetter { Pages, Type, summary }
+import ./font
 
 // At the least magnification, this has two rows, each of which holds two short words.
 const window = Window { columns: 48, rows: 10 }
@@ -113,6 +114,51 @@ test "every way out of a detour leads back to the same word" {
   way_out: Command = each(:leave_detour, :forward(:block), :back(:word), :forward(:page))
   reader = after([next_word, take_note, :zoom_in, take_note, way_out])
   expect reader.visit is none and reader.word().text == "a¹"
+}
+
+// Returns the letters of each screen that repeating the command shows, leaving out the cues.
+fn letters_shown(take reader: Reader, command: Command, screen: Window) -> List<font.Glyph> {
+  var letters = List<font.Glyph>(), seen = Set<(Size?, Place)>()
+  loop {
+    for row in reader.wrapped(screen).screen_at(reader.place()) {
+      if seen.has((reader.visit?.detour, row[0].start)) { continue }
+      seen.add((reader.visit?.detour, row[0].start))
+      for piece in row { letters.extend(piece.glyphs) }
+    }
+
+    reader.apply(command, screen) catch _ {
+      return letters.filter(glyph => not font.spell("►∎").has(glyph))
+    }
+  }
+}
+
+test "reading on shows every letter of the main text in order, and the tour adds the detours'" {
+  screen = Window { columns: each(16, 23, 48, 77, 300), rows: each(5, 10, 22) }
+  var reader = with_detours()
+  for _ in 0..each(0, 1, 3) {
+    reader.apply(:zoom_in, screen) catch _ {}
+  }
+
+  main = "onea¹b²hentenmenredsandandmudrunoutfarofftoseatheend"
+  expect letters_shown(reader, :forward(:screen), screen) == font.spell(main)
+  expect letters_shown(reader, :tour, screen).sorted()
+    == font.spell("{main}1Firstnote2Secondsidebartext").sorted()
+}
+
+test "the tour takes each detour at its word, and comes back to that word" {
+  expect stops(with_detours(), :tour) == "one a¹ 1 a¹ b² 2 b² men mud off sea side sea the"
+}
+
+test "the tour takes all of the detours at one word, and takes them again the next time" {
+  var pages = Pages {}
+  pages.put_line(0.0, 0.0, "we are to go")
+  pages.put_line(0.0, 100.0, "1 a", 8.0)
+  pages.put_line(0.0, 110.0, "2 b", 8.0)
+  var reader = Reader(layout.analyze(pages.words))
+  reader.apply(:to_end, window)
+  expect stops(reader, :tour) == "go 1 2 go"
+  for command in [take_note, :leave_detour, :back(:word)] { reader.apply(command, window) }
+  expect stops(reader, :tour) == "to go 1 2 go"
 }
 
 test "whatever is done, a detour and a change of size keep the word" (commands: List<Command>) {

@@ -11,6 +11,7 @@ pub data App { reader: Reader, refusal: Refusal? = none }
 table command_for(key: Key) -> Command? {
   :char(' ') or :page_down             => :forward(:screen)
   :char('b') or :backspace or :page_up => :back(:screen)
+  :tab                                 => :tour
   :right                               => :forward(:word)
   :left                                => :back(:word)
   :down                                => :forward(:row)
