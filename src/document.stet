@@ -1,5 +1,6 @@
 // A reading, laid out for the student to move through.
 import ./blocks { Block }
+import ./geometry { Rect, around }
 import ./words { Word }
 
 // Blocks that are read one after another. A word is known by its position in `words`, and `starts`
@@ -52,6 +53,18 @@ pub fn Passage.page_at(self, word: Size) -> Span {
   span
 }
 
+// The rectangle of each block on the page with this number.
+pub fn Passage.blocks_on(self, page: Size) -> List<Rect> {
+  var rects = List<Rect>(), word = @words.partition_point(each => each.page < page)
+  while word < @words.size and @words[word].page == page {
+    block = @block_at(word)
+    rects.push(around(@words[block.start..block.end].map(each => each.rect)))
+    word = block.end
+  }
+
+  rects
+}
+
 pub table Role | title: Str {
   footnote     | "Footnote"
   sidebar      | "Sidebar"
@@ -69,12 +82,22 @@ pub fn Role.kind(self) -> Kind {
 // is the position of.
 pub data Detour { role: Role, passage: Passage, anchor: Size }
 
-// The detours are in the order of their anchors.
-pub type Document { pub readonly main: Passage, pub readonly detours: List<Detour> }
+// The detours are in the order of their anchors. `usual_extent` is the area that the text of a
+// typical page covers.
+pub type Document {
+  pub readonly main: Passage,
+  pub readonly detours: List<Detour>,
+  pub readonly usual_extent: Rect,
+}
   claim every detour in @detours { detour.anchor < @main.words.size }
 
 // `word_count` is how many words the file has.
-pub fn Document.new(word_count: Size, take main: Passage, take detours: List<Detour>) -> Document {
+pub fn Document.new(
+  word_count: Size,
+  take main: Passage,
+  take detours: List<Detour>,
+  usual_extent: Rect,
+) -> Document {
   require every detour in detours { detour.anchor < main.words.size }
 
   if not has_each_word_once(word_count, main, detours) {
@@ -88,7 +111,7 @@ pub fn Document.new(word_count: Size, take main: Passage, take detours: List<Det
     none
   }))
 
-  Document { main, detours }
+  Document { main, detours, usual_extent }
 }
 
 // The positions in `detours` of those that are offered on the same page as this word of the main

@@ -2,7 +2,7 @@
 import ./blocks { Block, extent }
 import ./document { Detour, Document, Passage, Role }
 import ./footnotes { Footnote }
-import ./geometry { Rect }
+import ./geometry { Rect, median }
 import ./margins { BlockId, Page }
 import ./order
 import ./sidebars
@@ -24,6 +24,7 @@ pub fn analyze(words: [Word]) -> Document {
     .chunks_by(word => word.page)
     .map(page => Page { number: page[0].page, blocks: blocks.find(page) })
   skipped = leaving_some_text(margins.find_repeated(pages, body_size), pages)
+  sheet = usual_extent(pages)
 
   var layouts = List<PageLayout>()
   for page_index, page in take pages {
@@ -39,12 +40,22 @@ pub fn analyze(words: [Word]) -> Document {
     layouts.push(lay_out_page(text, repeated, body_size))
   }
 
-  assemble(words.size, layouts)
+  assemble(words.size, layouts, sheet)
 }
 
 // This looks above the median, since notes in small type may be longer than the text itself.
 fn body_size_of(words: [Word]) -> F64 {
   words.map(word => word.rect.height()).sorted_by(height => height)[words.size * 2 / 3]
+}
+
+fn usual_extent(pages: [Page]) -> Rect {
+  extents = pages.map(page => extent(page.blocks))
+  Rect {
+    left: median(extents.map(rect => rect.left)),
+    top: median(extents.map(rect => rect.top)),
+    right: median(extents.map(rect => rect.right)),
+    bottom: median(extents.map(rect => rect.bottom)),
+  }
 }
 
 // If all of the text is repeated, each page's longest block is taken to be its main text.
@@ -113,7 +124,7 @@ fn last_id(block: Block) -> Size {
   words[words.size - 1].id
 }
 
-fn assemble(word_count: Size, pages: [PageLayout]) -> Document {
+fn assemble(word_count: Size, pages: [PageLayout], sheet: Rect) -> Document {
   main = Passage(pages.flat_map(page => page.main))
   var detours = List<Detour>(), page_start = 0
   for page in pages {
@@ -134,5 +145,5 @@ fn assemble(word_count: Size, pages: [PageLayout]) -> Document {
     page_start += ids.size
   }
 
-  Document(word_count, main, detours)
+  Document(word_count, main, detours, sheet)
 }

@@ -3,10 +3,11 @@ import extra/term_ui as ui
 import extra/tui { Frame, Key, Style }
 import ./lens { Window }
 import ./letters
+import ./page_map
 import ./reader { Command, Reader, Refusal }
 
 // `refusal` says why the last command did nothing.
-pub data App { reader: Reader, refusal: Refusal? = none }
+pub data App { reader: Reader, refusal: Refusal? = none, wants_map: Bool = true }
 
 table command_for(key: Key) -> Command? {
   :char(' ') or :page_down             => :forward(:screen)
@@ -34,22 +35,28 @@ table command_for(key: Key) -> Command? {
 const bar_columns = 3
 const status_rows = 2
 
+// The map and its border. It's left out unless it leaves the text at least twice as much.
+const map_columns = page_map.columns + 2
+const map_rows = page_map.rows + 2
+
 // This runs several times for each key, so it changes the state only inside a handler.
 pub fn show(edit app: App) {
   ui.with_size((columns, rows) => {
-    text_columns = columns - bar_columns
     text_rows = rows - status_rows
+    has_map = app.wants_map and columns >= 3 * map_columns and text_rows >= map_rows
+    text_columns = columns - bar_columns - if has_map { map_columns } else { 0 }
     if lens.holds_a_letter(text_columns, text_rows) {
-      reading(edit app, Window { columns: text_columns, rows: text_rows })
+      reading(edit app, Window { columns: text_columns, rows: text_rows }, has_map)
     } else {
       ui.text("Please make the window larger.")
     }
   })
 
+  if ui.is_pressed(:char('v')) { app.wants_map = not app.wants_map }
   if ui.is_pressed(:char('q')) { ui.quit() }
 }
 
-fn reading(edit app: App, window: Window) {
+fn reading(edit app: App, window: Window, has_map: Bool) {
   ui.intercept_keys(event => {
     :key(key, :plain) = event else return false
     command = command_for(key) else return false
@@ -67,10 +74,19 @@ fn reading(edit app: App, window: Window) {
       width: :fixed(window.columns),
       (edit frame) => draw_text(edit frame, app.reader, window),
     )
+    if has_map { map_panel(app.reader) }
   })
 
   ui.label(status(app), style: Style { bold: true })
   ui.label(hints(app.reader, window))
+}
+
+fn map_panel(reader: Reader) {
+  ui.column(width: :fixed(map_columns), () => {
+    ui.panel("Page {reader.word().page}", height: :fixed(map_rows), () => {
+      ui.canvas((edit frame) => page_map.draw(edit frame, reader.document.value, reader.word()))
+    })
+  })
 }
 
 fn draw_bar(edit frame: Frame) {

@@ -84,6 +84,14 @@ test "a detour is offered with an arrow, and has a bar beside it" {
   expect desk.status_after(each("\x1b", " ", right)) == "Page 1 to*"
 }
 
+test "v hides the map, which leaves room for larger letters" {
+  var desk = desk_with(page_with("Hi to you"))
+  expect desk.press(right).text().contains("▒")
+  expect desk.status_after("+++") == "Page 1 Larger letters need a larger window."
+  expect not desk.press("v").text().contains("▒")
+  expect desk.status_after("+") == "Page 1 to"
+}
+
 test "the place is kept while the window is too small" {
   var desk = desk_with(page_with("Hi to you"))
   _ = desk.press("{right}++")
