@@ -48,6 +48,11 @@ pub type Reader {
 
 pub fn Reader.new(take document: Document) -> Reader { Reader { document: Frozen.of(document) } }
 
+// Starts another reading at the same magnification.
+pub fn Reader.open_another(self, take document: Document) -> Reader {
+  Reader { document: Frozen.of(document), chosen_zoom: @chosen_zoom }
+}
+
 // The detour that the student is on.
 pub fn Reader.detour(self) -> read Detour? { @document.detours[try @visit?.detour] }
 

@@ -1,13 +1,39 @@
 // What the screen shows, and what each key does.
 import extra/term_ui as ui
 import extra/tui { Frame, Key, Style }
+import ./help
 import ./lens { Window }
 import ./letters
 import ./page_map
 import ./reader { Command, Reader, Refusal }
 
-// `refusal` says why the last command did nothing.
-pub data App { reader: Reader, refusal: Refusal? = none, wants_map: Bool = true }
+// `help` is the place in the list of keys, while that's open. `refusal` says why the last command
+// did nothing.
+pub data App {
+  reader: Reader,
+  help: Reader? = none,
+  refusal: Refusal? = none,
+  wants_map: Bool = true,
+}
+
+fn App.shown(self) -> read Reader {
+  if @help is some(open) { open } else { @reader }
+}
+
+fn App.apply(edit self, command: Command, window: Window) {
+  @refusal = none
+  if edit @help is some(open) {
+    var is_done = command is :leave_detour
+    open.apply(command, window) catch refusal { is_done = refusal is :at_end }
+    if is_done { @help = none }
+  } else {
+    @reader.apply(command, window) catch refusal { @refusal = refusal }
+  }
+}
+
+fn App.toggle_help(edit self) {
+  @help = if @help is none { @reader.open_another(help.as_document()) } else { none }
+}
 
 table command_for(key: Key) -> Command? {
   :char(' ') or :page_down             => :forward(:screen)
@@ -31,7 +57,7 @@ table command_for(key: Key) -> Command? {
   else                                 => none
 }
 
-// The bar down the left of the window during a detour, and the space after it.
+// The bar down the left of the window during a detour or the help, and the space after it.
 const bar_columns = 3
 const status_rows = 2
 
@@ -43,7 +69,8 @@ const map_rows = page_map.rows + 2
 pub fn show(edit app: App) {
   ui.with_size((columns, rows) => {
     text_rows = rows - status_rows
-    has_map = app.wants_map and columns >= 3 * map_columns and text_rows >= map_rows
+    has_map =
+      app.wants_map and app.help is none and columns >= 3 * map_columns and text_rows >= map_rows
     text_columns = columns - bar_columns - if has_map { map_columns } else { 0 }
     if lens.holds_a_letter(text_columns, text_rows) {
       reading(edit app, Window { columns: text_columns, rows: text_rows }, has_map)
@@ -52,6 +79,7 @@ pub fn show(edit app: App) {
     }
   })
 
+  if ui.is_pressed(:char('?')) { app.toggle_help() }
   if ui.is_pressed(:char('v')) { app.wants_map = not app.wants_map }
   if ui.is_pressed(:char('q')) { ui.quit() }
 }
@@ -60,25 +88,25 @@ fn reading(edit app: App, window: Window, has_map: Bool) {
   ui.intercept_keys(event => {
     :key(key, :plain) = event else return false
     command = command_for(key) else return false
-    app.refusal = none
-    app.reader.apply(command, window) catch refusal { app.refusal = refusal }
+    app.apply(command, window)
     true
   })
 
   ui.row(height: :fixed(window.rows), () => {
     ui.canvas(width: :fixed(bar_columns), (edit frame) => {
-      if app.reader.visit is not none { draw_bar(edit frame) }
+      if app.reader.visit is not none or app.help is not none { draw_bar(edit frame) }
     })
 
     ui.canvas(
       width: :fixed(window.columns),
-      (edit frame) => draw_text(edit frame, app.reader, window),
+      (edit frame) => draw_text(edit frame, app.shown(), window),
     )
     if has_map { map_panel(app.reader) }
   })
 
-  ui.label(status(app), style: Style { bold: true })
-  ui.label(hints(app.reader, window))
+  is_helping = app.help is not none
+  ui.label(if is_helping { "Help" } else { status(app) }, style: Style { bold: true })
+  ui.label(if is_helping { "Space read on   Esc return" } else { hints(app.reader, window) })
 }
 
 fn map_panel(reader: Reader) {
@@ -115,5 +143,5 @@ fn hints(reader: Reader, window: Window) -> Text {
     parts.push("Enter {reader.document.detours[index].role.title.lower_ascii()}")
   }
 
-  (parts + ["+ - size", "q quit"]).join("   ")
+  (parts + ["+ - size", "? help", "q quit"]).join("   ")
 }

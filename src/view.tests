@@ -92,6 +92,13 @@ test "v hides the map, which leaves room for larger letters" {
   expect desk.status_after("+") == "Page 1 to"
 }
 
+test "the help is in letters as large as the reading's, and leaves the place alone" {
+  var desk = desk_with(page_with_note())
+  before = desk.press("{right}\r{right}+").text()
+  expect desk.press("?").text().contains("██████████") and desk.status_after("  ") == "Help"
+  expect desk.press(each("\x1b", "?", "\x1b[F ")).text() == before
+}
+
 test "the place is kept while the window is too small" {
   var desk = desk_with(page_with("Hi to you"))
   _ = desk.press("{right}++")
