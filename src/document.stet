@@ -120,6 +120,13 @@ pub fn Document.detours_near(self, word: Size, kind: Kind) -> List<Size> {
   require word < @main.words.size
 
   claim every index in result { index < @detours.size }
+  claim every i in 0..result.size {
+    every j in 0..i { result[j] < result[i] }
+  }
+
+  claim every index, detour in @detours {
+    if detour.anchor == word and detour.role.kind() == kind { result.has(index) }
+  }
 
   page = @main.page_at(word)
   var found = List<Size>()

@@ -11,6 +11,11 @@ pub fn forward(passage: Passage, from: Place, step: Step, window: Window, zoom: 
 
   claim if result is some(to) { from.is_before(to) and to.word < passage.words.size }
 
+  // A step of a word misses none, and doesn't stop short of the last.
+  claim if step is :word and from.word + 1 < passage.words.size {
+    result is some(to) and to.word <= from.word + 1
+  }
+
   stretch = stretch_at(passage, from.word, step)
   for stop in stops_in(passage, stretch, step, window, zoom) {
     if from.is_before(stop) { return stop }
@@ -37,6 +42,7 @@ fn stretch_at(passage: Passage, word: Size, step: Step) -> Span {
   require word < passage.words.size
 
   claim result.has(word) and result.end <= passage.words.size
+  claim if step is :word { result.end == word + 1 }
 
   match step {
     :word => Span { start: word, end: word + 1 }
