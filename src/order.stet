@@ -1,6 +1,6 @@
 // Puts a page's blocks in reading order, by cutting the page along its white space again and again.
-import ./blocks { Block, extent }
-import ./geometry { Rect }
+import ./blocks { Block }
+import ./geometry { Rect, around }
 
 // White space this tall, right across the columns, means that they start afresh below it. Like the
 // next, it's a multiple of the size of the body's type.
@@ -9,60 +9,74 @@ const section_gap = 3.0
 // This much is enough to set off a header or a footer.
 const header_gap = 1.5
 
+// What the order depends on, for the block at `index`. It's far cheaper to copy than the block.
+data Tile { index: Size, rect: Rect, is_heading: Bool, is_one_line: Bool }
+
 // The result has the same blocks.
 pub fn arrange(blocks: [Block], body_size: F64) -> List<Block> {
-  if blocks.size <= 1 { return copy blocks }
+  tiles = List.filled_by(blocks.size, index => Tile {
+    index,
+    rect: blocks[index].rect,
+    is_heading: blocks[index].is_larger_than(body_size),
+    is_one_line: blocks[index].lines.size == 1,
+  })
 
-  parts = first_cut(blocks, body_size)
+  in_order(tiles, body_size).map(tile => blocks[tile.index])
+}
+
+fn in_order(tiles: [Tile], body_size: F64) -> List<Tile> {
+  if tiles.size <= 1 { return copy tiles }
+
+  parts = first_cut(tiles, body_size)
   if parts.size == 1 {
-    return blocks.sorted_by(block => (block.rect.top, block.rect.left))
+    return tiles.sorted_by(tile => (tile.rect.top, tile.rect.left))
   }
 
-  parts.flat_map(each => arrange(each, body_size))
+  parts.flat_map(each => in_order(each, body_size))
 }
 
 // Returns the largest parts that are read one after another, or just one if no white space runs all
 // the way through.
-fn first_cut(blocks: [Block], body_size: F64) -> List<List<Block>> {
-  strips = split_into_strips(blocks)
+fn first_cut(tiles: [Tile], body_size: F64) -> List<List<Tile>> {
+  strips = split_into_strips(tiles)
   sections = join_into_sections(strips, body_size)
   if sections.size > 1 { return sections }
 
   // Columns come before strips, since paragraphs in two columns may happen to end level.
-  columns = split_into_columns(blocks)
+  columns = split_into_columns(tiles)
   if columns.size > 1 { columns } else { join_along_gutters(strips) }
 }
 
-fn split_into_strips(blocks: [Block]) -> List<List<Block>> {
-  split_at_gaps(blocks, rect => (rect.top, rect.bottom))
+fn split_into_strips(tiles: [Tile]) -> List<List<Tile>> {
+  split_at_gaps(tiles, rect => (rect.top, rect.bottom))
 }
 
-fn split_into_columns(blocks: [Block]) -> List<List<Block>> {
-  split_at_gaps(blocks, rect => (rect.left, rect.right))
+fn split_into_columns(tiles: [Tile]) -> List<List<Tile>> {
+  split_at_gaps(tiles, rect => (rect.left, rect.right))
 }
 
-fn split_at_gaps(blocks: [Block], span_of: fn(Rect) -> (F64, F64)) -> List<List<Block>> {
-  var parts = List<List<Block>>(), covered_to = -F64.infinity()
-  for block in take blocks.sorted_by(each => span_of(each.rect).0) {
-    (start, end) = span_of(block.rect)
+fn split_at_gaps(tiles: [Tile], span_of: fn(Rect) -> (F64, F64)) -> List<List<Tile>> {
+  var parts = List<List<Tile>>(), covered_to = -F64.infinity()
+  for tile in take tiles.sorted_by(each => span_of(each.rect).0) {
+    (start, end) = span_of(tile.rect)
     if start >= covered_to { parts.push([]) }
     covered_to = max(covered_to, end)
-    parts[parts.size - 1].push(block)
+    parts[parts.size - 1].push(tile)
   }
 
   parts
 }
 
-fn join_into_sections(strips: [List<Block>], body_size: F64) -> List<List<Block>> {
-  var sections: List<List<Block>> = [strips[0]]
+fn join_into_sections(strips: [List<Tile>], body_size: F64) -> List<List<Tile>> {
+  var sections: List<List<Tile>> = [strips[0]]
   for index in 1..strips.size {
     above = strips[index - 1]
     below = strips[index]
     gap = extent(above).gap_down(extent(below)) / body_size
-    is_at_header_or_footer = (index == 1 and is_small_single_lines(above, body_size))
-      or (index == strips.size - 1 and is_small_single_lines(below, body_size))
+    is_at_header_or_footer = (index == 1 and is_small_single_lines(above))
+      or (index == strips.size - 1 and is_small_single_lines(below))
     is_break = (gap >= header_gap and is_at_header_or_footer)
-      or (gap >= section_gap and not is_picture_in_column(above, below, body_size))
+      or (gap >= section_gap and not is_picture_in_column(above, below))
     if is_break { sections.push([]) }
     sections[sections.size - 1].extend(below)
   }
@@ -72,19 +86,18 @@ fn join_into_sections(strips: [List<Block>], body_size: F64) -> List<List<Block>
 
 // Where only one column has text on the other side of a gap, and that isn't a heading, the gap is
 // likely to be a picture.
-fn is_picture_in_column(above: [Block], below: [Block], body_size: F64) -> Bool {
-  not (has_gutter(above) and has_gutter(below))
-    and below.any(block => not block.is_larger_than(body_size))
+fn is_picture_in_column(above: [Tile], below: [Tile]) -> Bool {
+  not (has_gutter(above) and has_gutter(below)) and below.any(tile => not tile.is_heading)
 }
 
-fn is_small_single_lines(strip: [Block], body_size: F64) -> Bool {
-  strip.all(block => block.lines.size == 1 and not block.is_larger_than(body_size))
+fn is_small_single_lines(strip: [Tile]) -> Bool {
+  strip.all(tile => tile.is_one_line and not tile.is_heading)
 }
 
 // Something, such as a title, crosses every gutter. This gathers the strips on each side of it, so
 // that their columns can be found. A strip with text in only one column goes with its neighbors.
-fn join_along_gutters(strips: [List<Block>]) -> List<List<Block>> {
-  var parts = List<List<Block>>()
+fn join_along_gutters(strips: [List<Tile>]) -> List<List<Tile>> {
+  var parts = List<List<Tile>>()
   for strip in strips {
     var current = copy strip
     while parts.last() is some(above) and share_gutter(above, current) {
@@ -98,8 +111,10 @@ fn join_along_gutters(strips: [List<Block>]) -> List<List<Block>> {
   parts
 }
 
-fn share_gutter(above: [Block], below: [Block]) -> Bool {
+fn share_gutter(above: [Tile], below: [Tile]) -> Bool {
   (has_gutter(above) or has_gutter(below)) and has_gutter(above + below)
 }
 
-fn has_gutter(blocks: [Block]) -> Bool { split_into_columns(blocks).size > 1 }
+fn has_gutter(tiles: [Tile]) -> Bool { split_into_columns(tiles).size > 1 }
+
+fn extent(tiles: [Tile]) -> Rect { around(tiles.map(tile => tile.rect)) }
