@@ -20,7 +20,9 @@ pub fn take_from(edit page: List<Block>, body_size: F64) -> List<Footnote> {
   var notes = List<Footnote>(), text = List<Block>(), last_note: Rect? = none
   for block in page {
     follows_note = last_note is some(above) and above.gap_across(block.rect) < 0.0
-    is_note = looks_like_note(block, body_size, follows_note) and is_at_foot(block, page, body_size)
+    is_note = is_set_like_note(block, body_size)
+      and (follows_note or has_mark(block, text))
+      and is_at_foot(block, page, body_size)
     if is_note { add_notes(edit notes, block, follows_note) } else { text.push(block) }
     last_note = if is_note { block.rect } else { none }
   }
@@ -29,9 +31,17 @@ pub fn take_from(edit page: List<Block>, body_size: F64) -> List<Footnote> {
   notes
 }
 
-fn looks_like_note(block: Block, body_size: F64, follows_note: Bool) -> Bool {
-  if not block.is_smaller_than(body_size) { return has_raised_mark(block.lines[0]) }
-  follows_note or block.lines.any(line => mark_starting(line) is not none)
+fn is_set_like_note(block: Block, body_size: F64) -> Bool {
+  block.is_smaller_than(body_size) or has_raised_mark(block.lines[0])
+}
+
+// A block may begin with the rest of an earlier note. But a later line of a quotation may begin
+// with a number too, so a mark there counts only if `text` refers to it.
+fn has_mark(block: Block, text: [Block]) -> Bool {
+  mark_starting(block.lines[0]) is not none
+    or block.lines.any(
+      line => mark_starting(line) is some(mark) and find_reference(mark, text) is not none
+    )
 }
 
 // Whether it's below the body's text, with none of that further down. A lone number doesn't count
@@ -39,10 +49,7 @@ fn looks_like_note(block: Block, body_size: F64, follows_note: Bool) -> Bool {
 fn is_at_foot(block: Block, page: [Block], body_size: F64) -> Bool {
   var has_text_above = false
   for other in page {
-    if other.rect.gap_across(block.rect) >= 0.0
-        or looks_like_note(other, body_size, follows_note: true) {
-      continue
-    }
+    if other.rect.gap_across(block.rect) >= 0.0 or is_set_like_note(other, body_size) { continue }
 
     if other.rect.top < block.rect.top {
       has_text_above = true

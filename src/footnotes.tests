@@ -49,8 +49,24 @@ test "a note at the foot of one column is found, though the next column is longe
   expect notes_on(pages) == ["1 See"]
 }
 
+test "one-line notes far below two columns aren't run together" {
+  var pages = page_of_text()
+  pages.fill(210.0, 0.0, 200.0, 10, "next")
+  pages.put_line(160.0, 300.0, "1 See this", 8.0)
+  pages.put_line(210.0, 300.0, "2 And that", 8.0)
+  expect notes_on(pages) == ["1 See this", "2 And that"]
+}
+
+test "a quotation isn't a note just because one of its lines begins with a number" {
+  var pages = page_of_text()
+  pages.put_line(0.0, 140.0, "The dam broke on", 8.0)
+  pages.put_line(0.0, 150.0, "12 March.", 8.0)
+  expect notes_on(pages).is_empty()
+}
+
 test "notes with no space between them are told apart" {
   var pages = page_of_text()
+  pages.put_line(0.0, 120.0, "floods⁴")
   for index, line in ["from before.", "4 Seen on", "12 March.", "5 See", "* Also"] {
     pages.put_line(0.0, 140.0 + 10.0 * F64(index), line, 8.0)
   }

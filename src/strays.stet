@@ -78,8 +78,9 @@ fn is_rest_of_line(scrap: Block, host: Block, pieces: [Line]) -> Bool {
   }
 
   reach = bridge_reach * line.size
-  is_closed(gap, pieces_starting_in(pieces, gap.top - reach - line.size, gap.top))
-    and is_closed(gap, pieces_starting_in(pieces, gap.bottom - line.size / 2.0, gap.bottom + reach))
+  above = pieces_starting_in(pieces, gap.top - reach - line.size, gap.top)
+  below = pieces_starting_in(pieces, gap.bottom - line.size / 2.0, gap.bottom + reach)
+  is_closed(gap, above) and is_closed(gap, below) and not (above.is_empty() and below.is_empty())
 }
 
 fn pieces_starting_in(pieces: [Line], top: F64, bottom: F64) -> [Line] {
