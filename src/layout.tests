@@ -110,3 +110,29 @@ fn words_by_block(passage: Passage) -> List<Word> {
 
   found
 }
+
+const sample: [u8] = embed "../samples/rivers.csv"
+
+test "the sample is read as a person would read it" {
+  reading = analyze(words.parse(sample.utf8() else panic("the sample is UTF-8")))
+  var openings = List<Text>(), word = 0
+  while word < reading.main.words.size {
+    openings.push(summary(reading.main.words[word..word + 2]))
+    word = reading.main.block_at(word).end
+  }
+
+  expect openings.join(", ")
+    == "Why Rivers, No river, The fastest, A farmer, Cutting the, A bend, Such lakes, Old maps, "
+      + "Measuring a, To say, A canal, Large rivers, Engineers once, "
+      + "Giving it, Today many, The results, A winding, Before the"
+  expect detours_of(reading) == [
+    "margin Geography 201: Course Reader 41 @Why",
+    "footnote 1 Straight reaches are seldom more than ten times as long as the channel is wide. @1",
+    "footnote 2 This is called an oxbow lake, or in Australia a billabong. @2",
+    "margin Geography 201: Course Reader 42 @Measuring",
+    "sidebar Key terms Meander: one full bend of a river. Point bar: the sand that builds up "
+      + "inside a bend. Reach: any stretch of a river. @reach.",
+    "margin Geography 201: Course Reader 43 @Giving",
+    "footnote * Insects come back sooner still. @them.*",
+  ]
+}

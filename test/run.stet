@@ -1,6 +1,5 @@
-// Types into the built program, PROGRAM, on a terminal of its own, and checks what it draws.
-//
-// Keep this to starting, a key or two and quitting. Test whole screens with a ui.Session.
+// Opens a book of a million words in the built program, PROGRAM, on a terminal of its own, and
+// types into it.
 import exec
 import io
 import net
@@ -8,13 +7,45 @@ import settings
 import tasks
 import extra/tui
 
+const page_count = 1000
+
+// Each page has a running head, two columns, a footnote and a number. A column's words are all the
+// same, such as "left7" on page 7.
+fn book() -> Text {
+  var rows = "page,left,top,width,height,text\n"
+  for page in 1..=page_count {
+    rows.add("{page},200,20,40,9,Rivers\n{page},240,800,20,9,{page}\n")
+    for (left, name) in [(0, "left"), (260, "right")] {
+      for word in 0..500 {
+        rows.add("{page},{left + word % 10 * 24},{60 + word / 10 * 12},21,10,{name}{page}\n")
+      }
+    }
+
+    rows.add("{page},0,700,4,8,*\n{page},7,700,30,8,note{page * 7}\n")
+  }
+
+  rows
+}
+
 // Plays the program's output on `screen`, which is a terminal emulator, until that shows `text`.
 fn wait_for(terminal: net.Conn, edit screen: tui.Pane, text: Str) {
   while not screen.frame(0).text().contains(text) {
-    output = tasks.limit_waits(10s, () => terminal.next()) catch _ { none }
+    output = tasks.limit_waits(60s, () => terminal.next()) catch _ { none }
     _ = screen.push(output else panic("it didn't show {text}, but {screen.frame(0).text()}"))
   }
 }
+
+// Keys, and the status line that follows them.
+const steps = [
+  ("", "Page 1   left1"),
+  ("]", "Page 1   right1"),
+  ("]", "Page 2   left2"),
+  ("\r\x1b[C", "Page 2   Footnote   note14"),
+  ("+]", "Page 2   left2"),
+  ("m", "Page 2   Margin text   Rivers"),
+  ("\x1b", "Page 2   left2"),
+  ("\x1b[F", "Page 1000   right1000"),
+]
 
 fn main() {
   program = settings.program("PROGRAM") else panic("PROGRAM isn't set")
@@ -26,11 +57,15 @@ fn main() {
     input_permit: exec.any_input(),
   }
 
-  io.save("reading.csv", "page,left,top,width,height,text\n1,72,72,30,10,Rivers\n")
-  :started(child) = exec.start("{program} reading.csv", options) else panic("it didn't start")
+  io.save("book.csv", book())
+  :started(child) = exec.start("{program} book.csv", options) else panic("it didn't start")
   terminal = Exec.stream(child, :input) else panic("it has no terminal")
   var screen = tui.Pane.new(80, 24, 0)
-  wait_for(terminal, edit screen, "Rivers")
+  for (keys, status) in steps {
+    terminal.add(keys.bytes)
+    wait_for(terminal, edit screen, status)
+  }
+
   terminal.add("q".bytes)
 
   // Read to the end, since it can't end while the terminal's buffer is full.
