@@ -37,7 +37,7 @@ pub fn analyze(words: [Word]) -> Document {
       }
     }
 
-    layouts.push(lay_out_page(text, repeated, body_size))
+    layouts.push(lay_out_page(text, repeated, sheet, body_size))
   }
 
   assemble(words.size, layouts, sheet)
@@ -70,8 +70,13 @@ fn leaving_some_text(take repeated: Set<BlockId>, pages: [Page]) -> Set<BlockId>
   repeated
 }
 
-fn lay_out_page(take text: List<Block>, repeated: [Block], body_size: F64) -> PageLayout {
-  found_sidebars = sidebars.take_from(edit text, body_size)
+fn lay_out_page(
+  take text: List<Block>,
+  repeated: [Block],
+  sheet: Rect,
+  body_size: F64,
+) -> PageLayout {
+  found_sidebars = sidebars.take_from(edit text, sheet, body_size)
   var main = order.arrange(text, body_size)
   notes = footnotes.take_from(edit main, body_size)
 

@@ -67,6 +67,16 @@ test "a sidebar is offered at the end of the paragraph beside it" {
   expect reading.main.words[reading.detours[0].anchor + 1].text == "c"
 }
 
+test "a short list that's alone in the last column isn't taken for a sidebar" {
+  var pages = Pages {}
+  pages.fill(0.0, 0.0, 200.0, 20, "a")
+  pages.fill(220.0, 0.0, 200.0, 20, "b")
+  pages.page = 2
+  pages.fill(0.0, 0.0, 200.0, 20, "c")
+  pages.fill(220.0, 0.0, 50.0, 5, "list")
+  expect summary(analyze(pages.words).main.words) == "a b c list"
+}
+
 // A few positions, sizes and texts, so that words often touch, overlap and repeat.
 type Step = Int where 0 <= it <= 12
 

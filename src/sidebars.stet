@@ -15,12 +15,13 @@ const widest_gap = 2.5
 // A block, and what it could be.
 data Candidate { block: Block, is_squeezed: Bool, may_join: Bool }
 
-// Takes the sidebars out of `page`. Neither result is in reading order.
-pub fn take_from(edit page: List<Block>, body_size: F64) -> List<List<Block>> {
+// Takes the sidebars out of `page`. Neither result is in reading order. `usual_extent` is what a
+// typical page's text covers, which shows the room that this one may have left unused.
+pub fn take_from(edit page: List<Block>, usual_extent: Rect, body_size: F64) -> List<List<Block>> {
   prose = page.filter(block => is_prose(block, body_size))
   if prose.is_empty() { return [] }
 
-  whole = extent(page)
+  whole = extent(page).joined(usual_extent)
   column_width = median(prose.flat_map(block => block.words().map(_ => block.rect.width())))
   candidates = page.map(block => {
     is_narrow = block.rect.width() < narrow_share * column_width

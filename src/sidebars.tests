@@ -2,7 +2,8 @@ import ./typesetter { Pages, summary }
 
 fn sidebars_on(pages: Pages) -> List<Text> {
   var page = blocks.find(pages.words)
-  take_from(edit page, 10.0).map(sidebar => summary(sidebar.flat_map(block => block.words())))
+  take_from(edit page, extent(page), 10.0)
+    .map(sidebar => summary(sidebar.flat_map(block => block.words())))
 }
 
 test "narrow text on either side of a column is one sidebar, with its heading" {
