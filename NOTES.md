@@ -12,3 +12,36 @@
 4. Text that's repeated in the same margin on most pages doesn't interrupt me.
 5. When I come back from a detour, I'm on the word that I left.
 6. When I change the magnification, I'm still on the same word.
+
+## Other rules
+### The file
+- A row with blank text isn't a word. A file with no words, or with a bad row, is refused with exit code 1.
+- Pages are read in the order of their numbers. Only pages that have words count toward "most pages".
+
+### Layout
+- Text runs from left to right. A table is read as columns, unless its rows are far apart.
+- A gutter has to be wider than 0.8 times the size of the type.
+- A block ends at a gap that's wider than the page's usual one between lines, or where the size of the type changes. An indent alone doesn't end one. So text of the same size that runs across two columns needs extra space between it and them, or they become one block.
+- Columns start afresh below text that crosses their gutter, or below a band of white space that's three times the size of the type.
+- A word that the page hyphenates stays two words.
+
+### Margins
+- A margin is the outer 15% of a page's text on any side, or four times the size of the type if that's more, and is clear of the rest of the text.
+- "Most pages" is more than half, and at least two. The repeats have to be in about the same place, and their case is ignored.
+- A number that counts along with the pages doesn't make text different, unless it's in a heading such as "Exercise 3".
+- If all of a reading's text is repeated, each page's longest block is read.
+
+### Detours
+- A footnote is at the foot of a column, begins with a number or one of * † ‡ §, and has small type or a raised mark. Small type with no mark is main text, unless it follows a footnote or is in the same block as one.
+- A footnote is offered at the word that refers to it, or else at the end of its page. The rest of one from the page before is offered at the start of the page.
+- A sidebar is text beside a column, in less than three quarters of a column's width. It has at least three lines, or three words of small type. It's offered at the end of the block beside its top.
+- Enter takes the detour that's offered on the screen, or else the nearest on the page.
+- The detours of a page with no main text are offered with those of the page before, or of the first page that has some.
+- On a detour, the keys move within it, and a step off either end returns to the main text.
+
+### The screen
+- Each block starts a new screen. A word that's wider than the window is cut with hyphens.
+- The window limits the magnification. One that shrinks lowers it only until it grows again.
+- The map needs a window of 60 columns by 16 rows, and the text needs 19 by 7.
+- The font has Latin letters with their common accents, and the Greek letters and symbols that are common in formulas. Anything else is drawn as a box, and the status line has the word in ordinary letters.
+- The student's place isn't saved between runs.
