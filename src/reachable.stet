@@ -31,7 +31,6 @@ pub fn reach_detour_word(document: Document, detour: Size, word: Size, window: W
   kind = document.detours[detour].role.kind()
   student.apply(:take_detour(kind), window)
   while student.visit?.detour != some(detour) {
-    invariant identical(student.document.value, document)
     invariant student.main_place.word == document.detours[detour].anchor
     invariant student.visit is some(visit) and visit.place.word == 0
     decreases detours_until(student.visit?.detour else 0, detour, document.detours.size)
@@ -57,7 +56,6 @@ fn step_to(edit student: Reader, word: Size, window: Window) {
     and student.visit?.detour == (old student).visit?.detour
 
   while student.place().word < word {
-    invariant identical(student.document, old student.document)
     invariant student.place().word <= word and student.visit?.detour == (old student).visit?.detour
     decreases (word - student.place().word, Size.largest() - student.place().letter)
 
