@@ -53,7 +53,36 @@ pub fn Pages.fill(
 }
 
 pub fn Pages.put_word(edit self, left: F64, top: F64, text: Str, size: F64 = 10.0) {
-  rect = Rect { left, top, right: left + word_width(text, size), bottom: top + size }
+  @put_between(left, left + word_width(text, size), top, text, size)
+}
+
+// Adds words whose edges were measured in a real font, given as "version 72-107, to 118-127".
+pub fn Pages.put_measured(edit self, top: F64, words: Str, size: F64 = 10.0) {
+  for word in words.split_text(", ") {
+    (text, some(edges)) = word.cut(' ') else panic("a word has edges")
+    [left, right] = edges.split('-').filter_map(edge => edge.to_float()) else panic("two edges")
+    @put_between(left, right, top, text, size)
+  }
+}
+
+// Adds `rows` lines of one word each, from `left` to `right`. For the name L, they're La, Lb and
+// so on.
+pub fn Pages.put_column(
+  edit self,
+  left: F64,
+  right: F64,
+  top: F64,
+  rows: Size,
+  name: Str,
+  size: F64 = 10.0,
+) {
+  for row in 0..rows {
+    @put_between(left, right, top + (size + 2.0) * F64(row), "{name}{Char(u8(97 + row))}", size)
+  }
+}
+
+fn Pages.put_between(edit self, left: F64, right: F64, top: F64, text: Str, size: F64) {
+  rect = Rect { left, top, right, bottom: top + size }
   @words.push(Word { id: @words.size, page: @page, rect, text })
 }
 
