@@ -1,3 +1,4 @@
+import random
 import ./typesetter { Pages, Type, summary }
 import ./words { Word }
 
@@ -95,4 +96,77 @@ test "generated columns are read as they were set" (
   }
 
   expect words_in_order(pages).map(word => word.id) == pages.words.map(word => word.id)
+}
+
+// None is wider than five times the type's size, so in these columns no space is over three.
+const vocabulary = "a of to or the you may any work with terms based notice license version "
+  + "modified software copyright statement derivative collective authorizes distribution"
+
+type ColumnCount = Int where 1 <= it <= 4
+type ColumnWidth = Int where 160 <= it <= 220
+
+// Sets justified columns from 100 down, and returns the ids of each paragraph's words. A paragraph
+// may run on at the foot of a column, and a heading may come before it.
+fn set_handout(
+  edit pages: Pages,
+  seed: u64,
+  count: ColumnCount,
+  width: ColumnWidth,
+  gutter: Gutter,
+) -> List<List<Size>> {
+  var rng = random.new(seed), paragraphs = List<List<Size>>()
+  choices = vocabulary.words().list()
+  style = Type { is_justified: true, is_proportional: true }
+  for column in 0..count {
+    left = F64(column * (width + gutter))
+    var top = 100.0
+    for index in 0..8 {
+      var start = pages.words.size
+      if rng.below(5) == 0 {
+        pages.put_line(left, top, "Rights", 14.0)
+        paragraphs.push([start])
+        start += 1
+        top += 20.0
+      }
+
+      // One paragraph has only short words, so that some lines show how wide the column is.
+      text = if index == 3 {
+        "it is so ".repeat(12)
+      } else {
+        List.filled_by(6 + rng.below(14), _ => choices[rng.below(choices.size)]).join(" ")
+      }
+
+      top = 8.0 + pages.put(left, top, F64(width), text, style)
+      last_top = pages.words[pages.words.size - 1].rect.top
+      if index == 7 and last_top > pages.words[start].rect.top {
+        while pages.words[pages.words.size - 1].rect.top == last_top { _ = pages.words.pop() }
+      }
+
+      paragraphs.push(pages.words[start..].map(word => word.id))
+    }
+  }
+
+  paragraphs
+}
+
+test "justified columns are read as they were set, with a block for each paragraph" (
+  seed: u64,
+  count: ColumnCount,
+  width: ColumnWidth,
+  gutter: Gutter,
+  has_abstract: Bool,
+) {
+  var pages = Pages {}, expected = List<List<Size>>()
+
+  // Its lines are as wide as all the columns, as a line that's read across the gutters would be.
+  if has_abstract {
+    full_width = F64(count * (width + gutter) - gutter)
+    _ = pages.put(0.0, 68.0, full_width, "it is so ".repeat(40), Type { is_justified: true })
+    pages.words.retain(word => word.rect.top <= 80.0)
+    expected.push(pages.words.map(word => word.id))
+  }
+
+  expected.append(set_handout(edit pages, seed, count, width, gutter))
+  found = arrange(blocks.find(pages.words.reversed()), 10.0)
+  expect found.map(block => block.words().map(word => word.id)) == expected
 }

@@ -1,8 +1,12 @@
-// Sets text on pages for the tests. Each letter is half as wide as the type is high.
+// Sets text on pages for the tests. Each letter is half as wide as the type is high, unless the
+// type is proportional.
 import ./geometry { Rect }
 import ./words { Word }
 
-pub data Type { size: F64 = 10.0, line_spacing: F64 = 1.2, is_justified: Bool = false }
+pub data Type { size: F64 = 10.0, line_spacing: F64 = 1.2, is_justified: Bool = false, is_proportional: Bool = false }
+
+// The widths of a to z in Times, in hundredths of the type's size.
+const letter_widths = [44, 50, 44, 50, 44, 33, 50, 50, 28, 28, 50, 28, 78, 50, 50, 50, 50, 33, 39, 28, 50, 50, 72, 50, 50, 44]
 
 // `put` adds to page `page`.
 pub data Pages { words: List<Word> = [], page: Size = 1 }
@@ -16,16 +20,16 @@ pub fn Pages.put(
   text: Str,
   style: Type = Type {},
 ) -> F64 {
-  lines = wrap(text, width, style.size)
+  lines = wrap(text, width, style)
   var y = top
   for index, line in lines {
     is_stretched = style.is_justified and index < lines.size - 1 and line.size > 1
-    ink = line.sum(word => word_width(word, style.size))
+    ink = line.sum(word => word_width(word, style))
     space = if is_stretched { (width - ink) / F64(line.size - 1) } else { 0.3 * style.size }
     var x = left
     for word in line {
-      @put_word(x, y, word, style.size)
-      x += word_width(word, style.size) + space
+      @put_between(x, x + word_width(word, style), y, word, style.size)
+      x += word_width(word, style) + space
     }
 
     y += style.line_spacing * style.size
@@ -48,12 +52,12 @@ pub fn Pages.fill(
   name: Str,
   size: F64 = 10.0,
 ) {
-  per_line = wrap("{name} ".repeat(200), width, size)[0].size
+  per_line = wrap("{name} ".repeat(200), width, Type { size })[0].size
   _ = @put(left, top, width, "{name} ".repeat(per_line * rows), Type { size })
 }
 
 pub fn Pages.put_word(edit self, left: F64, top: F64, text: Str, size: F64 = 10.0) {
-  @put_between(left, left + word_width(text, size), top, text, size)
+  @put_between(left, left + word_width(text, Type { size }), top, text, size)
 }
 
 // Adds words whose edges were measured in a real font, given as "version 72-107, to 118-127".
@@ -93,15 +97,18 @@ pub fn summary(words: [Word]) -> Text {
   texts.join(" ")
 }
 
-fn word_width(word: Str, size: F64) -> F64 { 0.5 * size * F64(word.char_count()) }
+fn word_width(word: Str, style: Type) -> F64 {
+  if not style.is_proportional { return 0.5 * style.size * F64(word.char_count()) }
+  style.size * F64(word.bytes.sum(letter => letter_widths[letter - 'a'])) / 100.0
+}
 
-fn wrap(text: Str, width: F64, size: F64) -> List<List<Text>> {
+fn wrap(text: Str, width: F64, style: Type) -> List<List<Text>> {
   var lines = List<List<Text>>(), used = 0.0
   for word in text.words() {
-    used += 0.3 * size + word_width(word, size)
+    used += 0.3 * style.size + word_width(word, style)
     if lines.is_empty() or used > width {
       lines.push([])
-      used = word_width(word, size)
+      used = word_width(word, style)
     }
 
     lines[lines.size - 1].push(word)
