@@ -8,7 +8,7 @@
 ## Rules that must always hold
 1. Every word of my reading is in exactly one block. None is lost, and none is there twice.
 2. I can get to every word, and see all of its letters at any magnification.
-3. Reading on takes me down one column and then to the next, and passes over none of the main text.
+3. Reading on takes me down one column and then to the next, and passes over none of the main text. In a column of ordinary text, justified or not, I get the words in the order in which they're printed, and two columns are never read across their gutter.
 4. Text that's repeated in the same margin on most pages doesn't interrupt me.
 5. When I come back from a detour, I'm on the word that I left.
 6. When I change the magnification, I'm still on the same word.
@@ -21,6 +21,9 @@
 ### Layout
 - Text runs from left to right. A table is read as columns, unless its rows are far apart.
 - A gutter has to be wider than 0.8 times the size of the type.
+- A stretched line ends at its column's right edge, and may be indented by four times the size of the type. One unbroken line shows how wide a column is, and so do three stretched ones.
+- Rows that have their gaps in the same places are a table, unless each is evenly spaced and fills the column. Even then they are if three line up, or if two are the same and have white space above and below. So stretched lines that line up like that by chance are read as a table.
+- A gutter is known by the lines that line up along it. One beside just a few lines may be missed, if it's as wide as their spaces.
 - A block ends at a gap that's wider than the page's usual one between lines, or where the size of the type changes. An indent alone doesn't end one. So text of the same size that runs across two columns needs extra space between it and them, or they become one block.
 - Columns start afresh below text that crosses their gutter, or below a band of white space that's three times the size of the type.
 - A word that the page hyphenates stays two words.

@@ -1,10 +1,10 @@
 // Groups a page's words into lines and blocks, by the white space between them.
 //
 // Distances here are multiples of the size of the type, so the file's unit doesn't matter.
-part strays
+part strays, stretched
 
 import ./clusters
-import ./geometry { Rect, around, median }
+import ./geometry { Rect, around, gap_between, median }
 import ./words { Word }
 
 // Spaces are up to 0.6 wide, and the tightest gutters between columns are 1.
@@ -66,13 +66,14 @@ pub fn find(words: [Word]) -> List<Block> {
 
   pieces = find_pieces(words)
   widest_gap = usual_leading(pieces) + paragraph_gap
+  lines = join_stretched(pieces, widest_gap)
   stacks = clusters.gather(
-    pieces,
-    piece => piece.rect,
-    piece => widest_gap * piece.size,
+    lines,
+    line => line.rect,
+    line => widest_gap * line.size,
     (upper, lower) => is_stacked(upper, lower),
   )
-  rejoin_strays(stacks.map(stack => block_of(stack)), pieces)
+  rejoin_strays(stacks.map(stack => block_of(stack)), lines)
 }
 
 // A *piece* is a run of words with ordinary spaces between them. It's usually a whole line, but a

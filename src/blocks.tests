@@ -62,6 +62,85 @@ test "the end of a stretched line is put back, though no line is directly below 
   expect summaries(pages) == ["one two three four", "five six seven eight"]
 }
 
+test "a line is whole if its spaces are up to three times the size of the type" {
+  var pages = Pages {}
+  (line, expected) = each(
+    ("one 0-30, two 60-90, three 120-150", "one two three four"),
+    ("one 0-30, two 61-89, three 120-150", "one four"),
+  )
+  pages.put_measured(0.0, line)
+  pages.put_measured(12.0, "four 0-20")
+  pages.put_column(0.0, 150.0, 40.0, 2, "L")
+  expect summaries(pages)[0] == expected
+}
+
+test "a stretched line may have a doubled space, an unstretched one or a raised mark" {
+  var pages = Pages {}
+  line = each(
+    "a 0-30, b. 42-60, c 84-108, d 120-150",
+    "a 0-30, b. 46-60, c 63-104, d 120-150",
+    "a 0-30, b. 46-100, c 100-104, d 120-150",
+  )
+  pages.put_measured(0.0, line)
+  pages.put_measured(12.0, "e 0-20")
+  pages.put_column(0.0, 150.0, 40.0, 2, "L")
+  expect summaries(pages) == ["a b. c d e", "La Lb"]
+}
+
+test "another column may show how wide a stretched line's is" {
+  var pages = Pages {}
+  pages.put_column(0.0, 150.0, 0.0, 4, "L")
+  pages.put_measured(0.0, "one 160-195, two 215-255, three 275-310")
+  pages.put_measured(12.0, "four 160-180")
+  expect summaries(pages) == ["La Lb Lc Ld", "one two three four"]
+}
+
+test "stretched lines are whole, though a river of white runs through them" {
+  var pages = Pages {}
+  pages.put_column(0.0, 150.0, 0.0, 2, "L")
+  pages.put_measured(32.0, "a 0-30, b 55-95, c 120-150")
+  pages.put_measured(44.0, "d 0-34, e 58-92, f 116-150")
+  pages.put_measured(56.0, "g 0-27, h 52-99, i 124-150")
+  expect summaries(pages) == ["La Lb", "a b c d e f g h i"]
+}
+
+test "a stretched line is whole, though the short lines around it end where one of its words does" {
+  var pages = Pages {}
+  pages.put_column(0.0, 150.0, 0.0, 2, "L")
+  pages.put_column(160.0, 310.0, 8.0, 5, "R")
+  right = each(70, 115)
+  pages.put_measured(24.0, "end. 0-{right}")
+  pages.put_measured(44.0, "a 0-20, b 35-70, c 85-115, d 130-150")
+  pages.put_measured(56.0, "e 0-{right}")
+  expect summaries(pages) == ["La Lb end.", "a b c d e", "Ra Rb Rc Rd Re"]
+}
+
+test "a gutter as wide as the spaces parts two columns, even below a line that's as wide as both" {
+  var pages = Pages {}
+  pages.put_column(0.0, 310.0, 0.0, 2, "W")
+  pages.put_measured(40.0, "a 0-40, b 50-100, c 110-150, d 160-190, e 200-250, f 260-310")
+  pages.put_column(0.0, 150.0, 52.0, each(2, 6), "L")
+  pages.put_column(160.0, 310.0, 52.0, each(1, 2, 6), "R")
+  expect blocks_on(pages).map(block => summary(block.lines[0].words)) == ["Wa", "a b c", "d e f"]
+}
+
+test "a table that fills its column isn't taken for stretched lines" {
+  var pages = Pages {}
+  pages.put_column(0.0, 150.0, 0.0, 2, "L")
+  second_row = each("a 0-30, b 55-95, c 120-150", "a 0-18, b 55-80, c 120-140")
+  pages.put_measured(40.0, "a 0-30, b 55-95, c 120-150")
+  for row in 1..each(2, 3, 6) { pages.put_measured(40.0 + 12.0 * F64(row), second_row) }
+  expect summaries(pages) == ["La Lb", "a", "b", "c"]
+}
+
+test "a box that the text wraps around isn't joined to its lines" {
+  var pages = Pages {}
+  pages.put_column(0.0, 300.0, 0.0, 2, "W")
+  pages.put_column(0.0, 200.0, 40.0, 4, "L")
+  pages.put_column(215.0, 300.0, 40.0, 3, "S", each(8.0, 10.0))
+  expect summaries(pages) == ["Wa Wb", "La Lb Lc Ld", "Sa Sb Sc"]
+}
+
 test "a heading isn't joined to the column beside it, even just below a wide paragraph" {
   var pages = Pages {}
   pages.fill(0.0, 0.0, 188.0, 3, "wide")

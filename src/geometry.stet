@@ -4,6 +4,7 @@ pub data Rect { left: F64, top: F64, right: F64, bottom: F64 }
 
 pub fn Rect.width(self) -> F64 { @right - @left }
 pub fn Rect.height(self) -> F64 { @bottom - @top }
+pub fn Rect.middle_down(self) -> F64 { (@top + @bottom) / 2.0 }
 
 // The white space between two rectangles, from side to side. It's negative where they overlap.
 pub fn Rect.gap_across(self, other: Rect) -> F64 {
@@ -25,6 +26,11 @@ pub fn Rect.joined(self, other: Rect) -> Rect {
     right: max(@right, other.right),
     bottom: max(@bottom, other.bottom),
   }
+}
+
+// The white space between two rectangles that are side by side.
+pub fn gap_between(a: Rect, b: Rect) -> Rect {
+  Rect { ..a.joined(b), left: min(a.right, b.right), right: max(a.left, b.left) }
 }
 
 // The smallest rectangle that holds them all.

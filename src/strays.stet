@@ -1,5 +1,5 @@
 // White space alone cuts some things off from the text that they belong to: a bullet, the number of
-// a section, a drop cap, and the end of a stretched line. This part puts them back.
+// a section, a drop cap, and the end of a line after one wide space. This part puts them back.
 part of blocks
 
 import unicode
@@ -70,13 +70,7 @@ fn is_rest_of_line(scrap: Block, host: Block, pieces: [Line]) -> Bool {
   line = host.lines.first_where(each => each.rect.is_level_with(piece.rect)) else return false
   if line.rect.gap_across(piece.rect) > stray_reach * line.size { return false }
 
-  gap = Rect {
-    left: min(line.rect.right, piece.rect.right),
-    right: max(line.rect.left, piece.rect.left),
-    top: min(line.rect.top, piece.rect.top),
-    bottom: max(line.rect.bottom, piece.rect.bottom),
-  }
-
+  gap = gap_between(line.rect, piece.rect)
   reach = bridge_reach * line.size
   above = pieces_starting_in(pieces, gap.top - reach - line.size, gap.top)
   below = pieces_starting_in(pieces, gap.bottom - line.size / 2.0, gap.bottom + reach)

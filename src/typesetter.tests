@@ -3,10 +3,18 @@
 import ./geometry { Rect }
 import ./words { Word }
 
-pub data Type { size: F64 = 10.0, line_spacing: F64 = 1.2, is_justified: Bool = false, is_proportional: Bool = false }
+pub data Type {
+  size: F64 = 10.0,
+  line_spacing: F64 = 1.2,
+  is_justified: Bool = false,
+  is_proportional: Bool = false,
+}
 
 // The widths of a to z in Times, in hundredths of the type's size.
-const letter_widths = [44, 50, 44, 50, 44, 33, 50, 50, 28, 28, 50, 28, 78, 50, 50, 50, 50, 33, 39, 28, 50, 50, 72, 50, 50, 44]
+const letter_widths = [
+  44, 50, 44, 50, 44, 33, 50, 50, 28, 28, 50, 28, 78, 50, 50, 50, 50, 33, 39, 28, 50, 50, 72, 50,
+  50, 44,
+]
 
 // `put` adds to page `page`.
 pub data Pages { words: List<Word> = [], page: Size = 1 }

@@ -1,0 +1,284 @@
+// The spaces of a justified line may be wider than a gutter, and then they cut it into pieces. This
+// part puts the line back together, if it fills a column and isn't a row of a table.
+//
+// A *row* here is pieces that are side by side, from left to right. `pieces` are all of the page's,
+// from the top down, and `widest_gap` is the most that's between two lines of a block.
+part of blocks
+
+// The widest space in a stretched line, with a little over for rounding.
+const widest_stretch = 3.01
+
+// A column's full lines end this close to its edge, and a line's spaces differ by no more.
+const slack = 0.25
+
+// Two edges line up if they're this close.
+const alignment = 0.1
+
+// How far a paragraph's first line may be indented.
+const deepest_indent = 4.0
+
+// A piece that's this wide is likelier to be a line of a column than a word of a stretched line.
+const shortest_line = 6.0
+
+// How far above and below a gap to look for the rest of a gutter, and for the rest of a table.
+const gutter_reach = 12.0
+const table_reach = 5.0
+
+// How much `gutter_support` shows that a gap is a gutter, and how much suggests it.
+const firm_support = 5
+const weak_support = 2
+
+// What a long piece adds to it. A short one adds 1, since it's likelier to line up by chance.
+const line_support = 3
+
+// Returns the pieces with each stretched line made into one, from the top down.
+fn join_stretched(pieces: [Line], widest_gap: F64) -> List<Line> {
+  rows = rows_of(pieces, widest_stretch).flat_map(row => cut_at_gutters(row, pieces))
+  outlines = Outlines(rows)
+  var lines = rows.flat_map(row => lines_in(row, outlines, pieces, widest_gap))
+  lines.sort_by(line => (line.rect.top, line.rect.left))
+  lines
+}
+
+// A row is usually one line. But it may have a bullet, or a gutter that was too short to find, so
+// this looks for the longest line in it.
+fn lines_in(row: [Line], outlines: Outlines, pieces: [Line], widest_gap: F64) -> List<Line> {
+  if row.size <= 1 or is_table_row(row, pieces, widest_gap) { return copy row }
+
+  for count in reverse 2..=row.size {
+    for start in 0..=row.size - count {
+      run = row[start..start + count]
+      if looks_stretched(run, count == row.size, outlines, pieces)
+          and not is_table_row(run, pieces, widest_gap) {
+        return lines_in(row[..start], outlines, pieces, widest_gap)
+          + [Line(run.flat_map(piece => piece.words))]
+          + lines_in(row[start + count..], outlines, pieces, widest_gap)
+      }
+    }
+  }
+
+  copy row
+}
+
+fn looks_stretched(row: [Line], is_whole_row: Bool, outlines: Outlines, pieces: [Line]) -> Bool {
+  outline = extent_of(row)
+  fills_column = outlines.show_column(outline, row[0].size)
+
+  // The lines that show the width may be in another column.
+  if not (fills_column or outlines.show_width(outline, row[0].size)) { return false }
+  if (fills_column or is_whole_row) and is_evenly_spaced(row) { return true }
+
+  // A space may be doubled or left unstretched. But parts of two columns can get this far by
+  // chance, so a hint of a gutter rules it out.
+  for index in 1..row.size {
+    (left, right) = gutter_support(row, index, pieces)
+    if max(left, right) >= weak_support { return false }
+  }
+
+  spaces = spaces_in(row).map(space => space.width)
+  usual = median(spaces)
+  spaces.all(space => space <= 2.5 * usual)
+}
+
+// The outlines of a page's lines, which show where its columns are and how wide. One unbroken line
+// weighs enough to do that, but it takes three broken ones.
+data Outlines { by_right: List<Outline>, by_width: List<Outline> }
+data Outline { rect: Rect, weight: Int }
+const enough_weight = 3
+
+fn Outlines.new(rows: [List<Line>]) -> Outlines {
+  var outlines = List<Outline>()
+  for row in rows {
+    for piece in row {
+      if is_long(piece) {
+        outlines.push(Outline { rect: piece.rect, weight: enough_weight })
+      }
+    }
+
+    if row.size > 2 and is_evenly_spaced(row) {
+      outlines.push(Outline { rect: extent_of(row), weight: 1 })
+    }
+  }
+
+  Outlines {
+    by_right: outlines.sorted_by(outline => outline.rect.right),
+    by_width: outlines.sorted_by(outline => outline.rect.width()),
+  }
+}
+
+// Whether lines end where `line` does, and start there too, unless it's indented.
+fn Outlines.show_column(self, line: Rect, size: F64) -> Bool {
+  in_column = near(@by_right, line.right, slack * size, rect => rect.right)
+    .filter(outline => -slack * size <= line.left - outline.rect.left <= deepest_indent * size)
+  in_column.sum(outline => outline.weight) >= enough_weight
+}
+
+fn Outlines.show_width(self, line: Rect, size: F64) -> Bool {
+  as_wide = near(@by_width, line.width(), slack * size, rect => rect.width())
+  as_wide.sum(outline => outline.weight) >= enough_weight
+}
+
+// The outlines whose key is near `value`. They're in the order of that key.
+fn near(outlines: [Outline], value: F64, distance: F64, key: fn(Rect) -> F64) -> [Outline] {
+  rest = outlines[outlines.partition_point(outline => key(outline.rect) < value - distance)..]
+  rest[..rest.partition_point(outline => key(outline.rect) <= value + distance)]
+}
+
+fn cut_at_gutters(row: [Line], pieces: [Line]) -> List<List<Line>> {
+  var parts = List<List<Line>>(), start = 0
+  for index in 1..row.size {
+    if is_after_gutter(row[start..], index - start, pieces) {
+      parts.push(copy row[start..index])
+      start = index
+    }
+  }
+
+  parts.push(copy row[start..])
+  parts
+}
+
+fn is_after_gutter(row: [Line], index: Size, pieces: [Line]) -> Bool {
+  (left, right) = gutter_support(row, index, pieces)
+  if is_long(row[index - 1]) and is_long(row[index]) { return max(left, right) >= weak_support }
+
+  // A gap that's like the one beside it needs more than the ends of two paragraphs, or a table's
+  // edge.
+  neighbors = row[max(index - 2, 0)..].first_items(3)
+  if neighbors.size > 2 and is_evenly_spaced(neighbors) {
+    min(left, right) >= line_support or max(left, right) >= 2 * firm_support
+  } else {
+    max(left, right) >= firm_support
+  }
+}
+
+// Counts the pieces that line up along each side of the gap before `row[index]`.
+fn gutter_support(row: [Line], index: Size, pieces: [Line]) -> (Int, Int) {
+  gap = gap_between(row[index - 1].rect, row[index].rect)
+  size = row[index].size
+  var left = 0, right = 0
+  for piece in pieces_along([gap], gutter_reach, size, pieces) {
+    if piece.rect.is_level_with(gap) { continue }
+
+    weight = if is_long(piece) { line_support } else { 1 }
+    if is_near(piece.rect.right, gap.left, alignment * size) { left += weight }
+    if is_near(piece.rect.left, gap.right, alignment * size) { right += weight }
+  }
+
+  // Lines that start this near the row's own start may just be indented.
+  is_at_indent = gap.right - row[0].rect.left <= deepest_indent * size
+  (left, if is_at_indent { right / 2 } else { right })
+}
+
+// Whether rows nearby have their gaps in the same places, and not by chance.
+fn is_table_row(row: [Line], pieces: [Line], widest_gap: F64) -> Bool {
+  size = row[0].size
+  whole = extent_of(row)
+  gaps = gaps_in(row)
+  nearby = pieces_along(gaps, table_reach, size, pieces)
+    .filter(piece => piece.rect.gap_across(whole) < 0.0 and not piece.rect.is_level_with(whole))
+  alike = rows_of(nearby, F64.infinity())
+    .filter(other => gaps_match(other, gaps, (a, b) => -a.gap_across(b) > widest_space * size))
+  if alike.is_empty() { return false }
+
+  are_justified = is_evenly_spaced(row)
+    and alike.all(other => is_evenly_spaced(other))
+    and alike.all(other => is_near(extent_of(other).right, whole.right, slack * size))
+  if not are_justified { return true }
+
+  // They could be stretched lines, but three of those hardly ever line up.
+  lined_up = alike.count(other => gaps_match(other, gaps, (a, b) => shared_edges(a, b, size) >= 1))
+  if lined_up >= 2 { return true }
+
+  // With no text right above or below, two rows will do if they're the same. Rows of two cells need
+  // less, since their one gap is always even, and names and numbers line up only at the outside.
+  has_twin = alike.any(other => gaps_match(other, gaps, (a, b) => shared_edges(a, b, size) == 2))
+  area = around(alike.map(other => extent_of(other))).joined(whole)
+  (has_twin or (row.size == 2 and alike.size + lined_up >= 2))
+    and is_set_apart(area, size, pieces, widest_gap)
+}
+
+// Whether `row` has a gap for each of `gaps`, and no others.
+fn gaps_match(row: [Line], gaps: [Rect], do_match: fn(Rect, Rect) -> Bool) -> Bool {
+  if row.size != gaps.size + 1 { return false }
+  for index, gap in gaps_in(row) {
+    if not do_match(gap, gaps[index]) { return false }
+  }
+
+  true
+}
+
+fn shared_edges(a: Rect, b: Rect, size: F64) -> Int {
+  [a.left - b.left, a.right - b.right].count(offset => offset.abs() <= alignment * size)
+}
+
+fn is_set_apart(area: Rect, size: F64, pieces: [Line], widest_gap: F64) -> Bool {
+  nearby = pieces_starting_in(
+    pieces,
+    area.top - (widest_gap + 1.0) * size,
+    area.bottom + widest_gap * size,
+  )
+  nearby.all(piece => piece.rect.gap_across(area) >= 0.0 or piece.rect.is_level_with(area))
+}
+
+// Gathers pieces into rows, with at most `widest` between neighbors.
+fn rows_of(pieces: [Line], widest: F64) -> List<List<Line>> {
+  var rows =
+    clusters.gather(pieces, piece => piece.rect, _ => 0.0, (a, b) => are_in_row(a, b, widest))
+  for edit row in rows { row.sort_by(piece => piece.rect.left) }
+  rows
+}
+
+// Being level isn't enough, since a heading or a drop cap may be level with several lines.
+fn are_in_row(a: Line, b: Line, widest: F64) -> Bool {
+  smaller = min(a.size, b.size)
+  larger = max(a.size, b.size)
+  is_near(a.rect.middle_down(), b.rect.middle_down(), 0.4 * smaller)
+    and larger <= 2.0 * smaller
+    and a.rect.gap_across(b.rect) <= widest * larger
+}
+
+// The pieces from above a row's `gaps` to below them, as far as the first that closes one of them.
+fn pieces_along(gaps: [Rect], reach: F64, size: F64, pieces: [Line]) -> [Line] {
+  row = around(gaps)
+  var top = row.top - reach * size, bottom = row.bottom + reach * size
+  for piece in pieces_starting_in(pieces, top, bottom) {
+    rect = piece.rect
+    if gaps.all(gap => max(rect.left - gap.left, gap.right - rect.right) >= size / 2.0) { continue }
+
+    if rect.top < row.top {
+      top = rect.top + size / 2.0
+    } else {
+      bottom = rect.top - size / 2.0
+      break
+    }
+  }
+
+  pieces_starting_in(pieces, top, bottom)
+}
+
+// The space after a sentence is left out, since it may be doubled.
+fn is_evenly_spaced(row: [Line]) -> Bool {
+  spaces = spaces_in(row).filter(space => not space.ends_sentence)
+  spaces.all(space => is_near(space.width, spaces[0].width, slack * row[0].size))
+}
+
+data Space { width: F64, ends_sentence: Bool }
+
+// Between words, and so within pieces too.
+fn spaces_in(row: [Line]) -> List<Space> {
+  words = row.flat_map(piece => piece.words)
+  List.filled_by(words.size - 1, index => Space {
+    width: words[index].rect.gap_across(words[index + 1].rect),
+    ends_sentence: words[index].text.ends_with("."),
+  })
+}
+
+fn gaps_in(row: [Line]) -> List<Rect> {
+  List.filled_by(row.size - 1, index => gap_between(row[index].rect, row[index + 1].rect))
+}
+
+fn extent_of(row: [Line]) -> Rect { around(row.map(piece => piece.rect)) }
+
+fn is_long(piece: Line) -> Bool { piece.rect.width() >= shortest_line * piece.size }
+
+fn is_near(a: F64, b: F64, distance: F64) -> Bool { (a - b).abs() <= distance }
