@@ -66,12 +66,12 @@ pub fn find(words: [Word]) -> List<Block> {
 
   pieces = find_pieces(words)
   widest_gap = usual_leading(pieces) + paragraph_gap
-  lines = join_stretched(pieces, widest_gap)
+  (lines, outlines) = join_stretched(pieces, widest_gap)
   stacks = clusters.gather(
     lines,
     line => line.rect,
     line => widest_gap * line.size,
-    (upper, lower) => is_stacked(upper, lower),
+    (upper, lower) => is_stacked(upper, lower) or ends_within_indent(upper, lower, outlines, lines),
   )
   rejoin_strays(stacks.map(stack => block_of(stack)), lines)
 }
@@ -97,8 +97,11 @@ fn are_in_one_run(a: Rect, b: Rect, usual_size: F64) -> Bool {
 }
 
 fn is_stacked(upper: Line, lower: Line) -> Bool {
-  upper.rect.gap_across(lower.rect) < 0.0
-    and max(upper.size, lower.size) < size_step * min(upper.size, lower.size)
+  upper.rect.gap_across(lower.rect) < 0.0 and have_same_size(upper, lower)
+}
+
+fn have_same_size(a: Line, b: Line) -> Bool {
+  max(a.size, b.size) < size_step * min(a.size, b.size)
 }
 
 // The gap that most lines on the page leave below them. `pieces` go from the top down.

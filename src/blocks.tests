@@ -87,6 +87,14 @@ test "a stretched line may have a doubled space, an unstretched one or a raised 
   expect summaries(pages) == ["a b. c d e", "La Lb"]
 }
 
+test "an indented line that's stretched is in one block with a last line that ends in the indent" {
+  var pages = Pages {}
+  pages.put_measured(0.0, each("a 36-60, b 75-110, c 125-150", "a 36-70, b 76-110, c 116-150"))
+  pages.put_measured(12.0, "d 0-20")
+  pages.put_column(0.0, 150.0, 40.0, 2, "L")
+  expect summaries(pages) == ["a b c d", "La Lb"]
+}
+
 test "another column may show how wide a stretched line's is" {
   var pages = Pages {}
   pages.put_column(0.0, 150.0, 0.0, 4, "L")

@@ -32,12 +32,23 @@ const weak_support = 2
 const line_support = 3
 
 // Returns the pieces with each stretched line made into one, from the top down.
-fn join_stretched(pieces: [Line], widest_gap: F64) -> List<Line> {
+fn join_stretched(pieces: [Line], widest_gap: F64) -> (List<Line>, Outlines) {
   rows = rows_of(pieces, widest_stretch).flat_map(row => cut_at_gutters(row, pieces))
   outlines = Outlines(rows)
   var lines = rows.flat_map(row => lines_in(row, outlines, pieces, widest_gap))
   lines.sort_by(line => (line.rect.top, line.rect.left))
-  lines
+  (lines, outlines)
+}
+
+// Whether `upper` is an indented line that fills its column, and `lower` is the end of its
+// paragraph, though it's too short to reach under it.
+fn ends_within_indent(upper: Line, lower: Line, outlines: Outlines, lines: [Line]) -> Bool {
+  size = upper.size
+  lower.rect.right <= upper.rect.left <= lower.rect.left + deepest_indent * size
+    and have_same_size(upper, lower)
+    and outlines.show_column(upper.rect.joined(lower.rect), size)
+    and pieces_starting_in(lines, lower.rect.top - size / 2.0, lower.rect.top + size / 2.0)
+      .all(line => line.rect.gap_across(upper.rect) >= 0.0)
 }
 
 // A row is usually one line. But it may have a bullet, or a gutter that was too short to find, so
