@@ -142,6 +142,38 @@ test "a gutter parts two columns, though it's narrower than their stretched spac
     == "published by the Free Foundation. La Lb Lc Ld | problems or concerns. See below. Ra Rb Rc Rd"
 }
 
+// Three columns, and a heading over the middle one. The others begin at `outer_top`.
+fn three_columns(outer_top: F64) -> Pages {
+  var pages = Pages {}
+  pages.put_measured(76.0, "Terms 258-304, of 309-324, Use 329-354", 18.0)
+  pages.put_column(72.0, 220.0, outer_top, 6, "L")
+  pages.put_column(232.0, 380.0, 110.0, 6, "M")
+  pages.put_column(392.0, 540.0, outer_top, 6, "R")
+  pages
+}
+
+test "a short title that's centered over three columns comes first" {
+  expect reading_of(three_columns(110.0))
+    == "Terms of Use | La Lb Lc Ld Le Lf | Ma Mb Mc Md Me Mf | Ra Rb Rc Rd Re Rf"
+}
+
+test "a title over two columns comes before their headings, and brings no line with it" {
+  var pages = Pages {}
+  pages.put_measured(80.0, "Sharing 169-300, Rights 306-443", 22.0)
+  pages.put_measured(116.0, "Introduction 72-144", 14.0)
+  pages.put_measured(116.0, "ends. 324-519", 12.0)
+  pages.put_measured(144.0, "Methods 324-387", 14.0)
+  pages.put_column(72.0, 288.0, 137.0, 6, "L", 12.0)
+  pages.put_column(324.0, 540.0, 165.0, 4, "R", 12.0)
+  expect reading_of(pages)
+    == "Sharing Rights | Introduction | La Lb Lc Ld Le Lf | ends. | Methods | Ra Rb Rc Rd"
+}
+
+test "a heading that has columns level with it is read in its own column" {
+  expect reading_of(three_columns(76.0))
+    == "La Lb Lc Ld Le Lf | Terms of Use | Ma Mb Mc Md Me Mf | Ra Rb Rc Rd Re Rf"
+}
+
 // A few positions, sizes and texts, so that words often touch, overlap and repeat.
 type Step = Int where 0 <= it <= 12
 
