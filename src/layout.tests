@@ -1,4 +1,4 @@
-import ./typesetter { Pages, summary }
+import ./typesetter { Pages, Type, summary }
 
 test "pages are read in the order of their numbers, whatever order the file has" {
   var pages = Pages { page: 12 }
@@ -172,6 +172,43 @@ test "a title over two columns comes before their headings, and brings no line w
 test "a heading that has columns level with it is read in its own column" {
   expect reading_of(three_columns(76.0))
     == "La Lb Lc Ld Le Lf | Terms of Use | Ma Mb Mc Md Me Mf | Ra Rb Rc Rd Re Rf"
+}
+
+// A column may begin with a heading, with the end of a paragraph, or lower than the others.
+type Opening = text | heading | last_line | picture
+type Openings = List<Opening> where 1 <= it.size <= 5
+type TitleWords = Int where 1 <= it <= 6
+type TitleLines = List<TitleWords> where 1 <= it.size <= 3
+type OffCenter = Int where -9 <= it <= 9
+
+test "a centered title is read after what's above it, and before all of the columns" (
+  openings: Openings,
+  title_lines: TitleLines,
+  off_center: OffCenter,
+  is_spaced_out: Bool,
+  has_journal: Bool,
+) {
+  var pages = Pages {}, top = 30.0
+  width = 200.0 * F64(openings.size) - 20.0
+  if has_journal {
+    pages.put_line(each(0.0, width - 40.0), 10.0, "Journal", 9.0)
+  }
+
+  for count in title_lines {
+    left = (width - 23.4 * F64(count) + 5.4) / 2.0 + F64(off_center)
+    pages.put_line(left, top, "On ".repeat(count), 18.0)
+    top += if is_spaced_out { 36.0 } else { 21.0 }
+  }
+
+  for index, opening in openings {
+    left = 200.0 * F64(index)
+    if opening is :heading { pages.put_line(left, top + 10.0, "Methods", 14.0) }
+    if opening is :last_line { pages.put_line(left, top + 10.0, "ends here.") }
+    start = top + if opening is :text { 10.0 } else { 32.0 }
+    _ = pages.put(left, start, 180.0, "text ".repeat(60), Type { is_justified: true })
+  }
+
+  expect analyze(pages.words).main.words.map(word => word.id) == pages.words.map(word => word.id)
 }
 
 // A few positions, sizes and texts, so that words often touch, overlap and repeat.
