@@ -4,6 +4,7 @@ pub data Rect { left: F64, top: F64, right: F64, bottom: F64 }
 
 pub fn Rect.width(self) -> F64 { @right - @left }
 pub fn Rect.height(self) -> F64 { @bottom - @top }
+pub fn Rect.middle_across(self) -> F64 { (@left + @right) / 2.0 }
 pub fn Rect.middle_down(self) -> F64 { (@top + @bottom) / 2.0 }
 
 // The white space between two rectangles, from side to side. It's negative where they overlap.

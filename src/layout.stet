@@ -6,6 +6,7 @@ import ./geometry { Rect, median }
 import ./margins { BlockId, Page }
 import ./order
 import ./sidebars
+import ./titles
 import ./words { Word }
 
 // A detour before the main text has been numbered. `anchor_id` is the id of a word of the page's
@@ -76,12 +77,13 @@ fn lay_out_page(
   sheet: Rect,
   body_size: F64,
 ) -> PageLayout {
+  page = text.map(block => block.rect) + repeated.map(block => block.rect)
   found_sidebars = sidebars.take_from(edit text, sheet, body_size)
-  var main = order.arrange(text, body_size)
+  var main = arrange_main(text, page, body_size)
   notes = footnotes.take_from(edit main, body_size)
 
   // This is done again, since a note that's wider than its column hides the gutter.
-  if not notes.is_empty() { main = order.arrange(main, body_size) }
+  if not notes.is_empty() { main = arrange_main(main, page, body_size) }
 
   var asides = notes.map(note => Aside {
     role: :footnote,
@@ -103,6 +105,10 @@ fn lay_out_page(
   }
 
   PageLayout { main, asides }
+}
+
+fn arrange_main(take main: List<Block>, page: [Rect], body_size: F64) -> List<Block> {
+  titles.cut_around(main, page, body_size).flat_map(each => order.arrange(each, body_size))
 }
 
 // A note that no word refers to is offered at the end of its page, unless it's the rest of one from

@@ -174,6 +174,67 @@ test "a heading that has columns level with it is read in its own column" {
     == "La Lb Lc Ld Le Lf | Terms of Use | Ma Mb Mc Md Me Mf | Ra Rb Rc Rd Re Rf"
 }
 
+// Reads three columns from 110 down, with what `add` puts around them, and gives the first word of
+// each block.
+fn around_three_columns(add: fn(edit Pages)) -> Text {
+  var pages = Pages {}
+  for index, name in ["a", "b", "c"] {
+    pages.put_column(160.0 * F64(index), 160.0 * F64(index) + 148.0, 110.0, 9, name)
+  }
+
+  add(edit pages)
+  reading_of(pages).split_text(" | ").map(block => block.cut(' ').0).join(" ")
+}
+
+test "a title is in larger type, and within one size of the body's type of the middle" {
+  (title, size, expected) = each(
+    ("Law 224-264", 18.0, "Law aa ba ca"),
+    ("Law 204-244", 11.0, "Law aa ba ca"),
+    ("Law 225-265", 18.0, "aa Law ba ca"),
+    ("Law 214-254", 10.0, "aa Law ba ca"),
+  )
+  expect around_three_columns((edit pages) => pages.put_measured(88.0, title, size)) == expected
+}
+
+test "headings that are level with each other aren't a title" {
+  found = around_three_columns((edit pages) => {
+    pages.put_measured(88.0, "One 0-40, Two 214-254, Six 428-468", 14.0)
+  })
+
+  expect found == "One aa Two ba Six ca"
+}
+
+test "a centered heading isn't a title if the columns begin above it" {
+  found = around_three_columns((edit pages) => {
+    for index, name in ["x", "y", "z"] {
+      pages.put_column(160.0 * F64(index), 160.0 * F64(index) + 148.0, 62.0, 2, name)
+    }
+
+    pages.put_measured(90.0, "Law 214-254", 14.0)
+  })
+
+  expect found == "xa aa ya Law ba za ca"
+}
+
+test "a few short lines in each corner come before the title" {
+  found = around_three_columns((edit pages) => {
+    pages.put_column(0.0, 70.0, 30.0, 3, "x")
+    pages.put_column(330.0, 468.0, 30.0, 2, "y", 8.0)
+    pages.put_measured(84.0, "Law 214-254", 18.0)
+  })
+
+  expect found == "xa ya Law aa ba ca"
+}
+
+test "skipped text in a side margin doesn't put a title off center" {
+  var pages = three_columns(110.0)
+  pages.put_line(0.0, 130.0, "Draft")
+  pages.page = 2
+  pages.put_line(0.0, 130.0, "Draft")
+  pages.put_column(72.0, 540.0, 76.0, 12, "W")
+  expect summary(analyze(pages.words).main.words[..4]) == "Terms of Use La"
+}
+
 // A column may begin with a heading, with the end of a paragraph, or lower than the others.
 type Opening = text | heading | last_line | picture
 type Openings = List<Opening> where 1 <= it.size <= 5
