@@ -1,15 +1,13 @@
 # Notes
 
 ## Open questions about the spec
-- **What does the office's file look like?** The spec doesn't say. It's a CSV file with a row for each word, as README.md describes.
-- **Should running heads that alternate be skipped?** A book may have the author on even pages and the title on odd ones. Neither is on *most* pages, so both are read. Reading a line too many does less harm than skipping one.
-- **Does "one key" include the detours?** The spec has the student travel through sidebars and footnotes with one key, and also has those only offered. So there's a key for each: Space offers them, and Tab takes them.
+- **Is an alternating head skipped where it turns up on the other pages?** The author may be the head of the even pages, and also stand in the same place on page 1. The ticket says that such *text* counts as repeated, so it's skipped there too, and m shows it.
 
 ## Rules that must always hold
 1. Every word of my reading is in exactly one block. None is lost, and none is there twice.
 2. I can get to every word, and see all of its letters at any magnification.
 3. Reading on takes me down one column and then to the next, and passes over none of the main text. In a column of ordinary text, justified or not, I get the words in the order in which they're printed, and two columns are never read across their gutter.
-4. Text that's repeated in the same margin on most pages doesn't interrupt me.
+4. Text that's repeated in the same margin on most pages doesn't interrupt me. Nor does text that's on most of the even pages, or most of the odd ones.
 5. When I come back from a detour, I'm on the word that I left.
 6. When I change the magnification, I'm still on the same word.
 
@@ -33,7 +31,8 @@
 
 ### Margins
 - A margin is the outer 15% of a page's text on any side, or four times the size of the type if that's more, and is clear of the rest of the text.
-- "Most pages" is more than half, and at least two. The repeats have to be in about the same place, and their case is ignored.
+- "Most pages" is more than half, and at least two. Most of the even or the odd pages is more than half of those, and at least three, going by the pages' numbers in the file.
+- The repeats have to be in about the same place, and their case is ignored.
 - A number that counts along with the pages doesn't make text different, unless it's in a heading such as "Exercise 3".
 - If all of a reading's text is repeated, each page's longest block is read.
 
