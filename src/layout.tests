@@ -35,6 +35,36 @@ test "repeated margin text is left out of the main text, even on a page that has
     == ["margin Rivers 1 @a", "margin Rivers 2 @a", "margin Rivers 3 @a", "margin Rivers 4 @b"]
 }
 
+// Every page but the first has a head. The even pages have the author, and the odd ones the title.
+fn with_alternating_heads(numbers: [Size]) -> Document {
+  var pages = Pages {}
+  for number in numbers {
+    pages.page = number
+    head = if number % 2 == 0 { "Okafor" } else { "Rivers" }
+    if number > 1 { pages.put_measured(50.0, "{head} 200-240", 9.0) }
+    pages.put_column(72.0, 372.0, 100.0, 6, "L")
+  }
+
+  analyze(pages.words)
+}
+
+test "running heads that alternate are skipped, and kept as each page's margin text" {
+  reading = with_alternating_heads([1, 2, 3, 4, 5, 6, 7])
+  expect summary(reading.main.words) == "La Lb Lc Ld Le Lf ".repeat(7).trim()
+  [on_page_four] = reading.detours_near(3 * 6, :margin_text) else panic("there should be one")
+  expect summary(reading.detours[on_page_four].passage.words) == "Okafor"
+}
+
+test "running heads that alternate are read if each is on only two pages" {
+  reading = with_alternating_heads([1, 2, 3, 4, 5])
+  expect summary(reading.main.words.filter(word => word.text.size > 2))
+    == "Okafor Rivers Okafor Rivers"
+}
+
+test "a page is even or odd by its number, though some pages are missing" {
+  expect with_alternating_heads([1, 2, 4, 5, 7, 8, 11]).main.words.size == 7 * 6
+}
+
 test "a reading in which everything repeats still has a main text" {
   var pages = Pages {}
   for page in 1..=2 {

@@ -1,5 +1,5 @@
-// Finds the text that's repeated in the same margin on most pages, such as a running head or the
-// page's number.
+// Finds the text that's repeated in the same margin on most pages, or on most of the even or the
+// odd ones, such as a running head or the page's number.
 import unicode
 import ./blocks { Block, extent }
 import ./geometry { Rect, median }
@@ -26,6 +26,22 @@ data Pattern { side: Side, text: Text, number_offset: Int? }
 // `depth` is how far down or across the page it is, whichever leads into its margin.
 data Sighting { id: BlockId, depth: F64 }
 
+// The pages that text may be repeated on. It has to be on more than half of them, and on at least
+// `least_repeats`.
+table Series | least_repeats: Int {
+  every_page | 2
+  even_pages | 3
+  odd_pages  | 3
+}
+
+fn Series.has(self, page: Page) -> Bool {
+  match self {
+    :every_page => true
+    :even_pages => page.number % 2 == 0
+    :odd_pages => page.number % 2 == 1
+  }
+}
+
 pub fn find_repeated(pages: [Page], body_size: F64) -> Set<BlockId> {
   var sightings = Map<Pattern, List<Sighting>>()
   for page_index, page in pages {
@@ -43,20 +59,24 @@ pub fn find_repeated(pages: [Page], body_size: F64) -> Set<BlockId> {
   }
 
   var repeated = Set<BlockId>()
-  for _, group in sightings {
-    usual_depth = median(group.map(sighting => sighting.depth))
-    in_place = group.filter(sighting => (sighting.depth - usual_depth).abs() <= drift * body_size)
-    page_count = Set.of(in_place.map(sighting => sighting.id.page)).size
-    if is_on_most_pages(page_count, pages.size) {
-      repeated.extend(in_place.map(sighting => sighting.id))
+  for series in Series.all {
+    total = pages.count(page => series.has(page))
+    for _, group in sightings {
+      in_series = group.filter(sighting => series.has(pages[sighting.id.page]))
+      if in_series.size < series.least_repeats { continue }
+
+      usual_depth = median(in_series.map(sighting => sighting.depth))
+      in_place = group.filter(sighting => (sighting.depth - usual_depth).abs() <= drift * body_size)
+      count =
+        Set.of(in_place.map(sighting => sighting.id.page)).count(index => series.has(pages[index]))
+      if count >= series.least_repeats and 2 * count > total {
+        repeated.extend(in_place.map(sighting => sighting.id))
+      }
     }
   }
 
   repeated
 }
-
-// Text on a reading's only page isn't repeated.
-fn is_on_most_pages(count: Size, total: Size) -> Bool { count >= 2 and 2 * count > total }
 
 // A block is in a margin if it's near that edge, and clear of all that isn't near an edge. One in a
 // corner is in two.

@@ -29,6 +29,49 @@ test "it has to be on more than half of the pages, and on at least two" {
   expect heads.size == found
 }
 
+// Bit n of `pages_with_head` says whether page n + 1 has it.
+test "whichever pages have a head, it's judged by all the pages, by the even and by the odd" {
+  count = each(5, 6, 9)
+  for pages_with_head in 0..(1 << count) {
+    numbers = List.filled_by(count, index => index + 1)
+    with_head = numbers.filter(number => (pages_with_head >> (number - 1)) % 2 == 1)
+    even = with_head.count(number => number % 2 == 0)
+    odd = with_head.size - even
+    is_repeated = 2 * with_head.size > count
+      or (even >= 3 and 2 * even > count / 2)
+      or (odd >= 3 and 2 * odd > count - count / 2)
+    pages = numbers.map(number => {
+      var page = Pages { page: number }
+      page.put_column(100.0, 400.0, 100.0, 12, "L")
+      if with_head.has(number) { page.put_line(200.0, 60.0, "Okafor") }
+      Page { number, blocks: blocks.find(page.words) }
+    })
+
+    expect find_repeated(pages, 10.0).size == if is_repeated { with_head.size } else { 0 }
+  }
+}
+
+test "three of six even pages aren't most of them" {
+  (last, found) = each((6, 0), (8, 4))
+  heads = repeated_on(12, (edit page) => {
+    if page.page % 2 == 0 and page.page <= last { page.put_line(200.0, 60.0, "Okafor") }
+  })
+
+  expect heads.size == found
+}
+
+test "alternating heads may have the page's number, and each its own place" {
+  heads = repeated_on(6, (edit page) => {
+    if page.page % 2 == 0 {
+      page.put_line(100.0, 60.0, "{page.page} Okafor")
+    } else {
+      page.put_line(350.0, 20.0, "Rivers {page.page}")
+    }
+  })
+
+  expect heads == ["Rivers 1", "2 Okafor", "Rivers 3", "4 Okafor", "Rivers 5", "6 Okafor"]
+}
+
 test "a page's number counts as repeated, in whichever corner it is" {
   footers = repeated_on(3, (edit page) => {
     page.put_line(if page.page == 2 { 100.0 } else { 330.0 }, 730.0, "Page {page.page + 8} of 30")
