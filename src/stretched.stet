@@ -288,7 +288,7 @@ fn gaps_in(row: [Line]) -> List<Rect> {
   List.filled_by(row.size - 1, index => gap_between(row[index].rect, row[index + 1].rect))
 }
 
-fn extent_of(row: [Line]) -> Rect { around(row.map(piece => piece.rect)) }
+fn extent_of(row: [Line]) -> Rect { row[0].rect.joined(row[row.size - 1].rect) }
 
 fn is_long(piece: Line) -> Bool { piece.rect.width() >= shortest_line * piece.size }
 
