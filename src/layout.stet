@@ -78,7 +78,14 @@ fn lay_out_page(
   body_size: F64,
 ) -> PageLayout {
   page = text.map(block => block.rect) + repeated.map(block => block.rect)
-  found_sidebars = sidebars.take_from(edit text, sheet, body_size)
+  title = titles.find(text, page, body_size)
+  var found_sidebars = List<List<Block>>()
+  for sidebar in take sidebars.take_from(edit text, sheet, body_size) {
+    // A narrow title above a gutter has as little room as a sidebar.
+    is_title = sidebar.all(block => title.has(block.rect))
+    if is_title { text.append(sidebar) } else { found_sidebars.push(sidebar) }
+  }
+
   var main = arrange_main(text, page, body_size)
   notes = footnotes.take_from(edit main, body_size)
 

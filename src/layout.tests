@@ -256,6 +256,14 @@ test "a few short lines in each corner come before the title" {
   expect found == "xa ya Law aa ba ca"
 }
 
+test "a title of three lines that's narrower than the gutter isn't a sidebar" {
+  var pages = Pages {}
+  pages.put_column(181.0, 199.0, 30.0, 3, "T", 18.0)
+  pages.put_column(0.0, 180.0, 100.0, 4, "L")
+  pages.put_column(200.0, 380.0, 100.0, 4, "R")
+  expect reading_of(pages) == "Ta Tb Tc | La Lb Lc Ld | Ra Rb Rc Rd"
+}
+
 test "skipped text in a side margin doesn't put a title off center" {
   var pages = three_columns(110.0)
   pages.put_line(0.0, 130.0, "Draft")

@@ -24,7 +24,7 @@ pub fn cut_around(take main: List<Block>, page: [Rect], body_size: F64) -> List<
 }
 
 // Returns the outlines of the title's blocks, from the top down.
-fn find(main: [Block], page: [Rect], body_size: F64) -> List<Rect> {
+pub fn find(main: [Block], page: [Rect], body_size: F64) -> List<Rect> {
   if main.is_empty() { return [] }
 
   text = extent(main)
