@@ -141,6 +141,14 @@ test "a table that fills its column isn't taken for stretched lines" {
   expect summaries(pages) == ["La Lb", "a", "b", "c"]
 }
 
+test "a narrow first column of a table isn't joined to the long cells beside it" {
+  var pages = Pages {}
+  pages.put_column(0.0, 150.0, 0.0, 2, "L")
+  pages.put_measured(40.0, "1990 0-20")
+  pages.put_column(36.0, 150.0, 40.0, 3, "R")
+  expect summaries(pages) == ["La Lb", "1990", "Ra Rb Rc"]
+}
+
 test "a box that the text wraps around isn't joined to its lines" {
   var pages = Pages {}
   pages.put_column(0.0, 300.0, 0.0, 2, "W")

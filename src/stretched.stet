@@ -77,7 +77,10 @@ fn looks_stretched(row: [Line], is_whole_row: Bool, outlines: Outlines, pieces: 
 
   // The lines that show the width may be in another column.
   if not (fills_column or outlines.show_width(outline, row[0].size)) { return false }
-  if (fills_column or is_whole_row) and is_evenly_spaced(row) { return true }
+
+  // A single space is always even, and may be between a table's label and its text.
+  may_be_label = row.size == 2 and not is_long(row[0]) and is_long(row[1])
+  if (fills_column or is_whole_row) and is_evenly_spaced(row) and not may_be_label { return true }
 
   // A space may be doubled or left unstretched. But parts of two columns can get this far by
   // chance, so a hint of a gutter rules it out.
