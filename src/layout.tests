@@ -1,3 +1,4 @@
+import ./readings { detours_of, reading_of }
 import ./typesetter { Pages, Type, summary }
 
 test "pages are read in the order of their numbers, whatever order the file has" {
@@ -7,13 +8,6 @@ test "pages are read in the order of their numbers, whatever order the file has"
   pages.fill(210.0, 0.0, 190.0, 5, "b")
   pages.fill(0.0, 0.0, 190.0, 5, "a")
   expect summary(analyze(pages.words).main.words) == "a b c"
-}
-
-// Each detour's role and text, and the word that it's offered at.
-fn detours_of(reading: Document) -> List<Text> {
-  reading.detours.map(
-    detour => "{detour.role} {summary(detour.passage.words)} @{reading.main.words[detour.anchor].text}"
-  )
 }
 
 fn put_head_and_number(edit pages: Pages) {
@@ -105,20 +99,6 @@ test "a short list that's alone in the last column isn't taken for a sidebar" {
   pages.fill(0.0, 0.0, 200.0, 20, "c")
   pages.fill(220.0, 0.0, 50.0, 5, "list")
   expect summary(analyze(pages.words).main.words) == "a b c list"
-}
-
-// The main text of a page that has no detours, with a bar between blocks.
-fn reading_of(pages: Pages) -> Text {
-  reading = analyze(pages.words)
-  expect reading.detours.is_empty()
-  var found = List<Text>(), word = 0
-  while word < reading.main.words.size {
-    block = reading.main.block_at(word)
-    found.push(summary(reading.main.words[block.start..block.end]))
-    word = block.end
-  }
-
-  found.join(" | ")
 }
 
 test "a stretched line is whole at the top of a column, above a short line and a heading" {

@@ -1,0 +1,36 @@
+// Describes a reading's layout for the tests.
+import ./document { Document }
+import ./layout
+import ./typesetter { Pages, summary }
+import ./words { Word }
+
+// The blocks of the main text.
+pub fn blocks_of(reading: Document) -> List<List<Word>> {
+  var found = List<List<Word>>(), word = 0
+  while word < reading.main.words.size {
+    block = reading.main.block_at(word)
+    found.push(copy reading.main.words[block.start..block.end])
+    word = block.end
+  }
+
+  found
+}
+
+// The main text, with a bar between blocks.
+pub fn text_of(reading: Document) -> Text {
+  blocks_of(reading).map(block => summary(block)).join(" | ")
+}
+
+// The same, for a page that has no detours.
+pub fn reading_of(pages: Pages) -> Text {
+  reading = layout.analyze(pages.words)
+  expect reading.detours.is_empty()
+  text_of(reading)
+}
+
+// Each detour's role and text, and the word that it's offered at.
+pub fn detours_of(reading: Document) -> List<Text> {
+  reading.detours.map(
+    detour => "{detour.role} {summary(detour.passage.words)} @{reading.main.words[detour.anchor].text}"
+  )
+}
