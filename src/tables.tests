@@ -1,0 +1,93 @@
+import ./layout
+import ./readings { detours_of, reading_of, text_of }
+import ./typesetter { Pages }
+
+test "a table between two paragraphs is read where it stands, row by row" {
+  var pages = Pages {}
+  pages.put_column(72.0, 288.0, 76.0, 4, "L")
+  pages.put_measured(136.0, "Group 96-122, Before 170-197, After 230-251")
+  pages.put_measured(148.0, "Urban 96-121, 4.1 170-183, 5.0 230-243")
+  pages.put_measured(160.0, "Rural 96-118, 3.2 170-183, 3.9 230-243")
+  pages.put_column(72.0, 288.0, 184.0, 4, "M")
+  pages.put_column(306.0, 522.0, 76.0, 13, "R")
+  expect reading_of(pages)
+    == "La Lb Lc Ld | Group Before After | Urban 4.1 5.0 | Rural 3.2 3.9 | Ma Mb Mc Md | "
+      + "Ra Rb Rc Rd Re Rf Rg Rh Ri Rj Rk Rl Rm"
+}
+
+test "a table at the top of a column may have a caption and an empty cell" {
+  var pages = Pages {}
+  pages.put_column(72.0, 288.0, 76.0, 10, "L")
+  pages.put_measured(76.0, "Table 380-403, 1: 406-414, Costs 417-440")
+  pages.put_measured(100.0, "Old 436-452, New 490-509")
+  pages.put_measured(112.0, "Accommodation 320-386, costs 389-410, 120 437-452, 95 499-509")
+  pages.put_measured(124.0, "Food 320-341, 7 504-509")
+  pages.put_column(306.0, 522.0, 148.0, 4, "R")
+  expect reading_of(pages)
+    == "La Lb Lc Ld Le Lf Lg Lh Li Lj | Table 1: Costs | Old New | Accommodation costs 120 95 | "
+      + "Food 7 | Ra Rb Rc Rd"
+}
+
+test "at most one strip of a table is wider than eight times the size of the type" {
+  var pages = Pages {}
+  (right, expected) = each((251.0, "Aa Ba | Ab Bb | Ac Bc"), (252.0, "Aa Ab Ac | Ba Bb Bc"))
+  pages.put_column(72.0, 252.0, 76.0, 4, "W")
+  pages.put_column(72.0, 153.0, 136.0, 3, "A")
+  pages.put_column(171.0, right, 136.0, 3, "B")
+  expect reading_of(pages) == "Wa Wb Wc Wd | {expected}"
+}
+
+test "each speaker is read with what they say" {
+  var pages = Pages {}
+  pages.put_column(72.0, 432.0, 76.0, 4, "L")
+  pages.put_measured(136.0, "Interviewer: 72-121, Why? 132-156")
+  pages.put_measured(148.0, "Anna: 72-96")
+  pages.put_column(132.0, 432.0, 148.0, 3, "A")
+  pages.put_measured(184.0, "Interviewer: 72-121, Thanks. 132-164")
+  pages.put_column(72.0, 432.0, 208.0, 4, "M")
+  expect reading_of(pages)
+    == "La Lb Lc Ld | Interviewer: Why? | Anna: Aa Ab Ac | Interviewer: Thanks. | Ma Mb Mc Md"
+}
+
+test "short lines in one column don't make a table with the column beside them" {
+  var pages = Pages {}
+  pages.put_column(72.0, 522.0, 76.0, 3, "W")
+  pages.put_column(72.0, 288.0, 130.0, 8, "L")
+  pages.put_measured(130.0, "sand 306-325")
+  pages.put_measured(142.0, "silt 306-319")
+  pages.put_measured(154.0, "clay 306-323")
+  pages.put_column(306.0, 522.0, 166.0, 5, "R")
+  expect reading_of(pages) == "Wa Wb Wc | La Lb Lc Ld Le Lf Lg Lh | sand silt clay Ra Rb Rc Rd Re"
+}
+
+test "a sidebar outside its column's edges isn't a strip of a table" {
+  var pages = Pages {}
+  pages.put_column(72.0, 372.0, 76.0, 8, "L")
+  pages.put_column(390.0, 450.0, 100.0, 3, "S")
+  reading = layout.analyze(pages.words)
+  expect text_of(reading) == "La Lb Lc Ld Le Lf Lg Lh"
+  expect detours_of(reading) == ["sidebar Sa Sb Sc @Lh"]
+}
+
+test "nor is one in another size of type than the text beside it" {
+  var pages = Pages {}
+  pages.put_column(72.0, 372.0, 76.0, 3, "L")
+  pages.put_column(72.0, 282.0, 112.0, 5, "M")
+  pages.put_column(302.0, 372.0, 124.0, 3, "S", each(8.0, 9.0))
+  pages.put_column(72.0, 372.0, 172.0, 3, "N")
+  reading = layout.analyze(pages.words)
+  expect text_of(reading) == "La Lb Lc Ma Mb Mc Md Me Na Nb Nc"
+  expect detours_of(reading) == ["sidebar Sa Sb Sc @Nc"]
+}
+
+test "footnotes with hanging numbers aren't a table" {
+  var pages = Pages {}
+  pages.put_column(72.0, 372.0, 76.0, 8, "L")
+  pages.put_measured(190.0, "1 72-76, Okafor. 90-120", 8.0)
+  pages.put_measured(200.0, "2 72-76, Lind. 90-120", 8.0)
+  pages.put_measured(210.0, "3 72-76, Zhao. 90-120", 8.0)
+  reading = layout.analyze(pages.words)
+  expect text_of(reading) == "La Lb Lc Ld Le Lf Lg Lh"
+  expect detours_of(reading)
+    == ["footnote 1 Okafor. @Lh", "footnote 2 Lind. @Lh", "footnote 3 Zhao. @Lh"]
+}
