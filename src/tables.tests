@@ -1,6 +1,7 @@
+import random
 import ./layout
-import ./readings { detours_of, reading_of, text_of }
-import ./typesetter { Pages }
+import ./readings { blocks_of, detours_of, reading_of, text_of }
+import ./typesetter { Pages, Type }
 
 test "a table between two paragraphs is read where it stands, row by row" {
   var pages = Pages {}
@@ -90,4 +91,121 @@ test "footnotes with hanging numbers aren't a table" {
   expect text_of(reading) == "La Lb Lc Ld Le Lf Lg Lh"
   expect detours_of(reading)
     == ["footnote 1 Okafor. @Lh", "footnote 2 Lind. @Lh", "footnote 3 Zhao. @Lh"]
+}
+
+// Sets a page in Times, and keeps the ids of each block's words in the order that a person would
+// read them. It knows nothing of how tables are found.
+type Handout {
+  rng: random.Rng,
+  style: Type,
+  pages: Pages = Pages {},
+  blocks: List<List<Size>> = [],
+}
+
+fn Handout.new(seed: u64, is_justified: Bool) -> Handout {
+  Handout { rng: random.new(seed), style: Type { is_justified, is_proportional: true } }
+}
+
+// None is wider than 3.2 times the size of the type.
+const vocabulary = "a of to or the you may any work with terms based notice license version"
+
+fn Handout.phrase(edit self, words: Int) -> Text {
+  choices = vocabulary.words().list()
+  List.filled_by(words, _ => choices[@rng.below(choices.size)]).join(" ")
+}
+
+// Adds text to the last block, and returns where its last line ends, from the top of the page.
+fn Handout.add(edit self, left: F64, top: F64, width: F64, text: Str, style: Type) -> F64 {
+  start = @pages.words.size
+  _ = @pages.put(left, top, width, text, style)
+  @blocks[@blocks.size - 1].extend(@pages.words[start..].map(word => word.id))
+  @pages.words[@pages.words.size - 1].rect.bottom
+}
+
+fn Handout.add_paragraph(edit self, left: F64, top: F64, width: F64) -> F64 {
+  @blocks.push([])
+  @add(left, top, width, @phrase(50 + @rng.below(20)), @style)
+}
+
+// After the first row, a cell may be empty.
+fn Handout.add_table(edit self, left: F64, top: F64, width: F64, strips: Int) -> F64 {
+  style = Type { size: [8.0, 10.0, 10.0][@rng.below(3)], is_proportional: true }
+  row_gap = style.size * [0.2, 0.2, 0.8, 1.5][@rng.below(4)]
+  var bottom = top - row_gap
+  for row in 0..3 + @rng.below(5) {
+    row_top = bottom + row_gap
+    filled = @rng.below(strips)
+    for strip in 0..strips {
+      if row > 0 and strip != filled and @rng.below(5) == 0 { continue }
+
+      if strip == 0 { @blocks.push([]) }
+      bottom = @add(left + width * F64(strip) / F64(strips), row_top, width, @phrase(1), style)
+    }
+  }
+
+  bottom
+}
+
+fn Handout.add_excerpt(edit self, left: F64, top: F64, width: F64) -> F64 {
+  indent = 56.0 + F64(@rng.below(20))
+  turn_gap = [2.0, 8.0, 14.0][@rng.below(3)]
+  var bottom = top - turn_gap
+  for turn in 0..3 + @rng.below(3) {
+    turn_top = bottom + turn_gap
+    @blocks.push([])
+    _ = @add(left, turn_top, width, ["interviewer", "anna"][turn % 2], @style)
+    bottom = @add(left + indent, turn_top, width - indent, @phrase(1 + @rng.below(30)), @style)
+  }
+
+  bottom
+}
+
+fn Handout.expect_read_as_set(self) {
+  reading = layout.analyze(@pages.words.reversed())
+  expect blocks_of(reading).map(block => block.map(word => word.id)) == @blocks
+}
+
+type Inset = table_of_two | table_of_four | excerpt
+type Position = top | middle | foot
+type Columns = Int where 1 <= it <= 3
+type Gutter = Int where 10 <= it <= 40
+type Spacing = Int where 6 <= it <= 20
+
+test "any table or excerpt is read in its column, with a block for each row or turn" (
+  seed: u64,
+  columns: Columns,
+  inset: Inset,
+  position: Position,
+  gutter: Gutter,
+  spacing: Spacing,
+  is_justified: Bool,
+  has_abstract: Bool,
+) {
+  var page = Handout(seed, is_justified), start = 60.0
+  width = 240.0
+  if has_abstract {
+    full_width = F64(columns) * (width + F64(gutter)) - F64(gutter)
+    start = 14.0 + page.add_paragraph(0.0, start, full_width)
+  }
+
+  inset_column = page.rng.below(columns)
+  for column in 0..columns {
+    left = F64(column) * (width + F64(gutter))
+    var top = start
+    for place in Position.all {
+      bottom = if column == inset_column and place == position {
+        match inset {
+          :table_of_two => page.add_table(left + 24.0, top, 160.0, 2)
+          :table_of_four => page.add_table(left, top, width, 4)
+          :excerpt => page.add_excerpt(left, top, width)
+        }
+      } else {
+        page.add_paragraph(left, top, width)
+      }
+
+      top = bottom + F64(spacing)
+    }
+  }
+
+  page.expect_read_as_set()
 }
