@@ -1,7 +1,7 @@
 # Notes
 
 ## Open questions about the spec
-- **Is an alternating head skipped where it turns up on the other pages?** The author may be the head of the even pages, and also stand in the same place on page 1. The ticket says that such *text* counts as repeated, so it's skipped there too, and m shows it.
+None.
 
 ## Rules that must always hold
 1. Every word of my reading is in exactly one block. None is lost, and none is there twice.
@@ -10,6 +10,7 @@
 4. Text that's repeated in the same margin on most pages doesn't interrupt me. Nor does text that's on most of the even pages, or most of the odd ones.
 5. When I come back from a detour, I'm on the word that I left.
 6. When I change the magnification, I'm still on the same word.
+7. Reading on shows me all of a table that fits the rule in README.md, with each row in order.
 
 ## Other rules
 ### The file
@@ -17,7 +18,7 @@
 - Pages are read in the order of their numbers. Only pages that have words count toward "most pages".
 
 ### Layout
-- Text runs from left to right. A table is read as columns, unless its rows are far apart.
+- Text runs from left to right.
 - A gutter has to be wider than 0.8 times the size of the type.
 - A stretched line ends at its column's right edge, and may be indented by four times the size of the type. One unbroken line shows how wide a column is, and so do three stretched ones.
 - Rows that have their gaps in the same places are a table, unless each is evenly spaced and fills the column. Even then they are if three line up, or if two are the same and have white space above and below. So stretched lines that line up like that by chance are read as a table.
@@ -32,6 +33,7 @@
 ### Margins
 - A margin is the outer 15% of a page's text on any side, or four times the size of the type if that's more, and is clear of the rest of the text.
 - "Most pages" is more than half, and at least two. Most of the even or the odd pages is more than half of those, and at least three, going by the pages' numbers in the file.
+- A head that alternates is also skipped where it stands in the same place on the other pages.
 - The repeats have to be in about the same place, and their case is ignored.
 - A number that counts along with the pages doesn't make text different, unless it's in a heading such as "Exercise 3".
 - If all of a reading's text is repeated, each page's longest block is read.

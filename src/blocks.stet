@@ -1,17 +1,17 @@
 // Groups a page's words into lines and blocks, by the white space between them.
 //
 // Distances here are multiples of the size of the type, so the file's unit doesn't matter.
-part strays, stretched
+part cells, strays, stretched
 
 import ./clusters
 import ./geometry { Rect, around, gap_between, median }
 import ./words { Word }
 
 // Spaces are up to 0.6 wide, and the tightest gutters between columns are 1.
-const widest_space = 0.8
+pub const widest_space = 0.8
 
 // Double spacing leaves about 1.3 between lines.
-const widest_leading = 1.6
+pub const widest_leading = 1.6
 
 // A gap that's this much wider than the page's usual one ends a block.
 const paragraph_gap = 0.3
@@ -19,22 +19,35 @@ const paragraph_gap = 0.3
 // Two sizes of type count as different if one is this many times the other.
 const size_step = 1.15
 
-// Words from left to right. `size` is the height of most of them.
-pub type Line { pub readonly words: List<Word>, pub readonly rect: Rect, pub readonly size: F64 }
+// Words from left to right. `size` is the height of most of them. `stretches` outline the parts
+// whose wide spaces are known to come from justification.
+pub type Line {
+  pub readonly words: List<Word>,
+  pub readonly rect: Rect,
+  pub readonly size: F64,
+  stretches: List<Rect>,
+}
   claim not @words.is_empty()
 
-pub fn Line.new(words: [Word]) -> Line {
+pub fn Line.new(words: [Word], stretches: [Rect] = []) -> Line {
   require not words.is_empty()
 
   Line {
     words: words.sorted_by(word => word.rect.left),
     rect: around(words.map(word => word.rect)),
     size: median(words.map(word => word.rect.height())),
+    stretches,
   }
 }
 
-// Lines from top to bottom.
-pub type Block { pub readonly lines: List<Line>, pub readonly rect: Rect, pub readonly size: F64 }
+// Lines from top to bottom. While a page is being laid out, a whole table is one block, and
+// `row_starts` has the line at which each of its rows begins.
+pub type Block {
+  pub readonly lines: List<Line>,
+  pub readonly rect: Rect,
+  pub readonly size: F64,
+  row_starts: List<Size> = [],
+}
   claim not @lines.is_empty()
 
 pub fn Block.new(lines: [Line]) -> Block {
@@ -45,6 +58,25 @@ pub fn Block.new(lines: [Line]) -> Block {
     rect: around(lines.map(line => line.rect)),
     size: median(lines.map(line => line.size)),
   }
+}
+
+// `rect` is the room that the table takes on the page.
+pub fn Block.of_table(lines: [Line], row_starts: [Size], rect: Rect) -> Block {
+  require not lines.is_empty()
+
+  Block { ..Block(lines), rect, row_starts }
+}
+
+pub fn Block.is_table(self) -> Bool { not @row_starts.is_empty() }
+
+// The blocks that it's read as.
+pub fn Block.rows(self) -> List<Block> {
+  if not @is_table() { return [self] }
+
+  List.filled_by(
+    @row_starts.size,
+    row => Block(@lines[@row_starts[row]..(@row_starts.get(row + 1) else @lines.size)]),
+  )
 }
 
 pub fn Block.words(self) -> List<Word> { @lines.flat_map(line => line.words) }
@@ -125,16 +157,9 @@ fn usual_leading(pieces: [Line]) -> F64 {
 
 // Joins the pieces that are level with each other into lines.
 fn block_of(pieces: [Line]) -> Block {
-  var rows = List<List<Word>>(), shortest_in_row: Rect? = none
-  for piece in pieces.sorted_by(each => each.rect.top) {
-    if shortest_in_row is some(shortest) and shortest.is_level_with(piece.rect) {
-      rows[rows.size - 1].extend(piece.words)
-      if piece.rect.height() < shortest.height() { shortest_in_row = piece.rect }
-    } else {
-      rows.push(piece.words)
-      shortest_in_row = piece.rect
-    }
-  }
-
-  Block(rows.map(row => Line(row)))
+  Block(
+    clusters
+      .by_level(pieces, piece => piece.rect)
+      .map(row => Line(row.flat_map(piece => piece.words), row.flat_map(piece => piece.stretches)))
+  )
 }

@@ -27,3 +27,21 @@ pub fn gather<T: Copy>(
   for index, item in take sorted { groups.get_or_insert(labels[index], []).push(item) }
   groups.values()
 }
+
+// Returns the groups of items that are level with each other, from the top of the page down. No
+// group is empty.
+pub fn by_level<T: Copy>(items: [T], rect_of: fn(T) -> Rect) -> List<List<T>> {
+  var groups = List<List<T>>(), shortest_in_group: Rect? = none
+  for item in take items.sorted_by(each => rect_of(each).top) {
+    rect = rect_of(item)
+    if shortest_in_group is some(shortest) and shortest.is_level_with(rect) {
+      groups[groups.size - 1].push(item)
+      if rect.height() < shortest.height() { shortest_in_group = rect }
+    } else {
+      groups.push([item])
+      shortest_in_group = rect
+    }
+  }
+
+  groups
+}

@@ -21,6 +21,7 @@ pub fn take_from(edit page: List<Block>, body_size: F64) -> List<Footnote> {
   for block in page {
     follows_note = last_note is some(above) and above.gap_across(block.rect) < 0.0
     is_note = is_set_like_note(block, body_size)
+      and not block.is_table()
       and (follows_note or has_mark(block, text))
       and is_at_foot(block, page, body_size)
     if is_note { add_notes(edit notes, block, follows_note) } else { text.push(block) }

@@ -6,6 +6,7 @@ import ./geometry { Rect, median }
 import ./margins { BlockId, Page }
 import ./order
 import ./sidebars
+import ./tables
 import ./titles
 import ./words { Word }
 
@@ -71,7 +72,41 @@ fn leaving_some_text(take repeated: Set<BlockId>, pages: [Page]) -> Set<BlockId>
   repeated
 }
 
+// A table's cells may have been put in any blocks, and these may have been taken for anything. So
+// if a page has tables, the rest of it is laid out again without their words.
 fn lay_out_page(
+  take text: List<Block>,
+  repeated: [Block],
+  sheet: Rect,
+  body_size: F64,
+) -> PageLayout {
+  draft = arrange_page(text, repeated, sheet, body_size)
+  sidebar_blocks = draft.blocks_in(:sidebar)
+  notes = draft.blocks_in(:footnote)
+  found = tables.find(draft.main, sidebar_blocks, notes + repeated, body_size)
+  if found.is_empty() { return draft }
+
+  taken = Set.of(found.flat_map(block => block.words().map(word => word.id)))
+  rest = words_outside(draft.main + sidebar_blocks + notes, taken)
+  skipped = repeated.flat_map(block => blocks_of(words_outside([block], taken)))
+  var page = arrange_page(blocks_of(rest) + found, skipped, sheet, body_size)
+  page.main = page.main.flat_map(block => block.rows())
+  page
+}
+
+fn PageLayout.blocks_in(self, role: Role) -> List<Block> {
+  @asides.filter(aside => aside.role == role).flat_map(aside => aside.blocks)
+}
+
+fn words_outside(parts: [Block], taken: Set<Size>) -> List<Word> {
+  parts.flat_map(block => block.words()).filter(word => not taken.has(word.id))
+}
+
+fn blocks_of(words: [Word]) -> List<Block> {
+  if words.is_empty() { [] } else { blocks.find(words) }
+}
+
+fn arrange_page(
   take text: List<Block>,
   repeated: [Block],
   sheet: Rect,

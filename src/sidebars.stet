@@ -24,7 +24,7 @@ pub fn take_from(edit page: List<Block>, usual_extent: Rect, body_size: F64) -> 
   whole = extent(page).joined(usual_extent)
   column_width = median(prose.flat_map(block => block.words().map(_ => block.rect.width())))
   candidates = page.map(block => {
-    is_narrow = block.rect.width() < narrow_share * column_width
+    is_narrow = block.rect.width() < narrow_share * column_width and not block.is_table()
     is_squeezed = is_narrow and is_squeezed_in(block.rect, prose, whole, column_width, body_size)
 
     // A sidebar in small type may carry on below the text beside it.

@@ -9,13 +9,13 @@ part of blocks
 const widest_stretch = 3.01
 
 // A column's full lines end this close to its edge, and a line's spaces differ by no more.
-const slack = 0.25
+pub const slack = 0.25
 
 // Two edges line up if they're this close.
 const alignment = 0.1
 
 // How far a paragraph's first line may be indented.
-const deepest_indent = 4.0
+pub const deepest_indent = 4.0
 
 // A piece that's this wide is likelier to be a line of a column than a word of a stretched line.
 const shortest_line = 6.0
@@ -62,7 +62,7 @@ fn lines_in(row: [Line], outlines: Outlines, pieces: [Line], widest_gap: F64) ->
       if looks_stretched(run, count == row.size, outlines, pieces)
           and not is_table_row(run, pieces, widest_gap) {
         return lines_in(row[..start], outlines, pieces, widest_gap)
-          + [Line(run.flat_map(piece => piece.words))]
+          + [Line(run.flat_map(piece => piece.words), [extent_of(run)])]
           + lines_in(row[start + count..], outlines, pieces, widest_gap)
       }
     }

@@ -61,6 +61,17 @@ test "short lines in one column don't make a table with the column beside them" 
   expect reading_of(pages) == "Wa Wb Wc | La Lb Lc Ld Le Lf Lg Lh | sand silt clay Ra Rb Rc Rd Re"
 }
 
+test "nor does a table, where the lines of the two columns aren't level further down" {
+  var pages = Pages {}
+  pages.put_column(72.0, 522.0, 76.0, 3, "W")
+  pages.put_column(72.0, 288.0, 130.0, 3, "L")
+  pages.put_column(72.0, 288.0, 184.0, 3, "M")
+  pages.put_column(306.0, 330.0, 130.0, 3, "A")
+  pages.put_column(400.0, 420.0, 130.0, 3, "B")
+  pages.put_column(306.0, 522.0, 178.0, 4, "R")
+  expect reading_of(pages) == "Wa Wb Wc | La Lb Lc | Ma Mb Mc | Aa Ba | Ab Bb | Ac Bc | Ra Rb Rc Rd"
+}
+
 test "a sidebar outside its column's edges isn't a strip of a table" {
   var pages = Pages {}
   pages.put_column(72.0, 372.0, 76.0, 8, "L")

@@ -1,0 +1,131 @@
+// Finds the edges of a page's columns from its paragraphs, and the lines between those edges.
+//
+// Distances here are multiples of the size of the type.
+import ./blocks { Block, Cell, deepest_indent, is_smaller, slack, widest_leading, widest_space }
+import ./clusters
+import ./geometry { Rect, around }
+
+// Anything wider than this may be running text. It's a little over 8, for rounding.
+const widest_label = 8.001
+
+// How far short of its column's right edge all of a ragged paragraph's lines may end.
+const raggedness = 3.0
+
+// Lines this close are in one paragraph, even if they weren't put in one block.
+const close_leading = 0.5
+
+pub fn is_wide(rect: Rect, size: F64) -> Bool { rect.width() > widest_label * size }
+
+pub fn is_same_size(a: F64, b: F64) -> Bool { not is_smaller(a, b) and not is_smaller(b, a) }
+
+// `rect` holds the paragraphs that show it, and `size` is that of their type.
+pub data Column { rect: Rect, size: F64, is_justified: Bool }
+
+// Returns a column for each measure that the main text is set in, the widest first. One may lie
+// within another, as a quotation's does.
+pub fn find(main: [Block], body_size: F64) -> List<Column> {
+  wide = main.filter(block => is_wide(block.rect, block.size))
+  paragraphs = wide.filter(block => is_paragraph(block, body_size))
+  var columns = List<Column>()
+  for block in (if paragraphs.is_empty() { wide } else { paragraphs }).sorted_by(
+    each => -each.rect.width()
+  ) {
+    if edit columns.first_where(column => column.has_edges_of(block.rect)) is some(column) {
+      column.rect = column.rect.joined(block.rect)
+    } else {
+      full = block.lines.count(line => block.rect.right - line.rect.right <= slack * block.size)
+      is_justified = full >= 2 and full >= block.lines.size - 1
+      columns.push(Column { rect: block.rect, size: block.size, is_justified })
+    }
+  }
+
+  columns
+}
+
+// A title or a note may run across a column and its sidebar. But text that's a little larger than
+// the body's may be a paragraph, since a long table in small type can set the body's size.
+fn is_paragraph(block: Block, body_size: F64) -> Bool {
+  least_lines = if block.is_larger_than(body_size) { 3 } else { 2 }
+  block.lines.size >= least_lines
+    and not block.is_smaller_than(body_size)
+    and block.size < 1.4 * body_size
+}
+
+fn Column.has_edges_of(self, rect: Rect) -> Bool {
+  (rect.left - @rect.left).abs() <= slack * @size
+    and (rect.right - @rect.right).abs() <= raggedness * @size
+}
+
+pub fn Column.holds(self, rect: Rect) -> Bool {
+  overhang = if @is_justified { slack } else { raggedness }
+  rect.left >= @rect.left - slack * @size and rect.right <= @rect.right + overhang * @size
+}
+
+// A line of a column: all of its cells that are level with each other, from left to right. `size`
+// is none if they're in several sizes, or stick out of the column. `running_on` are the outlines of
+// the cells whose text goes on below, and `is_mid_paragraph` means that some text from above does.
+pub data Level {
+  cells: List<Cell>,
+  rect: Rect,
+  size: F64?,
+  running_on: List<Rect> = [],
+  is_mid_paragraph: Bool = false,
+}
+
+// From the top down.
+pub fn Column.levels(self, page: [Cell]) -> List<Level> {
+  inside = page.filter(cell => cell.rect.gap_across(@rect) <= widest_space * @size)
+  var levels = List<Level>()
+  for group in clusters.by_level(inside, cell => cell.rect) {
+    cells = group.sorted_by(cell => cell.rect.left)
+    rect = around(cells.map(cell => cell.rect))
+    is_regular = @holds(rect) and cells.all(cell => is_same_size(cell.size, cells[0].size))
+    levels.push(Level { cells, rect, size: if is_regular { cells[0].size } else { none } })
+    link_to_text_above(edit levels)
+  }
+
+  levels
+}
+
+// Notes the text that goes on in the last level. It may come from further up than the level before,
+// since the lines of two columns needn't be level.
+fn link_to_text_above(edit levels: [Level]) {
+  last = levels.size - 1
+  for cell in copy levels[last].cells {
+    for index in reverse 0..last {
+      if levels[index].rect.gap_down(cell.rect) > widest_leading * cell.size { break }
+
+      uppers = levels[index].cells_over(cell.rect)
+      if uppers.is_empty() { continue }
+
+      if uppers is [upper] and is_continued_by(upper, cell, levels[index]) {
+        levels[index].running_on.push(upper.rect)
+
+        // With more cells, it's a table's first row, right under the end of a paragraph.
+        if levels[last].cells.size <= levels[index].cells.size {
+          for edit level in levels[index + 1..] { level.is_mid_paragraph = true }
+        }
+      }
+
+      break
+    }
+  }
+}
+
+fn Level.cells_over(self, rect: Rect) -> [Cell] {
+  rest = @cells[@cells.partition_point(cell => cell.rect.right <= rect.left)..]
+  rest[..rest.partition_point(cell => cell.rect.left < rect.right)]
+}
+
+// Whether `cell` is the next line of the text of `upper`, which is in the level `above`.
+fn is_continued_by(upper: Cell, cell: Cell, above: Level) -> Bool {
+  indent = (upper.rect.left - cell.rect.left) / upper.size
+  may_be_first_line = above.cells.size == 1 and not above.is_mid_paragraph
+  is_in_line = indent.abs() <= slack
+    or (may_be_first_line and 0.0 <= indent <= deepest_indent)
+    or (upper.is_item and -deepest_indent <= indent <= 0.0)
+  is_close =
+    upper.block == cell.block or upper.rect.gap_down(cell.rect) <= close_leading * upper.size
+  is_text = is_wide(upper.rect, upper.size) and is_same_size(upper.size, cell.size)
+  is_text and is_in_line and is_close and not cell.is_item
+}
