@@ -104,6 +104,55 @@ test "footnotes with hanging numbers aren't a table" {
     == ["footnote 1 Okafor. @Lh", "footnote 2 Lind. @Lh", "footnote 3 Zhao. @Lh"]
 }
 
+// The table ends at 110, and the columns begin at `top`.
+fn above_two_columns(top: F64) -> Pages {
+  var pages = Pages {}
+  pages.put_measured(76.0, "Year 72-91, Men 200-219, Women 350-381, All 500-513")
+  pages.put_measured(88.0, "1990 72-92, 41 200-210, 38 350-360, 79 500-510")
+  pages.put_measured(100.0, "2000 72-92, 44 200-210, 47 350-360, 91 500-510")
+  pages.put_column(72.0, 288.0, top, 6, "L")
+  pages.put_column(306.0, 522.0, top, 6, "R")
+  pages
+}
+
+test "a table may run across two columns" {
+  expect reading_of(above_two_columns(each(130.0, 120.0)))
+    == "Year Men Women All | 1990 41 38 79 | 2000 44 47 91 | La Lb Lc Ld Le Lf | Ra Rb Rc Rd Re Rf"
+}
+
+test "with less white space than the type is high, each column has a table of its own" {
+  expect reading_of(above_two_columns(119.0))
+    == "Year Men | 1990 41 | 2000 44 | La Lb Lc Ld Le Lf | "
+      + "Women All | 38 79 | 47 91 | Ra Rb Rc Rd Re Rf"
+}
+
+test "each strip of a table across columns is narrower than three quarters of one" {
+  var pages = Pages {}
+  (right, expected) =
+    each((233.0, "Aa Ba | Ab Bb | Ac Bc | La Lb Lc"), (234.0, "Aa Ab Ac | La Lb Lc | Ba Bb Bc"))
+  pages.put_column(72.0, right, 76.0, 3, "A")
+  pages.put_column(306.0, 330.0, 76.0, 3, "B")
+  pages.put_column(72.0, 288.0, 130.0, 3, "L")
+  pages.put_column(306.0, 522.0, 130.0, 3, "R")
+  expect reading_of(pages) == "{expected} | Ra Rb Rc"
+}
+
+test "short footnotes or lists side by side aren't a table across their columns" {
+  var pages = Pages {}
+  pages.put_column(72.0, 288.0, 76.0, 12, "L")
+  pages.put_column(306.0, 522.0, 76.0, 12, "R")
+  (dot, size) = each(("", 8.0), (".", 10.0))
+  for row in 1..=3 {
+    line = "{row}{dot} 72-78, Lind 90-120, {row + 3}{dot} 306-312, Zhao 324-354"
+    pages.put_measured(220.0 + 12.0 * F64(row), line, size)
+  }
+
+  reading = layout.analyze(pages.words)
+  words = reading.main.words + reading.detours.flat_map(detour => detour.passage.words)
+  expect words.filter_map(word => word.text.trim_suffix(".").to_int()) == [1, 2, 3, 4, 5, 6]
+  expect reading.detours.size == if dot == "" { 6 } else { 0 }
+}
+
 // Sets a page in Times, and keeps the ids of each block's words in the order that a person would
 // read them. It knows nothing of how tables are found.
 type Handout {
