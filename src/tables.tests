@@ -187,6 +187,15 @@ fn Handout.add_paragraph(edit self, left: F64, top: F64, width: F64) -> F64 {
   @add(left, top, width, @phrase(50 + @rng.below(20)), @style)
 }
 
+fn Handout.add_columns(edit self, top: F64, columns: Int, gutter: Int) -> F64 {
+  var bottom = top
+  for column in 0..columns {
+    bottom = max(bottom, @add_paragraph(F64(column * (240 + gutter)), top, 240.0))
+  }
+
+  bottom
+}
+
 // After the first row, a cell may be empty.
 fn Handout.add_table(edit self, left: F64, top: F64, width: F64, strips: Int) -> F64 {
   style = Type { size: [8.0, 10.0, 10.0][@rng.below(3)], is_proportional: true }
@@ -267,5 +276,25 @@ test "any table or excerpt is read in its column, with a block for each row or t
     }
   }
 
+  page.expect_read_as_set()
+}
+
+type SeveralColumns = Int where 2 <= it <= 3
+type Strips = Int where 2 <= it <= 7
+type Band = Int where 10 <= it <= 40
+
+test "any table across the columns is read between the text above it and the text below" (
+  seed: u64,
+  columns: SeveralColumns,
+  strips: Strips,
+  position: Position,
+  gutter: Gutter,
+  band: Band,
+  is_justified: Bool,
+) {
+  var page = Handout(seed, is_justified), top = 60.0
+  if position is not :top { top = page.add_columns(top, columns, gutter) + F64(band) }
+  top = page.add_table(0.0, top, F64(columns * (240 + gutter) - gutter), strips) + F64(band)
+  if position is not :foot { _ = page.add_columns(top, columns, gutter) }
   page.expect_read_as_set()
 }
