@@ -1,9 +1,12 @@
 // Finds the edges of a page's columns from its paragraphs, and the lines between those edges.
 //
 // Distances here are multiples of the size of the type.
-import ./blocks { Block, Cell, deepest_indent, is_smaller, slack, widest_leading, widest_space }
+import ./blocks {
+  Block, Cell, alignment, deepest_indent, is_smaller, slack, widest_leading, widest_space,
+}
 import ./clusters
 import ./geometry { Rect, around }
+import ./sidebars { narrow_share }
 
 // Anything wider than this may be running text. It's a little over 8, for rounding.
 const widest_label = 8.001
@@ -26,20 +29,28 @@ pub data Column { rect: Rect, size: F64, is_justified: Bool }
 pub fn find(main: [Block], body_size: F64) -> List<Column> {
   wide = main.filter(block => is_wide(block.rect, block.size))
   paragraphs = wide.filter(block => is_paragraph(block, body_size))
-  var columns = List<Column>()
-  for block in (if paragraphs.is_empty() { wide } else { paragraphs }).sorted_by(
-    each => -each.rect.width()
-  ) {
-    if edit columns.first_where(column => column.has_edges_of(block.rect)) is some(column) {
-      column.rect = column.rect.joined(block.rect)
+  shown_by = if paragraphs.is_empty() { wide } else { paragraphs }
+  var measures = List<List<Block>>()
+  for block in take shown_by.sorted_by(each => -each.rect.width()) {
+    if edit measures.first_where(measure => have_same_edges(measure[0], block.rect))
+        is some(measure) {
+      measure.push(block)
     } else {
-      full = block.lines.count(line => block.rect.right - line.rect.right <= slack * block.size)
-      is_justified = full >= 2 and full >= block.lines.size - 1
-      columns.push(Column { rect: block.rect, size: block.size, is_justified })
+      measures.push([block])
     }
   }
 
-  columns
+  measures.map(measure => Column(measure))
+}
+
+fn Column.new(paragraphs: [Block]) -> Column {
+  rect = blocks.extent(paragraphs)
+  size = paragraphs[0].size
+  ends = paragraphs.flat_map(block => block.lines.map(line => line.rect.right))
+  full = ends.count(end => rect.right - end <= alignment * size)
+
+  // A few ragged lines may line up by chance.
+  Column { rect, size, is_justified: full >= 3 and 2 * full >= ends.size }
 }
 
 // A title or a note may run across a column and its sidebar. But text that's a little larger than
@@ -51,14 +62,48 @@ fn is_paragraph(block: Block, body_size: F64) -> Bool {
     and block.size < 1.4 * body_size
 }
 
-fn Column.has_edges_of(self, rect: Rect) -> Bool {
-  (rect.left - @rect.left).abs() <= slack * @size
-    and (rect.right - @rect.right).abs() <= raggedness * @size
+fn have_same_edges(paragraph: Block, rect: Rect) -> Bool {
+  (rect.left - paragraph.rect.left).abs() <= slack * paragraph.size
+    and (rect.right - paragraph.rect.right).abs() <= raggedness * paragraph.size
 }
+
+// Whether there's no gutter between them.
+fn Column.touches(self, rect: Rect) -> Bool { rect.gap_across(@rect) <= widest_space * @size }
 
 pub fn Column.holds(self, rect: Rect) -> Bool {
   overhang = if @is_justified { slack } else { raggedness }
-  rect.left >= @rect.left - slack * @size and rect.right <= @rect.right + overhang * @size
+  @touches(rect)
+    and rect.left >= @rect.left - slack * @size
+    and rect.right <= @rect.right + overhang * @size
+}
+
+// Columns of text that are side by side, and one that's as wide as them all. Anything narrower than
+// `least_line` isn't a full line of theirs.
+pub data Spread { columns: List<Column>, whole: Column, least_line: F64 }
+
+// The text may end before the last column, so it's enough if the page's cells show room for one.
+pub fn find_spread(columns: [Column], cells: [Cell]) -> Spread? {
+  var side_by_side = columns.filter(column => columns.any(other => column.is_beside(other)))
+  if side_by_side.is_empty() { side_by_side.push(try columns.first()) }
+
+  page = around(cells.map(cell => cell.rect))
+  least_line = narrow_share * side_by_side[0].rect.width()
+  var rect = around(side_by_side.map(column => column.rect))
+  if page.right - rect.right >= least_line { rect.right = page.right }
+  if rect.left - page.left >= least_line { rect.left = page.left }
+  if side_by_side[0].holds(rect) { return none }
+
+  whole = Column { rect, size: side_by_side[0].size, is_justified: false }
+  Spread { columns: side_by_side, whole, least_line }
+}
+
+fn Column.is_beside(self, other: Column) -> Bool {
+  @rect.gap_across(other.rect) > 0.0 and @rect.gap_down(other.rect) < 0.0
+}
+
+// Whether it's a full line of one column.
+pub fn Spread.is_full_line(self, cell: Cell) -> Bool {
+  cell.rect.width() >= @least_line and @columns.any(column => column.holds(cell.rect))
 }
 
 // A line of a column: all of its cells that are level with each other, from left to right. `size`
@@ -74,7 +119,7 @@ pub data Level {
 
 // From the top down.
 pub fn Column.levels(self, page: [Cell]) -> List<Level> {
-  inside = page.filter(cell => cell.rect.gap_across(@rect) <= widest_space * @size)
+  inside = page.filter(cell => @touches(cell.rect))
   var levels = List<Level>()
   for group in clusters.by_level(inside, cell => cell.rect) {
     cells = group.sorted_by(cell => cell.rect.left)

@@ -86,7 +86,7 @@ fn lay_out_page(
   found = tables.find(draft.main, sidebar_blocks, notes + repeated, body_size)
   if found.is_empty() { return draft }
 
-  taken = Set.of(found.flat_map(block => block.words().map(word => word.id)))
+  taken = tables.ids_in(found)
   rest = words_outside(draft.main + sidebar_blocks + notes, taken)
   skipped = repeated.flat_map(block => blocks_of(words_outside([block], taken)))
   var page = arrange_page(blocks_of(rest) + found, skipped, sheet, body_size)

@@ -7,7 +7,7 @@ import ./clusters
 import ./geometry { Rect, median }
 
 // A sidebar has less than this share of a column's width, gutters included.
-const narrow_share = 0.75
+pub const narrow_share = 0.75
 
 // The most white space between two blocks of one sidebar, in sizes of the body's type.
 const widest_gap = 2.5

@@ -12,7 +12,7 @@ const widest_stretch = 3.01
 pub const slack = 0.25
 
 // Two edges line up if they're this close.
-const alignment = 0.1
+pub const alignment = 0.1
 
 // How far a paragraph's first line may be indented.
 pub const deepest_indent = 4.0

@@ -2,7 +2,7 @@
 //
 // Distances here are multiples of the size of the table's type.
 import ./blocks { Block, Cell, Line, widest_space }
-import ./columns { Column, Level, is_same_size, is_wide }
+import ./columns { Column, Level, Spread, is_same_size, is_wide }
 import ./geometry { Rect, around }
 
 const least_lines = 3
@@ -10,38 +10,80 @@ const least_lines = 3
 // The most white space between two lines, with a little over for rounding.
 const widest_gap = 1.501
 
+// The least between a table and the columns that it runs across, with a little under.
+const least_band = 0.999
+
 // Returns a block for each table. Their words may come from any of the page's blocks: the main
 // text, the sidebars, and the footnotes and skipped text that are `set_aside`.
 pub fn find(main: [Block], sidebars: [Block], set_aside: [Block], body_size: F64) -> List<Block> {
-  var cells = main.flat_map(block => block.cells(false))
+  cells = main.flat_map(block => block.cells(false))
     + sidebars.flat_map(block => block.cells(false))
     + set_aside.flat_map(block => block.cells(true))
   page_columns = columns.find(main, body_size)
-  var found = List<Block>(), taken = Set<Size>()
+  var found = List<Block>()
+  if columns.find_spread(page_columns, cells) is some(spread) {
+    levels = spread.whole.levels(cells)
+    found = runs_across(spread, levels).map(run => table_of(run, levels, spread.whole))
+  }
 
   // The widest come first, so that a quotation's edges don't cut a part out of a table.
   for column in page_columns {
+    taken = ids_in(found)
     levels = column.levels(cells.filter(cell => not taken.has(cell.words[0].id)))
-    for run in runs_in(levels) {
+    for run in runs_in(levels, F64.infinity()) {
       if is_between_columns(run, levels) { continue }
 
-      found.push(table_of(run, levels, page_columns))
-      for level in levels[run.start..run.end] {
-        taken.extend(level.cells.map(cell => cell.words[0].id))
-      }
+      narrowest = page_columns.last_where(each => run.is_within(each)) else column
+      found.push(table_of(run, levels, narrowest))
     }
   }
 
   found
 }
 
+pub fn ids_in(tables: [Block]) -> Set<Size> {
+  Set.of(tables.flat_map(block => block.lines.flat_map(line => line.words.map(word => word.id))))
+}
+
 // The levels from `start` up to `end`, which make a table in type of this size.
 data Run { start: Size, end: Size, size: F64, strips: List<Rect> }
 
-fn runs_in(levels: [Level]) -> List<Run> {
+fn Run.is_within(self, column: Column) -> Bool { @strips.all(strip => column.holds(strip)) }
+
+fn Run.is_in_one_of(self, side_by_side: [Column]) -> Bool {
+  whole = around(@strips)
+  reached = side_by_side.filter(column => column.rect.gap_across(whole) < 0.0)
+  reached.any(
+    column => @is_within(column) and reached.all(other => other.rect.gap_across(column.rect) < 0.0)
+  )
+}
+
+// Bands of white space cut the page into slabs. A table may run across the columns only in slabs
+// that have none of their text, though it may have a caption that's as wide as a line of theirs.
+fn runs_across(spread: Spread, levels: [Level]) -> List<Run> {
+  var clear = copy levels, start = 0
+  for end in 1..=levels.size {
+    if end < levels.size and not is_band_between(levels[end - 1], levels[end]) { continue }
+
+    if levels[start..end].sum(level => level.cells.count(cell => spread.is_full_line(cell))) >= 2 {
+      for edit level in clear[start..end] { level.size = none }
+    }
+
+    start = end
+  }
+
+  runs_in(clear, spread.least_line).filter(run => not run.is_in_one_of(spread.columns))
+}
+
+fn is_band_between(above: Level, below: Level) -> Bool {
+  above.rect.gap_down(below.rect) >= least_band * min(above.cells[0].size, below.cells[0].size)
+}
+
+// Each strip has to be narrower than `strip_limit`.
+fn runs_in(levels: [Level], strip_limit: F64) -> List<Run> {
   var runs = List<Run>(), done = 0
   for index in 0..levels.size {
-    if index >= done and run_through(index, levels, done) is some(run) {
+    if index >= done and run_through(index, levels, done, strip_limit) is some(run) {
       done = run.end
       runs.push(run)
     }
@@ -52,14 +94,14 @@ fn runs_in(levels: [Level]) -> List<Run> {
 
 // Starts from a level that shows a gutter, and adds as many as it can below and then above. The
 // levels before `done` are in an earlier table, but they count toward this one's three lines.
-fn run_through(seed: Size, levels: [Level], done: Size) -> Run? {
+fn run_through(seed: Size, levels: [Level], done: Size, strip_limit: F64) -> Run? {
   size = try levels[seed].size
   seed_end = seed + try seed_length(levels[seed..], size)
   var strips = strips_of(levels[seed..seed_end], size), start = seed, end = seed_end
-  if not are_table_strips(strips, size) { return none }
+  if not are_table_strips(strips, size, strip_limit) { return none }
 
   while end < levels.size and is_next(levels[end], levels[end - 1], size) {
-    strips = with_level(strips, levels[end], size) else break
+    strips = with_level(strips, levels[end], size, strip_limit) else break
     end += 1
   }
 
@@ -72,7 +114,7 @@ fn run_through(seed: Size, levels: [Level], done: Size) -> Run? {
   strips = strips_of(levels[start..end], size)
   while start > max(done - (least_lines - 1), 0)
       and is_next(levels[start - 1], levels[start], size) {
-    strips = with_level(strips, levels[start - 1], size) else break
+    strips = with_level(strips, levels[start - 1], size, strip_limit) else break
     start -= 1
   }
 
@@ -116,20 +158,25 @@ fn may_part_before(index: Size, levels: [Level]) -> Bool {
 }
 
 // Returns the strips with this level added, unless it doesn't belong with them.
-fn with_level(strips: [Rect], level: Level, size: F64) -> List<Rect>? {
-  // A heading may span the first gutter, but a paragraph that does is outside the table.
-  is_paragraph =
-    level.cells.size == 1 and (level.is_mid_paragraph or not level.running_on.is_empty())
-  if is_paragraph and level.rect.left < strips[0].right and level.rect.right > strips[1].left {
-    return none
-  }
+fn with_level(strips: [Rect], level: Level, size: F64, strip_limit: F64) -> List<Rect>? {
+  if is_outside_paragraph(level, strips, size) { return none }
 
   joined = merged(strips + ink_of(level), size)
-  if are_table_strips(joined, size) { joined } else { none }
+  if are_table_strips(joined, size, strip_limit) { joined } else { none }
 }
 
-fn are_table_strips(strips: [Rect], size: F64) -> Bool {
-  strips.size >= 2 and strips.count(strip => is_wide(strip, size)) <= 1
+// Running text that starts in the first strip has to be a long label's. A ragged paragraph may
+// leave the last gutter open, but it doesn't keep to a strip of labels.
+fn is_outside_paragraph(level: Level, strips: [Rect], size: F64) -> Bool {
+  is_text = level.cells.size == 1 and (level.is_mid_paragraph or not level.running_on.is_empty())
+  fits_labels = is_wide(strips[0], size) and level.rect.right < strips[1].left
+  is_text and level.rect.left < strips[0].right and not fits_labels
+}
+
+fn are_table_strips(strips: [Rect], size: F64, strip_limit: F64) -> Bool {
+  strips.size >= 2
+    and strips.count(strip => is_wide(strip, size)) <= 1
+    and strips.all(strip => strip.width() < strip_limit)
 }
 
 fn strips_of(levels: [Level], size: F64) -> List<Rect> {
@@ -179,18 +226,16 @@ fn is_between_columns(run: Run, levels: [Level]) -> Bool {
 }
 
 // The table takes the whole width of its column, so that it's ordered as a paragraph would be.
-fn table_of(run: Run, levels: [Level], page_columns: [Column]) -> Block {
-  own = levels[run.start..run.end]
-  lines = own.map(level => Line(level.cells.flat_map(cell => cell.words)))
+fn table_of(run: Run, levels: [Level], column: Column) -> Block {
+  lines = levels[run.start..run.end].map(level => Line(level.cells.flat_map(cell => cell.words)))
   first_strip = merged(lines.flat_map(line => line.words.map(word => word.rect)), run.size)[0]
   row_starts = List
     .filled_by(lines.size, index => Size(index))
     .filter(index => index == 0 or lines[index].rect.left <= first_strip.right)
-
-  var rect = around(own.map(level => level.rect))
-  if page_columns.last_where(column => column.holds(rect)) is some(column) {
-    rect = Rect { ..rect.joined(column.rect), top: rect.top, bottom: rect.bottom }
-  }
-
-  Block.of_table(lines, row_starts, rect)
+  own = around(lines.map(line => line.rect))
+  Block.of_table(lines, row_starts, Rect {
+    ..own.joined(column.rect),
+    top: own.top,
+    bottom: own.bottom,
+  })
 }

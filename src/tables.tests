@@ -104,6 +104,15 @@ test "footnotes with hanging numbers aren't a table" {
     == ["footnote 1 Okafor. @Lh", "footnote 2 Lind. @Lh", "footnote 3 Zhao. @Lh"]
 }
 
+test "speech may end past a ragged paragraph, though two of its lines end together" {
+  var pages = Pages {}
+  pages.put_column(72.0, 420.0, 76.0, 2, "L")
+  pages.put_measured(100.0, "end. 72-90")
+  pages.put_column(72.0, 110.0, 124.0, 3, "N")
+  pages.put_column(132.0, 432.0, 124.0, 3, "A")
+  expect reading_of(pages) == "La Lb end. | Na Aa | Nb Ab | Nc Ac"
+}
+
 // The table ends at 110, and the columns begin at `top`.
 fn above_two_columns(top: F64) -> Pages {
   var pages = Pages {}
@@ -135,6 +144,16 @@ test "each strip of a table across columns is narrower than three quarters of on
   pages.put_column(72.0, 288.0, 130.0, 3, "L")
   pages.put_column(306.0, 522.0, 130.0, 3, "R")
   expect reading_of(pages) == "{expected} | Ra Rb Rc"
+}
+
+test "a table whose second strip begins in the gutter takes in no ragged paragraph" {
+  var pages = Pages {}
+  pages.put_column(72.0, 280.0, 76.0, 2, "L")
+  pages.put_measured(100.0, "end. 72-90")
+  pages.put_column(298.0, 522.0, 76.0, 3, "R")
+  pages.put_column(72.0, 100.0, 120.0, 3, "A")
+  pages.put_column(288.0, 305.0, 120.0, 3, "B")
+  expect reading_of(pages) == "La Lb end. | Ra Rb Rc | Aa Ba | Ab Bb | Ac Bc"
 }
 
 test "short footnotes or lists side by side aren't a table across their columns" {
