@@ -3,9 +3,9 @@ part of blocks
 
 import unicode
 
-// Part of a line, with no such gap in it. A stretched line is one cell, and so is a list's mark
-// with its text. `block` is the outline of the block that it's in. A footnote's text and skipped
-// text are *set aside*.
+// Part of a line, with no such gap in it. A stretched line is one cell, and so is an *item* of a
+// list, with its mark. `block` is the outline of the block that it's in. A footnote's text and
+// skipped text are *set aside*.
 pub data Cell {
   words: [Word],
   rect: Rect,
@@ -15,40 +15,67 @@ pub data Cell {
   is_set_aside: Bool,
 }
 
-pub fn Block.cells(self, is_set_aside: Bool) -> List<Cell> {
+// `are_parted` says whether a column ends between two words. The figure at the end of a table's row
+// may have been taken for a mark of the next column's text.
+pub fn Block.cells(self, is_set_aside: Bool, are_parted: fn(Rect, Rect) -> Bool) -> List<Cell> {
   var cells = List<Cell>()
   for line in @lines {
     var start = 0
-    for end in 1..=line.words.size {
-      if end < line.words.size and not line.ends_cell(start, end) { continue }
-
-      words = line.words[start..end]
+    while start < line.words.size {
+      is_marked = line.has_mark_at(start)
+        and not are_parted(line.words[start].rect, line.words[start + 1].rect)
+      words = line.words[start..line.end_of_cell(if is_marked { start + 1 } else { start })]
       cells.push(Cell {
         words,
         rect: around(words.map(word => word.rect)),
         size: median(words.map(word => word.rect.height())),
         block: @rect,
-        is_item: words.size > 1 and is_list_mark(words[0].text),
+        is_item: is_marked or (words.size > 1 and is_list_mark(words[0].text)),
         is_set_aside,
       })
 
-      start = end
+      start += words.size
     }
   }
 
   cells
 }
 
-// Whether the cell that begins at the word `start` ends before the word `end`.
-fn Line.ends_cell(self, start: Size, end: Size) -> Bool {
-  gap = gap_between(@words[end - 1].rect, @words[end].rect)
-  gap.width() > widest_space * @size
-    and @stretches.all(stretch => stretch.gap_across(gap) >= 0.0)
-    and not (end == start + 1 and is_mark_before(@words[start], @words[end..]))
+// The outline of its text, without any marks or figures that were joined to it at the left.
+pub fn Line.text_rect(self) -> Rect {
+  var start = 0
+  while start + 1 < @words.size and is_mark(@words[start].text) and @has_gap_before(start + 1) {
+    start += 1
+  }
+
+  Rect { ..@rect, left: @words[start].rect.left }
 }
 
-// A number or a dash before nothing but figures is a figure too.
-fn is_mark_before(first: Word, rest: [Word]) -> Bool {
-  (is_list_mark(first.text) or is_section_number(first.text))
-    and rest.any(word => word.text.chars.any(char => unicode.is_letter(char)))
+// A number or a dash before a figure is a figure too.
+fn Line.has_mark_at(self, index: Size) -> Bool {
+  next = index + 1
+  next < @words.size
+    and @has_gap_before(next)
+    and @words[index].rect.gap_across(@words[next].rect) <= stray_reach * @size
+    and is_mark(@words[index].text)
+    and @words[next..@end_of_cell(next)].any(
+      word => word.text.chars.any(char => unicode.is_letter(char))
+    )
+}
+
+fn is_mark(text: Str) -> Bool { is_list_mark(text) or is_section_number(text) }
+
+fn Line.end_of_cell(self, start: Size) -> Size {
+  var end = start + 1
+  while end < @words.size and (not @has_gap_before(end) or @is_stretched_before(end)) { end += 1 }
+  end
+}
+
+fn Line.has_gap_before(self, index: Size) -> Bool {
+  @words[index - 1].rect.gap_across(@words[index].rect) > widest_space * @size
+}
+
+fn Line.is_stretched_before(self, index: Size) -> Bool {
+  gap = gap_between(@words[index - 1].rect, @words[index].rect)
+  @stretches.any(stretch => stretch.gap_across(gap) < 0.0)
 }

@@ -27,13 +27,12 @@ pub data Column { rect: Rect, size: F64, is_justified: Bool }
 // Returns a column for each measure that the main text is set in, the widest first. One may lie
 // within another, as a quotation's does.
 pub fn find(main: [Block], body_size: F64) -> List<Column> {
-  wide = main.filter(block => is_wide(block.rect, block.size))
+  wide = main.filter(block => block.lines.any(line => is_wide(line.text_rect(), block.size)))
   paragraphs = wide.filter(block => is_paragraph(block, body_size))
   shown_by = if paragraphs.is_empty() { wide } else { paragraphs }
   var measures = List<List<Block>>()
-  for block in take shown_by.sorted_by(each => -each.rect.width()) {
-    if edit measures.first_where(measure => have_same_edges(measure[0], block.rect))
-        is some(measure) {
+  for block in take shown_by.sorted_by(each => -text_extent(each).width()) {
+    if edit measures.first_where(measure => have_same_edges(measure[0], block)) is some(measure) {
       measure.push(block)
     } else {
       measures.push([block])
@@ -43,8 +42,10 @@ pub fn find(main: [Block], body_size: F64) -> List<Column> {
   measures.map(measure => Column(measure))
 }
 
+fn text_extent(block: Block) -> Rect { around(block.lines.map(line => line.text_rect())) }
+
 fn Column.new(paragraphs: [Block]) -> Column {
-  rect = blocks.extent(paragraphs)
+  rect = around(paragraphs.map(block => text_extent(block)))
   size = paragraphs[0].size
   ends = paragraphs.flat_map(block => block.lines.map(line => line.rect.right))
   full = ends.count(end => rect.right - end <= alignment * size)
@@ -62,9 +63,9 @@ fn is_paragraph(block: Block, body_size: F64) -> Bool {
     and block.size < 1.4 * body_size
 }
 
-fn have_same_edges(paragraph: Block, rect: Rect) -> Bool {
-  (rect.left - paragraph.rect.left).abs() <= slack * paragraph.size
-    and (rect.right - paragraph.rect.right).abs() <= raggedness * paragraph.size
+fn have_same_edges(a: Block, b: Block) -> Bool {
+  (text_extent(a).left - text_extent(b).left).abs() <= slack * a.size
+    and (a.rect.right - b.rect.right).abs() <= raggedness * a.size
 }
 
 // Whether there's no gutter between them.
@@ -75,6 +76,10 @@ pub fn Column.holds(self, rect: Rect) -> Bool {
   @touches(rect)
     and rect.left >= @rect.left - slack * @size
     and rect.right <= @rect.right + overhang * @size
+}
+
+pub fn Column.ends_between(self, left: Rect, right: Rect) -> Bool {
+  @holds(left) and not @touches(right)
 }
 
 // Columns of text that are side by side, and one that's as wide as them all. Anything narrower than

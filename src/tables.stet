@@ -16,10 +16,10 @@ const least_band = 0.999
 // Returns a block for each table. Their words may come from any of the page's blocks: the main
 // text, the sidebars, and the footnotes and skipped text that are `set_aside`.
 pub fn find(main: [Block], sidebars: [Block], set_aside: [Block], body_size: F64) -> List<Block> {
-  cells = main.flat_map(block => block.cells(false))
-    + sidebars.flat_map(block => block.cells(false))
-    + set_aside.flat_map(block => block.cells(true))
   page_columns = columns.find(main, body_size)
+  cells = cells_of(main, false, page_columns)
+    + cells_of(sidebars, false, page_columns)
+    + cells_of(set_aside, true, page_columns)
   var found = List<Block>()
   if columns.find_spread(page_columns, cells) is some(spread) {
     levels = spread.whole.levels(cells)
@@ -39,6 +39,17 @@ pub fn find(main: [Block], sidebars: [Block], set_aside: [Block], body_size: F64
   }
 
   found
+}
+
+fn cells_of(parts: [Block], is_set_aside: Bool, page_columns: [Column]) -> List<Cell> {
+  from parts
+
+  parts.flat_map(
+    block => block.cells(
+      is_set_aside,
+      (left, right) => page_columns.any(column => column.ends_between(left, right)),
+    )
+  )
 }
 
 pub fn ids_in(tables: [Block]) -> Set<Size> {

@@ -113,6 +113,26 @@ test "speech may end past a ragged paragraph, though two of its lines end togeth
   expect reading_of(pages) == "La Lb end. | Na Aa | Nb Ab | Nc Ac"
 }
 
+test "figures at a column's edge aren't the marks of a list in the next column" {
+  var pages = Pages {}
+  pages.put_column(72.0, 288.0, 76.0, 3, "L")
+  pages.put_measured(130.0, "Urban 72-97, 41 250-260, 50 278-288")
+  pages.put_measured(148.0, "Rural 72-94, 32 250-260, 39 278-288")
+  pages.put_measured(166.0, "All 72-85, 73 250-260, 89 278-288")
+  pages.put_column(306.0, 522.0, 76.0, 10, "R")
+  expect reading_of(pages)
+    == "La Lb Lc | Urban 41 50 | Rural 32 39 | All 73 89 | Ra Rb Rc Rd Re Rf Rg Rh Ri Rj"
+}
+
+test "a list with bare numbers isn't a table, though an item has a wide space in it" {
+  var pages = Pages {}
+  pages.put_column(72.0, 288.0, 76.0, 3, "L")
+  pages.put_measured(124.0, "1 72-77, sand. 96-150, Fine 162-200")
+  pages.put_measured(136.0, "2 72-77, silt 96-180")
+  pages.put_measured(148.0, "3 72-77, clay 96-180")
+  expect reading_of(pages) == "La Lb Lc | 1 sand. Fine 2 silt 3 clay"
+}
+
 // The table ends at 110, and the columns begin at `top`.
 fn above_two_columns(top: F64) -> Pages {
   var pages = Pages {}
