@@ -14,7 +14,7 @@ pub const widest_space = 0.8
 pub const widest_leading = 1.6
 
 // A gap that's this much wider than the page's usual one ends a block.
-const paragraph_gap = 0.3
+pub const paragraph_gap = 0.3
 
 // Two sizes of type count as different if one is this many times the other.
 const size_step = 1.15

@@ -1,7 +1,7 @@
 // Finds a page's tables: lines that gutters part into strips, of which at most one is wide.
 //
 // Distances here are multiples of the size of the table's type.
-import ./blocks { Block, Cell, Line, widest_space }
+import ./blocks { Block, Cell, Line, paragraph_gap, widest_space }
 import ./columns { Column, Level, Spread, is_same_size, is_wide }
 import ./geometry { Rect, around }
 
@@ -176,12 +176,14 @@ fn with_level(strips: [Rect], level: Level, size: F64, strip_limit: F64) -> List
   if are_table_strips(joined, size, strip_limit) { joined } else { none }
 }
 
-// Running text that starts in the first strip has to be a long label's. A ragged paragraph may
-// leave the last gutter open, but it doesn't keep to a strip of labels.
+// Running text that starts in the first strip has to be a label's. A ragged paragraph may leave the
+// last gutter open, but it doesn't keep to a strip of labels.
 fn is_outside_paragraph(level: Level, strips: [Rect], size: F64) -> Bool {
   is_text = level.cells.size == 1 and (level.is_mid_paragraph or not level.running_on.is_empty())
-  fits_labels = is_wide(strips[0], size) and level.rect.right < strips[1].left
-  is_text and level.rect.left < strips[0].right and not fits_labels
+  first = merged(ink_of(level), size)[0]
+  fits_labels =
+    first.right < strips[1].left and (is_wide(strips[0], size) or not is_wide(first, size))
+  is_text and first.left < strips[0].right and not fits_labels
 }
 
 fn are_table_strips(strips: [Rect], size: F64, strip_limit: F64) -> Bool {
@@ -239,14 +241,55 @@ fn is_between_columns(run: Run, levels: [Level]) -> Bool {
 // The table takes the whole width of its column, so that it's ordered as a paragraph would be.
 fn table_of(run: Run, levels: [Level], column: Column) -> Block {
   lines = levels[run.start..run.end].map(level => Line(level.cells.flat_map(cell => cell.words)))
-  first_strip = merged(lines.flat_map(line => line.words.map(word => word.rect)), run.size)[0]
-  row_starts = List
-    .filled_by(lines.size, index => Size(index))
-    .filter(index => index == 0 or lines[index].rect.left <= first_strip.right)
+  row_starts = row_starts_of(levels[run.start..run.end], run.size)
   own = around(lines.map(line => line.rect))
   Block.of_table(lines, row_starts, Rect {
     ..own.joined(column.rect),
     top: own.top,
     bottom: own.bottom,
   })
+}
+
+// A caption or a note may fit the rule along with its table. It's a block of its own, and has no
+// say in where the first strip ends.
+fn row_starts_of(levels: [Level], size: F64) -> List<Size> {
+  (start, end) = body_of(levels, size)
+  words = levels[start..end].flat_map(level => level.cells.flat_map(cell => cell.words))
+  first_strip = merged(words.map(word => word.rect), size)[0]
+  var row_starts = List<Size>()
+  for index, level in levels {
+    is_in_body = start <= index < end
+    is_new = if is_in_body {
+      level.rect.left <= first_strip.right
+    } else {
+      not level.is_mid_paragraph
+    }
+
+    if is_new or index == 0 or index == start or index == end { row_starts.push(index) }
+  }
+
+  row_starts
+}
+
+// Leaves out the single cells at either end that aren't in just one strip, or have extra space
+// below them.
+fn body_of(levels: [Level], size: F64) -> (Size, Size) {
+  var start = levels.find_where(level => level.cells.size > 1) else return (0, levels.size)
+  var end = 1 + (levels.find_last_where(level => level.cells.size > 1) else start)
+  strips = strips_of(levels[start..end], size)
+  leading =
+    List.filled_by(levels.size - 1, index => levels[index].rect.gap_down(levels[index + 1].rect))
+  usual = leading.min() else 0.0
+  while start > 0
+      and is_in_one_strip(levels[start - 1], strips)
+      and leading[start - 1] <= usual + paragraph_gap * size {
+    start -= 1
+  }
+
+  while end < levels.size and is_in_one_strip(levels[end], strips) { end += 1 }
+  (start, end)
+}
+
+fn is_in_one_strip(level: Level, strips: [Rect]) -> Bool {
+  strips.count(strip => strip.gap_across(level.rect) < 0.0) == 1
 }

@@ -29,6 +29,21 @@ test "a table at the top of a column may have a caption and an empty cell" {
       + "Food 7 | Ra Rb Rc Rd"
 }
 
+test "a caption above a table or below it is a block of its own, and changes none of the rows" {
+  var pages = Pages {}
+  pages.put_column(72.0, 288.0, 76.0, 3, "L")
+  (top, caption) = each((124.0, "Costs 72-100"), (136.0, "Costs 72-180"), (136.0, "Costs 72-80"))
+  pages.put_measured(top, caption)
+  pages.put_measured(148.0, "Old 170-190, New 240-260")
+  pages.put_measured(160.0, "Food 96-119, fresh 170-192, 7 240-245")
+  pages.put_measured(172.0, "fruit 170-190")
+  pages.put_measured(184.0, "Rent 96-119, flat 170-185, 9 240-245")
+  pages.put_measured(200.0, "Source 180-250")
+  pages.put_column(72.0, 288.0, 230.0, 2, "M")
+  expect reading_of(pages)
+    == "La Lb Lc | Costs | Old New | Food fresh 7 fruit | Rent flat 9 | Source | Ma Mb"
+}
+
 test "at most one strip of a table is wider than eight times the size of the type" {
   var pages = Pages {}
   (right, expected) = each((251.0, "Aa Ba | Ab Bb | Ac Bc"), (252.0, "Aa Ab Ac | Ba Bb Bc"))
