@@ -1,7 +1,7 @@
 // Finds a page's tables: lines that gutters part into strips, of which at most one is wide.
 //
 // Distances here are multiples of the size of the table's type.
-import ./blocks { Block, Cell, Line, paragraph_gap, widest_space }
+import ./blocks { Block, Cell, Line, paragraph_gap, slack, widest_space }
 import ./columns { Column, Level, Spread, is_same_size, is_wide }
 import ./geometry { Rect, around }
 
@@ -223,7 +223,8 @@ fn merged(rects: [Rect], size: F64) -> List<Rect> {
 // Whether a gutter goes on above or below the run, with a column of text on each side of it.
 fn is_between_columns(run: Run, levels: [Level]) -> Bool {
   [-1, 1].any(step => {
-    var strips = run.strips, text = levels[run.start..run.end].flat_map(level => level.running_on)
+    var text = levels[run.start..run.end].flat_map(level => level.running_on)
+    var strips = merged(text + copy run.strips, run.size)
     var index = if step < 0 { run.start - 1 } else { run.end }
     while levels.get(index) is some(level) {
       strips = merged(strips + level.cells.map(cell => cell.rect), run.size)
@@ -281,15 +282,17 @@ fn body_of(levels: [Level], size: F64) -> (Size, Size) {
     List.filled_by(levels.size - 1, index => levels[index].rect.gap_down(levels[index + 1].rect))
   usual = leading.min() else 0.0
   while start > 0
-      and is_in_one_strip(levels[start - 1], strips)
+      and is_in_one_strip(levels[start - 1], strips, size)
       and leading[start - 1] <= usual + paragraph_gap * size {
     start -= 1
   }
 
-  while end < levels.size and is_in_one_strip(levels[end], strips) { end += 1 }
+  while end < levels.size and is_in_one_strip(levels[end], strips, size) { end += 1 }
   (start, end)
 }
 
-fn is_in_one_strip(level: Level, strips: [Rect]) -> Bool {
+// Stretched speech may have been parted into several strips, so it's enough to line up with one.
+fn is_in_one_strip(level: Level, strips: [Rect], size: F64) -> Bool {
   strips.count(strip => strip.gap_across(level.rect) < 0.0) == 1
+    or strips[1..].any(strip => (strip.left - level.rect.left).abs() <= slack * size)
 }

@@ -148,6 +148,20 @@ test "a list with bare numbers isn't a table, though an item has a wide space in
   expect reading_of(pages) == "La Lb Lc | 1 sand. Fine 2 silt 3 clay"
 }
 
+test "stretched lines of speech are neither strips nor columns" {
+  var pages = Pages {}
+  pages.put_column(72.0, 244.0, 76.0, 3, "L")
+  pages.put_measured(112.0, "end. 72-90")
+  pages.put_measured(148.0, "JM: 72-90, other 141-166, additional 196-244")
+  pages.put_measured(160.0, "terms 141-169")
+  pages.put_measured(172.0, "Teacher: 72-116, may 141-162")
+  pages.put_measured(184.0, "JM: 72-90, convey 141-176, it 236-244")
+  pages.put_measured(196.0, "nonetheless 141-240")
+  pages.put_column(141.0, 244.0, 240.0, 1, "M")
+  expect reading_of(pages)
+    == "La Lb Lc end. | JM: other additional terms | Teacher: may | JM: convey it nonetheless | Ma"
+}
+
 // The table ends at 110, and the columns begin at `top`.
 fn above_two_columns(top: F64) -> Pages {
   var pages = Pages {}
