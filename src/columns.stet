@@ -111,15 +111,14 @@ pub fn Spread.is_full_line(self, cell: Cell) -> Bool {
   cell.rect.width() >= @least_line and @columns.any(column => column.holds(cell.rect))
 }
 
-// A line of a column: all of its cells that are level with each other, from left to right. `size`
-// is none if they're in several sizes, or stick out of the column. `running_on` are the outlines of
-// the cells whose text goes on below, and `is_mid_paragraph` means that some text from above does.
+// A line of a column: all of its cells that are level with each other, from left to right.
 pub data Level {
   cells: List<Cell>,
   rect: Rect,
-  size: F64?,
-  running_on: List<Rect> = [],
-  is_mid_paragraph: Bool = false,
+  size: F64?,                      // none if they're in several sizes, or stick out of the column
+  is_claimed: Bool,                // it's all in lists, in footnotes or skipped
+  running_on: List<Rect> = [],     // the cells whose text goes on below
+  is_mid_paragraph: Bool = false,  // some text goes on from above
 }
 
 // From the top down.
@@ -130,7 +129,14 @@ pub fn Column.levels(self, page: [Cell]) -> List<Level> {
     cells = group.sorted_by(cell => cell.rect.left)
     rect = around(cells.map(cell => cell.rect))
     is_regular = @holds(rect) and cells.all(cell => is_same_size(cell.size, cells[0].size))
-    levels.push(Level { cells, rect, size: if is_regular { cells[0].size } else { none } })
+    is_claimed = cells.all(cell => cell.is_item or cell.is_set_aside)
+    levels.push(Level {
+      cells,
+      rect,
+      size: if is_regular { cells[0].size } else { none },
+      is_claimed,
+    })
+
     link_to_text_above(edit levels)
   }
 
@@ -145,11 +151,14 @@ fn link_to_text_above(edit levels: [Level]) {
     for index in reverse 0..last {
       if levels[index].rect.gap_down(cell.rect) > widest_leading * cell.size { break }
 
-      uppers = levels[index].cells_over(cell.rect)
+      uppers = levels[index].cells_over(cell)
       if uppers.is_empty() { continue }
 
       if uppers is [upper] and is_continued_by(upper, cell, levels[index]) {
         levels[index].running_on.push(upper.rect)
+        if levels[index].is_claimed and levels[last].cells.size == 1 {
+          levels[last].is_claimed = true
+        }
 
         // With more cells, it's a table's first row, right under the end of a paragraph.
         if levels[last].cells.size <= levels[index].cells.size {
@@ -162,9 +171,12 @@ fn link_to_text_above(edit levels: [Level]) {
   }
 }
 
-fn Level.cells_over(self, rect: Rect) -> [Cell] {
-  rest = @cells[@cells.partition_point(cell => cell.rect.right <= rect.left)..]
-  rest[..rest.partition_point(cell => cell.rect.left < rect.right)]
+// A paragraph's last line may be too short to reach under its indented first.
+fn Level.cells_over(self, lower: Cell) -> [Cell] {
+  indent = if @cells.size == 1 { deepest_indent * lower.size } else { 0.0 }
+  right = max(lower.rect.right, lower.rect.left + indent)
+  rest = @cells[@cells.partition_point(cell => cell.rect.right <= lower.rect.left)..]
+  rest[..rest.partition_point(cell => cell.rect.left < right)]
 }
 
 // Whether `cell` is the next line of the text of `upper`, which is in the level `above`.

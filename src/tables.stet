@@ -116,9 +116,7 @@ fn run_through(seed: Size, levels: [Level], done: Size, strip_limit: F64) -> Run
     end += 1
   }
 
-  while end >= seed_end and not (may_end_with(levels[end - 1]) and may_part_before(end, levels)) {
-    end -= 1
-  }
+  while end >= seed_end and not may_end_at(end, levels) { end -= 1 }
 
   if end < seed_end { return none }
 
@@ -129,10 +127,7 @@ fn run_through(seed: Size, levels: [Level], done: Size, strip_limit: F64) -> Run
     start -= 1
   }
 
-  while done <= start <= seed
-      and not (may_end_with(levels[start]) and may_part_before(start, levels)) {
-    start += 1
-  }
+  while done <= start <= seed and not may_start_at(start, levels) { start += 1 }
 
   if start > seed or end - start < least_lines { return none }
   Run { start: max(start, done), end, size, strips: strips_of(levels[start..end], size) }
@@ -141,13 +136,14 @@ fn run_through(seed: Size, levels: [Level], done: Size, strip_limit: F64) -> Run
 // A gutter shows in one level that has several cells, or in two such as a name above its speech.
 fn seed_length(levels: [Level], size: F64) -> Size? {
   first = levels[0]
-  if not may_end_with(first) { return none }
+  if first.is_claimed { return none }
   if first.cells.size > 1 { return 1 }
 
   second = try levels.get(1)
   is_pair = is_next(second, first, size)
     and second.cells.size == 1
     and not first.is_mid_paragraph
+    and not second.is_mid_paragraph
     and first.rect.gap_down(second.rect) >= 0.0
     and first.rect.gap_across(second.rect) > widest_space * size
   if is_pair { 2 } else { none }
@@ -159,13 +155,14 @@ fn is_next(level: Level, neighbor: Level, size: F64) -> Bool {
     and level.rect.gap_down(neighbor.rect) <= widest_gap * size
 }
 
-// A list, a footnote or a running head that's close to a table isn't part of it.
-fn may_end_with(level: Level) -> Bool {
-  level.cells.any(cell => not cell.is_item and not cell.is_set_aside)
+// A list, a footnote or a running head that's close to a table isn't part of it, and nor is half of
+// a paragraph.
+fn may_start_at(start: Size, levels: [Level]) -> Bool {
+  not levels[start].is_claimed and not levels[start].is_mid_paragraph
 }
 
-fn may_part_before(index: Size, levels: [Level]) -> Bool {
-  index == levels.size or not levels[index].is_mid_paragraph
+fn may_end_at(end: Size, levels: [Level]) -> Bool {
+  not levels[end - 1].is_claimed and (end == levels.size or not levels[end].is_mid_paragraph)
 }
 
 // Returns the strips with this level added, unless it doesn't belong with them.

@@ -162,6 +162,37 @@ test "stretched lines of speech are neither strips nor columns" {
     == "La Lb Lc end. | JM: other additional terms | Teacher: may | JM: convey it nonetheless | Ma"
 }
 
+test "a list that's close below a table isn't part of it" {
+  var pages = Pages {}
+  pages.put_column(72.0, 288.0, 76.0, 3, "L")
+  pages.put_column(120.0, 150.0, 124.0, 3, "A")
+  pages.put_column(200.0, 230.0, 124.0, 3, "B")
+  pages.put_measured(170.0, "• 72-76, sand 96-288")
+  pages.put_measured(182.0, "grains 96-130")
+  pages.put_measured(194.0, "• 72-76, silt 96-180")
+  pages.put_measured(206.0, "beds 96-130")
+  expect reading_of(pages) == "La Lb Lc | Aa Ba | Ab Bb | Ac Bc | • sand grains • silt beds"
+}
+
+test "short paragraphs with deep indents aren't a table" {
+  var pages = Pages {}
+  pages.put_column(72.0, 288.0, 76.0, 3, "L")
+  pages.put_measured(130.0, "Yes. 108-130")
+  pages.put_measured(142.0, "Nevertheless 108-288")
+  pages.put_measured(154.0, "so. 72-85")
+  expect reading_of(pages) == "La Lb Lc | Yes. Nevertheless so."
+}
+
+test "a name may be on a line of its own, above its indented speech" {
+  var pages = Pages {}
+  pages.put_column(72.0, 432.0, 76.0, 3, "L")
+  pages.put_measured(124.0, "Anna: 72-96")
+  pages.put_column(132.0, 432.0, 136.0, 2, "A")
+  pages.put_measured(160.0, "Tom: 72-94")
+  pages.put_column(132.0, 432.0, 172.0, 1, "B")
+  expect reading_of(pages) == "La Lb Lc | Anna: Aa Ab | Tom: Ba"
+}
+
 // The table ends at 110, and the columns begin at `top`.
 fn above_two_columns(top: F64) -> Pages {
   var pages = Pages {}
