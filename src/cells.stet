@@ -19,12 +19,20 @@ pub data Cell {
 // may have been taken for a mark of the next column's text.
 pub fn Block.cells(self, is_set_aside: Bool, are_parted: fn(Rect, Rect) -> Bool) -> List<Cell> {
   var cells = List<Cell>()
-  for line in @lines {
+  is_paragraph = @lines.any(line => line.end_of_cell(0) == line.words.size and is_long(line))
+  for index, line in @lines {
+    is_whole = is_paragraph and @may_be_stretched(index)
     var start = 0
     while start < line.words.size {
       is_marked = line.has_mark_at(start)
         and not are_parted(line.words[start].rect, line.words[start + 1].rect)
-      words = line.words[start..line.end_of_cell(if is_marked { start + 1 } else { start })]
+      end = if is_whole {
+        line.words.size
+      } else {
+        line.end_of_cell(if is_marked { start + 1 } else { start })
+      }
+
+      words = line.words[start..end]
       cells.push(Cell {
         words,
         rect: around(words.map(word => word.rect)),
@@ -34,11 +42,27 @@ pub fn Block.cells(self, is_set_aside: Bool, are_parted: fn(Rect, Rect) -> Bool)
         is_set_aside,
       })
 
-      start += words.size
+      start = end
     }
   }
 
   cells
+}
+
+// A line in a paragraph needs less to show that it's stretched, since its words are in order either
+// way. But it's a table's row if its second word lines up with the next line or the last.
+fn Block.may_be_stretched(self, index: Size) -> Bool {
+  line = @lines[index]
+  [first, second, ..] = line.words else return false
+  lined_up = @lines[max(index - 1, 0)..].first_items(3).count(
+    other => other.words.first_items(2)
+      .any(word => is_near(word.rect.left, second.rect.left, alignment * @size))
+  )
+  widest_space * @size < first.rect.gap_across(second.rect) <= 2.0 * widest_stretch * @size
+    and is_near(line.rect.right, @rect.right, slack * @size)
+    and is_evenly_spaced([line])
+    and not is_mark(first.text)
+    and lined_up < 2
 }
 
 // The outline of its text, without any marks or figures that were joined to it at the left.

@@ -174,6 +174,28 @@ test "a list that's close below a table isn't part of it" {
   expect reading_of(pages) == "La Lb Lc | Aa Ba | Ab Bb | Ac Bc | • sand grains • silt beds"
 }
 
+test "stretched lines with a river through them stay in their paragraph" {
+  var pages = Pages {}
+  pages.put_column(72.0, 236.0, 76.0, 2, "L")
+  pages.put_measured(100.0, "parties 72-124, provide 143-195, the 214-236")
+  pages.put_measured(112.0, "program 72-124, without 184-236")
+  pages.put_measured(124.0, "warranty 72-132, of 143-158, any 169-192, kind 203-236")
+  pages.put_measured(136.0, "either 72-117")
+  expect reading_of(pages)
+    == "La Lb parties provide the program without warranty of any kind either"
+}
+
+test "a table is found though there's no extra space between it and the paragraphs" {
+  var pages = Pages {}
+  pages.put_column(72.0, 252.0, 76.0, 3, "L")
+  last_line = each("end. 72-90", "end. 72-160", "end. 72-252")
+  pages.put_measured(112.0, last_line)
+  pages.put_column(72.0, 153.0, 124.0, 3, "A")
+  pages.put_column(172.0, 252.0, 124.0, 3, "B")
+  pages.put_column(72.0, 252.0, 160.0, 2, "M")
+  expect reading_of(pages) == "La Lb Lc end. | Aa Ba | Ab Bb | Ac Bc | Ma Mb"
+}
+
 test "short paragraphs with deep indents aren't a table" {
   var pages = Pages {}
   pages.put_column(72.0, 288.0, 76.0, 3, "L")
