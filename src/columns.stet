@@ -111,6 +111,17 @@ pub fn Spread.is_full_line(self, cell: Cell) -> Bool {
   cell.rect.width() >= @least_line and @columns.any(column => column.holds(cell.rect))
 }
 
+// Whether it's one line that isn't in just one column. The lines of two columns are seldom quite
+// level, unless they keep step all the way down.
+pub fn Spread.is_crossed_by(self, level: Level) -> Bool {
+  first = level.cells[0]
+  last = level.cells[level.cells.size - 1]
+  reached = @columns.filter(column => column.rect.gap_across(level.rect) < 0.0)
+  is_in_one = reached.any(column => column.holds(first.rect) and column.holds(last.rect))
+    and not reached.any(column => reached.any(other => column.is_beside(other)))
+  not is_in_one and (first.rect.middle_down() - last.rect.middle_down()).abs() <= slack * first.size
+}
+
 // A line of a column: all of its cells that are level with each other, from left to right.
 pub data Level {
   cells: List<Cell>,

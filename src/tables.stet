@@ -61,14 +61,6 @@ data Run { start: Size, end: Size, size: F64, strips: List<Rect> }
 
 fn Run.is_within(self, column: Column) -> Bool { @strips.all(strip => column.holds(strip)) }
 
-fn Run.is_in_one_of(self, side_by_side: [Column]) -> Bool {
-  whole = around(@strips)
-  reached = side_by_side.filter(column => column.rect.gap_across(whole) < 0.0)
-  reached.any(
-    column => @is_within(column) and reached.all(other => other.rect.gap_across(column.rect) < 0.0)
-  )
-}
-
 // Bands of white space cut the page into slabs. A table may run across the columns only in slabs
 // that have none of their text, though it may have a caption that's as wide as a line of theirs.
 fn runs_across(spread: Spread, levels: [Level]) -> List<Run> {
@@ -83,7 +75,8 @@ fn runs_across(spread: Spread, levels: [Level]) -> List<Run> {
     start = end
   }
 
-  runs_in(clear, spread.least_line).filter(run => not run.is_in_one_of(spread.columns))
+  runs_in(clear, spread.least_line)
+    .filter(run => levels[run.start..run.end].any(level => spread.is_crossed_by(level)))
 }
 
 fn is_band_between(above: Level, below: Level) -> Bool {

@@ -258,6 +258,17 @@ test "a table whose second strip begins in the gutter takes in no ragged paragra
   expect reading_of(pages) == "La Lb end. | Ra Rb Rc | Aa Ba | Ab Bb | Ac Bc"
 }
 
+test "short lines that aren't level across the gutter aren't a table" {
+  var pages = Pages {}
+  pages.put_column(72.0, 288.0, 76.0, 3, "L")
+  pages.put_column(306.0, 522.0, 76.0, 3, "R")
+  pages.put_column(72.0, 110.0, 124.0, 3, "A")
+  pages.put_column(306.0, 340.0, 128.0, 3, "B")
+  pages.put_column(72.0, 288.0, 176.0, 3, "M")
+  pages.put_column(306.0, 522.0, 176.0, 3, "S")
+  expect reading_of(pages) == "La Lb Lc | Aa Ab Ac | Ma Mb Mc | Ra Rb Rc | Ba Bb Bc | Sa Sb Sc"
+}
+
 test "short footnotes or lists side by side aren't a table across their columns" {
   var pages = Pages {}
   pages.put_column(72.0, 288.0, 76.0, 12, "L")
