@@ -21,8 +21,8 @@ pub fn is_wide(rect: Rect, size: F64) -> Bool { rect.width() > widest_label * si
 
 pub fn is_same_size(a: F64, b: F64) -> Bool { not is_smaller(a, b) and not is_smaller(b, a) }
 
-// `rect` holds the paragraphs that show it, and `size` is that of their type.
-pub data Column { rect: Rect, size: F64, is_justified: Bool }
+// `rect` holds the paragraphs that show it, and `size` and `line_count` are theirs too.
+pub data Column { rect: Rect, size: F64, line_count: Size, is_justified: Bool }
 
 // Returns a column for each measure that the main text is set in, the widest first. One may lie
 // within another, as a quotation's does.
@@ -51,7 +51,7 @@ fn Column.new(paragraphs: [Block]) -> Column {
   full = ends.count(end => rect.right - end <= alignment * size)
 
   // A few ragged lines may line up by chance.
-  Column { rect, size, is_justified: full >= 3 and 2 * full >= ends.size }
+  Column { rect, size, line_count: ends.size, is_justified: full >= 3 and 2 * full >= ends.size }
 }
 
 // A title or a note may run across a column and its sidebar. But text that's a little larger than
@@ -98,7 +98,7 @@ pub fn find_spread(columns: [Column], cells: [Cell]) -> Spread? {
   if rect.left - page.left >= least_line { rect.left = page.left }
   if side_by_side[0].holds(rect) { return none }
 
-  whole = Column { rect, size: side_by_side[0].size, is_justified: false }
+  whole = Column { ..side_by_side[0], rect, is_justified: false }
   Spread { columns: side_by_side, whole, least_line }
 }
 

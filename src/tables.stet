@@ -4,6 +4,7 @@
 import ./blocks { Block, Cell, Line, paragraph_gap, slack, widest_space }
 import ./columns { Column, Level, Spread, is_same_size, is_wide }
 import ./geometry { Rect, around }
+import ./sidebars { narrow_share }
 
 const least_lines = 3
 
@@ -15,10 +16,15 @@ const least_band = 0.999
 
 // Returns a block for each table. Their words may come from any of the page's blocks: the main
 // text, the sidebars, and the footnotes and skipped text that are `set_aside`.
-pub fn find(main: [Block], sidebars: [Block], set_aside: [Block], body_size: F64) -> List<Block> {
+pub fn find(
+  main: [Block],
+  in_sidebars: [Block],
+  set_aside: [Block],
+  body_size: F64,
+) -> List<Block> {
   page_columns = columns.find(main, body_size)
   cells = cells_of(main, false, page_columns)
-    + cells_of(sidebars, false, page_columns)
+    + cells_of(in_sidebars, false, page_columns)
     + cells_of(set_aside, true, page_columns)
   var found = List<Block>()
   if columns.find_spread(page_columns, cells) is some(spread) {
@@ -31,7 +37,7 @@ pub fn find(main: [Block], sidebars: [Block], set_aside: [Block], body_size: F64
     taken = ids_in(found)
     levels = column.levels(cells.filter(cell => not taken.has(cell.words[0].id)))
     for run in runs_in(levels, F64.infinity()) {
-      if is_between_columns(run, levels) { continue }
+      if is_between_columns(run, levels) or is_column_and_sidebar(run, levels, column) { continue }
 
       narrowest = page_columns.last_where(each => run.is_within(each)) else column
       found.push(table_of(run, levels, narrowest))
@@ -227,6 +233,43 @@ fn is_between_columns(run: Run, levels: [Level]) -> Bool {
 
     false
   })
+}
+
+// An abstract may run across a column and its sidebar, and show edges that hold them both. Then the
+// first or the last strip is a stack of lines, and the real column beside it has more lines to
+// itself than the abstract has.
+fn is_column_and_sidebar(run: Run, levels: [Level], column: Column) -> Bool {
+  [0, run.strips.size - 1].any(side => {
+    strip = run.strips[side]
+    cells = levels[run.start..run.end].flat_map(level => level.cells)
+    stack = cells
+        .map(cell => cell.block)
+        .filter(block => run.strips.all(each => (each.gap_across(block) < 0.0) == (each == strip)))
+        .max_by(block => block.height())
+      else return false
+    if stack.height() < F64(least_lines) * run.size { return false }
+
+    // Speakers' names are stacked too, but only beside turns that end short.
+    beside = cells.filter(cell => cell.block != stack and cell.rect.gap_down(stack) < 0.0)
+    full_width = narrow_share * (column.rect.right - strip.right)
+    if side == 0 and 2 * beside.count(cell => cell.rect.width() >= full_width) <= beside.size {
+      return false
+    }
+
+    levels.count(level => is_text_clear_of(level, strip, column)) >= column.line_count
+  })
+}
+
+// Whether it's only running text, that's set from one edge of the column and stops short of
+// `strip`.
+fn is_text_clear_of(level: Level, strip: Rect, column: Column) -> Bool {
+  [cell] = level.cells else return false
+  is_at_edge =
+    cell.block.left > strip.right or cell.block.left - column.rect.left <= slack * cell.size
+  not level.running_on.is_empty()
+    and cell.block.gap_across(strip) > 0.0
+    and cell.rect.gap_down(strip) >= 0.0
+    and is_at_edge
 }
 
 // The table takes the whole width of its column, so that it's ordered as a paragraph would be.

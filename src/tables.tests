@@ -96,7 +96,37 @@ test "a sidebar outside its column's edges isn't a strip of a table" {
   expect detours_of(reading) == ["sidebar Sa Sb Sc @Lh"]
 }
 
-test "nor is one in another size of type than the text beside it" {
+test "nor is it if a title or an abstract runs across them both" {
+  var pages = Pages {}
+  (lines, size) = each((2, 14.0), (3, 10.0))
+  pages.put_column(72.0, 450.0, 30.0, lines, "W", size)
+  (text_left, sidebar_left) = each((72.0, 390.0), (150.0, 72.0))
+  pages.put_column(text_left, text_left + 300.0, 76.0, 8, "L")
+  pages.put_column(sidebar_left, sidebar_left + 60.0, each(76.0, 100.0, 105.0), 3, "S")
+  expect detours_of(layout.analyze(pages.words)) == ["sidebar Sa Sb Sc @Lh"]
+}
+
+test "one table's long labels don't make a sidebar of another's figures" {
+  var pages = Pages {}
+  pages.put_column(72.0, 432.0, 76.0, 2, "L")
+  for top in [112.0, 200.0] {
+    pages.put_column(72.0, 372.0, top, 4, "A")
+    pages.put_column(400.0, 432.0, top, 4, "B")
+  }
+
+  expect reading_of(pages) == "La Lb" + " | Aa Ba | Ab Bb | Ac Bc | Ad Bd".repeat(2)
+}
+
+test "quick turns aren't a sidebar, however long the last one is" {
+  var pages = Pages {}
+  pages.put_column(72.0, 432.0, 76.0, 2, "L")
+  pages.put_column(72.0, 96.0, 112.0, 3, "N")
+  pages.put_column(132.0, 170.0, 112.0, 2, "A")
+  pages.put_column(132.0, 432.0, 136.0, 6, "B")
+  expect reading_of(pages) == "La Lb | Na Aa | Nb Ab | Nc Ba Bb Bc Bd Be Bf"
+}
+
+test "a sidebar in another size of type than the text beside it isn't a strip of a table" {
   var pages = Pages {}
   pages.put_column(72.0, 372.0, 76.0, 3, "L")
   pages.put_column(72.0, 282.0, 112.0, 5, "M")
