@@ -132,6 +132,14 @@ pub data Level {
   is_mid_paragraph: Bool = false,  // some text goes on from above
 }
 
+pub fn Level.word_rects(self) -> List<Rect> {
+  @cells.flat_map(cell => cell.words.map(word => word.rect))
+}
+
+pub fn Level.is_running_text(self) -> Bool {
+  @cells.size == 1 and (@is_mid_paragraph or not @running_on.is_empty())
+}
+
 // From the top down.
 pub fn Column.levels(self, page: [Cell]) -> List<Level> {
   inside = page.filter(cell => @touches(cell.rect))

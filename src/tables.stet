@@ -107,7 +107,8 @@ fn runs_in(levels: [Level], strip_limit: F64) -> List<Run> {
 fn run_through(seed: Size, levels: [Level], done: Size, strip_limit: F64) -> Run? {
   size = try levels[seed].size
   seed_end = seed + try seed_length(levels[seed..], size)
-  var strips = strips_of(levels[seed..seed_end], size), start = seed, end = seed_end
+  seed_cells = levels[seed..seed_end].flat_map(level => level.cells.map(cell => cell.rect))
+  var strips = merged(seed_cells, size), start = seed, end = seed_end
   if not are_table_strips(strips, size, strip_limit) { return none }
 
   while end < levels.size and is_next(levels[end], levels[end - 1], size) {
@@ -166,20 +167,18 @@ fn may_end_at(end: Size, levels: [Level]) -> Bool {
 
 // Returns the strips with this level added, unless it doesn't belong with them.
 fn with_level(strips: [Rect], level: Level, size: F64, strip_limit: F64) -> List<Rect>? {
-  if is_outside_paragraph(level, strips, size) { return none }
+  pieces = merged(level.word_rects(), size)
+  if level.is_running_text() and is_outside_labels(pieces[0], strips, size) { return none }
 
-  joined = merged(strips + ink_of(level), size)
+  joined = merged(pieces + strips, size)
   if are_table_strips(joined, size, strip_limit) { joined } else { none }
 }
 
 // Running text that starts in the first strip has to be a label's. A ragged paragraph may leave the
 // last gutter open, but it doesn't keep to a strip of labels.
-fn is_outside_paragraph(level: Level, strips: [Rect], size: F64) -> Bool {
-  is_text = level.cells.size == 1 and (level.is_mid_paragraph or not level.running_on.is_empty())
-  first = merged(ink_of(level), size)[0]
-  fits_labels =
-    first.right < strips[1].left and (is_wide(strips[0], size) or not is_wide(first, size))
-  is_text and first.left < strips[0].right and not fits_labels
+fn is_outside_labels(text: Rect, strips: [Rect], size: F64) -> Bool {
+  fits = text.right < strips[1].left and (is_wide(strips[0], size) or not is_wide(text, size))
+  text.left < strips[0].right and not fits
 }
 
 fn are_table_strips(strips: [Rect], size: F64, strip_limit: F64) -> Bool {
@@ -188,18 +187,9 @@ fn are_table_strips(strips: [Rect], size: F64, strip_limit: F64) -> Bool {
     and strips.all(strip => strip.width() < strip_limit)
 }
 
+// This goes by words, since a row may have been taken for a stretched line or an item of a list.
 fn strips_of(levels: [Level], size: F64) -> List<Rect> {
-  merged(levels.flat_map(level => ink_of(level)), size)
-}
-
-// This goes by words, since a row may have been taken for a stretched line. But the space after a
-// list's mark is never a gutter.
-fn ink_of(level: Level) -> List<Rect> {
-  level.cells.flat_map(cell => if cell.is_item {
-    [cell.rect]
-  } else {
-    cell.words.map(word => word.rect)
-  })
+  merged(levels.flat_map(level => level.word_rects()), size)
 }
 
 // Joins the rectangles that have no gutter between them, and returns them from left to right.
@@ -243,6 +233,7 @@ fn is_column_and_sidebar(run: Run, levels: [Level], column: Column) -> Bool {
     strip = run.strips[side]
     cells = levels[run.start..run.end].flat_map(level => level.cells)
     stack = cells
+        .filter(cell => cell.rect.gap_across(strip) < 0.0)
         .map(cell => cell.block)
         .filter(block => run.strips.all(each => (each.gap_across(block) < 0.0) == (each == strip)))
         .max_by(block => block.height())
@@ -288,8 +279,7 @@ fn table_of(run: Run, levels: [Level], column: Column) -> Block {
 // say in where the first strip ends.
 fn row_starts_of(levels: [Level], size: F64) -> List<Size> {
   (start, end) = body_of(levels, size)
-  words = levels[start..end].flat_map(level => level.cells.flat_map(cell => cell.words))
-  first_strip = merged(words.map(word => word.rect), size)[0]
+  first_strip = strips_of(levels[start..end], size)[0]
   var row_starts = List<Size>()
   for index, level in levels {
     is_in_body = start <= index < end

@@ -1,7 +1,7 @@
 import random
 import ./layout
 import ./readings { blocks_of, detours_of, reading_of, text_of }
-import ./typesetter { Pages, Type }
+import ./typesetter { Pages, Type, summary }
 
 test "a table between two paragraphs is read where it stands, row by row" {
   var pages = Pages {}
@@ -167,6 +167,45 @@ test "figures at a column's edge aren't the marks of a list in the next column" 
   pages.put_column(306.0, 522.0, 76.0, 10, "R")
   expect reading_of(pages)
     == "La Lb Lc | Urban 41 50 | Rural 32 39 | All 73 89 | Ra Rb Rc Rd Re Rf Rg Rh Ri Rj"
+}
+
+test "labels that look like a list's marks don't break up a table" {
+  var pages = Pages {}
+  pages.put_column(72.0, 288.0, 76.0, 6, "L")
+  for row, label in ["Age 72-88", "None 72-94", "5 72-77", "10 72-82", "100 72-87", "All 72-85"] {
+    pages.put_measured(170.0 + 20.0 * F64(row), "{label}, word 106-130")
+  }
+
+  expect reading_of(pages)
+    == "La Lb Lc Ld Le Lf | Age word | None word | 5 word | 10 word | 100 word | All word"
+}
+
+test "labels that are in the same margin on every page are read with their rows" {
+  var pages = Pages {}
+  for page in 1..=3 {
+    pages.page = page
+    pages.put_measured(40.0, "Rivers 200-240")
+    pages.put_column(72.0, 110.0, 60.0, 3, "A")
+    pages.put_column(200.0, 240.0, 60.0, 3, "B".repeat(page))
+    pages.put_column(72.0, 372.0, 120.0, 26, "L")
+  }
+
+  reading = layout.analyze(pages.words)
+  expect text_of(reading).contains("Lz | Aa BBa | Ab BBb | Ac BBc | La")
+  expect reading.detours.map(detour => summary(detour.passage.words))
+    == ["Rivers", "Rivers", "Rivers"]
+}
+
+test "a table in small type at the foot of a column is main text, and its note is a footnote" {
+  var pages = Pages {}
+  pages.put_column(72.0, 372.0, 76.0, 26, "L")
+  pages.put_measured(400.0, "1 72-76, Urban 90-120, 4.1 200-212", 8.0)
+  pages.put_measured(410.0, "2 72-76, Rural* 90-120, 3.2 200-212", 8.0)
+  pages.put_measured(420.0, "3 72-76, All 90-102, 3.9 200-212", 8.0)
+  pages.put_measured(438.0, "* 72-76, Guessed. 80-120", 8.0)
+  reading = layout.analyze(pages.words)
+  expect text_of(reading).ends_with("Lz | 1 Urban 4.1 | 2 Rural* 3.2 | 3 All 3.9")
+  expect detours_of(reading) == ["footnote * Guessed. @Rural*"]
 }
 
 test "a list with bare numbers isn't a table, though an item has a wide space in it" {
@@ -459,4 +498,31 @@ test "any table across the columns is read between the text above it and the tex
   top = page.add_table(0.0, top, F64(columns * (240 + gutter) - gutter), strips) + F64(band)
   if position is not :foot { _ = page.add_columns(top, columns, gutter) }
   page.expect_read_as_set()
+}
+
+type Step = Int where 0 <= it <= 12
+data Scattered { across: Step, down: Step, width: Step, sample: Step }
+
+// `analyze` checks that each word is in just one block, and panics if not.
+test "however cells are scattered among paragraphs, no word is lost" (
+  scatter: List<Scattered>,
+  has_two_columns: Bool,
+) {
+  var pages = Pages {}
+  pages.put_column(0.0, if has_two_columns { 140.0 } else { 300.0 }, 0.0, 3, "L")
+  if has_two_columns { pages.put_column(160.0, 300.0, 0.0, 3, "R") }
+  for cell in scatter {
+    left = 24 * cell.across
+    text = ["river", "1", "•", "2.", "4.1"][cell.sample % 5]
+    size = if cell.sample > 9 { 8.0 } else { 10.0 }
+    pages.put_measured(
+      48.0 + 6.0 * F64(cell.down),
+      "{text} {left}-{left + cell.width * cell.width}",
+      size,
+    )
+  }
+
+  reading = layout.analyze(pages.words)
+  expect reading.main.words.size + reading.detours.sum(detour => detour.passage.words.size)
+    == pages.words.size
 }
