@@ -298,8 +298,9 @@ fn row_starts_of(levels: [Level], size: F64) -> List<Size> {
 // Leaves out the single cells at either end that aren't in just one strip, or have extra space
 // below them.
 fn body_of(levels: [Level], size: F64) -> (Size, Size) {
-  var start = levels.find_where(level => level.cells.size > 1) else return (0, levels.size)
-  var end = 1 + (levels.find_last_where(level => level.cells.size > 1) else start)
+  has_gap = levels.map(level => merged(level.word_rects(), size).size > 1)
+  var start = has_gap.find(true) else return (0, levels.size)
+  var end = 1 + (has_gap.find_last_where(each => each) else start)
   strips = strips_of(levels[start..end], size)
   leading =
     List.filled_by(levels.size - 1, index => levels[index].rect.gap_down(levels[index + 1].rect))

@@ -231,6 +231,16 @@ test "stretched lines of speech are neither strips nor columns" {
     == "La Lb Lc end. | JM: other additional terms | Teacher: may | JM: convey it nonetheless | Ma"
 }
 
+test "a name may be spaced like the stretched words after it" {
+  var pages = Pages {}
+  pages.put_column(72.0, 244.0, 76.0, 3, "L")
+  pages.put_measured(130.0, "Q: 72-81, Why? 96-120")
+  pages.put_measured(148.0, "A: 72-81, Who? 96-120")
+  pages.put_measured(166.0, "Q: 72-81, Somebody 96-150, or 165-175, another 190-244")
+  pages.put_measured(178.0, "did. 96-112")
+  expect reading_of(pages) == "La Lb Lc | Q: Why? | A: Who? | Q: Somebody or another did."
+}
+
 test "a list that's close below a table isn't part of it" {
   var pages = Pages {}
   pages.put_column(72.0, 288.0, 76.0, 3, "L")
