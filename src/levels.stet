@@ -4,6 +4,9 @@ part of columns
 // Lines this close are in one paragraph, even if they weren't put in one block.
 const close_leading = 0.5
 
+// A line that ends this far short of the next one ends its paragraph.
+const longest_word = 6.0
+
 // A line of a column: all of its cells that are level with each other, from left to right.
 pub data Level {
   cells: List<Cell>,
@@ -90,5 +93,6 @@ fn is_continued_by(upper: Cell, cell: Cell, above: Level) -> Bool {
   is_close =
     upper.block == cell.block or upper.rect.gap_down(cell.rect) <= close_leading * upper.size
   is_text = is_wide(upper.rect, upper.size) and is_same_size(upper.size, cell.size)
-  is_text and is_in_line and is_close and not cell.is_item
+  is_full = cell.rect.right - upper.rect.right <= longest_word * upper.size
+  is_text and is_full and is_in_line and is_close and not cell.is_item
 }

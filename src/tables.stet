@@ -115,19 +115,21 @@ fn is_column_and_sidebar(run: Run, levels: [Level], column: Column) -> Bool {
       else return false
     if stack.height() < F64(least_lines) * run.size { return false }
 
-    // Speakers' names are stacked too, but only beside turns that end short.
-    beside = cells.filter(cell => cell.block != stack and cell.rect.gap_down(stack) < 0.0)
-    full_width = narrow_share * (column.rect.right - strip.right)
-    if side == 0 and 2 * beside.count(cell => cell.rect.width() >= full_width) <= beside.size {
-      return false
-    }
+    if side == 0 and may_be_names(stack, strip, cells, column) { return false }
 
     levels.count(level => is_text_clear_of(level, strip, column)) >= column.line_count
   })
 }
 
-// Whether it's only running text, that's set from one edge of the column and stops short of
-// `strip`.
+// Speakers' names are stacked too, but only for a few quick turns, and those end short.
+fn may_be_names(stack: Rect, strip: Rect, cells: [Cell], column: Column) -> Bool {
+  beside = cells.filter(cell => cell.block != stack and cell.rect.gap_down(stack) < 0.0)
+  full_width = narrow_share * (column.rect.right - strip.right)
+  short = beside.count(cell => cell.rect.width() < full_width)
+  2.0 * stack.height() < strip.height() or 4 * short > beside.size
+}
+
+// Whether it's only running text, in a paragraph that's at the far side of the column from `strip`.
 fn is_text_clear_of(level: Level, strip: Rect, column: Column) -> Bool {
   [cell] = level.cells else return false
   is_at_edge =

@@ -121,9 +121,10 @@ test "quick turns aren't a sidebar, however long the last one is" {
   var pages = Pages {}
   pages.put_column(72.0, 432.0, 76.0, 2, "L")
   pages.put_column(72.0, 96.0, 112.0, 3, "N")
-  pages.put_column(132.0, 170.0, 112.0, 2, "A")
-  pages.put_column(132.0, 432.0, 136.0, 6, "B")
-  expect reading_of(pages) == "La Lb | Na Aa | Nb Ab | Nc Ba Bb Bc Bd Be Bf"
+  pages.put_column(132.0, 170.0, 112.0, 1, "A")
+  pages.put_column(132.0, each(170.0, 420.0), 124.0, 1, "B")
+  pages.put_column(132.0, 432.0, 136.0, 6, "C")
+  expect reading_of(pages) == "La Lb | Na Aa | Nb Ba | Nc Ca Cb Cc Cd Ce Cf"
 }
 
 test "a sidebar in another size of type than the text beside it isn't a strip of a table" {
@@ -135,6 +136,15 @@ test "a sidebar in another size of type than the text beside it isn't a strip of
   reading = layout.analyze(pages.words)
   expect text_of(reading) == "La Lb Lc Ma Mb Mc Md Me Na Nb Nc"
   expect detours_of(reading) == ["sidebar Sa Sb Sc @Nc"]
+}
+
+test "in the same size, and within the column's edges, it fits the rule" {
+  var pages = Pages {}
+  pages.put_column(72.0, 372.0, 76.0, 3, "L")
+  pages.put_column(72.0, 282.0, 112.0, 5, "M")
+  pages.put_column(302.0, 372.0, 112.0, 3, "S")
+  pages.put_column(72.0, 372.0, 172.0, 3, "N")
+  expect reading_of(pages) == "La Lb Lc | Ma Sa | Mb Sb | Mc Sc | Md | Me | Na Nb Nc"
 }
 
 test "footnotes with hanging numbers aren't a table" {
