@@ -1,7 +1,8 @@
 # Notes
 
 ## Open questions about the spec
-None.
+- **Is a row of a table skipped if it's repeated in the margin?** A long table may have the same head at the top of most pages. Rule 4 outranks rule 7, so a first or last line that's all repeated is skipped, and m shows it. A repeated label is read with the rest of its row.
+- **Is a caption a table's first line?** It often fits the rule along with its table, and then the rule would join it to a head whose first cell is empty. It's a block of its own, unless it's in one strip and no further from the table than the rows are from each other.
 
 ## Rules that must always hold
 1. Every word of my reading is in exactly one block. None is lost, and none is there twice.
@@ -21,7 +22,7 @@ None.
 - Text runs from left to right.
 - A gutter has to be wider than 0.8 times the size of the type.
 - A stretched line ends at its column's right edge, and may be indented by four times the size of the type. One unbroken line shows how wide a column is, and so do three stretched ones.
-- Rows that have their gaps in the same places are a table, unless each is evenly spaced and fills the column. Even then they are if three line up, or if two are the same and have white space above and below. So stretched lines that line up like that by chance are read as a table.
+- Rows that have their gaps in the same places aren't stretched lines, unless each is evenly spaced and fills the column. Even then they aren't if three line up, or if two are the same and have white space above and below. So stretched lines that line up like that by chance may be taken for a table.
 - A gutter is known by the lines that line up along it. One beside just a few lines may be missed, if it's as wide as their spaces.
 - A block ends at a gap that's wider than the page's usual one between lines, or where the size of the type changes. An indent alone doesn't end one. So text of the same size that runs across two columns needs extra space between it and them, or they become one block.
 - Columns start afresh below text that crosses their gutter, or below a band of white space that's three times the size of the type.
@@ -29,6 +30,15 @@ None.
 - For a title, the columns have begun once there are three lines that are nearly a column wide and not in smaller type.
 - Single lines at the very top or foot of a page, and 1.5 times the size of the type from the rest, are a header or a footer. They're read before or after the columns, even if they belong to them.
 - A word that the page hyphenates stays two words.
+
+### Tables
+- Two sizes of type are one if they differ by less than 7%. A head in another size is read before its table, with a block for each cell.
+- A paragraph that shows a column's edges is in the main text, and has at least two lines that aren't in small type, or three in slightly larger type. If a page has none, any line that's wider than eight times its type will do.
+- A table may end three times the size of the type past the right edge of ragged paragraphs, if its last strip begins within a gutter's width of that edge.
+- A paragraph's first and last lines stay with it, though they may fit the rule for a table beside them. A list that's above or below a table isn't part of it.
+- A sidebar that has an abstract across it and its column is outside its column's edges, if the column has at least as many lines clear of the sidebar as the abstract has.
+- A table across the columns needs a line whose ends are level. Short lines that are level in two columns, with bands of white space above and below, are such a table, unless they're lists or footnotes.
+- Columns start afresh below a table that runs across them. A caption that doesn't fit the rule along with such a table is read with the column above it.
 
 ### Margins
 - A margin is the outer 15% of a page's text on any side, or four times the size of the type if that's more, and is clear of the rest of the text.
