@@ -32,7 +32,7 @@
 - A word that the page hyphenates stays two words.
 
 ### Tables
-- Two sizes of type are one if they differ by less than 7%. A head in another size is read before its table, with a block for each cell.
+- Two sizes of type are one if they differ by less than 7%. A head in another size isn't part of its table, and each of its cells is read as a block.
 - A paragraph that shows a column's edges is in the main text, and has at least two lines that aren't in small type, or three in slightly larger type. If a page has none, any line that's wider than eight times its type will do.
 - A table may end three times the size of the type past the right edge of ragged paragraphs, if its last strip begins within a gutter's width of that edge.
 - A paragraph's first and last lines stay with it, though they may fit the rule for a table beside them. A list that's above or below a table isn't part of it.
