@@ -38,7 +38,7 @@ fn row_starts_of(levels: [Level], size: F64) -> List<Size> {
 fn body_of(levels: [Level], size: F64) -> (Size, Size) {
   has_gap = levels.map(level => merged(level.word_rects(), size).size > 1)
   var start = has_gap.find(true) else return (0, levels.size)
-  var end = 1 + (has_gap.find_last_where(each => each) else start)
+  var end = 1 + (has_gap.find_last_where(each => each) else panic("a level has a gap"))
   strips = strips_of(levels[start..end], size)
   leading =
     List.filled_by(levels.size - 1, index => levels[index].rect.gap_down(levels[index + 1].rect))
