@@ -27,7 +27,7 @@
 - A block ends at a gap that's wider than the page's usual one between lines, or where the size of the type changes. An indent alone doesn't end one. So text of the same size that runs across two columns needs extra space between it and them, or they become one block.
 - Columns start afresh below text that crosses their gutter, or below a band of white space that's three times the size of the type.
 - A title may be centered on the page's main text, or on all of it with its sidebars and skipped text. An empty or very ragged last column moves that middle, so a short title above it may be read as a heading.
-- For a title, the columns have begun once there are three lines that are nearly a column wide and not in smaller type.
+- For a title, the columns have begun once there are three lines that are nearly a column wide and not in smaller type. Before that, a heading is still in its column if it's flush with text below it and with text above, which may be indented.
 - Single lines at the very top or foot of a page, and 1.5 times the size of the type from the rest, are a header or a footer. They're read before or after the columns, even if they belong to them.
 - A word that the page hyphenates stays two words.
 

@@ -95,6 +95,14 @@ test "an indented line that's stretched is in one block with a last line that en
   expect summaries(pages) == ["a b c d", "La Lb"]
 }
 
+test "so is an indented line that's ragged" {
+  var pages = Pages {}
+  pages.put_measured(0.0, "a 15-{each(105, 140)}")
+  pages.put_measured(12.0, "b 0-8")
+  pages.put_column(0.0, 150.0, 40.0, 2, "L")
+  expect summaries(pages) == ["a b", "La Lb"]
+}
+
 test "another column may show how wide a stretched line's is" {
   var pages = Pages {}
   pages.put_column(0.0, 150.0, 0.0, 4, "L")

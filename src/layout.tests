@@ -226,6 +226,18 @@ test "a centered heading isn't a title if the columns begin above it" {
   expect found == "xa aa ya Law ba za ca"
 }
 
+test "a column's heading isn't a title, though a sidebar puts it at the middle of the page" {
+  var pages = Pages {}
+  pages.put_column(0.0, 206.0, 100.0, 2, "L")
+  pages.put_column(0.0, 206.0, 140.0, 6, "M")
+  pages.put_measured(100.0, each("end. 226-300", "end. 241-300"))
+  pages.put_measured(122.0, "Rights 226-290", 14.0)
+  pages.put_column(226.0, 432.0, 140.0, 6, "R")
+  pages.put_column(452.0, 522.0, 150.0, 4, "S", 8.0)
+  expect readings.text_of(analyze(pages.words))
+    == "La Lb | Ma Mb Mc Md Me Mf | end. | Rights | Ra Rb Rc Rd Re Rf"
+}
+
 test "a few short lines in each corner come before the title" {
   found = around_three_columns((edit pages) => {
     pages.put_column(0.0, 70.0, 30.0, 3, "x")

@@ -17,6 +17,9 @@ pub const alignment = 0.1
 // How far a paragraph's first line may be indented.
 pub const deepest_indent = 4.0
 
+// How far short of the others a ragged line may end, since its next word didn't fit.
+const ragged_slack = 6.0
+
 // A piece that's this wide is likelier to be a line of a column than a word of a stretched line.
 const shortest_line = 6.0
 
@@ -44,9 +47,10 @@ fn join_stretched(pieces: [Line], widest_gap: F64) -> (List<Line>, Outlines) {
 // paragraph, though it's too short to reach under it.
 fn ends_within_indent(upper: Line, lower: Line, outlines: Outlines, lines: [Line]) -> Bool {
   size = upper.size
+  end_slack = if is_long(upper) { ragged_slack } else { slack }
   lower.rect.right <= upper.rect.left <= lower.rect.left + deepest_indent * size
     and have_same_size(upper, lower)
-    and outlines.show_column(upper.rect.joined(lower.rect), size)
+    and outlines.show_column(upper.rect.joined(lower.rect), size, end_slack)
     and pieces_starting_in(lines, lower.rect.top - size / 2.0, lower.rect.top + size / 2.0)
       .all(line => line.rect.gap_across(upper.rect) >= 0.0)
 }
@@ -121,8 +125,8 @@ fn Outlines.new(rows: [List<Line>]) -> Outlines {
 }
 
 // Whether lines end where `line` does, and start there too, unless it's indented.
-fn Outlines.show_column(self, line: Rect, size: F64) -> Bool {
-  in_column = near(@by_right, line.right, slack * size, rect => rect.right)
+fn Outlines.show_column(self, line: Rect, size: F64, end_slack: F64 = slack) -> Bool {
+  in_column = near(@by_right, line.right, end_slack * size, rect => rect.right)
     .filter(outline => -slack * size <= line.left - outline.rect.left <= deepest_indent * size)
   in_column.sum(outline => outline.weight) >= enough_weight
 }

@@ -1,6 +1,6 @@
 // Finds a page's title. A short one crosses no gutter, so white space alone would put it in a
 // column.
-import ./blocks { Block, extent }
+import ./blocks { Block, alignment, deepest_indent, extent, is_smaller }
 import ./geometry { Rect }
 
 // Text that's at least this share of a column's width may be part of one.
@@ -35,9 +35,12 @@ pub fn find(main: [Block], page: [Rect], body_size: F64) -> List<Rect> {
   var titles = List<Rect>(), lines_in_columns = 0
   for index in main.sorted_indexes((a, b) => a.rect.top < b.rect.top) {
     block = main[index]
-    if blocks.is_smaller(body_size, block.size) {
+    if is_smaller(body_size, block.size) {
       is_centered = middles.any(middle => (block.rect.middle_across() - middle).abs() <= body_size)
-      if is_centered and is_alone(block.rect, page, body_size) { titles.push(block.rect) }
+      is_title = is_centered
+        and is_alone(block.rect, page, body_size)
+        and not (is_narrow(block, text) and is_in_column(block.rect, main, body_size))
+      if is_title { titles.push(block.rect) }
     } else if is_narrow(block, text) and is_set_like(block, column) {
       lines_in_columns += block.lines.size
       if lines_in_columns >= column_lines { break }
@@ -53,6 +56,20 @@ fn is_narrow(block: Block, text: Rect) -> Bool { block.rect.width() <= text.widt
 fn is_set_like(block: Block, column: Block) -> Bool {
   block.rect.width() >= column_share * column.rect.width()
     and not block.is_smaller_than(column.size)
+}
+
+// A column's heading may be at the middle of the page by chance. But it's flush with the text below
+// it, and with the text above too, unless that's indented.
+fn is_in_column(heading: Rect, main: [Block], body_size: F64) -> Bool {
+  text = main.filter_map(block => if is_smaller(body_size, block.size) { none } else { block.rect })
+  is_flush_below = text.any(
+    rect => rect.top > heading.top and (rect.left - heading.left).abs() <= alignment * body_size
+  )
+  is_flush_below
+    and text.any(
+      rect => rect.top < heading.top
+        and -alignment <= (rect.left - heading.left) / body_size <= deepest_indent
+    )
 }
 
 // Whether it's the only one of `page` at its level. A slight overlap doesn't count.

@@ -8,9 +8,10 @@ pub data Type {
   line_spacing: F64 = 1.2,
   is_justified: Bool = false,
   is_proportional: Bool = false,
+  indent: F64 = 0.0,  // of the first line
 }
 
-// The widths of a to z in Times, in hundredths of the type's size.
+// The widths of a to z in Times, in hundredths of the type's size. Anything else takes 50.
 const letter_widths = [
   44, 50, 44, 50, 44, 33, 50, 50, 28, 28, 50, 28, 78, 50, 50, 50, 50, 33, 39, 28, 50, 50, 72, 50,
   50, 44,
@@ -33,8 +34,14 @@ pub fn Pages.put(
   for index, line in lines {
     is_stretched = style.is_justified and index < lines.size - 1 and line.size > 1
     ink = line.sum(word => word_width(word, style))
-    space = if is_stretched { (width - ink) / F64(line.size - 1) } else { 0.3 * style.size }
-    var x = left
+    indent = if index == 0 { style.indent } else { 0.0 }
+    space = if is_stretched {
+      (width - indent - ink) / F64(line.size - 1)
+    } else {
+      0.3 * style.size
+    }
+
+    var x = left + indent
     for word in line {
       @put_between(x, x + word_width(word, style), y, word, style.size)
       x += word_width(word, style) + space
@@ -107,7 +114,7 @@ pub fn summary(words: [Word]) -> Text {
 
 fn word_width(word: Str, style: Type) -> F64 {
   if not style.is_proportional { return 0.5 * style.size * F64(word.char_count()) }
-  style.size * F64(word.bytes.sum(letter => letter_widths[letter - 'a'])) / 100.0
+  style.size * F64(word.char_list().sum(char => letter_widths.get(Int(char) - 97) else 50)) / 100.0
 }
 
 fn wrap(text: Str, width: F64, style: Type) -> List<List<Text>> {
@@ -115,8 +122,8 @@ fn wrap(text: Str, width: F64, style: Type) -> List<List<Text>> {
   for word in text.words() {
     used += 0.3 * style.size + word_width(word, style)
     if lines.is_empty() or used > width {
+      used = word_width(word, style) + if lines.is_empty() { style.indent } else { 0.0 }
       lines.push([])
-      used = word_width(word, style)
     }
 
     lines[lines.size - 1].push(word)

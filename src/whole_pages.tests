@@ -1,0 +1,156 @@
+// Sets readings of several pages, with footnotes, sidebars and running heads, and lays them out as
+// the program does. The setter notes how a person would read them, and knows nothing of the layout.
+import random
+import ./document { Document, Role }
+import ./layout
+import ./readings { blocks_of }
+import ./typesetter { Pages, Type }
+
+type PageCount = Int where 1 <= it <= 3
+type ColumnCount = Int where 1 <= it <= 3
+type ColumnWidth = Int where 160 <= it <= 260
+type Gutter = Int where 10 <= it <= 40
+type SidebarSide = nowhere | left | right
+
+data Design {
+  pages: PageCount,
+  columns: ColumnCount,
+  width: ColumnWidth,
+  gutter: Gutter,
+  is_justified: Bool,
+  is_indented: Bool,
+  sidebar: SidebarSide,
+}
+
+// A detour, by the ids of its words and of the word that it's offered at.
+data Offer { role: Role, anchor: Size, ids: List<Size> }
+
+type Setter {
+  design: Design,
+  rng: random.Rng,
+  pages: Pages = Pages {},
+  blocks: List<List<Size>> = [],
+  offers: List<Offer> = [],
+  last_note: Size = 0,
+}
+
+// None is wider than five times the type's size, so in these columns no space is over three.
+const vocabulary = "a of to or the you may any work with terms based notice license version "
+  + "modified software copyright statement derivative collective authorizes distribution"
+
+// Each page has its own, since one that was at the top of most pages would be a running head.
+const headings = ["Rights", "Terms", "Notices"]
+
+const text_top = 100.0
+const page_foot = 620.0
+const sidebar_width = 70.0
+
+fn Setter.phrase(edit self, words: Int) -> Text {
+  choices = vocabulary.words().list()
+  List.filled_by(words, _ => choices[@rng.below(choices.size)]).join(" ")
+}
+
+fn Setter.ids_from(self, start: Size) -> List<Size> { @pages.words[start..].map(word => word.id) }
+
+fn Setter.column_left(self, column: Int) -> F64 { F64(column * (@design.width + @design.gutter)) }
+
+fn set_reading(design: Design, seed: u64) -> Setter {
+  var setter = Setter { design, rng: random.new(seed) }
+  for number in 1..=design.pages {
+    setter.pages.page = number
+    setter.add_page()
+  }
+
+  setter
+}
+
+// With only one page, the head isn't repeated, and so it's main text.
+fn Setter.add_page(edit self) {
+  start = @pages.words.size
+  @pages.put_line(20.0, 60.0, "Rivers and Deltas", 9.0)
+  head = @ids_from(start)
+  if @design.pages == 1 { @blocks.push(head) }
+
+  first_word = @pages.words.size
+  for column in 0..@design.columns { @add_column(column) }
+  if @design.pages == 1 { return }
+
+  number = @pages.words.size
+  @pages.put_line(70.0, page_foot + 60.0, "{@pages.page + 40}", 9.0)
+  @offers.push(Offer { role: :margin, anchor: first_word, ids: head + [number] })
+}
+
+fn Setter.add_column(edit self, column: Int) {
+  left = @column_left(column)
+  var top = text_top, references = List<Size>()
+  for index in 0..6 {
+    if @rng.below(5) == 0 {
+      @blocks.push([@pages.words.size])
+      @pages.put_line(left, top, headings[@pages.page - 1], 14.0)
+      top += 20.0
+    }
+
+    // One paragraph has only short words, so that some lines show how wide the column is.
+    text = if index == 3 { "it is so ".repeat(20) } else { @phrase(3 + @rng.below(20)) }
+    has_note = references.size < 3 and @rng.below(5) == 0
+    mark = if has_note { " it[{@last_note + references.size + 1}]" } else { "" }
+    start = @pages.words.size
+    bottom = @pages.put(left, top, F64(@design.width), "{text.trim()}{mark}", Type {
+      is_justified: @design.is_justified,
+      is_proportional: true,
+      indent: if @design.is_indented { 15.0 } else { 0.0 },
+    })
+
+    @blocks.push(@ids_from(start))
+    last_word = @pages.words.size - 1
+    if has_note { references.push(last_word) }
+    if index == 3 { @add_sidebar(column, top + 2.0, last_word) }
+    top = bottom + 8.0
+  }
+
+  top = if @rng.below(2) == 0 { top + 10.0 } else { max(top + 10.0, page_foot - 40.0) }
+  for anchor in references { top = @add_footnote(left, top, anchor) }
+}
+
+fn Setter.add_footnote(edit self, left: F64, top: F64, anchor: Size) -> F64 {
+  @last_note += 1
+  start = @pages.words.size
+  style = Type { size: 8.0, is_proportional: true }
+  text = "{@last_note} {@phrase(1 + @rng.below(16))}"
+  bottom = @pages.put(left, top, F64(@design.width), text, style)
+  @offers.push(Offer { role: :footnote, anchor, ids: @ids_from(start) })
+  bottom
+}
+
+// Only the column at that side of the page has one.
+fn Setter.add_sidebar(edit self, column: Int, top: F64, anchor: Size) {
+  left = match @design.sidebar {
+    :left if column == 0 => -F64(@design.gutter) - sidebar_width
+    :right if column == @design.columns - 1 => @column_left(column + 1)
+    else => return
+  }
+
+  start = @pages.words.size
+  style = Type { size: 8.0, is_proportional: true }
+  _ = @pages.put(left, top, sidebar_width, @phrase(8 + @rng.below(12)), style)
+  @offers.push(Offer { role: :sidebar, anchor, ids: @ids_from(start) })
+}
+
+fn offers_of(reading: Document) -> List<Offer> {
+  reading.detours.map(detour => Offer {
+    role: detour.role,
+    anchor: reading.main.words[detour.anchor].id,
+    ids: detour.passage.words.map(word => word.id),
+  })
+}
+
+test "columns are read as they were set, and all the rest is offered where it belongs" (
+  design: Design,
+  seed: u64,
+) {
+  setter = set_reading(design, seed)
+  reading = layout.analyze(setter.pages.words.reversed())
+  expect blocks_of(reading).map(block => block.map(word => word.id)) == setter.blocks
+  expect offers_of(reading).sorted_by(offer => offer.ids)
+    == setter.offers.sorted_by(offer => offer.ids)
+}
