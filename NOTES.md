@@ -1,6 +1,7 @@
 # Notes
 
 ## Open questions about the spec
+- **Which wins where white space can't tell two columns from one?** Rule 3 says that a gutter is never read across. But short lines that are level in two columns may fit the rule for a table, and then rule 7 wins. And a gutter beside a justified column of three lines or fewer may look just like its spaces. Both fall short of rule 3, and their limits are under Layout and Tables.
 - **Is a row of a table skipped if it's repeated in the margin?** A long table may have the same head at the top of most pages. Rule 4 outranks rule 7, so a first or last line that's all repeated is skipped, and m shows it. A repeated label is read with the rest of its row.
 - **Is a caption a table's first line?** It often fits the rule along with its table, and then the rule would join it to a head whose first cell is empty. It's a block of its own, unless it's in one strip and no further from the table than the rows are from each other.
 
@@ -23,7 +24,7 @@
 - A gutter has to be wider than 0.8 times the size of the type.
 - A stretched line ends at its column's right edge, and may be indented by four times the size of the type. One unbroken line shows how wide a column is, and so do three stretched ones.
 - Rows that have their gaps in the same places aren't stretched lines, unless each is evenly spaced and fills the column. Even then they aren't if three line up, or if two are the same and have white space above and below. So stretched lines that line up like that by chance may be taken for a table.
-- A gutter is known by the lines that line up along it. One beside just a few lines may be missed, if it's as wide as their spaces.
+- A gutter is known by the lines that line up along it. It may be missed only if a column beside it has at most three lines, and their spaces are stretched to more than 0.8 times the size of the type.
 - A block ends at a gap that's wider than the page's usual one between lines, or where the size of the type changes. An indent alone doesn't end one. So text of the same size that runs across two columns needs extra space between it and them, or they become one block.
 - Columns start afresh below text that crosses their gutter, or below a band of white space that's three times the size of the type.
 - A title may be centered on the page's main text, or on all of it with its sidebars and skipped text. An empty or very ragged last column moves that middle, so a short title above it may be read as a heading.
@@ -37,7 +38,7 @@
 - A table may end three times the size of the type past the right edge of ragged paragraphs, if its last strip begins within a gutter's width of that edge.
 - A paragraph's first and last lines stay with it, though they may fit the rule for a table beside them. A list that's above or below a table isn't part of it.
 - A sidebar that has an abstract across it and its column is outside its column's edges, if the column has at least as many lines clear of the sidebar as the abstract has.
-- A table across the columns needs a line whose ends are level. Short lines that are level in two columns, with bands of white space above and below, are such a table, unless they're lists or footnotes.
+- A table across the columns needs a line whose ends are level. Short lines in two columns are such a table if they fit all of the rule in README.md, are level to within a quarter of the size of the type, and aren't lists or footnotes.
 - Columns start afresh below a table that runs across them. A caption that doesn't fit the rule along with such a table is read with the column above it.
 
 ### Margins

@@ -92,13 +92,14 @@ pub fn Block.is_larger_than(self, size: F64) -> Bool { @size >= size_step * size
 // The rectangle that holds them all.
 pub fn extent(blocks: [Block]) -> Rect { around(blocks.map(block => block.rect)) }
 
-// Returns the blocks of one page, in no useful order.
-pub fn find(words: [Word]) -> List<Block> {
+// Returns the blocks of one page, in no useful order. `tables` have been taken out of it already,
+// but their edges still show where its gutters are.
+pub fn find(words: [Word], tables: [Block] = []) -> List<Block> {
   require not words.is_empty()
 
   pieces = find_pieces(words)
   widest_gap = usual_leading(pieces) + paragraph_gap
-  (lines, outlines) = join_stretched(pieces, widest_gap)
+  (lines, outlines) = join_stretched(pieces, tables, widest_gap)
   stacks = clusters.gather(
     lines,
     line => line.rect,

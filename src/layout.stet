@@ -89,7 +89,7 @@ fn lay_out_page(
   taken = tables.ids_in(found)
   rest = words_outside(draft.main + sidebar_blocks + notes, taken)
   skipped = repeated.flat_map(block => blocks_of(words_outside([block], taken)))
-  var page = arrange_page(blocks_of(rest) + found, skipped, sheet, body_size)
+  var page = arrange_page(blocks_of(rest, found) + found, skipped, sheet, body_size)
   page.main = page.main.flat_map(block => block.rows())
   page
 }
@@ -102,8 +102,8 @@ fn words_outside(parts: [Block], taken: Set<Size>) -> List<Word> {
   parts.flat_map(block => block.words()).filter(word => not taken.has(word.id))
 }
 
-fn blocks_of(words: [Word]) -> List<Block> {
-  if words.is_empty() { [] } else { blocks.find(words) }
+fn blocks_of(words: [Word], found_tables: [Block] = []) -> List<Block> {
+  if words.is_empty() { [] } else { blocks.find(words, found_tables) }
 }
 
 fn arrange_page(

@@ -35,8 +35,16 @@ const weak_support = 2
 const line_support = 3
 
 // Returns the pieces with each stretched line made into one, from the top down.
-fn join_stretched(pieces: [Line], widest_gap: F64) -> (List<Line>, Outlines) {
-  rows = rows_of(pieces, widest_stretch).flat_map(row => cut_at_gutters(row, pieces))
+fn join_stretched(pieces: [Line], tables: [Block], widest_gap: F64) -> (List<Line>, Outlines) {
+  var rows = rows_of(pieces, widest_stretch).flat_map(row => cut_at_gutters(row, pieces))
+
+  // This is a second look, since a table may also run across a gutter and hide the rest of it.
+  if not tables.is_empty() and rows.any(row => row.size > 1) {
+    var with_tables = pieces + tables.flat_map(block => block.lines)
+    with_tables.sort_by(line => line.rect.top)
+    rows = rows.flat_map(row => cut_at_gutters(row, with_tables))
+  }
+
   outlines = Outlines(rows)
   var lines = rows.flat_map(row => lines_in(row, outlines, pieces, widest_gap))
   lines.sort_by(line => (line.rect.top, line.rect.left))

@@ -1,0 +1,172 @@
+// NOTES.md admits two cases in which a gutter is read across. These tests keep them that narrow.
+import random
+import ./layout
+import ./readings { reading_of }
+import ./typesetter { Pages, Type }
+
+// None is wider than five times the type's size, so in these columns no space is over three.
+const vocabulary = "a of to or the you may any work with terms based notice license version "
+  + "modified software copyright statement derivative collective authorizes distribution"
+
+type Width = Int where 160 <= it <= 220
+type Gutter = Int where 9 <= it <= 30
+type AnyLines = Int where 1 <= it <= 12
+type EnoughLines = Int where 4 <= it <= 12
+
+// An abstract makes it harder, since a line that's read across the gutter is as wide as its lines.
+data Sheet { width: Width, gutter: Gutter, has_abstract: Bool }
+
+// `add` sets a column from 100 down, given its left edge and how many lines it has.
+fn Sheet.expect_read_down(self, lines: (Int, Int), add: fn(edit Pages, Int, Int)) {
+  var pages = Pages {}
+  if @has_abstract {
+    pages.put_column(0.0, F64(2 * @width + @gutter), 40.0, 3, "W")
+  }
+
+  add(edit pages, 0, lines.0)
+  add(edit pages, @width + @gutter, lines.1)
+  expect layout.analyze(pages.words.reversed()).main.words == pages.words
+}
+
+fn Sheet.expect_prose_read_down(self, lines: (Int, Int), is_justified: Bool, seed: u64) {
+  var rng = random.new(seed)
+  choices = vocabulary.words().list()
+  @expect_read_down(lines, (edit pages, left, count) => {
+    text = List.filled_by(20 * count + 20, _ => choices[rng.below(choices.size)]).join(" ")
+    _ = pages.put(F64(left), 100.0, F64(@width), text, Type { is_justified, is_proportional: true })
+    pages.words.retain(word => word.rect.left < F64(left) or word.rect.top < F64(99 + 12 * count))
+  })
+}
+
+test "a gutter between ragged columns is never missed, however few lines they have" (
+  sheet: Sheet,
+  lines: (AnyLines, AnyLines),
+  seed: u64,
+) {
+  sheet.expect_prose_read_down(lines, false, seed)
+}
+
+test "nor is one between justified columns, if each has four lines" (
+  sheet: Sheet,
+  lines: (EnoughLines, EnoughLines),
+  seed: u64,
+) {
+  sheet.expect_prose_read_down(lines, true, seed)
+}
+
+// Fills a line with words that have the same space between them all.
+fn put_spaced(edit pages: Pages, left: Int, right: Int, top: Int, space: Int, first_word: Int) {
+  var start = left, width = first_word
+  while start < right {
+    end = if start + width + space + 10 > right { right } else { start + width }
+    pages.put_measured(F64(top), "word {start}-{end}")
+    start = end + space
+    width = 30
+  }
+}
+
+// The words are staggered like bricks, since rows whose gaps line up fit the rule for a table.
+fn Sheet.expect_bricks_read_down(self, lines: (Int, Int), space: Int) {
+  @expect_read_down(lines, (edit pages, left, count) => {
+    for line in 0..count {
+      put_spaced(edit pages, left, left + @width, 100 + 12 * line, space, 10 + line * 17 % 41)
+    }
+  })
+}
+
+test "four lines are enough, even if every space is exactly as wide as the gutter" (
+  sheet: Sheet,
+  lines: (EnoughLines, EnoughLines),
+) {
+  sheet.expect_bricks_read_down(lines, sheet.gutter)
+}
+
+type OrdinarySpace = Int where 2 <= it <= 8
+
+test "one line is enough, if the spaces are at most 0.8 times the size of the type" (
+  sheet: Sheet,
+  lines: (AnyLines, AnyLines),
+  space: OrdinarySpace,
+) {
+  sheet.expect_bricks_read_down(lines, space)
+}
+
+test "a table's edge still shows the gutter, when the rest of the page is laid out without it" {
+  var pages = Pages {}
+  pages.put_column(0.0, 315.0, 40.0, 3, "W")
+  pages.put_measured(100.0, "a 0-40, b 55-100, c 115-150, g 165-200, h 215-270, i 285-315")
+  pages.put_measured(112.0, "d 0-20, e 35-80, f 95-150, j 165-225, k 240-255, l 270-315")
+  pages.put_column(0.0, 30.0, 136.0, 6, "A")
+  pages.put_column(120.0, 150.0, 136.0, 6, "B")
+  pages.put_column(165.0, 200.0, 142.0, 6, "C")
+  pages.put_column(290.0, 315.0, 142.0, 6, "D")
+  pages.put_column(0.0, 150.0, 240.0, 6, "L")
+  pages.put_column(165.0, 315.0, 228.0, 6, "R")
+  expect reading_of(pages).starts_with("Wa Wb Wc | a b c d e f | Aa Ba")
+}
+
+// Short lines, at the same height in two columns of 216 that have paragraphs above and below. Each
+// default is the last value that still makes them a table.
+data ShortLines {
+  rows: Size = 3,
+  drop: F64 = 2.5,  // how much lower those on the right are
+  band_above: F64 = 10.0,
+  band_below: F64 = 10.0,
+  widths: (F64, F64) = (161.0, 80.0),
+  right_size: F64 = 9.4,
+  mark: Text? = none,
+}
+
+fn ShortLines.are_read_across(self) -> Bool {
+  var pages = Pages {}
+  top = 110.0 + @band_above
+  bottom = top + 12.0 * F64(@rows) - 2.0 + @drop
+  for (left, width, size, drop) in [
+    (0.0, @widths.0, 10.0, 0.0),
+    (234.0, @widths.1, @right_size, @drop),
+  ] {
+    pages.put_column(left, left + 216.0, 76.0, 3, "L")
+    for row in 0..@rows {
+      row_top = top + drop + 12.0 * F64(row) + (10.0 - size) / 2.0
+      if @mark is some(mark) { pages.put_word(left, row_top, mark, size) }
+      indent = if @mark is none { 0.0 } else { 20.0 }
+      pages.put_measured(row_top, "word {left + indent}-{left + width}", size)
+    }
+
+    pages.put_column(left, left + 216.0, bottom + @band_below, 3, "M")
+  }
+
+  reading = layout.analyze(pages.words)
+  expect reading.detours.is_empty()
+  reading.main.words != pages.words
+}
+
+test "short lines in two columns are read across only if they meet every part of the rule" {
+  expect ShortLines {}.are_read_across()
+  expect ShortLines { drop: 0.0, widths: (30.0, 30.0), right_size: 10.0 }.are_read_across()
+
+  // Each of these misses one part, however well it meets the others.
+  lines = ShortLines {
+    rows: each(3, 8),
+    drop: each(0.0, 2.5),
+    widths: each((30.0, 30.0), (161.0, 80.0)),
+    right_size: 10.0,
+  }
+
+  for near_miss in [
+    ShortLines { ..lines, rows: 1 },
+    ShortLines { ..lines, rows: 2 },
+    ShortLines { ..lines, drop: 3.0 },
+    ShortLines { ..lines, drop: 6.0 },
+    ShortLines { ..lines, band_above: 9.9 },
+    ShortLines { ..lines, band_below: 9.9 },
+    ShortLines { ..lines, widths: (162.0, 30.0) },
+    ShortLines { ..lines, widths: (30.0, 162.0) },
+    ShortLines { ..lines, widths: (81.0, 81.0) },
+    ShortLines { ..lines, right_size: 9.2 },
+    ShortLines { ..lines, mark: "•" },
+    ShortLines { ..lines, mark: "1." },
+  ] {
+    expect not near_miss.are_read_across()
+  }
+}
