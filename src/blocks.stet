@@ -1,7 +1,7 @@
 // Groups a page's words into lines and blocks, by the white space between them.
 //
 // Distances here are multiples of the size of the type, so the file's unit doesn't matter.
-part cells, strays, stretched
+part cells, strays, stretched, tally
 
 import ./clusters
 import ./geometry { Rect, around, gap_between, median }
@@ -32,6 +32,8 @@ pub type Line {
 pub fn Line.new(words: [Word], stretches: [Rect] = []) -> Line {
   require not words.is_empty()
 
+  claim every id: Int { in_words(result.words, id) == in_words(words, id) }
+
   Line {
     words: words.sorted_by(word => word.rect.left),
     rect: around(words.map(word => word.rect)),
@@ -52,6 +54,8 @@ pub type Block {
 
 pub fn Block.new(lines: [Line]) -> Block {
   require not lines.is_empty()
+
+  claim identical(result.lines, lines) and not result.is_table()
 
   Block {
     lines: lines,
@@ -79,7 +83,23 @@ pub fn Block.rows(self) -> List<Block> {
   )
 }
 
-pub fn Block.words(self) -> List<Word> { @lines.flat_map(line => line.words) }
+pub fn Block.words(self) -> List<Word> { words_in(@lines) }
+
+fn words_in(lines: [Line]) -> List<Word> {
+  claim every id: Int { in_words(result, id) == in_lines(lines, id) } by {
+    sum_of_joined(lines, line => line.words, word => Int(word.id == id))
+  }
+
+  lines.flat_map(line => line.words)
+}
+
+fn lines_of(blocks: [Block]) -> List<Line> {
+  claim every id: Int { in_lines(result, id) == in_blocks(blocks, id) } by {
+    sum_of_joined(blocks, block => block.lines, line => in_words(line.words, id))
+  }
+
+  blocks.flat_map(block => block.lines)
+}
 
 pub fn Block.text(self) -> Text { @words().map(word => word.text).join(" ") }
 
@@ -97,6 +117,8 @@ pub fn extent(blocks: [Block]) -> Rect { around(blocks.map(block => block.rect))
 pub fn find(words: [Word], tables: [Block] = []) -> List<Block> {
   require not words.is_empty()
 
+  claim every id: Int { in_blocks(result, id) == in_words(words, id) }
+
   pieces = find_pieces(words)
   widest_gap = usual_leading(pieces) + paragraph_gap
   (lines, outlines) = join_stretched(pieces, tables, widest_gap)
@@ -106,12 +128,15 @@ pub fn find(words: [Word], tables: [Block] = []) -> List<Block> {
     line => widest_gap * line.size,
     (upper, lower) => is_stacked(upper, lower) or ends_within_indent(upper, lower, outlines, lines),
   )
+  proof grouped_lines(stacks, lines)
   rejoin_strays(stacks.map(stack => block_of(stack)), lines)
 }
 
 // A *piece* is a run of words with ordinary spaces between them. It's usually a whole line, but a
 // justified line may be stretched into several.
 fn find_pieces(words: [Word]) -> List<Line> {
+  claim every id: Int { in_lines(result, id) == in_words(words, id) }
+
   usual_size = median(words.map(word => word.rect.height()))
   runs = clusters.gather(
     words,
@@ -119,6 +144,7 @@ fn find_pieces(words: [Word]) -> List<Line> {
     _ => 0.0,
     (a, b) => are_in_one_run(a.rect, b.rect, usual_size),
   )
+  proof grouped_words(runs, words)
   runs.map(run => Line(run))
 }
 
@@ -158,9 +184,15 @@ fn usual_leading(pieces: [Line]) -> F64 {
 
 // Joins the pieces that are level with each other into lines.
 fn block_of(pieces: [Line]) -> Block {
-  Block(
-    clusters
-      .by_level(pieces, piece => piece.rect)
-      .map(row => Line(row.flat_map(piece => piece.words), row.flat_map(piece => piece.stretches)))
-  )
+  claim every id: Int { in_lines(result.lines, id) == in_lines(pieces, id) }
+
+  rows = clusters.by_level(pieces, piece => piece.rect)
+  proof grouped_lines(rows, pieces)
+  Block(rows.map(row => line_of(row)))
+}
+
+fn line_of(pieces: [Line]) -> Line {
+  claim every id: Int { in_words(result.words, id) == in_lines(pieces, id) }
+
+  Line(words_in(pieces), pieces.flat_map(piece => piece.stretches))
 }

@@ -12,6 +12,8 @@ const bridge_reach = 4.0
 
 // `pieces` are all of the page's, from the top down.
 fn rejoin_strays(blocks: [Block], pieces: [Line]) -> List<Block> {
+  claim every id: Int { in_blocks(result, id) == in_blocks(blocks, id) }
+
   groups = clusters.gather(
     blocks,
     block => block.rect,
@@ -19,7 +21,8 @@ fn rejoin_strays(blocks: [Block], pieces: [Line]) -> List<Block> {
     (a, b) => a.rect.gap_down(b.rect) < 0.0
       and (is_stray_of(a, b, pieces) or is_stray_of(b, a, pieces)),
   )
-  groups.map(group => block_of(group.flat_map(block => block.lines)))
+  proof grouped_blocks(groups, blocks)
+  groups.map(group => block_of(lines_of(group)))
 }
 
 fn is_stray_of(stray: Block, host: Block, pieces: [Line]) -> Bool {

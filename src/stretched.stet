@@ -36,17 +36,27 @@ const line_support = 3
 
 // Returns the pieces with each stretched line made into one, from the top down.
 fn join_stretched(pieces: [Line], tables: [Block], widest_gap: F64) -> (List<Line>, Outlines) {
-  var rows = rows_of(pieces, widest_stretch).flat_map(row => cut_at_gutters(row, pieces))
+  claim every id: Int { in_lines(result.0, id) == in_lines(pieces, id) }
+
+  var rows = cut_rows(rows_of(pieces, widest_stretch), pieces)
 
   // This is a second look, since a table may also run across a gutter and hide the rest of it.
   if not tables.is_empty() and rows.any(row => row.size > 1) {
-    var with_tables = pieces + tables.flat_map(block => block.lines)
+    var with_tables = pieces + lines_of(tables)
     with_tables.sort_by(line => line.rect.top)
-    rows = rows.flat_map(row => cut_at_gutters(row, with_tables))
+    rows = cut_rows(rows, with_tables)
   }
 
   outlines = Outlines(rows)
   var lines = rows.flat_map(row => lines_in(row, outlines, pieces, widest_gap))
+  prove every id: Int { in_lines(lines, id) == in_rows(rows, id) } by {
+    sum_of_joined(
+      rows,
+      row => lines_in(row, outlines, pieces, widest_gap),
+      line => in_words(line.words, id),
+    )
+  }
+
   lines.sort_by(line => (line.rect.top, line.rect.left))
   (lines, outlines)
 }
@@ -66,15 +76,22 @@ fn ends_within_indent(upper: Line, lower: Line, outlines: Outlines, lines: [Line
 // A row is usually one line. But it may have a bullet, or a gutter that was too short to find, so
 // this looks for the longest line in it.
 fn lines_in(row: [Line], outlines: Outlines, pieces: [Line], widest_gap: F64) -> List<Line> {
+  claim every id: Int { in_lines(result, id) == in_lines(row, id) }
+
   if row.size <= 1 or is_table_row(row, pieces, widest_gap) { return copy row }
 
   for count in reverse 2..=row.size {
     for start in 0..=row.size - count {
       run = row[start..start + count]
+      prove every id: Int {
+        in_lines(row, id)
+          == in_lines(row[..start], id) + in_lines(run, id) + in_lines(row[start + count..], id)
+      }
+
       if looks_stretched(run, count == row.size, outlines, pieces)
           and not is_table_row(run, pieces, widest_gap) {
         return lines_in(row[..start], outlines, pieces, widest_gap)
-          + [Line(run.flat_map(piece => piece.words), [extent_of(run)])]
+          + [Line(words_in(run), [extent_of(run)])]
           + lines_in(row[start + count..], outlines, pieces, widest_gap)
       }
     }
@@ -150,7 +167,17 @@ fn near(outlines: [Outline], value: F64, distance: F64, key: fn(Rect) -> F64) ->
   rest[..rest.partition_point(outline => key(outline.rect) <= value + distance)]
 }
 
+fn cut_rows(rows: [List<Line>], pieces: [Line]) -> List<List<Line>> {
+  claim every id: Int { in_rows(result, id) == in_rows(rows, id) } by {
+    sum_of_joined(rows, row => cut_at_gutters(row, pieces), row => in_lines(row, id))
+  }
+
+  rows.flat_map(row => cut_at_gutters(row, pieces))
+}
+
 fn cut_at_gutters(row: [Line], pieces: [Line]) -> List<List<Line>> {
+  claim every id: Int { in_rows(result, id) == in_lines(row, id) }
+
   var parts = List<List<Line>>(), start = 0
   for index in 1..row.size {
     if is_after_gutter(row[start..], index - start, pieces) {
@@ -248,9 +275,17 @@ fn is_set_apart(area: Rect, size: F64, pieces: [Line], widest_gap: F64) -> Bool 
 
 // Gathers pieces into rows, with at most `widest` between neighbors.
 fn rows_of(pieces: [Line], widest: F64) -> List<List<Line>> {
+  claim every id: Int { in_rows(result, id) == in_lines(pieces, id) }
+
   var rows =
     clusters.gather(pieces, piece => piece.rect, _ => 0.0, (a, b) => are_in_row(a, b, widest))
-  for edit row in rows { row.sort_by(piece => piece.rect.left) }
+  proof grouped_lines(rows, pieces)
+  for edit row in rows {
+    invariant every id: Int { in_rows(rows, id) == in_lines(pieces, id) }
+
+    row.sort_by(piece => piece.rect.left)
+  }
+
   rows
 }
 
@@ -292,7 +327,7 @@ data Space { width: F64, ends_sentence: Bool }
 
 // Between words, and so within pieces too.
 fn spaces_in(row: [Line]) -> List<Space> {
-  words = row.flat_map(piece => piece.words)
+  words = words_in(row)
   List.filled_by(words.size - 1, index => Space {
     width: words[index].rect.gap_across(words[index + 1].rect),
     ends_sentence: words[index].text.ends_with("."),
