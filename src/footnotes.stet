@@ -1,6 +1,6 @@
 // Finds a page's footnotes, and the words that refer to them.
 import unicode
-import ./blocks { Block, Line }
+import ./blocks { Block, Line, in_blocks, in_lines }
 import ./geometry { Rect }
 import ./words { Word }
 
@@ -10,6 +10,10 @@ pub type Mark = number(Size) | sign(Text)
 // The rest of a note that began on an earlier page has no mark.
 pub data Footnote { mark: Mark?, blocks: List<Block> }
 
+pub spec fn in_notes(notes: [Footnote], id: Int) -> Int {
+  notes.sum(note => in_blocks(note.blocks, id))
+}
+
 const signs = "*†‡§"
 const superscript_digits = "⁰¹²³⁴⁵⁶⁷⁸⁹"
 const longest_number = 3
@@ -17,8 +21,16 @@ const longest_number = 3
 // Takes the footnotes out of `page`, whose blocks are in reading order. They're the blocks at the
 // foot of a column that have a mark and are in small type, and any small type that follows them.
 pub fn take_from(edit page: List<Block>, body_size: F64) -> List<Footnote> {
+  claim every id: Int {
+    in_blocks(page, id) + in_notes(result, id) == in_blocks(old page, id)
+  }
+
   var notes = List<Footnote>(), text = List<Block>(), last_note: Rect? = none
-  for block in page {
+  for index, block in page {
+    invariant every id: Int {
+      in_blocks(text, id) + in_notes(notes, id) == in_blocks(page[..index], id)
+    }
+
     follows_note = last_note is some(above) and above.gap_across(block.rect) < 0.0
     is_note = is_set_like_note(block, body_size)
       and not block.is_table()
@@ -64,8 +76,17 @@ fn is_at_foot(block: Block, page: [Block], body_size: F64) -> Bool {
 
 // Notes are often set with no space between them, so this starts one at each line that has a mark.
 fn add_notes(edit notes: List<Footnote>, block: Block, follows_note: Bool) {
+  claim every id: Int {
+    in_notes(notes, id) == in_notes(old notes, id) + in_lines(block.lines, id)
+  }
+
   var start = 0
   for index, line in block.lines {
+    invariant start <= index
+    invariant every id: Int {
+      in_notes(notes, id) == in_notes(old notes, id) + in_lines(block.lines[..start], id)
+    }
+
     mark = mark_starting(line)
     is_new = if index == 0 {
       mark is not none or not follows_note
@@ -75,15 +96,21 @@ fn add_notes(edit notes: List<Footnote>, block: Block, follows_note: Bool) {
 
     if not is_new { continue }
 
-    if index > 0 {
-      notes[notes.size - 1].blocks.push(Block(block.lines[start..index]))
-    }
+    if index > 0 { add_to_last(edit notes, block.lines[start..index]) }
 
     notes.push(Footnote { mark, blocks: [] })
     start = index
   }
 
-  notes[notes.size - 1].blocks.push(Block(block.lines[start..]))
+  add_to_last(edit notes, block.lines[start..])
+}
+
+fn add_to_last(edit notes: List<Footnote>, lines: [Line]) {
+  claim every id: Int {
+    in_notes(notes, id) == in_notes(old notes, id) + in_lines(lines, id)
+  }
+
+  notes[notes.size - 1].blocks.push(Block(lines))
 }
 
 // A line in the middle of a note may happen to begin with a number, as in "12 March".

@@ -1,5 +1,6 @@
 // Puts a page's blocks in reading order, by cutting the page along its white space again and again.
-import ./blocks { Block }
+import ./blocks { Block, in_blocks, in_lines }
+import ./clusters { is_grouping }
 import ./geometry { Rect, around }
 
 // White space this tall, right across the columns, means that they start afresh below it. Like the
@@ -12,8 +13,9 @@ const header_gap = 1.5
 // What the order depends on, for the block at `index`. It's far cheaper to copy than the block.
 data Tile { index: Size, rect: Rect, is_heading: Bool, is_one_line: Bool }
 
-// The result has the same blocks.
 pub fn arrange(blocks: [Block], body_size: F64) -> List<Block> {
+  claim every id: Int { in_blocks(result, id) == in_blocks(blocks, id) }
+
   tiles = List.filled_by(blocks.size, index => Tile {
     index,
     rect: blocks[index].rect,
@@ -21,10 +23,28 @@ pub fn arrange(blocks: [Block], body_size: F64) -> List<Block> {
     is_one_line: blocks[index].lines.size == 1,
   })
 
-  in_order(tiles, body_size).map(tile => blocks[tile.index])
+  ordered = in_order(tiles, body_size)
+  prove is_permutation(ordered, tiles)
+  prove every tile in ordered { tile.index < blocks.size } by {
+    permutation_all(ordered, tiles, each => each.index < blocks.size)
+  }
+
+  prove every id: Int {
+    ordered.sum(tile => in_tile(tile, blocks, id)) == in_blocks(blocks, id)
+  } by {
+    permutation_sum(ordered, tiles, tile => in_tile(tile, blocks, id))
+  }
+
+  ordered.map(tile => blocks[tile.index])
+}
+
+spec fn in_tile(tile: Tile, blocks: [Block], id: Int) -> Int {
+  if blocks.get(tile.index) is some(block) { in_lines(block.lines, id) } else { 0 }
 }
 
 fn in_order(tiles: [Tile], body_size: F64) -> List<Tile> {
+  claim every tile: Tile { result.count_of(tile) == tiles.count_of(tile) }
+
   if tiles.size <= 1 { return copy tiles }
 
   parts = first_cut(tiles, body_size)
@@ -32,12 +52,21 @@ fn in_order(tiles: [Tile], body_size: F64) -> List<Tile> {
     return tiles.sorted_by(tile => (tile.rect.top, tile.rect.left))
   }
 
-  parts.flat_map(each => in_order(each, body_size))
+  var ordered = List<Tile>()
+  for index, each in parts {
+    invariant is_grouping(parts[..index], ordered)
+
+    ordered.append(in_order(each, body_size))
+  }
+
+  ordered
 }
 
 // Returns the largest parts that are read one after another, or just one if no white space runs all
 // the way through.
 fn first_cut(tiles: [Tile], body_size: F64) -> List<List<Tile>> {
+  claim is_grouping(result, tiles)
+
   strips = split_into_strips(tiles)
   sections = join_into_sections(strips, body_size)
   if sections.size > 1 { return sections }
@@ -56,8 +85,13 @@ fn split_into_columns(tiles: [Tile]) -> List<List<Tile>> {
 }
 
 fn split_at_gaps(tiles: [Tile], span_of: fn(Rect) -> (F64, F64)) -> List<List<Tile>> {
+  claim is_grouping(result, tiles)
+
+  sorted = tiles.sorted_by(each => span_of(each.rect).0)
   var parts = List<List<Tile>>(), covered_to = -F64.infinity()
-  for tile in take tiles.sorted_by(each => span_of(each.rect).0) {
+  for index, tile in sorted {
+    invariant is_grouping(parts, sorted[..index])
+
     (start, end) = span_of(tile.rect)
     if start >= covered_to { parts.push([]) }
     covered_to = max(covered_to, end)
@@ -67,9 +101,19 @@ fn split_at_gaps(tiles: [Tile], span_of: fn(Rect) -> (F64, F64)) -> List<List<Ti
   parts
 }
 
+spec fn have_same_tiles(a: [List<Tile>], b: [List<Tile>]) -> Bool {
+  every tile: Tile {
+    a.sum(each => each.count_of(tile)) == b.sum(each => each.count_of(tile))
+  }
+}
+
 fn join_into_sections(strips: [List<Tile>], body_size: F64) -> List<List<Tile>> {
+  claim have_same_tiles(result, strips)
+
   var sections: List<List<Tile>> = [strips[0]]
   for index in 1..strips.size {
+    invariant have_same_tiles(sections, strips[..index])
+
     above = strips[index - 1]
     below = strips[index]
     gap = extent(above).gap_down(extent(below)) / body_size
@@ -97,10 +141,16 @@ fn is_small_single_lines(strip: [Tile]) -> Bool {
 // Something, such as a title, crosses every gutter. This gathers the strips on each side of it, so
 // that their columns can be found. A strip with text in only one column goes with its neighbors.
 fn join_along_gutters(strips: [List<Tile>]) -> List<List<Tile>> {
+  claim have_same_tiles(result, strips)
+
   var parts = List<List<Tile>>()
-  for strip in strips {
+  for index, strip in strips {
+    invariant have_same_tiles(parts, strips[..index])
+
     var current = copy strip
     while parts.last() is some(above) and share_gutter(above, current) {
+      invariant have_same_tiles(parts + [current], strips[..index + 1])
+
       current = above + current
       _ = parts.pop()
     }

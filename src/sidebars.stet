@@ -2,7 +2,7 @@
 //
 // It's the room that counts, and not the text's own width, since a heading or a list in an ordinary
 // column is narrow too.
-import ./blocks { Block, extent }
+import ./blocks { Block, extent, in_blocks, in_lines, in_stacks }
 import ./clusters
 import ./geometry { Rect, median }
 
@@ -15,9 +15,17 @@ const widest_gap = 2.5
 // A block, and what it could be.
 data Candidate { block: Block, is_squeezed: Bool, may_join: Bool }
 
+spec fn in_candidates(candidates: [Candidate], id: Int) -> Int {
+  candidates.sum(each => in_lines(each.block.lines, id))
+}
+
 // Takes the sidebars out of `page`. Neither result is in reading order. `usual_extent` is what a
 // typical page's text covers, which shows the room that this one may have left unused.
 pub fn take_from(edit page: List<Block>, usual_extent: Rect, body_size: F64) -> List<List<Block>> {
+  claim every id: Int {
+    in_blocks(page, id) + in_stacks(result, id) == in_blocks(old page, id)
+  }
+
   prose = page.filter(block => is_prose(block, body_size))
   if prose.is_empty() { return [] }
 
@@ -42,9 +50,20 @@ pub fn take_from(edit page: List<Block>, usual_extent: Rect, body_size: F64) -> 
     (a, b) => a.may_join and b.may_join and a.block.rect.gap_across(b.block.rect) < 0.0,
   )
 
+  prove every id: Int {
+    stacks.sum(stack => in_candidates(stack, id)) == in_blocks(page, id)
+  } by {
+    clusters.sum_by_group(stacks, candidates, each => in_lines(each.block.lines, id))
+  }
+
   var found = List<List<Block>>()
   page.clear()
-  for stack in stacks {
+  for index, stack in stacks {
+    invariant every id: Int {
+      in_blocks(page, id) + in_stacks(found, id)
+        == stacks[..index].sum(done => in_candidates(done, id))
+    }
+
     members = stack.map(each => each.block)
     if stack.any(each => each.is_squeezed) and is_long_enough(members, body_size) {
       found.push(members)
