@@ -32,7 +32,7 @@ pub type Line {
 pub fn Line.new(words: [Word], stretches: [Rect] = []) -> Line {
   require not words.is_empty()
 
-  claim every id: Int { in_words(result.words, id) == in_words(words, id) }
+  claim every id: Size { in_words(result.words, id) == in_words(words, id) }
 
   Line {
     words: words.sorted_by(word => word.rect.left),
@@ -51,6 +51,7 @@ pub type Block {
   row_starts: List<Size> = [],
 }
   claim not @lines.is_empty()
+  claim @row_starts.is_empty() or @row_starts[0] == 0
 
 pub fn Block.new(lines: [Line]) -> Block {
   require not lines.is_empty()
@@ -67,6 +68,9 @@ pub fn Block.new(lines: [Line]) -> Block {
 // `rect` is the room that the table takes on the page.
 pub fn Block.of_table(lines: [Line], row_starts: [Size], rect: Rect) -> Block {
   require not lines.is_empty()
+  proved require row_starts.first() == 0
+
+  claim identical(result.lines, lines)
 
   Block { ..Block(lines), rect, row_starts }
 }
@@ -75,18 +79,27 @@ pub fn Block.is_table(self) -> Bool { not @row_starts.is_empty() }
 
 // The blocks that it's read as.
 pub fn Block.rows(self) -> List<Block> {
+  claim every id: Size { in_blocks(result, id) == in_lines(@lines, id) }
+
   if not @is_table() { return [self] }
 
-  List.filled_by(
-    @row_starts.size,
-    row => Block(@lines[@row_starts[row]..(@row_starts.get(row + 1) else @lines.size)]),
-  )
+  var rows = List<Block>()
+  for row, start in @row_starts {
+    spec done = @row_starts.get(row) else @lines.size
+
+    invariant done <= @lines.size
+    invariant every id: Size { in_blocks(rows, id) == in_lines(@lines[..done], id) }
+
+    rows.push(Block(@lines[start..(@row_starts.get(row + 1) else @lines.size)]))
+  }
+
+  rows
 }
 
 pub fn Block.words(self) -> List<Word> { words_in(@lines) }
 
 fn words_in(lines: [Line]) -> List<Word> {
-  claim every id: Int { in_words(result, id) == in_lines(lines, id) } by {
+  claim every id: Size { in_words(result, id) == in_lines(lines, id) } by {
     sum_of_joined(lines, line => line.words, word => Int(word.id == id))
   }
 
@@ -94,7 +107,7 @@ fn words_in(lines: [Line]) -> List<Word> {
 }
 
 fn lines_of(blocks: [Block]) -> List<Line> {
-  claim every id: Int { in_lines(result, id) == in_blocks(blocks, id) } by {
+  claim every id: Size { in_lines(result, id) == in_blocks(blocks, id) } by {
     sum_of_joined(blocks, block => block.lines, line => in_words(line.words, id))
   }
 
@@ -117,7 +130,7 @@ pub fn extent(blocks: [Block]) -> Rect { around(blocks.map(block => block.rect))
 pub fn find(words: [Word], tables: [Block] = []) -> List<Block> {
   require not words.is_empty()
 
-  claim every id: Int { in_blocks(result, id) == in_words(words, id) }
+  claim every id: Size { in_blocks(result, id) == in_words(words, id) }
 
   pieces = find_pieces(words)
   widest_gap = usual_leading(pieces) + paragraph_gap
@@ -135,7 +148,7 @@ pub fn find(words: [Word], tables: [Block] = []) -> List<Block> {
 // A *piece* is a run of words with ordinary spaces between them. It's usually a whole line, but a
 // justified line may be stretched into several.
 fn find_pieces(words: [Word]) -> List<Line> {
-  claim every id: Int { in_lines(result, id) == in_words(words, id) }
+  claim every id: Size { in_lines(result, id) == in_words(words, id) }
 
   usual_size = median(words.map(word => word.rect.height()))
   runs = clusters.gather(
@@ -184,7 +197,7 @@ fn usual_leading(pieces: [Line]) -> F64 {
 
 // Joins the pieces that are level with each other into lines.
 fn block_of(pieces: [Line]) -> Block {
-  claim every id: Int { in_lines(result.lines, id) == in_lines(pieces, id) }
+  claim every id: Size { in_lines(result.lines, id) == in_lines(pieces, id) }
 
   rows = clusters.by_level(pieces, piece => piece.rect)
   proof grouped_lines(rows, pieces)
@@ -192,7 +205,7 @@ fn block_of(pieces: [Line]) -> Block {
 }
 
 fn line_of(pieces: [Line]) -> Line {
-  claim every id: Int { in_words(result.words, id) == in_lines(pieces, id) }
+  claim every id: Size { in_words(result.words, id) == in_lines(pieces, id) }
 
   Line(words_in(pieces), pieces.flat_map(piece => piece.stretches))
 }

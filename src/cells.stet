@@ -18,12 +18,21 @@ pub data Cell {
 // `are_parted` says whether a column ends between two words. The figure at the end of a table's row
 // may have been taken for a mark of the next column's text.
 pub fn Block.cells(self, is_set_aside: Bool, are_parted: fn(Rect, Rect) -> Bool) -> List<Cell> {
+  claim every id: Size { in_cells(result, id) == in_lines(@lines, id) }
+
   var cells = List<Cell>()
   is_paragraph = @lines.any(line => line.end_of_cell(0) == line.words.size and is_long(line))
   for index, line in @lines {
+    invariant every id: Size { in_cells(cells, id) == in_lines(@lines[..index], id) }
+
     is_whole = is_paragraph and @may_be_stretched(index)
     var start = 0
     while start < line.words.size {
+      invariant 0 <= start <= line.words.size
+      invariant every id: Size {
+        in_cells(cells, id) == in_lines(@lines[..index], id) + in_words(line.words[..start], id)
+      }
+
       is_marked = line.has_mark_at(start)
         and not are_parted(line.words[start].rect, line.words[start + 1].rect)
       end = if is_whole {

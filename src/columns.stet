@@ -4,7 +4,8 @@
 part levels
 
 import ./blocks {
-  Block, Cell, alignment, deepest_indent, is_smaller, slack, widest_leading, widest_space,
+  Block, Cell, alignment, deepest_indent, in_cells, in_words, is_smaller, slack, widest_leading,
+  widest_space,
 }
 import ./clusters
 import ./geometry { Rect, around }

@@ -10,7 +10,7 @@ pub type Mark = number(Size) | sign(Text)
 // The rest of a note that began on an earlier page has no mark.
 pub data Footnote { mark: Mark?, blocks: List<Block> }
 
-pub spec fn in_notes(notes: [Footnote], id: Int) -> Int {
+pub spec fn in_notes(notes: [Footnote], id: Size) -> Int {
   notes.sum(note => in_blocks(note.blocks, id))
 }
 
@@ -21,13 +21,13 @@ const longest_number = 3
 // Takes the footnotes out of `page`, whose blocks are in reading order. They're the blocks at the
 // foot of a column that have a mark and are in small type, and any small type that follows them.
 pub fn take_from(edit page: List<Block>, body_size: F64) -> List<Footnote> {
-  claim every id: Int {
+  claim every id: Size {
     in_blocks(page, id) + in_notes(result, id) == in_blocks(old page, id)
   }
 
   var notes = List<Footnote>(), text = List<Block>(), last_note: Rect? = none
   for index, block in page {
-    invariant every id: Int {
+    invariant every id: Size {
       in_blocks(text, id) + in_notes(notes, id) == in_blocks(page[..index], id)
     }
 
@@ -76,14 +76,14 @@ fn is_at_foot(block: Block, page: [Block], body_size: F64) -> Bool {
 
 // Notes are often set with no space between them, so this starts one at each line that has a mark.
 fn add_notes(edit notes: List<Footnote>, block: Block, follows_note: Bool) {
-  claim every id: Int {
+  claim every id: Size {
     in_notes(notes, id) == in_notes(old notes, id) + in_lines(block.lines, id)
   }
 
   var start = 0
   for index, line in block.lines {
     invariant start <= index
-    invariant every id: Int {
+    invariant every id: Size {
       in_notes(notes, id) == in_notes(old notes, id) + in_lines(block.lines[..start], id)
     }
 
@@ -106,7 +106,7 @@ fn add_notes(edit notes: List<Footnote>, block: Block, follows_note: Bool) {
 }
 
 fn add_to_last(edit notes: List<Footnote>, lines: [Line]) {
-  claim every id: Int {
+  claim every id: Size {
     in_notes(notes, id) == in_notes(old notes, id) + in_lines(lines, id)
   }
 

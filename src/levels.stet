@@ -17,6 +17,12 @@ pub data Level {
   is_mid_paragraph: Bool = false,  // some text goes on from above
 }
 
+pub spec fn in_levels(levels: [Level], id: Size) -> Int {
+  claim result >= 0
+
+  levels.sum(level => in_cells(level.cells, id))
+}
+
 pub fn Level.word_rects(self) -> List<Rect> {
   @cells.flat_map(cell => cell.words.map(word => word.rect))
 }
@@ -27,9 +33,22 @@ pub fn Level.is_running_text(self) -> Bool {
 
 // From the top down.
 pub fn Column.levels(self, page: [Cell]) -> List<Level> {
+  claim every id: Size { in_levels(result, id) <= in_cells(page, id) }
+
   inside = page.filter(cell => @touches(cell.rect))
+  groups = clusters.by_level(inside, cell => cell.rect)
+  prove every id: Size {
+    groups.sum(group => in_cells(group, id)) == in_cells(inside, id)
+  } by {
+    clusters.sum_by_group(groups, inside, cell => in_words(cell.words, id))
+  }
+
   var levels = List<Level>()
-  for group in clusters.by_level(inside, cell => cell.rect) {
+  for index, group in groups {
+    invariant every id: Size {
+      in_levels(levels, id) == groups[..index].sum(done => in_cells(done, id))
+    }
+
     cells = group.sorted_by(cell => cell.rect.left)
     rect = around(cells.map(cell => cell.rect))
     is_regular = @holds(rect) and cells.all(cell => is_same_size(cell.size, cells[0].size))
@@ -50,6 +69,8 @@ pub fn Column.levels(self, page: [Cell]) -> List<Level> {
 // Notes the text that goes on in the last level. It may come from further up than the level before,
 // since the lines of two columns needn't be level.
 fn link_to_text_above(edit levels: [Level]) {
+  claim every id: Size { in_levels(levels, id) == in_levels(old levels, id) }
+
   last = levels.size - 1
   for cell in copy levels[last].cells {
     for index in reverse 0..last {

@@ -14,7 +14,7 @@ const header_gap = 1.5
 data Tile { index: Size, rect: Rect, is_heading: Bool, is_one_line: Bool }
 
 pub fn arrange(blocks: [Block], body_size: F64) -> List<Block> {
-  claim every id: Int { in_blocks(result, id) == in_blocks(blocks, id) }
+  claim every id: Size { in_blocks(result, id) == in_blocks(blocks, id) }
 
   tiles = List.filled_by(blocks.size, index => Tile {
     index,
@@ -29,7 +29,7 @@ pub fn arrange(blocks: [Block], body_size: F64) -> List<Block> {
     permutation_all(ordered, tiles, each => each.index < blocks.size)
   }
 
-  prove every id: Int {
+  prove every id: Size {
     ordered.sum(tile => in_tile(tile, blocks, id)) == in_blocks(blocks, id)
   } by {
     permutation_sum(ordered, tiles, tile => in_tile(tile, blocks, id))
@@ -38,7 +38,7 @@ pub fn arrange(blocks: [Block], body_size: F64) -> List<Block> {
   ordered.map(tile => blocks[tile.index])
 }
 
-spec fn in_tile(tile: Tile, blocks: [Block], id: Int) -> Int {
+spec fn in_tile(tile: Tile, blocks: [Block], id: Size) -> Int {
   if blocks.get(tile.index) is some(block) { in_lines(block.lines, id) } else { 0 }
 }
 

@@ -3,7 +3,9 @@ part of tables
 
 // The table takes the whole width of its column, so that it's ordered as a paragraph would be.
 fn table_of(run: Run, levels: [Level], column: Column) -> Block {
-  lines = levels[run.start..run.end].map(level => Line(level.cells.flat_map(cell => cell.words)))
+  claim every id: Size { in_lines(result.lines, id) == in_run(run, levels, id) }
+
+  lines = levels[run.start..run.end].map(level => line_of(level))
   row_starts = row_starts_of(levels[run.start..run.end], run.size)
   own = around(lines.map(line => line.rect))
   Block.of_table(lines, row_starts, Rect {
@@ -13,9 +15,23 @@ fn table_of(run: Run, levels: [Level], column: Column) -> Block {
   })
 }
 
+fn line_of(level: Level) -> Line {
+  claim every id: Size { in_words(result.words, id) == in_cells(level.cells, id) } by {
+    blocks.sum_of_joined(level.cells, cell => cell.words, word => Int(word.id == id))
+  }
+
+  Line(level.cells.flat_map(cell => cell.words))
+}
+
+spec fn in_run(run: Run, levels: [Level], id: Size) -> Int {
+  in_levels(levels.slice(run.start, run.end) else [], id)
+}
+
 // A caption or a note may fit the rule along with its table. It's a block of its own, and has no
 // say in where the first strip ends.
 fn row_starts_of(levels: [Level], size: F64) -> List<Size> {
+  claim levels.is_empty() or result.first() == 0
+
   (start, end) = body_of(levels, size)
   first_strip = strips_of(levels[start..end], size)[0]
   var row_starts = List<Size>()

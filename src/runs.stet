@@ -11,10 +11,21 @@ data Run { start: Size, end: Size, size: F64, strips: List<Rect> }
 
 fn Run.is_within(self, column: Column) -> Bool { @strips.all(strip => column.holds(strip)) }
 
+// Whether no level is in two of the runs, or past `end`.
+spec fn are_apart(runs: [Run], end: Int) -> Bool {
+  (every run in runs { run.start <= run.end <= end }) and every later in 0..runs.size {
+    every earlier in 0..later { runs[earlier].end <= runs[later].start }
+  }
+}
+
 // Each strip has to be narrower than `strip_limit`.
 fn runs_in(levels: [Level], strip_limit: F64) -> List<Run> {
+  claim are_apart(result, levels.size)
+
   var runs = List<Run>(), done = 0
   for index in 0..levels.size {
+    invariant done <= levels.size and are_apart(runs, done)
+
     if index >= done and run_through(index, levels, done, strip_limit) is some(run) {
       done = run.end
       runs.push(run)
@@ -27,6 +38,8 @@ fn runs_in(levels: [Level], strip_limit: F64) -> List<Run> {
 // Starts from a level that shows a gutter, and adds as many as it can below and then above. The
 // levels before `done` are in an earlier table, but they count toward this one's three lines.
 fn run_through(seed: Size, levels: [Level], done: Size, strip_limit: F64) -> Run? {
+  claim if done <= seed and result is some(run) { done <= run.start <= run.end <= levels.size }
+
   size = try levels[seed].size
   seed_end = seed + try seed_length(levels[seed..], size)
   seed_cells = levels[seed..seed_end].flat_map(level => level.cells.map(cell => cell.rect))

@@ -15,14 +15,14 @@ const widest_gap = 2.5
 // A block, and what it could be.
 data Candidate { block: Block, is_squeezed: Bool, may_join: Bool }
 
-spec fn in_candidates(candidates: [Candidate], id: Int) -> Int {
+spec fn in_candidates(candidates: [Candidate], id: Size) -> Int {
   candidates.sum(each => in_lines(each.block.lines, id))
 }
 
 // Takes the sidebars out of `page`. Neither result is in reading order. `usual_extent` is what a
 // typical page's text covers, which shows the room that this one may have left unused.
 pub fn take_from(edit page: List<Block>, usual_extent: Rect, body_size: F64) -> List<List<Block>> {
-  claim every id: Int {
+  claim every id: Size {
     in_blocks(page, id) + in_stacks(result, id) == in_blocks(old page, id)
   }
 
@@ -50,7 +50,7 @@ pub fn take_from(edit page: List<Block>, usual_extent: Rect, body_size: F64) -> 
     (a, b) => a.may_join and b.may_join and a.block.rect.gap_across(b.block.rect) < 0.0,
   )
 
-  prove every id: Int {
+  prove every id: Size {
     stacks.sum(stack => in_candidates(stack, id)) == in_blocks(page, id)
   } by {
     clusters.sum_by_group(stacks, candidates, each => in_lines(each.block.lines, id))
@@ -59,7 +59,7 @@ pub fn take_from(edit page: List<Block>, usual_extent: Rect, body_size: F64) -> 
   var found = List<List<Block>>()
   page.clear()
   for index, stack in stacks {
-    invariant every id: Int {
+    invariant every id: Size {
       in_blocks(page, id) + in_stacks(found, id)
         == stacks[..index].sum(done => in_candidates(done, id))
     }

@@ -12,7 +12,7 @@ const bridge_reach = 4.0
 
 // `pieces` are all of the page's, from the top down.
 fn rejoin_strays(blocks: [Block], pieces: [Line]) -> List<Block> {
-  claim every id: Int { in_blocks(result, id) == in_blocks(blocks, id) }
+  claim every id: Size { in_blocks(result, id) == in_blocks(blocks, id) }
 
   groups = clusters.gather(
     blocks,

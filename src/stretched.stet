@@ -36,7 +36,7 @@ const line_support = 3
 
 // Returns the pieces with each stretched line made into one, from the top down.
 fn join_stretched(pieces: [Line], tables: [Block], widest_gap: F64) -> (List<Line>, Outlines) {
-  claim every id: Int { in_lines(result.0, id) == in_lines(pieces, id) }
+  claim every id: Size { in_lines(result.0, id) == in_lines(pieces, id) }
 
   var rows = cut_rows(rows_of(pieces, widest_stretch), pieces)
 
@@ -49,7 +49,7 @@ fn join_stretched(pieces: [Line], tables: [Block], widest_gap: F64) -> (List<Lin
 
   outlines = Outlines(rows)
   var lines = rows.flat_map(row => lines_in(row, outlines, pieces, widest_gap))
-  prove every id: Int { in_lines(lines, id) == in_rows(rows, id) } by {
+  prove every id: Size { in_lines(lines, id) == in_rows(rows, id) } by {
     sum_of_joined(
       rows,
       row => lines_in(row, outlines, pieces, widest_gap),
@@ -76,14 +76,14 @@ fn ends_within_indent(upper: Line, lower: Line, outlines: Outlines, lines: [Line
 // A row is usually one line. But it may have a bullet, or a gutter that was too short to find, so
 // this looks for the longest line in it.
 fn lines_in(row: [Line], outlines: Outlines, pieces: [Line], widest_gap: F64) -> List<Line> {
-  claim every id: Int { in_lines(result, id) == in_lines(row, id) }
+  claim every id: Size { in_lines(result, id) == in_lines(row, id) }
 
   if row.size <= 1 or is_table_row(row, pieces, widest_gap) { return copy row }
 
   for count in reverse 2..=row.size {
     for start in 0..=row.size - count {
       run = row[start..start + count]
-      prove every id: Int {
+      prove every id: Size {
         in_lines(row, id)
           == in_lines(row[..start], id) + in_lines(run, id) + in_lines(row[start + count..], id)
       }
@@ -168,7 +168,7 @@ fn near(outlines: [Outline], value: F64, distance: F64, key: fn(Rect) -> F64) ->
 }
 
 fn cut_rows(rows: [List<Line>], pieces: [Line]) -> List<List<Line>> {
-  claim every id: Int { in_rows(result, id) == in_rows(rows, id) } by {
+  claim every id: Size { in_rows(result, id) == in_rows(rows, id) } by {
     sum_of_joined(rows, row => cut_at_gutters(row, pieces), row => in_lines(row, id))
   }
 
@@ -176,7 +176,7 @@ fn cut_rows(rows: [List<Line>], pieces: [Line]) -> List<List<Line>> {
 }
 
 fn cut_at_gutters(row: [Line], pieces: [Line]) -> List<List<Line>> {
-  claim every id: Int { in_rows(result, id) == in_lines(row, id) }
+  claim every id: Size { in_rows(result, id) == in_lines(row, id) }
 
   var parts = List<List<Line>>(), start = 0
   for index in 1..row.size {
@@ -275,13 +275,13 @@ fn is_set_apart(area: Rect, size: F64, pieces: [Line], widest_gap: F64) -> Bool 
 
 // Gathers pieces into rows, with at most `widest` between neighbors.
 fn rows_of(pieces: [Line], widest: F64) -> List<List<Line>> {
-  claim every id: Int { in_rows(result, id) == in_lines(pieces, id) }
+  claim every id: Size { in_rows(result, id) == in_lines(pieces, id) }
 
   var rows =
     clusters.gather(pieces, piece => piece.rect, _ => 0.0, (a, b) => are_in_row(a, b, widest))
   proof grouped_lines(rows, pieces)
   for edit row in rows {
-    invariant every id: Int { in_rows(rows, id) == in_lines(pieces, id) }
+    invariant every id: Size { in_rows(rows, id) == in_lines(pieces, id) }
 
     row.sort_by(piece => piece.rect.left)
   }

@@ -3,8 +3,10 @@
 // Distances here are multiples of the size of the table's type.
 part rows, runs
 
-import ./blocks { Block, Cell, Line, paragraph_gap, slack, widest_space }
-import ./columns { Column, Level, Spread, is_same_size, is_wide }
+import ./blocks {
+  Block, Cell, Line, in_blocks, in_cells, in_lines, in_words, paragraph_gap, slack, widest_space,
+}
+import ./columns { Column, Level, Spread, in_levels, is_same_size, is_wide }
 import ./geometry { Rect, around }
 import ./sidebars { narrow_share }
 
@@ -19,6 +21,12 @@ pub fn find(
   set_aside: [Block],
   body_size: F64,
 ) -> List<Block> {
+  // They have no word twice, and none that isn't on the page.
+  claim every id: Size {
+    in_blocks(result, id)
+      <= in_blocks(main, id) + in_blocks(in_sidebars, id) + in_blocks(set_aside, id)
+  }
+
   page_columns = columns.find(main, body_size)
   cells = cells_of(main, false, page_columns)
     + cells_of(in_sidebars, false, page_columns)
@@ -26,42 +34,129 @@ pub fn find(
   var found = List<Block>()
   if columns.find_spread(page_columns, cells) is some(spread) {
     levels = spread.whole.levels(cells)
-    found = runs_across(spread, levels).map(run => table_of(run, levels, spread.whole))
+    found = tables_across(spread, levels)
   }
 
   // The widest come first, so that a quotation's edges don't cut a part out of a table.
   for column in page_columns {
-    taken = ids_in(found)
-    levels = column.levels(cells.filter(cell => not taken.has(cell.words[0].id)))
-    for run in runs_in(levels, F64.infinity()) {
-      if is_between_columns(run, levels) or is_column_and_sidebar(run, levels, column) { continue }
+    invariant every id: Size { in_blocks(found, id) <= in_cells(cells, id) }
 
-      narrowest = page_columns.last_where(each => run.is_within(each)) else column
-      found.push(table_of(run, levels, narrowest))
-    }
+    levels = column.levels(cells_outside(cells, found))
+    found.append(tables_within(column, levels, page_columns))
   }
 
   found
 }
 
-fn cells_of(parts: [Block], is_set_aside: Bool, page_columns: [Column]) -> List<Cell> {
-  from parts
+fn tables_across(spread: Spread, levels: [Level]) -> List<Block> {
+  claim every id: Size { in_blocks(result, id) <= in_levels(levels, id) }
 
-  parts.flat_map(
-    block => block.cells(
-      is_set_aside,
-      (left, right) => page_columns.any(column => column.ends_between(left, right)),
-    )
+  runs = runs_across(spread, levels)
+  proof runs_share_no_word(runs, levels)
+  runs.map(run => table_of(run, levels, spread.whole))
+}
+
+fn tables_within(column: Column, levels: [Level], page_columns: [Column]) -> List<Block> {
+  claim every id: Size { in_blocks(result, id) <= in_levels(levels, id) }
+
+  runs = runs_in(levels, F64.infinity()).filter(
+    run => not (is_between_columns(run, levels) or is_column_and_sidebar(run, levels, column))
+  )
+  proof runs_share_no_word(runs, levels)
+  runs.map(
+    run => table_of(run, levels, page_columns.last_where(each => run.is_within(each)) else column)
   )
 }
 
+proof fn runs_share_no_word(runs: [Run], levels: [Level]) {
+  require are_apart(runs, levels.size)
+
+  claim every id: Size {
+    runs.sum(run => in_run(run, levels, id)) <= in_levels(levels, id)
+  } by {
+    runs_fit_before(runs, levels, levels.size, id)
+  }
+}
+
+proof fn runs_fit_before(runs: [Run], levels: [Level], end: Int, id: Size) {
+  require 0 <= end <= levels.size and are_apart(runs, end)
+
+  claim runs.sum(run => in_run(run, levels, id)) <= in_levels(levels[..end], id)
+
+  if runs.last() is some(last) {
+    runs_fit_before(runs[..runs.size - 1], levels, last.start, id)
+    prove in_levels(levels[..end], id)
+      == in_levels(levels[..last.start], id)
+        + in_run(last, levels, id)
+        + in_levels(levels[last.end..end], id)
+  }
+}
+
+fn cells_outside(cells: [Cell], tables: [Block]) -> List<Cell> {
+  from cells
+
+  claim every id: Size {
+    in_cells(result, id) <= if in_blocks(tables, id) > 0 { 0 } else { in_cells(cells, id) }
+  }
+
+  taken = ids_in(tables)
+  cells.filter(cell => cell.words.all(word => not taken.has(word.id)))
+}
+
+fn cells_of(parts: [Block], is_set_aside: Bool, page_columns: [Column]) -> List<Cell> {
+  from parts
+
+  claim every id: Size { in_cells(result, id) == in_blocks(parts, id) }
+
+  var cells = List<Cell>()
+  for index, block in parts {
+    invariant every id: Size { in_cells(cells, id) == in_blocks(parts[..index], id) }
+
+    cells.append(
+      block.cells(
+        is_set_aside,
+        (left, right) => page_columns.any(column => column.ends_between(left, right)),
+      )
+    )
+  }
+
+  cells
+}
+
 pub fn ids_in(tables: [Block]) -> Set<Size> {
-  Set.of(tables.flat_map(block => block.lines.flat_map(line => line.words.map(word => word.id))))
+  claim every id: Size { result.has(id) == (in_blocks(tables, id) > 0) }
+
+  var ids = Set<Size>()
+  for index, block in tables {
+    invariant every id: Size { ids.has(id) == (in_blocks(tables[..index], id) > 0) }
+
+    for at, line in block.lines {
+      invariant every id: Size {
+        ids.has(id) == (in_blocks(tables[..index], id) + in_lines(block.lines[..at], id) > 0)
+      }
+
+      for place, word in line.words {
+        invariant every id: Size {
+          ids.has(id)
+            == (in_blocks(tables[..index], id)
+                + in_lines(block.lines[..at], id)
+                + in_words(line.words[..place], id)
+              > 0)
+        }
+
+        ids.add(word.id)
+      }
+    }
+  }
+
+  ids
 }
 
 // Bands of white space cut the page into slabs. A table may run across the columns only in slabs
 // that have none of their text, though it may have a caption that's as wide as a line of theirs.
 fn runs_across(spread: Spread, levels: [Level]) -> List<Run> {
+  claim are_apart(result, levels.size)
+
   var clear = copy levels, start = 0
   for end in 1..=levels.size {
     if end < levels.size and not is_band_between(levels[end - 1], levels[end]) { continue }

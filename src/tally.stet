@@ -3,16 +3,34 @@
 part of blocks
 
 // How many times the word with this id is there.
-pub spec fn in_words(words: [Word], id: Int) -> Int { words.sum(word => Int(word.id == id)) }
-pub spec fn in_lines(lines: [Line], id: Int) -> Int { lines.sum(line => in_words(line.words, id)) }
-spec fn in_rows(rows: [List<Line>], id: Int) -> Int { rows.sum(row => in_lines(row, id)) }
+pub spec fn in_words(words: [Word], id: Size) -> Int {
+  claim result >= 0
 
-pub spec fn in_blocks(blocks: [Block], id: Int) -> Int {
+  words.sum(word => Int(word.id == id))
+}
+
+pub spec fn in_lines(lines: [Line], id: Size) -> Int {
+  claim result >= 0
+
+  lines.sum(line => in_words(line.words, id))
+}
+
+spec fn in_rows(rows: [List<Line>], id: Size) -> Int { rows.sum(row => in_lines(row, id)) }
+
+pub spec fn in_blocks(blocks: [Block], id: Size) -> Int {
+  claim result >= 0
+
   blocks.sum(block => in_lines(block.lines, id))
 }
 
-pub spec fn in_stacks(stacks: [List<Block>], id: Int) -> Int {
+pub spec fn in_stacks(stacks: [List<Block>], id: Size) -> Int {
   stacks.sum(stack => in_blocks(stack, id))
+}
+
+pub spec fn in_cells(cells: [Cell], id: Size) -> Int {
+  claim result >= 0
+
+  cells.sum(cell => in_words(cell.words, id))
 }
 
 // A total over joined lists is the sum of their totals.
@@ -27,7 +45,7 @@ pub proof fn sum_of_joined<T: Copy, U: Copy>(
 proof fn grouped_words(groups: [List<Word>], words: [Word]) {
   require clusters.is_grouping(groups, words)
 
-  claim every id: Int {
+  claim every id: Size {
     groups.sum(group => in_words(group, id)) == in_words(words, id)
   } by {
     clusters.sum_by_group(groups, words, word => Int(word.id == id))
@@ -37,7 +55,7 @@ proof fn grouped_words(groups: [List<Word>], words: [Word]) {
 proof fn grouped_lines(groups: [List<Line>], lines: [Line]) {
   require clusters.is_grouping(groups, lines)
 
-  claim every id: Int { in_rows(groups, id) == in_lines(lines, id) } by {
+  claim every id: Size { in_rows(groups, id) == in_lines(lines, id) } by {
     clusters.sum_by_group(groups, lines, line => in_words(line.words, id))
   }
 }
@@ -45,7 +63,7 @@ proof fn grouped_lines(groups: [List<Line>], lines: [Line]) {
 proof fn grouped_blocks(groups: [List<Block>], blocks: [Block]) {
   require clusters.is_grouping(groups, blocks)
 
-  claim every id: Int { in_stacks(groups, id) == in_blocks(blocks, id) } by {
+  claim every id: Size { in_stacks(groups, id) == in_blocks(blocks, id) } by {
     clusters.sum_by_group(groups, blocks, block => in_lines(block.lines, id))
   }
 }

@@ -12,12 +12,12 @@ const column_lines = 3
 // Cuts the main text into parts that are read one after another. Each block of a title is a part by
 // itself. `page` is the outlines of all the page's blocks, with its sidebars and skipped text.
 pub fn cut_around(take main: List<Block>, page: [Rect], body_size: F64) -> List<List<Block>> {
-  claim every id: Int { in_stacks(result, id) == in_blocks(old main, id) }
+  claim every id: Size { in_stacks(result, id) == in_blocks(old main, id) }
 
   tops = find(main, page, body_size).map(title => title.top)
   var parts = List.filled(2 * tops.size + 1, List<Block>())
   for index, block in take main {
-    invariant every id: Int { in_stacks(parts, id) == in_blocks((old main)[..index], id) }
+    invariant every id: Size { in_stacks(parts, id) == in_blocks((old main)[..index], id) }
 
     above = tops.partition_point(top => top < block.rect.top)
     is_title = tops.get(above) == some(block.rect.top)
