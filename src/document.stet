@@ -1,5 +1,6 @@
 // A reading, laid out for the student to move through.
-import ./blocks { Block }
+import ./blocks { Block, in_blocks, in_words }
+import ./clusters
 import ./geometry { Rect, around }
 import ./words { Word }
 
@@ -13,6 +14,10 @@ pub type Passage {
 }
   claim not @words.is_empty()
   claim every start in @starts { start <= @words.size }
+  claim @starts.first() == 0
+  claim every later in 0..@starts.size {
+    every earlier in 0..later { @starts[earlier] <= @starts[later] }
+  }
 
 // Positions from `start` up to, but not including, `end`.
 pub data Span { start: Size, end: Size }
@@ -20,8 +25,12 @@ pub data Span { start: Size, end: Size }
 pub fn Span.has(self, position: Int) -> Bool { @start <= position < @end }
 
 pub fn Passage.new(parts: [Block]) -> Passage {
+  claim every id: Size { in_words(result.words, id) == in_blocks(parts, id) }
+
   var words = List<Word>(), starts = List<Size>()
-  for block in parts {
+  for index, block in parts {
+    invariant every id: Size { in_words(words, id) == in_blocks(parts[..index], id) }
+
     starts.push(words.size)
     words.append(block.words())
   }
@@ -38,6 +47,13 @@ pub fn Passage.block_at(self, word: Size) -> Span {
 
   next = @starts.partition_point(start => start <= word)
   Span { start: @starts[next - 1], end: @starts.get(next) else @words.size }
+}
+
+// Blocks don't overlap, so a word is in only one.
+pub proof fn is_in_one_block(passage: Passage, word: Size, other: Size) {
+  require word < passage.words.size and passage.block_at(word).has(other)
+
+  claim passage.block_at(other) == passage.block_at(word)
 }
 
 // The words that are on the same page as this one.
@@ -82,6 +98,17 @@ pub fn Role.kind(self) -> Kind {
 // is the position of.
 pub data Detour { role: Role, passage: Passage, anchor: Size }
 
+pub spec fn in_detours(detours: [Detour], id: Size) -> Int {
+  detours.sum(detour => in_words(detour.passage.words, id))
+}
+
+// Whether they have each of the words from 0 up to `count` once between them, and no others.
+pub spec fn hold_each_word_once(count: Int, main: Passage, detours: [Detour]) -> Bool {
+  every id: Size {
+    in_words(main.words, id) + in_detours(detours, id) == Int(id < count)
+  }
+}
+
 // The detours are in the order of their anchors. `usual_extent` is the area that the text of a
 // typical page covers.
 pub type Document {
@@ -99,6 +126,9 @@ pub fn Document.new(
   usual_extent: Rect,
 ) -> Document {
   require every detour in detours { detour.anchor < main.words.size }
+  proved require hold_each_word_once(word_count, main, detours)
+
+  claim hold_each_word_once(word_count, result.main, result.detours)
 
   if not has_each_word_once(word_count, main, detours) {
     panic("the layout lost or repeated a word")
@@ -138,8 +168,34 @@ pub fn Document.detours_near(self, word: Size, kind: Kind) -> List<Size> {
 }
 
 fn has_each_word_once(word_count: Size, main: Passage, detours: [Detour]) -> Bool {
+  // So the check in `Document.new` never stops the program.
+  claim if hold_each_word_once(word_count, main, detours) { result }
+
   ids = main.ids() + detours.flat_map(detour => detour.passage.ids())
-  ids.sorted() == List.filled_by(word_count, id => Size(id))
+  expected = List.filled_by(word_count, id => Size(id))
+  prove every id: Size {
+    ids.count_of(id) == in_words(main.words, id) + in_detours(detours, id)
+  } by {
+    clusters.count_by_group(detours.map(detour => detour.passage.ids()), id)
+  }
+
+  prove every id: Size { expected.count_of(id) == Int(id < word_count) } by {
+    count_in_range(expected, id)
+  }
+
+  prove if hold_each_word_once(word_count, main, detours) { is_permutation(ids, expected) }
+
+  ids.sorted() == expected
 }
 
-fn Passage.ids(self) -> List<Size> { @words.map(word => word.id) }
+proof fn count_in_range(ids: [Size], id: Size) {
+  require every index, each in ids { each == index }
+
+  claim ids.count_of(id) == Int(id < ids.size)
+}
+
+fn Passage.ids(self) -> List<Size> {
+  claim every id: Size { result.count_of(id) == in_words(@words, id) }
+
+  @words.map(word => word.id)
+}

@@ -1,5 +1,5 @@
 // The list of keys. It's a reading like any other, so that it's shown in large letters too.
-import ./blocks { Block, Line }
+import ./blocks { Block, Line, in_blocks, in_words }
 import ./document { Document, Passage }
 import ./geometry { Rect }
 import ./words { Word }
@@ -26,8 +26,13 @@ pub fn as_document() -> Document {
   nowhere = Rect { left: 0.0, top: 0.0, right: 1.0, bottom: 1.0 }
   var parts = List<Block>(), count = 0
   for topic in topics {
+    invariant count >= 0 and every id: Size { in_blocks(parts, id) == Int(id < count) }
+
     var line = List<Word>()
     for text in topic.words() {
+      invariant count >= 0
+        and every id: Size { in_blocks(parts, id) + in_words(line, id) == Int(id < count) }
+
       line.push(Word { id: count, page: 1, rect: nowhere, text })
       count += 1
     }

@@ -1,7 +1,7 @@
 // Works out a whole reading's layout from its words.
-import ./blocks { Block, extent }
-import ./document { Detour, Document, Passage, Role }
-import ./footnotes { Footnote }
+import ./blocks { Block, extent, in_blocks, in_lines, in_stacks, in_words, is_numbered }
+import ./document { Detour, Document, Passage, Role, hold_each_word_once, in_detours }
+import ./footnotes { Footnote, in_notes }
 import ./geometry { Rect, median }
 import ./margins { BlockId, Page }
 import ./order
@@ -16,33 +16,94 @@ data Aside { role: Role, blocks: List<Block>, anchor_id: Size? }
 
 data PageLayout { main: List<Block>, asides: List<Aside> }
 
-// The words may come in any order, and their ids count from 0.
+spec fn in_asides(asides: [Aside], id: Size) -> Int {
+  asides.sum(aside => in_blocks(aside.blocks, id))
+}
+
+spec fn in_layout(page: PageLayout, id: Size) -> Int {
+  in_blocks(page.main, id) + in_asides(page.asides, id)
+}
+
+spec fn in_layouts(pages: [PageLayout], id: Size) -> Int { pages.sum(page => in_layout(page, id)) }
+
+spec fn in_pages(pages: [Page], id: Size) -> Int {
+  claim result >= 0
+
+  pages.sum(page => in_blocks(page.blocks, id))
+}
+
+// The words may come in any order.
 pub fn analyze(words: [Word]) -> Document {
   require not words.is_empty()
+  proved require is_numbered(words, words.size)
+
+  // No word is lost, and none is there twice.
+  claim hold_each_word_once(words.size, result.main, result.detours)
 
   body_size = body_size_of(words)
-  by_page = words.sorted_by(word => word.page)
-  pages = by_page
-    .chunks_by(word => word.page)
-    .map(page => Page { number: page[0].page, blocks: blocks.find(page) })
+  pages = pages_of(words)
   skipped = leaving_some_text(margins.find_repeated(pages, body_size), pages)
   sheet = usual_extent(pages)
 
   var layouts = List<PageLayout>()
-  for page_index, page in take pages {
-    var text = List<Block>(), repeated = List<Block>()
-    for index, block in take page.blocks {
-      if skipped.has(BlockId { page: page_index, block: index }) {
-        repeated.push(block)
-      } else {
-        text.push(block)
-      }
-    }
+  spec all = pages
+  for index, page in take pages {
+    invariant every id: Size { in_layouts(layouts, id) == in_pages(all[..index], id) }
 
+    prove every id: Size { in_blocks(page.blocks, id) <= in_pages(all, id) }
+    (text, repeated) = split_page(page, index, skipped)
     layouts.push(lay_out_page(text, repeated, sheet, body_size))
   }
 
   assemble(words.size, layouts, sheet)
+}
+
+fn pages_of(words: [Word]) -> List<Page> {
+  claim every id: Size { in_pages(result, id) == in_words(words, id) }
+
+  by_page = words.sorted_by(word => word.page)
+  runs = by_page.chunks_by(word => word.page)
+  prove every id: Size { runs.sum(run => in_words(run, id)) == in_words(by_page, id) } by {
+    sum_by_pieces(by_page, runs, word => Int(word.id == id))
+  }
+
+  var pages = List<Page>()
+  for index, run in runs {
+    invariant every id: Size {
+      in_pages(pages, id) == runs[..index].sum(done => in_words(done, id))
+    }
+
+    pages.push(Page { number: run[0].page, blocks: blocks.find(run) })
+  }
+
+  pages
+}
+
+// Returns the blocks that aren't skipped, and those that are.
+fn split_page(
+  take page: Page,
+  page_index: Size,
+  skipped: Set<BlockId>,
+) -> (List<Block>, List<Block>) {
+  claim every id: Size {
+    in_blocks(result.0, id) + in_blocks(result.1, id) == in_blocks((old page).blocks, id)
+  }
+
+  var text = List<Block>(), repeated = List<Block>()
+  spec all = page.blocks
+  for index, block in take page.blocks {
+    invariant every id: Size {
+      in_blocks(text, id) + in_blocks(repeated, id) == in_blocks(all[..index], id)
+    }
+
+    if skipped.has(BlockId { page: page_index, block: index }) {
+      repeated.push(block)
+    } else {
+      text.push(block)
+    }
+  }
+
+  (text, repeated)
 }
 
 // This looks above the median, since notes in small type may be longer than the text itself.
@@ -80,7 +141,14 @@ fn lay_out_page(
   sheet: Rect,
   body_size: F64,
 ) -> PageLayout {
+  proved require every id: Size { in_blocks(text, id) + in_blocks(repeated, id) <= 1 }
+
+  claim every id: Size {
+    in_layout(result, id) == in_blocks(old text, id) + in_blocks(repeated, id)
+  }
+
   draft = arrange_page(text, repeated, sheet, body_size)
+  proof count_by_role(draft.asides)
   sidebar_blocks = draft.blocks_in(:sidebar)
   notes = draft.blocks_in(:footnote)
   found = tables.find(draft.main, sidebar_blocks, notes + repeated, body_size)
@@ -88,21 +156,77 @@ fn lay_out_page(
 
   taken = tables.ids_in(found)
   rest = words_outside(draft.main + sidebar_blocks + notes, taken)
-  skipped = repeated.flat_map(block => blocks_of(words_outside([block], taken)))
+  skipped = blocks_outside(repeated, taken)
   var page = arrange_page(blocks_of(rest, found) + found, skipped, sheet, body_size)
-  page.main = page.main.flat_map(block => block.rows())
+  page.main = rows_of(page.main)
   page
 }
 
+fn rows_of(main: [Block]) -> List<Block> {
+  claim every id: Size { in_blocks(result, id) == in_blocks(main, id) } by {
+    blocks.sum_of_joined(main, block => block.rows(), row => in_lines(row.lines, id))
+  }
+
+  main.flat_map(block => block.rows())
+}
+
+spec fn in_role(asides: [Aside], role: Role, id: Size) -> Int {
+  claim result >= 0
+
+  asides.sum(aside => if aside.role == role { in_blocks(aside.blocks, id) } else { 0 })
+}
+
+proof fn count_by_role(asides: [Aside]) {
+  claim every id: Size {
+    in_asides(asides, id)
+      == in_role(asides, :footnote, id)
+        + in_role(asides, :sidebar, id)
+        + in_role(asides, :margin, id)
+  }
+}
+
 fn PageLayout.blocks_in(self, role: Role) -> List<Block> {
+  claim every id: Size { in_blocks(result, id) == in_role(@asides, role, id) } by {
+    blocks.sum_of_joined(
+      @asides.filter(aside => aside.role == role),
+      aside => aside.blocks,
+      block => in_lines(block.lines, id),
+    )
+  }
+
   @asides.filter(aside => aside.role == role).flat_map(aside => aside.blocks)
 }
 
+fn blocks_outside(parts: [Block], taken: Set<Size>) -> List<Block> {
+  claim every id: Size {
+    in_blocks(result, id) == if taken.has(id) { 0 } else { in_blocks(parts, id) }
+  }
+
+  var found = List<Block>()
+  for index, block in parts {
+    invariant every id: Size {
+      in_blocks(found, id) == if taken.has(id) { 0 } else { in_blocks(parts[..index], id) }
+    }
+
+    found.append(blocks_of(words_outside([block], taken)))
+  }
+
+  found
+}
+
 fn words_outside(parts: [Block], taken: Set<Size>) -> List<Word> {
+  claim every id: Size {
+    in_words(result, id) == if taken.has(id) { 0 } else { in_blocks(parts, id) }
+  } by {
+    blocks.sum_of_joined(parts, block => block.words(), word => Int(word.id == id))
+  }
+
   parts.flat_map(block => block.words()).filter(word => not taken.has(word.id))
 }
 
 fn blocks_of(words: [Word], found_tables: [Block] = []) -> List<Block> {
+  claim every id: Size { in_blocks(result, id) == in_words(words, id) }
+
   if words.is_empty() { [] } else { blocks.find(words, found_tables) }
 }
 
@@ -112,15 +236,16 @@ fn arrange_page(
   sheet: Rect,
   body_size: F64,
 ) -> PageLayout {
-  page = text.map(block => block.rect) + repeated.map(block => block.rect)
-  title = titles.find(text, page, body_size)
-  var found_sidebars = List<List<Block>>()
-  for sidebar in take sidebars.take_from(edit text, sheet, body_size) {
-    // A narrow title above a gutter has as little room as a sidebar.
-    is_title = sidebar.all(block => title.has(block.rect))
-    if is_title { text.append(sidebar) } else { found_sidebars.push(sidebar) }
+  claim every id: Size {
+    in_layout(result, id) == in_blocks(old text, id) + in_blocks(repeated, id)
   }
 
+  claim every id: Size {
+    in_role(result.asides, :margin, id) == in_blocks(repeated, id)
+  }
+
+  page = text.map(block => block.rect) + repeated.map(block => block.rect)
+  found_sidebars = take_sidebars(edit text, page, sheet, body_size)
   var main = arrange_main(text, page, body_size)
   notes = footnotes.take_from(edit main, body_size)
 
@@ -133,7 +258,13 @@ fn arrange_page(
     anchor_id: footnote_anchor(note, main),
   })
 
-  for sidebar in found_sidebars {
+  for index, sidebar in found_sidebars {
+    invariant every id: Size {
+      in_asides(asides, id) == in_notes(notes, id) + in_stacks(found_sidebars[..index], id)
+    }
+
+    invariant every id: Size { in_role(asides, :margin, id) == 0 }
+
     anchor_id = sidebar_anchor(extent(sidebar), main)
     asides.push(Aside { role: :sidebar, blocks: order.arrange(sidebar, body_size), anchor_id })
   }
@@ -149,8 +280,48 @@ fn arrange_page(
   PageLayout { main, asides }
 }
 
+fn take_sidebars(
+  edit text: List<Block>,
+  page: [Rect],
+  sheet: Rect,
+  body_size: F64,
+) -> List<List<Block>> {
+  claim every id: Size {
+    in_blocks(text, id) + in_stacks(result, id) == in_blocks(old text, id)
+  }
+
+  title = titles.find(text, page, body_size)
+  stacks = sidebars.take_from(edit text, sheet, body_size)
+  spec all = stacks
+  var found = List<List<Block>>()
+  for index, stack in take stacks {
+    invariant every id: Size {
+      in_blocks(text, id) + in_stacks(found, id) + in_stacks(all[index..], id)
+        == in_blocks(old text, id)
+    }
+
+    // A narrow title above a gutter has as little room as a sidebar.
+    is_title = stack.all(block => title.has(block.rect))
+    if is_title { text.append(stack) } else { found.push(stack) }
+  }
+
+  found
+}
+
 fn arrange_main(take main: List<Block>, page: [Rect], body_size: F64) -> List<Block> {
-  titles.cut_around(main, page, body_size).flat_map(each => order.arrange(each, body_size))
+  claim every id: Size { in_blocks(result, id) == in_blocks(old main, id) }
+
+  parts = titles.cut_around(main, page, body_size)
+  ordered = parts.flat_map(each => order.arrange(each, body_size))
+  prove every id: Size { in_blocks(ordered, id) == in_stacks(parts, id) } by {
+    blocks.sum_of_joined(
+      parts,
+      each => order.arrange(each, body_size),
+      block => in_lines(block.lines, id),
+    )
+  }
+
+  ordered
 }
 
 // A note that no word refers to is offered at the end of its page, unless it's the rest of one from
@@ -178,11 +349,30 @@ fn last_id(block: Block) -> Size {
 }
 
 fn assemble(word_count: Size, pages: [PageLayout], sheet: Rect) -> Document {
+  proved require every id: Size { in_layouts(pages, id) == Int(id < word_count) }
+
+  claim hold_each_word_once(word_count, result.main, result.detours)
+
   main = Passage(pages.flat_map(page => page.main))
+  prove every id: Size {
+    in_words(main.words, id) == pages.sum(page => in_blocks(page.main, id))
+  } by {
+    blocks.sum_of_joined(pages, page => page.main, block => in_lines(block.lines, id))
+  }
+
   var detours = List<Detour>(), page_start = 0
-  for page in pages {
+  for index, page in pages {
+    invariant every id: Size {
+      in_detours(detours, id) == pages[..index].sum(done => in_asides(done.asides, id))
+    }
+
     ids = page.main.flat_map(block => block.words().map(word => word.id))
-    for aside in page.asides {
+    spec before = detours
+    for at, aside in page.asides {
+      invariant every id: Size {
+        in_detours(detours, id) == in_detours(before, id) + in_asides(page.asides[..at], id)
+      }
+
       anchor = if aside.anchor_id is some(id) {
         page_start + (ids.find(id) else panic("an anchor is in its page's main text"))
       } else if ids.is_empty() and page_start > 0 {
@@ -196,6 +386,11 @@ fn assemble(word_count: Size, pages: [PageLayout], sheet: Rect) -> Document {
     }
 
     page_start += ids.size
+  }
+
+  prove every id: Size {
+    in_layouts(pages, id)
+      == pages.sum(page => in_blocks(page.main, id)) + pages.sum(page => in_asides(page.asides, id))
   }
 
   Document(word_count, main, detours, sheet)

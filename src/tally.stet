@@ -33,6 +33,11 @@ pub spec fn in_cells(cells: [Cell], id: Size) -> Int {
   cells.sum(cell => in_words(cell.words, id))
 }
 
+// Whether they're the words from 0 up to `count`, each once.
+pub spec fn is_numbered(words: [Word], count: Int) -> Bool {
+  every id: Size { in_words(words, id) == Int(id < count) }
+}
+
 // A total over joined lists is the sum of their totals.
 pub proof fn sum_of_joined<T: Copy, U: Copy>(
   items: [T],

@@ -1,6 +1,7 @@
 // The file that the disability office supplies: CSV, with a row for each word.
 import csv
 import unicode
+import ./blocks { is_numbered }
 import ./geometry { Rect }
 
 // `id` counts the file's words from 0, and tells apart two that are otherwise the same.
@@ -24,10 +25,12 @@ NoWords is Shown {
 
 // A row with blank text isn't a word, and is left out.
 pub fn parse(contents: Str) -> List<Word> {
-  claim if succeeds { not result.is_empty() }
+  claim if succeeds { not result.is_empty() and is_numbered(result, result.size) }
 
   var words = List<Word>()
   for row in csv.decode<Row>(contents, ',', csv.RecordOptions { trim_cells: true }) {
+    invariant is_numbered(words, words.size)
+
     text = unicode.trim(row.text)
     if text.is_empty() { continue }
 
