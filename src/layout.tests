@@ -332,6 +332,33 @@ test "however words are scattered, each is in exactly one block" (scatter: Scatt
   expect found.sorted_by(word => word.id) == pages.words
 }
 
+// The ends of what the file allows. Far from the corner, a tiny size is lost in rounding.
+const odd_positions = [0.0, 5.0, 12.0, 24.0, 36.0, 100.0, 130.0, -1e12, 1e12, 1e-300]
+const odd_widths = [0.0, 4.0, 20.0, 90.0, 300.0, 1e12, 1e-300]
+const odd_heights = [10.0, 10.0, 8.0, 1e12, 1e-300, 5e-324]
+const odd_pages = [0, 0, 1, 2, Size.largest()]
+
+data OddRow { page: u8, left: u8, top: u8, width: u8, height: u8, sample: Sample }
+type OddRows = List<OddRow> where not it.is_empty()
+
+fn pick<T: Copy>(choices: [T], choice: u8) -> T { choices[choice % choices.size] }
+
+// The proof that no word is lost says nothing of a layout that panics.
+test "no file that's accepted stops the layout, however odd its numbers are" (rows: OddRows) {
+  var contents = "page,left,top,width,height,text\n"
+  for row in rows {
+    contents.add("{pick(odd_pages, row.page)},{pick(odd_positions, row.left)},")
+    contents.add("{pick(odd_positions, row.top)},{pick(odd_widths, row.width)},")
+    contents.add("{pick(odd_heights, row.height)},{row.sample.text}\n")
+  }
+
+  given = words.parse(contents)
+  reading = analyze(given)
+  found = words_by_block(reading.main)
+    + reading.detours.flat_map(detour => words_by_block(detour.passage))
+  expect found.sorted_by(word => word.id) == given
+}
+
 fn words_by_block(passage: Passage) -> List<Word> {
   var found = List<Word>()
   while found.size < passage.words.size {
