@@ -47,5 +47,7 @@ pub fn around(rects: [Rect]) -> Rect {
 pub fn median(values: [F64]) -> F64 {
   require not values.is_empty()
 
+  claim any value in values { identical(value, result) }
+
   values.sorted_by(value => value)[values.size / 2]
 }

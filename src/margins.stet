@@ -1,13 +1,9 @@
 // Finds the text that's repeated in the same margin on most pages, or on most of the even or the
 // odd ones, such as a running head or the page's number.
-import unicode
+part margin_rule, sightings
+
 import ./blocks { Block, extent }
 import ./geometry { Rect, median }
-
-// The file doesn't give the paper's size, so a margin is the outer part of a page's text: this
-// share of it, or `least_margin` times the size of the body's type if that's more.
-const margin_share = 0.15
-const least_margin = 4.0
 
 // How far, in sizes of the body's type, a repeat may be from where it usually is, as in a scan.
 const drift = 3.0
@@ -16,15 +12,6 @@ pub data Page { number: Size, blocks: List<Block> }
 
 // Positions in the list of pages, and in that page's blocks.
 pub data BlockId { page: Size, block: Size }
-
-type Side = top | bottom | left | right
-
-// What stays the same from page to page. If `number_offset` isn't none, `text` leaves out a number
-// that's this much more than the page's.
-data Pattern { side: Side, text: Text, number_offset: Int? }
-
-// `depth` is how far down or across the page it is, whichever leads into its margin.
-data Sighting { id: BlockId, depth: F64 }
 
 // The pages that text may be repeated on. It has to be on more than half of them, and on at least
 // `least_repeats`.
@@ -43,99 +30,136 @@ fn Series.has(self, page: Page) -> Bool {
 }
 
 pub fn find_repeated(pages: [Page], body_size: F64) -> Set<BlockId> {
-  var sightings = Map<Pattern, List<Sighting>>()
-  for page_index, page in pages {
-    for (block_index, side) in blocks_in_margins(page.blocks, body_size) {
-      block = page.blocks[block_index]
-      sighting = Sighting {
-        id: BlockId { page: page_index, block: block_index },
-        depth: if side is :top | :bottom { block.rect.top } else { block.rect.left },
-      }
+  spec seen = sightings_in(pages, body_size)
 
-      for pattern in take patterns_of(block, side, page.number, body_size) {
-        sightings.get_or_insert(pattern, []).push(sighting)
+  // Text that's in the same margin on most pages is found, and nothing else is.
+  claim every sighting in seen {
+    every series: Series {
+      if is_running(alike(seen, sighting.pattern), pages, series, body_size) {
+        result.has(sighting.id)
       }
     }
   }
 
+  claim every id in result {
+    any sighting in seen {
+      sighting.id == id and is_repeat(sighting, alike(seen, sighting.pattern), pages, body_size)
+    }
+  }
+
+  // A reading of one page loses nothing to its margins.
+  claim if pages.size <= 1 { result.size == 0 }
+
+  groups = by_pattern(sightings_in(pages, body_size))
   var repeated = Set<BlockId>()
-  for series in Series.all {
-    total = pages.count(page => series.has(page))
-    for _, group in sightings {
-      in_series = group.filter(sighting => series.has(pages[sighting.id.page]))
-      if in_series.size < series.least_repeats { continue }
-
-      usual_depth = median(in_series.map(sighting => sighting.depth))
-      in_place = group.filter(sighting => (sighting.depth - usual_depth).abs() <= drift * body_size)
-      count =
-        Set.of(in_place.map(sighting => sighting.id.page)).count(index => series.has(pages[index]))
-      if count >= series.least_repeats and 2 * count > total {
-        repeated.extend(in_place.map(sighting => sighting.id))
-      }
+  for done, series in Series.all {
+    invariant every id in repeated { is_found_in(groups, id, pages, body_size) }
+    invariant every earlier in Series.all[..done] {
+      has_running(repeated, groups, pages, earlier, body_size)
     }
+
+    add_repeats(edit repeated, groups, pages, series, body_size)
   }
 
+  prove every series: Series { has_running(repeated, groups, pages, series, body_size) } by {
+    cases series
+  }
+
+  prove if pages.size <= 1 {
+    every id in repeated { id.page < 0 }
+  }
+
+  prove repeated.size == 0 or repeated.has(repeated.keys()[0])
   repeated
 }
 
-// A block is in a margin if it's near that edge, and clear of all that isn't near an edge. One in a
-// corner is in two.
-fn blocks_in_margins(page: [Block], body_size: F64) -> List<(Size, Side)> {
-  whole = extent(page)
-  across = max(margin_share * whole.width(), least_margin * body_size)
-  down = max(margin_share * whole.height(), least_margin * body_size)
-  middle = Rect {
-    left: whole.left + across,
-    top: whole.top + down,
-    right: whole.right - across,
-    bottom: whole.bottom - down,
-  }
-
-  body = page
-    .map(block => block.rect)
-    .filter(rect => not Side.all.any(side => is_beyond(rect, middle, side)))
-  text_area: Rect? = if body.is_empty() { none } else { geometry.around(body) }
-
-  var found = List<(Size, Side)>()
-  for index, block in page {
-    for side in Side.all {
-      is_among_text = text_area is some(area) and not is_beyond(block.rect, area, side)
-      if is_beyond(block.rect, middle, side) and not is_among_text { found.push((index, side)) }
+fn by_pattern(sightings: [Sighting]) -> List<List<Sighting>> {
+  claim every sighting in sightings {
+    any group in result {
+      identical(group, alike(sightings, sighting.pattern))
+        and any each in group { identical(each, sighting) }
     }
   }
 
-  found
-}
-
-fn is_beyond(rect: Rect, area: Rect, side: Side) -> Bool {
-  match side {
-    :top => rect.bottom <= area.top
-    :bottom => rect.top >= area.bottom
-    :left => rect.right <= area.left
-    :right => rect.left >= area.right
+  claim every group in result {
+    every each in group {
+      identical(group, alike(sightings, each.pattern))
+        and any sighting in sightings { identical(each, sighting) }
+    }
   }
+
+  sightings.group_by(sighting => sighting.pattern).values()
 }
 
-// The block's exact text, and its text with each number in turn taken as the page's.
-fn patterns_of(block: Block, side: Side, page_number: Size, body_size: F64) -> List<Pattern> {
-  text = unicode.lower(block.text())
-  var patterns: List<Pattern> = [Pattern { side, text, number_offset: none }]
+fn add_repeats(
+  edit repeated: Set<BlockId>,
+  groups: [List<Sighting>],
+  pages: [Page],
+  series: Series,
+  body_size: F64,
+) {
+  claim every id in old repeated { repeated.has(id) }
+  claim every id in repeated {
+    (old repeated).has(id) or is_found_in(groups, id, pages, body_size)
+  }
 
-  // A heading such as "Exercise 3" may count along with the pages.
-  is_heading = block.is_larger_than(body_size) and text.chars.any(char => unicode.is_letter(char))
-  if is_heading { return patterns }
+  claim has_running(repeated, groups, pages, series, body_size)
 
-  runs = text.bytes.chunks_by(byte => byte.is_digit())
-  var start = 0
-  for run in runs {
-    end = start + run.size
-    if run.parse_digits(10) is some(digits) and Size.of(digits) is some(number) {
-      rest = "{text[..start]}#{text[end..]}"
-      patterns.push(Pattern { side, text: rest, number_offset: number - page_number })
+  total = pages.count(page => series.has(page))
+  for index, group in groups {
+    invariant every id in old repeated { repeated.has(id) }
+    invariant every id in repeated {
+      (old repeated).has(id) or is_found_in(groups, id, pages, body_size)
     }
 
-    start = end
+    invariant has_running(repeated, groups[..index], pages, series, body_size)
+
+    found = repeats_in(group, pages, series, total, body_size)
+    prove every sighting in found { is_found_in(groups, sighting.id, pages, body_size) }
+    repeated.extend(found.map(sighting => sighting.id))
+  }
+}
+
+// `group` has all the sightings of one pattern, and `total` is how many pages the series has.
+fn repeats_in(
+  group: [Sighting],
+  pages: [Page],
+  series: Series,
+  total: Size,
+  body_size: F64,
+) -> List<Sighting> {
+  proved require total == pages.count(page => series.has(page))
+
+  claim if is_running(group, pages, series, body_size) { identical(result, group) }
+  claim every sighting in result {
+    is_repeat(sighting, group, pages, body_size) and any each in group { identical(each, sighting) }
   }
 
-  patterns
+  in_series = group.filter(sighting => series.has(pages[sighting.id.page]))
+  proof one_page_each(group, pages, series)
+  if 2 * in_series.size <= total { return [] }
+
+  usual_depth = median(in_series.map(sighting => sighting.depth))
+  in_place = group.filter(sighting => (sighting.depth - usual_depth).abs() <= drift * body_size)
+  prove identical(in_place, near(group, usual_depth, body_size))
+  prove any usual in group { identical(usual.depth, usual_depth) }
+  prove if is_running(group, pages, series, body_size) { identical(in_place, group) }
+  count = count_pages(in_place, pages, series)
+  if count >= series.least_repeats and 2 * count > total { in_place } else { [] }
+}
+
+fn count_pages(group: [Sighting], pages: [Page], series: Series) -> Int {
+  claim result == pages_with(group, pages, series)
+
+  seen_on = Set.of(group.map(sighting => sighting.id.page))
+  var count = 0
+  for index, page in pages {
+    invariant count
+      == range_list(0, index).count(done => series.has(pages[done]) and is_seen_on(group, done))
+
+    prove seen_on.has(index) == is_seen_on(group, index)
+    if series.has(page) and seen_on.has(index) { count += 1 }
+  }
+
+  count
 }
