@@ -102,6 +102,10 @@ pub spec fn in_detours(detours: [Detour], id: Size) -> Int {
   detours.sum(detour => in_words(detour.passage.words, id))
 }
 
+pub spec fn in_margin_text(detours: [Detour], id: Size) -> Int {
+  detours.sum(detour => if detour.role is :margin { in_words(detour.passage.words, id) } else { 0 })
+}
+
 // Whether they have each of the words from 0 up to `count` once between them, and no others.
 pub spec fn hold_each_word_once(count: Int, main: Passage, detours: [Detour]) -> Bool {
   every id: Size {
@@ -129,6 +133,9 @@ pub fn Document.new(
   proved require hold_each_word_once(word_count, main, detours)
 
   claim hold_each_word_once(word_count, result.main, result.detours)
+  claim every id: Size {
+    in_margin_text(result.detours, id) == in_margin_text(old detours, id)
+  }
 
   if not has_each_word_once(word_count, main, detours) {
     panic("the layout lost or repeated a word")

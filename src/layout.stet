@@ -1,6 +1,8 @@
 // Works out a whole reading's layout from its words.
 import ./blocks { Block, extent, in_blocks, in_lines, in_stacks, in_words, is_numbered }
-import ./document { Detour, Document, Passage, Role, hold_each_word_once, in_detours }
+import ./document {
+  Detour, Document, Passage, Role, hold_each_word_once, in_detours, in_margin_text,
+}
 import ./footnotes { Footnote, in_notes }
 import ./geometry { Rect, median }
 import ./margins { BlockId, Page }
@@ -32,6 +34,30 @@ spec fn in_pages(pages: [Page], id: Size) -> Int {
   pages.sum(page => in_blocks(page.blocks, id))
 }
 
+// How many times the word is in one of the blocks that `chosen` names.
+spec fn in_chosen(pages: [Page], chosen: Set<BlockId>, id: Size) -> Int {
+  range_list(0, pages.size).sum(index => in_chosen_on(pages[index].blocks, index, chosen, id))
+}
+
+spec fn in_chosen_on(parts: [Block], page: Int, chosen: Set<BlockId>, id: Size) -> Int {
+  range_list(0, parts.size)
+    .sum(block => if is_chosen(chosen, page, block) { in_lines(parts[block].lines, id) } else { 0 })
+}
+
+spec fn is_chosen(chosen: Set<BlockId>, page: Int, block: Int) -> Bool {
+  0 <= page <= Size.largest()
+    and 0 <= block <= Size.largest()
+    and chosen.has(BlockId { page, block })
+}
+
+spec fn in_margins(pages: [PageLayout], id: Size) -> Int {
+  pages.sum(page => in_role(page.asides, :margin, id))
+}
+
+spec fn is_in_no_table(id: Size) -> Bool {
+  every tables.find(_, _, _, _) returned found { in_blocks(found, id) == 0 }
+}
+
 // The words may come in any order.
 pub fn analyze(words: [Word]) -> Document {
   require not words.is_empty()
@@ -40,15 +66,37 @@ pub fn analyze(words: [Word]) -> Document {
   // No word is lost, and none is there twice.
   claim hold_each_word_once(words.size, result.main, result.detours)
 
+  // What's kept as margin text is just the words of the blocks that are to be skipped, apart from
+  // any that are in a table.
+  spec to_skip = skipped_in(pages_of(words), body_size_of(words))
+  claim every id: Size {
+    in_margin_text(result.detours, id) <= in_chosen(pages_of(words), to_skip, id)
+  }
+
+  claim every id: Size {
+    if is_in_no_table(id) {
+      in_margin_text(result.detours, id) == in_chosen(pages_of(words), to_skip, id)
+    }
+  }
+
   body_size = body_size_of(words)
   pages = pages_of(words)
-  skipped = leaving_some_text(margins.find_repeated(pages, body_size), pages)
+  skipped = skipped_in(pages, body_size)
   sheet = usual_extent(pages)
 
   var layouts = List<PageLayout>()
   spec all = pages
   for index, page in take pages {
     invariant every id: Size { in_layouts(layouts, id) == in_pages(all[..index], id) }
+    invariant every id: Size {
+      in_margins(layouts, id) <= in_chosen(all[..index], skipped, id)
+    }
+
+    invariant every id: Size {
+      if is_in_no_table(id) {
+        in_margins(layouts, id) == in_chosen(all[..index], skipped, id)
+      }
+    }
 
     prove every id: Size { in_blocks(page.blocks, id) <= in_pages(all, id) }
     (text, repeated) = split_page(page, index, skipped)
@@ -89,11 +137,19 @@ fn split_page(
     in_blocks(result.0, id) + in_blocks(result.1, id) == in_blocks((old page).blocks, id)
   }
 
+  claim every id: Size {
+    in_blocks(result.1, id) == in_chosen_on((old page).blocks, page_index, skipped, id)
+  }
+
   var text = List<Block>(), repeated = List<Block>()
   spec all = page.blocks
   for index, block in take page.blocks {
     invariant every id: Size {
       in_blocks(text, id) + in_blocks(repeated, id) == in_blocks(all[..index], id)
+    }
+
+    invariant every id: Size {
+      in_blocks(repeated, id) == in_chosen_on(all[..index], page_index, skipped, id)
     }
 
     if skipped.has(BlockId { page: page_index, block: index }) {
@@ -122,7 +178,12 @@ fn usual_extent(pages: [Page]) -> Rect {
 }
 
 // If all of the text is repeated, each page's longest block is taken to be its main text.
-fn leaving_some_text(take repeated: Set<BlockId>, pages: [Page]) -> Set<BlockId> {
+fn skipped_in(pages: [Page], body_size: F64) -> Set<BlockId> {
+  spec found = margins.find_repeated(pages, body_size)
+  claim every id in result { found.has(id) }
+  claim if found.size < pages.sum(page => page.blocks.size) { identical(result, found) }
+
+  var repeated = margins.find_repeated(pages, body_size)
   if repeated.size < pages.sum(page => page.blocks.size) { return repeated }
 
   for index, page in pages {
@@ -145,6 +206,16 @@ fn lay_out_page(
 
   claim every id: Size {
     in_layout(result, id) == in_blocks(old text, id) + in_blocks(repeated, id)
+  }
+
+  claim every id: Size {
+    in_role(result.asides, :margin, id) <= in_blocks(repeated, id)
+  }
+
+  claim every id: Size {
+    if is_in_no_table(id) {
+      in_role(result.asides, :margin, id) == in_blocks(repeated, id)
+    }
   }
 
   draft = arrange_page(text, repeated, sheet, body_size)
@@ -353,6 +424,8 @@ fn assemble(word_count: Size, pages: [PageLayout], sheet: Rect) -> Document {
 
   claim hold_each_word_once(word_count, result.main, result.detours)
 
+  claim every id: Size { in_margin_text(result.detours, id) == in_margins(pages, id) }
+
   main = Passage(pages.flat_map(page => page.main))
   prove every id: Size {
     in_words(main.words, id) == pages.sum(page => in_blocks(page.main, id))
@@ -366,11 +439,20 @@ fn assemble(word_count: Size, pages: [PageLayout], sheet: Rect) -> Document {
       in_detours(detours, id) == pages[..index].sum(done => in_asides(done.asides, id))
     }
 
+    invariant every id: Size {
+      in_margin_text(detours, id) == in_margins(pages[..index], id)
+    }
+
     ids = page.main.flat_map(block => block.words().map(word => word.id))
     spec before = detours
     for at, aside in page.asides {
       invariant every id: Size {
         in_detours(detours, id) == in_detours(before, id) + in_asides(page.asides[..at], id)
+      }
+
+      invariant every id: Size {
+        in_margin_text(detours, id)
+          == in_margin_text(before, id) + in_role(page.asides[..at], :margin, id)
       }
 
       anchor = if aside.anchor_id is some(id) {
