@@ -21,6 +21,8 @@ const above_small_letters: Column = 0b111
 
 // Returns a glyph for each letter that a person would see, and always at least one.
 pub fn spell(text: Str) -> List<Glyph> {
+  claim not result.is_empty()
+
   var spelled = List<Glyph>()
   for char in unicode.nfc(text).chars {
     if glyphs.get(look_alike(char)) is some(glyph) and not is_accent(char) {

@@ -2,6 +2,8 @@
 //
 // Widths here are in the font's dots. At a magnification of 1, a dot is one column of the terminal
 // wide and half a row tall.
+part showing
+
 import ./document { Passage, Span }
 import ./font { Glyph }
 
@@ -44,38 +46,89 @@ pub data Piece { start: Place, left: Size, glyphs: List<Glyph>, is_cut: Bool }
 
 // The piece's dots from left to right, with a blank column at each side of every letter.
 pub fn Piece.columns(self) -> List<font.Column> {
+  claim result.size == @width()
+
   shown = if @is_cut { @glyphs + [hyphen] } else { @glyphs }
+  proof size_when_spaced(shown)
   [font.Column(0)] + shown.flat_map(glyph => glyph + [font.Column(0)])
 }
 
-// No row is empty.
 pub type Wrapped { rows: List<List<Piece>>, rows_per_screen: Size }
+  claim @rows_per_screen > 0
+  claim are_rows_in_order(@rows)
 
 pub fn wrap(passage: Passage, block: Span, window: Window, zoom: Zoom) -> Wrapped {
   require zoom <= window.largest_zoom()
 
+  claim if block.start < block.end { result.covers(passage, block) }
+  claim rows_fit(result.rows, window.columns / zoom)
+  claim result.rows_per_screen * terminal_rows_per_line * zoom <= window.rows
+
   width = window.columns / zoom
   var rows = List<List<Piece>>(), next_left = width
   for word in block.start..block.end {
-    for piece in take pieces_of(passage, word, width) {
-      piece_width = if piece.is_cut { width } else { width_of(piece.glyphs) }
-      if next_left + piece_width > width {
-        rows.push([])
-        next_left = 0
-      }
+    invariant rows_cover(rows, passage, Place { word }) and rows_fit(rows, width)
+    invariant row_start(rows, 0, Place { word }) == Place { word: block.start }
 
-      rows[rows.size - 1].push(Piece { ..piece, left: next_left })
+    pieces = pieces_of(passage, word, width)
+    spec all = pieces
+    spec end = Place { word: word + 1 }
+    for index, piece in take pieces {
+      invariant rows_cover(rows, passage, piece_start(all, index, end)) and rows_fit(rows, width)
+      invariant row_start(rows, 0, piece_start(all, index, end)) == Place { word: block.start }
+
+      piece_width = if piece.is_cut { width } else { width_of(piece.glyphs) }
+      is_new_row = next_left + piece_width > width
+      if is_new_row { next_left = 0 }
+      placed = Piece { ..piece, left: next_left }
+      prove placed.covers(passage, piece_start(all, index + 1, end))
+      add_piece(edit rows, placed, is_new_row)
       next_left += piece_width + word_space
     }
   }
 
+  proof covering_rows_are_in_order(rows, passage, Place { word: max(block.start, block.end) })
   Wrapped { rows, rows_per_screen: window.rows / (terminal_rows_per_line * zoom) }
+}
+
+fn add_piece(edit rows: List<List<Piece>>, take piece: Piece, is_new_row: Bool) {
+  claim every passage: Passage {
+    every end: Place {
+      if rows_cover(old rows, passage, (old piece).start) and (old piece).covers(passage, end) {
+        rows_cover(rows, passage, end)
+          and row_start(rows, 0, end) == row_start(old rows, 0, (old piece).start)
+      }
+    }
+  }
+
+  claim every width: Size {
+    if rows_fit(old rows, width) and (old piece).left + (old piece).width() <= width {
+      rows_fit(rows, width)
+    }
+  }
+
+  if is_new_row { rows.push([piece]) } else { rows[rows.size - 1].push(piece) }
 }
 
 // Cues are a piece of their own, so that they never cause a word to be cut.
 fn pieces_of(passage: Passage, word: Size, width: Size) -> List<Piece> {
+  claim result.size > 0 and result[0].start == Place { word }
+  claim every index, piece in result {
+    piece.covers(passage, piece_start(result, index + 1, Place { word: word + 1 }))
+  }
+
+  claim if width >= least_width {
+    every piece in result { piece.width() <= width }
+  }
+
   glyphs = font.spell(passage.words[word].text)
   var pieces = cut(word, glyphs, width), cues = List<Glyph>()
+  prove every place: Place {
+    if place.word == word and letter_at(passage, place) is some(glyph) {
+      glyphs.get(place.letter) == glyph
+    }
+  }
+
   if passage.anchors.has(word) { cues.push(detour_cue) }
   if word == passage.words.size - 1 { cues.push(end_cue) }
   if not cues.is_empty() {
@@ -94,8 +147,14 @@ fn width_of(glyphs: [Glyph]) -> Int { 1 + glyphs.sum(glyph => glyph.size + 1) }
 
 // Cuts a word into pieces that are each at most `width` wide.
 fn cut(word: Size, glyphs: [Glyph], width: Size) -> List<Piece> {
+  claim are_cut_from(result, word, glyphs, glyphs.size)
+  claim every piece in result { piece.width() <= width }
+
   var pieces = List<Piece>(), start = 0
   while start < glyphs.size {
+    invariant 0 <= start <= glyphs.size and are_cut_from(pieces, word, glyphs, start)
+    invariant every piece in pieces { piece.width() <= width }
+
     rest = glyphs[start..]
     is_cut = count_fitting(rest, width) < rest.size
     count = if is_cut { count_fitting(rest, width - hyphen.size - 1) } else { rest.size }
@@ -115,8 +174,12 @@ fn cut(word: Size, glyphs: [Glyph], width: Size) -> List<Piece> {
 }
 
 fn count_fitting(glyphs: [Glyph], width: Int) -> Size {
+  claim result <= glyphs.size and (result == 0 or dots_across(glyphs[..result]) <= width)
+
   var used = 1
   for index, glyph in glyphs {
+    invariant used == dots_across(glyphs[..index]) and (index == 0 or used <= width)
+
     used += glyph.size + 1
     if used > width { return index }
   }
@@ -127,14 +190,50 @@ fn count_fitting(glyphs: [Glyph], width: Int) -> Size {
 // The rows of the screen that shows this place. Screens are counted from the top of the block, so
 // the text holds still while the student moves along it.
 pub fn Wrapped.screen_at(self, place: Place) -> [List<Piece>] {
-  row = @rows.partition_point(each => not place.is_before(each[0].start)) - 1
+  row = @row_at(place)
   @rows[row - row % @rows_per_screen..].first_items(@rows_per_screen)
+}
+
+fn Wrapped.row_at(self, place: Place) -> Int {
+  @rows.partition_point(each => not place.is_before(each[0].start)) - 1
+}
+
+// The rows of the screen that shows this place of a passage.
+pub fn screen_of(passage: Passage, place: Place, window: Window, zoom: Zoom) -> List<List<Piece>> {
+  require place.word < passage.words.size
+
+  claim screen_shows(result, passage, place) and screen_fits(result, window, zoom)
+
+  block = passage.block_at(place.word)
+  wrapped = wrap(passage, block, window, zoom)
+  proof screen_shows_until_next(wrapped, passage, block, place, place)
+  copy wrapped.screen_at(place)
 }
 
 pub fn Wrapped.row_starts(self) -> List<Place> { @rows.map(row => row[0].start) }
 
 pub fn Wrapped.screen_starts(self) -> List<Place> {
-  @rows.chunks(@rows_per_screen).map(screen => screen[0][0].start)
+  claim every index, row in @rows {
+    if index % @rows_per_screen == 0 { result.has(row[0].start) }
+  }
+
+  claim are_in_order(result)
+
+  var starts = List<Place>()
+  for index, row in @rows {
+    invariant every done in 0..index {
+      if done % @rows_per_screen == 0 { starts.has(@rows[done][0].start) }
+    }
+
+    invariant are_in_order(starts)
+    invariant every start in starts {
+      every later in index..@rows.size { start.is_before(@rows[later][0].start) }
+    }
+
+    if index % @rows_per_screen == 0 { starts.push(row[0].start) }
+  }
+
+  starts
 }
 
 pub fn Wrapped.words_shown_at(self, place: Place) -> Span {

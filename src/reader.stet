@@ -1,6 +1,6 @@
 // Where the student is in a reading, and what each command does to that.
 import ./document { Detour, Document, Kind, Passage, Span }
-import ./lens { Place, Window, Wrapped, Zoom }
+import ./lens { Piece, Place, Window, Wrapped, Zoom }
 import ./travel { Step }
 import ./words { Word }
 
@@ -70,6 +70,11 @@ pub fn Reader.zoom(self, window: Window) -> Zoom { min(@chosen_zoom, window.larg
 // The block that the student is in.
 pub fn Reader.wrapped(self, window: Window) -> Wrapped {
   lens.wrap(@passage(), @passage().block_at(@place().word), window, @zoom(window))
+}
+
+// The rows of large letters that the student sees.
+pub fn Reader.screen(self, window: Window) -> List<List<Piece>> {
+  lens.screen_of(@passage(), @place(), window, @zoom(window))
 }
 
 // The detour that `take_detour` would lead to. During a visit, it's the page's next one.

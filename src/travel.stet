@@ -1,6 +1,6 @@
 // Where a step forward or back leads, within one passage.
 import ./document { Passage, Span }
-import ./lens { Place, Window, Zoom }
+import ./lens { Place, Window, Zoom, are_in_order, screen_shows }
 
 // `word` also stops at each screen of a word that takes several.
 pub type Step = word | row | screen | block | page
@@ -16,12 +16,40 @@ pub fn forward(passage: Passage, from: Place, step: Step, window: Window, zoom: 
     result is some(to) and to.word <= from.word + 1
   }
 
-  stretch = stretch_at(passage, from.word, step)
-  for stop in stops_in(passage, stretch, step, window, zoom) {
-    if from.is_before(stop) { return stop }
+  // A step of a screen passes over only letters that were on the screen.
+  claim every passed: Place {
+    if step is :screen and passed.is_between(from, result else Place { word: passage.words.size }) {
+      screen_shows(lens.screen_of(passage, from, window, zoom), passage, passed)
+    }
   }
 
-  if stretch.end < passage.words.size { Place { word: stretch.end } } else { none }
+  stretch = stretch_at(passage, from.word, step)
+  stops = stops_in(passage, stretch, step, window, zoom)
+  next = stops.first_where(stop => from.is_before(stop)) else Place { word: stretch.end }
+  prove if step is :screen {
+    every stop in stops { not from.is_before(stop) or not stop.is_before(next) }
+  }
+
+  prove if step is :screen { passage.block_at(stretch.start) == stretch } by {
+    document.is_in_one_block(passage, from.word, stretch.start)
+  }
+
+  prove every passed: Place {
+    if step is :screen and passed.is_between(from, next) {
+      screen_shows(lens.screen_of(passage, from, window, zoom), passage, passed)
+    }
+  } by {
+    prove lens.wrap(passage, stretch, window, zoom).is_one_screen(from, passed)
+    lens.screen_shows_until_next(
+      lens.wrap(passage, stretch, window, zoom),
+      passage,
+      stretch,
+      from,
+      passed,
+    )
+  }
+
+  if next.word < passage.words.size { next } else { none }
 }
 
 // Returns the start of the step before the one that `from` is in, or none if it's in the first.
@@ -43,6 +71,7 @@ fn stretch_at(passage: Passage, word: Size, step: Step) -> Span {
 
   claim result.has(word) and result.end <= passage.words.size
   claim if step is :word { result.end == word + 1 }
+  claim if step is :screen { result == passage.block_at(word) }
 
   match step {
     :word => Span { start: word, end: word + 1 }
@@ -62,6 +91,11 @@ fn stops_in(
   require stretch.start < stretch.end
 
   claim every stop in result { stretch.has(stop.word) }
+  claim if step is :screen {
+    are_in_order(result)
+      and lens.wrap(passage, passage.block_at(stretch.start), window, zoom)
+        .has_screens_at(result, stretch)
+  }
 
   first = Place { word: stretch.start }
   if step is :block | :page { return [first] }

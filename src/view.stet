@@ -122,9 +122,15 @@ fn draw_bar(edit frame: Frame) {
 }
 
 fn draw_text(edit frame: Frame, reader: Reader, window: Window) {
-  wrapped = reader.wrapped(window)
-  place = reader.place()
-  letters.draw(edit frame, wrapped.screen_at(place), reader.zoom(window), place.word)
+  // What's drawn has the student's word, at the letter that they've got to, and fits the window.
+  claim letters.draw called
+  claim before letters.draw(_, screen, zoom, current_word) {
+    lens.screen_shows(screen, reader.passage(), reader.place())
+      and lens.screen_fits(screen, window, zoom)
+      and current_word == reader.place().word
+  }
+
+  letters.draw(edit frame, reader.screen(window), reader.zoom(window), reader.place().word)
 }
 
 // The word is here in ordinary letters too, for a character that the font lacks.
