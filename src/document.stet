@@ -156,7 +156,10 @@ pub fn Document.new(
 pub fn Document.detours_near(self, word: Size, kind: Kind) -> List<Size> {
   require word < @main.words.size
 
-  claim every index in result { index < @detours.size }
+  claim every index in result {
+    index < @detours.size and @detours[index].role.kind() == kind
+  }
+
   claim every i in 0..result.size {
     every j in 0..i { result[j] < result[i] }
   }

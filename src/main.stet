@@ -6,9 +6,10 @@ import io
 import screen_io { ScreenIo }
 import terminal
 import extra/term_ui as ui
+import ./keys { App }
 import ./layout
 import ./reader { Reader }
-import ./view { App }
+import ./view
 import ./words
 
 // Shows a reading in large letters. FILE is CSV, with a row for each word and the columns page,

@@ -56,6 +56,10 @@ pub fn Reader.open_another(self, take document: Document) -> Reader {
 // The detour that the student is on.
 pub fn Reader.detour(self) -> read Detour? { @document.detours[try @visit?.detour] }
 
+pub spec fn Reader.is_on_margin_text(self) -> Bool {
+  @visit is some(visit) and @document.detours[visit.detour].role is :margin
+}
+
 pub fn Reader.passage(self) -> read Passage {
   if @visit is some(visit) { @document.detours[visit.detour].passage } else { @document.main }
 }
@@ -79,7 +83,9 @@ pub fn Reader.screen(self, window: Window) -> List<List<Piece>> {
 
 // The detour that `take_detour` would lead to. During a visit, it's the page's next one.
 pub fn Reader.offer(self, kind: Kind, window: Window) -> Size? {
-  claim if result is some(index) { index < @document.detours.size }
+  claim if result is some(index) {
+    index < @document.detours.size and @document.detours[index].role.kind() == kind
+  }
 
   choices = @document.detours_near(@main_place.word, kind)
   if @visit is some(visit) {
@@ -110,6 +116,10 @@ pub fn Reader.apply(edit self, command: Command, window: Window) {
 
   // Continuous reading keeps to the main text.
   claim if old @visit is none and command is :forward(_) | :back(_) { @visit is none }
+
+  claim if command is not :take_detour(:margin_text) and @is_on_margin_text() {
+    (old self).is_on_margin_text()
+  }
 
   zoom = @zoom(window)
   match command {

@@ -1,61 +1,11 @@
-// What the screen shows, and what each key does.
+// What the screen shows.
 import extra/term_ui as ui
-import extra/tui { Frame, Key, Style }
-import ./help
+import extra/tui { Frame, Style }
+import ./keys { App }
 import ./lens { Window }
 import ./letters
 import ./page_map
-import ./reader { Command, Reader, Refusal }
-
-// `help` is the place in the list of keys, while that's open. `refusal` says why the last command
-// did nothing.
-pub data App {
-  reader: Reader,
-  help: Reader? = none,
-  refusal: Refusal? = none,
-  wants_map: Bool = true,
-}
-
-fn App.shown(self) -> read Reader {
-  if @help is some(open) { open } else { @reader }
-}
-
-fn App.apply(edit self, command: Command, window: Window) {
-  @refusal = none
-  if edit @help is some(open) {
-    var is_done = command is :leave_detour
-    open.apply(command, window) catch refusal { is_done = refusal is :at_end }
-    if is_done { @help = none }
-  } else {
-    @reader.apply(command, window) catch refusal { @refusal = refusal }
-  }
-}
-
-fn App.toggle_help(edit self) {
-  @help = if @help is none { @reader.open_another(help.as_document()) } else { none }
-}
-
-table command_for(key: Key) -> Command? {
-  :char(' ') or :page_down             => :forward(:screen)
-  :char('b') or :backspace or :page_up => :back(:screen)
-  :tab                                 => :tour
-  :right                               => :forward(:word)
-  :left                                => :back(:word)
-  :down                                => :forward(:row)
-  :up                                  => :back(:row)
-  :char(']')                           => :forward(:block)
-  :char('[')                           => :back(:block)
-  :char('n')                           => :forward(:page)
-  :char('p')                           => :back(:page)
-  :home                                => :to_start
-  :end                                 => :to_end
-  :enter                               => :take_detour(:note)
-  :char('m')                           => :take_detour(:margin_text)
-  :escape                              => :leave_detour
-  :char('+') or :char('=')             => :zoom_in
-  :char('-')                           => :zoom_out
-  else                                 => none
-}
+import ./reader { Reader }
 
 // The bar down the left of the window during a detour or the help, and the space after it.
 const bar_columns = 3
@@ -87,9 +37,7 @@ pub fn show(edit app: App) {
 fn reading(edit app: App, window: Window, has_map: Bool) {
   ui.intercept_keys(event => {
     :key(key, :plain) = event else return false
-    command = command_for(key) else return false
-    app.apply(command, window)
-    true
+    app.press(key, window)
   })
 
   ui.row(height: :fixed(window.rows), () => {

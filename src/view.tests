@@ -1,4 +1,5 @@
 // A Session runs the view with no terminal.
+import ./font
 import ./layout
 import ./typesetter { Pages }
 
@@ -113,4 +114,147 @@ test "a screen of any size can be drawn, and quit" (columns: u8, rows: u8) {
   var desk = desk_with(page_with("Sedimentation of the delta"), Int(columns), Int(rows))
   _ = desk.press("+++ ++ q")
   expect desk.session.has_quit()
+}
+
+// At 40 columns by 12 rows, a screen is two rows of two words. Each page has a head.
+fn three_pages() -> Pages {
+  var pages = Pages {}
+  for index, paragraphs in [
+    ["aa ab", "ac ad"],
+    ["ba bb", "ca cb cc cd ce da db* dc dd", "ea eb"],
+    ["ga gb"],
+  ] {
+    pages.page = index + 1
+    pages.put_line(0.0, 0.0, "Rivers")
+    for row, text in paragraphs { _ = pages.put(0.0, 60.0 + 50.0 * F64(row), 70.0, text) }
+  }
+
+  pages.page = 2
+  pages.put_line(0.0, 300.0, "* Yes", 8.0)
+  pages
+}
+
+test "each key does what README.md says" {
+  var desk = desk_with(three_pages(), 32, 12)
+  expect desk.status_after("n]{right.repeat(4)}") == "Page 2 ce"
+  (keys, status) = each(
+    (" ", "Page 2 dc"),
+    ("\x1b[6~", "Page 2 dc"),  // Page Down
+    ("b", "Page 2 ca"),
+    ("\x7f", "Page 2 ca"),     // Backspace
+    ("\x1b[5~", "Page 2 ca"),  // Page Up
+    ("\t", "Page 2 db*"),
+    ("\t\t", "Page 2 Footnote *"),
+    ("\r", "Page 2 Footnote *"),
+    ("m", "Page 2 Margin text Rivers"),
+    ("m\x1b", "Page 2 ce"),
+    (right, "Page 2 da"),
+    ("\x1b[D", "Page 2 cd"),   // Left
+    ("\x1b[B", "Page 2 db*"),  // Down
+    ("\x1b[A", "Page 2 cc"),   // Up
+    ("]", "Page 2 ea"),
+    ("[", "Page 2 ba"),
+    ("n", "Page 3 ga"),
+    ("p", "Page 1 aa"),
+    ("\x1b[H", "Page 1 aa"),  // Home
+    ("\x1b[F", "Page 3 gb"),  // End
+    ("?", "Help"),
+    ("x", "Page 2 ce"),
+  )
+  expect desk.status_after(keys) == status
+}
+
+test "+ and = make the letters larger, and - makes them smaller again" {
+  var desk = desk_with(page_with("Hi to you"))
+  small = desk.press(right).text()
+  expect desk.press(each("+", "=")).text() != small and desk.status_after("") == "Page 1 to"
+  expect desk.press("-").text() == small
+  expect desk.status_after("-") == "Page 1 These are the smallest letters."
+}
+
+test "a key that has nowhere to go says so" {
+  var desk = desk_with(page_with("Hi to you"))
+  expect desk.status_after(each("b", "p", "[", "\x1b[D", "\x1b[A")) == "Page 1 This is the start."
+  expect desk.status_after(each("n", "]", "\t")) == "Page 1 This is the end."
+  expect desk.status_after("m") == "Page 1 Nothing is skipped on this page."
+  expect desk.status_after("\r") == "Page 1 This page has no footnote or sidebar."
+}
+
+// The columns of dots in these letters. Blank ones are left out, and so are those of a hyphen.
+fn ink_of(columns: [font.Column]) -> List<font.Column> {
+  columns.filter(column => column != 0 and not font.spell("-")[0].has(column))
+}
+
+fn ink_in(text: Str) -> List<font.Column> { ink_of(font.spell(text).flat_map(glyph => glyph)) }
+
+// Reads the large letters back from the terminal's cells, or only those that are in reverse.
+fn ink_on(frame: tui.Frame, zoom: Size, only_reverse: Bool) -> List<font.Column> {
+  cells = frame.runs().map(runs => {
+    runs.flat_map(
+      run => run.text.char_list()
+        .map(char => if only_reverse and not run.style.reverse { ' ' } else { char })
+    )
+  })
+
+  has_map = frame.columns >= 60 and frame.rows >= 16
+  end = frame.columns - if has_map { 20 } else { 0 }
+  var columns = List<font.Column>()
+  for line in 0..(frame.rows - 2) / (5 * zoom) {
+    for x in 3..end by zoom {
+      var column = font.Column(0)
+      for dot in 0..10 {
+        half = (10 * line + dot) * zoom
+        cell = cells[half / 2].get(x) else ' '
+        if cell == '█' or cell == if half % 2 == 0 { '▀' } else { '▄' } {
+          column |= font.Column(1) << dot
+        }
+      }
+
+      columns.push(column)
+    }
+  }
+
+  ink_of(columns)
+}
+
+type Letters = Int where 1 <= it <= 14
+type Paragraph = List<Letters> where 1 <= it.size <= 6
+type Paragraphs = List<Paragraph> where 1 <= it.size <= 3
+type Columns = Int where 19 <= it <= 100
+type Rows = Int where 7 <= it <= 30
+type Enlargements = Int where 0 <= it <= 3
+
+test "Space puts each letter on the terminal once, with the student's word in reverse" (
+  paragraphs: Paragraphs,
+  columns: Columns,
+  rows: Rows,
+  enlargements: Enlargements,
+) {
+  var pages = Pages {}
+  for index, lengths in paragraphs {
+    text = lengths
+      .map(length => "Wigméx@Q1y%z&k".char_list().last_items(length).map(char => "{char}").join(""))
+      .join(" ")
+    _ = pages.put(0.0, 100.0 * F64(index), 200.0, text)
+  }
+
+  var desk = desk_with(pages, columns, rows), zoom = 1
+  for _ in 0..enlargements {
+    _ = desk.press("+")
+    if desk.app.refusal is none { zoom += 1 }
+  }
+
+  var seen = List<font.Column>(), frame = desk.press("")
+  loop {
+    seen.append(ink_on(frame, zoom, false))
+    marked = ink_on(frame, zoom, true)
+    word = ink_in("{desk.app.reader.word().text}∎")
+    expect not marked.is_empty()
+    expect (any start in 0..word.size { word[start..].first_items(marked.size) == marked })
+
+    frame = desk.press(" ")
+    if desk.app.refusal is not none { break }
+  }
+
+  expect seen == ink_in(pages.words.map(word => word.text).join("") + "∎")
 }

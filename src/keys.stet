@@ -1,0 +1,85 @@
+// What each key does, to the reading or to the help.
+import extra/tui { Key }
+import ./help
+import ./lens { Window }
+import ./reader { Command, Reader, Refusal }
+
+// `help` is the place in the list of keys, while that's open. `refusal` says why the last command
+// did nothing.
+pub data App {
+  reader: Reader,
+  help: Reader? = none,
+  refusal: Refusal? = none,
+  wants_map: Bool = true,
+}
+
+pub fn App.shown(self) -> read Reader {
+  if @help is some(open) { open } else { @reader }
+}
+
+// Returns false if the key gives no command.
+pub fn App.press(edit self, key: Key, window: Window) -> Bool {
+  spec was = old @reader
+
+  // Changing the magnification keeps the student's place, and so does all that's done in the help.
+  claim if key is :char('+' | '=' | '-') {
+    @reader.main_place == was.main_place and @reader.visit == was.visit
+  }
+
+  claim if old @help is not none { identical(@reader, was) }
+
+  // No key changes the place in the main text on the way to a detour, on one, or on the way back.
+  claim if was.visit is not none or @reader.visit is not none {
+    @reader.main_place == was.main_place
+  }
+
+  claim if key is :escape and old @help is none {
+    @reader.visit is none and @reader.main_place == was.main_place
+  }
+
+  // Only Enter, Tab and m lead off the main text.
+  claim if was.visit is none and key is not (:enter | :tab | :char('m')) { @reader.visit is none }
+
+  // Only m leads to skipped text.
+  claim if key is not :char('m') and @reader.is_on_margin_text() { was.is_on_margin_text() }
+
+  command = command_for(key) else return false
+  @refusal = none
+  if edit @help is some(open) {
+    var is_done = command is :leave_detour
+    open.apply(command, window) catch refusal { is_done = refusal is :at_end }
+    if is_done { @help = none }
+  } else {
+    @reader.apply(command, window) catch refusal { @refusal = refusal }
+  }
+
+  true
+}
+
+pub fn App.toggle_help(edit self) {
+  claim identical(@reader, old @reader)
+
+  @help = if @help is none { @reader.open_another(help.as_document()) } else { none }
+}
+
+table command_for(key: Key) -> Command? {
+  :char(' ') or :page_down             => :forward(:screen)
+  :char('b') or :backspace or :page_up => :back(:screen)
+  :tab                                 => :tour
+  :right                               => :forward(:word)
+  :left                                => :back(:word)
+  :down                                => :forward(:row)
+  :up                                  => :back(:row)
+  :char(']')                           => :forward(:block)
+  :char('[')                           => :back(:block)
+  :char('n')                           => :forward(:page)
+  :char('p')                           => :back(:page)
+  :home                                => :to_start
+  :end                                 => :to_end
+  :enter                               => :take_detour(:note)
+  :char('m')                           => :take_detour(:margin_text)
+  :escape                              => :leave_detour
+  :char('+') or :char('=')             => :zoom_in
+  :char('-')                           => :zoom_out
+  else                                 => none
+}
