@@ -35,9 +35,9 @@ pub type Reader {
   pub readonly main_place: Place = Place { word: 0 },
   pub readonly visit: Visit? = none,
   chosen_zoom: Zoom = 1,
-  // Whether the tour has been round the detours at `main_place`, since the student came to that
-  // word.
-  has_toured_here: Bool = false,
+  // The tour passes by the detours at `main_place` that are before this position, since the student
+  // has been on them since coming to that word.
+  pub readonly first_untaken: Size = 0,
 }
   // The student is always on a word.
   claim @main_place.word < @document.main.words.size
@@ -152,7 +152,10 @@ fn Reader.go(edit self, destination: Place?, refusal: Refusal) {
 }
 
 fn Reader.leave_detour(edit self) {
-  if @detour() is some(detour) and is_note_at(detour, @main_place.word) { @has_toured_here = true }
+  if @visit is some(visit) and is_note_at(@document.detours[visit.detour], @main_place.word) {
+    @first_untaken = max(@first_untaken, visit.detour + 1)
+  }
+
   @visit = none
 }
 
@@ -160,8 +163,7 @@ fn Reader.tour_main(edit self, window: Window) {
   require @visit is none
 
   word = @main_place.word
-  if not @has_toured_here
-      and @document.detours.find_where(each => is_note_at(each, word)) is some(detour) {
+  if @next_note_here(@first_untaken) is some(detour) {
     @visit = Visit { detour }
     return
   }
@@ -181,16 +183,30 @@ fn Reader.tour_detour(edit self, visit: Visit, window: Window) {
   next_screen = travel.forward(@passage(), visit.place, :screen, window, @zoom(window))
   if next_screen is some(place) { return @move_to(place) }
 
-  if is_note_at(@document.detours[visit.detour], @main_place.word) {
-    for detour in visit.detour + 1..@document.detours.size {
-      if is_note_at(@document.detours[detour], @main_place.word) {
-        @visit = Visit { detour }
-        return
-      }
-    }
+  if is_note_at(@document.detours[visit.detour], @main_place.word)
+      and @next_note_here(visit.detour + 1) is some(detour) {
+    @visit = Visit { detour }
+  } else {
+    @leave_detour()
+  }
+}
+
+// The first footnote or sidebar at the student's word, from this position in the detours on.
+fn Reader.next_note_here(self, from: Size) -> Size? {
+  claim if result is some(index) {
+    from <= index < @document.detours.size
+      and is_note_at(@document.detours[index], @main_place.word)
   }
 
-  @leave_detour()
+  claim every index in from..(result else @document.detours.size) {
+    not is_note_at(@document.detours[index], @main_place.word)
+  }
+
+  for index in from..@document.detours.size {
+    if is_note_at(@document.detours[index], @main_place.word) { return index }
+  }
+
+  none
 }
 
 fn is_note_at(detour: Detour, word: Size) -> Bool {
@@ -203,7 +219,7 @@ fn Reader.move_to(edit self, place: Place) {
   if edit @visit is some(visit) {
     visit.place = place
   } else {
-    if place.word != @main_place.word { @has_toured_here = false }
+    if place.word != @main_place.word { @first_untaken = 0 }
     @main_place = place
   }
 }

@@ -161,6 +161,18 @@ test "the tour takes all of the detours at one word, and takes them again the ne
   expect stops(reader, :tour) == "to go 1 2 go"
 }
 
+test "the tour goes on to a word's next detour, however the student left the one before" {
+  var pages = Pages {}
+  pages.put_line(0.0, 0.0, "we are to go")
+  pages.put_line(0.0, 100.0, "1 a", 8.0)
+  pages.put_line(0.0, 110.0, "2 b", 8.0)
+  var reader = Reader(layout.analyze(pages.words))
+  reader.apply(:to_end, window)
+  reader.apply(each(:tour, take_note), window)
+  reader.apply(each(:forward(:screen), :leave_detour), window)
+  expect stops(reader, :tour) == "go 2 go"
+}
+
 test "whatever is done, a detour and a change of size keep the word" (commands: List<Command>) {
   var reader = with_detours(), left_from: Word? = none
   for command in commands {
