@@ -121,6 +121,7 @@ pub type Document {
   pub readonly usual_extent: Rect,
 }
   claim every detour in @detours { detour.anchor < @main.words.size }
+  claim every detour in @detours { detour.role is :margin or @main.anchors.has(detour.anchor) }
 
 // `word_count` is how many words the file has.
 pub fn Document.new(

@@ -1,7 +1,7 @@
 // What each key does, to the reading or to the help.
 import extra/tui { Key }
 import ./help
-import ./lens { Window }
+import ./lens { Place, Window }
 import ./reader { Command, Reader, Refusal }
 
 // `help` is the place in the list of keys, while that's open. `refusal` says why the last command
@@ -37,6 +37,17 @@ pub fn App.press(edit self, key: Key, window: Window) -> Bool {
     @reader.visit is none and @reader.main_place == was.main_place
   }
 
+  // In the main text, Space and Tab pass over only letters that were on the screen, and say that
+  // it's the end only if the rest of it was.
+  claim every passed: Place {
+    if key is :char(' ') | :tab
+        and old @help is none
+        and was.visit is none
+        and passed.is_between(was.main_place, @read_to()) {
+      lens.screen_shows(was.screen(window), was.document.main, passed)
+    }
+  }
+
   // Only Enter, Tab and m lead off the main text.
   claim if was.visit is none and key is not (:enter | :tab | :char('m')) { @reader.visit is none }
 
@@ -54,6 +65,14 @@ pub fn App.press(edit self, key: Key, window: Window) -> Bool {
   }
 
   true
+}
+
+spec fn App.read_to(self) -> Place {
+  if @refusal is some(:at_end) {
+    Place { word: @reader.document.main.words.size }
+  } else {
+    @reader.main_place
+  }
 }
 
 pub fn App.toggle_help(edit self) {

@@ -1,0 +1,158 @@
+// Reads generated readings from end to end. The proofs say that nothing is missed, and these add
+// that it's all in order, that nothing is there twice, and that no key panics.
+import ./blocks { Block, Line }
+import ./document { Detour, Document, Passage, Role }
+import ./font { Glyph }
+import ./geometry { Rect }
+import ./words { Word }
+
+type Letters = Int where 1 <= it <= 12
+type Paragraph = List<Letters> where 1 <= it.size <= 5
+type Paragraphs = List<Paragraph> where 1 <= it.size <= 3
+
+// The anchor counts round the main text, so that several are often at one word.
+data Aside { role: Role, anchor: u8, text: Paragraphs }
+type Asides = List<Aside> where it.size <= 5
+
+type Columns = Int where 16 <= it <= 120
+type Rows = Int where 5 <= it <= 25
+type Enlargements = Int where 0 <= it <= 3
+
+data Setting {
+  main: Paragraphs,
+  asides: Asides,
+  columns: Columns,
+  rows: Rows,
+  enlargements: Enlargements,
+}
+
+const nowhere = Rect { left: 0.0, top: 0.0, right: 1.0, bottom: 1.0 }
+const alphabet = "abcdefghijklmnopqrstuvwxyzWMé½0123456789"
+
+// Each word starts at another letter of the alphabet, and each paragraph is on a page of its own.
+fn passage_of(paragraphs: Paragraphs, edit count: Size) -> Passage {
+  letters = alphabet.repeat(2).char_list()
+  var parts = List<Block>()
+  for page, lengths in paragraphs {
+    var line = List<Word>()
+    for length in lengths {
+      text = letters[count % 40..][..length].map(char => "{char}").join("")
+      line.push(Word { id: count, page, rect: nowhere, text })
+      count += 1
+    }
+
+    parts.push(Block([Line(line)]))
+  }
+
+  Passage(parts)
+}
+
+fn Setting.window(self) -> Window { Window { columns: @columns, rows: @rows } }
+
+fn Setting.open(self) -> App {
+  var count: Size = 0, detours = List<Detour>()
+  main = passage_of(@main, edit count)
+  for aside in @asides {
+    passage = passage_of(aside.text, edit count)
+    detours.push(Detour { role: aside.role, passage, anchor: aside.anchor % main.words.size })
+  }
+
+  var app = App { reader: Reader(Document(count, main, detours, nowhere)) }
+  for _ in 0..@enlargements { _ = app.press(:char('+'), @window()) }
+  app
+}
+
+fn letters_of(passage: Passage) -> List<Glyph> {
+  passage.words.flat_map(word => font.spell(word.text))
+}
+
+// Without the cues.
+fn App.letters_shown(self, window: Window) -> List<Glyph> {
+  cues = font.spell("►∎")
+  @reader.screen(window)
+    .flat_map(row => row.flat_map(piece => piece.glyphs))
+    .filter(glyph => not cues.has(glyph))
+}
+
+test "Space shows each letter of the main text once, in order, and no other" (setting: Setting) {
+  var app = setting.open(), seen = List<Glyph>()
+  while app.refusal is not some(:at_end) {
+    seen.append(app.letters_shown(setting.window()))
+    _ = app.press(:char(' '), setting.window())
+  }
+
+  expect seen == letters_of(app.reader.document.main)
+}
+
+// A detour, the word that the student left for it, and the letters that they saw there.
+data Trip { detour: Size, from: Size, letters: List<Glyph> = [] }
+
+test "Tab shows those too, and each footnote and sidebar once, at its word" (setting: Setting) {
+  window = setting.window()
+  var app = setting.open(), main = List<Glyph>(), trips = List<Trip>()
+  var last_screen: Place? = none, last_detour: Size? = none
+  while app.refusal is not some(:at_end) {
+    screen = app.reader.screen(window)[0][0].start
+    if app.reader.visit is some(visit) {
+      if last_detour != some(visit.detour) {
+        trips.push(Trip { detour: visit.detour, from: app.reader.main_place.word })
+      }
+
+      trips[trips.size - 1].letters.append(app.letters_shown(window))
+    } else if last_screen != some(screen) {
+      // Tab stays on a screen to stop at a detour's word, and comes back to it afterward.
+      main.append(app.letters_shown(window))
+      last_screen = screen
+    }
+
+    last_detour = app.reader.visit?.detour
+    _ = app.press(:tab, window)
+  }
+
+  var expected = List<Trip>()
+  for index, detour in app.reader.document.detours {
+    if detour.role is not :margin {
+      expected.push(Trip {
+        detour: index,
+        from: detour.anchor,
+        letters: letters_of(detour.passage),
+      })
+    }
+  }
+
+  expect main == letters_of(app.reader.document.main) and trips == expected
+}
+
+const all_keys: List<Key> = [
+  :char(' '),
+  :char('b'),
+  :tab,
+  :right,
+  :left,
+  :down,
+  :up,
+  :char(']'),
+  :char('['),
+  :char('n'),
+  :char('p'),
+  :home,
+  :end,
+  :enter,
+  :char('m'),
+  :escape,
+  :char('+'),
+  :char('-'),
+]
+
+test "whichever keys are pressed, and however the window changes, the word is on the screen" (
+  setting: Setting,
+  presses: List<(u8, Columns, Rows)>,
+) {
+  var app = setting.open()
+  for (key, columns, rows) in presses {
+    window = Window { columns, rows }
+    expect app.press(all_keys[key % all_keys.size], window)
+    place = app.reader.place()
+    expect app.reader.screen(window).any(row => row.any(piece => piece.start.word == place.word))
+  }
+}
