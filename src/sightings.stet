@@ -11,8 +11,9 @@ const least_margin = 4.0
 type Side = top | bottom | left | right
 
 // What stays the same from page to page. If `number_offset` isn't none, `text` leaves out a number
-// that's this much more than the page's.
-data Pattern { side: Side, text: Text, number_offset: Int? }
+// that's this much more than the page's. It's frozen so that grouping the sightings doesn't copy
+// it.
+data Pattern { side: Side, text: Frozen<Text>, number_offset: Int? }
 
 // `depth` is how far down or across the page it is, whichever leads into its margin.
 data Sighting { id: BlockId, pattern: Pattern, depth: F64 }
@@ -110,10 +111,11 @@ fn is_beyond(rect: Rect, area: Rect, side: Side) -> Bool {
 // The block's exact text, and its text with each number in turn taken as the page's.
 fn patterns_of(block: Block, side: Side, page_number: Size, body_size: F64) -> List<Pattern> {
   claim every pattern in result { pattern.side == side }
-  claim result.first() == Pattern { side, text: unicode.lower(block.text()), number_offset: none }
+  claim result.first()
+    == Pattern { side, text: Frozen.of(unicode.lower(block.text())), number_offset: none }
 
   text = unicode.lower(block.text())
-  var patterns: List<Pattern> = [Pattern { side, text, number_offset: none }]
+  var patterns: List<Pattern> = [Pattern { side, text: Frozen.of(text), number_offset: none }]
 
   // A heading such as "Exercise 3" may count along with the pages.
   is_heading = block.is_larger_than(body_size) and text.chars.any(char => unicode.is_letter(char))
@@ -125,7 +127,7 @@ fn patterns_of(block: Block, side: Side, page_number: Size, body_size: F64) -> L
     end = start + run.size
     if run.parse_digits(10) is some(digits) and Size.of(digits) is some(number) {
       rest = "{text[..start]}#{text[end..]}"
-      patterns.push(Pattern { side, text: rest, number_offset: number - page_number })
+      patterns.push(Pattern { side, text: Frozen.of(rest), number_offset: number - page_number })
     }
 
     start = end

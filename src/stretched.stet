@@ -38,15 +38,7 @@ const line_support = 3
 fn join_stretched(pieces: [Line], tables: [Block], widest_gap: F64) -> (List<Line>, Outlines) {
   claim every id: Size { in_lines(result.0, id) == in_lines(pieces, id) }
 
-  var rows = cut_rows(rows_of(pieces, widest_stretch), pieces)
-
-  // This is a second look, since a table may also run across a gutter and hide the rest of it.
-  if not tables.is_empty() and rows.any(row => row.size > 1) {
-    var with_tables = pieces + lines_of(tables)
-    with_tables.sort_by(line => line.rect.top)
-    rows = cut_rows(rows, with_tables)
-  }
-
+  rows = cut_beside_tables(cut_rows(rows_of(pieces, widest_stretch), pieces), pieces, tables)
   outlines = Outlines(rows)
   var lines = rows.flat_map(row => lines_in(row, outlines, pieces, widest_gap))
   prove every id: Size { in_lines(lines, id) == in_rows(rows, id) } by {
@@ -173,6 +165,41 @@ fn cut_rows(rows: [List<Line>], pieces: [Line]) -> List<List<Line>> {
   }
 
   rows.flat_map(row => cut_at_gutters(row, pieces))
+}
+
+// This is a second look, since a table may also run across a gutter and hide the rest of it.
+fn cut_beside_tables(
+  take rows: List<List<Line>>,
+  pieces: [Line],
+  tables: [Block],
+) -> List<List<Line>> {
+  claim every id: Size { in_rows(result, id) == in_rows(old rows, id) }
+
+  edges = tables.map(block => around(block.lines.map(line => line.rect)))
+  if edges.is_empty() or not rows.any(row => has_gap_along(row, edges)) { return rows }
+
+  var with_tables = pieces + lines_of(tables), parts = List<List<Line>>()
+  with_tables.sort_by(line => line.rect.top)
+  for index, row in take rows {
+    invariant every id: Size { in_rows(parts, id) == in_rows((old rows)[..index], id) }
+
+    if has_gap_along(row, edges) {
+      parts.append(cut_at_gutters(row, with_tables))
+    } else {
+      parts.push(row)
+    }
+  }
+
+  parts
+}
+
+fn has_gap_along(row: [Line], edges: [Rect]) -> Bool {
+  distance = alignment * row[0].size
+  gaps_in(row).any(
+    gap => edges.any(
+      edge => is_near(gap.left, edge.right, distance) or is_near(gap.right, edge.left, distance)
+    )
+  )
 }
 
 fn cut_at_gutters(row: [Line], pieces: [Line]) -> List<List<Line>> {
