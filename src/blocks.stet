@@ -87,7 +87,6 @@ pub fn Block.rows(self) -> List<Block> {
   for row, start in @row_starts {
     spec done = @row_starts.get(row) else @lines.size
 
-    invariant done <= @lines.size
     invariant every id: Size { in_blocks(rows, id) == in_lines(@lines[..done], id) }
 
     rows.push(Block(@lines[start..(@row_starts.get(row + 1) else @lines.size)]))

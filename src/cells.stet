@@ -23,12 +23,9 @@ pub fn Block.cells(self, is_set_aside: Bool, are_parted: fn(Rect, Rect) -> Bool)
   var cells = List<Cell>()
   is_paragraph = @lines.any(line => line.end_of_cell(0) == line.words.size and is_long(line))
   for index, line in @lines {
-    invariant every id: Size { in_cells(cells, id) == in_lines(@lines[..index], id) }
-
     is_whole = is_paragraph and @may_be_stretched(index)
     var start = 0
     while start < line.words.size {
-      invariant 0 <= start <= line.words.size
       invariant every id: Size {
         in_cells(cells, id) == in_lines(@lines[..index], id) + in_words(line.words[..start], id)
       }

@@ -24,7 +24,7 @@ pub proof fn sum_by_group<T: Copy>(groups: [List<T>], items: [T], weight: fn(T) 
   permutation_sum(joined, items, weight)
 }
 
-pub proof fn count_by_group<T: Copy>(groups: [List<T>], item: T) {
+proof fn count_by_group<T: Copy>(groups: [List<T>], item: T) {
   claim groups.flat_map(group => group).count_of(item) == groups.sum(group => group.count_of(item))
 }
 

@@ -1,6 +1,5 @@
 // A reading, laid out for the student to move through.
 import ./blocks { Block, in_blocks, in_words }
-import ./clusters
 import ./geometry { Rect, around }
 import ./words { Word }
 
@@ -186,23 +185,13 @@ fn has_each_word_once(word_count: Size, main: Passage, detours: [Detour]) -> Boo
   expected = List.filled_by(word_count, id => Size(id))
   prove every id: Size {
     ids.count_of(id) == in_words(main.words, id) + in_detours(detours, id)
-  } by {
-    clusters.count_by_group(detours.map(detour => detour.passage.ids()), id)
   }
 
-  prove every id: Size { expected.count_of(id) == Int(id < word_count) } by {
-    count_in_range(expected, id)
-  }
+  prove every id: Size { expected.count_of(id) == Int(id < word_count) }
 
   prove if hold_each_word_once(word_count, main, detours) { is_permutation(ids, expected) }
 
   ids.sorted() == expected
-}
-
-proof fn count_in_range(ids: [Size], id: Size) {
-  require every index, each in ids { each == index }
-
-  claim ids.count_of(id) == Int(id < ids.size)
 }
 
 fn Passage.ids(self) -> List<Size> {

@@ -96,8 +96,13 @@ fn add_notes(edit notes: List<Footnote>, block: Block, follows_note: Bool) {
 
     if not is_new { continue }
 
-    if index > 0 { add_to_last(edit notes, block.lines[start..index]) }
+    // The prover is slow without this.
+    prove every id: Size {
+      in_lines(block.lines[..index], id)
+        == in_lines(block.lines[..start], id) + in_lines(block.lines[start..index], id)
+    }
 
+    if index > 0 { add_to_last(edit notes, block.lines[start..index]) }
     notes.push(Footnote { mark, blocks: [] })
     start = index
   }

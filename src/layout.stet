@@ -88,9 +88,6 @@ pub fn analyze(words: [Word]) -> Document {
   spec all = pages
   for index, page in take pages {
     invariant every id: Size { in_layouts(layouts, id) == in_pages(all[..index], id) }
-    invariant every id: Size {
-      in_margins(layouts, id) <= in_chosen(all[..index], skipped, id)
-    }
 
     invariant every id: Size {
       if is_in_no_table(id) {
@@ -274,13 +271,7 @@ fn blocks_outside(parts: [Block], taken: Set<Size>) -> List<Block> {
   }
 
   var found = List<Block>()
-  for index, block in parts {
-    invariant every id: Size {
-      in_blocks(found, id) == if taken.has(id) { 0 } else { in_blocks(parts[..index], id) }
-    }
-
-    found.append(blocks_of(words_outside([block], taken)))
-  }
+  for block in parts { found.append(blocks_of(words_outside([block], taken))) }
 
   found
 }
@@ -288,8 +279,6 @@ fn blocks_outside(parts: [Block], taken: Set<Size>) -> List<Block> {
 fn words_outside(parts: [Block], taken: Set<Size>) -> List<Word> {
   claim every id: Size {
     in_words(result, id) == if taken.has(id) { 0 } else { in_blocks(parts, id) }
-  } by {
-    blocks.sum_of_joined(parts, block => block.words(), word => Int(word.id == id))
   }
 
   parts.flat_map(block => block.words()).filter(word => not taken.has(word.id))

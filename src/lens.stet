@@ -123,12 +123,6 @@ fn pieces_of(passage: Passage, word: Size, width: Size) -> List<Piece> {
 
   glyphs = font.spell(passage.words[word].text)
   var pieces = cut(word, glyphs, width), cues = List<Glyph>()
-  prove every place: Place {
-    if place.word == word and letter_at(passage, place) is some(glyph) {
-      glyphs.get(place.letter) == glyph
-    }
-  }
-
   if passage.anchors.has(word) { cues.push(detour_cue) }
   if word == passage.words.size - 1 { cues.push(end_cue) }
   if not cues.is_empty() {
@@ -152,9 +146,6 @@ fn cut(word: Size, glyphs: [Glyph], width: Size) -> List<Piece> {
 
   var pieces = List<Piece>(), start = 0
   while start < glyphs.size {
-    invariant 0 <= start <= glyphs.size and are_cut_from(pieces, word, glyphs, start)
-    invariant every piece in pieces { piece.width() <= width }
-
     rest = glyphs[start..]
     is_cut = count_fitting(rest, width) < rest.size
     count = if is_cut { count_fitting(rest, width - hyphen.size - 1) } else { rest.size }
@@ -178,8 +169,6 @@ fn count_fitting(glyphs: [Glyph], width: Int) -> Size {
 
   var used = 1
   for index, glyph in glyphs {
-    invariant used == dots_across(glyphs[..index]) and (index == 0 or used <= width)
-
     used += glyph.size + 1
     if used > width { return index }
   }
@@ -221,11 +210,6 @@ pub fn Wrapped.screen_starts(self) -> List<Place> {
 
   var starts = List<Place>()
   for index, row in @rows {
-    invariant every done in 0..index {
-      if done % @rows_per_screen == 0 { starts.has(@rows[done][0].start) }
-    }
-
-    invariant are_in_order(starts)
     invariant every start in starts {
       every later in index..@rows.size { start.is_before(@rows[later][0].start) }
     }

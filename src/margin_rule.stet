@@ -77,9 +77,6 @@ proof fn one_page_each(group: [Sighting], pages: [Page], series: Series) {
   if group.last() is some(last) {
     rest = group[..group.size - 1]
     one_page_each(rest, pages, series)
-    prove every index in 0..pages.size {
-      is_seen_on(group, index) == (is_seen_on(rest, index) or index == last.id.page)
-    }
 
     if last.id.page < pages.size {
       count_differs_at(

@@ -106,16 +106,10 @@ fn add_repeats(
   claim has_running(repeated, groups, pages, series, body_size)
 
   total = pages.count(page => series.has(page))
-  for index, group in groups {
+  for group in groups {
     invariant every id in old repeated { repeated.has(id) }
-    invariant every id in repeated {
-      (old repeated).has(id) or is_found_in(groups, id, pages, body_size)
-    }
-
-    invariant has_running(repeated, groups[..index], pages, series, body_size)
 
     found = repeats_in(group, pages, series, total, body_size)
-    prove every sighting in found { is_found_in(groups, sighting.id, pages, body_size) }
     repeated.extend(found.map(sighting => sighting.id))
   }
 }
@@ -157,7 +151,6 @@ fn count_pages(group: [Sighting], pages: [Page], series: Series) -> Int {
     invariant count
       == range_list(0, index).count(done => series.has(pages[done]) and is_seen_on(group, done))
 
-    prove seen_on.has(index) == is_seen_on(group, index)
     if series.has(page) and seen_on.has(index) { count += 1 }
   }
 

@@ -25,9 +25,7 @@ pub fn arrange(blocks: [Block], body_size: F64) -> List<Block> {
 
   ordered = in_order(tiles, body_size)
   prove is_permutation(ordered, tiles)
-  prove every tile in ordered { tile.index < blocks.size } by {
-    permutation_all(ordered, tiles, each => each.index < blocks.size)
-  }
+  prove every tile in ordered { tile.index < blocks.size }
 
   prove every id: Size {
     ordered.sum(tile => in_tile(tile, blocks, id)) == in_blocks(blocks, id)

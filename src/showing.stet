@@ -94,13 +94,7 @@ proof fn covering_rows_are_in_order(rows: [List<Piece>], passage: Passage, end: 
 
   if rows.size > 0 {
     last = rows.size - 1
-    prove row_covers(rows[last], passage, end)
-    prove every index in 0..last {
-      row_start(rows[..last], index + 1, rows[last][0].start) == row_start(rows, index + 1, end)
-    }
-
     covering_rows_are_in_order(rows[..last], passage, rows[last][0].start)
-    prove if last > 0 { rows[last - 1][0].start.is_before(rows[last][0].start) }
   }
 }
 
@@ -137,16 +131,12 @@ pub proof fn screen_shows_until_next(
   top = row - row % wrapped.rows_per_screen
   next = top + wrapped.rows_per_screen
   prove 0 <= top <= row <= shown_in and row < next
-  prove next % wrapped.rows_per_screen == 0
   if next <= shown_in {
     prove not wrapped.rows[next][0].start.is_before(wrapped.rows[row + 1][0].start)
-    prove from.is_before(wrapped.rows[next][0].start)
-    prove not target.is_before(wrapped.rows[next][0].start)
   }
 
   prove shown_in < next
   prove row_shows(wrapped.rows[shown_in], passage, target)
-  prove identical(wrapped.screen_at(from)[shown_in - top], wrapped.rows[shown_in])
 }
 
 spec fn dots_across(glyphs: [Glyph]) -> Int { 1 + glyphs.sum(glyph => glyph.size + 1) }

@@ -180,9 +180,7 @@ fn cut_beside_tables(
 
   var with_tables = pieces + lines_of(tables), parts = List<List<Line>>()
   with_tables.sort_by(line => line.rect.top)
-  for index, row in take rows {
-    invariant every id: Size { in_rows(parts, id) == in_rows((old rows)[..index], id) }
-
+  for row in take rows {
     if has_gap_along(row, edges) {
       parts.append(cut_at_gutters(row, with_tables))
     } else {
@@ -307,11 +305,7 @@ fn rows_of(pieces: [Line], widest: F64) -> List<List<Line>> {
   var rows =
     clusters.gather(pieces, piece => piece.rect, _ => 0.0, (a, b) => are_in_row(a, b, widest))
   proof grouped_lines(rows, pieces)
-  for edit row in rows {
-    invariant every id: Size { in_rows(rows, id) == in_lines(pieces, id) }
-
-    row.sort_by(piece => piece.rect.left)
-  }
+  for edit row in rows { row.sort_by(piece => piece.rect.left) }
 
   rows
 }

@@ -39,8 +39,6 @@ pub fn find(
 
   // The widest come first, so that a quotation's edges don't cut a part out of a table.
   for column in page_columns {
-    invariant every id: Size { in_blocks(found, id) <= in_cells(cells, id) }
-
     levels = column.levels(cells_outside(cells, found))
     found.append(tables_within(column, levels, page_columns))
   }
@@ -109,9 +107,7 @@ fn cells_of(parts: [Block], is_set_aside: Bool, page_columns: [Column]) -> List<
   claim every id: Size { in_cells(result, id) == in_blocks(parts, id) }
 
   var cells = List<Cell>()
-  for index, block in parts {
-    invariant every id: Size { in_cells(cells, id) == in_blocks(parts[..index], id) }
-
+  for block in parts {
     cells.append(
       block.cells(
         is_set_aside,
@@ -128,8 +124,6 @@ pub fn ids_in(tables: [Block]) -> Set<Size> {
 
   var ids = Set<Size>()
   for index, block in tables {
-    invariant every id: Size { ids.has(id) == (in_blocks(tables[..index], id) > 0) }
-
     for at, line in block.lines {
       invariant every id: Size {
         ids.has(id) == (in_blocks(tables[..index], id) + in_lines(block.lines[..at], id) > 0)

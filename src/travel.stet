@@ -26,9 +26,6 @@ pub fn forward(passage: Passage, from: Place, step: Step, window: Window, zoom: 
   stretch = stretch_at(passage, from.word, step)
   stops = stops_in(passage, stretch, step, window, zoom)
   next = stops.first_where(stop => from.is_before(stop)) else Place { word: stretch.end }
-  prove if step is :screen {
-    every stop in stops { not from.is_before(stop) or not stop.is_before(next) }
-  }
 
   prove if step is :screen { passage.block_at(stretch.start) == stretch } by {
     document.is_in_one_block(passage, from.word, stretch.start)
@@ -39,7 +36,6 @@ pub fn forward(passage: Passage, from: Place, step: Step, window: Window, zoom: 
       screen_shows(lens.screen_of(passage, from, window, zoom), passage, passed)
     }
   } by {
-    prove lens.wrap(passage, stretch, window, zoom).is_one_screen(from, passed)
     lens.screen_shows_until_next(
       lens.wrap(passage, stretch, window, zoom),
       passage,

@@ -29,8 +29,6 @@ pub fn parse(contents: Str) -> List<Word> {
 
   var words = List<Word>()
   for row in csv.decode<Row>(contents, ',', csv.RecordOptions { trim_cells: true }) {
-    invariant is_numbered(words, words.size)
-
     text = unicode.trim(row.text)
     if text.is_empty() { continue }
 
