@@ -1,4 +1,6 @@
 // Works out a whole reading's layout from its words.
+part layout_tally
+
 import ./blocks { Block, extent, in_blocks, in_lines, in_stacks, in_words, is_numbered }
 import ./document {
   Detour, Document, Passage, Role, hold_each_word_once, in_detours, in_margin_text,
@@ -17,46 +19,6 @@ import ./words { Word }
 data Aside { role: Role, blocks: List<Block>, anchor_id: Size? }
 
 data PageLayout { main: List<Block>, asides: List<Aside> }
-
-spec fn in_asides(asides: [Aside], id: Size) -> Int {
-  asides.sum(aside => in_blocks(aside.blocks, id))
-}
-
-spec fn in_layout(page: PageLayout, id: Size) -> Int {
-  in_blocks(page.main, id) + in_asides(page.asides, id)
-}
-
-spec fn in_layouts(pages: [PageLayout], id: Size) -> Int { pages.sum(page => in_layout(page, id)) }
-
-spec fn in_pages(pages: [Page], id: Size) -> Int {
-  claim result >= 0
-
-  pages.sum(page => in_blocks(page.blocks, id))
-}
-
-// How many times the word is in one of the blocks that `chosen` names.
-spec fn in_chosen(pages: [Page], chosen: Set<BlockId>, id: Size) -> Int {
-  range_list(0, pages.size).sum(index => in_chosen_on(pages[index].blocks, index, chosen, id))
-}
-
-spec fn in_chosen_on(parts: [Block], page: Int, chosen: Set<BlockId>, id: Size) -> Int {
-  range_list(0, parts.size)
-    .sum(block => if is_chosen(chosen, page, block) { in_lines(parts[block].lines, id) } else { 0 })
-}
-
-spec fn is_chosen(chosen: Set<BlockId>, page: Int, block: Int) -> Bool {
-  0 <= page <= Size.largest()
-    and 0 <= block <= Size.largest()
-    and chosen.has(BlockId { page, block })
-}
-
-spec fn in_margins(pages: [PageLayout], id: Size) -> Int {
-  pages.sum(page => in_role(page.asides, :margin, id))
-}
-
-spec fn is_in_no_table(id: Size) -> Bool {
-  every tables.find(_, _, _, _) returned found { in_blocks(found, id) == 0 }
-}
 
 // The words may come in any order.
 pub fn analyze(words: [Word]) -> Document {
@@ -236,21 +198,6 @@ fn rows_of(main: [Block]) -> List<Block> {
   }
 
   main.flat_map(block => block.rows())
-}
-
-spec fn in_role(asides: [Aside], role: Role, id: Size) -> Int {
-  claim result >= 0
-
-  asides.sum(aside => if aside.role == role { in_blocks(aside.blocks, id) } else { 0 })
-}
-
-proof fn count_by_role(asides: [Aside]) {
-  claim every id: Size {
-    in_asides(asides, id)
-      == in_role(asides, :footnote, id)
-        + in_role(asides, :sidebar, id)
-        + in_role(asides, :margin, id)
-  }
 }
 
 fn PageLayout.blocks_in(self, role: Role) -> List<Block> {
