@@ -105,6 +105,26 @@ test "a table's edge still shows the gutter, when the rest of the page is laid o
   expect reading_of(pages).starts_with("Wa Wb Wc | a b c d e f | Aa Ba")
 }
 
+test "a river that runs just before a gutter doesn't hide it" {
+  var pages = Pages {}
+  pages.put_column(0.0, 438.0, 40.0, 3, "W")
+  for index, edges in [
+    "0-39 57-97 115-127 145-172 190-210 228-248 266-301 319-330 348-377 395-438",
+    "0-40 58-84 102-114 132-171 189-210 228-261 279-314 332-358 376-391 409-438",
+    "0-28 46-59 77-118 136-170 188-210 228-257 275-312 330-361 379-403 421-438",
+    "0-25 43-74 92-114 132-171 189-210 228-241 259-298 316-326 344-367 385-395 413-438",
+    "0-40 58-79 97-137 155-169 187-210 228-259 277-318 336-370 388-438",
+    "0-42 60-80 98-127 145-172 190-210",
+    "0-16 34-76 94-108 126-146 164-210",
+    "0-13 31-44 62-88 106-117 135-158 176-210",
+  ] {
+    for word in edges.words() { pages.put_measured(100.0 + 12.0 * F64(index), "word {word}") }
+  }
+
+  expect layout.analyze(pages.words).main.words
+    == pages.words.sorted_by(word => word.rect.left > 210.0)
+}
+
 // Short lines, at the same height in two columns of 216 that have paragraphs above and below. Each
 // default is the last value that still makes them a table.
 data ShortLines {

@@ -242,8 +242,9 @@ fn gutter_support(row: [Line], index: Size, pieces: [Line]) -> (Int, Int) {
     if is_near(piece.rect.left, gap.right, alignment * size) { right += weight }
   }
 
-  // Lines that start this near the row's own start may just be indented.
-  is_at_indent = gap.right - row[0].rect.left <= deepest_indent * size
+  // Lines that start this near the row's own start may just be indented, unless many end along the
+  // gap too. Then a river may have cut the row just before its gutter.
+  is_at_indent = gap.right - row[0].rect.left <= deepest_indent * size and left < firm_support
   (left, if is_at_indent { right / 2 } else { right })
 }
 
