@@ -190,3 +190,12 @@ test "short lines in two columns are read across only if they meet every part of
     expect not near_miss.are_read_across()
   }
 }
+
+test "a line that sticks out into the gutter doesn't join the columns" {
+  var pages = Pages {}
+  pages.put_column(0.0, 225.0, 100.0, 3, "L")
+  pages.put_measured(136.0, "see 0-20, https://example.org 23-228")
+  pages.put_column(0.0, 225.0, 148.0, 3, "M")
+  pages.put_column(235.0, 460.0, 100.0, 7, "R")
+  expect reading_of(pages) == "La Lb Lc see https://example.org Ma Mb Mc | Ra Rb Rc Rd Re Rf Rg"
+}
