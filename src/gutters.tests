@@ -28,13 +28,27 @@ fn Sheet.expect_read_down(self, lines: (Int, Int), add: fn(edit Pages, Int, Int)
   expect layout.analyze(pages.words.reversed()).main.words == pages.words
 }
 
+// Adds `count` full lines, from `top` down.
+fn put_prose(
+  edit pages: Pages,
+  edit rng: random.Rng,
+  left: Int,
+  top: Int,
+  width: Int,
+  count: Int,
+  is_justified: Bool,
+) {
+  choices = vocabulary.words().list()
+  text = List.filled_by(width * (count + 1) / 8, _ => choices[rng.below(choices.size)]).join(" ")
+  start = pages.words.size
+  _ = pages.put(F64(left), F64(top), F64(width), text, Type { is_justified, is_proportional: true })
+  pages.words.retain(word => word.id < start or word.rect.top < F64(top + 12 * count - 1))
+}
+
 fn Sheet.expect_prose_read_down(self, lines: (Int, Int), is_justified: Bool, seed: u64) {
   var rng = random.new(seed)
-  choices = vocabulary.words().list()
   @expect_read_down(lines, (edit pages, left, count) => {
-    text = List.filled_by(20 * count + 20, _ => choices[rng.below(choices.size)]).join(" ")
-    _ = pages.put(F64(left), 100.0, F64(@width), text, Type { is_justified, is_proportional: true })
-    pages.words.retain(word => word.rect.left < F64(left) or word.rect.top < F64(99 + 12 * count))
+    put_prose(edit pages, edit rng, left, 100, @width, count, is_justified)
   })
 }
 
@@ -198,4 +212,31 @@ test "a line that sticks out into the gutter doesn't join the columns" {
   pages.put_column(0.0, 225.0, 148.0, 3, "M")
   pages.put_column(235.0, 460.0, 100.0, 7, "R")
   expect reading_of(pages) == "La Lb Lc see https://example.org Ma Mb Mc | Ra Rb Rc Rd Re Rf Rg"
+}
+
+type LongColumn = Int where 8 <= it <= 20
+type Share = Int where 0 <= it <= 99
+
+// The last word of `row` in the left column goes `share` percent of the way across the gutter.
+data Overrun { row: u8, share: Share }
+type Overruns = List<Overrun> where it.size <= 2
+
+test "columns are read down, whichever lines stick out into their gutter, and however far" (
+  sheet: Sheet,
+  lines: (LongColumn, LongColumn),
+  overruns: Overruns,
+  is_justified: Bool,
+  seed: u64,
+) {
+  var rng = random.new(seed)
+  sheet.expect_read_down(lines, (edit pages, left, count) => {
+    put_prose(edit pages, edit rng, left, 100, sheet.width, count, is_justified)
+    if left > 0 { return }
+
+    for overrun in overruns {
+      top = F64(100 + 12 * (overrun.row % count))
+      edit last = pages.words.last_where(word => word.rect.top == top) else panic("it has words")
+      last.rect.right = F64(sheet.width) + F64(sheet.gutter * overrun.share) / 100.0
+    }
+  })
 }
