@@ -22,6 +22,7 @@
 ### Layout
 - Text runs from left to right.
 - A gutter has to be wider than 0.8 times the size of the type.
+- A line may stick out into a gutter, short of the next column, if three pairs of lines of about one width show that gutter. What's level with it in the next column has to begin at that column's edge.
 - A stretched line ends at its column's right edge, and may be indented by four times the size of the type. One unbroken line shows how wide a column is, and so do three stretched ones.
 - Rows that have their gaps in the same places aren't stretched lines, unless each is evenly spaced and fills the column. Even then they aren't if three line up, or if two are the same and have white space above and below. So stretched lines that line up like that by chance may be taken for a table.
 - A gutter is known by the lines that line up along it. It may be missed only if a column beside it has at most three lines, and their spaces are stretched to more than 0.8 times the size of the type. Beside more lines, it's read across only where both columns' gaps line up by chance and fit the rule for a table.

@@ -1,7 +1,7 @@
 // Groups a page's words into lines and blocks, by the white space between them.
 //
 // Distances here are multiples of the size of the type, so the file's unit doesn't matter.
-part cells, strays, stretched, tally
+part cells, crossings, strays, stretched, tally
 
 import ./clusters
 import ./geometry { Rect, around, gap_between, median }
@@ -133,7 +133,7 @@ pub fn find(words: [Word], tables: [Block] = []) -> List<Block> {
 
   pieces = find_pieces(words)
   widest_gap = usual_leading(pieces) + paragraph_gap
-  (lines, outlines) = join_stretched(pieces, tables, widest_gap)
+  (lines, outlines) = find_lines(pieces, tables, widest_gap)
   stacks = clusters.gather(
     lines,
     line => line.rect,
@@ -142,6 +142,20 @@ pub fn find(words: [Word], tables: [Block] = []) -> List<Block> {
   )
   proof grouped_lines(stacks, lines)
   rejoin_strays(stacks.map(stack => block_of(stack)), lines)
+}
+
+fn find_lines(pieces: [Line], tables: [Block], widest_gap: F64) -> (List<Line>, Outlines) {
+  claim every id: Size { in_lines(result.0, id) == in_lines(pieces, id) }
+
+  (joined, outlines) = join_stretched(pieces, tables, widest_gap)
+  gutters = find_gutters(joined)
+  count = joined.size
+  lines = cut_overruns(joined, gutters, widest_gap)
+  if lines.size == count { return (lines, outlines) }
+
+  // A stretched line can't be put together while one of its pieces is joined to the next column.
+  (rejoined, new_outlines) = join_stretched(lines, tables, widest_gap)
+  (cut_overruns(rejoined, gutters, widest_gap), new_outlines)
 }
 
 // A *piece* is a run of words with ordinary spaces between them. It's usually a whole line, but a

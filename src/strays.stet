@@ -67,11 +67,15 @@ fn is_drop_cap(label: Block, host: Block) -> Bool {
     and text.chars.all(char => unicode.is_letter(char))
 }
 
-// Whether `scrap` is one line that carries on a line of `host`, after a gap that isn't a gutter.
+// Whether `scrap` is one line that fills a hole in a line of `host`, or carries it on after a gap
+// that isn't a gutter.
 fn is_rest_of_line(scrap: Block, host: Block, pieces: [Line]) -> Bool {
   [piece] = scrap.lines else return false
   line = host.lines.first_where(each => each.rect.is_level_with(piece.rect)) else return false
   if line.rect.gap_across(piece.rect) > stray_reach * line.size { return false }
+
+  is_within = line.rect.left < piece.rect.left and piece.rect.right < line.rect.right
+  if is_within and have_same_size(line, piece) { return true }
 
   gap = gap_between(line.rect, piece.rect)
   reach = bridge_reach * line.size

@@ -170,17 +170,19 @@ fn is_band_between(above: Level, below: Level) -> Bool {
   above.rect.gap_down(below.rect) >= least_band * min(above.cells[0].size, below.cells[0].size)
 }
 
-// Whether a gutter goes on above or below the run, with a column of text on each side of it.
+// Whether a gutter goes on above or below the run, with a column of text on each side of it. Any
+// width will do, since a line may stick out into it.
 fn is_between_columns(run: Run, levels: [Level]) -> Bool {
   [-1, 1].any(step => {
     var text = levels[run.start..run.end].flat_map(level => level.running_on)
-    var strips = merged(text + copy run.strips, run.size)
+    var strips =
+      merged(text + levels[run.start..run.end].flat_map(level => level.word_rects()), 0.0)
     var index = if step < 0 { run.start - 1 } else { run.end }
     while levels.get(index) is some(level) {
-      strips = merged(strips + level.cells.map(cell => cell.rect), run.size)
+      strips = merged(strips + level.cells.map(cell => cell.rect), 0.0)
       if strips.size < 2 { break }
 
-      text = merged(text + level.running_on, run.size)
+      text = merged(text + level.running_on, 0.0)
       if strips.count(strip => text.any(rect => rect.gap_across(strip) < 0.0)) >= 2 { return true }
       index += step
     }

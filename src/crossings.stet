@@ -1,0 +1,123 @@
+// A single line that reaches across a gutter would make one block of two columns. This part knows
+// the gutter by the page's other lines, which are side by side.
+//
+// `lines` are all of the page's, from the top down. `widest_gap` is the most that's between two
+// lines of a block.
+part of blocks
+
+// It takes this many pairs of lines to show a gutter.
+const least_pairs = 3
+
+// The shorter line of a pair is at least this share of the longer. A box beside the text is less.
+const pair_share = 0.75
+
+// The white space from the end of one column to the start of the next.
+data Gutter { left: F64, right: F64, size: F64 }
+
+// From left to right. Indented lines may show a second, wider one in the same place.
+fn find_gutters(lines: [Line]) -> List<Gutter> {
+  gaps = lines.filter_map(line => gap_to_pair(line, lines)).sorted_by(gap => gap.right)
+  var gutters = List<Gutter>(), rest = gaps[..]
+  while rest.first() is some(first) {
+    count = rest.partition_point(gap => gap.right - first.right <= 2.0 * slack * first.size)
+    if count >= least_pairs {
+      gutters.push(Gutter {
+        left: median(rest[..count].map(gap => gap.left)),
+        right: rest[count / 2].right,
+        size: first.size,
+      })
+    }
+
+    rest = rest[count..]
+  }
+
+  gutters
+}
+
+// The gap between `line` and the nearest like it at its left.
+fn gap_to_pair(line: Line, lines: [Line]) -> Gutter? {
+  if not is_long(line) { return none }
+
+  ends = lines_near(line, lines, 1.0)
+    .filter_map(left => if are_pair(left.rect, line.rect) { left.rect.right } else { none })
+  Gutter { left: try ends.max_by(end => end), right: line.rect.left, size: line.size }
+}
+
+fn are_pair(left: Rect, right: Rect) -> Bool {
+  left.right < right.left
+    and left.gap_down(right) < 0.0
+    and min(left.width(), right.width()) >= pair_share * max(left.width(), right.width())
+}
+
+fn Gutter.is_crossed_by(self, line: Line) -> Bool {
+  line.rect.left < @left and @right < line.rect.right
+}
+
+fn Gutter.ends_at(self, rect: Rect) -> Bool { is_near(rect.left, @right, slack * @size) }
+
+// A line that sticks out into a gutter may have been joined to the next column's. This cuts them
+// apart again, and returns the lines from the top down.
+fn cut_overruns(take lines: List<Line>, gutters: [Gutter], widest_gap: F64) -> List<Line> {
+  claim every id: Size { in_lines(result, id) == in_lines(old lines, id) }
+
+  cuts = lines.map(line => end_of_overrun(line, lines, gutters, widest_gap))
+  if cuts.all(cut => cut is none) { return lines }
+
+  var parts = List<Line>()
+  for index, line in lines {
+    invariant every id: Size { in_lines(parts, id) == in_lines(lines[..index], id) }
+
+    if cuts[index] is some(cut) {
+      parts.push(Line(line.words[..cut], line.stretches))
+      parts.push(Line(line.words[cut..], line.stretches))
+    } else {
+      parts.push(line)
+    }
+  }
+
+  // The line may reach into a third column, or be next to another like it.
+  parts.sort_by(line => (line.rect.top, line.rect.left))
+  cut_overruns(parts, gutters, widest_gap)
+}
+
+// The position in `line` of the word that begins the next column's text.
+fn end_of_overrun(line: Line, lines: [Line], gutters: [Gutter], widest_gap: F64) -> Size? {
+  for gutter in gutters {
+    if gutter.is_crossed_by(line)
+        and line.words.find_where(word => gutter.ends_at(word.rect)) is some(start)
+        and start > 0
+        and is_among_columns(line, gutter, lines, widest_gap) {
+      return start
+    }
+  }
+
+  none
+}
+
+// Text that's meant to run across may have a word at the column's edge by chance. But it has white
+// space around it, or more lines like itself.
+fn is_among_columns(line: Line, gutter: Gutter, lines: [Line], widest_gap: F64) -> Bool {
+  var in_columns = 0
+  for other in lines_near(line, lines, widest_gap + 1.0) {
+    if not are_neighbors(line, other, widest_gap) { continue }
+
+    if not gutter.is_crossed_by(other) {
+      in_columns += 1
+    } else if not other.words.any(word => gutter.ends_at(word.rect)) {
+      return false
+    }
+  }
+
+  in_columns >= 2 and lines_near(line, lines, gutter_reach).any(other => gutter.ends_at(other.rect))
+}
+
+fn lines_near(line: Line, lines: [Line], reach: F64) -> [Line] {
+  pieces_starting_in(lines, line.rect.top - reach * line.size, line.rect.bottom + reach * line.size)
+}
+
+// Whether one is close enough above the other for them to be in one block.
+fn are_neighbors(a: Line, b: Line, widest_gap: F64) -> Bool {
+  is_stacked(a, b)
+    and not a.rect.is_level_with(b.rect)
+    and a.rect.gap_down(b.rect) <= widest_gap * a.size
+}
