@@ -240,3 +240,11 @@ test "columns are read down, whichever lines stick out into their gutter, and ho
     }
   })
 }
+
+test "text across the columns doesn't join them, though it has no extra space below it" {
+  var pages = Pages {}
+  pages.put_column(0.0, 465.0, 64.0, 3, "W")
+  pages.put_column(0.0, 225.0, 100.0, 4, "L")
+  pages.put_column(240.0, 465.0, 100.0, 4, "R")
+  expect reading_of(pages) == "Wa Wb Wc | La Lb Lc Ld | Ra Rb Rc Rd"
+}
