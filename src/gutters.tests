@@ -248,3 +248,36 @@ test "text across the columns doesn't join them, though it has no extra space be
   pages.put_column(240.0, 465.0, 100.0, 4, "R")
   expect reading_of(pages) == "Wa Wb Wc | La Lb Lc Ld | Ra Rb Rc Rd"
 }
+
+type LinesAcross = Int where 0 <= it <= 3
+
+// The text above may end in a short line, which is over the left column alone.
+test "columns are read down, however close the text across them is, above or below" (
+  sheet: Sheet,
+  lines: (LongColumn, LongColumn),
+  across: (LinesAcross, LinesAcross),
+  ends_short: Bool,
+  is_justified: Bool,
+  seed: u64,
+) {
+  var pages = Pages {}, rng = random.new(seed), top = 12 * across.0
+  whole = F64(2 * sheet.width + sheet.gutter)
+  pages.put_column(0.0, whole, 0.0, across.0, "W")
+  if ends_short {
+    pages.put_line(0.0, F64(top), "as follows.")
+    top += 12
+  }
+
+  put_prose(edit pages, edit rng, 0, top, sheet.width, lines.0, is_justified)
+  put_prose(
+    edit pages,
+    edit rng,
+    sheet.width + sheet.gutter,
+    top,
+    sheet.width,
+    lines.1,
+    is_justified,
+  )
+  pages.put_column(0.0, whole, F64(top + 12 * max(lines.0, lines.1)), across.1, "V")
+  expect layout.analyze(pages.words.reversed()).main.words == pages.words
+}
