@@ -26,7 +26,7 @@
 - A stretched line ends at its column's right edge, and may be indented by four times the size of the type. One unbroken line shows how wide a column is, and so do three stretched ones.
 - Rows that have their gaps in the same places aren't stretched lines, unless each is evenly spaced and fills the column. Even then they aren't if three line up, or if two are the same and have white space above and below. So stretched lines that line up like that by chance may be taken for a table.
 - A gutter is known by the lines that line up along it. It may be missed only if a column beside it has at most three lines, and their spaces are stretched to more than 0.8 times the size of the type. Beside more lines, it's read across only where both columns' gaps line up by chance and fit the rule for a table.
-- A block ends at a gap that's wider than the page's usual one between lines, or where the size of the type changes. An indent alone doesn't end one. So text of the same size that runs across two columns needs extra space between it and them, or they become one block.
+- A block ends at a gap that's wider than the page's usual one between lines, or where the size of the type changes. An indent alone doesn't end one. A block that runs across columns also ends where they begin, if three pairs of lines of about one width show their gutter. With no extra space there, the line next to the columns may be read with them. Beside a narrower column, they all become one block.
 - Columns start afresh below text that crosses their gutter, or below a band of white space that's three times the size of the type.
 - A title may be centered on the page's main text, or on all of it with its sidebars and skipped text. An empty or very ragged last column moves that middle, so a short title above it may be read as a heading.
 - For a title, the columns have begun once there are three lines that are nearly a column wide and not in smaller type. Before that, a heading is still in its column if it's flush with text below it and with text above, which may be indented.

@@ -133,29 +133,36 @@ pub fn find(words: [Word], tables: [Block] = []) -> List<Block> {
 
   pieces = find_pieces(words)
   widest_gap = usual_leading(pieces) + paragraph_gap
-  (lines, outlines) = find_lines(pieces, tables, widest_gap)
+  (lines, outlines, gutters) = find_lines(pieces, tables, widest_gap)
   stacks = clusters.gather(
     lines,
     line => line.rect,
     line => widest_gap * line.size,
-    (upper, lower) => is_stacked(upper, lower) or ends_within_indent(upper, lower, outlines, lines),
+    (upper, lower) => (is_stacked(upper, lower)
+        or ends_within_indent(upper, lower, outlines, lines))
+      and not ends_column(upper, lower, lines, gutters, widest_gap)
+      and not ends_column(lower, upper, lines, gutters, widest_gap),
   )
   proof grouped_lines(stacks, lines)
   rejoin_strays(stacks.map(stack => block_of(stack)), lines)
 }
 
-fn find_lines(pieces: [Line], tables: [Block], widest_gap: F64) -> (List<Line>, Outlines) {
+fn find_lines(
+  pieces: [Line],
+  tables: [Block],
+  widest_gap: F64,
+) -> (List<Line>, Outlines, List<Gutter>) {
   claim every id: Size { in_lines(result.0, id) == in_lines(pieces, id) }
 
   (joined, outlines) = join_stretched(pieces, tables, widest_gap)
   gutters = find_gutters(joined)
   count = joined.size
   lines = cut_overruns(joined, gutters, widest_gap)
-  if lines.size == count { return (lines, outlines) }
+  if lines.size == count { return (lines, outlines, gutters) }
 
   // A stretched line can't be put together while one of its pieces is joined to the next column.
   (rejoined, new_outlines) = join_stretched(lines, tables, widest_gap)
-  (cut_overruns(rejoined, gutters, widest_gap), new_outlines)
+  (cut_overruns(rejoined, gutters, widest_gap), new_outlines, gutters)
 }
 
 // A *piece* is a run of words with ordinary spaces between them. It's usually a whole line, but a

@@ -121,3 +121,31 @@ fn are_neighbors(a: Line, b: Line, widest_gap: F64) -> Bool {
     and not a.rect.is_level_with(b.rect)
     and a.rect.gap_down(b.rect) <= widest_gap * a.size
 }
+
+// Whether `wide` runs across the columns, and `narrow` is the first or the last line of one.
+fn ends_column(
+  narrow: Line,
+  wide: Line,
+  lines: [Line],
+  gutters: [Gutter],
+  widest_gap: F64,
+) -> Bool {
+  if not crosses_any(wide, gutters) or crosses_any(narrow, gutters) { return false }
+
+  // A paragraph's short last line is narrow too, but it doesn't lead on to a pair of lines.
+  step = if narrow.rect.top > wide.rect.top { 1 } else { -1 }
+  var passed = narrow.rect, index = lines.partition_point(line => line.rect.top < narrow.rect.top)
+  while lines.get(index) is some(line) and line.rect.gap_down(passed) <= widest_gap * line.size {
+    if crosses_any(line, gutters) { return false }
+    if gap_to_pair(line, lines) is not none { return true }
+
+    passed = passed.joined(line.rect)
+    index += step
+  }
+
+  false
+}
+
+fn crosses_any(line: Line, gutters: [Gutter]) -> Bool {
+  gutters.any(gutter => gutter.is_crossed_by(line))
+}

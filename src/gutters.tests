@@ -253,7 +253,8 @@ type LinesAcross = Int where 0 <= it <= 3
 
 // The text above may end in a short line, which is over the left column alone.
 test "columns are read down, however close the text across them is, above or below" (
-  sheet: Sheet,
+  width: Width,
+  gutter: Gutter,
   lines: (LongColumn, LongColumn),
   across: (LinesAcross, LinesAcross),
   ends_short: Bool,
@@ -261,23 +262,15 @@ test "columns are read down, however close the text across them is, above or bel
   seed: u64,
 ) {
   var pages = Pages {}, rng = random.new(seed), top = 12 * across.0
-  whole = F64(2 * sheet.width + sheet.gutter)
+  whole = F64(2 * width + gutter)
   pages.put_column(0.0, whole, 0.0, across.0, "W")
   if ends_short {
     pages.put_line(0.0, F64(top), "as follows.")
     top += 12
   }
 
-  put_prose(edit pages, edit rng, 0, top, sheet.width, lines.0, is_justified)
-  put_prose(
-    edit pages,
-    edit rng,
-    sheet.width + sheet.gutter,
-    top,
-    sheet.width,
-    lines.1,
-    is_justified,
-  )
+  put_prose(edit pages, edit rng, 0, top, width, lines.0, is_justified)
+  put_prose(edit pages, edit rng, width + gutter, top, width, lines.1, is_justified)
   pages.put_column(0.0, whole, F64(top + 12 * max(lines.0, lines.1)), across.1, "V")
   expect layout.analyze(pages.words.reversed()).main.words == pages.words
 }
