@@ -95,20 +95,24 @@ fn end_of_overrun(line: Line, lines: [Line], gutters: [Gutter], widest_gap: F64)
 }
 
 // Text that's meant to run across may have a word at the column's edge by chance. But it has white
-// space around it, or more lines like itself.
+// space around it or more lines like itself, and the next column doesn't pass through it.
 fn is_among_columns(line: Line, gutter: Gutter, lines: [Line], widest_gap: F64) -> Bool {
-  var in_columns = 0
+  var in_columns = 0, is_next_to_column = false
   for other in lines_near(line, lines, widest_gap + 1.0) {
     if not are_neighbors(line, other, widest_gap) { continue }
 
     if not gutter.is_crossed_by(other) {
       in_columns += 1
+      if other.rect.left >= gutter.left { is_next_to_column = true }
     } else if not other.words.any(word => gutter.ends_at(word.rect)) {
       return false
     }
   }
 
-  in_columns >= 2 and lines_near(line, lines, gutter_reach).any(other => gutter.ends_at(other.rect))
+  tops = lines_near(line, lines, gutter_reach)
+    .filter_map(other => if gutter.ends_at(other.rect) { other.rect.top } else { none })
+  is_within_column = tops.any(top => top < line.rect.top) and tops.any(top => top > line.rect.top)
+  in_columns >= 2 and (is_within_column or (is_next_to_column and not tops.is_empty()))
 }
 
 fn lines_near(line: Line, lines: [Line], reach: F64) -> [Line] {

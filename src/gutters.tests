@@ -274,3 +274,13 @@ test "columns are read down, however close the text across them is, above or bel
   pages.put_column(0.0, whole, F64(top + 12 * max(lines.0, lines.1)), across.1, "V")
   expect layout.analyze(pages.words.reversed()).main.words == pages.words
 }
+
+test "a line between two short ones isn't cut, though a word of it begins where a column does" {
+  var pages = Pages {}
+  pages.put_measured(40.0, "first 0-100")
+  pages.put_measured(52.0, "one 0-237, line 240-465")
+  pages.put_measured(64.0, "last 0-100")
+  pages.put_column(0.0, 225.0, 100.0, 3, "L")
+  pages.put_column(240.0, 465.0, 100.0, 3, "R")
+  expect reading_of(pages) == "first one line last | La Lb Lc | Ra Rb Rc"
+}
