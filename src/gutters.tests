@@ -1,7 +1,7 @@
 // NOTES.md admits two cases in which a gutter is read across. These tests keep them that narrow.
 import random
 import ./layout
-import ./readings { reading_of }
+import ./readings { detours_of, reading_of, text_of }
 import ./typesetter { Pages, Type }
 
 // None is wider than five times the type's size, so in these columns no space is over three.
@@ -283,4 +283,19 @@ test "a line between two short ones isn't cut, though a word of it begins where 
   pages.put_column(0.0, 225.0, 100.0, 3, "L")
   pages.put_column(240.0, 465.0, 100.0, 3, "R")
   expect reading_of(pages) == "first one line last | La Lb Lc | Ra Rb Rc"
+}
+
+test "a quotation that two columns wrap around is a sidebar, and they're read down" {
+  var pages = Pages {}
+  pages.put_column(0.0, 225.0, 100.0, 4, "L")
+  pages.put_column(0.0, 150.0, 148.0, 5, "M")
+  pages.put_column(0.0, 225.0, 216.0, 4, "N")
+  pages.put_column(240.0, 465.0, 100.0, 2, "R")
+  pages.put_column(240.0, 465.0, 132.0, 2, "S")
+  pages.put_column(315.0, 465.0, 156.0, 5, "T")
+  pages.put_column(165.0, 300.0, 166.0, 2, "Q", 16.0)
+  reading = layout.analyze(pages.words)
+  expect text_of(reading)
+    == "La Lb Lc Ld Ma Mb Mc Md Me | Na Nb Nc Nd | Ra Rb | Sa Sb Ta Tb Tc Td Te"
+  expect detours_of(reading) == ["sidebar Qa Qb @Me"]
 }
