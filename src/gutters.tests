@@ -299,3 +299,39 @@ test "a quotation that two columns wrap around is a sidebar, and they're read do
     == "La Lb Lc Ld Ma Mb Mc Md Me | Na Nb Nc Nd | Ra Rb | Sa Sb Ta Tb Tc Td Te"
   expect detours_of(reading) == ["sidebar Qa Qb @Me"]
 }
+
+// It's over the middle of the gutter, and takes the place of the columns' lines from `first_row`
+// on.
+data Inset { first_row: InsetRow, lines: InsetLines, size: InsetSize, width: InsetWidth }
+type InsetRow = Int where 2 <= it <= 8
+type InsetLines = Int where 1 <= it <= 4
+type InsetSize = Int where 8 <= it <= 18
+type InsetWidth = Int where 60 <= it <= 200
+
+test "columns are read down, whatever they wrap around, and wherever their paragraphs end" (
+  inset: Inset,
+  gutter: Gutter,
+  breaks: (u8, u8),
+) {
+  var pages = Pages {}
+  inset_top = F64(12 * inset.first_row + 20)
+  inset_bottom = inset_top + F64(inset.lines * (inset.size + 2))
+  inset_left = F64(450 + gutter - inset.width) / 2.0
+  inset_right = inset_left + F64(inset.width)
+  for (left, last_row) in [(0.0, breaks.0), (F64(225 + gutter), breaks.1)] {
+    var top = 0.0
+    for row in 0..24 {
+      is_wrapped = inset_top - 20.0 < top < inset_bottom + 10.0
+      start = if is_wrapped and left > 0.0 { inset_right + 12.0 } else { left }
+      end = if is_wrapped and left == 0.0 { inset_left - 12.0 } else { left + 225.0 }
+      pages.put_column(start, end, top, 1, "L")
+      top += if row % 6 == last_row % 6 { 18.0 } else { 12.0 }
+    }
+  }
+
+  text = copy pages.words
+  pages.put_column(inset_left, inset_right, inset_top, inset.lines, "Q", F64(inset.size))
+  reading = layout.analyze(pages.words.reversed())
+  expect reading.main.words == text
+  expect reading.detours.map(detour => detour.passage.words) == [pages.words[text.size..]]
+}
