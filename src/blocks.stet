@@ -144,7 +144,7 @@ pub fn find(words: [Word], tables: [Block] = []) -> List<Block> {
       and not ends_column(lower, upper, lines, gutters, widest_gap),
   )
   proof grouped_lines(stacks, lines)
-  rejoin_strays(stacks.map(stack => block_of(stack)), lines)
+  rejoin_strays(stacks.map(stack => block_of(stack)), lines, gutters)
 }
 
 fn find_lines(

@@ -14,18 +14,27 @@ const pair_share = 0.75
 // The white space from the end of one column to the start of the next.
 data Gutter { left: F64, right: F64, size: F64 }
 
+// Two lines that are side by side, and alike.
+data Pair { left: Rect, right: Rect, size: F64 }
+
 // From left to right. Indented lines may show a second, wider one in the same place.
 fn find_gutters(lines: [Line]) -> List<Gutter> {
-  gaps = lines.filter_map(line => gap_to_pair(line, lines)).sorted_by(gap => gap.right)
-  var gutters = List<Gutter>(), rest = gaps[..]
+  pairs = lines.filter_map(line => pair_ending(line, lines)).sorted_by(pair => pair.right.left)
+  var gutters = List<Gutter>(), rest = pairs[..]
   while rest.first() is some(first) {
-    count = rest.partition_point(gap => gap.right - first.right <= 2.0 * slack * first.size)
+    count =
+      rest.partition_point(pair => pair.right.left - first.right.left <= 2.0 * slack * first.size)
     if count >= least_pairs {
-      gutters.push(Gutter {
-        left: median(rest[..count].map(gap => gap.left)),
-        right: rest[count / 2].right,
+      gutter = Gutter {
+        left: median(rest[..count].map(pair => pair.left.right)),
+        right: rest[count / 2].right.left,
         size: first.size,
-      })
+      }
+
+      // The white space beside a box may look like one, but most of the column's lines cross it.
+      across =
+        pairs.count(pair => gutter.is_crossed_by(pair.left) or gutter.is_crossed_by(pair.right))
+      if across < count { gutters.push(gutter) }
     }
 
     rest = rest[count..]
@@ -34,24 +43,24 @@ fn find_gutters(lines: [Line]) -> List<Gutter> {
   gutters
 }
 
-// The gap between `line` and the nearest like it at its left.
-fn gap_to_pair(line: Line, lines: [Line]) -> Gutter? {
+// `line`, and the nearest like it at its left.
+fn pair_ending(line: Line, lines: [Line]) -> Pair? {
   if not is_long(line) { return none }
 
-  ends = lines_near(line, lines, 1.0)
-    .filter_map(left => if are_pair(left.rect, line.rect) { left.rect.right } else { none })
-  Gutter { left: try ends.max_by(end => end), right: line.rect.left, size: line.size }
+  alike = lines_near(line, lines, 1.0)
+    .filter_map(other => if are_pair(other, line) { other.rect } else { none })
+  Pair { left: try alike.max_by(rect => rect.right), right: line.rect, size: line.size }
 }
 
-fn are_pair(left: Rect, right: Rect) -> Bool {
-  left.right < right.left
-    and left.gap_down(right) < 0.0
-    and min(left.width(), right.width()) >= pair_share * max(left.width(), right.width())
+fn are_pair(left: Line, right: Line) -> Bool {
+  (a, b) = (left.rect.width(), right.rect.width())
+  left.rect.right < right.rect.left
+    and left.rect.gap_down(right.rect) < 0.0
+    and have_same_size(left, right)
+    and min(a, b) >= pair_share * max(a, b)
 }
 
-fn Gutter.is_crossed_by(self, line: Line) -> Bool {
-  line.rect.left < @left and @right < line.rect.right
-}
+fn Gutter.is_crossed_by(self, rect: Rect) -> Bool { rect.left < @left and @right < rect.right }
 
 fn Gutter.ends_at(self, rect: Rect) -> Bool { is_near(rect.left, @right, slack * @size) }
 
@@ -83,7 +92,7 @@ fn cut_overruns(take lines: List<Line>, gutters: [Gutter], widest_gap: F64) -> L
 // The position in `line` of the word that begins the next column's text.
 fn end_of_overrun(line: Line, lines: [Line], gutters: [Gutter], widest_gap: F64) -> Size? {
   for gutter in gutters {
-    if gutter.is_crossed_by(line)
+    if gutter.is_crossed_by(line.rect)
         and line.words.find_where(word => gutter.ends_at(word.rect)) is some(start)
         and start > 0
         and is_among_columns(line, gutter, lines, widest_gap) {
@@ -101,7 +110,7 @@ fn is_among_columns(line: Line, gutter: Gutter, lines: [Line], widest_gap: F64) 
   for other in lines_near(line, lines, widest_gap + 1.0) {
     if not are_neighbors(line, other, widest_gap) { continue }
 
-    if not gutter.is_crossed_by(other) {
+    if not gutter.is_crossed_by(other.rect) {
       in_columns += 1
       if other.rect.left >= gutter.left { is_next_to_column = true }
     } else if not other.words.any(word => gutter.ends_at(word.rect)) {
@@ -134,14 +143,14 @@ fn ends_column(
   gutters: [Gutter],
   widest_gap: F64,
 ) -> Bool {
-  if not crosses_any(wide, gutters) or crosses_any(narrow, gutters) { return false }
+  if not crosses_any(wide.rect, gutters) or crosses_any(narrow.rect, gutters) { return false }
 
   // A paragraph's short last line is narrow too, but it doesn't lead on to a pair of lines.
   step = if narrow.rect.top > wide.rect.top { 1 } else { -1 }
   var passed = narrow.rect, index = lines.partition_point(line => line.rect.top < narrow.rect.top)
   while lines.get(index) is some(line) and line.rect.gap_down(passed) <= widest_gap * line.size {
-    if crosses_any(line, gutters) { return false }
-    if gap_to_pair(line, lines) is not none { return true }
+    if crosses_any(line.rect, gutters) { return false }
+    if pair_ending(line, lines) is not none { return true }
 
     passed = passed.joined(line.rect)
     index += step
@@ -150,6 +159,6 @@ fn ends_column(
   false
 }
 
-fn crosses_any(line: Line, gutters: [Gutter]) -> Bool {
-  gutters.any(gutter => gutter.is_crossed_by(line))
+fn crosses_any(rect: Rect, gutters: [Gutter]) -> Bool {
+  gutters.any(gutter => gutter.is_crossed_by(rect))
 }

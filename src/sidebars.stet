@@ -1,4 +1,5 @@
-// Finds a page's sidebars: text beside a column, where there isn't room for another column.
+// Finds a page's sidebars: text beside a column, where there isn't room for another column, and
+// text that two columns wrap around.
 //
 // It's the room that counts, and not the text's own width, since a heading or a list in an ordinary
 // column is narrow too.
@@ -12,8 +13,11 @@ pub const narrow_share = 0.75
 // The most white space between two blocks of one sidebar, in sizes of the body's type.
 const widest_gap = 2.5
 
+// Anything narrower, in the same unit, may be a table's cell or part of a formula.
+const narrowest_column = 8.0
+
 // A block, and what it could be.
-data Candidate { block: Block, is_squeezed: Bool, may_join: Bool }
+data Candidate { block: Block, is_squeezed: Bool, is_inset: Bool, may_join: Bool }
 
 spec fn in_candidates(candidates: [Candidate], id: Size) -> Int {
   candidates.sum(each => in_lines(each.block.lines, id))
@@ -26,7 +30,9 @@ pub fn take_from(edit page: List<Block>, usual_extent: Rect, body_size: F64) -> 
     in_blocks(page, id) + in_stacks(result, id) == in_blocks(old page, id)
   }
 
-  prose = page.filter(block => is_prose(block, body_size))
+  prose = page.filter(
+    block => is_prose(block, body_size) and not is_inset_in(block.rect, page, body_size)
+  )
   if prose.is_empty() { return [] }
 
   whole = extent(page).joined(usual_extent)
@@ -34,12 +40,14 @@ pub fn take_from(edit page: List<Block>, usual_extent: Rect, body_size: F64) -> 
   candidates = page.map(block => {
     is_narrow = block.rect.width() < narrow_share * column_width and not block.is_table()
     is_squeezed = is_narrow and is_squeezed_in(block.rect, prose, whole, column_width, body_size)
+    is_inset = is_inset_in(block.rect, page, body_size) and not block.is_table()
 
     // A sidebar in small type may carry on below the text beside it.
     Candidate {
       block,
       is_squeezed,
-      may_join: is_squeezed or (is_narrow and block.is_smaller_than(body_size)),
+      is_inset,
+      may_join: is_squeezed or is_inset or (is_narrow and block.is_smaller_than(body_size)),
     }
   })
 
@@ -65,7 +73,8 @@ pub fn take_from(edit page: List<Block>, usual_extent: Rect, body_size: F64) -> 
     }
 
     members = stack.map(each => each.block)
-    if stack.any(each => each.is_squeezed) and is_long_enough(members, body_size) {
+    is_beside = stack.any(each => each.is_squeezed) and is_long_enough(members, body_size)
+    if is_beside or stack.any(each => each.is_inset) {
       found.push(members)
     } else {
       page.append(members)
@@ -102,6 +111,34 @@ fn is_squeezed_in(
   }
 
   right - left < narrow_share * min(widest_neighbor, column_width)
+}
+
+// Whether `rect` lies across a gutter, and the columns go on down both sides of it. However wide or
+// short it is, it has no place in their order.
+fn is_inset_in(rect: Rect, page: [Block], body_size: F64) -> Bool {
+  var columns = List<Rect>()
+  for block in page {
+    if block.rect.width() < narrowest_column * body_size { continue }
+
+    is_close = block.rect.gap_across(rect) < 0.0
+      and block.rect.top < rect.bottom
+      and block.rect.gap_down(rect) <= widest_gap * body_size
+    if is_close and goes_on_beside(block.rect, rect, page) { columns.push(block.rect) }
+  }
+
+  columns.any(left => columns.any(right => left.right < right.left))
+}
+
+// Whether a line between the edges of `column` is level with `rect`, and clear of it.
+fn goes_on_beside(column: Rect, rect: Rect, page: [Block]) -> Bool {
+  page.any(
+    block => block.rect.gap_down(rect) < 0.0
+      and block.lines.any(
+        line => line.rect.gap_down(rect) < 0.0
+          and line.rect.gap_across(rect) > 0.0
+          and line.rect.gap_across(column) < 0.0
+      )
+  )
 }
 
 // That's all of the block, unless its lines wrap around `rect`.

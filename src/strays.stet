@@ -11,7 +11,7 @@ const stray_reach = 3.0
 const bridge_reach = 4.0
 
 // `pieces` are all of the page's, from the top down.
-fn rejoin_strays(blocks: [Block], pieces: [Line]) -> List<Block> {
+fn rejoin_strays(blocks: [Block], pieces: [Line], gutters: [Gutter]) -> List<Block> {
   claim every id: Size { in_blocks(result, id) == in_blocks(blocks, id) }
 
   groups = clusters.gather(
@@ -19,14 +19,20 @@ fn rejoin_strays(blocks: [Block], pieces: [Line]) -> List<Block> {
     block => block.rect,
     _ => 0.0,
     (a, b) => a.rect.gap_down(b.rect) < 0.0
-      and (is_stray_of(a, b, pieces) or is_stray_of(b, a, pieces)),
+      and (is_stray_of(a, b, pieces, gutters) or is_stray_of(b, a, pieces, gutters)),
   )
   proof grouped_blocks(groups, blocks)
   groups.map(group => block_of(lines_of(group)))
 }
 
-fn is_stray_of(stray: Block, host: Block, pieces: [Line]) -> Bool {
+fn is_stray_of(stray: Block, host: Block, pieces: [Line], gutters: [Gutter]) -> Bool {
   if stray.rect.gap_across(host.rect) > stray_reach * host.size { return false }
+
+  together = stray.rect.joined(host.rect)
+  if gutters.any(gutter => gutter.is_crossed_by(together) and not gutter.is_crossed_by(host.rect)) {
+    return false
+  }
+
   is_label_of(stray, host) or is_rest_of_line(stray, host, pieces)
 }
 
