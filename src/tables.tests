@@ -65,6 +65,20 @@ test "each speaker is read with what they say" {
     == "La Lb Lc Ld | Interviewer: Why? | Anna: Aa Ab Ac | Interviewer: Thanks. | Ma Mb Mc Md"
 }
 
+test "so they are on pages that have nothing but the interview" {
+  var pages = Pages {}
+  for page in 1..=2 {
+    pages.page = page
+    pages.put_measured(76.0, "Interviewer: 72-121")
+    pages.put_column(132.0, 432.0, 76.0, 2, "Q".repeat(page))
+    pages.put_measured(112.0, "Anna: 72-96")
+    pages.put_column(132.0, 432.0, 112.0, 2, "A".repeat(page))
+  }
+
+  expect text_of(layout.analyze(pages.words))
+    == "Interviewer: Qa Qb | Anna: Aa Ab | Interviewer: QQa QQb | Anna: AAa AAb"
+}
+
 test "short lines in one column don't make a table with the column beside them" {
   var pages = Pages {}
   pages.put_column(72.0, 522.0, 76.0, 3, "W")
