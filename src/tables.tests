@@ -514,6 +514,35 @@ test "any table or excerpt is read in its column, with a block for each row or t
   page.expect_read_as_set()
 }
 
+type PageCount = Int where 1 <= it <= 4
+type Turns = Int where 1 <= it <= 6
+
+// The names either end in a colon or come round again.
+test "each turn of an interview is read with its speaker's name, however many pages it takes" (
+  seed: u64,
+  pages: PageCount,
+  turns: Turns,
+  has_colons: Bool,
+  is_justified: Bool,
+) {
+  var handout = Handout(seed, is_justified)
+  indent = 64.0 + F64(handout.rng.below(40))
+  turn_gap = [2.0, 8.0, 14.0][handout.rng.below(3)]
+  names = if has_colons { ["Interviewer:", "Anna:", "Q:"] } else { ["HAMLET", "GHOST", "HAMLET"] }
+  for page in 1..=pages {
+    handout.pages.page = page
+    var top = 60.0
+    for turn in 0..if has_colons { turns } else { turns + 2 } {
+      handout.blocks.push([])
+      _ = handout.add(0.0, top, indent, names[turn % 3], handout.style)
+      speech = handout.phrase(if turn == 0 { 60 } else { 1 + handout.rng.below(60) })
+      top = turn_gap + handout.add(indent, top, 300.0, speech, handout.style)
+    }
+  }
+
+  handout.expect_read_as_set()
+}
+
 type SeveralColumns = Int where 2 <= it <= 3
 type Strips = Int where 2 <= it <= 7
 type Band = Int where 10 <= it <= 40
