@@ -36,6 +36,7 @@
 ### Tables
 - Two sizes of type are one if they differ by less than 7%. A head in another size isn't part of its table, and each of its cells is read as a block.
 - A paragraph that shows a column's edges is in the main text, and has at least two lines that aren't in small type, or three in slightly larger type. If a page has none, any line that's wider than eight times its type will do.
+- With no paragraph to show the column, a speaker's name has to be in the size of the speech, and begin within 16 times that size of it.
 - A table may end three times the size of the type past the right edge of ragged paragraphs, if its last strip begins within a gutter's width of that edge.
 - A paragraph's first and last lines stay with it, though they may fit the rule for a table beside them. A list that's above or below a table isn't part of it.
 - A sidebar that has an abstract across it and its column is outside its column's edges, if the column has at least as many lines clear of the sidebar as the abstract has.

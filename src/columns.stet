@@ -3,6 +3,7 @@
 // Distances here are multiples of the size of the type.
 part levels
 
+import unicode
 import ./blocks {
   Block, Cell, alignment, deepest_indent, in_cells, in_words, is_smaller, slack, widest_leading,
   widest_space,
@@ -16,6 +17,9 @@ const widest_label = 8.001
 
 // How far short of its column's right edge all of a ragged paragraph's lines may end.
 const raggedness = 3.0
+
+// How far to the left of its speech a speaker's name may begin.
+const name_reach = 16.0
 
 pub fn is_wide(rect: Rect, size: F64) -> Bool { rect.width() > widest_label * size }
 
@@ -80,6 +84,28 @@ pub fn Column.holds(self, rect: Rect) -> Bool {
 
 pub fn Column.ends_between(self, left: Rect, right: Rect) -> Bool {
   @holds(left) and not @touches(right)
+}
+
+// On a page that's all interview, the speech shows only its own edges. This takes in the speakers'
+// names, if they're at least half of what's at its left. A sidebar's lines seldom look like names.
+pub fn Column.with_names(self, page: [Cell]) -> Column {
+  beside = page.filter(cell => cell.rect.right < @rect.left and is_same_size(cell.size, @size))
+  if beside.any(cell => @rect.left - cell.rect.left > name_reach * @size) { return self }
+
+  texts = beside.map(cell => cell.words.map(word => word.text).join(" "))
+  var counts = Map<Text, Int>()
+  for text in texts { counts.increment(text) }
+
+  var left = @rect.left, names = 0
+  for index, text in texts {
+    is_name = text.ends_with(":") or counts[text] >= 2
+    if is_name and text.chars.any(char => unicode.is_letter(char)) {
+      left = min(left, beside[index].rect.left)
+      names += 1
+    }
+  }
+
+  if 2 * names >= beside.size { Column { ..self, rect: Rect { ..@rect, left } } } else { self }
 }
 
 // Columns of text that are side by side, and one that's as wide as them all. Anything narrower than

@@ -38,7 +38,7 @@ pub fn find(
   }
 
   // The widest come first, so that a quotation's edges don't cut a part out of a table.
-  for column in page_columns {
+  for column in page_columns.map(each => each.with_names(cells)) {
     levels = column.levels(cells_outside(cells, found))
     found.append(tables_within(column, levels, page_columns))
   }
