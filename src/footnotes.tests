@@ -20,6 +20,13 @@ test "small type with a mark at the foot of a column is a footnote" {
   expect notes_on(pages) == [note]
 }
 
+test "a mark may run into a small letter, or a raised one into a number" {
+  var pages = page_of_text()
+  note = each("1https://example.org", "¹de Vries", "*see above", "¹1995 census")
+  pages.put_line(0.0, 140.0, note, 8.0)
+  expect notes_on(pages) == [note]
+}
+
 test "a note in the body's size is known by its raised mark" {
   var pages = page_of_text()
   pages.put_word(0.0, 139.0, "1", 6.0)
@@ -76,6 +83,16 @@ test "notes with no space between them are told apart" {
     == ["from before.", "4 Seen on 12 March.", "5 See", "* Also A second paragraph"]
 }
 
+test "a number in the rest of an earlier note doesn't hide the notes after it" {
+  var pages = page_of_text()
+  pages.put_line(0.0, 120.0, "silt⁵ and clay⁶")
+  for index, line in ["347 U.S. 483.", "5 See", "6 Also"] {
+    pages.put_line(0.0, 140.0 + 10.0 * F64(index), line, 8.0)
+  }
+
+  expect notes_on(pages) == ["347 U.S. 483.", "5 See", "6 Also"]
+}
+
 fn reference_in(text: Str, mark: Mark) -> Text? {
   var pages = Pages {}
   pages.put_line(0.0, 0.0, text)
@@ -88,6 +105,11 @@ test "a reference is found in each of its forms, and an ordinary number isn't on
   expect reference_in("CO2 in silt²", :number(2)) == "silt²"
   expect reference_in("clay** silt*", :sign("*")) == "silt*"
   expect reference_in("only 2 banks", :number(2)) is none
+}
+
+test "a reference may be inside a quotation, or one of a list" {
+  reference = each("“silt²”", "silt²?", "silt²,³", "silt[2,3]")
+  expect reference_in("1,2 or 2,000 {reference} and", :number(2)) == some(reference)
 }
 
 test "a small raised number is a reference" {
