@@ -118,3 +118,63 @@ test "a small raised number is a reference" {
   pages.put_word(33.0, 9.0, "2", 6.0)
   expect find_reference(:number(2), blocks.find(pages.words)) == 2
 }
+
+type NoteNumber = Int where 1 <= it <= 120
+type MarkStyle = spaced | run_in | raised
+
+table Opening | text: Str {
+  capital     | "See"
+  address     | "https://example.org"
+  small       | "van"
+  quotation   | "“Rivers”"
+  year        | "1995"
+}
+
+table Closing | text: Str {
+  nothing     | ""
+  period      | "."
+  question    | "?"
+  quotation   | ",”"
+  bracket     | ")"
+}
+
+// If it `shares_word`, the next note's reference is in a list with this one's.
+data Note { style: MarkStyle, opening: Opening, closing: Closing, shares_word: Bool }
+type Notes = List<Note> where 1 <= it.size <= 5
+
+fn raised(number: Int) -> Text {
+  "{number}".bytes.map(digit => "{superscript_digits.char_list()[digit - '0']}").join("")
+}
+
+// The page may begin with the rest of an earlier note, and that with a number.
+test "however its mark and its reference are written, each note is found, and tied to its word" (
+  first: NoteNumber,
+  notes: Notes,
+  has_rest: Bool,
+) {
+  var pages = page_of_text(), lines = List<Text>(), references = List<Size>(), word = "silt"
+  if has_rest { lines.push("347 U.S. 483.") }
+  for index, note in notes {
+    number = first + index
+    lines.push(match note.style {
+      :run_in if note.opening is not :year => "{number}{note.opening.text} it"
+      :raised => "{raised(number)}{note.opening.text} it"
+      else => "{number} {note.opening.text} it"
+    })
+
+    references.push(pages.words.size)
+    word.add(raised(number))
+    if note.shares_word and index < notes.size - 1 {
+      word.add(",")
+    } else {
+      pages.put_word(0.0, 120.0 + 12.0 * F64(index), "{word}{note.closing.text}")
+      word = "silt"
+    }
+  }
+
+  for index, line in lines { pages.put_line(0.0, 200.0 + 10.0 * F64(index), line, 8.0) }
+
+  expect notes_on(pages) == lines
+  text = blocks.find(pages.words.filter(each => each.rect.top < 200.0))
+  for index, id in references { expect find_reference(:number(first + index), text) == id }
+}
