@@ -53,7 +53,8 @@
 
 ### Detours
 - A footnote is at the foot of a column, begins with a number or one of * † ‡ §, and has small type or a raised mark. Small type with no mark is main text, unless it follows a footnote or is in the same block as one.
-- A footnote is offered at the word that refers to it, or else at the end of its page. The rest of one from the page before is offered at the start of the page.
+- A number that runs into one or two small letters, as in "3rd", isn't a footnote's mark unless it's raised.
+- A footnote is offered at the first word that refers to it, or else at the end of its page. A unit such as km² looks like a reference. The rest of one from the page before is offered at the start of the page.
 - A sidebar is text beside a column, in less than three quarters of a column's width. It has at least three lines, or three words of small type. It's offered at the end of the block beside its top.
 - Text that lies across a gutter, with the columns going on down both sides of it, is a sidebar too, however wide or short it is.
 - Enter takes the detour that's offered on the screen, or else the nearest on the page.

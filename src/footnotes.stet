@@ -17,6 +17,10 @@ pub spec fn in_notes(notes: [Footnote], id: Size) -> Int {
 const signs = "*†‡§"
 const superscript_digits = "⁰¹²³⁴⁵⁶⁷⁸⁹"
 const longest_number = 3
+const longest_suffix = 2
+
+// What may follow a reference in its word.
+const closers = ".,;:?!)]\"'”’»"
 
 // Takes the footnotes out of `page`, whose blocks are in reading order. They're the blocks at the
 // foot of a column that have a mark and are in small type, and any small type that follows them.
@@ -36,7 +40,7 @@ pub fn take_from(edit page: List<Block>, body_size: F64) -> List<Footnote> {
       and not block.is_table()
       and (follows_note or has_mark(block, text))
       and is_at_foot(block, page, body_size)
-    if is_note { add_notes(edit notes, block, follows_note) } else { text.push(block) }
+    if is_note { add_notes(edit notes, block, follows_note, text) } else { text.push(block) }
     last_note = if is_note { block.rect } else { none }
   }
 
@@ -52,9 +56,7 @@ fn is_set_like_note(block: Block, body_size: F64) -> Bool {
 // with a number too, so a mark there counts only if `text` refers to it.
 fn has_mark(block: Block, text: [Block]) -> Bool {
   mark_starting(block.lines[0]) is not none
-    or block.lines.any(
-      line => mark_starting(line) is some(mark) and find_reference(mark, text) is not none
-    )
+    or block.lines.any(line => mark_starting(line) is some(mark) and is_referred_to(mark, text))
 }
 
 // Whether it's below the body's text, with none of that further down. A lone number doesn't count
@@ -75,7 +77,7 @@ fn is_at_foot(block: Block, page: [Block], body_size: F64) -> Bool {
 }
 
 // Notes are often set with no space between them, so this starts one at each line that has a mark.
-fn add_notes(edit notes: List<Footnote>, block: Block, follows_note: Bool) {
+fn add_notes(edit notes: List<Footnote>, block: Block, follows_note: Bool, text: [Block]) {
   claim every id: Size {
     in_notes(notes, id) == in_notes(old notes, id) + in_lines(block.lines, id)
   }
@@ -91,7 +93,7 @@ fn add_notes(edit notes: List<Footnote>, block: Block, follows_note: Bool) {
     is_new = if index == 0 {
       mark is not none or not follows_note
     } else {
-      is_next_mark(mark, notes)
+      is_next_mark(mark, notes, text)
     }
 
     if not is_new { continue }
@@ -118,10 +120,12 @@ fn add_to_last(edit notes: List<Footnote>, lines: [Line]) {
   notes[notes.size - 1].blocks.push(Block(lines))
 }
 
-// A line in the middle of a note may happen to begin with a number, as in "12 March".
-fn is_next_mark(mark: Mark?, notes: [Footnote]) -> Bool {
+// A line in the middle of a note may happen to begin with a number, as in "12 March". If the last
+// mark was one of those, nothing in `text` refers to it.
+fn is_next_mark(mark: Mark?, notes: [Footnote], text: [Block]) -> Bool {
   if mark is some(:number(next)) and notes.last()?.mark is some(:number(last)) {
     next == last + 1
+      or (is_referred_to(:number(next), text) and not is_referred_to(:number(last), text))
   } else {
     mark is not none
   }
@@ -129,14 +133,20 @@ fn is_next_mark(mark: Mark?, notes: [Footnote]) -> Bool {
 
 // Reads "3", "3.", "[3]", "³" or "*", whether or not a space follows it.
 fn mark_starting(line: Line) -> Mark? {
-  (start, rest) = unicode.split_prefix_where(line.words[0].text.trim_prefix("["), is_mark_char)
+  word = line.words[0].text.trim_prefix("[")
+  is_plain = word.get(0) is some(byte) and byte.is_digit()
+  (start, rest) =
+    unicode.split_prefix_where(word, char => is_mark_char(char) and char.is_digit() == is_plain)
   after = rest.trim_chars(ascii_set(".)]"))
 
-  // This rules out "3rd", "3.5" and a number by itself.
+  // This rules out a mark by itself, and "3.5", "§3", "3rd" and "3km".
   has_text = if after.is_empty() {
     line.words.size > 1
   } else {
-    not (after[0].is_digit() or after[0] is 'a'..='z')
+    small_letters = unicode.split_prefix_where(after, char => char is 'a'..='z').0
+    has_suffix = is_plain and 1 <= small_letters.size <= longest_suffix
+    is_in_number = after[0].is_digit() and (is_plain or start.ends_with("§"))
+    not has_suffix and not is_in_number
   }
 
   if has_text { read_mark(start) } else { none }
@@ -164,15 +174,17 @@ fn read_mark(text: Str) -> Mark? {
   :number(Size(try digits.parse_digits(10)))
 }
 
+fn is_referred_to(mark: Mark, text: [Block]) -> Bool { find_reference(mark, text) is not none }
+
 // Returns the id of the first word in `text` that refers to the note with this mark.
 pub fn find_reference(mark: Mark, text: [Block]) -> Size? {
   var weak_match: Size? = none
   for block in text {
     for line in block.lines {
       for word in line.words {
-        (stem, ending) =
-          unicode.split_suffix_where(word.text.trim_end_chars(ascii_set(".,;:)]")), is_mark_char)
-        if read_mark(ending) != some(mark) { continue }
+        (bare, _) = unicode.split_suffix_where(word.text, char => closers.contains("{char}"))
+        (stem, list) = unicode.split_suffix_where(bare, char => is_mark_char(char) or char == ',')
+        ending = list.split(',').first_where(each => read_mark(each) == some(mark)) else continue
 
         is_plain_number = ending[0].is_digit() and not stem.ends_with("[")
         if not is_plain_number or (stem.is_empty() and is_raised(word, line)) { return word.id }

@@ -36,8 +36,13 @@ test "a note in the body's size is known by its raised mark" {
 
 test "a numbered item, a quotation and a page's number stay in the text" {
   var pages = page_of_text()
-  (text, size) =
-    each(("1. Measure it", 10.0), ("It flows on", 8.0), ("3rd edition", 8.0), ("57", 8.0))
+  (text, size) = each(
+    ("1. Measure it", 10.0),
+    ("It flows on", 8.0),
+    ("3rd edition", 8.0),
+    ("§3 applies", 8.0),
+    ("57", 8.0),
+  )
   pages.put_line(0.0, 140.0, text, size)
   expect notes_on(pages).is_empty()
 }
