@@ -49,3 +49,8 @@ test "a character that the font lacks is a box" {
 test "any text has something to show" (text: Text) {
   expect not spell(text).is_empty() and spell(text).all(glyph => not glyph.is_empty())
 }
+
+test "a raised letter isn't drawn as a plain one, and a second accent doesn't spoil its letter" {
+  expect spell("2ⁿ") != spell("2n")
+  expect spell("ế")[0] == spell("ê")[0]
+}
