@@ -54,3 +54,24 @@ test "a raised letter isn't drawn as a plain one, and a second accent doesn't sp
   expect spell("2ⁿ") != spell("2n")
   expect spell("ế")[0] == spell("ê")[0]
 }
+
+fn without_accents(glyph: Glyph) -> Glyph { glyph.map(column => column & 0b1111_1000) }
+
+// These ranges have the Latin letters, with the raised and the lowered ones.
+test "a letter has a box if it would be drawn as a plain one, or would lose its shape" {
+  (first, end) = each((0xc0, 0x2e5), (0x1d00, 0x1f00), (0x2070, 0x20a0))
+  for code in first..end {
+    char = Char.of(u32(code)) else panic("it's a character")
+    spelled = spell("{char}")
+    if not unicode.is_letter(char) or spelled.has(glyphs[unknown]) { continue }
+
+    // The long s is just another form of s.
+    expect char == 'ſ'
+      or not glyphs.any(
+        (plain, glyph) => plain != char and spelled == [glyph] and unicode.is_letter(plain)
+      )
+    if unicode.nfd("{char}").char_list() is [base, _, ..] and "acemnorsuvwxz".contains("{base}") {
+      expect without_accents(spelled[0]) == without_accents(glyphs[base])
+    }
+  }
+}
