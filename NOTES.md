@@ -66,5 +66,5 @@
 - Each block starts a new screen. A word that's wider than the window is cut with hyphens.
 - The window limits the magnification. One that shrinks lowers it only until it grows again.
 - The map needs a window of 60 columns by 16 rows, and the text needs 19 by 7.
-- The font has Latin letters with their common accents, and the Greek letters and symbols that are common in formulas. Anything else is drawn as a box, and the status line has the word in ordinary letters.
+- The font has Latin letters with their common accents, and the Greek letters and symbols that are common in formulas. Anything else is drawn as a box, such as a raised letter or a second accent above one, and the status line has the word in ordinary letters.
 - The student's place isn't saved between runs.

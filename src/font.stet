@@ -23,34 +23,50 @@ const above_small_letters: Column = 0b111
 pub fn spell(text: Str) -> List<Glyph> {
   claim not result.is_empty()
 
-  var spelled = List<Glyph>()
-  for char in unicode.nfc(text).chars {
-    if glyphs.get(look_alike(char)) is some(glyph) and not is_accent(char) {
-      spelled.push(glyph)
-    } else if not unicode.is_default_ignorable(char) {
-      add_from_parts(edit spelled, char)
-    }
+  var spelled = List<Glyph>(), letter: Char? = none
+  for whole in unicode.nfc(text).chars {
+    for char in parts_of(whole).chars { add_part(edit spelled, edit letter, char) }
   }
 
   if spelled.is_empty() { [glyphs[unknown]] } else { spelled }
 }
 
-// Draws é as e with an accent, and ﬁ as f and i. Only letters are taken apart, since 1¾ isn't 13/4.
-fn add_from_parts(edit spelled: List<Glyph>, whole: Char) {
-  parts = if unicode.is_letter(whole) { unicode.nfkd("{whole}") } else { "{whole}" }
-  var previous: Char? = none
-  for char in parts.chars {
-    if is_accent(char) and glyphs.get(char) is some(accent) and edit spelled.last() is some(base) {
-      if previous == some('i') and is_above(accent) { base = glyphs['ı'] }
-      base = accented(base, accent)
-    } else {
-      spelled.push(
-        if is_accent(char) { glyphs[unknown] } else { glyphs.get(char) else glyphs[unknown] }
-      )
+// Draws é as e with an accent, and ﬁ as f and i. Only letters on the line are taken apart, since 1¾
+// isn't 13/4, and 2ⁿ isn't 2n.
+fn parts_of(char: Char) -> Text {
+  if glyphs.has(look_alike(char)) { return "{look_alike(char)}" }
+  if unicode.is_default_ignorable(char) { return "" }
+
+  is_on_line = unicode.category(char) is not :modifier_letter and char != 'ª'
+  if unicode.is_letter(char) and is_on_line { unicode.nfkd("{char}") } else { "{char}" }
+}
+
+// `letter` is what the last glyph was drawn for, as long as it has room for an accent above it.
+fn add_part(edit spelled: List<Glyph>, edit letter: Char?, char: Char) {
+  glyph = glyphs.get(char) else glyphs[unknown]
+  if not is_accent(char) {
+    spelled.push(glyph)
+    letter = char
+    return
+  }
+
+  has_room = glyphs.has(char) and (letter is not none or not is_above(glyph))
+  if has_room and edit spelled.last() is some(base) {
+    if is_above(glyph) {
+      if letter == some('i') and base == glyphs['i'] { base = glyphs['ı'] }
+      letter = none
     }
 
-    previous = char
+    // An accent below may be lost in the letter's tail.
+    marked = accented(base, glyph)
+    if marked != base {
+      base = marked
+      return
+    }
   }
+
+  spelled.push(glyphs[unknown])
+  letter = none
 }
 
 fn is_accent(char: Char) -> Bool { char is '\u{300}'..='\u{36f}' }
@@ -78,6 +94,7 @@ fn shortened(column: Column) -> Column {
 table look_alike(char: Char) -> Char {
   '\u{2010}' or '\u{2011}' or '\u{ad}' => '-'
   '−'                                  => '–'
+  'º'                                  => '°'
   '′' or 'ʼ'                           => '\''
   '\u{2033}'                           => '"'
   '◦' or '▪' or '■' or '●' or '○'      => '•'
