@@ -59,6 +59,19 @@ test "a page is even or odd by its number, though some pages are missing" {
   expect with_alternating_heads([1, 2, 4, 5, 7, 8, 11]).main.words.size == 7 * 6
 }
 
+test "line numbers that are the same on every page are skipped" {
+  var pages = Pages {}
+  for page, name in ["a", "b"] {
+    pages.page = page
+    pages.put_column(100.0, 500.0, 100.0, 8, name)
+    for line in 0..8 { pages.put_word(77.0, 100.0 + 12.0 * F64(line), "{line + 1}") }
+  }
+
+  reading = analyze(pages.words)
+  expect summary(reading.main.words) == "aa ab ac ad ae af ag ah ba bb bc bd be bf bg bh"
+  expect detours_of(reading) == ["margin 1 2 3 4 5 6 7 8 @aa", "margin 1 2 3 4 5 6 7 8 @ba"]
+}
+
 test "a reading in which everything repeats still has a main text" {
   var pages = Pages {}
   for page in 1..=2 {
