@@ -72,6 +72,43 @@ test "line numbers that are the same on every page are skipped" {
   expect detours_of(reading) == ["margin 1 2 3 4 5 6 7 8 @aa", "margin 1 2 3 4 5 6 7 8 @ba"]
 }
 
+type PageCount = Int where 1 <= it <= 3
+type LineCount = Int where 8 <= it <= 26
+type NumberGap = Int where 9 <= it <= 50
+type Leading = Int where 12 <= it <= 24
+
+// A paragraph ends after every `paragraph` lines, and may have extra space below it.
+data Manuscript {
+  pages: PageCount,
+  lines: LineCount,
+  gap: NumberGap,
+  leading: Leading,
+  paragraph: u8,
+  is_spaced: Bool,
+  has_small_numbers: Bool,
+  starts_afresh: Bool,
+}
+
+test "reading on passes by line numbers, however they're set" (script: Manuscript) {
+  var pages = Pages {}, number = 0
+  size = if script.has_small_numbers { 6.0 } else { 10.0 }
+  for page in 1..=script.pages {
+    pages.page = page
+    if script.starts_afresh { number = 0 }
+    var top = 100.0
+    for line in 1..=script.lines {
+      number += 1
+      right = 100.0 - F64(script.gap)
+      pages.put_word(right - size / 2.0 * F64("{number}".size), top + 10.0 - size, "{number}", size)
+      pages.put_line(100.0, top, "{"x".repeat(page)} {"it is so ".repeat(8)}")
+      is_last = line % (3 + script.paragraph % 9) == 0
+      top += F64(script.leading) + if is_last and script.is_spaced { 8.0 } else { 0.0 }
+    }
+  }
+
+  expect analyze(pages.words).main.words == pages.words.filter(word => word.text.to_int() is none)
+}
+
 test "a reading in which everything repeats still has a main text" {
   var pages = Pages {}
   for page in 1..=2 {
