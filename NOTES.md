@@ -49,6 +49,7 @@
 - A head that alternates is also skipped where it stands in the same place on the other pages.
 - The repeats have to be in about the same place, and their case is ignored.
 - A number that counts along with the pages doesn't make text different, unless it's in a heading such as "Exercise 3".
+- Eight or more numbers that count the lines down the left of a page of running text are one block. It's skipped if it's repeated, and otherwise it's a sidebar. Numbers on every fifth line are read with their lines.
 - If all of a reading's text is repeated, each page's longest block is read.
 
 ### Detours

@@ -10,19 +10,68 @@ const stray_reach = 3.0
 // How far above and below a gap to look for a line that shows it isn't a gutter.
 const bridge_reach = 4.0
 
+// It takes this many numbers to show that a page's lines are numbered.
+const least_line_numbers = 8
+
+// A line of running text is at least this wide.
+const running_line = 15.0
+
 // `pieces` are all of the page's, from the top down.
 fn rejoin_strays(blocks: [Block], pieces: [Line], gutters: [Gutter]) -> List<Block> {
   claim every id: Size { in_blocks(result, id) == in_blocks(blocks, id) }
 
+  // Line numbers make one block, which can be skipped or offered as a sidebar.
+  numbers = find_line_numbers(pieces)
   groups = clusters.gather(
     blocks,
     block => block.rect,
-    _ => 0.0,
-    (a, b) => a.rect.gap_down(b.rect) < 0.0
-      and (is_stray_of(a, b, pieces, gutters) or is_stray_of(b, a, pieces, gutters)),
+    block => if is_inside(block, numbers) { F64.infinity() } else { 0.0 },
+    (a, b) => if is_inside(a, numbers) or is_inside(b, numbers) {
+      is_inside(a, numbers) and is_inside(b, numbers)
+    } else {
+      a.rect.gap_down(b.rect) < 0.0
+        and (is_stray_of(a, b, pieces, gutters) or is_stray_of(b, a, pieces, gutters))
+    },
   )
   proof grouped_blocks(groups, blocks)
   groups.map(group => block_of(lines_of(group)))
+}
+
+// The outline of the numbers down the left of a page of running text, if there's one for each line.
+// A list's items differ in being short, beginning with a capital or taking several lines.
+fn find_line_numbers(pieces: [Line]) -> Rect? {
+  numbers = pieces.filter_map(
+    piece => if piece.words is [word] and word.text.to_int() is some(number) {
+      (piece.rect, number)
+    } else {
+      none
+    }
+  )
+  (leftmost, _) = try numbers.min_by(each => each.0.left)
+  stack = numbers.filter(each => each.0.gap_across(leftmost) < 0.0)
+  if stack.size < least_line_numbers { return none }
+
+  outline = around(stack.map(each => each.0))
+  steps =
+    List.filled_by(stack.size - 1, index => stack[index].1.checked_add(1) == stack[index + 1].1)
+  beside = pieces.count(piece => piece.rect.gap_down(outline) < 0.0) - stack.size
+  running = pieces.count(
+    piece => piece.rect.gap_down(outline) < 0.0
+      and piece.rect.left > outline.right
+      and is_mid_sentence(piece)
+  )
+  is_counting = 4 * steps.count(is_next => is_next) >= 3 * beside
+  if is_counting and 2 * running > beside { outline } else { none }
+}
+
+fn is_mid_sentence(line: Line) -> Bool {
+  line.rect.width() >= running_line * line.size
+    and line.words[0].text.chars.first() is some(char)
+    and unicode.is_lower(char)
+}
+
+fn is_inside(block: Block, outline: Rect?) -> Bool {
+  outline is some(rect) and rect.joined(block.rect) == rect
 }
 
 fn is_stray_of(stray: Block, host: Block, pieces: [Line], gutters: [Gutter]) -> Bool {
