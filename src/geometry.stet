@@ -29,6 +29,10 @@ pub fn Rect.joined(self, other: Rect) -> Rect {
   }
 }
 
+pub fn Rect.moved(self, across: F64, down: F64) -> Rect {
+  Rect { left: @left + across, top: @top + down, right: @right + across, bottom: @bottom + down }
+}
+
 // The white space between two rectangles that are side by side.
 pub fn gap_between(a: Rect, b: Rect) -> Rect {
   Rect { ..a.joined(b), left: min(a.right, b.right), right: max(a.left, b.left) }

@@ -10,6 +10,13 @@ test "pages are read in the order of their numbers, whatever order the file has"
   expect summary(analyze(pages.words).main.words) == "a b c"
 }
 
+test "a page that was scanned a little crooked is read in order" {
+  var pages = Pages {}
+  _ = pages.put(0.0, 0.0, 450.0, "it is so ".repeat(62))
+  pages.tilt(1.5)
+  expect analyze(pages.words).main.words.map(word => word.id) == pages.words.map(word => word.id)
+}
+
 fn put_head_and_number(edit pages: Pages) {
   pages.put_line(100.0, 20.0, "Rivers")
   pages.put_line(100.0, 700.0, "{pages.page}")

@@ -100,6 +100,15 @@ pub fn Pages.put_column(
   }
 }
 
+// Turns all that has been set, as a scanner might. Each word keeps its size.
+pub fn Pages.tilt(edit self, degrees: F64) {
+  (sine, cosine) = (degrees.to_radians().sin(), degrees.to_radians().cos())
+  for edit word in @words {
+    (x, y) = (word.rect.middle_across(), word.rect.middle_down())
+    word.rect = word.rect.moved(x * cosine - y * sine - x, x * sine + y * cosine - y)
+  }
+}
+
 fn Pages.put_between(edit self, left: F64, right: F64, top: F64, text: Str, size: F64) {
   rect = Rect { left, top, right, bottom: top + size }
   @words.push(Word { id: @words.size, page: @page, rect, text })
