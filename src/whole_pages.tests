@@ -144,13 +144,27 @@ fn offers_of(reading: Document) -> List<Offer> {
   })
 }
 
+fn Setter.expect_read_as_set(self) {
+  reading = layout.analyze(@pages.words.reversed())
+  expect blocks_of(reading).map(block => block.map(word => word.id)) == @blocks
+  expect offers_of(reading).sorted_by(offer => offer.ids) == @offers.sorted_by(offer => offer.ids)
+}
+
 test "columns are read as they were set, and all the rest is offered where it belongs" (
   design: Design,
   seed: u64,
 ) {
-  setter = set_reading(design, seed)
-  reading = layout.analyze(setter.pages.words.reversed())
-  expect blocks_of(reading).map(block => block.map(word => word.id)) == setter.blocks
-  expect offers_of(reading).sorted_by(offer => offer.ids)
-    == setter.offers.sorted_by(offer => offer.ids)
+  set_reading(design, seed).expect_read_as_set()
+}
+
+type Tenths = Int where -30 <= it <= 30
+
+test "they're read the same, however the scanner tilted them" (
+  design: Design,
+  seed: u64,
+  tilt: Tenths,
+) {
+  var setter = set_reading(design, seed)
+  setter.pages.tilt(F64(tilt) / 10.0)
+  setter.expect_read_as_set()
 }
