@@ -21,6 +21,7 @@
 
 ### Layout
 - Text runs from left to right.
+- A page that's tilted by up to three degrees is read, and drawn on the map, as if it were straight. It needs three lines to show the tilt.
 - A gutter has to be wider than 0.8 times the size of the type.
 - A line may stick out into a gutter, short of the next column, if three pairs of lines of about one width show that gutter. What's level with it in the next column has to begin at that column's edge.
 - A stretched line ends at its column's right edge, and may be indented by four times the size of the type. One unbroken line shows how wide a column is, and so do three stretched ones.

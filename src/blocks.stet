@@ -1,7 +1,7 @@
 // Groups a page's words into lines and blocks, by the white space between them.
 //
 // Distances here are multiples of the size of the type, so the file's unit doesn't matter.
-part cells, crossings, strays, stretched, tally
+part cells, crossings, strays, stretched, tally, tilt
 
 import ./clusters
 import ./geometry { Rect, around, gap_between, median }
@@ -131,7 +131,7 @@ pub fn find(words: [Word], tables: [Block] = []) -> List<Block> {
 
   claim every id: Size { in_blocks(result, id) == in_words(words, id) }
 
-  pieces = find_pieces(words)
+  pieces = straight_pieces(words)
   widest_gap = usual_leading(pieces) + paragraph_gap
   (lines, outlines, gutters) = find_lines(pieces, tables, widest_gap)
   stacks = clusters.gather(
