@@ -2,6 +2,11 @@
 
 ## Open questions about the spec
 - **Which wins where white space can't tell two columns from one?** Rule 3 says that a gutter is never read across. But short lines that are level in two columns may fit the rule for a table, and then rule 7 wins. And a gutter beside a justified column of three lines or fewer may look just like its spaces. Both fall short of rule 3, as do stretched lines that fit the rule for a table by chance. Their limits are under Layout and Tables.
+- **Is a band of white space a fresh start, or a picture in each column?** It's taken for a fresh start, so pictures that are level in two columns give top left, top right, bottom left, bottom right. The alternative keeps rule 3 there, but runs together two articles that are one above the other.
+- **Should a table that doesn't fit the rule be read by rows?** One with two wide strips or only two lines is read by columns, and a cell of several lines is mixed with its neighbors. Neither is announced. A wider rule would read more pairs of columns across their gutter.
+- **Should a running head be skipped whatever its number is?** It's read on every page if its number is in the same block and is roman, goes up by two (a scan of facing pages), or jumps (excerpts). Ignoring numbers altogether would also skip lines such as "Total 14".
+- **Is all repeated text in a margin a running head?** By the letter of the spec, these are skipped with no arrow, and only m shows them: a lone footnote such as "2 Ibid." on most pages, and a side heading such as "Example", at any height. The alternative is to offer them as detours, at the cost of offering some true heads too.
+- **Should the student's place be saved?** The spec doesn't ask for it, and the program may only read its file. So a slip onto q loses the place.
 - **Is a row of a table skipped if it's repeated in the margin?** A long table may have the same head at the top of most pages. Rule 4 outranks rule 7, so a first or last line that's all repeated is skipped, and m shows it. A repeated label is read with the rest of its row.
 - **Is a caption a table's first line?** It often fits the rule along with its table, and then the rule would join it to a head whose first cell is empty. It's a block of its own, unless it's in one strip and no further from the table than the rows are from each other.
 
@@ -23,15 +28,16 @@
 - Text runs from left to right.
 - A page that's tilted by up to three degrees is read, and drawn on the map, as if it were straight. It needs three lines to show the tilt.
 - A gutter has to be wider than 0.8 times the size of the type.
-- A line may stick out into a gutter, short of the next column, if three pairs of lines of about one width show that gutter. What's level with it in the next column has to begin at that column's edge.
+- A line may stick out into a gutter, short of the next column, if three pairs of lines of about one width show that gutter. What's level with it in the next column has to begin at that column's edge. A line that's printed over the next column is read as text that crosses the gutter.
 - A stretched line ends at its column's right edge, and may be indented by four times the size of the type. One unbroken line shows how wide a column is, and so do three stretched ones.
 - Rows that have their gaps in the same places aren't stretched lines, unless each is evenly spaced and fills the column. Even then they aren't if three line up, or if two are the same and have white space above and below. So stretched lines that line up like that by chance may be taken for a table.
-- A gutter is known by the lines that line up along it. It may be missed only if a column beside it has at most three lines, and their spaces are stretched to more than 0.8 times the size of the type. Beside more lines, it's read across only where both columns' gaps line up by chance and fit the rule for a table.
+- A gutter is known by the lines that line up along it. A clear one may be missed only if a column beside it has at most three lines, and their spaces are stretched to more than 0.8 times the size of the type. Beside more lines, it's read across only where both columns' gaps line up by chance and fit the rule for a table.
 - A block ends at a gap that's wider than the page's usual one between lines, or where the size of the type changes. An indent alone doesn't end one. A block that runs across columns also ends where they begin, if three pairs of lines of about one width show their gutter. With no extra space there, the line next to the columns may be read with them. Beside a narrower column, they all become one block.
 - Columns start afresh below text that crosses their gutter, or below a band of white space that's three times the size of the type.
 - A title may be centered on the page's main text, or on all of it with its sidebars and skipped text. An empty or very ragged last column moves that middle, so a short title above it may be read as a heading.
 - For a title, the columns have begun once there are three lines that are nearly a column wide and not in smaller type. Before that, a heading is still in its column if it's flush with text below it and with text above, which may be indented.
 - Single lines at the very top or foot of a page, and 1.5 times the size of the type from the rest, are a header or a footer. They're read before or after the columns, even if they belong to them.
+- An equation's number may be read after the next paragraph, if that's too narrow to reach under it.
 - A word that the page hyphenates stays two words.
 
 ### Tables
@@ -48,7 +54,7 @@
 - A margin is the outer 15% of a page's text on any side, or four times the size of the type if that's more, and is clear of the rest of the text.
 - "Most pages" is more than half, and at least two. Most of the even or the odd pages is more than half of those, and at least three, going by the pages' numbers in the file.
 - A head that alternates is also skipped where it stands in the same place on the other pages.
-- The repeats have to be in about the same place, and their case is ignored.
+- The repeats have to be about as far down the page, or as far across it in a side margin. Where they are along the margin doesn't matter, and their case is ignored.
 - A number that counts along with the pages doesn't make text different, unless it's in a heading such as "Exercise 3".
 - Eight or more numbers that count the lines down the left of a page of running text are one block. It's skipped if it's repeated, and otherwise it's a sidebar. Numbers on every fifth line are read with their lines.
 - If all of a reading's text is repeated, each page's longest block is read.
@@ -58,6 +64,7 @@
 - A number that runs into one or two small letters, as in "3rd", isn't a footnote's mark unless it's raised.
 - A footnote is offered at the first word that refers to it, or else at the end of its page. A unit such as km² looks like a reference. The rest of one from the page before is offered at the start of the page.
 - A sidebar is text beside a column, in less than three quarters of a column's width. It has at least three lines, or three words of small type. It's offered at the end of the block beside its top.
+- A column may be taken for a sidebar on a page that's mostly wider text, if a paragraph just above or below it runs across the other columns.
 - Text that lies across a gutter, with the columns going on down both sides of it, is a sidebar too, however wide or short it is.
 - Enter takes the detour that's offered on the screen, or else the nearest on the page.
 - Where several detours are offered at one word, Tab takes those that I haven't been on since I came to that word.
@@ -67,6 +74,8 @@
 ### The screen
 - Each block starts a new screen. A word that's wider than the window is cut with hyphens.
 - The window limits the magnification. One that shrinks lowers it only until it grows again.
+- A change of magnification in the help lasts only until it's closed.
+- A ► or a ∎ in the reading itself looks just like the sign for a detour or for the end.
 - The map needs a window of 60 columns by 16 rows, and the text needs 19 by 7.
 - The font has Latin letters with their common accents, and the Greek letters and symbols that are common in formulas. Anything else is drawn as a box, such as a raised letter or a second accent above one, and the status line has the word in ordinary letters.
 - The student's place isn't saved between runs.

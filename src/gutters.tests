@@ -1,4 +1,5 @@
-// NOTES.md admits two cases in which a gutter is read across. These tests keep them that narrow.
+// Columns are read down. NOTES.md admits a few cases in which a gutter is read across, and these
+// tests keep them that narrow.
 import random
 import ./layout
 import ./readings { detours_of, reading_of, text_of }
