@@ -134,6 +134,17 @@ pub fn find(words: [Word], tables: [Block] = []) -> List<Block> {
   pieces = straight_pieces(words)
   widest_gap = usual_leading(pieces) + paragraph_gap
   (lines, outlines, gutters) = find_lines(pieces, tables, widest_gap)
+  rejoin_strays(stack_lines(lines, outlines, gutters, widest_gap), lines, gutters)
+}
+
+fn stack_lines(
+  lines: [Line],
+  outlines: Outlines,
+  gutters: [Gutter],
+  widest_gap: F64,
+) -> List<Block> {
+  claim every id: Size { in_blocks(result, id) == in_lines(lines, id) }
+
   stacks = clusters.gather(
     lines,
     line => line.rect,
@@ -144,7 +155,7 @@ pub fn find(words: [Word], tables: [Block] = []) -> List<Block> {
       and not ends_column(lower, upper, lines, gutters, widest_gap),
   )
   proof grouped_lines(stacks, lines)
-  rejoin_strays(stacks.map(stack => block_of(stack)), lines, gutters)
+  stacks.map(stack => block_of(stack))
 }
 
 fn find_lines(
