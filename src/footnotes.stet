@@ -84,6 +84,7 @@ fn add_notes(edit notes: List<Footnote>, block: Block, follows_note: Bool, text:
 
   var start = 0
   for index, line in block.lines {
+    // The lines before `start` have been added to the notes.
     invariant start <= index
     invariant every id: Size {
       in_notes(notes, id) == in_notes(old notes, id) + in_lines(block.lines[..start], id)

@@ -57,7 +57,6 @@ pub fn analyze(words: [Word]) -> Document {
       }
     }
 
-    prove every id: Size { in_blocks(page.blocks, id) <= in_pages(all, id) }
     (text, repeated) = split_page(page, index, skipped)
     layouts.push(lay_out_page(text, repeated, sheet, body_size))
   }

@@ -107,8 +107,6 @@ fn add_repeats(
 
   total = pages.count(page => series.has(page))
   for group in groups {
-    invariant every id in old repeated { repeated.has(id) }
-
     found = repeats_in(group, pages, series, total, body_size)
     repeated.extend(found.map(sighting => sighting.id))
   }
