@@ -1,7 +1,8 @@
 // A band of white space across the columns is either a picture in each of them, or a fresh start.
+import random
 import ./layout
 import ./readings { outline_of }
-import ./typesetter { Pages }
+import ./typesetter { Pages, Type }
 
 fn read(pages: Pages) -> Text {
   reading = layout.analyze(pages.words)
@@ -54,4 +55,90 @@ test "authors' names side by side come before the columns" {
   pages.put_measured(88.0, "Leeds 168-192, Oslo 404-424")
   put_columns(edit pages, 244.0, 4, "MS")
   expect read(pages) == "Okafor Leeds Lind Oslo M S"
+}
+
+type Width = Int where 160 <= it <= 220
+type Gutter = Int where 12 <= it <= 40
+type Height = Int where 30 <= it <= 200
+type Lines = Int where 2 <= it <= 6
+type Caption = no_caption | above | below | centered | two_lines
+
+// A picture, and the paragraph below it. Only a column after the first may go on with a heading.
+data Figure { height: Height, caption: Caption, has_heading: Bool, lines_below: Lines }
+type Figures = List<Figure> where 1 <= it.size <= 2
+
+// A paragraph may come between the column's first and its figures.
+data Column { second_paragraph: Lines?, figures: Figures }
+type Columns = List<Column> where 2 <= it.size <= 4
+
+data Sheet {
+  columns: Columns,
+  width: Width,
+  gutter: Gutter,
+  is_justified: Bool,
+  has_abstract: Bool,
+  has_header_and_footer: Bool,
+}
+
+const vocabulary = "a of to or the you may any work with terms based notice"
+
+// Adds `count` lines that are nearly a column wide, and returns the top of what may come next.
+fn Sheet.put_paragraph(
+  self,
+  edit pages: Pages,
+  edit rng: random.Rng,
+  left: F64,
+  top: F64,
+  count: Int,
+) -> F64 {
+  choices = vocabulary.words().list()
+  text = List.filled_by(30 * (count + 1), _ => choices[rng.below(choices.size)]).join(" ")
+  (start, bottom) = (pages.words.size, top + 12.0 * F64(count))
+  style = Type { is_justified: @is_justified, is_proportional: true }
+  _ = pages.put(left, top, F64(@width), text, style)
+  pages.words.retain(word => word.id < start or word.rect.top < bottom - 1.0)
+  bottom + 6.0
+}
+
+fn Sheet.put_column(self, edit pages: Pages, edit rng: random.Rng, index: Size) {
+  left = F64(index * (@width + @gutter))
+  var top = @put_paragraph(edit pages, edit rng, left, 100.0, 3)
+  if @columns[index].second_paragraph is some(count) {
+    top = @put_paragraph(edit pages, edit rng, left, top, count)
+  }
+
+  for figure in @columns[index].figures {
+    if figure.caption is :above { pages.put_line(left, top, "Map of it", 9.0) }
+    top += F64(figure.height) + 12.0
+    match figure.caption {
+      :no_caption | :above => {}
+      :below => pages.put_line(left, top, "Map of it", 9.0)
+      :centered => pages.put_line(left + F64(@width) / 2.0 - 18.0, top, "Map of it", 9.0)
+      :two_lines => pages.fill(left, top, F64(@width), 2, "map", 9.0)
+    }
+
+    top += 30.0
+    if figure.has_heading and index > 0 {
+      pages.put_line(left, top, "Rivers", 14.0)
+      top += 20.0
+    }
+
+    top = @put_paragraph(edit pages, edit rng, left, top, figure.lines_below)
+  }
+
+  _ = @put_paragraph(edit pages, edit rng, left, top, 2 + rng.below(3))
+}
+
+// The setter numbers the words as a person would read them.
+test "no column is left before its end, wherever its pictures and their captions are" (
+  sheet: Sheet,
+  seed: u64,
+) {
+  var pages = Pages {}, rng = random.new(seed)
+  whole = F64(sheet.columns.size * (sheet.width + sheet.gutter) - sheet.gutter)
+  if sheet.has_header_and_footer { pages.put_measured(20.0, "Okafor 0-30, Rivers 240-270") }
+  if sheet.has_abstract { pages.put_column(0.0, whole, 60.0, 2, "W") }
+  for index in 0..sheet.columns.size { sheet.put_column(edit pages, edit rng, index) }
+  if sheet.has_header_and_footer { pages.put_measured(1000.0, "Journal 0-35, 12 240-250") }
+  expect layout.analyze(pages.words.reversed()).main.words == pages.words
 }
