@@ -2,7 +2,6 @@
 
 ## Open questions about the spec
 - **Which wins where white space can't tell two columns from one?** Rule 3 says that a gutter is never read across. But short lines that are level in two columns may fit the rule for a table, and then rule 7 wins. And a gutter beside a justified column of three lines or fewer may look just like its spaces. Both fall short of rule 3, as do stretched lines that fit the rule for a table by chance. Their limits are under Layout and Tables.
-- **Is a band of white space a fresh start, or a picture in each column?** It's taken for a fresh start, so pictures that are level in two columns give top left, top right, bottom left, bottom right. The alternative keeps rule 3 there, but runs together two articles that are one above the other.
 - **Should a table that doesn't fit the rule be read by rows?** One with two wide strips or only two lines is read by columns, and a cell of several lines is mixed with its neighbors. Neither is announced. A wider rule would read more pairs of columns across their gutter.
 - **Should a running head be skipped whatever its number is?** It's read on every page if its number is in the same block and is roman, goes up by two (a scan of facing pages), or jumps (excerpts). Ignoring numbers altogether would also skip lines such as "Total 14".
 - **Is all repeated text in a margin a running head?** By the letter of the spec, these are skipped with no arrow, and only m shows them: a lone footnote such as "2 Ibid." on most pages, and a side heading such as "Example", at any height. The alternative is to offer them as detours, at the cost of offering some true heads too.
@@ -18,6 +17,7 @@
 5. When I come back from a detour, I'm on the word that I left.
 6. When I change the magnification, I'm still on the same word.
 7. Reading on shows me all of a table that fits the rule in README.md, with each row in order.
+8. Pictures that fit the rule in README.md never take me out of a column before its end.
 
 ## Other rules
 ### The file
@@ -33,7 +33,10 @@
 - Rows that have their gaps in the same places aren't stretched lines, unless each is evenly spaced and fills the column. Even then they aren't if three line up, or if two are the same and have white space above and below. So stretched lines that line up like that by chance may be taken for a table.
 - A gutter is known by the lines that line up along it. A clear one may be missed only if a column beside it has at most three lines, and their spaces are stretched to more than 0.8 times the size of the type. Beside more lines, it's read across only where both columns' gaps line up by chance and fit the rule for a table.
 - A block ends at a gap that's wider than the page's usual one between lines, or where the size of the type changes. An indent alone doesn't end one. A block that runs across columns also ends where they begin, if three pairs of lines of about one width show their gutter. With no extra space there, the line next to the columns may be read with them. Beside a narrower column, they all become one block.
-- Columns start afresh below text that crosses their gutter, or below a band of white space that's three times the size of the type.
+- A band of white space that's three times the size of the type, and doesn't fit the rule for pictures, is a fresh start. But it's taken for a picture if only one column has text right above or below it, unless all that's right below it is headings.
+- A heading in the first column doesn't start afresh if just one other column has gone on first, with a caption or a paragraph that ends above that heading.
+- For pictures, "nearly a column wide" is three quarters of the column's widest block, and a column is wider than eight times the size of the type. The three lines are counted from where the columns last started afresh. A paragraph in just one column is enough below the band, since the others may have ended.
+- Captions of one line each, with nothing but single lines below them on the page, are read as a footer. A footer with a block of several lines, below a band, may be read as captions.
 - A title may be centered on the page's main text, or on all of it with its sidebars and skipped text. An empty or very ragged last column moves that middle, so a short title above it may be read as a heading.
 - For a title, the columns have begun once there are three lines that are nearly a column wide and not in smaller type. Before that, a heading is still in its column if it's flush with text below it and with text above, which may be indented.
 - Single lines at the very top or foot of a page, and 1.5 times the size of the type from the rest, are a header or a footer. They're read before or after the columns, even if they belong to them.

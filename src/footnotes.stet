@@ -36,16 +36,26 @@ pub fn take_from(edit page: List<Block>, body_size: F64) -> List<Footnote> {
     }
 
     follows_note = last_note is some(above) and above.gap_across(block.rect) < 0.0
+    context = Context { before: text, after: page[index + 1..], top: block.rect.top }
     is_note = is_set_like_note(block, body_size)
       and not block.is_table()
-      and (follows_note or has_mark(block, text))
+      and (follows_note or has_mark(block, context))
       and is_at_foot(block, page, body_size)
-    if is_note { add_notes(edit notes, block, follows_note, text) } else { text.push(block) }
+    if is_note { add_notes(edit notes, block, follows_note, context) } else { text.push(block) }
     last_note = if is_note { block.rect } else { none }
   }
 
   page = text
   notes
+}
+
+// The text that may refer to a note that begins at `top`. It's all that's read before the note, and
+// whatever is higher up in a later column.
+data Context { before: [Block], after: [Block], top: F64 }
+
+fn Context.refers_to(self, mark: Mark) -> Bool {
+  is_referred_to(mark, @before)
+    or @after.any(block => block.rect.bottom <= @top and is_referred_to(mark, [block]))
 }
 
 fn is_set_like_note(block: Block, body_size: F64) -> Bool {
@@ -54,9 +64,9 @@ fn is_set_like_note(block: Block, body_size: F64) -> Bool {
 
 // A block may begin with the rest of an earlier note. But a later line of a quotation may begin
 // with a number too, so a mark there counts only if `text` refers to it.
-fn has_mark(block: Block, text: [Block]) -> Bool {
+fn has_mark(block: Block, text: Context) -> Bool {
   mark_starting(block.lines[0]) is not none
-    or block.lines.any(line => mark_starting(line) is some(mark) and is_referred_to(mark, text))
+    or block.lines.any(line => mark_starting(line) is some(mark) and text.refers_to(mark))
 }
 
 // Whether it's below the body's text, with none of that further down. A lone number doesn't count
@@ -77,7 +87,7 @@ fn is_at_foot(block: Block, page: [Block], body_size: F64) -> Bool {
 }
 
 // Notes are often set with no space between them, so this starts one at each line that has a mark.
-fn add_notes(edit notes: List<Footnote>, block: Block, follows_note: Bool, text: [Block]) {
+fn add_notes(edit notes: List<Footnote>, block: Block, follows_note: Bool, text: Context) {
   claim every id: Size {
     in_notes(notes, id) == in_notes(old notes, id) + in_lines(block.lines, id)
   }
@@ -123,10 +133,9 @@ fn add_to_last(edit notes: List<Footnote>, lines: [Line]) {
 
 // A line in the middle of a note may happen to begin with a number, as in "12 March". If the last
 // mark was one of those, nothing in `text` refers to it.
-fn is_next_mark(mark: Mark?, notes: [Footnote], text: [Block]) -> Bool {
+fn is_next_mark(mark: Mark?, notes: [Footnote], text: Context) -> Bool {
   if mark is some(:number(next)) and notes.last()?.mark is some(:number(last)) {
-    next == last + 1
-      or (is_referred_to(:number(next), text) and not is_referred_to(:number(last), text))
+    next == last + 1 or (text.refers_to(:number(next)) and not text.refers_to(:number(last)))
   } else {
     mark is not none
   }

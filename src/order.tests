@@ -46,13 +46,14 @@ test "a headline over two of three columns" {
   expect order_of(pages) == "a headline b c"
 }
 
-test "columns start afresh below a wide band of white space" {
+test "columns start afresh below a wide band of white space, unless both have three lines" {
+  (lines, expected) = each(((2, 4), "a b c d"), ((4, 2), "a b c d"), ((4, 4), "a c b d"))
   var pages = Pages {}
-  pages.fill(0.0, 0.0, 190.0, 4, "a")
-  pages.fill(210.0, 0.0, 190.0, 4, "b")
+  pages.fill(0.0, 0.0, 190.0, lines.0, "a")
+  pages.fill(210.0, 0.0, 190.0, lines.1, "b")
   pages.fill(0.0, 100.0, 190.0, 4, "c")
   pages.fill(210.0, 100.0, 190.0, 4, "d")
-  expect order_of(pages) == "a b c d"
+  expect order_of(pages) == expected
 }
 
 test "a long column carries on below a picture, before a short one beside it" {

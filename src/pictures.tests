@@ -1,7 +1,7 @@
 // A band of white space across the columns is either a picture in each of them, or a fresh start.
 import random
 import ./layout
-import ./readings { outline_of }
+import ./readings { detours_of, outline_of }
 import ./typesetter { Pages, Type }
 
 fn read(pages: Pages) -> Text {
@@ -43,6 +43,26 @@ test "it's a fresh start if the first column goes on with a heading" {
   expect read(pages) == "L R Rivers M S"
 }
 
+test "so it is if the first article's last column is short" {
+  var pages = Pages {}
+  put_columns(edit pages, 76.0, 3, "LR")
+  pages.put_column(72.0, 288.0, 120.0, 3, "N")
+  pages.put_measured(220.0, "Rivers 72-115", 14.0)
+  pages.put_column(72.0, 288.0, 244.0, 4, "M")
+  pages.put_column(306.0, 522.0, 220.0, 6, "S")
+  expect read(pages) == "L N R Rivers M S"
+}
+
+test "a heading doesn't start afresh if it's below all of the next column's caption" {
+  var pages = Pages {}
+  put_columns(edit pages, 76.0, 3, "LR")
+  pages.put_measured(200.0, "Chart 306-328", 9.0)
+  pages.put_measured(220.0, "Rivers 72-115", 14.0)
+  pages.put_column(72.0, 288.0, 244.0, 4, "M")
+  pages.put_column(306.0, 522.0, 220.0, 6, "S")
+  expect read(pages) == "L Rivers M R Chart S"
+}
+
 test "it's a fresh start if text crosses the gutter" {
   var pages = page_with_band()
   pages.put_column(72.0, 522.0, each(208.0, 122.0, 166.0), 2, "W")
@@ -55,6 +75,102 @@ test "authors' names side by side come before the columns" {
   pages.put_measured(88.0, "Leeds 168-192, Oslo 404-424")
   put_columns(edit pages, 244.0, 4, "MS")
   expect read(pages) == "Okafor Leeds Lind Oslo M S"
+}
+
+test "a line is nearly a column wide if it takes three quarters of it" {
+  (right, expected) = each((468.0, "L M R S"), (467.0, "L R M S"))
+  var pages = Pages {}
+  pages.put_column(72.0, 288.0, 76.0, 3, "L")
+  pages.put_column(306.0, right, 76.0, 3, "R")
+  put_columns(edit pages, 244.0, 4, "MS")
+  expect read(pages) == expected
+}
+
+test "the three lines may be in several paragraphs, but not above text that crosses the gutter" {
+  var pages = Pages {}
+  put_columns(edit pages, 20.0, 2, "AB")
+  put_columns(edit pages, 88.0, 2, "LR")
+  put_columns(edit pages, 244.0, 4, "MS")
+  pages.put_column(72.0, 288.0, 54.0, 2, "C")
+  pages.put_column(306.0, 522.0, 54.0, 2, "D")
+  expect read(pages) == "A C L M B D R S"
+
+  pages = Pages {}
+  put_columns(edit pages, 8.0, 3, "AB")
+  pages.put_column(72.0, 522.0, 54.0, 2, "W")
+  put_columns(edit pages, 88.0, 2, "LR")
+  put_columns(edit pages, 244.0, 4, "MS")
+  expect read(pages) == "A B W L R M S"
+}
+
+test "it's a fresh start if a table runs across the columns" {
+  var pages = page_with_band()
+  for row in 0..3 {
+    pages.put_measured(160.0 + 12.0 * F64(row), "x 72-100, y 200-230, z 400-430")
+  }
+
+  expect read(pages) == "L R x y z x y z x y z M S"
+}
+
+test "a second article may begin below the pictures" {
+  var pages = page_with_band()
+  pages.put_measured(340.0, "Rivers 72-115", 14.0)
+  pages.put_column(72.0, 288.0, 364.0, 4, "N")
+  pages.put_column(306.0, 522.0, 340.0, 6, "T")
+  expect read(pages) == "L M R S Rivers N T"
+}
+
+test "a headline over two of three columns doesn't hide the pictures above it" {
+  var pages = page_with_band()
+  pages.put_column(540.0, 756.0, 76.0, 3, "X")
+  pages.put_column(540.0, 756.0, 244.0, 12, "Y")
+  pages.put_measured(300.0, "Rivers 72-400", 14.0)
+  put_columns(edit pages, 324.0, 4, "NT")
+  expect read(pages) == "L M R S Rivers N T X Y"
+}
+
+test "the longest column goes on past its own picture, though a heading follows that" {
+  var pages = Pages {}
+  put_columns(edit pages, 76.0, 3, "LR")
+  pages.put_column(540.0, 756.0, 76.0, 3, "X")
+  pages.put_measured(220.0, "Rivers 306-349", 14.0)
+  var with_text_across = copy pages
+  pages.put_column(306.0, 522.0, 244.0, 4, "S")
+  expect read(pages) == "L R Rivers S X"
+
+  with_text_across.put_column(72.0, 756.0, 244.0, 4, "W")
+  expect read(with_text_across) == "L R X Rivers W"
+}
+
+test "captions stay in their columns above text that crosses the gutter, level or not" {
+  var pages = Pages {}
+  put_columns(edit pages, 76.0, 3, "LR")
+  pages.put_measured(each(180.0, 210.0, 240.0), "Map 72-90", 9.0)
+  pages.put_measured(180.0, "Chart 306-328", 9.0)
+  pages.put_column(72.0, 522.0, 260.0, 2, "W")
+  expect read(pages) == "L Map R Chart W"
+}
+
+test "a footer far below the columns is read after them, even if it takes two rows" {
+  var pages = Pages {}
+  put_columns(edit pages, 76.0, 3, "LR")
+  pages.put_measured(300.0, "Journal 72-110, Spring 490-522")
+  expect read(pages) == "L R Journal Spring"
+
+  pages.put_measured(each(318.0, 340.0), "12 510-522")
+  expect read(pages) == "L R Journal Spring 12"
+}
+
+test "notes far below the columns are found, whichever column refers to them" {
+  var pages = Pages {}
+  put_columns(edit pages, 76.0, 3, "LR")
+  pages.put_measured(112.0, "silt⁵ 306-330, clay⁶ 333-360")
+  pages.put_line(72.0, 300.0, "from before.", 8.0)
+  pages.put_line(72.0, 310.0, "5 See", 8.0)
+  pages.put_line(306.0, 300.0, "6 Also", 8.0)
+  pages.put_line(306.0, 310.0, "this.", 8.0)
+  expect detours_of(layout.analyze(pages.words))
+    == ["footnote from before. @La", "footnote 5 See @silt⁵", "footnote 6 Also this. @clay⁶"]
 }
 
 type Width = Int where 160 <= it <= 220

@@ -40,7 +40,10 @@ pub fn outline_of(reading: Document) -> Text {
   var names = List<Text>(), next_line = ""
   for word in reading.main.words {
     is_line = word.text.size == 2 and (word.text[1] == 'a' or word.text == next_line)
-    if word.text != next_line { names.push(if is_line { word.text[..1] } else { word.text }) }
+    if word.text != next_line {
+      names.push(if is_line { word.text[..1] } else { word.text })
+    }
+
     next_line = if is_line { "{word.text[..1]}{Char(word.text[1] + 1)}" } else { "" }
   }
 
