@@ -50,3 +50,117 @@ test "both numbers of facing pages are skipped, from the first to the last" {
   expect outline_of(reading) == "L R L R L R"
   expect detours_of(reading) == ["margin 12 13 @La", "margin 14 15 @La", "margin 16 17 @La"]
 }
+
+type Style = arabic | small_roman | capital_roman
+
+fn Style.write(self, number: Int) -> Text {
+  if self is :arabic { return "{number}" }
+
+  places = [
+    " m mm mmm",
+    " c cc ccc cd d dc dcc dccc cm",
+    " x xx xxx xl l lx lxx lxxx xc",
+    " i ii iii iv v vi vii viii ix",
+  ]
+
+  var numeral = ""
+  for place, digit in number.zero_pad(4).bytes {
+    numeral.add(places[place].split(' ').list()[digit - '0'])
+  }
+
+  if self is :capital_roman { numeral.upper_ascii() } else { numeral }
+}
+
+type FirstNumber = Int where 1 <= it <= 3900
+type PageCount = Int where 2 <= it <= 4
+type Form = bare | before_title | after_title | bracketed
+
+// Pages that follow each other in the book. A scan of facing pages gives every other number.
+data Excerpt { first: FirstNumber, pages: PageCount, is_facing: Bool, style: Style }
+type Excerpts = List<Excerpt> where 1 <= it.size <= 4
+
+test "no head interrupts a reading, whatever excerpts it's made of" (
+  excerpts: Excerpts,
+  form: Form,
+  is_at_foot: Bool,
+) {
+  var pages = Pages {}
+  for excerpt in excerpts {
+    for index in 0..excerpt.pages {
+      number =
+        excerpt.style.write(excerpt.first + if excerpt.is_facing { 2 * index } else { index })
+      head = match form {
+        :bare => number
+        :before_title => "{number} Vol. I of 3"
+        :after_title => "Civil Rivers {number}"
+        :bracketed => "[{number}]"
+      }
+
+      pages.put_line(72.0, if is_at_foot { 220.0 } else { 50.0 }, head, 9.0)
+      pages.put_column(72.0, 372.0, 100.0, 6, "L")
+      pages.page += 1
+    }
+  }
+
+  expect outline_of(layout.analyze(pages.words)) == "L ".repeat(pages.page - 1).trim()
+}
+
+// With so few numbers, they often count on, and often just fail to.
+type Number = Int where 1 <= it <= 12
+data Head { number: Number, style: Style }
+type Heads = List<Head?> where 1 <= it.size <= 8
+
+// The rule in README.md, for pages that are numbered from 1 in the file.
+fn is_skipped(heads: [Head?], page: Size) -> Bool {
+  offset = offset_on(heads, page)
+  holds_on_most(heads, page, other => counts_on(heads, other))
+    or holds_on_most(heads, page, other => offset_on(heads, other) == offset)
+    or holds_on_most(heads, page, other => text_on(heads, other) == text_on(heads, page))
+}
+
+fn text_on(heads: [Head?], page: Size) -> Text? {
+  head = try heads[page]
+  head.style.write(head.number).lower_ascii()
+}
+
+fn offset_on(heads: [Head?], page: Size) -> Int? { (try heads[page]).number - page }
+
+fn counts_on(heads: [Head?], page: Size) -> Bool {
+  head = heads[page] else return false
+  before = heads[..page].last_items(2).filter_map(other => other?.number)
+  after = heads[page + 1..].first_items(2).filter_map(other => other?.number)
+  before.any(number => 1 <= head.number - number <= 2)
+    or after.any(number => 1 <= number - head.number <= 2)
+}
+
+// Whether it holds on this page, and on most of them all, or of the even or the odd ones.
+fn holds_on_most(heads: [Head?], page: Size, holds: fn(Size) -> Bool) -> Bool {
+  all = List.filled_by(heads.size, index => Size(index))
+  series = [
+    (all, 2),
+    (all.filter(index => index % 2 == 0), 3),
+    (all.filter(index => index % 2 == 1), 3),
+  ]
+
+  holds(page) and series.any(((pages, least)) => {
+    count = pages.count(index => holds(index))
+    count >= least and 2 * count > pages.size
+  })
+}
+
+test "just the heads that fit the rule are skipped, whatever their numbers are" (heads: Heads) {
+  var pages = Pages {}, expected = List<Text>()
+  for index, head in heads {
+    pages.page = index + 1
+    if head is some(found) {
+      text = "Preface {found.style.write(found.number)}"
+      pages.put_line(72.0, 50.0, text, 9.0)
+      if not is_skipped(heads, index) { expected.push(text) }
+    }
+
+    pages.put_column(72.0, 372.0, 100.0, 6, "L")
+    expected.push("L")
+  }
+
+  expect outline_of(layout.analyze(pages.words)) == expected.join(" ")
+}
