@@ -3,7 +3,6 @@
 ## Open questions about the spec
 - **Which wins where white space can't tell two columns from one?** Rule 3 says that a gutter is never read across. But short lines that are level in two columns may fit the rule for a table, and then rule 7 wins. And a gutter beside a justified column of three lines or fewer may look just like its spaces. Both fall short of rule 3, as do stretched lines that fit the rule for a table by chance. Their limits are under Layout and Tables.
 - **Should a table that doesn't fit the rule be read by rows?** One with two wide strips or only two lines is read by columns, and a cell of several lines is mixed with its neighbors. Neither is announced. A wider rule would read more pairs of columns across their gutter.
-- **Should a running head be skipped whatever its number is?** It's read on every page if its number is in the same block and is roman, goes up by two (a scan of facing pages), or jumps (excerpts). Ignoring numbers altogether would also skip lines such as "Total 14".
 - **Is all repeated text in a margin a running head?** By the letter of the spec, these are skipped with no arrow, and only m shows them: a lone footnote such as "2 Ibid." on most pages, and a side heading such as "Example", at any height. The alternative is to offer them as detours, at the cost of offering some true heads too.
 - **Should the student's place be saved?** The spec doesn't ask for it, and the program may only read its file. So a slip onto q loses the place.
 - **Is a row of a table skipped if it's repeated in the margin?** A long table may have the same head at the top of most pages. Rule 4 outranks rule 7, so a first or last line that's all repeated is skipped, and m shows it. A repeated label is read with the rest of its row.
@@ -13,7 +12,7 @@
 1. Every word of my reading is in exactly one block. None is lost, and none is there twice.
 2. I can get to every word, and see all of its letters at any magnification.
 3. Reading on takes me down one column and then to the next, and passes over none of the main text. In a column of ordinary text, justified or not, I get the words in the order in which they're printed, and two columns are never read across their gutter.
-4. Text that's repeated in the same margin on most pages doesn't interrupt me. Nor does text that's on most of the even pages, or most of the odd ones.
+4. Text that's repeated in the same margin on most pages doesn't interrupt me. Nor does text that's on most of the even pages, or most of the odd ones. Nor does a running head whose number counts on.
 5. When I come back from a detour, I'm on the word that I left.
 6. When I change the magnification, I'm still on the same word.
 7. Reading on shows me all of a table that fits the rule in README.md, with each row in order.
@@ -58,7 +57,9 @@
 - "Most pages" is more than half, and at least two. Most of the even or the odd pages is more than half of those, and at least three, going by the pages' numbers in the file.
 - A head that alternates is also skipped where it stands in the same place on the other pages.
 - The repeats have to be about as far down the page, or as far across it in a side margin. Where they are along the margin doesn't matter, and their case is ignored.
-- A number that counts along with the pages doesn't make text different, unless it's in a heading such as "Exercise 3".
+- Only one number in a block can be the page's own. So a head such as "12 Rivers 13" is read, if both of its numbers change and it's one block.
+- A page's neighbors are the nearest pages that have words. Where the file's own numbers jump between them, a number that jumps by as much counts on too.
+- A roman numeral has to be in its usual form, such as "iv" and not "iiii", and may have punctuation around it. In larger type it's a heading, even by itself. A bare arabic number isn't a heading in any type.
 - Eight or more numbers that count the lines down the left of a page of running text are one block. It's skipped if it's repeated, and otherwise it's a sidebar. Numbers on every fifth line are read with their lines.
 - If all of a reading's text is repeated, each page's longest block is read.
 

@@ -85,6 +85,23 @@ test "numbers that don't count the pages make the text different" {
     .is_empty()
 }
 
+test "at the side, a number is the page's own only if it's arabic and keeps step with the pages" {
+  (numbers, found) = each((["7", "8", "9"], 3), (["2", "4", "6"], 0), (["I", "II", "III"], 0))
+  expect repeated_on(3, (edit page) => page.put_line(30.0, 300.0, numbers[page.page - 1])).size
+    == found
+}
+
+test "numbers that jump with the file's count toward most pages, along with those that count on" {
+  pages = [(10, 10), (20, 20), (30, 30), (31, 50), (32, 51)].map(((number, printed)) => {
+    var page = Pages { page: number }
+    page.put_column(100.0, 400.0, 100.0, 12, "L")
+    page.put_line(200.0, 60.0, "Okafor {printed}")
+    Page { number, blocks: blocks.find(page.words) }
+  })
+
+  expect find_repeated(pages, 10.0).size == 5
+}
+
 test "a heading that counts along with the pages isn't repeated" {
   expect repeated_on(3, (edit page) => page.put_line(100.0, 60.0, "Exercise {page.page}", 16.0))
     .is_empty()

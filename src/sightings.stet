@@ -2,6 +2,7 @@
 part of margins
 
 import unicode
+import ./numerals
 
 // The file doesn't give the paper's size, so a margin is the outer part of a page's text: this
 // share of it, or `least_margin` times the size of the body's type if that's more.
@@ -10,16 +11,65 @@ const least_margin = 4.0
 
 type Side = top | bottom | left | right
 
-// What stays the same from page to page. If `number_offset` isn't none, `text` leaves out a number
-// that's this much more than the page's. It's frozen so that grouping the sightings doesn't copy
-// it.
-data Pattern { side: Side, text: Frozen<Text>, number_offset: Int? }
+// A pattern's text may leave out a number that's the page's own. That's either a fixed amount more
+// than the page's number in the file, or one that counts on from a neighbor's.
+type Numbering = exact | offset(Int) | counting_on
+
+// What stays the same from page to page. `text` is frozen so that grouping the sightings doesn't
+// copy it.
+data Pattern { side: Side, text: Frozen<Text>, numbering: Numbering }
 
 // `depth` is how far down or across the page it is, whichever leads into its margin.
 data Sighting { id: BlockId, pattern: Pattern, depth: F64 }
 
 // Each block that's in a margin, once for each of its patterns.
 fn sightings_in(pages: [Page], body_size: F64) -> List<Sighting> {
+  spec plain = sightings_page_by_page(pages, body_size)
+  claim every sighting in plain {
+    any each in result { identical(each, sighting) }
+  }
+
+  claim every sighting in result {
+    any each in plain {
+      identical(sighting, each) or identical(sighting, each.counting_on())
+    }
+  }
+
+  seen = sightings_page_by_page(pages, body_size)
+  folios = Set.of(seen.filter_map(sighting => folio_of(sighting, pages)))
+  counting = seen.filter(
+    sighting => folio_of(sighting, pages) is some(folio) and counts_on(folio, folios, pages)
+  )
+  seen + counting.map(sighting => sighting.counting_on())
+}
+
+fn Sighting.counting_on(self) -> Sighting {
+  Sighting { ..self, pattern: Pattern { ..@pattern, numbering: :counting_on } }
+}
+
+// A number in the top or the bottom margin, and the text around it. `page` is a position in the
+// list of pages.
+data Folio { side: Side, text: Frozen<Text>, page: Int, number: Int }
+
+fn folio_of(sighting: Sighting, pages: [Page]) -> Folio? {
+  Pattern { side, text, numbering } = sighting.pattern
+  :offset(offset) = numbering else return none
+  if side is :left | :right { return none }
+  Folio { side, text, page: sighting.id.page, number: pages[sighting.id.page].number + offset }
+}
+
+// Where the file's own numbers jump, a number that jumps with them counts on too.
+fn counts_on(folio: Folio, folios: Set<Folio>, pages: [Page]) -> Bool {
+  [-2, -1, 1, 2].any(distance => {
+    page = folio.page + distance
+    neighbor = pages.get(page) else return false
+    steps = [distance.sign(), 2 * distance.sign(), neighbor.number - pages[folio.page].number]
+    steps.any(step => folios.has(Folio { ..folio, page, number: folio.number + step }))
+  })
+}
+
+// The sightings that can be made without looking at another page.
+fn sightings_page_by_page(pages: [Page], body_size: F64) -> List<Sighting> {
   claim every sighting in result {
     pages.get(sighting.id.page) is some(page)
       and page.blocks.get(sighting.id.block) is some(block)
@@ -112,25 +162,23 @@ fn is_beyond(rect: Rect, area: Rect, side: Side) -> Bool {
 fn patterns_of(block: Block, side: Side, page_number: Size, body_size: F64) -> List<Pattern> {
   claim every pattern in result { pattern.side == side }
   claim result.first()
-    == Pattern { side, text: Frozen.of(unicode.lower(block.text())), number_offset: none }
+    == Pattern { side, text: Frozen.of(unicode.lower(block.text())), numbering: :exact }
 
-  text = unicode.lower(block.text())
-  var patterns: List<Pattern> = [Pattern { side, text: Frozen.of(text), number_offset: none }]
+  text = block.text()
+  var patterns: List<Pattern> = [
+    Pattern { side, text: Frozen.of(unicode.lower(text)), numbering: :exact },
+  ]
 
   // A heading such as "Exercise 3" may count along with the pages.
   is_heading = block.is_larger_than(body_size) and text.chars.any(char => unicode.is_letter(char))
   if is_heading { return patterns }
 
-  runs = text.bytes.chunks_by(byte => byte.is_digit())
-  var start = 0
-  for run in runs {
-    end = start + run.size
-    if run.parse_digits(10) is some(digits) and Size.of(digits) is some(number) {
-      rest = "{text[..start]}#{text[end..]}"
-      patterns.push(Pattern { side, text: Frozen.of(rest), number_offset: number - page_number })
-    }
+  for numeral in numerals.find(text) {
+    if numeral.is_roman and side is :left | :right { continue }
 
-    start = end
+    rest = unicode.lower("{text[..numeral.start]}#{text[numeral.end..]}")
+    numbering = Numbering.offset(numeral.value - page_number)
+    patterns.push(Pattern { side, text: Frozen.of(rest), numbering })
   }
 
   patterns
