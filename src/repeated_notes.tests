@@ -31,7 +31,10 @@ test "a footnote that's the same on every page is offered at its word, and Tab t
   expect detours_of(reading) == List.filled(3, "footnote 1 Ibid. @said.¹")
 
   var student = Reader(reading)
-  student.apply(:tour, Window { columns: 400, rows: 100 })
+  window = Window { columns: 400, rows: 100 }
+  student.apply(:tour, window)
+  expect student.word().text == "said.¹"
+  student.apply(:tour, window)
   expect summary(student.passage().words) == "1 Ibid."
 }
 
@@ -59,4 +62,59 @@ test "a page's number is skipped, though a word seems to refer to it" {
   )
   expect outline_of(reading) == "L said.¹ M L said.² M L said.³ M"
   expect detours_of(reading) == [1, 2, 3].map(number => "margin {number}{after} @La")
+}
+
+// With so few, the same one is often on most pages.
+table Citation | text: Str {
+  same_work    | "Ibid."
+  same_place   | "Loc. cit."
+}
+
+// If it `shares_word`, the next note's reference is in a list with this one's.
+data Note { citation: Citation, shares_word: Bool }
+type Notes = List<Note> where it.size <= 3
+type NotesByPage = List<Notes> where 2 <= it.size <= 5
+type Marks = from_one_on_each_page | running_on | signs
+
+// The running foot looks like a note, and often has the number of one on its page.
+test "each note is offered at its word, whichever are repeated, and the running foot never is" (
+  book: NotesByPage,
+  marks: Marks,
+  is_spaced: Bool,
+  has_running_foot: Bool,
+) {
+  var pages = Pages {}, count = 0, text = List<Size>(), expected = List<Text>()
+  for page, notes in book {
+    pages.page = page + 1
+    start = pages.words.size
+    if marks is not :running_on { count = 0 }
+    pages.put_column(72.0, 372.0, 100.0, 20, "L")
+
+    var lines = List<Text>(), waiting = List<Text>(), references = List<Text>()
+    for index, note in notes {
+      count += 1
+      mark = if marks is :signs { ["*", "†", "‡"][index] } else { "{count}" }
+      lines.push("{mark} {note.citation.text}")
+      waiting.push(lines[index])
+      references.push(mark)
+      if note.shares_word and index < notes.size - 1 { continue }
+
+      word = "said[{references.join(",")}]"
+      pages.put_word(72.0, 340.0 + 12.0 * F64(index), word)
+      expected.append(waiting.map(line => "footnote {line} @{word}"))
+      waiting.clear()
+      references.clear()
+    }
+
+    text.append(pages.words[start..].map(word => word.id))
+    for index, line in lines {
+      pages.put_line(72.0, 600.0 + F64(index) * if is_spaced { 16.0 } else { 9.0 }, line, 8.0)
+    }
+
+    if has_running_foot { pages.put_line(72.0, 660.0, "{pages.page} Rivers", 8.0) }
+  }
+
+  reading = layout.analyze(pages.words.reversed())
+  expect reading.main.words.map(word => word.id) == text
+  expect detours_of(reading).filter(detour => not detour.starts_with("margin")) == expected
 }
