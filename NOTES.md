@@ -3,7 +3,6 @@
 ## Open questions about the spec
 - **Which wins where white space can't tell two columns from one?** Rule 3 says that a gutter is never read across. But short lines that are level in two columns may fit the rule for a table, and then rule 7 wins. And a gutter beside a justified column of three lines or fewer may look just like its spaces. Both fall short of rule 3, as do stretched lines that fit the rule for a table by chance. Their limits are under Layout and Tables.
 - **Should a table that doesn't fit the rule be read by rows?** One with two wide strips or only two lines is read by columns, and a cell of several lines is mixed with its neighbors. Neither is announced. A wider rule would read more pairs of columns across their gutter.
-- **Is all repeated text in a margin a running head?** By the letter of the spec, these are skipped with no arrow, and only m shows them: a lone footnote such as "2 Ibid." on most pages, and a side heading such as "Example", at any height. The alternative is to offer them as detours, at the cost of offering some true heads too.
 - **Should the student's place be saved?** The spec doesn't ask for it, and the program may only read its file. So a slip onto q loses the place.
 - **Is a row of a table skipped if it's repeated in the margin?** A long table may have the same head at the top of most pages. Rule 4 outranks rule 7, so a first or last line that's all repeated is skipped, and m shows it. A repeated label is read with the rest of its row.
 - **Is a caption a table's first line?** It often fits the rule along with its table, and then the rule would join it to a head whose first cell is empty. It's a block of its own, unless it's in one strip and no further from the table than the rows are from each other.
@@ -61,12 +60,14 @@
 - A page's neighbors are the nearest pages that have words. Where the file's own numbers jump between them, a number that jumps by as much counts on too.
 - A roman numeral has to be in its usual form, such as "iv" and not "iiii", and may have punctuation around it. In larger type it's a heading, even by itself. A bare arabic number isn't a heading in any type.
 - Eight or more numbers that count the lines down the left of a page of running text are one block. It's skipped if it's repeated, and otherwise it's a sidebar. Numbers on every fifth line are read with their lines.
+- A repeated side heading, such as "Example", is skipped, at any height.
 - If all of a reading's text is repeated, each page's longest block is read.
 
 ### Detours
 - A footnote is at the foot of a column, begins with a number or one of * † ‡ §, and has small type or a raised mark. Small type with no mark is main text, unless it follows a footnote or is in the same block as one.
 - A number that runs into one or two small letters, as in "3rd", isn't a footnote's mark unless it's raised.
 - A footnote is offered at the first word that refers to it, or else at the end of its page. A unit such as km² looks like a reference. The rest of one from the page before is offered at the start of the page.
+- A repeated footnote needs a letter after its mark, so "1 / 30" is skipped. Its reference may be anywhere but in skipped text. Of two with the same mark, the higher is the footnote. A running foot such as "2 Rivers" is taken for one on a page that has km² and no note 2.
 - A sidebar is text beside a column, in less than three quarters of a column's width. It has at least three lines, or three words of small type. It's offered at the end of the block beside its top.
 - A column may be taken for a sidebar on a page that's mostly wider text, if a paragraph just above or below it runs across the other columns.
 - Text that lies across a gutter, with the columns going on down both sides of it, is a sidebar too, however wide or short it is.

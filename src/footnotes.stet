@@ -49,6 +49,56 @@ pub fn take_from(edit page: List<Block>, body_size: F64) -> List<Footnote> {
   notes
 }
 
+// Takes the footnotes out of a page's `repeated` text. A running foot such as "12 Rivers" is set
+// like one, so a word has to refer to the mark, and no other note may have it. `notes` are the
+// blocks of the page's other footnotes.
+pub fn take_repeated(
+  edit repeated: List<Block>,
+  main: [Block],
+  in_sidebars: [Block],
+  notes: [Block],
+  body_size: F64,
+) -> List<Footnote> {
+  claim every id: Size {
+    in_blocks(repeated, id) + in_notes(result, id) == in_blocks(old repeated, id)
+  }
+
+  var marks = notes.filter_map(block => mark_starting(block.lines[0]))
+  var found = List<Footnote>(), rest = List<Block>()
+
+  // Of two that have the same mark, the lower is the running foot.
+  from_top = repeated.sorted_by(block => block.rect.top)
+  for index, block in from_top {
+    invariant every id: Size {
+      in_blocks(rest, id) + in_notes(found, id) == in_blocks(from_top[..index], id)
+    }
+
+    is_note = is_set_like_note(block, body_size)
+      and mark_starting(block.lines[0]) is not none
+      and is_at_foot(block, main, body_size)
+      and block.lines.any(
+        line => mark_starting(line) is some(mark)
+          and has_letters(line)
+          and not marks.has(mark)
+          and [main, in_sidebars, notes].any(text => is_referred_to(mark, text))
+      )
+    if is_note {
+      add_notes(edit found, block, false, Context { before: main, after: [], top: block.rect.top })
+      marks.extend(found.filter_map(note => note.mark))
+    } else {
+      rest.push(block)
+    }
+  }
+
+  repeated = rest
+  found
+}
+
+// A page's number may be written "1 / 30".
+fn has_letters(line: Line) -> Bool {
+  line.words.any(word => word.text.chars.any(char => unicode.is_letter(char)))
+}
+
 // The text that may refer to a note that begins at `top`. It's all that's read before the note, and
 // whatever is higher up in a later column.
 data Context { before: [Block], after: [Block], top: F64 }

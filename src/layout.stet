@@ -29,15 +29,22 @@ pub fn analyze(words: [Word]) -> Document {
   claim hold_each_word_once(words.size, result.main, result.detours)
 
   // What's kept as margin text is just the words of the blocks that are to be skipped, apart from
-  // any that are in a table.
+  // any that are in a table or a footnote.
   spec to_skip = skipped_in(pages_of(words), body_size_of(words))
   claim every id: Size {
     in_margin_text(result.detours, id) <= in_chosen(pages_of(words), to_skip, id)
   }
 
   claim every id: Size {
-    if is_in_no_table(id) {
+    if is_in_no_table(id) and is_in_no_repeated_note(id) {
       in_margin_text(result.detours, id) == in_chosen(pages_of(words), to_skip, id)
+    }
+  }
+
+  // Even in a footnote, they stay out of the main text.
+  claim every id: Size {
+    if is_in_no_table(id) {
+      in_chosen(pages_of(words), to_skip, id) <= in_detours(result.detours, id)
     }
   }
 
@@ -52,13 +59,22 @@ pub fn analyze(words: [Word]) -> Document {
     invariant every id: Size { in_layouts(layouts, id) == in_pages(all[..index], id) }
 
     invariant every id: Size {
-      if is_in_no_table(id) {
+      if is_in_no_table(id) and is_in_no_repeated_note(id) {
         in_margins(layouts, id) == in_chosen(all[..index], skipped, id)
       }
     }
 
+    invariant every id: Size {
+      if is_in_no_table(id) {
+        in_chosen(all[..index], skipped, id) <= layouts.sum(done => in_asides(done.asides, id))
+      }
+    }
+
     (text, repeated) = split_page(page, index, skipped)
-    layouts.push(lay_out_page(text, repeated, sheet, body_size))
+    var layout = lay_out_page(text, repeated, sheet, body_size)
+    proof count_by_role(layout.asides)
+    offer_repeated_notes(edit layout, body_size)
+    layouts.push(layout)
   }
 
   assemble(words.size, layouts, sheet)
@@ -191,6 +207,49 @@ fn lay_out_page(
   page
 }
 
+// Moves the footnotes that were skipped for being repeated, such as "1 Ibid.", in among the others.
+fn offer_repeated_notes(edit page: PageLayout, body_size: F64) {
+  claim identical(page.main, old page.main)
+  claim every id: Size { in_asides(page.asides, id) == in_asides(old page.asides, id) }
+  claim every id: Size {
+    in_role(page.asides, :margin, id) <= in_role(old page.asides, :margin, id)
+  }
+
+  claim every id: Size {
+    if is_in_no_repeated_note(id) {
+      in_role(page.asides, :margin, id) == in_role(old page.asides, :margin, id)
+    }
+  }
+
+  var repeated = page.blocks_in(:margin)
+  (in_sidebars, other_notes) = (page.blocks_in(:sidebar), page.blocks_in(:footnote))
+  notes = footnotes.take_repeated(edit repeated, page.main, in_sidebars, other_notes, body_size)
+  if notes.is_empty() { return }
+
+  var asides = page.asides.filter(aside => aside.role is not :margin)
+  for index, note in notes {
+    invariant every id: Size {
+      in_asides(asides, id) + in_role(page.asides, :margin, id)
+        == in_asides(page.asides, id) + in_notes(notes[..index], id)
+    }
+
+    invariant every id: Size { in_role(asides, :margin, id) == 0 }
+
+    next = asides.find_where(aside => comes_after(aside, note)) else asides.size
+    asides.insert(next, footnote_aside(note, page.main))
+  }
+
+  if not repeated.is_empty() { asides.push(margin_aside(repeated, body_size)) }
+  page.asides = asides
+}
+
+// Detours at one word are taken in order: the footnotes down each column, and then the rest.
+fn comes_after(aside: Aside, note: Footnote) -> Bool {
+  (other, own) = (aside.blocks[0].rect, note.blocks[0].rect)
+  is_later = if other.gap_across(own) < 0.0 { other.top > own.top } else { other.left > own.left }
+  is_later or aside.role is not :footnote
+}
+
 fn rows_of(main: [Block]) -> List<Block> {
   claim every id: Size { in_blocks(result, id) == in_blocks(main, id) } by {
     blocks.sum_of_joined(main, block => block.rows(), row => in_lines(row.lines, id))
@@ -258,12 +317,7 @@ fn arrange_page(
   // This is done again, since a note that's wider than its column hides the gutter.
   if not notes.is_empty() { main = arrange_main(main, page, body_size) }
 
-  var asides = notes.map(note => Aside {
-    role: :footnote,
-    blocks: note.blocks,
-    anchor_id: footnote_anchor(note, main),
-  })
-
+  var asides = notes.map(note => footnote_aside(note, main))
   for index, sidebar in found_sidebars {
     invariant every id: Size {
       in_asides(asides, id) == in_notes(notes, id) + in_stacks(found_sidebars[..index], id)
@@ -275,15 +329,17 @@ fn arrange_page(
     asides.push(Aside { role: :sidebar, blocks: order.arrange(sidebar, body_size), anchor_id })
   }
 
-  if not repeated.is_empty() {
-    asides.push(Aside {
-      role: :margin,
-      blocks: order.arrange(repeated, body_size),
-      anchor_id: none,
-    })
-  }
+  if not repeated.is_empty() { asides.push(margin_aside(repeated, body_size)) }
 
   PageLayout { main, asides }
+}
+
+fn footnote_aside(note: Footnote, main: [Block]) -> Aside {
+  Aside { role: :footnote, blocks: note.blocks, anchor_id: footnote_anchor(note, main) }
+}
+
+fn margin_aside(repeated: [Block], body_size: F64) -> Aside {
+  Aside { role: :margin, blocks: order.arrange(repeated, body_size), anchor_id: none }
 }
 
 fn take_sidebars(
@@ -360,6 +416,10 @@ fn assemble(word_count: Size, pages: [PageLayout], sheet: Rect) -> Document {
   claim hold_each_word_once(word_count, result.main, result.detours)
 
   claim every id: Size { in_margin_text(result.detours, id) == in_margins(pages, id) }
+
+  claim every id: Size {
+    in_detours(result.detours, id) == pages.sum(page => in_asides(page.asides, id))
+  }
 
   main = Passage(pages.flat_map(page => page.main))
   prove every id: Size {

@@ -43,6 +43,11 @@ spec fn is_in_no_table(id: Size) -> Bool {
   every tables.find(_, _, _, _) returned found { in_blocks(found, id) == 0 }
 }
 
+// The same, for the footnotes that have been found in repeated text.
+spec fn is_in_no_repeated_note(id: Size) -> Bool {
+  every footnotes.take_repeated(_, _, _, _, _) returned found { in_notes(found, id) == 0 }
+}
+
 spec fn in_role(asides: [Aside], role: Role, id: Size) -> Int {
   claim result >= 0
 

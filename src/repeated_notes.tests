@@ -64,6 +64,25 @@ test "a page's number is skipped, though a word seems to refer to it" {
   expect detours_of(reading) == [1, 2, 3].map(number => "margin {number}{after} @La")
 }
 
+test "it's skipped if it's in the body's size, or isn't at the foot" {
+  (top, size) = each((220.0, 10.0), (50.0, 8.0))
+  reading = reading_with(
+    ["said.¹", "said.¹"],
+    (edit pages, _) => pages.put_line(72.0, top, "1 Ibid.", size),
+  )
+  expect detours_of(reading) == List.filled(2, "margin 1 Ibid. @La")
+}
+
+test "a note that only a sidebar refers to is offered at the end of its page" {
+  reading = reading_with(["said.", "said."], (edit pages, index) => {
+    pages.put_line(385.0, 140.0, "see {["this", "that"][index]} too¹", 8.0)
+    put_ibid(edit pages, 1)
+  })
+
+  expect detours_of(reading).filter(detour => not detour.starts_with("sidebar"))
+    == List.filled(2, "footnote 1 Ibid. @Mc")
+}
+
 // With so few, the same one is often on most pages.
 table Citation | text: Str {
   same_work    | "Ibid."
