@@ -1,17 +1,14 @@
 # Notes
 
 ## Open questions about the spec
-- **Which wins where white space can't tell two columns from one?** Rule 3 says that a gutter is never read across. But short lines that are level in two columns may fit the rule for a table, and then rule 7 wins. And a gutter beside a justified column of three lines or fewer may look just like its spaces. Both fall short of rule 3, as do stretched lines that fit the rule for a table by chance. Their limits are under Layout and Tables.
-- **Should a table that doesn't fit the rule be read by rows?** One with two wide strips or only two lines is read by columns, and a cell of several lines is mixed with its neighbors. Neither is announced. A wider rule would read more pairs of columns across their gutter.
-- **Should the student's place be saved?** The spec doesn't ask for it, and the program may only read its file. So a slip onto q loses the place.
-- **Is a row of a table skipped if it's repeated in the margin?** A long table may have the same head at the top of most pages. Rule 4 outranks rule 7, so a first or last line that's all repeated is skipped, and m shows it. A repeated label is read with the rest of its row.
-- **Is a caption a table's first line?** It often fits the rule along with its table, and then the rule would join it to a head whose first cell is empty. It's a block of its own, unless it's in one strip and no further from the table than the rows are from each other.
+- **Are captions at the very foot of a page a footer?** If each is one line, with nothing but single lines below, they look just like one, and are read after the columns. The other way around, a footer that's far below the columns and has a block of several lines may be read as captions.
+- **Is a roman numeral by itself in larger type a heading, or the page's number?** It's read as a heading, as over a poem. A bare arabic number may be the page's in any type.
 
 ## Rules that must always hold
 1. Every word of my reading is in exactly one block. None is lost, and none is there twice.
 2. I can get to every word, and see all of its letters at any magnification.
-3. Reading on takes me down one column and then to the next, and passes over none of the main text. In a column of ordinary text, justified or not, I get the words in the order in which they're printed, and two columns are never read across their gutter.
-4. Text that's repeated in the same margin on most pages doesn't interrupt me. Nor does text that's on most of the even pages, or most of the odd ones. Nor does a running head whose number counts on.
+3. Reading on takes me down one column and then to the next, and passes over none of the main text. In a column of ordinary text, justified or not, I get the words in the order in which they're printed, and two columns aren't read across their gutter. That has limits. Where a page fits the rule for a table, that rule wins. A justified column of three lines or fewer may be misjudged. Layout and Tables have the details.
+4. Text that's repeated in the same margin on most pages doesn't interrupt me. Nor does text that's on most of the even pages, or most of the odd ones. Nor does a running head whose number counts on. A repeated footnote is offered as any other is.
 5. When I come back from a detour, I'm on the word that I left.
 6. When I change the magnification, I'm still on the same word.
 7. Reading on shows me all of a table that fits the rule in README.md, with each row in order.
@@ -34,7 +31,6 @@
 - A band of white space that's three times the size of the type, and doesn't fit the rule for pictures, is a fresh start. But it's taken for a picture if only one column has text right above or below it, unless all that's right below it is headings.
 - A heading in the first column doesn't start afresh if just one other column has gone on first, with a caption or a paragraph that ends above that heading.
 - For pictures, "nearly a column wide" is three quarters of the column's widest block, and a column is wider than eight times the size of the type. The three lines are counted from where the columns last started afresh. A paragraph in just one column is enough below the band, since the others may have ended.
-- Captions of one line each, with nothing but single lines below them on the page, are read as a footer. A footer with a block of several lines, below a band, may be read as captions.
 - A title may be centered on the page's main text, or on all of it with its sidebars and skipped text. An empty or very ragged last column moves that middle, so a short title above it may be read as a heading.
 - For a title, the columns have begun once there are three lines that are nearly a column wide and not in smaller type. Before that, a heading is still in its column if it's flush with text below it and with text above, which may be indented.
 - Single lines at the very top or foot of a page, and 1.5 times the size of the type from the rest, are a header or a footer. They're read before or after the columns, even if they belong to them.
@@ -49,6 +45,9 @@
 - A paragraph's first and last lines stay with it, though they may fit the rule for a table beside them. A list that's above or below a table isn't part of it.
 - A sidebar that has an abstract across it and its column is outside its column's edges, if the column has at least as many lines clear of the sidebar as the abstract has.
 - A table across the columns needs a line whose ends are level. Short lines in two columns are such a table if they fit all of the rule in README.md, are level to within a quarter of the size of the type, and aren't lists or footnotes.
+- A long table may have the same head at the top of most pages. Rule 4 outranks rule 7, so a first or last line that's all repeated is skipped, and m shows it. A repeated label is read with the rest of its row.
+- A caption that fits the rule along with its table is a block of its own, unless it's in one strip and no further from the table than the rows are from each other.
+- Nothing announces a table that doesn't fit the rule, or a cell that's mixed with its neighbors.
 - Columns start afresh below a table that runs across them. A caption that doesn't fit the rule along with such a table is read with the column above it.
 
 ### Margins
@@ -58,7 +57,7 @@
 - The repeats have to be about as far down the page, or as far across it in a side margin. Where they are along the margin doesn't matter, and their case is ignored.
 - Only one number in a block can be the page's own. So a head such as "12 Rivers 13" is read, if both of its numbers change and it's one block.
 - A page's neighbors are the nearest pages that have words. Where the file's own numbers jump between them, a number that jumps by as much counts on too.
-- A roman numeral has to be in its usual form, such as "iv" and not "iiii", and may have punctuation around it. In larger type it's a heading, even by itself. A bare arabic number isn't a heading in any type.
+- A roman numeral has to be in its usual form, such as "iv" and not "iiii", and may have punctuation around it.
 - Eight or more numbers that count the lines down the left of a page of running text are one block. It's skipped if it's repeated, and otherwise it's a sidebar. Numbers on every fifth line are read with their lines.
 - A repeated side heading, such as "Example", is skipped, at any height.
 - If all of a reading's text is repeated, each page's longest block is read.
