@@ -62,9 +62,9 @@ fn Stack.has_full_lines(self, tiles: [Tile], body_size: F64) -> Bool {
 fn until_crossed(tiles: [Tile], edit stacks: List<Stack>, body_size: F64) -> List<Tile> {
   for index, tile in tiles {
     joined = stacks.filter(stack => stack.overlaps(tile))
-    if joined.size > 1 and joined.any(stack => stack.may_be_column(body_size)) {
-      return copy tiles[..index]
-    }
+    is_crossing = joined.count(stack => is_wide(stack.rect, body_size)) >= 2
+      and joined.any(stack => stack.may_be_column(body_size))
+    if is_crossing { return copy tiles[..index] }
 
     var whole = Stack {
       rect: tile.rect,

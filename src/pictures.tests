@@ -103,6 +103,14 @@ test "the three lines may be in several paragraphs, but not above text that cros
   expect read(pages) == "A B W L R M S"
 }
 
+test "the gap before an equation's number isn't a gutter" {
+  var pages = page_with_band()
+  pages.put_column(100.0, 220.0, 120.0, 3, "E")
+  pages.put_measured(132.0, "(1) 273-288", 8.0)
+  pages.put_column(306.0, 522.0, 120.0, 3, "T")
+  expect read(pages) == "L E (1) M R T S"
+}
+
 test "it's a fresh start if a table runs across the columns" {
   var pages = page_with_band()
   for row in 0..3 {
