@@ -1,18 +1,20 @@
 # Notes
 
 ## Open questions about the spec
-- **Are captions at the very foot of a page a footer?** If each is one line, with nothing but single lines below, they look just like one, and are read after the columns. The other way around, a footer that's far below the columns and has a block of several lines may be read as captions.
-- **Is a roman numeral by itself in larger type a heading, or the page's number?** It's read as a heading, as over a poem. A bare arabic number may be the page's in any type.
+None.
 
 ## Rules that must always hold
 1. Every word of my reading is in exactly one block. None is lost, and none is there twice.
 2. I can get to every word, and see all of its letters at any magnification.
 3. Reading on takes me down one column and then to the next, and passes over none of the main text. In a column of ordinary text, justified or not, I get the words in the order in which they're printed, and two columns aren't read across their gutter. That has limits. Where a page fits the rule for a table, that rule wins. A justified column of three lines or fewer may be misjudged. Layout and Tables have the details.
 4. Text that's repeated in the same margin on most pages doesn't interrupt me. Nor does text that's on most of the even pages, or most of the odd ones. Nor does a running head whose number counts on. A repeated footnote is offered as any other is.
-5. When I come back from a detour, I'm on the word that I left.
+5. When I come back from a detour, I'm on the word that I left. Finds, g, u and reopening may enter or leave a detour. If a find took me into it, I come back to the word that offers it.
 6. When I change the magnification, I'm still on the same word.
 7. Reading on shows me all of a table that fits the rule in README.md, with each row in order.
 8. Pictures that fit the rule in README.md never take me out of a column before its end.
+9. Pressing f takes me to every match once, before any comes round again.
+10. u, and reopening, put me on the very word that I left.
+11. Typing, cancelling or finding nothing never moves me.
 
 ## Other rules
 ### The file
@@ -34,6 +36,7 @@
 - A title may be centered on the page's main text, or on all of it with its sidebars and skipped text. An empty or very ragged last column moves that middle, so a short title above it may be read as a heading.
 - For a title, the columns have begun once there are three lines that are nearly a column wide and not in smaller type. Before that, a heading is still in its column if it's flush with text below it and with text above, which may be indented.
 - Single lines at the very top or foot of a page, and 1.5 times the size of the type from the rest, are a header or a footer. They're read before or after the columns, even if they belong to them.
+- Captions at the very foot of a page are read after the columns, as a footer, if each is one line with nothing but single lines below. The other way around, a footer that's far below the columns and has a block of several lines may be read as captions.
 - An equation's number may be read after the next paragraph, if that's too narrow to reach under it.
 - A word that the page hyphenates stays two words.
 
@@ -58,6 +61,7 @@
 - Only one number in a block can be the page's own. So a head such as "12 Rivers 13" is read, if both of its numbers change and it's one block.
 - A page's neighbors are the nearest pages that have words. Where the file's own numbers jump between them, a number that jumps by as much counts on too.
 - A roman numeral has to be in its usual form, such as "iv" and not "iiii", and may have punctuation around it.
+- A roman numeral by itself in larger type is read as a heading, as over a poem, even if it's the page's number. A bare arabic number may be the page's in any type.
 - Eight or more numbers that count the lines down the left of a page of running text are one block. It's skipped if it's repeated, and otherwise it's a sidebar. Numbers on every fifth line are read with their lines.
 - A repeated side heading, such as "Example", is skipped, at any height.
 - If all of a reading's text is repeated, each page's longest block is read.
@@ -71,9 +75,30 @@
 - A column may be taken for a sidebar on a page that's mostly wider text, if a paragraph just above or below it runs across the other columns.
 - Text that lies across a gutter, with the columns going on down both sides of it, is a sidebar too, however wide or short it is.
 - Enter takes the detour that's offered on the screen, or else the nearest on the page.
-- Where several detours are offered at one word, Tab takes those that I haven't been on since I came to that word.
+- Where several detours are offered at one word, Tab takes those that I haven't been on since I came to that word. If a find took me into one, those before it are behind me. Coming to the word by a find, g, u or reopening starts them afresh.
 - The detours of a page with no main text are offered with those of the page before, or of the first page that has some.
-- On a detour, the keys move within it, and a step off either end returns to the main text.
+- On a detour, the keys other than finds, g and u move within it, and a step off either end returns to the main text.
+
+### Typing
+- Pasted text is typed too. A key that isn't a character, such as an arrow or Tab, does nothing. Ctrl-C still quits, even at "No match".
+- What I type is at my magnification. "No match" and "No such page" are made smaller if that's needed to show all of them.
+- A page's number is digits, and may have spaces around it.
+- /, g, f, F and u do nothing in the help.
+
+### Finding
+- æ and œ are ligatures, ß is ss, and the stroke of ø, ł, đ or ħ is an accent. A raised or lowered digit isn't one of 0 to 9, and ʼ is an apostrophe.
+- A dash isn't a hyphen, but a soft hyphen is. Joining two words takes out only that hyphen, so "well - known" isn't "wellknown".
+- f and F go from my word, even if I've moved since the last match. In a footnote or a sidebar, my word is after the one that offers it, wherever I took it from. In skipped text, they go from my place in the main text.
+- The match's number stays in the status line until the next command.
+
+### Coming back
+- A jump moved me if it changed my word, my place within a long word, or my way back from a detour.
+- u leaves the magnification as it is.
+
+### Reopening
+- Each reading has its own magnification and choice about the map.
+- A signal such as SIGTERM saves too. If a reading is open twice, the last run to quit is the one that's kept.
+- A save is kept until I remove it.
 
 ### The screen
 - Each block starts a new screen. A word that's wider than the window is cut with hyphens.
@@ -82,4 +107,3 @@
 - A ► or a ∎ in the reading itself looks just like the sign for a detour or for the end.
 - The map needs a window of 60 columns by 16 rows, and the text needs 19 by 7.
 - The font has Latin letters with their common accents, and the Greek letters and symbols that are common in formulas. Anything else is drawn as a box, such as a raised letter or a second accent above one, and the status line has the word in ordinary letters.
-- The student's place isn't saved between runs.
