@@ -2,15 +2,19 @@
 import extra/tui { Key }
 import ./help
 import ./lens { Place, Window }
-import ./reader { Command, Reader, Refusal }
+import ./reader { Bookmark, Command, Reader, Refusal }
+
+// A move that u can undo.
+pub data Jump { from: Bookmark }
 
 // `help` is the place in the list of keys, while that's open. `refusal` says why the last command
-// did nothing.
+// did nothing. `jumps` are those that aren't undone, with the latest last.
 pub data App {
   reader: Reader,
   help: Reader? = none,
   refusal: Refusal? = none,
   wants_map: Bool = true,
+  jumps: List<Jump> = [],
 }
 
 pub fn App.shown(self) -> read Reader {
@@ -28,8 +32,9 @@ pub fn App.press(edit self, key: Key, window: Window) -> Bool {
 
   claim if old @help is not none { identical(@reader, was) }
 
-  // No key changes the place in the main text on the way to a detour, on one, or on the way back.
-  claim if was.visit is not none or @reader.visit is not none {
+  // No key but u changes the place in the main text on the way to a detour, on one, or on the way
+  // back.
+  claim if key is not :char('u') and (was.visit is not none or @reader.visit is not none) {
     @reader.main_place == was.main_place
   }
 
@@ -48,11 +53,19 @@ pub fn App.press(edit self, key: Key, window: Window) -> Bool {
     }
   }
 
-  // Only Enter, Tab and m lead off the main text.
-  claim if was.visit is none and key is not (:enter | :tab | :char('m')) { @reader.visit is none }
+  // Only Enter, Tab, m and u lead off the main text.
+  claim if was.visit is none and key is not (:enter | :tab | :char('m' | 'u')) {
+    @reader.visit is none
+  }
 
-  // Only m leads to skipped text.
-  claim if key is not :char('m') and @reader.is_on_margin_text() { was.is_on_margin_text() }
+  // Only m leads to skipped text, and u back to it.
+  claim if key is not :char('m' | 'u') and @reader.is_on_margin_text() { was.is_on_margin_text() }
+
+  if @help is none and key is :char('u') {
+    @refusal = none
+    @undo_jump()
+    return true
+  }
 
   command = command_for(key) else return false
   @refusal = none
@@ -61,10 +74,21 @@ pub fn App.press(edit self, key: Key, window: Window) -> Bool {
     open.apply(command, window) catch refusal { is_done = refusal is :at_end }
     if is_done { @help = none }
   } else {
+    from = @reader.bookmark()
     @reader.apply(command, window) catch refusal { @refusal = refusal }
+    if command is :to_start | :to_end { @record(Jump { from }) }
   }
 
   true
+}
+
+// It's a jump only if it moved the student.
+fn App.record(edit self, jump: Jump) {
+  if jump.from != @reader.bookmark() { @jumps.push(jump) }
+}
+
+fn App.undo_jump(edit self) {
+  if @jumps.pop() is some(jump) { @reader.go_to(jump.from) } else { @refusal = :no_jump }
 }
 
 spec fn App.read_to(self) -> Place {

@@ -142,6 +142,7 @@ const all_keys: List<Key> = [
   :escape,
   :char('+'),
   :char('-'),
+  :char('u'),
 ]
 
 test "whichever keys are pressed, and however the window changes, the word is on the screen" (

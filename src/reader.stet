@@ -23,10 +23,21 @@ pub table Refusal | message: Str {
   no_margin_text  | "Nothing is skipped on this page."
   largest_zoom    | "Larger letters need a larger window."
   smallest_zoom   | "These are the smallest letters."
+  no_jump         | "There's nothing to return to."
 }
 
 // `detour` is a position in the document's detours.
 pub data Visit { detour: Size, place: Place = Place { word: 0 } }
+
+// Where the student is. On a detour, `main_place` is the way back.
+pub data Bookmark { main_place: Place, visit: Visit? = none }
+
+pub fn Bookmark.is_in(self, document: Document) -> Bool {
+  if @main_place.word >= document.main.words.size { return false }
+  visit = @visit else return true
+  visit.detour < document.detours.size
+    and visit.place.word < document.detours[visit.detour].passage.words.size
+}
 
 // A place is a word, and never a position on the screen, so it doesn't depend on the window or the
 // magnification. `main_place` waits where it is during a visit.
@@ -67,6 +78,16 @@ pub fn Reader.passage(self) -> read Passage {
 pub fn Reader.place(self) -> Place { @visit?.place else @main_place }
 
 pub fn Reader.word(self) -> read Word { @passage().words[@place().word] }
+
+pub fn Reader.bookmark(self) -> Bookmark { Bookmark { main_place: @main_place, visit: @visit } }
+
+// Unlike a command, this may go straight into a detour or out of one.
+pub fn Reader.go_to(edit self, bookmark: Bookmark) {
+  require bookmark.is_in(@document)
+
+  if bookmark == @bookmark() { return }
+  (@main_place, @visit, @first_untaken) = (bookmark.main_place, bookmark.visit, 0)
+}
 
 // A window that shrinks lowers the magnification only until it grows again.
 pub fn Reader.zoom(self, window: Window) -> Zoom { min(@chosen_zoom, window.largest_zoom()) }

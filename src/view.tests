@@ -4,6 +4,8 @@ import ./layout
 import ./typesetter { Pages }
 
 const right = "\x1b[C"
+const home_key = "\x1b[H"
+const end_key = "\x1b[F"
 
 type Desk { app: App, session: ui.Session }
 
@@ -178,6 +180,27 @@ test "a key that has nowhere to go says so" {
   expect desk.status_after(each("n", "]", "\t")) == "Page 1 This is the end."
   expect desk.status_after("m") == "Page 1 Nothing is skipped on this page."
   expect desk.status_after("\r") == "Page 1 This page has no footnote or sidebar."
+}
+
+test "u undoes Home and End, one at a time, if they moved the student" {
+  var desk = desk_with(three_pages())
+  expect desk.status_after("n{end_key}{end_key}p{home_key}{home_key}u") == "Page 2 ba"
+  expect desk.status_after("]u") == "Page 2 ba"
+  expect desk.status_after("u") == "Page 2 There's nothing to return to."
+  expect desk.status_after(right) == "Page 2 bb"
+}
+
+test "u returns to a detour, with its way back" {
+  var desk = desk_with(three_pages())
+  expect desk.status_after("n\r{end_key}") == "Page 2 Footnote Yes"
+  expect desk.status_after("  nu") == "Page 2 Footnote *"
+  expect desk.status_after("\x1b") == "Page 2 ba"
+}
+
+test "the help neither adds a jump nor undoes one" {
+  var desk = desk_with(three_pages())
+  expect desk.status_after("n{end_key}?{end_key}{home_key}uu?") == "Page 3 gb"
+  expect desk.status_after("u") == "Page 2 ba"
 }
 
 // The columns of dots in these letters. Blank ones are left out, and so are those of a hyphen.
