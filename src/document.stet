@@ -68,6 +68,14 @@ pub fn Passage.page_at(self, word: Size) -> Span {
   span
 }
 
+// The position of the first word on the page with this number.
+pub fn Passage.start_of_page(self, page: Int) -> Size? {
+  claim if result is some(word) { word < @words.size and @words[word].page == page }
+  claim every earlier in 0..(result else @words.size) { @words[earlier].page != page }
+
+  @words.find_where(word => word.page == page)
+}
+
 // The rectangle of each block on the page with this number.
 pub fn Passage.blocks_on(self, page: Size) -> List<Rect> {
   var rects = List<Rect>(), word = @words.partition_point(each => each.page < page)

@@ -17,6 +17,7 @@ const topics = [
   "[ and ] move by block.",
   "p and n move by page.",
   "Home and End go to either end.",
+  "g goes to a page. Type its number, then Enter.",
   "u returns from a jump.",
   "v hides or shows the map.",
   "q quits.",

@@ -1,7 +1,8 @@
 // What each key does, to the reading or to the help.
-import extra/tui { Key }
+import extra/tui { Event, Key }
 import ./help
 import ./lens { Place, Window }
+import ./prompt { Prompt, Question }
 import ./reader { Bookmark, Command, Reader, Refusal }
 
 // A move that u can undo.
@@ -12,6 +13,7 @@ pub data Jump { from: Bookmark }
 pub data App {
   reader: Reader,
   help: Reader? = none,
+  prompt: Prompt? = none,
   refusal: Refusal? = none,
   wants_map: Bool = true,
   jumps: List<Jump> = [],
@@ -21,7 +23,7 @@ pub fn App.shown(self) -> read Reader {
   if @help is some(open) { open } else { @reader }
 }
 
-// Returns false if the key gives no command.
+// Returns false if the key gives no command. While there's a prompt, keys go to `answer` instead.
 pub fn App.press(edit self, key: Key, window: Window) -> Bool {
   spec was = old @reader
 
@@ -61,9 +63,16 @@ pub fn App.press(edit self, key: Key, window: Window) -> Bool {
   // Only m leads to skipped text, and u back to it.
   claim if key is not :char('m' | 'u') and @reader.is_on_margin_text() { was.is_on_margin_text() }
 
-  if @help is none and key is :char('u') {
+  // Only g leads to a prompt, and that doesn't move the student.
+  claim if key is :char('g') { identical(@reader, was) } else { @prompt == old @prompt }
+
+  if @help is none and jump_key_for(key) is some(jump_key) {
     @refusal = none
-    @undo_jump()
+    match jump_key {
+      :ask(question) => @prompt = Prompt { question }
+      :undo => @undo_jump()
+    }
+
     return true
   }
 
@@ -79,6 +88,45 @@ pub fn App.press(edit self, key: Key, window: Window) -> Bool {
     if command is :to_start | :to_end { @record(Jump { from }) }
   }
 
+  true
+}
+
+// Gives an event to the prompt. Returns false if there's none, or if the event isn't for it, as
+// Ctrl-C isn't.
+pub fn App.answer(edit self, event: Event) -> Bool {
+  // Typing, cancelling or finding nothing never moves the student, or changes where u leads.
+  claim if event is not :key(:enter, :plain)
+      or @prompt is not none
+      or (old @prompt is some(asked) and (asked.has_failed or asked.typed.is_empty())) {
+    identical(@reader, old @reader) and @jumps == old @jumps
+  }
+
+  edit open = @prompt else return false
+  match event {
+    :key(_, _) | :paste(_) if open.has_failed => @prompt = none
+    :key(:char(char), :plain) => open.typed.push_char(char)
+    :paste(text) => for char in text.chars {
+      open.typed.push_char(if char.is_space() { ' ' } else { char })
+    }
+    :key(:backspace, :plain) => _ = open.typed.pop()
+    :key(:enter, :plain) if not open.typed.is_empty() => {
+      asked = copy open
+      @prompt = if @go_as(asked) { none } else { Prompt { ..asked, has_failed: true } }
+    }
+    :key(:enter | :escape, :plain) => @prompt = none
+    else => {}
+  }
+
+  event is :key(_, :plain) | :paste(_)
+}
+
+// Returns false if there's nowhere to go.
+fn App.go_as(edit self, asked: Prompt) -> Bool {
+  number = asked.typed.trim().parse_digits(10) else return false
+  word = @reader.document.main.start_of_page(number) else return false
+  from = @reader.bookmark()
+  @reader.go_to(Bookmark { main_place: Place { word } })
+  @record(Jump { from })
   true
 }
 
@@ -103,6 +151,15 @@ pub fn App.toggle_help(edit self) {
   claim identical(@reader, old @reader)
 
   @help = if @help is none { @reader.open_another(help.as_document()) } else { none }
+}
+
+// These keys work on the reading, and not in the help.
+type JumpKey = ask(Question) | undo
+
+table jump_key_for(key: Key) -> JumpKey? {
+  :char('g') => :ask(:page)
+  :char('u') => :undo
+  else       => none
 }
 
 table command_for(key: Key) -> Command? {

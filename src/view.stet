@@ -1,10 +1,12 @@
 // What the screen shows.
+import unicode
 import extra/term_ui as ui
 import extra/tui { Frame, Style }
 import ./keys { App }
 import ./lens { Window }
 import ./letters
 import ./page_map
+import ./prompt { Prompt }
 import ./reader { Reader }
 
 // The bar down the left of the window during a detour or the help, and the space after it.
@@ -17,13 +19,18 @@ const map_rows = page_map.rows + 2
 
 // This runs several times for each key, so it changes the state only inside a handler.
 pub fn show(edit app: App) {
+  // This comes first, so that q, ? and v are typed like any other character.
+  ui.intercept_keys(event => app.answer(event))
+
   ui.with_size((columns, rows) => {
     text_rows = rows - status_rows
     has_map =
       app.wants_map and app.help is none and columns >= 3 * map_columns and text_rows >= map_rows
     text_columns = columns - bar_columns - if has_map { map_columns } else { 0 }
     if lens.holds_a_letter(text_columns, text_rows) {
-      reading(edit app, Window { columns: text_columns, rows: text_rows }, has_map)
+      window = Window { columns: text_columns, rows: text_rows }
+      reading(edit app, window, has_map)
+      status_lines(app, window, columns)
     } else {
       ui.text("Please make the window larger.")
     }
@@ -45,16 +52,30 @@ fn reading(edit app: App, window: Window, has_map: Bool) {
       if app.reader.visit is not none or app.help is not none { draw_bar(edit frame) }
     })
 
-    ui.canvas(
-      width: :fixed(window.columns),
-      (edit frame) => draw_text(edit frame, app.shown(), window),
-    )
+    ui.canvas(width: :fixed(window.columns), (edit frame) => {
+      if app.prompt is some(open) {
+        sign = open.sign(window, app.reader.zoom(window))
+        letters.draw(edit frame, sign.rows, sign.zoom, sign.marked_word)
+      } else {
+        draw_text(edit frame, app.shown(), window)
+      }
+    })
+
     if has_map { map_panel(app.reader) }
   })
+}
 
-  is_helping = app.help is not none
-  ui.label(if is_helping { "Help" } else { status(app) }, style: Style { bold: true })
-  ui.label(if is_helping { "Space read on   Esc return" } else { hints(app.reader, window) })
+fn status_lines(app: App, window: Window, columns: Int) {
+  (first, second): (Text, Text) = if app.prompt is some(open) {
+    (unicode.truncate_start(open.text(), columns), prompt_hints(open))
+  } else if app.help is not none {
+    ("Help", "Space read on   Esc return")
+  } else {
+    (status(app), hints(app.reader, window))
+  }
+
+  ui.label(first, style: Style { bold: true })
+  ui.label(second)
 }
 
 fn map_panel(reader: Reader) {
@@ -98,4 +119,8 @@ fn hints(reader: Reader, window: Window) -> Text {
   }
 
   (parts + ["+ - size", "? help", "q quit"]).join("   ")
+}
+
+fn prompt_hints(open: Prompt) -> Text {
+  if open.has_failed { "Press any key" } else { "Enter go   Esc cancel" }
 }

@@ -1,6 +1,8 @@
 // A Session runs the view with no terminal.
 import ./font
 import ./layout
+import ./river_studies
+import ./words
 import ./typesetter { Pages }
 
 const right = "\x1b[C"
@@ -280,4 +282,119 @@ test "Space puts each letter on the terminal once, with the student's word in re
   }
 
   expect seen == ink_in(pages.words.map(word => word.text).join("") + "∎")
+}
+
+fn river_desk(columns: Int = 80, rows: Int = 24) -> Desk {
+  desk_with(Pages { words: words.parse(river_studies.file()) }, columns, rows)
+}
+
+// The large letters, without the square that ends them.
+fn Desk.ink_after(edit self, keys: Str, zoom: Size = 1) -> List<font.Column> {
+  ink = ink_on(@press(keys), zoom, false)
+  ink.strip_suffix(ink_in("∎")) else ink
+}
+
+test "g goes to a page by its number in the file, and u comes back" {
+  var desk = river_desk()
+  expect desk.status_after("g14\r") == "Page 14 Maps"
+  for page in ["13", "x", "1", "-14", " ", "14 14", "99999999999999999999999"] {
+    expect desk.ink_after("g{page}\r") == ink_in("Nosuchpage")
+    expect desk.status_after(" ") == "Page 14 Maps"
+  }
+
+  expect desk.status_after("g 014 \r") == "Page 14 Maps"
+  expect desk.status_after(end_key) == "Page 14 read."
+  expect desk.status_after("u") == "Page 14 Maps"
+  expect desk.status_after("u") == "Page 11 Rivers"
+}
+
+test "g leaves a detour, and u returns to it" {
+  var desk = river_desk()
+  expect desk.status_after("\r{right}") == "Page 11 Footnote See"
+  expect desk.status_after("g12\r") == "Page 12 plain,"
+  expect desk.status_after("u") == "Page 11 Footnote See"
+  expect desk.status_after("\x1b") == "Page 11 Rivers"
+}
+
+test "there's no such page if it has no main text" {
+  var pages = three_pages()
+  pages.page = 4
+  pages.put_line(0.0, 0.0, "Rivers")
+  var desk = desk_with(pages)
+  expect desk.status_after("g4\r") == "No such page"
+}
+
+test "Esc, or Enter with nothing typed, cancels, even on a detour" {
+  var desk = river_desk()
+  before = desk.press("\r{right}").text()
+  expect desk.press(each("g14\x1b", "g\r", "g1\x7f\x7f\r")).text() == before
+}
+
+test "the key that clears a failure does nothing else" {
+  var desk = river_desk()
+  before = desk.press("\r{right}").text()
+  _ = desk.press("g13\r")
+  key = each(
+    "q",
+    "?",
+    "v",
+    "g",
+    "+",
+    " ",
+    "\r",
+    "\x1b",
+    "\x01",
+    "\x1b[1;2C",
+    "\x1b[200~qq\x1b[201~",
+  )
+  expect desk.press(key).text() == before and not desk.session.has_quit()
+}
+
+test "Ctrl-C quits at a prompt" {
+  var desk = river_desk()
+  _ = desk.press(each("g1", "g1\r") + "\x03")
+  expect desk.session.has_quit()
+}
+
+test "every character is typed, even while the window is too small, and so is a paste" {
+  var desk = river_desk()
+  expect desk.ink_after("gq?v\t{right}ñ\x7f") == ink_in("Page:q?v")
+  desk.session.resize((40, 4))
+  _ = desk.press("")
+  _ = desk.press("q?")
+  desk.session.resize((80, 24))
+  expect desk.status_after("\x1b[200~a\rb\x1b[201~") == "Page: q?vq?a b"
+  expect not desk.session.has_quit() and desk.app.wants_map and desk.app.help is none
+}
+
+test "a failure is shown whole, in letters as large as will fit" {
+  var desk = river_desk()
+  expect desk.ink_after("++g13\r", zoom: 1) == ink_in("Nosuchpage")
+  desk = river_desk(160, 48)
+  expect desk.ink_after("+g13\r", zoom: 2) == ink_in("Nosuchpage")
+}
+
+test "the end of what's typed is in view, at the student's magnification" (
+  lengths: Paragraph,
+  columns: Columns,
+  rows: Rows,
+  enlargements: Enlargements,
+) {
+  var desk = desk_with(page_with("Hi"), columns, rows), zoom = 1
+  for _ in 0..enlargements {
+    _ = desk.press("+")
+    if desk.app.refusal is none { zoom += 1 }
+  }
+
+  var all = ink_in("Page:")
+  _ = desk.press("g")
+  for length in lengths {
+    for char in "Wigméx@Q1y%z&k".char_list().last_items(length) {
+      all.append(ink_in("{char}"))
+      shown = desk.ink_after("{char}", zoom)
+      expect shown.size >= ink_in("{char}").size and all.ends_with(shown)
+    }
+
+    _ = desk.press(" ")
+  }
 }
