@@ -17,8 +17,10 @@ const topics = [
   "[ and ] move by block.",
   "p and n move by page.",
   "Home and End go to either end.",
+  "/ finds text. Type it, then Enter.",
+  "f goes to the next match, and F to the one before.",
   "g goes to a page. Type its number, then Enter.",
-  "u returns from a jump.",
+  "u returns from a find, g, Home or End.",
   "v hides or shows the map.",
   "q quits.",
 ]

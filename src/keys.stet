@@ -4,12 +4,14 @@ import ./help
 import ./lens { Place, Window }
 import ./prompt { Prompt, Question }
 import ./reader { Bookmark, Command, Reader, Refusal }
+import ./search { Direction, Matches }
 
 // A move that u can undo.
-pub data Jump { from: Bookmark }
+pub data Jump { from: Bookmark, is_find: Bool = false }
 
 // `help` is the place in the list of keys, while that's open. `refusal` says why the last command
-// did nothing. `jumps` are those that aren't undone, with the latest last.
+// did nothing. `jumps` are those that aren't undone, with the latest last. `matches` are of the
+// last text that was found, and `match_number` says which of them the last command led to.
 pub data App {
   reader: Reader,
   help: Reader? = none,
@@ -17,6 +19,8 @@ pub data App {
   refusal: Refusal? = none,
   wants_map: Bool = true,
   jumps: List<Jump> = [],
+  matches: Frozen<Matches>? = none,
+  match_number: Int? = none,
 }
 
 pub fn App.shown(self) -> read Reader {
@@ -34,9 +38,10 @@ pub fn App.press(edit self, key: Key, window: Window) -> Bool {
 
   claim if old @help is not none { identical(@reader, was) }
 
-  // No key but u changes the place in the main text on the way to a detour, on one, or on the way
-  // back.
-  claim if key is not :char('u') and (was.visit is not none or @reader.visit is not none) {
+  // No key but f, F and u changes the place in the main text on the way to a detour, on one, or on
+  // the way back.
+  claim if key is not :char('f' | 'F' | 'u')
+      and (was.visit is not none or @reader.visit is not none) {
     @reader.main_place == was.main_place
   }
 
@@ -55,21 +60,22 @@ pub fn App.press(edit self, key: Key, window: Window) -> Bool {
     }
   }
 
-  // Only Enter, Tab, m and u lead off the main text.
-  claim if was.visit is none and key is not (:enter | :tab | :char('m' | 'u')) {
+  // Only Enter, Tab, m, f, F and u lead off the main text.
+  claim if was.visit is none and key is not (:enter | :tab | :char('m' | 'f' | 'F' | 'u')) {
     @reader.visit is none
   }
 
   // Only m leads to skipped text, and u back to it.
   claim if key is not :char('m' | 'u') and @reader.is_on_margin_text() { was.is_on_margin_text() }
 
-  // Only g leads to a prompt, and that doesn't move the student.
-  claim if key is :char('g') { identical(@reader, was) } else { @prompt == old @prompt }
+  // Only / and g lead to a prompt, and they don't move the student.
+  claim if key is :char('/' | 'g') { identical(@reader, was) } else { @prompt == old @prompt }
 
   if @help is none and jump_key_for(key) is some(jump_key) {
-    @refusal = none
+    (@refusal, @match_number) = (none, none)
     match jump_key {
       :ask(question) => @prompt = Prompt { question }
+      :find_again(direction) => @find_again(direction)
       :undo => @undo_jump()
     }
 
@@ -77,7 +83,7 @@ pub fn App.press(edit self, key: Key, window: Window) -> Bool {
   }
 
   command = command_for(key) else return false
-  @refusal = none
+  (@refusal, @match_number) = (none, none)
   if edit @help is some(open) {
     var is_done = command is :leave_detour
     open.apply(command, window) catch refusal { is_done = refusal is :at_end }
@@ -122,12 +128,40 @@ pub fn App.answer(edit self, event: Event) -> Bool {
 
 // Returns false if there's nowhere to go.
 fn App.go_as(edit self, asked: Prompt) -> Bool {
-  number = asked.typed.trim().parse_digits(10) else return false
-  word = @reader.document.main.start_of_page(number) else return false
   from = @reader.bookmark()
-  @reader.go_to(Bookmark { main_place: Place { word } })
-  @record(Jump { from })
+  match asked.question {
+    :text => {
+      matches = search.find(@reader.document, asked.typed) else return false
+      @match_number = go_to_match(edit @reader, matches, :next)
+      @matches = Frozen.of(matches)
+    }
+    :page => {
+      number = asked.typed.trim().parse_digits(10) else return false
+      word = @reader.document.main.start_of_page(number) else return false
+      @reader.go_to(Bookmark { main_place: Place { word } })
+    }
+  }
+
+  @record(Jump { from, is_find: asked.question is :text })
   true
+}
+
+fn App.find_again(edit self, direction: Direction) {
+  matches = @matches else {
+    @refusal = :nothing_found
+    return
+  }
+
+  from = @reader.bookmark()
+  @match_number = go_to_match(edit @reader, matches, direction)
+  if @jumps.last()?.is_find != true { @record(Jump { from, is_find: true }) }
+}
+
+// Returns the match's number, counting from 1.
+fn go_to_match(edit reader: Reader, matches: Matches, direction: Direction) -> Int {
+  index = matches.nearest(reader, direction)
+  reader.go_to(matches.all[index])
+  index + 1
 }
 
 // It's a jump only if it moved the student.
@@ -154,10 +188,13 @@ pub fn App.toggle_help(edit self) {
 }
 
 // These keys work on the reading, and not in the help.
-type JumpKey = ask(Question) | undo
+type JumpKey = ask(Question) | find_again(Direction) | undo
 
 table jump_key_for(key: Key) -> JumpKey? {
+  :char('/') => :ask(:text)
   :char('g') => :ask(:page)
+  :char('f') => :find_again(:next)
+  :char('F') => :find_again(:previous)
   :char('u') => :undo
   else       => none
 }

@@ -142,6 +142,8 @@ const all_keys: List<Key> = [
   :escape,
   :char('+'),
   :char('-'),
+  :char('f'),
+  :char('F'),
   :char('u'),
 ]
 

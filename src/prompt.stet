@@ -8,6 +8,7 @@ import ./lens { Piece, Place, Window, Zoom }
 import ./words { Word }
 
 pub table Question | label: Str | failure: Str {
+  text             | "Find:"    | "No match"
   page             | "Page:"    | "No such page"
 }
 

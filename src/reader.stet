@@ -24,6 +24,7 @@ pub table Refusal | message: Str {
   largest_zoom    | "Larger letters need a larger window."
   smallest_zoom   | "These are the smallest letters."
   no_jump         | "There's nothing to return to."
+  nothing_found   | "Nothing has been found yet. Press / to find."
 }
 
 // `detour` is a position in the document's detours.

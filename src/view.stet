@@ -71,7 +71,7 @@ fn status_lines(app: App, window: Window, columns: Int) {
   } else if app.help is not none {
     ("Help", "Space read on   Esc return")
   } else {
-    (status(app), hints(app.reader, window))
+    (status(app, columns), hints(app.reader, window))
   }
 
   ui.label(first, style: Style { bold: true })
@@ -103,12 +103,17 @@ fn draw_text(edit frame: Frame, reader: Reader, window: Window) {
 }
 
 // The word is here in ordinary letters too, for a character that the font lacks.
-fn status(app: App) -> Text {
+fn status(app: App, columns: Int) -> Text {
   word = app.reader.word()
   var parts: List<Text> = ["Page {word.page}"]
   if app.reader.detour() is some(detour) { parts.push(detour.role.title) }
   parts.push(if app.refusal is some(refusal) { refusal.message } else { word.text[..] })
-  parts.join("   ")
+  line = parts.join("   ")
+  (some(number), some(matches)) = (app.match_number, app.matches) else return line
+
+  // A long word mustn't push the number out of the window.
+  count = "   {number} of {matches.all.size}"
+  unicode.truncate(line, columns - count.size) + count
 }
 
 fn hints(reader: Reader, window: Window) -> Text {

@@ -201,7 +201,7 @@ test "u returns to a detour, with its way back" {
 
 test "the help neither adds a jump nor undoes one" {
   var desk = desk_with(three_pages())
-  expect desk.status_after("n{end_key}?{end_key}{home_key}uu?") == "Page 3 gb"
+  expect desk.status_after("n{end_key}?{end_key}{home_key}uu/gfF?") == "Page 3 gb"
   expect desk.status_after("u") == "Page 2 ba"
 }
 
@@ -397,4 +397,77 @@ test "the end of what's typed is in view, at the student's magnification" (
 
     _ = desk.press(" ")
   }
+}
+
+test "a find goes to the first match after the student's word, and f and F go round" {
+  var desk = river_desk()
+  expect desk.status_after("{right}/river\r") == "Page 11 Footnote river 2 of 4"
+  expect desk.status_after("f") == "Page 12 mid-river 3 of 4"
+  expect desk.status_after("f") == "Page 14 RIVER’S 4 of 4"
+  expect desk.status_after("f") == "Page 11 Rivers 1 of 4"
+  expect desk.status_after("F") == "Page 14 RIVER’S 4 of 4"
+  expect desk.status_after("u") == "Page 11 wander,"
+  expect desk.status_after("u") == "Page 11 There's nothing to return to."
+  expect desk.app.reader.word().text == "wander,"
+}
+
+test "a match in a detour takes it from the word that offers it" {
+  var desk = river_desk()
+  expect desk.status_after("/atlas\r") == "Page 11 Footnote atlas. 1 of 1"
+  expect desk.status_after("\x1b") == "Page 11 bend.¹"
+  expect desk.status_after("u") == "Page 11 Rivers"
+}
+
+test "a find lands on the word where its match begins" {
+  var desk = river_desk()
+  (typed, status) = each(
+    ("provided", "Page 11 pro-"),
+    ("pro-vided", "Page 11 pro-"),
+    ("flood plain", "Page 11 ﬂood"),
+    ("RHONE", "Page 12 Rhône"),
+    ("bend sand", "Page 11 bend.¹"),
+    ("river's", "Page 14 RIVER’S"),
+    ("theme", "Page 14 theme"),
+  )
+  expect desk.status_after("/{typed}\r") == "{status} 1 of 1"
+}
+
+test "large letters say that there's no match, until the next key" {
+  var desk = river_desk()
+  before = desk.press("").text()
+  expect desk.ink_after("/{each("studies", "iver", "atlas sand", "?!")}\r") == ink_in("Nomatch")
+  expect desk.press(" ").text() == before
+  expect desk.status_after(each("f", "F")) == "Page 11 Nothing has been found yet. Press / to find."
+  expect desk.app.reader.word().text == "Rivers"
+}
+
+test "f uses the last text that was found, and not one that was cancelled or failed" {
+  var desk = river_desk()
+  expect desk.status_after("/q?v\x7f\x7f\x7fquiet\r") == "Page 12 quiet 1 of 1"
+  expect not desk.session.has_quit() and desk.press("").text().contains("▒")
+  expect desk.status_after(each("/maps\x1b", "/mops\r ")) == "Page 12 quiet"
+  expect desk.status_after("f") == "Page 12 quiet 1 of 1"
+}
+
+test "f is a jump unless the last one that's not undone is a find" {
+  var desk = river_desk()
+  expect desk.status_after("/river\rg12\rff") == "Page 14 RIVER’S 4 of 4"
+  expect desk.status_after("u") == "Page 12 plain,"
+  expect desk.status_after("u") == "Page 11 Footnote river"
+  expect desk.status_after("fu") == "Page 11 Rivers"
+  expect desk.status_after("{right}Fu") == "Page 11 wander,"
+}
+
+test "on a detour, a find goes from the student's word, wherever they took it from" {
+  var desk = river_desk()
+  expect desk.status_after("\r/the\r") == "Page 11 Footnote the 3 of 10"
+  expect desk.status_after("u\x1b") == "Page 11 Rivers"
+  expect desk.status_after("\rF") == "Page 11 the 2 of 10"
+  expect desk.status_after("g12\r{right.repeat(3)}mf") == "Page 12 The 6 of 10"
+  expect desk.status_after("\x1b") == "Page 12 The"
+}
+
+test "the match's number is shown after a word that's wider than the window" {
+  var desk = desk_with(page_with("a {"long".repeat(30)}"))
+  expect desk.status_after("/long\r").ends_with("… 1 of 1")
 }
