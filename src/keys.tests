@@ -159,3 +159,136 @@ test "whichever keys are pressed, and however the window changes, the word is on
     expect app.reader.screen(window).any(row => row.any(piece => piece.start.word == place.word))
   }
 }
+
+// As the view gives it.
+fn App.send(edit self, key: Key, window: Window) {
+  if not @answer(:key(key, :plain)) { _ = @press(key, window) }
+}
+
+fn App.send_text(edit self, text: Str, window: Window) {
+  for char in text.chars { @send(:char(char), window) }
+}
+
+// The ids of the words that begin with this letter, in reading order.
+fn words_beginning_with(letter: Char, reading: Document) -> List<Size> {
+  var words = List<Word>()
+  for position, word in reading.main.words {
+    words.push(word)
+    for detour in reading.detours {
+      if detour.anchor == position and detour.role is not :margin {
+        words.extend(detour.passage.words)
+      }
+    }
+  }
+
+  words.filter(word => word.text.starts_with("{letter}")).map(word => word.id)
+}
+
+// Every word begins with x, y or z, so there are many matches.
+fn Setting.open_with_three_words(self) -> App {
+  reading = @open().reader.document
+  renamed =
+    reading.detours.map(detour => Detour { ..detour, passage: of_three_words(detour.passage) })
+  count = reading.main.words.size + renamed.sum(detour => detour.passage.words.size)
+  App { reader: Reader(Document(count, of_three_words(reading.main), renamed, nowhere)) }
+}
+
+fn of_three_words(passage: Passage) -> Passage {
+  Passage(passage.words.map(word => {
+    text = "{["x", "y", "z"][word.text.size % 3]}".repeat(word.text.size)
+    Block([Line([Word { ..word, text }])])
+  }))
+}
+
+test "from anywhere, f goes to every match once before any comes again, and F goes back" (
+  setting: Setting,
+  wandering: List<u8>,
+) {
+  window = setting.window()
+  var app = setting.open_with_three_words()
+  for key in wandering { app.send(all_keys[key % all_keys.size], window) }
+  expected = words_beginning_with('x', app.reader.document)
+  app.send_text("/x", window)
+  app.send(:enter, window)
+  expect (app.prompt is not none) == expected.is_empty()
+
+  first = expected.find(app.reader.word().id) else {
+    expect expected.is_empty()
+    return
+  }
+
+  for (key, step) in [('f', 1), ('F', -1)] {
+    for presses in 1..=expected.size {
+      app.send(:char(key), window)
+      index = (first + step * presses).floor_mod(expected.size)
+      expect app.reader.word().id == expected[index] and app.match_number == index + 1
+      if app.reader.detour() is some(detour) { expect app.reader.main_place.word == detour.anchor }
+    }
+  }
+}
+
+type Typed = x | y | zero | one | neither
+type Act = press(u8) | undo | again(Direction) | ask(Question, Typed) | cancel(Question, Typed)
+
+table text_of(typed: Typed) -> Str {
+  :x       => "x"
+  :y       => "y"
+  :zero    => "0"
+  :one     => "1"
+  :neither => "q?"
+}
+
+fn App.begin_answer(edit self, question: Question, typed: Typed, window: Window) {
+  before = @reader.bookmark()
+  @send_text("{if question is :text { "/" } else { "g" }}{text_of(typed)}", window)
+  expect @reader.bookmark() == before
+}
+
+test "u undoes each jump that moved the student, and nothing else is a jump" (
+  setting: Setting,
+  acts: List<Act>,
+) {
+  window = setting.window()
+
+  // Where the student was before each jump, and whether it was a find.
+  var app = setting.open_with_three_words(), model = List<(Bookmark, Bool)>()
+  for act in acts {
+    before = app.reader.bookmark()
+    var is_jump = false, is_find = false
+    match act {
+      :press(number) => {
+        key = all_keys[number % all_keys.size]
+        if key is :char('f' | 'F' | 'u') { continue }
+        app.send(key, window)
+        is_jump = key is :home | :end
+      }
+      :undo => {
+        app.send(:char('u'), window)
+        expect (app.refusal == some(:no_jump)) == model.is_empty()
+        expect app.reader.bookmark() == (model.pop()?.0 else before)
+      }
+      :again(direction) => {
+        app.send_text(if direction is :next { "f" } else { "F" }, window)
+        (is_jump, is_find) = (not (model.last()?.1 else false), true)
+      }
+      :ask(question, typed) => {
+        app.begin_answer(question, typed, window)
+        app.send(:enter, window)
+        if app.prompt is not none {
+          app.send(:end, window)
+          expect app.reader.bookmark() == before
+        }
+
+        (is_jump, is_find) = (true, question is :text)
+      }
+      :cancel(question, typed) => {
+        app.begin_answer(question, typed, window)
+        app.send(:escape, window)
+        expect app.reader.bookmark() == before
+      }
+    }
+
+    if is_jump and app.reader.bookmark() != before { model.push((before, is_find)) }
+    expect app.prompt is none and app.jumps.size == model.size
+  }
+}
