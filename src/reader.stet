@@ -46,7 +46,7 @@ pub type Reader {
   pub readonly document: Frozen<Document>,
   pub readonly main_place: Place = Place { word: 0 },
   pub readonly visit: Visit? = none,
-  chosen_zoom: Zoom = 1,
+  pub readonly chosen_zoom: Zoom = 1,
   // The tour passes by the detours at `main_place` that are before this position, since the student
   // has been on them since coming to that word.
   pub readonly first_untaken: Size = 0,
@@ -58,7 +58,9 @@ pub type Reader {
       and visit.place.word < @document.detours[visit.detour].passage.words.size
   }
 
-pub fn Reader.new(take document: Document) -> Reader { Reader { document: Frozen.of(document) } }
+pub fn Reader.new(take document: Document, chosen_zoom: Zoom = 1) -> Reader {
+  Reader { document: Frozen.of(document), chosen_zoom }
+}
 
 // Starts another reading at the same magnification.
 pub fn Reader.open_another(self, take document: Document) -> Reader {

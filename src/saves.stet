@@ -1,0 +1,80 @@
+// What's kept of a reading between runs.
+import bytes { Bytes }
+import codec
+import sha256
+import ./document { Document, Passage }
+import ./keys { App }
+import ./lens { Place, Zoom }
+import ./reader { Bookmark, Reader, Visit }
+
+// The word is known by its id, which comes from the file alone. So it's still the same word after a
+// later version of this program has changed the reading order.
+pub data SavedPlace { word_id: Size, letter: Size }
+
+// On a detour, `main` is the way back.
+pub data Save { main: SavedPlace, detour: SavedPlace?, zoom: Zoom, wants_map: Bool }
+pub Save is Bytes { is_saved = true }
+
+// The name of the save for the reading that has these contents.
+pub fn name_for(contents: Str) -> Text { codec.hex(sha256.sha256(contents)) }
+
+pub fn Save.of(app: App) -> Save {
+  reader = app.reader
+  Save {
+    main: saved_place(reader.document.main, reader.main_place),
+    detour: reader.visit.map(visit => saved_place(reader.passage(), visit.place)),
+    zoom: reader.chosen_zoom,
+    wants_map: app.wants_map,
+  }
+}
+
+fn saved_place(passage: Passage, place: Place) -> SavedPlace {
+  SavedPlace { word_id: passage.words[place.word].id, letter: place.letter }
+}
+
+// With no save, or one whose words aren't there, it opens as a new reading does.
+pub fn open(take document: Document, save: Save?) -> App {
+  if save is some(saved) and saved.bookmark_in(document) is some(bookmark) {
+    var reader = Reader(document, saved.zoom)
+    reader.go_to(bookmark)
+    App { reader, wants_map: saved.wants_map }
+  } else {
+    App { reader: Reader(document) }
+  }
+}
+
+fn Save.bookmark_in(self, document: Document) -> Bookmark? {
+  main_place = try @main.place_in(document.main)
+  on_detour = @detour else return Bookmark { main_place }
+  for index, detour in document.detours {
+    if on_detour.place_in(detour.passage) is some(place) {
+      return Bookmark { main_place, visit: Visit { detour: index, place } }
+    }
+  }
+
+  none
+}
+
+fn SavedPlace.place_in(self, passage: Passage) -> Place? {
+  Place { word: try passage.words.find_where(word => word.id == @word_id), letter: @letter }
+}
+
+// The file ends in a checksum, since a damaged save might otherwise be a place that was never left.
+// That covers the name too, in case the file is another reading's.
+pub fn Save.encode(self, name: Str) -> List<u8> {
+  encoded = bytes.encode(self)
+  concat([encoded, checksum(name, encoded)])
+}
+
+// Returns none if it's damaged.
+pub fn decode(file: [u8], name: Str) -> Save? {
+  encoded = try file.slice(0, file.size - checksum_size)
+  if file[encoded.size..] != checksum(name, encoded) { return none }
+  bytes.try_decode<Save>(encoded)
+}
+
+const checksum_size = 32
+
+fn checksum(name: Str, encoded: [u8]) -> [u8; checksum_size] {
+  sha256.sha256(concat([name, encoded]))
+}

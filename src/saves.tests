@@ -1,0 +1,51 @@
+import ./layout
+import ./lens { Window }
+import ./reader { Command }
+import ./river_studies
+import ./words
+
+// Most words take several screens here, so the student is often partway through one.
+const window = Window { columns: 32, rows: 10 }
+
+fn reading() -> Document { layout.analyze(words.parse(river_studies.file())) }
+
+fn after(commands: [Command]) -> App {
+  var app = App { reader: Reader(reading()) }
+  for command in commands {
+    app.reader.apply(command, window) catch _ {}
+  }
+
+  app
+}
+
+test "a reading reopens just where it was left" (commands: List<Command>, wants_map: Bool) {
+  left = App { ..after(commands), wants_map }
+  reopened = open(reading(), decode(Save.of(left).encode("name"), "name"))
+  expect reopened.reader.bookmark() == left.reader.bookmark()
+  expect reopened.reader.screen(window) == left.reader.screen(window)
+  expect reopened.reader.chosen_zoom == left.reader.chosen_zoom and reopened.wants_map == wants_map
+}
+
+test "a save is ignored if any bit has changed, if it's cut short, or if it's another reading's" {
+  file = Save.of(after([:forward(:word), :take_detour(:note), :zoom_in])).encode("name")
+  expect decode(file, "name") is not none and decode(file, "other") is none
+  for at in 0..file.size {
+    expect decode(file[..at], "name") is none
+    for bit in 0..8 {
+      var damaged = copy file
+      damaged[at] ^= u8(1) << bit
+      expect decode(damaged, "name") is none
+    }
+  }
+}
+
+test "a save whose words aren't in the main text and a detour is ignored" {
+  save = Save.of(after([:forward(:word), :take_detour(:note), :zoom_in]))
+  in_note = save.detour else panic("it's on a detour")
+  app = open(reading(), each(Save { ..save, main: in_note }, Save { ..save, detour: save.main }))
+  expect app.reader.word().text == "Rivers" and app.reader.chosen_zoom == 1
+}
+
+test "any save can be opened and shown" (save: Save) {
+  expect not open(reading(), save).reader.screen(window).is_empty()
+}
