@@ -55,3 +55,10 @@ test "it says so if the file is missing" {
   Fs.files.clear()
   expect main() == 1 and Log.lines.any(line => line.contains("no such file"))
 }
+
+test "it can't save without a home folder" {
+  run_as_written()
+  Stdin.after(1s, "q")
+  expect main() == 0 and Log.lines.any(line => line.contains("your place wasn't saved"))
+  expect Fs.files.size == 1
+}
