@@ -13,56 +13,81 @@ const joint: u8 = '-'
 const hyphens = ["-", "\u{2010}", "\u{2011}", "\u{ad}"]
 
 // `gap` is what has to come before the next letter or digit.
-type PlainText { bytes: List<u8> = [], gap: u8? = space }
+type PlainText { bytes: List<u8> = [], gap: u8? = space, rare_forms: Map<Char, Text> = Map() }
+
+// A set of small numbers, as 64 bits to an item.
+type Bits = List<u64>
+
+// What was typed, in its plain form, which has `size` bytes. That begins with a space too, so a
+// match has to begin at a gap. `places` has where each byte is in it, counting from its end.
+pub type Sought { size: Size, places: List<Bits> }
+
+// Returns none if it has no letter or digit.
+pub fn Sought.of(typed: Str) -> Sought? {
+  var plain = PlainText {}
+  plain.add(typed)
+  if plain.bytes.is_empty() { return none }
+
+  var places = List.filled(256, List.filled(plain.bytes.size.ceil_div(64), u64(0)))
+  for at, byte in plain.bytes.reversed() { places[byte][at / 64] |= u64(1) << (at % 64) }
+  Sought { size: plain.bytes.size, places }
+}
 
 // Returns the position of each word that a match begins in.
-pub fn find(words: [Word], typed: Str) -> List<Size> {
+pub fn find(words: [Word], sought: Sought) -> List<Size> {
   claim every word in result { word < words.size }
   claim every later in 0..result.size {
     every earlier in 0..later { result[earlier] < result[later] }
   }
 
-  // This begins with a space too, so a match has to begin at a gap.
-  var sought = PlainText {}
-  sought.add(typed)
-  if sought.bytes.is_empty() { return [] }
+  begins_match = match_starts(words, sought)
+  var found = List<Size>()
+  for word in 0..words.size {
+    if begins_match[word] { found.push(word) }
+  }
 
+  found
+}
+
+// This is the shift-and algorithm, which follows all the partial matches at once, so that a long
+// phrase is quick to find even in text that's full of near misses. It reads the text backward, so
+// that a match is complete at the word where it begins.
+fn match_starts(words: [Word], sought: Sought) -> List<Bool> {
   var text = PlainText {}, starts: List<Size> = [0]
   for word in words {
     text.add_word(word.text)
     starts.push(text.bytes.size)
   }
 
-  var found = List<Size>()
-  for word in 0..words.size {
-    if has_match(text.bytes, starts[word], starts[word + 1], sought.bytes) { found.push(word) }
-  }
-
-  found
-}
-
-// Whether a match begins from `start` up to `end`.
-fn has_match(text: [u8], start: Size, end: Size, sought: [u8]) -> Bool {
-  for at in start..end {
-    if (text[at] == space or text[at] == joint) and begins_with(text[at..], sought) { return true }
-  }
-
-  false
-}
-
-fn begins_with(text: [u8], sought: [u8]) -> Bool {
-  var at = 0
-  for byte in sought {
-    if text.get(at) == joint {
-      at += 1
-      if byte == space { continue }
+  var begins_match = List.filled(words.size, false), partial: Bits = []
+  whole = sought.size - 1
+  for word in reverse 0..words.size {
+    for at in reverse starts[word]..starts[word + 1] {
+      sought.step_back(edit partial, text.bytes[at])
+      if partial.get(whole / 64) is some(bits) and (bits >> (whole % 64)) & 1 == 1 {
+        begins_match[word] = true
+      }
     }
-
-    if text.get(at) != byte { return false }
-    at += 1
   }
 
-  true
+  begins_match
+}
+
+// `partial` has n if the text that's been read begins with the last n + 1 bytes that are sought.
+// It's kept with no zeros at its end, since most partial matches are short.
+fn Sought.step_back(self, edit partial: Bits, byte: u8) {
+  places = @places[if byte == joint { space } else { byte }]
+  if partial.size < places.size { partial.push(0) }
+
+  var carry: u64 = 1
+  for index in 0..partial.size {
+    bits = partial[index]
+    longer = ((bits <<% 1) | carry) & places[index]
+    partial[index] = if byte == joint { longer | bits } else { longer }
+    carry = bits >> 63
+  }
+
+  while partial.last() == 0 { _ = partial.pop() }
 }
 
 fn PlainText.add_word(edit self, text: Str) {
@@ -83,7 +108,7 @@ fn PlainText.add(edit self, text: Str) {
     if common_forms.get(Int(char)) is some(form) {
       @add_form(form)
     } else {
-      @add_form(form_of(char))
+      @add_form(@rare_forms.get_or_insert_by(char, () => form_of(char)))
     }
   }
 }

@@ -6,7 +6,10 @@ fn words_of(text: Str) -> List<Word> {
   pages.words
 }
 
-fn found_in(text: Str, typed: Str) -> List<Size> { find(words_of(text), typed) }
+fn found_in(text: Str, typed: Str) -> List<Size> {
+  sought = Sought.of(typed) else return []
+  find(words_of(text), sought)
+}
 
 test "case and accents are ignored, and a ligature counts as its letters" {
   (one, other) = each(
@@ -49,6 +52,14 @@ test "a word that ends in a hyphen also matches joined to the next" {
   expect found_in("mid{hyphen} riv{hyphen} er", "mid-river") == [0]
   expect found_in(each("pro-vided", "pro - vided", "pro— vided", "pro- (vided"), "provided")
     .is_empty()
+}
+
+test "a phrase of any length is found among near misses" {
+  count = each(1..100)
+  text = "{"a- ".repeat(120)}b"
+  expect found_in(text, "{each("a", "a ").repeat(count)}b") == [120 - count]
+  expect found_in(text, "{"a ".repeat(count)}c").is_empty()
+  expect found_in(text, "a".repeat(count)).size == 121 - count
 }
 
 // The rest is a slow model of the rules, on an alphabet that's small enough for many matches.
@@ -112,5 +123,5 @@ test "it finds what the model does" (words: Sentence, typed: Marks) {
 test "any word is found by its own text, if that has a letter" (text: Text) {
   var pages = Pages {}
   pages.put_word(0.0, 0.0, "x{text}")
-  expect find(pages.words, "x{text}") == [0]
+  expect find(pages.words, Sought.of("x{text}") else panic("it has a letter")) == [0]
 }

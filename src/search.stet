@@ -1,7 +1,7 @@
 // The matches of a text in a whole reading, and which of them comes next.
 import ./document { Document }
 import ./lens { Place }
-import ./matching
+import ./matching { Sought }
 import ./reader { Bookmark, Reader, Visit }
 
 // Each is where the student lands.
@@ -25,12 +25,13 @@ pub fn rank(at: Bookmark) -> (Size, Int, Size) {
 
 // Returns none if there's no match.
 pub fn find(document: Document, typed: Str) -> Matches? {
+  sought = try Sought.of(typed)
   var all =
-    matching.find(document.main.words, typed).map(word => Bookmark { main_place: Place { word } })
+    matching.find(document.main.words, sought).map(word => Bookmark { main_place: Place { word } })
   for index, detour in document.detours {
     if detour.role is :margin { continue }
 
-    for word in matching.find(detour.passage.words, typed) {
+    for word in matching.find(detour.passage.words, sought) {
       visit = Visit { detour: index, place: Place { word } }
       all.push(Bookmark { main_place: Place { word: detour.anchor }, visit })
     }
