@@ -1,5 +1,5 @@
 // Opens a book of a million words in the built program, PROGRAM, on a terminal of its own, and
-// types into it.
+// types into it. Then it opens the book again.
 import exec
 import io
 import net
@@ -36,7 +36,7 @@ fn wait_for(terminal: net.Conn, edit screen: tui.Pane, text: Str) {
 }
 
 // Keys, and the status line that follows them.
-const steps = [
+const steps: List<(Text, Text)> = [
   ("", "Page 1   left1"),
   ("]", "Page 1   right1"),
   ("]", "Page 2   left2"),
@@ -45,9 +45,29 @@ const steps = [
   ("m", "Page 2   Margin text   Rivers"),
   ("\x1b", "Page 2   left2"),
   ("\x1b[F", "Page 1000   right1000"),
+  ("g212\r", "Page 212   left212"),
+  ("u", "Page 1000   right1000"),
+  ("/LEFT\r", "Page 1   left1   1 of 500000"),
+  ("F", "Page 1000   left1000   500000 of 500000"),
+  ("/right7 left8\r", "Page 7   right7   1 of 1"),
+  ("/{"left7 ".repeat(100)}x\r", "No match"),
+  (" /note4900\r", "Page 700   Footnote   note4900   1 of 1"),
 ]
 
+const steps_on_reopening: List<(Text, Text)> = [
+  ("", "Page 700   Footnote   note4900"),
+  ("\x1b", "Page 700   right700"),
+]
+
+const longest_find = 1s
+
 fn main() {
+  io.save("book.csv", book())
+  run(steps)
+  run(steps_on_reopening)
+}
+
+fn run(keys_and_statuses: [(Text, Text)]) {
   program = settings.program("PROGRAM") else panic("PROGRAM isn't set")
   options = exec.Start {
     input: :terminal,
@@ -58,13 +78,15 @@ fn main() {
     input_permit: exec.any_input(),
   }
 
-  io.save("book.csv", book())
   :started(child) = exec.start("{program} book.csv", options) else panic("it didn't start")
   terminal = Exec.stream(child, :input) else panic("it has no terminal")
   var screen = tui.Pane.new(80, 24, 0)
-  for (keys, status) in steps {
+  for (keys, status) in keys_and_statuses {
+    began = Clock.monotonic()
     terminal.add(keys.bytes)
     wait_for(terminal, edit screen, status)
+    taken = Clock.monotonic() - began
+    if keys.has('/') and taken > longest_find { panic("it took {taken} to show {status}") }
   }
 
   terminal.add("q".bytes)
