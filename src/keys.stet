@@ -66,7 +66,43 @@ pub fn App.press(edit self, key: Key, window: Window) -> Bool {
   }
 
   // Only m leads to skipped text, and u back to it.
-  claim if key is not :char('m' | 'u') and @reader.is_on_margin_text() { was.is_on_margin_text() }
+  claim if key is not :char('m' | 'u')
+      and (key is not :char('f' | 'F') or (old self).has_own_matches())
+      and @reader.is_on_margin_text() {
+    was.is_on_margin_text()
+  }
+
+  claim identical(@reader.document, was.document) and identical(@matches, old @matches)
+
+  // From a match, f goes to the next and F to the one before, so each comes once before any comes
+  // round again.
+  claim if old @help is none
+      and jump_key_for(key) is some(:find_again(direction))
+      and @matches is some(matches)
+      and matches.are_in(was.document) {
+    every index, at in matches.all {
+      if was.bookmark() == at {
+        @reader.bookmark() == matches.all[matches.beside(index, direction)]
+          and @match_number == matches.beside(index, direction) + 1
+      }
+    }
+  }
+
+  // u returns to just where the last jump was from, and a jump is from just where the student was.
+  claim if old @help is none {
+    match key {
+      :char('u') => if (old @jumps).last() is some(last) {
+        @reader.bookmark() == last.from and @jumps + [last] == old @jumps
+      } else {
+        identical(@reader, was) and @jumps.is_empty()
+      }
+      :home | :end => @has_recorded(old self, false)
+      :char('f' | 'F') if (old @jumps).last()?.is_find != true => @has_recorded(old self, true)
+      else => @jumps == old @jumps
+    }
+  } else {
+    @jumps == old @jumps
+  }
 
   // Only / and g lead to a prompt, and they don't move the student.
   claim if key is :char('/' | 'g') { identical(@reader, was) } else { @prompt == old @prompt }
@@ -106,6 +142,18 @@ pub fn App.answer(edit self, event: Event) -> Bool {
       or (old @prompt is some(asked) and (asked.has_failed or asked.typed.is_empty())) {
     identical(@reader, old @reader) and @jumps == old @jumps
   }
+
+  claim if old @prompt is some(asked)
+      and asked.question is :text
+      and search.find(old @reader.document, asked.typed) is none {
+    identical(@reader, old @reader) and identical(@matches, old @matches)
+  }
+
+  claim if old @prompt is some(asked) { @has_recorded(old self, asked.question is :text) }
+
+  // Neither a find nor g leads to skipped text.
+  claim if @reader.is_on_margin_text() { identical(@reader, old @reader) }
+  claim if (old self).has_own_matches() { @has_own_matches() }
 
   edit open = @prompt else return false
   match event {
@@ -171,6 +219,22 @@ fn App.record(edit self, jump: Jump) {
 
 fn App.undo_jump(edit self) {
   if @jumps.pop() is some(jump) { @reader.go_to(jump.from) } else { @refusal = :no_jump }
+}
+
+// Whether there's one more jump, from where the student was, if they've moved.
+spec fn App.has_recorded(self, before: App, is_find: Bool) -> Bool {
+  from = before.reader.bookmark()
+  @jumps
+    == if @reader.bookmark() == from {
+      before.jumps
+    } else {
+      before.jumps + [Jump { from, is_find }]
+    }
+}
+
+// Whether any matches are of this reading. There are none at first, and each key keeps it so.
+spec fn App.has_own_matches(self) -> Bool {
+  if @matches is some(matches) { matches.are_in(@reader.document) } else { true }
 }
 
 spec fn App.read_to(self) -> Place {

@@ -43,6 +43,20 @@ pub fn open(take document: Document, save: Save?) -> App {
   }
 }
 
+// The proof that reopening puts the student on the very word that they left, with the same way
+// back. The program doesn't call it.
+pub fn reopen(left: App) -> App {
+  spec was = left.reader
+  spec now = result.reader
+  claim now.word().id == was.word().id and now.place().letter == was.place().letter
+  claim (now.visit is none) == (was.visit is none)
+  claim now.document.main.words[now.main_place.word].id
+    == was.document.main.words[was.main_place.word].id
+  claim now.chosen_zoom == was.chosen_zoom and result.wants_map == left.wants_map
+
+  open(left.reader.document.value, Save.of(left))
+}
+
 fn Save.bookmark_in(self, document: Document) -> Bookmark? {
   main_place = try @main.place_in(document.main)
   on_detour = @detour else return Bookmark { main_place }
@@ -71,6 +85,10 @@ pub fn decode(file: [u8], name: Str) -> Save? {
   encoded = try file.slice(0, file.size - checksum_size)
   if file[encoded.size..] != checksum(name, encoded) { return none }
   bytes.try_decode<Save>(encoded)
+}
+
+claim every save: Save {
+  every name: Text { decode(save.encode(name), name) == save }
 }
 
 const checksum_size = 32
