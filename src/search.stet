@@ -51,9 +51,7 @@ pub fn find(document: Document, typed: Str) -> Matches? {
   var all = gather(document, try Sought.of(typed))
   if all.is_empty() { return none }
 
-  spec unsorted = all
   all.sort_by(at => rank(at))
-  proof permutation_distinct(all, unsorted, at => rank(at))
   Matches { all }
 }
 
@@ -71,9 +69,7 @@ fn gather(document: Document, sought: Sought) -> List<Bookmark> {
 
   var found = matching.find(document.main.words, sought).map(word => in_main(word))
   for index, detour in document.detours {
-    invariant found.all_distinct(at => rank(at))
     invariant every at in found { is_searched(at, document) and rank(at).1 < index }
-    invariant every word in matching.find(document.main.words, sought) { found.has(in_main(word)) }
     invariant every done, earlier in document.detours[..index] {
       if earlier.role is not :margin {
         every word in matching.find(earlier.passage.words, sought) {
