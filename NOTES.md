@@ -1,10 +1,10 @@
 # Notes
 
 ## Open questions about the spec
-None.
+Is the rest of a footnote, in the next column or on the next page, "the same footnote" when a word is broken between them? It's taken to be. So that the word can be whole, that rest is read with its footnote, and isn't offered by itself. Any other rest is still offered at the start of its page.
 
 ## Rules that must always hold
-1. Every word of my reading is in exactly one block. None is lost, and none is there twice.
+1. Every word of my reading is in exactly one block. None is lost, and none is there twice. A joined word is in the block of its first piece.
 2. I can get to every word, and see all of its letters at any magnification.
 3. Reading on takes me down one column and then to the next, and passes over none of the main text. In a column of ordinary text, justified or not, I get the words in the order in which they're printed, and two columns aren't read across their gutter. That has limits. Where a page fits the rule for a table, that rule wins. A justified column of three lines or fewer may be misjudged. Layout and Tables have the details.
 4. Text that's repeated in the same margin on most pages doesn't interrupt me. Nor does text that's on most of the even pages, or most of the odd ones. Nor does a running head whose number counts on. A repeated footnote is offered as any other is.
@@ -15,6 +15,8 @@ None.
 9. Pressing f takes me to every match once, before any comes round again.
 10. u, and reopening, put me on the very word that I left.
 11. Typing, cancelling or finding nothing never moves me.
+12. I never get only a piece of a word that fits the rule for hyphenated words in README.md.
+13. A word that doesn't fit that rule is shown as it's printed.
 
 ## Other rules
 ### The file
@@ -38,7 +40,14 @@ None.
 - Single lines at the very top or foot of a page, and 1.5 times the size of the type from the rest, are a header or a footer. They're read before or after the columns, even if they belong to them.
 - Captions at the very foot of a page are read after the columns, as a footer, if each is one line with nothing but single lines below. The other way around, a footer that's far below the columns and has a block of several lines may be read as captions.
 - An equation's number may be read after the next paragraph, if that's too narrow to reach under it.
-- A word that the page hyphenates stays two words.
+
+### Hyphenated words
+- A letter may have accents after it, and ʼ isn't one. A raised letter, such as ª, isn't a small letter.
+- "Just" means the whole word, so "col-" and "or," are joined, and so are "pre-" and "and/or".
+- A printed line ends where its block's line does. So a table that doesn't fit the rule for one is joined like other text. A caption that fits that rule along with its table isn't joined.
+- A joined word is on the page of its first piece. So n and g go to the word after it, and a page whose main text is only a later piece counts as having none. The map still shades where each piece is printed.
+- A detour that would be offered at a later piece is offered at the joined word. If that's on the page before, Enter takes it from either page.
+- A save that was made on a later piece reopens at the start of the joined word.
 
 ### Tables
 - Two sizes of type are one if they differ by less than 7%. A head in another size isn't part of its table, and each of its cells is read as a block.
@@ -69,7 +78,7 @@ None.
 ### Detours
 - A footnote is at the foot of a column, begins with a number or one of * † ‡ §, and has small type or a raised mark. Small type with no mark is main text, unless it follows a footnote or is in the same block as one.
 - A number that runs into one or two small letters, as in "3rd", isn't a footnote's mark unless it's raised.
-- A footnote is offered at the first word that refers to it, or else at the end of its page. A unit such as km² looks like a reference. The rest of one from the page before is offered at the start of the page.
+- A footnote is offered at the first word that refers to it, or else at the end of its page. A unit such as km² looks like a reference. The rest of one from the page before is offered at the start of the page, unless a word is broken between them. Then it's read with its footnote.
 - A repeated footnote needs a letter after its mark, so "1 / 30" is skipped. Its reference may be anywhere but in skipped text. Of two with the same mark, the higher is the footnote. A running foot such as "2 Rivers" is taken for one on a page that has km² and no note 2.
 - A sidebar is text beside a column, in less than three quarters of a column's width. It has at least three lines, or three words of small type. It's offered at the end of the block beside its top.
 - A column may be taken for a sidebar on a page that's mostly wider text, if a paragraph just above or below it runs across the other columns.
