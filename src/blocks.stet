@@ -77,7 +77,7 @@ pub fn Block.of_table(lines: [Line], row_starts: [Size], rect: Rect) -> Block {
 
 pub fn Block.is_table(self) -> Bool { not @row_starts.is_empty() }
 
-// The blocks that it's read as.
+// The blocks that it's read as. Each row of a table is a table itself.
 pub fn Block.rows(self) -> List<Block> {
   claim every id: Size { in_blocks(result, id) == in_lines(@lines, id) }
 
@@ -89,7 +89,8 @@ pub fn Block.rows(self) -> List<Block> {
 
     invariant every id: Size { in_blocks(rows, id) == in_lines(@lines[..done], id) }
 
-    rows.push(Block(@lines[start..(@row_starts.get(row + 1) else @lines.size)]))
+    lines = @lines[start..(@row_starts.get(row + 1) else @lines.size)]
+    rows.push(Block { ..Block(lines), row_starts: [0] })
   }
 
   rows

@@ -3,14 +3,13 @@
 // Both are first written in a plain form, which has only small letters without accents, digits, and
 // one gap before each run of those.
 import unicode
+import ./hyphens
 import ./words { Word }
 
 const space: u8 = ' '
 
 // The gap after a word that ends in a hyphen, which matches either a space or nothing.
 const joint: u8 = '-'
-
-const hyphens = ["-", "\u{2010}", "\u{2011}", "\u{ad}"]
 
 // `gap` is what has to come before the next letter or digit.
 type PlainText { bytes: List<u8> = [], gap: u8? = space, rare_forms: Map<Char, Text> = Map() }
@@ -91,16 +90,16 @@ fn Sought.step_back(self, edit partial: Bits, byte: u8) {
 }
 
 fn PlainText.add_word(edit self, text: Str) {
-  for hyphen in hyphens {
-    if text.strip_suffix(hyphen) is some(stem) {
-      @add(stem)
-      @gap = @gap else joint
-      return
-    }
-  }
+  if hyphens.without_hyphen(text) is some(stem) { return @add_stem(stem) }
 
   @add(text)
   @gap = space
+}
+
+// Adds text that has a hyphen after it.
+fn PlainText.add_stem(edit self, stem: Str) {
+  @add(stem)
+  @gap = @gap else joint
 }
 
 fn PlainText.add(edit self, text: Str) {
