@@ -1,14 +1,20 @@
 // A reading, laid out for the student to move through.
 import ./blocks { Block, in_blocks, in_words }
-import ./geometry { Rect, around }
+import ./geometry { Rect }
+import ./hyphens { Break, in_breaks }
 import ./words { Word }
 
 // Blocks that are read one after another. A word is known by its position in `words`, and `starts`
 // has the position at which each block begins. A footnote or a sidebar is offered at each of
 // `anchors`.
+//
+// A word that was joined has the id and the place of its first piece, and `breaks` has its later
+// ones, in order. `outlines` has where each block is printed, whichever words it was left with.
 pub type Passage {
   pub readonly words: List<Word>,
+  pub readonly breaks: List<Break>,
   starts: List<Size>,
+  outlines: List<Outline>,
   pub readonly anchors: Set<Size> = Set(),
 }
   claim not @words.is_empty()
@@ -18,24 +24,34 @@ pub type Passage {
     every earlier in 0..later { @starts[earlier] <= @starts[later] }
   }
 
+data Outline { page: Size, rect: Rect }
+
 // Positions from `start` up to, but not including, `end`.
 pub data Span { start: Size, end: Size }
 
 pub fn Span.has(self, position: Int) -> Bool { @start <= position < @end }
 
-pub fn Passage.new(parts: [Block]) -> Passage {
-  claim every id: Size { in_words(result.words, id) == in_blocks(parts, id) }
+// How many times the file's word with this id is there, whole or as a piece.
+pub spec fn in_passage(passage: Passage, id: Size) -> Int {
+  in_words(passage.words, id) + in_breaks(passage.breaks, id)
+}
 
-  var words = List<Word>(), starts = List<Size>()
+pub fn Passage.new(parts: [Block], joins_words: Bool = true) -> Passage {
+  claim every id: Size { in_passage(result, id) == in_blocks(parts, id) }
+
+  var words = List<Word>(), breaks = List<Break>(), starts = List<Size>()
   for index, block in parts {
-    invariant every id: Size { in_words(words, id) == in_blocks(parts[..index], id) }
-
-    starts.push(words.size)
-    words.append(block.words())
+    for row, line in block.lines {
+      is_mid_word = joins_words and hyphens.begins_mid_word(parts, index, row)
+      if is_mid_word { breaks.push(hyphens.join(edit words, line.words[0])) }
+      if row == 0 { starts.push(words.size) }
+      words.extend(line.words[Int(is_mid_word)..])
+    }
   }
 
   if words.is_empty() { panic("a passage has no words") }
-  Passage { words, starts }
+  outlines = parts.map(block => Outline { page: block.lines[0].words[0].page, rect: block.rect })
+  Passage { words, breaks, starts, outlines }
 }
 
 // The block that this word is in.
@@ -78,14 +94,9 @@ pub fn Passage.start_of_page(self, page: Int) -> Size? {
 
 // The rectangle of each block on the page with this number.
 pub fn Passage.blocks_on(self, page: Size) -> List<Rect> {
-  var rects = List<Rect>(), word = @words.partition_point(each => each.page < page)
-  while word < @words.size and @words[word].page == page {
-    block = @block_at(word)
-    rects.push(around(@words[block.start..block.end].map(each => each.rect)))
-    word = block.end
-  }
-
-  rects
+  start = @outlines.partition_point(each => each.page < page)
+  end = @outlines.partition_point(each => each.page <= page)
+  @outlines[start..end].map(each => each.rect)
 }
 
 pub table Role | title: Str {
@@ -106,17 +117,17 @@ pub fn Role.kind(self) -> Kind {
 pub data Detour { role: Role, passage: Passage, anchor: Size }
 
 pub spec fn in_detours(detours: [Detour], id: Size) -> Int {
-  detours.sum(detour => in_words(detour.passage.words, id))
+  detours.sum(detour => in_passage(detour.passage, id))
 }
 
 pub spec fn in_margin_text(detours: [Detour], id: Size) -> Int {
-  detours.sum(detour => if detour.role is :margin { in_words(detour.passage.words, id) } else { 0 })
+  detours.sum(detour => if detour.role is :margin { in_passage(detour.passage, id) } else { 0 })
 }
 
 // Whether they have each of the words from 0 up to `count` once between them, and no others.
 pub spec fn hold_each_word_once(count: Int, main: Passage, detours: [Detour]) -> Bool {
   every id: Size {
-    in_words(main.words, id) + in_detours(detours, id) == Int(id < count)
+    in_passage(main, id) + in_detours(detours, id) == Int(id < count)
   }
 }
 
@@ -192,7 +203,7 @@ fn has_each_word_once(word_count: Size, main: Passage, detours: [Detour]) -> Boo
   ids = main.ids() + detours.flat_map(detour => detour.passage.ids())
   expected = List.filled_by(word_count, id => Size(id))
   prove every id: Size {
-    ids.count_of(id) == in_words(main.words, id) + in_detours(detours, id)
+    ids.count_of(id) == in_passage(main, id) + in_detours(detours, id)
   }
 
   prove every id: Size { expected.count_of(id) == Int(id < word_count) }
@@ -203,7 +214,7 @@ fn has_each_word_once(word_count: Size, main: Passage, detours: [Detour]) -> Boo
 }
 
 fn Passage.ids(self) -> List<Size> {
-  claim every id: Size { result.count_of(id) == in_words(@words, id) }
+  claim every id: Size { result.count_of(id) == in_passage(self, id) }
 
-  @words.map(word => word.id)
+  @words.map(word => word.id) + @breaks.map(each => each.id)
 }

@@ -1,8 +1,29 @@
-// Which words a page breaks at the ends of its lines.
+// Finds the words that a page breaks at the ends of its lines, and joins their pieces.
 import unicode
 import ./blocks { Block, Line }
+import ./words { Word }
 
 const hyphens = ["-", "\u{2010}", "\u{2011}", "\u{ad}"]
+
+// Where a piece was joined on. `id` is the piece's own, `word` is the position of the joined word,
+// and `offset` is how many bytes of that come before the piece.
+pub data Break { id: Size, word: Size, offset: Size }
+
+// How many times the word with this id was joined on.
+pub spec fn in_breaks(breaks: [Break], id: Size) -> Int {
+  claim result >= 0
+
+  breaks.sum(each => Int(each.id == id))
+}
+
+// Puts `piece` in place of the hyphen that ends the last of `words`.
+pub fn join(edit words: List<Word>, piece: Word) -> Break {
+  word = words.size - 1
+  offset = without_hyphen(words[word].text)?.size else panic("a broken word ends in a hyphen")
+  words[word].text.truncate(offset)
+  words[word].text.add(piece.text)
+  Break { id: piece.id, word, offset }
+}
 
 // Returns none if it doesn't end in a hyphen.
 pub fn without_hyphen(text: Str) -> Str? {

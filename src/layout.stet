@@ -3,7 +3,7 @@ part layout_tally
 
 import ./blocks { Block, extent, in_blocks, in_lines, in_stacks, in_words, is_numbered }
 import ./document {
-  Detour, Document, Passage, Role, hold_each_word_once, in_detours, in_margin_text,
+  Detour, Document, Passage, Role, hold_each_word_once, in_detours, in_margin_text, in_passage,
 }
 import ./footnotes { Footnote, in_notes }
 import ./geometry { Rect, median }
@@ -423,11 +423,12 @@ fn assemble(word_count: Size, pages: [PageLayout], sheet: Rect) -> Document {
 
   main = Passage(pages.flat_map(page => page.main))
   prove every id: Size {
-    in_words(main.words, id) == pages.sum(page => in_blocks(page.main, id))
+    in_passage(main, id) == pages.sum(page => in_blocks(page.main, id))
   } by {
     blocks.sum_of_joined(pages, page => page.main, block => in_lines(block.lines, id))
   }
 
+  joined_to = Map.of(main.breaks, each => (each.id, each.word))
   var detours = List<Detour>(), page_start = 0
   for index, page in pages {
     invariant every id: Size {
@@ -438,7 +439,8 @@ fn assemble(word_count: Size, pages: [PageLayout], sheet: Rect) -> Document {
       in_margin_text(detours, id) == in_margins(pages[..index], id)
     }
 
-    ids = page.main.flat_map(block => block.words().map(word => word.id))
+    var ids = page.main.flat_map(block => block.words().map(word => word.id))
+    ids.retain(id => not joined_to.has(id))
     spec before = detours
     for at, aside in page.asides {
       invariant every id: Size {
@@ -451,7 +453,8 @@ fn assemble(word_count: Size, pages: [PageLayout], sheet: Rect) -> Document {
       }
 
       anchor = if aside.anchor_id is some(id) {
-        page_start + (ids.find(id) else panic("an anchor is in its page's main text"))
+        joined_to.get(id)
+          else (page_start + (ids.find(id) else panic("an anchor is in its page's main text")))
       } else if ids.is_empty() and page_start > 0 {
         // The page has no main text, so this is offered at the end of the one before.
         page_start - 1
@@ -459,7 +462,8 @@ fn assemble(word_count: Size, pages: [PageLayout], sheet: Rect) -> Document {
         page_start
       }
 
-      detours.push(Detour { role: aside.role, passage: Passage(aside.blocks), anchor })
+      passage = Passage(aside.blocks, joins_words: aside.role is not :margin)
+      detours.push(Detour { role: aside.role, passage, anchor })
     }
 
     page_start += ids.size

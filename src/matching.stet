@@ -3,7 +3,7 @@
 // Both are first written in a plain form, which has only small letters without accents, digits, and
 // one gap before each run of those.
 import unicode
-import ./hyphens
+import ./hyphens { Break }
 import ./words { Word }
 
 const space: u8 = ' '
@@ -32,14 +32,15 @@ pub fn Sought.of(typed: Str) -> Sought? {
   Sought { size: plain.bytes.size, places }
 }
 
-// Returns the position of each word that a match begins in.
-pub fn find(words: [Word], sought: Sought) -> List<Size> {
+// Returns the position of each word that a match begins in. A joined word is matched as it's
+// printed, with a hyphen at each of its `breaks`.
+pub fn find(words: [Word], breaks: [Break], sought: Sought) -> List<Size> {
   claim every word in result { word < words.size }
   claim every later in 0..result.size {
     every earlier in 0..later { result[earlier] < result[later] }
   }
 
-  begins_match = match_starts(words, sought)
+  begins_match = match_starts(words, breaks, sought)
   var found = List<Size>()
   for word in 0..words.size {
     if begins_match[word] { found.push(word) }
@@ -51,10 +52,17 @@ pub fn find(words: [Word], sought: Sought) -> List<Size> {
 // This is the shift-and algorithm, which follows all the partial matches at once, so that a long
 // phrase is quick to find even in text that's full of near misses. It reads the text backward, so
 // that a match is complete at the word where it begins.
-fn match_starts(words: [Word], sought: Sought) -> List<Bool> {
-  var text = PlainText {}, starts: List<Size> = [0]
-  for word in words {
-    text.add_word(word.text)
+fn match_starts(words: [Word], breaks: [Break], sought: Sought) -> List<Bool> {
+  var text = PlainText {}, starts: List<Size> = [0], next_break = 0
+  for position, word in words {
+    var offset = 0
+    while breaks.get(next_break) is some(at) and at.word == position {
+      text.add_stem(word.text[offset..at.offset])
+      offset = at.offset
+      next_break += 1
+    }
+
+    text.add_word(word.text[offset..])
     starts.push(text.bytes.size)
   }
 

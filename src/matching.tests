@@ -8,7 +8,7 @@ fn words_of(text: Str) -> List<Word> {
 
 fn found_in(text: Str, typed: Str) -> List<Size> {
   sought = Sought.of(typed) else return []
-  find(words_of(text), sought)
+  find(words_of(text), [], sought)
 }
 
 test "case and accents are ignored, and a ligature counts as its letters" {
@@ -123,5 +123,5 @@ test "it finds what the model does" (words: Sentence, typed: Marks) {
 test "any word is found by its own text, if that has a letter" (text: Text) {
   var pages = Pages {}
   pages.put_word(0.0, 0.0, "x{text}")
-  expect find(pages.words, Sought.of("x{text}") else panic("it has a letter")) == [0]
+  expect find(pages.words, [], Sought.of("x{text}") else panic("it has a letter")) == [0]
 }

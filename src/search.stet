@@ -1,5 +1,5 @@
 // The matches of a text in a whole reading, and which of them comes next.
-import ./document { Detour, Document }
+import ./document { Detour, Document, Passage }
 import ./lens { Place }
 import ./matching { Sought }
 import ./reader { Bookmark, Reader, Visit }
@@ -58,21 +58,21 @@ pub fn find(document: Document, typed: Str) -> Matches? {
 // The matches in the main text, and then those in each footnote and sidebar.
 fn gather(document: Document, sought: Sought) -> List<Bookmark> {
   claim result.all_distinct(at => rank(at)) and every at in result { is_searched(at, document) }
-  claim every word in matching.find(document.main.words, sought) { result.has(in_main(word)) }
+  claim every word in matches_in(document.main, sought) { result.has(in_main(word)) }
   claim every index, detour in document.detours {
     if detour.role is not :margin {
-      every word in matching.find(detour.passage.words, sought) {
+      every word in matches_in(detour.passage, sought) {
         result.has(in_detour(detour, index, word))
       }
     }
   }
 
-  var found = matching.find(document.main.words, sought).map(word => in_main(word))
+  var found = matches_in(document.main, sought).map(word => in_main(word))
   for index, detour in document.detours {
     invariant every at in found { is_searched(at, document) and rank(at).1 < index }
     invariant every done, earlier in document.detours[..index] {
       if earlier.role is not :margin {
-        every word in matching.find(earlier.passage.words, sought) {
+        every word in matches_in(earlier.passage, sought) {
           found.has(in_detour(earlier, done, word))
         }
       }
@@ -80,11 +80,15 @@ fn gather(document: Document, sought: Sought) -> List<Bookmark> {
 
     if detour.role is :margin { continue }
 
-    words = matching.find(detour.passage.words, sought)
+    words = matches_in(detour.passage, sought)
     found.append(words.map(word => in_detour(detour, index, word)))
   }
 
   found
+}
+
+fn matches_in(passage: Passage, sought: Sought) -> List<Size> {
+  matching.find(passage.words, passage.breaks, sought)
 }
 
 fn in_main(word: Size) -> Bookmark { Bookmark { main_place: Place { word } } }

@@ -57,6 +57,13 @@ pub fn Pages.put_line(edit self, left: F64, top: F64, text: Str, size: F64 = 10.
   _ = @put(left, top, 10_000.0, text, Type { size })
 }
 
+// Adds lines that are parted by " / ", one under another.
+pub fn Pages.put_lines(edit self, left: F64, top: F64, text: Str, size: F64 = 10.0) {
+  for row, line in text.split_text(" / ").list() {
+    @put_line(left, top + (size + 2.0) * F64(row), line, size)
+  }
+}
+
 // Adds `rows` full lines, whose words are all `name`.
 pub fn Pages.fill(
   edit self,

@@ -6,6 +6,7 @@ import ./words
 import ./typesetter { Pages }
 
 const right = "\x1b[C"
+const left = "\x1b[D"
 const home_key = "\x1b[H"
 const end_key = "\x1b[F"
 
@@ -421,8 +422,10 @@ test "a match in a detour takes it from the word that offers it" {
 test "a find lands on the word where its match begins" {
   var desk = river_desk()
   (typed, status) = each(
-    ("provided", "Page 11 pro-"),
-    ("pro-vided", "Page 11 pro-"),
+    ("provided", "Page 11 provided"),
+    ("pro-vided", "Page 11 provided"),
+    ("vided", "Page 11 provided"),
+    ("is provided by", "Page 11 is"),
     ("flood plain", "Page 11 ﬂood"),
     ("RHONE", "Page 12 Rhône"),
     ("bend sand", "Page 11 bend.¹"),
@@ -470,4 +473,59 @@ test "on a detour, a find goes from the student's word, wherever they took it fr
 test "the match's number is shown after a word that's wider than the window" {
   var desk = desk_with(page_with("a {"long".repeat(30)}"))
   expect desk.status_after("/long\r").ends_with("… 1 of 1")
+}
+
+fn broken_desk(text: Str, columns: Int = 80, rows: Int = 24) -> Desk {
+  var pages = Pages {}
+  pages.put_lines(72.0, 100.0, text)
+  desk_with(pages, columns, rows)
+}
+
+const sand = "Rivers wander, and the driver of / that change is the bend. Sand is pro- / "
+  + "vided by each bank of the flood."
+
+test "a hyphenated word is one word in the large letters, the status line and for the arrows" {
+  var desk = broken_desk(sand)
+  expect desk.status_after(right.repeat(11)) == "Page 1 Sand"
+  for word in ["is", "provided", "by"] { expect desk.status_after(right) == "Page 1 {word}" }
+  for word in ["provided", "is", "Sand"] { expect desk.status_after(left) == "Page 1 {word}" }
+
+  var whole = broken_desk("provided by")
+  expect ui.highlighted_text(desk.press(right.repeat(2))) == ui.highlighted_text(whole.press(""))
+}
+
+test "a word may be broken twice, and is cut as any other if it's too wide" {
+  text = "The plan was called coun- / terrevolu- / tionary, and was dropped."
+  var desk = broken_desk(text, 160)
+  expect desk.status_after(right.repeat(3)) == "Page 1 called"
+  expect desk.status_after(right) == "Page 1 counterrevolutionary,"
+  expect desk.status_after(right) == "Page 1 and"
+
+  desk = broken_desk(text, 40, 12)
+  var whole = broken_desk(text.replace("- / ", ""), 40, 12)
+  for _ in 0..12 { expect desk.press(right).text() == whole.press(right).text() }
+}
+
+test "a match that begins in any piece lands on the joined word" {
+  friends = "This river is well- / known to my mother-in- / law and her friends."
+  (text, typed, word) = each(
+    (sand, "provided", "provided"),
+    (sand, "pro-vided", "provided"),
+    (sand, "vided", "provided"),
+    (sand, "is provided by", "is"),
+    (friends, "well-known", "wellknown"),
+    (friends, "mother in law", "mother-inlaw"),
+    ("a tom- / tom drum", "tom", "tomtom"),
+  )
+  var desk = broken_desk(text)
+  expect desk.status_after("/{typed}\r") == "Page 1 {word} 1 of 1"
+}
+
+test "the map marks a joined word's first piece, and shades the same as if it weren't joined" {
+  text = "Rivers wander, and the driver of / that change is the bend. Sand is pro- / vided."
+  var desk = broken_desk(text), apart = broken_desk(text.replace("vided", "Vided"))
+  maps = [desk.press("/pro\r"), apart.press("/pro\r")].map(
+    frame => frame.text().lines()[..14].map(line => copy line.char_list().last_items(20))
+  )
+  expect maps[0] == maps[1] and maps[0].any(line => line.has('█'))
 }
