@@ -34,7 +34,9 @@ fn saved_place(passage: Passage, place: Place) -> SavedPlace {
 
 // With no save, or one whose words aren't there, it opens as a new reading does.
 pub fn open(take document: Document, save: Save?) -> App {
-  if save is some(saved) and saved.bookmark_in(document) is some(bookmark) {
+  if save is some(saved)
+      and (saved.bookmark_in(document) else saved.on_whole_words(document).bookmark_in(document))
+        is some(bookmark) {
     var reader = Reader(document, saved.zoom)
     reader.go_to(bookmark)
     App { reader, wants_map: saved.wants_map }
@@ -71,6 +73,26 @@ fn Save.bookmark_in(self, document: Document) -> Bookmark? {
 
 fn SavedPlace.place_in(self, passage: Passage) -> Place? {
   Place { word: try passage.words.find_where(word => word.id == @word_id), letter: @letter }
+}
+
+// A save from before words were joined may be on a later piece of one.
+fn Save.on_whole_words(self, document: Document) -> Save {
+  Save {
+    ..self,
+    main: @main.on_whole_word(document),
+    detour: @detour.map(place => place.on_whole_word(document)),
+  }
+}
+
+fn SavedPlace.on_whole_word(self, document: Document) -> SavedPlace {
+  @joined_in(document.main)
+    else document.detours.filter_map(detour => @joined_in(detour.passage)).first()
+    else self
+}
+
+fn SavedPlace.joined_in(self, passage: Passage) -> SavedPlace? {
+  piece = try passage.breaks.first_where(each => each.id == @word_id)
+  saved_place(passage, Place { word: piece.word })
 }
 
 // The file ends in a checksum, since a damaged save might otherwise be a place that was never left.

@@ -2,6 +2,7 @@ import ./layout
 import ./lens { Window }
 import ./reader { Command }
 import ./river_studies
+import ./typesetter { Pages }
 import ./words
 
 // Most words take several screens here, so the student is often partway through one.
@@ -48,4 +49,26 @@ test "a save whose words aren't in the main text and a detour is ignored" {
 
 test "any save can be opened and shown" (save: Save) {
   expect not open(reading(), save).reader.screen(window).is_empty()
+}
+
+test "a save that was made on any piece of a word reopens on the joined word" {
+  var pages = Pages {}
+  pages.put_lines(72.0, 100.0, "The sand¹ of the bank is pro- / vid- / ed by the river in flood.")
+  pages.put_lines(72.0, 220.0, "1 See the at- / las of Europe.", 8.0)
+  (main, main_letter) = each(("pro-", 2), ("vid-", 0), ("ed", 0))
+  (note, note_letter) = each(("at-", 2), ("las", 0))
+  [main_place, note_place] = [main, note].map(text => SavedPlace {
+    word_id: pages.words.find_where(word => word.text == text) else panic("it's there"),
+    letter: 2,
+  }) else panic("there are two")
+
+  save = Save { main: main_place, detour: note_place, zoom: 2, wants_map: false }
+  var app = open(layout.analyze(pages.words), save)
+  expect app.reader.word().text == "atlas" and app.reader.place().letter == note_letter
+  expect app.reader.chosen_zoom == 2 and not app.wants_map
+  app.reader.apply(:leave_detour, window)
+  expect app.reader.word().text == "provided" and app.reader.place().letter == main_letter
+
+  app = open(layout.analyze(pages.words), Save { ..save, detour: none })
+  expect app.reader.word().text == "provided" and app.reader.visit is none
 }
