@@ -103,3 +103,11 @@ test "a page with only a later piece has its detours offered with the page befor
   expect reading.detours.map(detour => detour.anchor) == [0, 2, 2]
   expect reading.main.start_of_page(each(2, 3)) is none
 }
+
+test "a footnote that a later piece refers to is offered at the joined word, and on its own page" {
+  var pages = pages_with(["The bend has sand / that is pro-", "vided¹ by each bank / in a flood."])
+  pages.put_line(72.0, 220.0, "1 In spring.", 8.0)
+  reading = layout.analyze(pages.words)
+  expect detours_of(reading)[1] == "footnote 1 In spring. @provided¹"
+  expect reading.detours_near(each(0..reading.main.words.size), :note) == [1]
+}

@@ -171,7 +171,7 @@ pub fn Document.new(
 }
 
 // The positions in `detours` of those that are offered on the same page as this word of the main
-// text.
+// text, or begin on it. A note's reference may be in a joined word that began on the page before.
 pub fn Document.detours_near(self, word: Size, kind: Kind) -> List<Size> {
   require word < @main.words.size
 
@@ -190,7 +190,8 @@ pub fn Document.detours_near(self, word: Size, kind: Kind) -> List<Size> {
   page = @main.page_at(word)
   var found = List<Size>()
   for index, detour in @detours {
-    if detour.role.kind() == kind and page.has(detour.anchor) { found.push(index) }
+    is_near = page.has(detour.anchor) or detour.passage.words[0].page == @main.words[word].page
+    if detour.role.kind() == kind and is_near { found.push(index) }
   }
 
   found
