@@ -7,6 +7,7 @@ import ./document {
 }
 import ./footnotes { Footnote, in_notes }
 import ./geometry { Rect, median }
+import ./hyphens
 import ./margins { BlockId, Page }
 import ./order
 import ./sidebars
@@ -77,6 +78,7 @@ pub fn analyze(words: [Word]) -> Document {
     layouts.push(layout)
   }
 
+  join_broken_notes(edit layouts)
   assemble(words.size, layouts, sheet)
 }
 
@@ -248,6 +250,44 @@ fn comes_after(aside: Aside, note: Footnote) -> Bool {
   (other, own) = (aside.blocks[0].rect, note.blocks[0].rect)
   is_later = if other.gap_across(own) < 0.0 { other.top > own.top } else { other.left > own.left }
   is_later or aside.role is not :footnote
+}
+
+// The rest of a footnote, in the next column or on the next page, is a detour of its own. But if a
+// word is broken between them, this moves the rest to the end of its footnote.
+fn join_broken_notes(edit pages: List<PageLayout>) {
+  claim have_same_words(pages, old pages)
+
+  for page in reverse 0..pages.size {
+    invariant have_same_words(pages, old pages)
+
+    for at in reverse 0..pages[page].asides.size {
+      invariant have_same_words(pages, old pages)
+
+      (note_page, note) = note_continued_by(pages, page, at) else continue
+      rest = pages[page].asides.remove(at)
+      pages[note_page].asides[note].blocks.append(rest.blocks)
+    }
+  }
+}
+
+// The page and the position of the footnote that ends in a piece of the word that this one begins
+// with.
+fn note_continued_by(pages: [PageLayout], page: Size, at: Size) -> (Size, Size)? {
+  rest = pages[page].asides[at]
+  if rest.role is not :footnote { return none }
+
+  (note_page, note) = if last_note_in(pages[page].asides[..at]) is some(before) {
+    (page, before)
+  } else {
+    (page - 1, try last_note_in((try pages.get(page - 1)).asides))
+  }
+
+  end = pages[note_page].asides[note].blocks.last() else panic("a footnote has text")
+  if hyphens.is_broken_between(end, rest.blocks[0]) { (note_page, note) } else { none }
+}
+
+fn last_note_in(asides: [Aside]) -> Size? {
+  asides.find_last_where(aside => aside.role is :footnote)
 }
 
 fn rows_of(main: [Block]) -> List<Block> {

@@ -38,6 +38,15 @@ spec fn in_margins(pages: [PageLayout], id: Size) -> Int {
   pages.sum(page => in_role(page.asides, :margin, id))
 }
 
+// Whether each word is in both as many times, and likewise in their detours and their margin text.
+spec fn have_same_words(a: [PageLayout], b: [PageLayout]) -> Bool {
+  every id: Size {
+    in_layouts(a, id) == in_layouts(b, id)
+      and a.sum(page => in_asides(page.asides, id)) == b.sum(page => in_asides(page.asides, id))
+      and in_margins(a, id) == in_margins(b, id)
+  }
+}
+
 // Whether none of the tables that have been found so far has the word.
 spec fn is_in_no_table(id: Size) -> Bool {
   every tables.find(_, _, _, _) returned found { in_blocks(found, id) == 0 }
