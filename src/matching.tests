@@ -1,3 +1,5 @@
+import ./blocks { Block, Line }
+import ./document { Passage }
 import ./typesetter { Pages }
 
 fn words_of(text: Str) -> List<Word> {
@@ -117,6 +119,25 @@ test "it finds what the model does" (words: Sentence, typed: Marks) {
   run = words.flat_map(word => word)
   for sought in [typed, run, run.filter(mark => mark is not :hyphen), run.last_items(3)] {
     expect found_in(text, printed(sought)) == model(words, sought)
+  }
+}
+
+test "it finds the same once broken words are joined, at the words that they're pieces of" (
+  stems: Sentence,
+  typed: Marks,
+) {
+  if stems.is_empty() { return }
+
+  // Each word is a line, and most end in a hyphen.
+  words = stems.map(stem => Marks.of(stem + [Mark.hyphen]) else stem)
+  lines = words_of(words.map(word => printed(word)).join(" ")).map(word => Line([word]))
+  passage = Passage([Block(lines)])
+  run = words.flat_map(word => word)
+  for marks in [typed, run, run.filter(mark => mark is not :hyphen), run.last_items(3)] {
+    sought = Sought.of(printed(marks)) else continue
+    var expected = model(words, marks).map(id => passage.words.count(word => word.id <= id) - 1)
+    expected.dedup()
+    expect find(passage.words, passage.breaks, sought).map(word => Int(word)) == expected
   }
 }
 

@@ -5,6 +5,7 @@ import ./document { Document, Role }
 import ./layout
 import ./readings { blocks_of }
 import ./typesetter { Pages, Type }
+import ./words { Word }
 
 type PageCount = Int where 1 <= it <= 3
 type ColumnCount = Int where 1 <= it <= 3
@@ -167,4 +168,61 @@ test "they're read the same, however the scanner tilted them" (
   var setter = set_reading(design, seed)
   setter.pages.tilt(F64(tilt) / 10.0)
   setter.expect_read_as_set()
+}
+
+// Puts a hyphen at the end of many words, and a digit or a capital in a few. None of them moves.
+fn Setter.add_hyphens(edit self) {
+  for edit word in @pages.words {
+    if not vocabulary.words().has(word.text) { continue }
+
+    start = ["", "", "", "", "", "X"][@rng.below(6)]
+    word.text = "{start}{word.text}{["", "", "-", "-", "-", "0-"][@rng.below(6)]}"
+  }
+}
+
+// A plain model of the rule, which tells the end of a line from where the next word was set.
+// Returns the pieces of each word.
+fn Setter.pieces_in(self, ids: [Size]) -> List<List<Word>> {
+  var found = List<List<Word>>()
+  for id in ids {
+    word = @pages.words[id]
+    goes_on = found.last()?.last() is some(last)
+      and (last.page, last.rect.top) != (word.page, word.rect.top)
+      and last.text.bytes is [.., 'a'..='z', '-']
+      and word.text[0] is 'a'..='z'
+      and word.text != "and"
+      and word.text != "or"
+    if goes_on { found[found.size - 1].push(word) } else { found.push([word]) }
+  }
+
+  found
+}
+
+fn joined(pieces: [Word]) -> Word {
+  stems = pieces[..pieces.size - 1].map(piece => piece.text.trim_suffix("-"))
+  Word { ..pieces[0], text: stems.join("") + pieces[pieces.size - 1].text }
+}
+
+test "words are joined just where the rule says, and each detour is still offered at its word" (
+  design: Design,
+  seed: u64,
+) {
+  var setter = set_reading(design, seed)
+  setter.add_hyphens()
+  reading = layout.analyze(setter.pages.words)
+  main = setter.pieces_in(setter.blocks.flat_map(block => block))
+  expect reading.main.words == main.map(pieces => joined(pieces))
+  expect reading.detours.size == setter.offers.size
+  for offer in setter.offers {
+    detour = reading.detours.first_where(each => each.passage.words[0].id == offer.ids[0])
+      else panic("it's offered")
+    expect detour.role == offer.role
+    if offer.role is :margin {
+      page = setter.pages.words[offer.anchor].page
+      expect main.find_where(pieces => pieces[0].page == page) == detour.anchor
+    } else {
+      expect detour.passage.words == setter.pieces_in(offer.ids).map(pieces => joined(pieces))
+      expect main[detour.anchor].any(piece => piece.id == offer.anchor)
+    }
+  }
 }

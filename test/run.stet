@@ -10,14 +10,20 @@ import extra/tui
 const page_count = 1000
 
 // Each page has a running head, two columns, a footnote and a number. A column's words are all the
-// same, such as "left7" on page 7.
+// same, such as "left7" on page 7, but the right one has a word broken between each two lines.
 fn book() -> Text {
   var rows = "page,left,top,width,height,text\n"
   for page in 1..=page_count {
     rows.add("{page},200,20,40,9,Rivers\n{page},240,800,20,9,{page}\n")
     for (left, name) in [(0, "left"), (260, "right")] {
       for word in 0..500 {
-        rows.add("{page},{left + word % 10 * 24},{60 + word / 10 * 12},21,10,{name}{page}\n")
+        text = match word % 10 {
+          9 if name == "right" and word < 499 => "pro-"
+          0 if name == "right" and word > 0 => "vided"
+          else => "{name}{page}"
+        }
+
+        rows.add("{page},{left + word % 10 * 24},{60 + word / 10 * 12},21,10,{text}\n")
       }
     }
 
@@ -49,6 +55,7 @@ const steps: List<(Text, Text)> = [
   ("u", "Page 1000   right1000"),
   ("/LEFT\r", "Page 1   left1   1 of 500000"),
   ("F", "Page 1000   left1000   500000 of 500000"),
+  ("/vided\r", "Page 1000   provided   48952 of 49000"),
   ("/right7 left8\r", "Page 7   right7   1 of 1"),
   ("/{"left7 ".repeat(100)}x\r", "No match"),
   (" /note4900\r", "Page 700   Footnote   note4900   1 of 1"),
