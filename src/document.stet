@@ -1,7 +1,7 @@
 // A reading, laid out for the student to move through.
-import ./blocks { Block, in_blocks, in_words }
+import ./blocks { Block, in_blocks, in_lines, in_words }
 import ./geometry { Rect }
-import ./hyphens { Break, in_breaks }
+import ./hyphens { Break, are_printed_or_joined, in_breaks, in_later_pieces, in_later_pieces_of }
 import ./words { Word }
 
 // Blocks that are read one after another. A word is known by its position in `words`, and `starts`
@@ -39,9 +39,44 @@ pub spec fn in_passage(passage: Passage, id: Size) -> Int {
 pub fn Passage.new(parts: [Block], joins_words: Bool = true) -> Passage {
   claim every id: Size { in_passage(result, id) == in_blocks(parts, id) }
 
+  // Each piece that fits the rule is joined on, so it's never a word by itself, and no other is.
+  claim every id: Size {
+    in_breaks(result.breaks, id)
+      == if joins_words { in_later_pieces(parts, parts.size, id) } else { 0 }
+  }
+
+  // A word that has nothing joined on is just as it's printed.
+  claim are_printed_or_joined(result.words, result.breaks, parts)
+
   var words = List<Word>(), breaks = List<Break>(), starts = List<Size>()
   for index, block in parts {
+    invariant every id: Size {
+      in_words(words, id) + in_breaks(breaks, id) == in_blocks(parts[..index], id)
+    }
+
+    invariant every id: Size {
+      in_breaks(breaks, id) == if joins_words { in_later_pieces(parts, index, id) } else { 0 }
+    }
+
+    invariant are_printed_or_joined(words, breaks, parts)
+
     for row, line in block.lines {
+      invariant every id: Size {
+        in_words(words, id) + in_breaks(breaks, id)
+          == in_blocks(parts[..index], id) + in_lines(block.lines[..row], id)
+      }
+
+      invariant every id: Size {
+        in_breaks(breaks, id)
+          == if joins_words {
+            in_later_pieces(parts, index, id) + in_later_pieces_of(parts, index, row, id)
+          } else {
+            0
+          }
+      }
+
+      invariant are_printed_or_joined(words, breaks, parts)
+
       is_mid_word = joins_words and hyphens.begins_mid_word(parts, index, row)
       if is_mid_word { breaks.push(hyphens.join(edit words, line.words[0])) }
       if row == 0 { starts.push(words.size) }

@@ -1,6 +1,6 @@
 // Finds the words that a page breaks at the ends of its lines, and joins their pieces.
 import unicode
-import ./blocks { Block, Line }
+import ./blocks { Block, Line, in_words }
 import ./words { Word }
 
 const hyphens = ["-", "\u{2010}", "\u{2011}", "\u{ad}"]
@@ -16,8 +16,47 @@ pub spec fn in_breaks(breaks: [Break], id: Size) -> Int {
   breaks.sum(each => Int(each.id == id))
 }
 
+// How many times it's a later piece by the rule, in the first `count` of the blocks.
+pub spec fn in_later_pieces(parts: [Block], count: Int, id: Size) -> Int {
+  range_list(0, count)
+    .sum(block => in_later_pieces_of(parts, block, parts.get(block)?.lines.size else 0, id))
+}
+
+// The same, in the first `count` lines of one block.
+pub spec fn in_later_pieces_of(parts: [Block], block: Int, count: Int, id: Size) -> Int {
+  range_list(0, count).sum(
+    line => Int(is_mid_word(parts, block, line) and parts[block].lines[line].words[0].id == id)
+  )
+}
+
+spec fn is_mid_word(parts: [Block], block: Int, line: Int) -> Bool {
+  0 <= block < parts.size
+    and 0 <= line < parts[block].lines.size
+    and begins_mid_word(parts, block, line)
+}
+
+pub spec fn are_printed_or_joined(words: [Word], breaks: [Break], parts: [Block]) -> Bool {
+  every position, word in words {
+    is_printed_in(parts, word) or any each in breaks { each.word == position }
+  }
+}
+
+spec fn is_printed_in(parts: [Block], word: Word) -> Bool {
+  any block in parts {
+    any line in block.lines {
+      any each in line.words { identical(each, word) }
+    }
+  }
+}
+
 // Puts `piece` in place of the hyphen that ends the last of `words`.
 pub fn join(edit words: List<Word>, piece: Word) -> Break {
+  claim words.size == (old words).size and result.word == words.size - 1 and result.id == piece.id
+  claim every position in 0..result.word { identical(words[position], (old words)[position]) }
+  claim every id: Size { in_words(words, id) == in_words(old words, id) }
+  claim without_hyphen((old words)[result.word].text) is some(stem)
+    and words[result.word].text.bytes == stem.bytes + piece.text.bytes
+
   word = words.size - 1
   offset = without_hyphen(words[word].text)?.size else panic("a broken word ends in a hyphen")
   words[word].text.truncate(offset)
