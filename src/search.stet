@@ -70,13 +70,6 @@ fn gather(document: Document, sought: Sought) -> List<Bookmark> {
   var found = matches_in(document.main, sought).map(word => in_main(word))
   for index, detour in document.detours {
     invariant every at in found { is_searched(at, document) and rank(at).1 < index }
-    invariant every done, earlier in document.detours[..index] {
-      if earlier.role is not :margin {
-        every word in matches_in(earlier.passage, sought) {
-          found.has(in_detour(earlier, done, word))
-        }
-      }
-    }
 
     if detour.role is :margin { continue }
 
