@@ -43,3 +43,50 @@ Each of these follows the rules as they're written, but could hurt a student.
 - A note marked ∗ (U+2217, as TeX sets it) isn't a footnote, and is read as main text.
 - In a file whose quotation marks aren't escaped, the rows from `"Sand` to `fine"` become one word, positions and all, with no warning. That's valid CSV.
 - A row with blank text and height 0 has the whole file refused, though it isn't a word.
+
+## 2027-01-07, at faf34af
+The review above looked mostly at joined words. This one tried other kinds of page, and one reading inside another, again by running the built program on a terminal. These were right:
+- Two-page spreads with heads and footnotes, double-spaced essays, short footnotes side by side, and a foot such as "Page 1 of 4".
+- Positions in inches, in pixels and in shares of the page.
+- Three kinds of code for Home and End, Esc followed at once by ], a paste outside a prompt, 20,000 words pasted into one, and a page number that's negative or has 23 digits.
+- A folder for a file, no terminal, and a home folder that can't take a save. Each gives a plain message.
+
+### Bugs, worst first
+The inputs are set as above, with the same *paragraph*. The numbers go on from there too.
+
+**5. If another page is in slightly larger type, a page's main text can become a footnote, and its real detours become main text.**
+- Input: page 1 has the heading "Meanders" at top 70 in height 14, the paragraph with "1." before it and without its ¹, and from top 148, "Deltas grow where the water is / slow and the load is more than / it can carry out to the open sea." Page 2 is another excerpt, in height 11: "Lakes fill with mud in time, and / marsh plants take root in it until / no open water is left to be seen. / Glaciers carve a wider valley and / leave a wall of stones where they / stop and melt in the summer sun."
+- Right: page 1 is all main text, as it is without page 2. By rule 3, reading on passes over none of it. Excerpts from two books will often differ by a point.
+- Seen: Space goes from "Meanders" straight to "Lakes". Both paragraphs of page 1 are one footnote. On a full page, that took 678 of its 681 words out of the main text.
+- The other way around, let page 1 be just the paragraph and the footnote "1 See the atlas." With that page 2, the footnote is read as main text and isn't offered. The same happens to a sidebar in height 8. Both are detours without the larger text.
+
+**6. No footnote is found if footnotes are more than two thirds of the words.**
+- Input: the paragraph, and a footnote that's "1" and then five lines of "See the river atlas of Europe and its maps."
+- Right: a footnote at "bend.¹". It fits the rule in NOTES.md, and a law review or an annotated edition may have this much in its notes.
+- Seen: it's read as main text, and nothing is offered. It's right with four lines. In two full pages with 474 words of text and 1,132 of notes, both pages' notes were read as main text.
+
+**7. A page number such as "vii" turns its page's footnotes into main text.**
+- Input: the paragraph, the footnote "1 See the atlas.", and "vii" at top 700 in height 10.
+- Right: a footnote at "bend.¹", as there is when the number is "7". It fits the rule in NOTES.md.
+- Seen: the main text reads "by the flood. 1 See the atlas. vii", and Enter says "This page has no footnote or sidebar." It's the same with "- 7 -", "Page 7" or "© 2020 The Authors". It also happens on the first page of a preface whose later pages have their numbers in a running head.
+
+**8. A list's marks are parted from their items, on a page with no other paragraph.**
+- Input: "Answer all three questions." is at top 76. The marks (1), (2) and (3) are at left 72 and tops 100, 136 and 172. Beside each, at left 108, are three lines: the paragraph without its ¹, and then bug 5's "Deltas grow…" and "Lakes fill…".
+- Right: each mark and then its item, as they're printed (rule 3). That's how 1., 2. and 3. are read.
+- Seen: "questions. **(1) (2) (3)** Rivers wander", and the three items run together, so the student can't tell which is question 2. With (i), (ii) and (iii), the page ends "to be seen. **(ii) (iii)**". With four items of two lines, the marks become a sidebar, "(1) (2) (3) (4)". The order is right if a paragraph above runs across the marks and the items, as in bug 2.
+
+**9. A small drop cap shuffles two lines together.**
+- Input: "R" is at left 72 and top 100, 14 wide and 20 high. "ivers wander, and the driver of / that change is the bend. Sand is" is beside it at left 88, and "left on each bank by the flood." is at left 72 and top 124.
+- Right: the lines in the order in which they're printed (rule 3), as they are if the R is 21 or 28 high.
+- Seen: "R ivers **that change wander, is and the the bend. driver Sand of is** left on each bank". Heights of 17 and 18 shuffle the lines too.
+
+### For the owner to decide
+- In a text with raised verse or paragraph numbers, paragraphs at the foot of a page that begin "² Deltas" and "³ Lakes" are footnotes, though they're in the body's type and no word refers to them. So Space passes over them. A quotation in smaller type that begins "40 per cent" is one too.
+- The rest of a footnote in the next column comes before its start. With "1 See the river atlas" under one column and "of Europe. / 2 See the map." under the next, Tab gives "of Europe." at the page's first word, and note 1 later, ending at "atlas".
+- Footnotes marked "(1)" are main text. So are notes in height 8 whose text is set 36 in from their numbers, and they read "1 2 See the atlas. See the map."
+- Notes that share a line with only a space between them are one note, and so are notes 1 and 3 when an excerpt leaves out 2. Tab doesn't stop at the second one's reference.
+- A page of contents is read as all of its titles and then "1 17 42 68", since it's a table with no paragraph on its page.
+- A drop cap is a word by itself, as in "R ivers", and finding rivers says "No match". So does finding CO2 in "CO₂", or a phrase that has a footnote's raised 1 in it as a word of its own.
+- NOTES.md says that the font has the Greek letters and symbols that are common in formulas. But ∑, √, ∞, ∫, ∂, ∈, η, ν, κ and ψ are all the same box, as are ¾, þ, ð and đ.
+- On a terminal whose Backspace sends Ctrl-H, Backspace does nothing, so a slip at a prompt can't be mended.
+- A file that has each word twice in the same place, as from a page with two layers of text, reads "Rivers Rivers wander, wander,".
