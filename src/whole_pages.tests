@@ -11,6 +11,8 @@ type PageCount = Int where 1 <= it <= 3
 type ColumnCount = Int where 1 <= it <= 3
 type ColumnWidth = Int where 160 <= it <= 260
 type Gutter = Int where 10 <= it <= 40
+type Share = Int where 0 <= it <= 100
+type FooterGap = Int where 16 <= it <= 50
 type SidebarSide = nowhere | left | right
 
 data Design {
@@ -21,7 +23,11 @@ data Design {
   is_justified: Bool,
   is_indented: Bool,
   sidebar: SidebarSide,
+  footer: Footer?,
 }
+
+// Only the first page has one, so it's main text. `across` is in hundredths of the text's width.
+data Footer { across: Share, gap: FooterGap, has_second_row: Bool }
 
 // A detour, by the ids of its words and of the word that it's offered at.
 data Offer { role: Role, anchor: Size, ids: List<Size> }
@@ -74,11 +80,25 @@ fn Setter.add_page(edit self) {
 
   first_word = @pages.words.size
   for column in 0..@design.columns { @add_column(column) }
-  if @design.pages == 1 { return }
+  if @design.pages > 1 {
+    number = @pages.words.size
+    @pages.put_line(70.0, page_foot + 60.0, "{@pages.page + 40}", 9.0)
+    @offers.push(Offer { role: :margin, anchor: first_word, ids: head + [number] })
+  }
 
-  number = @pages.words.size
-  @pages.put_line(70.0, page_foot + 60.0, "{@pages.page + 40}", 9.0)
-  @offers.push(Offer { role: :margin, anchor: first_word, ids: head + [number] })
+  if @design.footer is some(footer) and @pages.page == 1 { @add_footer(footer) }
+}
+
+fn Setter.add_footer(edit self, footer: Footer) {
+  left = F64(footer.across * @design.columns * @design.width / 100)
+  var top =
+    (@pages.words.map(word => word.rect.bottom).max() else panic("there's text")) + F64(footer.gap)
+  for text in ["Printed in 2020", "- 7 -"].first_items(1 + Int(footer.has_second_row)) {
+    start = @pages.words.size
+    @pages.put_line(left, top, text)
+    @blocks.push(@ids_from(start))
+    top += 20.0
+  }
 }
 
 fn Setter.add_column(edit self, column: Int) {
