@@ -38,6 +38,7 @@ Is the rest of a footnote, in the next column or on the next page, "the same foo
 - A title may be centered on the page's main text, or on all of it with its sidebars and skipped text. An empty or very ragged last column moves that middle, so a short title above it may be read as a heading.
 - For a title, the columns have begun once there are three lines that are nearly a column wide and not in smaller type. Before that, a heading is still in its column if it's flush with text below it and with text above, which may be indented.
 - Single lines at the very top or foot of a page, and 1.5 times the size of the type from the rest, are a header or a footer. They're read before or after the columns, even if they belong to them.
+- A footer may take several rows of single lines, if they're all in the bottom margin. Then it may be read with the column above it, unless it's three times the size of the type from the main text. One in the body's type changes nothing about its page's footnotes. But a block of several lines isn't a footer, and the notes above it are main text.
 - Captions at the very foot of a page are read after the columns, as a footer, if each is one line with nothing but single lines below. The other way around, a footer that's far below the columns and has a block of several lines may be read as captions.
 - An equation's number may be read after the next paragraph, if that's too narrow to reach under it.
 

@@ -48,6 +48,7 @@ pub type Block {
   pub readonly lines: List<Line>,
   pub readonly rect: Rect,
   pub readonly size: F64,
+  pub readonly is_footer: Bool = false,
   row_starts: List<Size> = [],
 }
   claim not @lines.is_empty()
@@ -76,6 +77,8 @@ pub fn Block.of_table(lines: [Line], row_starts: [Size], rect: Rect) -> Block {
 }
 
 pub fn Block.is_table(self) -> Bool { not @row_starts.is_empty() }
+
+pub fn Block.as_footer(self) -> Block { Block { ..self, is_footer: true } }
 
 // The blocks that it's read as. Each row of a table is a table itself.
 pub fn Block.rows(self) -> List<Block> {

@@ -1,6 +1,6 @@
 // A footer that isn't repeated is read after its page's text, and changes nothing else.
 import ./layout
-import ./passages { main_text, rivers, run_on }
+import ./passages { deltas, main_text, plain, rivers, run_on }
 import ./readings { detours_of }
 import ./typesetter { Pages }
 
@@ -13,4 +13,37 @@ test "a footer in the body's type is read after the main text, and leaves the fo
   reading = layout.analyze(pages.words)
   expect main_text(reading) == run_on([rivers, footer])
   expect detours_of(reading) == ["footnote 1 See the atlas. @bend.¹"]
+}
+
+test "a footnote that no word refers to is still offered at the end of the text" {
+  var pages = Pages {}
+  pages.put_text(plain)
+  pages.put_note("1 See the atlas.")
+  pages.put_text(each("vii", "7"), top: 700.0)
+  expect detours_of(layout.analyze(pages.words)) == ["footnote 1 See the atlas. @flood."]
+}
+
+test "a repeated footnote is still offered" {
+  var pages = Pages {}
+  for page in [2, 1] {
+    pages.page = page
+    pages.put_text("{rivers} / {"so ".repeat(page)}")
+    pages.put_note("1 Ibid.")
+  }
+
+  pages.put_text("vii", top: 245.0)
+  expect detours_of(layout.analyze(pages.words)) == List.filled(2, "footnote 1 Ibid. @bend.¹")
+}
+
+test "small type is main text if what's below it is close, a paragraph, or starts above the margin" {
+  var pages = Pages {}
+  pages.put_text(rivers)
+  pages.put_note("1 A map of the bend")
+  match each("close", "paragraph", "spaced lines") {
+    "close" => pages.put_text("So it goes on.", top: 242.0)
+    "paragraph" => pages.put_text(deltas, top: 700.0)
+    else => for top in [400.0, 550.0, 700.0] { pages.put_text("Why?", top: top) }
+  }
+
+  expect layout.analyze(pages.words).detours.is_empty()
 }

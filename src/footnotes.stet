@@ -73,8 +73,7 @@ pub fn take_repeated(
       in_blocks(rest, id) + in_notes(found, id) == in_blocks(from_top[..index], id)
     }
 
-    is_note = is_set_like_note(block, body_size)
-      and mark_starting(block.lines[0]) is not none
+    is_note = begins_like_note(block, body_size)
       and is_at_foot(block, main, body_size)
       and block.lines.any(
         line => mark_starting(line) is some(mark)
@@ -112,6 +111,10 @@ fn is_set_like_note(block: Block, body_size: F64) -> Bool {
   block.is_smaller_than(body_size) or has_raised_mark(block.lines[0])
 }
 
+pub fn begins_like_note(block: Block, body_size: F64) -> Bool {
+  is_set_like_note(block, body_size) and mark_starting(block.lines[0]) is not none
+}
+
 // A block may begin with the rest of an earlier note. But a later line of a quotation may begin
 // with a number too, so a mark there counts only if `text` refers to it.
 fn has_mark(block: Block, text: Context) -> Bool {
@@ -119,8 +122,8 @@ fn has_mark(block: Block, text: Context) -> Bool {
     or block.lines.any(line => mark_starting(line) is some(mark) and text.refers_to(mark))
 }
 
-// Whether it's below the body's text, with none of that further down. A lone number doesn't count
-// as text, since it may be the page's.
+// Whether it's below the body's text, with none of that further down. A footer doesn't count as
+// text, and nor does a lone number, since it may be the page's.
 fn is_at_foot(block: Block, page: [Block], body_size: F64) -> Bool {
   var has_text_above = false
   for other in page {
@@ -128,7 +131,7 @@ fn is_at_foot(block: Block, page: [Block], body_size: F64) -> Bool {
 
     if other.rect.top < block.rect.top {
       has_text_above = true
-    } else if other.text().to_int() is none {
+    } else if not other.is_footer and other.text().to_int() is none {
       return false
     }
   }

@@ -5,6 +5,7 @@ import ./blocks { Block, extent, in_blocks, in_lines, in_stacks, in_words, is_nu
 import ./document {
   Detour, Document, Passage, Role, hold_each_word_once, in_detours, in_margin_text, in_passage,
 }
+import ./footers
 import ./footnotes { Footnote, in_notes }
 import ./geometry { Rect, median }
 import ./hyphens
@@ -238,7 +239,7 @@ fn offer_repeated_notes(edit page: PageLayout, body_size: F64) {
     invariant every id: Size { in_role(asides, :margin, id) == 0 }
 
     next = asides.find_where(aside => comes_after(aside, note)) else asides.size
-    asides.insert(next, footnote_aside(note, page.main))
+    asides.insert(next, footnote_aside(note, page.main, body_size))
   }
 
   if not repeated.is_empty() { asides.push(margin_aside(repeated, body_size)) }
@@ -349,6 +350,7 @@ fn arrange_page(
     in_role(result.asides, :margin, id) == in_blocks(repeated, id)
   }
 
+  footers.mark(edit text, body_size)
   page = text.map(block => block.rect) + repeated.map(block => block.rect)
   found_sidebars = take_sidebars(edit text, page, sheet, body_size)
   var main = arrange_main(text, page, body_size)
@@ -357,7 +359,7 @@ fn arrange_page(
   // This is done again, since a note that's wider than its column hides the gutter.
   if not notes.is_empty() { main = arrange_main(main, page, body_size) }
 
-  var asides = notes.map(note => footnote_aside(note, main))
+  var asides = notes.map(note => footnote_aside(note, main, body_size))
   for index, sidebar in found_sidebars {
     invariant every id: Size {
       in_asides(asides, id) == in_notes(notes, id) + in_stacks(found_sidebars[..index], id)
@@ -374,8 +376,8 @@ fn arrange_page(
   PageLayout { main, asides }
 }
 
-fn footnote_aside(note: Footnote, main: [Block]) -> Aside {
-  Aside { role: :footnote, blocks: note.blocks, anchor_id: footnote_anchor(note, main) }
+fn footnote_aside(note: Footnote, main: [Block], body_size: F64) -> Aside {
+  Aside { role: :footnote, blocks: note.blocks, anchor_id: footnote_anchor(note, main, body_size) }
 }
 
 fn margin_aside(repeated: [Block], body_size: F64) -> Aside {
@@ -427,10 +429,12 @@ fn arrange_main(take main: List<Block>, page: [Rect], body_size: F64) -> List<Bl
 }
 
 // A note that no word refers to is offered at the end of its page, unless it's the rest of one from
-// the page before.
-fn footnote_anchor(note: Footnote, main: [Block]) -> Size? {
+// the page before. A footer in the body's type doesn't move that end.
+fn footnote_anchor(note: Footnote, main: [Block], body_size: F64) -> Size? {
   mark = try note.mark
-  footnotes.find_reference(mark, main) else last_id(try main.last())
+  footnotes.find_reference(mark, main) else last_id(
+    try main.last_where(block => not block.is_footer or block.is_smaller_than(body_size))
+  )
 }
 
 // A sidebar is offered at the end of the block that's beside its top, and so not in mid-paragraph.

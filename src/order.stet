@@ -10,7 +10,7 @@ import ./geometry { Rect, around }
 const section_gap = 3.0
 
 // This much is enough to set off a header or a footer.
-const header_gap = 1.5
+pub const header_gap = 1.5
 
 // What the order depends on, for the block at `index`. It's far cheaper to copy than the block.
 // It `is_at_foot` if it's below all of the page's paragraphs and headings, as a footer is.
@@ -20,6 +20,7 @@ data Tile {
   line_widths: Frozen<List<F64>>,
   is_heading: Bool,
   is_at_foot: Bool,
+  is_footer: Bool,
 }
 
 pub fn arrange(blocks: [Block], body_size: F64) -> List<Block> {
@@ -32,6 +33,7 @@ pub fn arrange(blocks: [Block], body_size: F64) -> List<Block> {
     line_widths: Frozen.of(blocks[index].lines.map(line => line.rect.width())),
     is_heading: blocks[index].is_larger_than(body_size),
     is_at_foot: blocks[index].rect.top >= foot,
+    is_footer: blocks[index].is_footer,
   })
 
   ordered = in_order(tiles, body_size)
@@ -151,7 +153,7 @@ fn join_into_sections(strips: [List<Tile>], body_size: F64) -> List<List<Tile>> 
     is_at_header_or_footer = (index == 1 and is_small_single_lines(above))
       or (index == strips.size - 1 and is_small_single_lines(below))
     is_break = (gap >= header_gap and is_at_header_or_footer)
-      or (gap >= section_gap and not is_picture_in_column(above, below))
+      or (gap >= section_gap and (below[0].is_footer or not is_picture_in_column(above, below)))
     if band is :new_article or (is_break and not goes_on) { sections.push([]) }
     sections[sections.size - 1].extend(below)
   }

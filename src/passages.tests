@@ -5,6 +5,8 @@ import ./words { Word }
 pub const rivers = "Rivers wander, and the driver of / that change is the bend.¹ Sand is / "
   + "left on each bank by the flood."
 
+pub const plain = rivers.replace("¹", "")
+
 pub const deltas = "Deltas grow where the water is / slow and the load is more than / "
   + "it can carry out to the open sea."
 

@@ -6,8 +6,8 @@ import ./numerals
 
 // The file doesn't give the paper's size, so a margin is the outer part of a page's text: this
 // share of it, or `least_margin` times the size of the body's type if that's more.
-const margin_share = 0.15
-const least_margin = 4.0
+pub const margin_share = 0.15
+pub const least_margin = 4.0
 
 type Side = top | bottom | left | right
 

@@ -64,14 +64,9 @@ pub fn Pages.put_lines(edit self, left: F64, top: F64, text: Str, size: F64 = 10
   }
 }
 
-// The same, but in any size of type each character is 5 wide, each space is 3, and lines are 12 apart.
-pub fn Pages.put_text(
-  edit self,
-  text: Str,
-  left: F64 = 72.0,
-  top: F64 = 100.0,
-  size: F64 = 10.0,
-) {
+// The same, but in any size of type each character is 5 wide, each space is 3, and lines are 12
+// apart.
+pub fn Pages.put_text(edit self, text: Str, left: F64 = 72.0, top: F64 = 100.0, size: F64 = 10.0) {
   start = @words.size
   @put_lines(left, top, text)
   for edit word in @words[start..] { word.rect.bottom = word.rect.top + size }

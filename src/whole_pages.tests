@@ -93,6 +93,9 @@ fn Setter.add_footer(edit self, footer: Footer) {
   left = F64(footer.across * @design.columns * @design.width / 100)
   var top =
     (@pages.words.map(word => word.rect.bottom).max() else panic("there's text")) + F64(footer.gap)
+
+  // Any closer, and two rows could be the last lines of a column.
+  if footer.has_second_row { top += 15.0 }
   for text in ["Printed in 2020", "- 7 -"].first_items(1 + Int(footer.has_second_row)) {
     start = @pages.words.size
     @pages.put_line(left, top, text)
