@@ -47,3 +47,20 @@ test "small type is main text if what's below it is close, a paragraph, or start
 
   expect layout.analyze(pages.words).detours.is_empty()
 }
+
+fn broken_over_page() -> Pages {
+  var pages = Pages { page: 2 }
+  pages.put_text("vided by each bank of the flood.")
+  pages.page = 1
+  pages.put_text("Rivers wander, and the driver of / that change is the bend. Sand is pro-")
+  pages
+}
+
+test "a word isn't joined to its page's footer" {
+  var pages = broken_over_page()
+  expect main_text(layout.analyze(pages.words)).contains("Sand is provided by")
+
+  footer = each("vii", "https://doi.org/10.1000/xyz123")
+  pages.put_text(footer, top: 700.0, size: each(8.0, 10.0))
+  expect main_text(layout.analyze(pages.words)).contains("Sand is pro- {footer} vided by")
+}
