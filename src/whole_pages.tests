@@ -38,6 +38,7 @@ type Setter {
   pages: Pages = Pages {},
   blocks: List<List<Size>> = [],
   offers: List<Offer> = [],
+  footer: List<Size> = [],
   last_note: Size = 0,
 }
 
@@ -96,10 +97,11 @@ fn Setter.add_footer(edit self, footer: Footer) {
 
   // Any closer, and two rows could be the last lines of a column.
   if footer.has_second_row { top += 15.0 }
-  for text in ["Printed in 2020", "- 7 -"].first_items(1 + Int(footer.has_second_row)) {
+  for text in ["printed in 2020", "vii"].first_items(1 + Int(footer.has_second_row)) {
     start = @pages.words.size
     @pages.put_line(left, top, text)
     @blocks.push(@ids_from(start))
+    @footer.append(@ids_from(start))
     top += 20.0
   }
 }
@@ -215,6 +217,7 @@ fn Setter.pieces_in(self, ids: [Size]) -> List<List<Word>> {
       and word.text[0] is 'a'..='z'
       and word.text != "and"
       and word.text != "or"
+      and not @footer.has(id)
     if goes_on { found[found.size - 1].push(word) } else { found.push([word]) }
   }
 
