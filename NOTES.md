@@ -38,7 +38,7 @@ Is the rest of a footnote, in the next column or on the next page, "the same foo
 - A title may be centered on the page's main text, or on all of it with its sidebars and skipped text. An empty or very ragged last column moves that middle, so a short title above it may be read as a heading.
 - For a title, the columns have begun once there are three lines that are nearly a column wide and not in smaller type. Before that, a heading is still in its column if it's flush with text below it and with text above, which may be indented.
 - Single lines at the very top or foot of a page, and 1.5 times the size of the type from the rest, are a header or a footer. They're read before or after the columns, even if they belong to them.
-- A footer may take several rows of single lines, if they're all in the bottom margin. Then it may be read with the column above it, unless it's three times the size of the type from the main text. One in the body's type changes nothing about its page's footnotes. But a block of several lines isn't a footer, and the notes above it are main text.
+- A footer may take several rows of single lines, if they're all in the bottom margin. Then it may be read with the column above it, unless it's three times the size of the type from the main text. One in the body's type changes nothing about its page's footnotes. But a block of several lines in that type isn't a footer, so the notes above it are main text, and a word may be joined to it.
 - Captions at the very foot of a page are read after the columns, as a footer, if each is one line with nothing but single lines below. The other way around, a footer that's far below the columns and has a block of several lines may be read as captions.
 - An equation's number may be read after the next paragraph, if that's too narrow to reach under it.
 
@@ -46,6 +46,7 @@ Is the rest of a footnote, in the next column or on the next page, "the same foo
 - A letter may have accents after it, and ʼ isn't one. A raised letter, such as ª, isn't a small letter.
 - "Just" means the whole word, so "col-" and "or," are joined, and so are "pre-" and "and/or".
 - A printed line ends where its block's line does. So a table that doesn't fit the rule for one is joined like other text. A caption that fits that rule along with its table isn't joined.
+- A word isn't joined to a footer of its own page, even one that's in a footnote, or is small type of several lines. It may be joined to a header of the next page that isn't skipped, since that looks like a paragraph's last line.
 - A joined word is on the page of its first piece. So n and g go to the word after it, and a page whose main text is only a later piece counts as having none. The map still shades where each piece is printed.
 - A detour that would be offered at a later piece is offered at the joined word. If that's on the page before, Enter takes it from either page.
 - A save that was made on a later piece reopens at the start of the joined word.

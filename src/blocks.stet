@@ -80,6 +80,13 @@ pub fn Block.is_table(self) -> Bool { not @row_starts.is_empty() }
 
 pub fn Block.as_footer(self) -> Block { Block { ..self, is_footer: true } }
 
+// Its lines from `start` up to `end`.
+pub fn Block.part(self, start: Size, end: Size) -> Block {
+  Block { ..Block(@lines[start..end]), is_footer: @is_footer }
+}
+
+pub fn Block.page(self) -> Size { @lines[0].words[0].page }
+
 // The blocks that it's read as. Each row of a table is a table itself.
 pub fn Block.rows(self) -> List<Block> {
   claim every id: Size { in_blocks(result, id) == in_lines(@lines, id) }

@@ -39,7 +39,7 @@ test "a word is joined in a sidebar, but not between that and the main text" {
   pages.fill(120.0, 0.0, 300.0, 6, "a")
   pages.put_line(120.0, 72.0, "the pro-")
   pages.put_lines(0.0, 10.0, "see the at- / las of Eu-", 8.0)
-  pages.fill(120.0, 100.0, 300.0, 1, "vided")
+  pages.fill(120.0, 100.0, 300.0, 2, "vided")
   reading = layout.analyze(pages.words)
   expect text_of(reading) == "a the provided | vided"
   expect detours_of(reading) == ["sidebar see the atlas of Eu- @provided"]

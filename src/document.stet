@@ -85,7 +85,7 @@ pub fn Passage.new(parts: [Block], joins_words: Bool = true) -> Passage {
   }
 
   if words.is_empty() { panic("a passage has no words") }
-  outlines = parts.map(block => Outline { page: block.lines[0].words[0].page, rect: block.rect })
+  outlines = parts.map(block => Outline { page: block.page(), rect: block.rect })
   Passage { words, breaks, starts, outlines }
 }
 

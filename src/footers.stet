@@ -1,4 +1,5 @@
-// Finds a page's footer: the single lines at its very foot that are set off from all the rest.
+// Finds a page's footer: the single lines or the small type at its very foot, set off from the
+// rest.
 import ./blocks { Block, extent, in_blocks }
 import ./footnotes
 import ./margins { least_margin, margin_share }
@@ -34,7 +35,7 @@ fn top_of_footer(page: [Block], body_size: F64) -> F64? {
 }
 
 fn may_be_footer(block: Block, body_size: F64) -> Bool {
-  block.lines.size == 1
+  (block.lines.size == 1 or block.is_smaller_than(body_size))
     and not block.is_table()
     and not block.is_larger_than(body_size)
     and not footnotes.begins_like_note(block, body_size)

@@ -64,3 +64,27 @@ test "a word isn't joined to its page's footer" {
   pages.put_text(footer, top: 700.0, size: each(8.0, 10.0))
   expect main_text(layout.analyze(pages.words)).contains("Sand is pro- {footer} vided by")
 }
+
+test "nor to one of several rows, or of several lines in small type" {
+  var pages = broken_over_page()
+  (top, size) = each((720.0, 10.0), (710.0, 8.0))
+  pages.put_text("doi:10.1000/xyz123", top: 700.0, size: size)
+  pages.put_text("vii", top: top, size: size)
+  expect main_text(layout.analyze(pages.words)).contains("pro- doi:10.1000/xyz123 vii vided")
+}
+
+test "nor is a footnote's word" {
+  var pages = Pages {}
+  pages.put_text(rivers)
+  pages.put_note("1 See the river at-")
+  pages.put_note("vii", top: 700.0)
+  expect detours_of(layout.analyze(pages.words)) == ["footnote 1 See the river at- vii @bend.¹"]
+}
+
+test "a word is still joined past a picture, and from a last line that's set off" {
+  var pages = broken_over_page()
+  pages.put_text("vided by each bank, and the silt / of the bed is the same.", top: 600.0)
+  pages.put_text("Clay is pro-", top: 700.0)
+  text = main_text(layout.analyze(pages.words))
+  expect text.contains("Sand is provided by") and text.contains("Clay is provided by")
+}

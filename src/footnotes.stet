@@ -168,20 +168,20 @@ fn add_notes(edit notes: List<Footnote>, block: Block, follows_note: Bool, text:
         == in_lines(block.lines[..start], id) + in_lines(block.lines[start..index], id)
     }
 
-    if index > 0 { add_to_last(edit notes, block.lines[start..index]) }
+    if index > 0 { add_to_last(edit notes, block.part(start, index)) }
     notes.push(Footnote { mark, blocks: [] })
     start = index
   }
 
-  add_to_last(edit notes, block.lines[start..])
+  add_to_last(edit notes, block.part(start, block.lines.size))
 }
 
-fn add_to_last(edit notes: List<Footnote>, lines: [Line]) {
+fn add_to_last(edit notes: List<Footnote>, block: Block) {
   claim every id: Size {
-    in_notes(notes, id) == in_notes(old notes, id) + in_lines(lines, id)
+    in_notes(notes, id) == in_notes(old notes, id) + in_lines(block.lines, id)
   }
 
-  notes[notes.size - 1].blocks.push(Block(lines))
+  notes[notes.size - 1].blocks.push(block)
 }
 
 // A line in the middle of a note may happen to begin with a number, as in "12 March". If the last

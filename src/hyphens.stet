@@ -89,7 +89,9 @@ pub fn begins_mid_word(parts: [Block], block: Size, line: Size) -> Bool {
 }
 
 pub fn is_broken_between(first: Block, second: Block) -> Bool {
-  not first.is_table()
+  has_own_footer = (first.is_footer or second.is_footer) and first.page() == second.page()
+  not has_own_footer
+    and not first.is_table()
     and not second.is_table()
     and is_broken_across(first.lines[first.lines.size - 1], second.lines[0])
 }

@@ -152,8 +152,9 @@ fn join_into_sections(strips: [List<Tile>], body_size: F64) -> List<List<Tile>> 
     goes_on = below.any(tile => below_pictures.has(tile.index))
     is_at_header_or_footer = (index == 1 and is_small_single_lines(above))
       or (index == strips.size - 1 and is_small_single_lines(below))
+    is_footer = below[0].is_footer and is_small_single_lines(below)
     is_break = (gap >= header_gap and is_at_header_or_footer)
-      or (gap >= section_gap and (below[0].is_footer or not is_picture_in_column(above, below)))
+      or (gap >= section_gap and (is_footer or not is_picture_in_column(above, below)))
     if band is :new_article or (is_break and not goes_on) { sections.push([]) }
     sections[sections.size - 1].extend(below)
   }
