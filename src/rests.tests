@@ -1,8 +1,9 @@
 // A footnote that runs on to the next column or page is offered whole.
 import ./layout
-import ./passages { deltas, main_text, rivers, run_on }
+import ./passages { deltas, main_text, rivers, run_on, spelled }
 import ./readings { detours_of }
 import ./typesetter { Pages }
+import ./words { Word }
 
 fn rivers_with(note: Str) -> Pages {
   var pages = Pages {}
@@ -63,4 +64,107 @@ test "small type is main text if it follows a full stop, or begins with a capita
   reading = layout.analyze(pages.words)
   expect main_text(reading) == run_on([rivers, deltas, small])
   expect detours_of(reading) == ["footnote {note} @bend.¹"]
+}
+
+table Opening | text: Str          | is_small_letter: Bool {
+  small       | "of the"           | true
+  accented    | "écrit par"        | true
+  numbers     | "in its / 99 maps" | true
+  capital     | "Maps of"          | false
+  bracket     | "(and the"         | false
+}
+
+table Closing | text: Str   | is_finished: Bool {
+  nothing     | "atlas"     | false
+  comma       | "atlas,”"   | false
+  bracket     | "(e.g. it)" | false
+  full_stop   | "atlas."    | true
+  question    | "atlas?’)"  | true
+  exclamation | "atlas ! »" | true
+}
+
+type Drop = Int where 0 <= it <= 120
+type NoteCount = Int where 0 <= it <= 2
+
+// What's below a column's text: small type with no mark, and then footnotes. The last ends in
+// `closing`.
+data Foot {
+  unmarked: Opening?,
+  notes: NoteCount,
+  closing: Closing,
+  is_spaced: Bool,
+  is_tiny: Bool,
+  drop: Drop,
+}
+
+type Feet = List<Foot> where 2 <= it.size <= 6
+type ColumnCount = Int where 1 <= it <= 3
+
+// How a person would read what has been set. `last` is the foot of the column before, if that ends
+// in a footnote.
+data Reading {
+  pages: Pages = Pages {},
+  main: List<Word> = [],
+  notes: List<List<Word>> = [],
+  last: Foot? = none,
+}
+
+// `name` keeps the text from being repeated.
+fn Reading.add_column(edit self, foot: Foot, left: F64, name: Str) {
+  marks = List.filled_by(foot.notes, index => @notes.size + index + 1)
+  references = marks.map(mark => "so[{mark}]").join(" ")
+  @main.append(@put("{deltas} / {name} {references}", left, 100.0, 10.0))
+
+  var texts = marks.map(mark => "{mark} See the"), top = 160.0 + F64(foot.drop)
+  if foot.unmarked is some(opening) { texts.insert(0, opening.text) }
+  var ends_in_note = false
+  for index, text in texts {
+    end = if index == texts.size - 1 { foot.closing.text } else { "map." }
+    words = @put("{text} {name} {end}", left, top, if foot.is_tiny { 7.0 } else { 8.0 })
+    top = words[words.size - 1].rect.top + if foot.is_spaced { 30.0 } else { 10.0 }
+    ends_in_note = true
+    if index > 0 or foot.unmarked is none {
+      @notes.push(words)
+    } else if @last is some(before) and (foot.is_rest_after(before) or foot.is_one_block()) {
+      @notes[@notes.size - 1].append(words)
+    } else if foot.is_one_block() {
+      @notes.push(words)
+    } else {
+      @main.append(words)
+      ends_in_note = false
+    }
+  }
+
+  @last = if ends_in_note { foot } else { none }
+}
+
+fn Reading.put(edit self, text: Str, left: F64, top: F64, size: F64) -> List<Word> {
+  start = @pages.words.size
+  @pages.put_lines(left, top, text, size)
+  copy @pages.words[start..]
+}
+
+// The rule in README.md.
+fn Foot.is_rest_after(self, before: Foot) -> Bool {
+  @is_tiny == before.is_tiny
+    and not before.closing.is_finished
+    and @unmarked?.is_small_letter == true
+}
+
+fn Foot.is_one_block(self) -> Bool { @notes > 0 and not @is_spaced }
+
+test "whatever is at the foot of each column, just the rests are read with their footnotes" (
+  feet: Feet,
+  columns: ColumnCount,
+) {
+  var set = Reading {}
+  for index, foot in feet {
+    set.pages.page = 1 + index / columns
+    set.add_column(foot, 72.0 + 248.0 * F64(index % columns), "x".repeat(index + 1))
+  }
+
+  reading = layout.analyze(set.pages.words)
+  expect reading.main.words.sorted_by(word => word.id) == set.main
+  found = reading.detours.map(detour => detour.passage.words).sorted_by(words => words[0].id)
+  expect found.map(words => spelled(words)) == set.notes.map(words => spelled(words))
 }
