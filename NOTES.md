@@ -1,7 +1,7 @@
 # Notes
 
 ## Open questions about the spec
-Is the rest of a footnote, in the next column or on the next page, "the same footnote" when a word is broken between them? It's taken to be. So that the word can be whole, that rest is read with its footnote, and isn't offered by itself. Any other rest is still offered at the start of its page.
+None.
 
 ## Rules that must always hold
 1. Every word of my reading is in exactly one block. None is lost, and none is there twice. A joined word is in the block of its first piece.
@@ -17,6 +17,7 @@ Is the rest of a footnote, in the next column or on the next page, "the same foo
 11. Typing, cancelling or finding nothing never moves me.
 12. I never get only a piece of a word that fits the rule for hyphenated words in README.md.
 13. A word that doesn't fit that rule is shown as it's printed.
+14. A footnote that fits the rule for a rest in README.md is offered whole, and doesn't interrupt the main text.
 
 ## Other rules
 ### The file
@@ -78,9 +79,12 @@ Is the rest of a footnote, in the next column or on the next page, "the same foo
 - If all of a reading's text is repeated, each page's longest block is read.
 
 ### Detours
-- A footnote is at the foot of a column, begins with a number or one of * † ‡ §, and has small type or a raised mark. Small type with no mark is main text, unless it follows a footnote or is in the same block as one.
+- A footnote is at the foot of a column, begins with a number or one of * † ‡ §, and has small type or a raised mark. Small type with no mark is main text, unless it's the rest of a footnote, follows one or is in the same block as one. So a footer in small type is read with the footnote above it, but it has no say in whether that's finished.
 - A number that runs into one or two small letters, as in "3rd", isn't a footnote's mark unless it's raised.
-- A footnote is offered at the first word that refers to it, or else at the end of its page. A unit such as km² looks like a reference. The rest of one from the page before is offered at the start of the page, unless a word is broken between them. Then it's read with its footnote.
+- A footnote is offered at the first word that refers to it, or else at the end of its page. A unit such as km² looks like a reference.
+- It takes a paragraph of two lines to show that a column with no footnote comes between a footnote and small type. A rest that's in a block of notes is still read with the last footnote, on its page or the one before, if a word is broken between them.
+- A line in a footnote's rest begins a new note only if a word refers to its mark, or it has the next number.
+- A footer in small letters, such as "vii", may fit the rule for a rest. On the footnote's own page, it isn't joined to a broken word unless it ends a sentence or takes several lines.
 - A repeated footnote needs a letter after its mark, so "1 / 30" is skipped. Its reference may be anywhere but in skipped text. Of two with the same mark, the higher is the footnote. A running foot such as "2 Rivers" is taken for one on a page that has km² and no note 2.
 - A sidebar is text beside a column, in less than three quarters of a column's width. It has at least three lines, or three words of small type. It's offered at the end of the block beside its top.
 - A column may be taken for a sidebar on a page that's mostly wider text, if a paragraph just above or below it runs across the other columns.

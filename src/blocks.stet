@@ -85,7 +85,8 @@ pub fn Block.part(self, start: Size, end: Size) -> Block {
   Block { ..Block(@lines[start..end]), is_footer: @is_footer }
 }
 
-pub fn Block.page(self) -> Size { @lines[0].words[0].page }
+pub fn Block.first_word(self) -> read Word { @lines[0].words[0] }
+pub fn Block.page(self) -> Size { @first_word().page }
 
 // The blocks that it's read as. Each row of a table is a table itself.
 pub fn Block.rows(self) -> List<Block> {

@@ -132,8 +132,8 @@ test "the rest of a footnote is read with it if a word is broken between them" {
     == ["footnote 1 See the at{rest} @bend.¹", "footnote 2 In spring. @flood.²"]
 }
 
-test "any other rest is still offered at the start of its page" {
+test "so is any other rest, with its words as they're printed" {
   (end, rest) = each(("atlas", "of Europe."), ("Anglo-", "Saxon map."))
   expect with_running_note(end, rest, true)
-    == ["footnote 1 See the {end} @bend.¹", "footnote {rest} @b", "footnote 2 In spring. @flood.²"]
+    == ["footnote 1 See the {end} {rest} @bend.¹", "footnote 2 In spring. @flood.²"]
 }

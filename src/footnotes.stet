@@ -1,14 +1,16 @@
 // Finds a page's footnotes, and the words that refer to them.
+part rests
+
 import unicode
-import ./blocks { Block, Line, in_blocks, in_lines }
+import ./blocks { Block, Line, extent, in_blocks, in_lines }
 import ./geometry { Rect }
 import ./words { Word }
 
 // What ties a note to the text: a number such as "12", or a sign such as "*" or "††".
 pub type Mark = number(Size) | sign(Text)
 
-// The rest of a note that began on an earlier page has no mark.
-pub data Footnote { mark: Mark?, blocks: List<Block> }
+// The rest of a note has no mark. It `continues` the note that the column before ends in, if any.
+pub data Footnote { mark: Mark?, blocks: List<Block>, continues: Ending? }
 
 pub spec fn in_notes(notes: [Footnote], id: Size) -> Int {
   notes.sum(note => in_blocks(note.blocks, id))
@@ -23,10 +25,46 @@ const longest_suffix = 2
 const closers = ".,;:?!)]\"'”’»"
 
 // Takes the footnotes out of `page`, whose blocks are in reading order. They're the blocks at the
-// foot of a column that have a mark and are in small type, and any small type that follows them.
-pub fn take_from(edit page: List<Block>, body_size: F64) -> List<Footnote> {
+// foot of a column that have a mark or are a note's rest, and any small type that follows them.
+pub fn take_from(
+  edit page: List<Block>,
+  body_size: F64,
+  page_before: Ending? = none,
+) -> List<Footnote> {
   claim every id: Size {
     in_blocks(page, id) + in_notes(result, id) == in_blocks(old page, id)
+  }
+
+  paragraphs = paragraphs_in(page, body_size)
+  var rests = Map<Size, Ending>()
+  var (text, notes) = split_off_notes(page, rests, body_size)
+  for index in possible_rests(page, paragraphs, body_size) {
+    invariant every id: Size {
+      in_blocks(text, id) + in_notes(notes, id) == in_blocks(page, id)
+    }
+
+    // A rest may run on in its turn, so the notes are found again with each one.
+    rests[index] = continued_by(
+      page[index],
+      notes.map(note => note.blocks),
+      paragraphs,
+      page_before,
+    ) else continue
+    (text, notes) = split_off_notes(page, rests, body_size)
+  }
+
+  page = text
+  notes
+}
+
+// `rests` is keyed by position in `page`.
+fn split_off_notes(
+  page: [Block],
+  rests: Map<Size, Ending>,
+  body_size: F64,
+) -> (List<Block>, List<Footnote>) {
+  claim every id: Size {
+    in_blocks(result.0, id) + in_notes(result.1, id) == in_blocks(page, id)
   }
 
   var notes = List<Footnote>(), text = List<Block>(), last_note: Rect? = none
@@ -37,16 +75,22 @@ pub fn take_from(edit page: List<Block>, body_size: F64) -> List<Footnote> {
 
     follows_note = last_note is some(above) and above.gap_across(block.rect) < 0.0
     context = Context { before: text, after: page[index + 1..], top: block.rect.top }
-    is_note = is_set_like_note(block, body_size)
-      and not block.is_table()
-      and (follows_note or has_mark(block, context))
-      and is_at_foot(block, page, body_size)
-    if is_note { add_notes(edit notes, block, follows_note, context) } else { text.push(block) }
-    last_note = if is_note { block.rect } else { none }
+    last_note = block.rect
+    if rests.get(index) is some(ending) {
+      add_notes(edit notes, as_rest(block), false, context, ending)
+    } else if may_be_note(block, page, body_size) and (follows_note or has_mark(block, context)) {
+      add_notes(edit notes, block, follows_note, context)
+    } else {
+      text.push(block)
+      last_note = none
+    }
   }
 
-  page = text
-  notes
+  (text, notes)
+}
+
+fn may_be_note(block: Block, page: [Block], body_size: F64) -> Bool {
+  is_set_like_note(block, body_size) and not block.is_table() and is_at_foot(block, page, body_size)
 }
 
 // Takes the footnotes out of a page's `repeated` text. A running foot such as "12 Rivers" is set
@@ -140,7 +184,13 @@ fn is_at_foot(block: Block, page: [Block], body_size: F64) -> Bool {
 }
 
 // Notes are often set with no space between them, so this starts one at each line that has a mark.
-fn add_notes(edit notes: List<Footnote>, block: Block, follows_note: Bool, text: Context) {
+fn add_notes(
+  edit notes: List<Footnote>,
+  block: Block,
+  follows_note: Bool,
+  text: Context,
+  continues: Ending? = none,
+) {
   claim every id: Size {
     in_notes(notes, id) == in_notes(old notes, id) + in_lines(block.lines, id)
   }
@@ -169,7 +219,7 @@ fn add_notes(edit notes: List<Footnote>, block: Block, follows_note: Bool, text:
     }
 
     if index > 0 { add_to_last(edit notes, block.part(start, index)) }
-    notes.push(Footnote { mark, blocks: [] })
+    notes.push(Footnote { mark, blocks: [], continues: if index == 0 { continues } else { none } })
     start = index
   }
 
@@ -189,6 +239,9 @@ fn add_to_last(edit notes: List<Footnote>, block: Block) {
 fn is_next_mark(mark: Mark?, notes: [Footnote], text: Context) -> Bool {
   if mark is some(:number(next)) and notes.last()?.mark is some(:number(last)) {
     next == last + 1 or (text.refers_to(:number(next)) and not text.refers_to(:number(last)))
+  } else if mark is some(own) and notes.last()?.continues is some(ending) {
+    // The numbers may start again on this page.
+    text.refers_to(own) or (ending.mark is some(:number(last)) and own == :number(last + 1))
   } else {
     mark is not none
   }

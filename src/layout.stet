@@ -6,7 +6,7 @@ import ./document {
   Detour, Document, Passage, Role, hold_each_word_once, in_detours, in_margin_text, in_passage,
 }
 import ./footers
-import ./footnotes { Footnote, in_notes }
+import ./footnotes { Ending, Footnote, in_notes }
 import ./geometry { Rect, median }
 import ./hyphens
 import ./margins { BlockId, Page }
@@ -17,8 +17,8 @@ import ./titles
 import ./words { Word }
 
 // A detour before the main text has been numbered. `anchor_id` is the id of a word of the page's
-// main text, or none to offer it where the page begins.
-data Aside { role: Role, blocks: List<Block>, anchor_id: Size? }
+// main text, or none to offer it where the page begins. The rest of a footnote `continues` it.
+data Aside { role: Role, blocks: List<Block>, anchor_id: Size?, continues: Ending? = none }
 
 data PageLayout { main: List<Block>, asides: List<Aside> }
 
@@ -55,7 +55,7 @@ pub fn analyze(words: [Word]) -> Document {
   skipped = skipped_in(pages, body_size)
   sheet = usual_extent(pages)
 
-  var layouts = List<PageLayout>()
+  var layouts = List<PageLayout>(), page_before: Ending? = none
   spec all = pages
   for index, page in take pages {
     invariant every id: Size { in_layouts(layouts, id) == in_pages(all[..index], id) }
@@ -73,13 +73,14 @@ pub fn analyze(words: [Word]) -> Document {
     }
 
     (text, repeated) = split_page(page, index, skipped)
-    var layout = lay_out_page(text, repeated, sheet, body_size)
+    var layout = lay_out_page(text, repeated, sheet, body_size, page_before)
     proof count_by_role(layout.asides)
     offer_repeated_notes(edit layout, body_size)
+    page_before = layout.ending(body_size)
     layouts.push(layout)
   }
 
-  join_broken_notes(edit layouts)
+  join_rests(edit layouts)
   assemble(words.size, layouts, sheet)
 }
 
@@ -178,6 +179,7 @@ fn lay_out_page(
   repeated: [Block],
   sheet: Rect,
   body_size: F64,
+  page_before: Ending?,
 ) -> PageLayout {
   proved require every id: Size { in_blocks(text, id) + in_blocks(repeated, id) <= 1 }
 
@@ -195,7 +197,7 @@ fn lay_out_page(
     }
   }
 
-  draft = arrange_page(text, repeated, sheet, body_size)
+  draft = arrange_page(text, repeated, sheet, body_size, page_before)
   proof count_by_role(draft.asides)
   sidebar_blocks = draft.blocks_in(:sidebar)
   notes = draft.blocks_in(:footnote)
@@ -205,7 +207,7 @@ fn lay_out_page(
   taken = tables.ids_in(found)
   rest = words_outside(draft.main + sidebar_blocks + notes, taken)
   skipped = blocks_outside(repeated, taken)
-  var page = arrange_page(blocks_of(rest, found) + found, skipped, sheet, body_size)
+  var page = arrange_page(blocks_of(rest, found) + found, skipped, sheet, body_size, page_before)
   page.main = rows_of(page.main)
   page
 }
@@ -253,9 +255,13 @@ fn comes_after(aside: Aside, note: Footnote) -> Bool {
   is_later or aside.role is not :footnote
 }
 
-// The rest of a footnote, in the next column or on the next page, is a detour of its own. But if a
-// word is broken between them, this moves the rest to the end of its footnote.
-fn join_broken_notes(edit pages: List<PageLayout>) {
+fn PageLayout.ending(self, body_size: F64) -> Ending? {
+  notes = @asides.filter(aside => aside.role is :footnote).map(aside => aside.blocks)
+  footnotes.ending_of(@main, notes, body_size)
+}
+
+// Moves the rest of each footnote, in the next column or on the next page, to that footnote's end.
+fn join_rests(edit pages: List<PageLayout>) {
   claim have_same_words(pages, old pages)
 
   for page in reverse 0..pages.size {
@@ -266,17 +272,32 @@ fn join_broken_notes(edit pages: List<PageLayout>) {
 
       (note_page, note) = note_continued_by(pages, page, at) else continue
       rest = pages[page].asides.remove(at)
-      pages[note_page].asides[note].blocks.append(rest.blocks)
+      has_moved_up = note_page == page and note > at
+      pages[note_page].asides[note - Int(has_moved_up)].blocks.append(rest.blocks)
     }
   }
 }
 
-// The page and the position of the footnote that ends in a piece of the word that this one begins
-// with.
+// The page and the position of the footnote that this one is the rest of.
 fn note_continued_by(pages: [PageLayout], page: Size, at: Size) -> (Size, Size)? {
   rest = pages[page].asides[at]
   if rest.role is not :footnote { return none }
 
+  ending = rest.continues else return note_broken_before(pages, page, at)
+  for note_page in max(page - 1, 0)..=page {
+    for note, aside in pages[note_page].asides {
+      has_word = aside.blocks.any(block => block.first_word().id == ending.first_word)
+      if aside.role is :footnote and has_word and (note_page, note) != (page, at) {
+        return (note_page, note)
+      }
+    }
+  }
+
+  none
+}
+
+// A broken word shows which footnote it is, even if a column with none comes between them.
+fn note_broken_before(pages: [PageLayout], page: Size, at: Size) -> (Size, Size)? {
   (note_page, note) = if last_note_in(pages[page].asides[..at]) is some(before) {
     (page, before)
   } else {
@@ -284,7 +305,8 @@ fn note_continued_by(pages: [PageLayout], page: Size, at: Size) -> (Size, Size)?
   }
 
   end = pages[note_page].asides[note].blocks.last() else panic("a footnote has text")
-  if hyphens.is_broken_between(end, rest.blocks[0]) { (note_page, note) } else { none }
+  is_broken = hyphens.is_broken_between(end, pages[page].asides[at].blocks[0])
+  if is_broken { (note_page, note) } else { none }
 }
 
 fn last_note_in(asides: [Aside]) -> Size? {
@@ -341,6 +363,7 @@ fn arrange_page(
   repeated: [Block],
   sheet: Rect,
   body_size: F64,
+  page_before: Ending?,
 ) -> PageLayout {
   claim every id: Size {
     in_layout(result, id) == in_blocks(old text, id) + in_blocks(repeated, id)
@@ -354,7 +377,7 @@ fn arrange_page(
   page = text.map(block => block.rect) + repeated.map(block => block.rect)
   found_sidebars = take_sidebars(edit text, page, sheet, body_size)
   var main = arrange_main(text, page, body_size)
-  notes = footnotes.take_from(edit main, body_size)
+  notes = footnotes.take_from(edit main, body_size, page_before)
 
   // This is done again, since a note that's wider than its column hides the gutter.
   if not notes.is_empty() { main = arrange_main(main, page, body_size) }
@@ -377,7 +400,12 @@ fn arrange_page(
 }
 
 fn footnote_aside(note: Footnote, main: [Block], body_size: F64) -> Aside {
-  Aside { role: :footnote, blocks: note.blocks, anchor_id: footnote_anchor(note, main, body_size) }
+  Aside {
+    role: :footnote,
+    blocks: note.blocks,
+    anchor_id: footnote_anchor(note, main, body_size),
+    continues: note.continues,
+  }
 }
 
 fn margin_aside(repeated: [Block], body_size: F64) -> Aside {
@@ -428,8 +456,8 @@ fn arrange_main(take main: List<Block>, page: [Rect], body_size: F64) -> List<Bl
   ordered
 }
 
-// A note that no word refers to is offered at the end of its page, unless it's the rest of one from
-// the page before. A footer in the body's type doesn't move that end.
+// A note that no word refers to is offered at the end of its page, unless it's the rest of an
+// earlier one. A footer in the body's type doesn't move that end.
 fn footnote_anchor(note: Footnote, main: [Block], body_size: F64) -> Size? {
   mark = try note.mark
   footnotes.find_reference(mark, main) else last_id(

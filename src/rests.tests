@@ -66,6 +66,46 @@ test "small type is main text if it follows a full stop, or begins with a capita
   expect detours_of(reading) == ["footnote {note} @bend.¹"]
 }
 
+test "a rest may have a number at the start of a line, and a note below it that nothing refers to" {
+  var pages = rivers_with("1 See the river atlas")
+  pages.put_text(deltas, 320.0)
+  pages.put_note("of Europe, in / 12 volumes. / 2 See the map.", 320.0)
+  expect detours_of(layout.analyze(pages.words)) == [
+    "footnote 1 See the river atlas of Europe, in 12 volumes. @bend.¹",
+    "footnote 2 See the map. @sea.",
+  ]
+}
+
+test "a word is joined though the rest is as far down as a footer, but not to a page's number" {
+  var pages = rivers_with("1 See the river at-")
+  pages.put_text(deltas, 320.0)
+  (text, end) = each(("las of Europe.", "atlas of Europe."), ("vii", "at- vii"))
+  pages.put_note(text, 320.0, 700.0)
+  expect detours_of(layout.analyze(pages.words)) == ["footnote 1 See the river {end} @bend.¹"]
+}
+
+test "a footer has no say in whether a footnote is finished" {
+  (note, is_rest) = each(("1 See the river atlas", true), ("1 See the atlas.", false))
+  var pages = rivers_with(note)
+  pages.put_text(each("Page 7", "All rights reserved."), top: 700.0, size: each(8.0, 10.0))
+  pages.page = 2
+  pages.put_text(deltas)
+  pages.put_note("of Europe.")
+  expect detours_of(layout.analyze(pages.words))[0].contains("of Europe.") == is_rest
+}
+
+test "notes may be in two columns below text that's in one" {
+  var pages = Pages {}
+  pages.put_column(72.0, 472.0, 100.0, 9, "L")
+  pages.put_note("1 See the river atlas")
+  pages.put_note("of Europe, and / its maps of", 280.0)
+  pages.page = 2
+  pages.put_text(deltas)
+  pages.put_note("the deltas.")
+  expect detours_of(layout.analyze(pages.words))
+    == ["footnote 1 See the river atlas of Europe, and its maps of the deltas. @Li"]
+}
+
 table Opening | text: Str          | is_small_letter: Bool {
   small       | "of the"           | true
   accented    | "écrit par"        | true
@@ -128,7 +168,8 @@ fn Reading.add_column(edit self, foot: Foot, left: F64, name: Str) {
     } else if @last is some(before) and (foot.is_rest_after(before) or foot.is_one_block()) {
       @notes[@notes.size - 1].append(words)
     } else if foot.is_one_block() {
-      @notes.push(words)
+      // With no footnote to go on from, a line that begins with a number is taken for one.
+      @notes.extend(words.chunks_by(word => word.rect.top).map(line => copy line))
     } else {
       @main.append(words)
       ends_in_note = false

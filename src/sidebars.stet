@@ -84,7 +84,7 @@ pub fn take_from(edit page: List<Block>, usual_extent: Rect, body_size: F64) -> 
   found
 }
 
-fn is_prose(block: Block, body_size: F64) -> Bool {
+pub fn is_prose(block: Block, body_size: F64) -> Bool {
   block.lines.size >= 2
     and not block.is_smaller_than(body_size)
     and not block.is_larger_than(body_size)
