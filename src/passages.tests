@@ -10,6 +10,12 @@ pub const plain = rivers.replace("¹", "")
 pub const deltas = "Deltas grow where the water is / slow and the load is more than / "
   + "it can carry out to the open sea."
 
+pub const lakes = "Lakes fill with mud in time, and / marsh plants take root in it until / "
+  + "no open water is left to be seen."
+
+pub const glaciers = "Glaciers carve a wider valley and / leave a wall of stones where they / "
+  + "stop and melt in the summer sun."
+
 // The words of these texts, one after another.
 pub fn run_on(texts: [Str]) -> Text { texts.join(" ").replace(" / ", " ") }
 
