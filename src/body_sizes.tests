@@ -1,6 +1,6 @@
 // An excerpt is read the same, whatever type the reading's other excerpts are in.
 import ./layout
-import ./passages { deltas, glaciers, lakes, main_text, plain, rivers, run_on }
+import ./passages { deltas, glaciers, lakes, main_text, plain, rivers, run_on, spelled }
 import ./readings { detours_of }
 import ./typesetter { Pages }
 
@@ -32,4 +32,83 @@ test "a footnote is found, though the next excerpt is in larger or smaller type"
   reading = layout.analyze(pages.words)
   expect main_text(reading) == run_on([rivers, next])
   expect detours_of(reading) == ["footnote {run_on([note])} @bend.¹"]
+}
+
+type TypeSize = Int where 8 <= it <= 14
+type Rows = Int where 5 <= it <= 20
+
+// A heading's or an opening's type is `larger` than the body's, and is often another excerpt's.
+type Larger = Int where 1 <= it <= 3
+data Sheet { rows: Rows, heading: Larger?, is_numbered: Bool, has_note: Bool, has_sidebar: Bool }
+type Sheets = List<Sheet> where 1 <= it.size <= 2
+type Oddity = mostly_notes(text_rows: Larger) | opening(Larger)
+
+// The odd page is first or last, and so it's next to another excerpt.
+data Excerpt { size: TypeSize, is_wide: Bool, sheets: Sheets, odd: Oddity?, is_odd_first: Bool }
+type Excerpts = List<Excerpt> where 2 <= it.size <= 3
+
+// What a person would take for the main text, and for each detour.
+data Pack { pages: Pages = Pages {}, main: List<Text> = [], detours: List<Text> = [] }
+
+// Adds full lines of a word that no other page has, and returns them.
+fn Pack.fill(edit self, left: F64, top: F64, width: F64, rows: Size, size: F64) -> Text {
+  start = @pages.words.size
+  @pages.fill(left, top, width, rows, "ab{Char(u8(97 + @pages.page))}", size)
+  spelled(@pages.words[start..])
+}
+
+fn Pack.add_line(edit self, top: F64, text: Str, size: F64) -> Text {
+  @pages.put_line(0.0, top, text, size)
+  text
+}
+
+fn Pack.add_page(edit self, excerpt: Excerpt, sheet: Sheet, odd: Oddity?) {
+  size = F64(excerpt.size)
+  width = size * if excerpt.is_wide { 40.0 } else { 20.0 }
+  name = "x".repeat(@pages.page)
+  if odd is some(:opening(larger)) {
+    @main.push(@fill(0.0, 0.0, width, 3, size + F64(larger)))
+  } else if sheet.heading is some(larger) {
+    @main.push(@add_line(40.0, "Why rivers wander {name}", size + F64(larger)))
+  }
+
+  rows = match odd {
+    some(:mostly_notes(text_rows)) => text_rows - 1
+    some(:opening(_)) => sheet.rows + 5
+    none => sheet.rows
+  }
+
+  @main.push(@add_line(100.0, "{if sheet.is_numbered { "1." } else { "So" }} {name} it is¹", size))
+  @main.push(@fill(0.0, 100.0 + 1.2 * size, width, rows, size))
+  if sheet.has_note or odd is some(:mostly_notes(_)) {
+    note = @add_line(600.0, "1 See {name}", size - 2.0)
+    more = if odd is some(:mostly_notes(_)) { 12 } else { 1 }
+    @detours.push("footnote {note} {@fill(0.0, 598.0 + size, width, more, size - 2.0)}.")
+    @pages.words[@pages.words.size - 1].text.add(".")
+  }
+
+  if sheet.has_sidebar and rows >= 5 {
+    @detours.push("sidebar {@fill(width + 2.0 * size, 125.0, 6.0 * size, 3, size - 2.0)}")
+  }
+
+  @pages.page += 1
+}
+
+test "each excerpt has its own main text, footnotes and sidebars, in any mixture of type" (
+  excerpts: Excerpts,
+) {
+  var pack = Pack {}
+  for excerpt in excerpts {
+    has_odd = excerpt.odd is not none
+    if has_odd and excerpt.is_odd_first { pack.add_page(excerpt, excerpt.sheets[0], excerpt.odd) }
+    for sheet in excerpt.sheets { pack.add_page(excerpt, sheet, none) }
+    if has_odd and not excerpt.is_odd_first {
+      pack.add_page(excerpt, excerpt.sheets[0], excerpt.odd)
+    }
+  }
+
+  reading = layout.analyze(pack.pages.words)
+  expect main_text(reading) == pack.main.filter(text => text != "").join(" ")
+  expect reading.detours.map(detour => "{detour.role} {spelled(detour.passage.words)}")
+    == pack.detours
 }
