@@ -18,6 +18,7 @@ None.
 12. I never get only a piece of a word that fits the rule for hyphenated words in README.md.
 13. A word that doesn't fit that rule is shown as it's printed.
 14. A footnote that fits the rule for a rest in README.md is offered whole, and doesn't interrupt the main text.
+15. Another excerpt's type never makes me pass over main text. README.md has the limit, for a page that doesn't show which size is its body's.
 
 ## Other rules
 ### The file
@@ -87,6 +88,7 @@ None.
 - A footer in small letters, such as "vii", may fit the rule for a rest. On the footnote's own page, it isn't joined to a broken word unless it ends a sentence or takes several lines.
 - A repeated footnote needs a letter after its mark, so "1 / 30" is skipped. Its reference may be anywhere but in skipped text. Of two with the same mark, the higher is the footnote. A running foot such as "2 Rivers" is taken for one on a page that has km² and no note 2.
 - A sidebar is text beside a column, in less than three quarters of a column's width. It has at least three lines, or three words of small type. It's offered at the end of the block beside its top.
+- The room beside a column goes by the usual page in that size of type. So a sidebar may be read as main text if most such pages are from a wider excerpt.
 - A column may be taken for a sidebar on a page that's mostly wider text, if a paragraph just above or below it runs across the other columns.
 - Text that lies across a gutter, with the columns going on down both sides of it, is a sidebar too, however wide or short it is.
 - Enter takes the detour that's offered on the screen, or else the nearest on the page.

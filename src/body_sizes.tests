@@ -34,6 +34,76 @@ test "a footnote is found, though the next excerpt is in larger or smaller type"
   expect detours_of(reading) == ["footnote {run_on([note])} @bend.¹"]
 }
 
+// Page 2 is what `add` sets, and the others are plain text in this size.
+fn among_pages_in(size: F64, add: fn(edit Pages)) -> List<Text> {
+  var pages = Pages {}
+  for page, text in ["{lakes}", "", "{glaciers}"] {
+    pages.page = page + 1
+    if text == "" { add(edit pages) } else { pages.put_text(text, size: size) }
+  }
+
+  detours_of(layout.analyze(pages.words))
+}
+
+test "a page that's mostly footnotes keeps them, though no word refers to them" {
+  found = among_pages_in(10.0, (edit pages) => {
+    pages.put_text(plain)
+    pages.put_note(long_note)
+  })
+
+  expect found == ["footnote {run_on([long_note])} @flood."]
+}
+
+test "so do pages that are mostly the rest of one, however little text they have" {
+  var pages = Pages {}
+  pages.put_text(rivers)
+  pages.put_note("1 See the")
+  rest = List.filled(5, "river atlas of Europe and the maps in the").join(" / ")
+  for text in [
+    "Deltas grow where the water is / slow, and the load",
+    "is more than it can carry.",
+  ] {
+    pages.page += 1
+    pages.put_text(text)
+    pages.put_note("{rest} / {"x".repeat(pages.page)}")
+  }
+
+  expect detours_of(layout.analyze(pages.words))
+    == ["footnote {run_on(["1 See the", rest, "xx", rest, "xxx"])} @bend.¹"]
+}
+
+test "a page that's mostly a sidebar keeps it" {
+  found = among_pages_in(10.0, (edit pages) => {
+    pages.fill(72.0, 100.0, 300.0, 3, "sedimentation")
+    pages.fill(390.0, 100.0, 80.0, 12, "aside", 8.0)
+  })
+
+  expect found == ["sidebar aside @sedimentation"]
+}
+
+test "numbered text stays main text below an opening, a heading or names in the next pages' type" {
+  (opening, number) = each(
+    (lakes.replace("Lakes", "Ponds"), "1."),
+    ("Why rivers wander over / their plains", "1"),
+    ("Ada Okafor¹ and Bo Lind²", "1"),
+  )
+  found = among_pages_in(12.0, (edit pages) => {
+    pages.put_text(opening, top: 40.0, size: 12.0)
+    pages.put_text("{number} {plain} / {deltas} / {deltas}")
+  })
+
+  expect found.is_empty()
+}
+
+test "so it does below a heading that's most of its page" {
+  found = among_pages_in(10.0, (edit pages) => {
+    pages.put_text("Questions about rivers and deltas", top: 70.0, size: 14.0)
+    pages.put_text("{each("1.", "1")} Why?")
+  })
+
+  expect found.is_empty()
+}
+
 type TypeSize = Int where 8 <= it <= 14
 type Rows = Int where 5 <= it <= 20
 
@@ -44,7 +114,7 @@ type Sheets = List<Sheet> where 1 <= it.size <= 2
 type Oddity = mostly_notes(text_rows: Larger) | opening(Larger)
 
 // The odd page is first or last, and so it's next to another excerpt.
-data Excerpt { size: TypeSize, is_wide: Bool, sheets: Sheets, odd: Oddity?, is_odd_first: Bool }
+data Excerpt { size: TypeSize, sheets: Sheets, odd: Oddity?, is_odd_first: Bool }
 type Excerpts = List<Excerpt> where 2 <= it.size <= 3
 
 // What a person would take for the main text, and for each detour.
@@ -64,7 +134,9 @@ fn Pack.add_line(edit self, top: F64, text: Str, size: F64) -> Text {
 
 fn Pack.add_page(edit self, excerpt: Excerpt, sheet: Sheet, odd: Oddity?) {
   size = F64(excerpt.size)
-  width = size * if excerpt.is_wide { 40.0 } else { 20.0 }
+
+  // Nothing tells apart two excerpts in one size of type, so they have one width too.
+  width = size * if excerpt.size % 2 == 0 { 40.0 } else { 20.0 }
   name = "x".repeat(@pages.page)
   if odd is some(:opening(larger)) {
     @main.push(@fill(0.0, 0.0, width, 3, size + F64(larger)))

@@ -248,7 +248,7 @@ fn is_next_mark(mark: Mark?, notes: [Footnote], text: Context) -> Bool {
 }
 
 // Reads "3", "3.", "[3]", "³" or "*", whether or not a space follows it.
-fn mark_starting(line: Line) -> Mark? {
+pub fn mark_starting(line: Line) -> Mark? {
   word = line.words[0].text.trim_prefix("[")
   is_plain = word.get(0) is some(byte) and byte.is_digit()
   (start, rest) =
@@ -290,7 +290,7 @@ fn read_mark(text: Str) -> Mark? {
   :number(Size(try digits.parse_digits(10)))
 }
 
-fn is_referred_to(mark: Mark, text: [Block]) -> Bool { find_reference(mark, text) is not none }
+pub fn is_referred_to(mark: Mark, text: [Block]) -> Bool { find_reference(mark, text) is not none }
 
 // Returns the id of the first word in `text` that refers to the note with this mark.
 pub fn find_reference(mark: Mark, text: [Block]) -> Size? {

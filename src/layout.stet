@@ -1,7 +1,8 @@
 // Works out a whole reading's layout from its words.
 part layout_tally
 
-import ./blocks { Block, extent, in_blocks, in_lines, in_stacks, in_words, is_numbered }
+import ./blocks { Block, extent, in_blocks, in_lines, in_stacks, in_words, is_numbered, is_smaller }
+import ./body_sizes
 import ./document {
   Detour, Document, Passage, Role, hold_each_word_once, in_detours, in_margin_text, in_passage,
 }
@@ -50,10 +51,11 @@ pub fn analyze(words: [Word]) -> Document {
     }
   }
 
-  body_size = body_size_of(words)
   pages = pages_of(words)
-  skipped = skipped_in(pages, body_size)
-  sheet = usual_extent(pages)
+  skipped = skipped_in(pages, body_size_of(words))
+  sizes = body_sizes.find(pages)
+  extents = pages.map(page => extent(page.blocks))
+  sheets = usual_extents_by_size(extents, sizes)
 
   var layouts = List<PageLayout>(), page_before: Ending? = none
   spec all = pages
@@ -73,7 +75,8 @@ pub fn analyze(words: [Word]) -> Document {
     }
 
     (text, repeated) = split_page(page, index, skipped)
-    var layout = lay_out_page(text, repeated, sheet, body_size, page_before)
+    body_size = sizes[index]
+    var layout = lay_out_page(text, repeated, sheets[index], body_size, page_before)
     proof count_by_role(layout.asides)
     offer_repeated_notes(edit layout, body_size)
     page_before = layout.ending(body_size)
@@ -81,7 +84,7 @@ pub fn analyze(words: [Word]) -> Document {
   }
 
   join_rests(edit layouts)
-  assemble(words.size, layouts, sheet)
+  assemble(words.size, layouts, usual_extent(extents))
 }
 
 fn pages_of(words: [Word]) -> List<Page> {
@@ -140,13 +143,27 @@ fn split_page(
   (text, repeated)
 }
 
-// This looks above the median, since notes in small type may be longer than the text itself.
+// Repeated margin text goes by the whole reading's size.
 fn body_size_of(words: [Word]) -> F64 {
-  words.map(word => word.rect.height()).sorted_by(height => height)[words.size * 2 / 3]
+  body_sizes.usual_size(words.map(word => word.rect.height()))
 }
 
-fn usual_extent(pages: [Page]) -> Rect {
-  extents = pages.map(page => extent(page.blocks))
+// For each page, the usual extent of those in its size of type. An excerpt in another size is from
+// another book, and says nothing of the room on this one's pages.
+fn usual_extents_by_size(extents: [Rect], sizes: [F64]) -> List<Rect> {
+  by_size = sizes.sorted_indexes((a, b) => a < b)
+  var sheets = copy extents, rest = by_size[..]
+  while rest.first() is some(first) {
+    count = 1 + rest[1..].partition_point(page => not is_smaller(sizes[first], sizes[page]))
+    sheet = usual_extent(rest[..count].map(page => extents[page]))
+    for page in rest[..count] { sheets[page] = sheet }
+    rest = rest[count..]
+  }
+
+  sheets
+}
+
+fn usual_extent(extents: [Rect]) -> Rect {
   Rect {
     left: median(extents.map(rect => rect.left)),
     top: median(extents.map(rect => rect.top)),

@@ -42,8 +42,7 @@ fn continued_by(
   is_in_block_of_notes = notes.any(note => note[0].first_word().id == first.id)
   goes_on = not ending.is_finished
     and is_same_size(block.size, ending.size)
-    and first.text.chars.first() is some(char)
-    and unicode.category(char) is :lowercase_letter
+    and first.begins_with(:lowercase_letter)
   if is_in_block_of_notes or goes_on { ending } else { none }
 }
 

@@ -103,7 +103,7 @@ fn is_label_of(label: Block, host: Block) -> Bool {
 
 // A bullet, or something like "3.", "b)" or "[12]". "(1)" is left out, since that numbers an
 // equation, and stands beside the gutter.
-fn is_list_mark(text: Str) -> Bool {
+pub fn is_list_mark(text: Str) -> Bool {
   if text.char_count() == 1 { return "•◦▪■●○·–-*†‡".contains(text) }
   inner = text.trim_prefix("(").trim_prefix("[").trim_chars(ascii_set(".)]"))
   is_counter = (inner.size == 1 and inner[0].is_letter())

@@ -7,6 +7,10 @@ import ./geometry { Rect }
 // `id` counts the file's words from 0, and tells apart two that are otherwise the same.
 pub data Word { id: Size, page: Size, rect: Rect, text: Text }
 
+pub fn Word.begins_with(self, category: unicode.Category) -> Bool {
+  @text.chars.first() is some(char) and unicode.category(char) == category
+}
+
 // This is beyond any page in any unit, and keeps sums of positions finite.
 const max_distance = 1e12
 
