@@ -42,6 +42,8 @@ None.
 - Single lines at the very top or foot of a page, and 1.5 times the size of the type from the rest, are a header or a footer. They're read before or after the columns, even if they belong to them.
 - A footer may take several rows of single lines, if they're all in the bottom margin. Then it may be read with the column above it, unless it's three times the size of the type from the main text. One in the body's type changes nothing about its page's footnotes. But a block of several lines in that type isn't a footer, so the notes above it are main text, and a word may be joined to it.
 - Captions at the very foot of a page are read after the columns, as a footer, if each is one line with nothing but single lines below. The other way around, a footer that's far below the columns and has a block of several lines may be read as captions.
+- A list's mark has to end within three times the size of the type of its item, taking it to be as wide as "1." or as the marks near it. Any further, and the list is a table or is read by columns. A mark is a number below 1,000, one letter, or a roman numeral up to c.
+- A mark in round brackets is an equation's number if it's at the right of a column, whose lines end before the next text.
 - An equation's number may be read after the next paragraph, if that's too narrow to reach under it.
 
 ### Hyphenated words

@@ -86,7 +86,7 @@ fn Line.has_mark_at(self, index: Size) -> Bool {
   next = index + 1
   next < @words.size
     and @has_gap_before(next)
-    and @words[index].rect.gap_across(@words[next].rect) <= stray_reach * @size
+    and room_of(@words[index]).gap_across(@words[next].rect) <= stray_reach * @size
     and is_mark(@words[index].text)
     and @words[next..@end_of_cell(next)].any(
       word => word.text.chars.any(char => unicode.is_letter(char))

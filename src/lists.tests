@@ -18,6 +18,42 @@ test "each mark is just before its item, on a page with no other paragraph" {
   expect reading.detours.is_empty()
 }
 
+test "a word is joined in a list, below a paragraph" {
+  marks = each("(1) (2) (3)", "(i) (ii) (iii)", "I. II. III.", "— — —").words().list()
+  var pages = Pages {}
+  pages.put_text(plain)
+  pages.put_text(
+    "The sand that is pro- / vided by each bank. / The silt that is de- / posited by the flood. / The clay.",
+    107.0,
+    148.0,
+  )
+  for index, mark in marks { pages.put_text(mark, top: 148.0 + 24.0 * F64(index)) }
+
+  text = main_text(layout.analyze(pages.words))
+  expect text.contains("is provided by") and text.contains("is deposited by")
+}
+
+test "a narrow mark stays with its item, though only the wider ones are close to theirs" {
+  var pages = Pages {}
+  pages.put_text(plain)
+  for index, mark in ["I.", "II.", "III."] {
+    pages.put_text(mark, top: 148.0 + 24.0 * F64(index))
+    pages.put_text("Why?", 119.0, 148.0 + 24.0 * F64(index))
+  }
+
+  expect main_text(layout.analyze(pages.words)).ends_with("I. Why? II. Why? III. Why?")
+}
+
+test "an equation's number isn't a mark, though no pairs of lines show the gutter beside it" {
+  number = each("(1)", "(ii)")
+  var pages = Pages {}
+  pages.put_column(72.0, 372.0, 100.0, 3, "L")
+  pages.put_measured(148.0, "x 200-240, {number} 357-372")
+  pages.put_column(72.0, 372.0, 172.0, 3, "M")
+  pages.put_column(390.0, 600.0, 100.0, 9, "R")
+  expect main_text(layout.analyze(pages.words)).starts_with("La Lb Lc x {number} Ma Mb Mc")
+}
+
 table Counter | texts: Str {
   numbers     | "1 2 3 4 5"
   letters     | "a b c d e"
@@ -70,7 +106,7 @@ fn Paper.blocks_with(self, marks: Marks) -> List<List<Size>> {
   if @has_column_before { pages.put_column(-260.0, -20.0, 100.0, 20, "L") }
   match @opening {
     :nothing => {}
-    :line => pages.put_line(0.0, 76.0, "Answer them all.")
+    :line => top = pages.put(0.0, top, 240.0, "Answer them all.") + 12.0
     :paragraph => top = pages.put(0.0, top, 240.0, "it is so ".repeat(20), style) + 12.0
   }
 
@@ -79,6 +115,9 @@ fn Paper.blocks_with(self, marks: Marks) -> List<List<Size>> {
     text = List.filled_by(count, _ => choices[rng.below(choices.size)]).join(" ")
     top = pages.put(F64(@hang), top, 240.0 - F64(@hang), text, style) + F64(@spacing)
   }
+
+  // A short list by itself beside a column is a sidebar, so this shows that it's a column too.
+  if @has_column_before { pages.put_column(0.0, 240.0, top + 24.0, 2, "R") }
 
   reading = layout.analyze(pages.words)
   expect reading.main.words == pages.words

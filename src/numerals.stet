@@ -44,7 +44,7 @@ const small_letters = ascii_set("ivxlcdm")
 const capitals = ascii_set("IVXLCDM")
 
 // Only the usual form counts, so that words such as "did" and "Liv" aren't numbers.
-fn read_roman(word: Str) -> Size? {
+pub fn read_roman(word: Str) -> Size? {
   if word.skip(0, small_letters) < word.size and word.skip(0, capitals) < word.size { return none }
 
   letters = word.lower_ascii()

@@ -3,9 +3,16 @@
 part of blocks
 
 import unicode
+import ./numerals
 
 // How far a stray may be from its text.
 const stray_reach = 3.0
+
+// About how wide "1." is.
+const least_mark = 1.0
+
+// Larger roman numerals are likelier to be something else, such as "(cm)" or "mix.".
+const largest_roman = 100
 
 // How far above and below a gap to look for a line that shows it isn't a gutter.
 const bridge_reach = 4.0
@@ -75,14 +82,56 @@ fn is_inside(block: Block, outline: Rect?) -> Bool {
 }
 
 fn is_stray_of(stray: Block, host: Block, pieces: [Line], gutters: [Gutter]) -> Bool {
-  if stray.rect.gap_across(host.rect) > stray_reach * host.size { return false }
+  if reach_of(stray, pieces).gap_across(host.rect) > stray_reach * host.size { return false }
 
   together = stray.rect.joined(host.rect)
   if gutters.any(gutter => gutter.is_crossed_by(together) and not gutter.is_crossed_by(host.rect)) {
     return false
   }
 
-  is_label_of(stray, host) or is_rest_of_line(stray, host, pieces)
+  (is_label_of(stray, host) and not is_equation_number(stray, host, pieces))
+    or is_rest_of_line(stray, host, pieces)
+}
+
+// The room that a stray takes across the page. A list's marks all reach as far as the widest
+// nearby.
+fn reach_of(stray: Block, pieces: [Line]) -> Rect {
+  if not is_list_mark(stray.first_word().text) { return stray.rect }
+
+  var rect = room_of(stray.first_word()).joined(stray.rect)
+  for line in lines_near(stray.lines[0], pieces, gutter_reach) {
+    if line.rect.gap_across(stray.rect) < 0.0 and line.words is [word] and is_list_mark(word.text) {
+      rect = rect.joined(line.rect)
+    }
+  }
+
+  rect
+}
+
+// A list's mark takes as much room as "1." would.
+fn room_of(word: Word) -> Rect {
+  if not is_list_mark(word.text) { return word.rect }
+  Rect {
+    ..word.rect,
+    right: max(word.rect.right, word.rect.left + least_mark * word.rect.height()),
+  }
+}
+
+// "(1)" may number an equation. Then it's at the right of a column whose lines end before `host`.
+fn is_equation_number(label: Block, host: Block, pieces: [Line]) -> Bool {
+  text = label.first_word().text
+  if not text.starts_with("(") { return false }
+
+  across = lines_near(label.lines[0], pieces, gutter_reach)
+    .filter_map(
+      line => if line.rect.gap_across(label.rect) < 0.0
+          and line.rect.left < label.rect.left - deepest_indent * label.size {
+        line.rect.right
+      } else {
+        none
+      }
+    )
+  2 * across.count(right => right < host.rect.left) > across.size
 }
 
 // Whether `label` is only bullets, numbers or a drop cap, at the left of `host`.
@@ -101,14 +150,21 @@ fn is_label_of(label: Block, host: Block) -> Bool {
     and (label.lines.size == 1 or starts_with_host)
 }
 
-// A bullet, or something like "3.", "b)" or "[12]". "(1)" is left out, since that numbers an
-// equation, and stands beside the gutter.
+// A bullet, a dash, or something like "3.", "b)", "(iv)" or "[12]".
 pub fn is_list_mark(text: Str) -> Bool {
-  if text.char_count() == 1 { return "•◦▪■●○·–-*†‡".contains(text) }
+  if text.char_count() == 1 or text == "--" {
+    return "•◦▪■●○·−*†‡".contains(text)
+      or text.chars.all(char => unicode.category(char) is :dash_punctuation)
+  }
+
   inner = text.trim_prefix("(").trim_prefix("[").trim_chars(ascii_set(".)]"))
-  is_counter = (inner.size == 1 and inner[0].is_letter())
-    or (inner.parse_digits(10) is some(number) and number < 1000 and not text.starts_with("("))
-  is_counter and not text.ends_with(inner)
+  not text.ends_with(inner) and is_counter(inner)
+}
+
+fn is_counter(text: Str) -> Bool {
+  (text.char_count() == 1 and text.chars.all(char => unicode.is_letter(char)))
+    or (text.parse_digits(10) is some(number) and number < 1000)
+    or (numerals.read_roman(text) is some(number) and number <= largest_roman)
 }
 
 fn is_section_number(text: Str) -> Bool {
