@@ -117,6 +117,7 @@ None.
 ### Reopening
 - Each reading has its own magnification and choice about the map.
 - A signal such as SIGTERM saves too. If a reading is open twice, the last run to quit is the one that's kept.
+- A save still opens on my word if an earlier version had that in the main text and it's now in a detour, or the other way around. If my way back has gone, it's the word that offers the detour.
 - A save is kept until I remove it.
 
 ### The screen

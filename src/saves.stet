@@ -35,7 +35,7 @@ fn saved_place(passage: Passage, place: Place) -> SavedPlace {
 // With no save, or one whose words aren't there, it opens as a new reading does.
 pub fn open(take document: Document, save: Save?) -> App {
   if save is some(saved)
-      and (saved.bookmark_in(document) else saved.on_whole_words(document).bookmark_in(document))
+      and (saved.bookmark_in(document) else saved.on_whole_words(document).moved_in(document))
         is some(bookmark) {
     var reader = Reader(document, saved.zoom)
     reader.go_to(bookmark)
@@ -73,6 +73,28 @@ fn Save.bookmark_in(self, document: Document) -> Bookmark? {
 
 fn SavedPlace.place_in(self, passage: Passage) -> Place? {
   Place { word: try passage.words.find_where(word => word.id == @word_id), letter: @letter }
+}
+
+// An earlier version may have taken a footnote for main text, or main text for a detour. The
+// student still gets their word, with the way back that a find would give.
+fn Save.moved_in(self, document: Document) -> Bookmark? {
+  if @bookmark_in(document) is some(bookmark) { return bookmark }
+
+  // No version saved a detour that was its own way back.
+  if @detour == some(@main) { return none }
+
+  word = @detour else @main
+  if word.place_in(document.main) is some(main_place) { return Bookmark { main_place } }
+  for index, detour in document.detours {
+    if word.place_in(detour.passage) is some(place) {
+      return Bookmark {
+        main_place: Place { word: detour.anchor },
+        visit: Visit { detour: index, place },
+      }
+    }
+  }
+
+  none
 }
 
 // A save from before words were joined may be on a later piece of one.

@@ -1,5 +1,6 @@
 import ./layout
 import ./lens { Window }
+import ./passages
 import ./reader { Command }
 import ./river_studies
 import ./typesetter { Pages }
@@ -57,11 +58,7 @@ test "a save that was made on any piece of a word reopens on the joined word" {
   pages.put_lines(72.0, 220.0, "1 See the at- / las of Europe.", 8.0)
   (main, main_letter) = each(("pro-", 2), ("vid-", 0), ("ed", 0))
   (note, note_letter) = each(("at-", 2), ("las", 0))
-  [main_place, note_place] = [main, note].map(text => SavedPlace {
-    word_id: pages.words.find_where(word => word.text == text) else panic("it's there"),
-    letter: 2,
-  }) else panic("there are two")
-
+  (main_place, note_place) = (place_of(main, pages), place_of(note, pages))
   save = Save { main: main_place, detour: note_place, zoom: 2, wants_map: false }
   var app = open(layout.analyze(pages.words), save)
   expect app.reader.word().text == "atlas" and app.reader.place().letter == note_letter
@@ -71,4 +68,36 @@ test "a save that was made on any piece of a word reopens on the joined word" {
 
   app = open(layout.analyze(pages.words), Save { ..save, detour: none })
   expect app.reader.word().text == "provided" and app.reader.visit is none
+}
+
+// An earlier version took the footnote for main text, or the main text for a detour.
+test "a save reopens on its word, though that has moved into a detour or out of one" {
+  var pages = Pages {}
+  pages.put_text(passages.rivers)
+  pages.put_note("1 See the atlas.")
+  (main, detour, word, way_back) = each<(Str, Str?, Str, Str)>(
+    ("atlas.", none, "atlas.", "bend.¹"),
+    ("See", "atlas.", "atlas.", "bend.¹"),
+    ("Rivers", "Sand", "Sand", "Sand"),
+    ("atlas.", "Sand", "Sand", "Sand"),
+  )
+  save = Save {
+    main: place_of(main, pages),
+    detour: detour.map(text => place_of(text, pages)),
+    zoom: 2,
+    wants_map: false,
+  }
+
+  var app = open(layout.analyze(pages.words), save)
+  expect app.reader.word().text == word and app.reader.place().letter == 2
+  expect app.reader.chosen_zoom == 2 and not app.wants_map
+  app.reader.apply(:leave_detour, window) catch _ {}
+  expect app.reader.word().text == way_back and app.reader.visit is none
+}
+
+fn place_of(text: Str, pages: Pages) -> SavedPlace {
+  SavedPlace {
+    word_id: pages.words.find_where(word => word.text == text) else panic("it's there"),
+    letter: 2,
+  }
 }
