@@ -288,15 +288,21 @@ fn join_rests(edit pages: List<PageLayout>) {
       invariant have_same_words(pages, old pages)
 
       (note_page, note) = note_continued_by(pages, page, at) else continue
-      rest = pages[page].asides.remove(at)
-      has_moved_up = note_page == page and note > at
-      pages[note_page].asides[note - Int(has_moved_up)].blocks.append(rest.blocks)
+      rest = copy pages[page].asides[at].blocks
+      pages[note_page].asides[note].blocks.append(rest)
+      _ = pages[page].asides.remove(at)
     }
   }
 }
 
 // The page and the position of the footnote that this one is the rest of.
 fn note_continued_by(pages: [PageLayout], page: Size, at: Size) -> (Size, Size)? {
+  claim if result is some((note_page, note)) {
+    (note_page, note) != (page, at)
+      and pages[page].asides[at].role is :footnote
+      and pages[note_page].asides[note].role is :footnote
+  }
+
   rest = pages[page].asides[at]
   if rest.role is not :footnote { return none }
 
