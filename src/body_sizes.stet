@@ -1,7 +1,7 @@
 // Works out the size of the body's type on each page, since a reading's excerpts needn't share one.
 import ./blocks { Block, is_list_mark, is_smaller }
 import ./columns { is_same_size, is_wide }
-import ./footnotes { is_referred_to, mark_starting }
+import ./footnotes { Mark, is_referred_to, mark_starting }
 import ./margins { Page }
 
 // A title may take two.
@@ -13,32 +13,39 @@ pub fn usual_size(take heights: List<F64>) -> F64 {
   heights[heights.size * 2 / 3]
 }
 
-// A page `shows` that its `usual` size is its body's, unless it has text in larger type that could
-// be. `choices` are the sizes that it may have, the likeliest first.
-data Survey { usual: F64, shows: Bool, choices: List<F64> }
+// The sizes that a page's body may have. Apart from its `usual` one, they're those of any larger
+// text `with_notes` in the usual size, of its larger `paragraphs`, and of its `numbered` text.
+data Survey { usual: F64, with_notes: List<F64>, paragraphs: List<F64>, numbered: F64? }
 
-// Each page has its first choice that's shown by the nearest page before or after it that shows
-// one.
+// A page has its usual size, unless the pages around it show that another is right.
 pub fn find(pages: [Page]) -> List<F64> {
   surveys = pages.map(page => Survey(page.blocks))
-  before = last_shown(surveys)
-  after = last_shown(surveys.reversed()).reversed()
+  ordinary = nearest_sizes(surveys, survey => survey.with_notes.is_empty())
+  plain =
+    nearest_sizes(surveys, survey => survey.with_notes.is_empty() and survey.paragraphs.is_empty())
   List.filled_by(pages.size, index => {
-    nearest = [before[index], after[index]].filter_map(size => size)
-    surveys[index].choices.first_where(choice => nearest.any(size => is_same_size(size, choice)))
-      else surveys[index].usual
+    Survey { usual, with_notes, paragraphs, numbered } = surveys[index]
+
+    // Any larger size would make a footnote of numbered text.
+    others = if numbered is some(size) { [size] } else { paragraphs }
+    first_among(with_notes, ordinary[index] + plain[index])
+      else first_among([usual] + others, plain[index])
+      else usual
   })
 }
 
-// For each page, the size that was last shown before it.
-fn last_shown(surveys: [Survey]) -> List<F64?> {
-  var sizes = List<F64?>(), last: F64? = none
-  for survey in surveys {
-    sizes.push(last)
-    if survey.shows { last = survey.usual }
-  }
+// For each page, the usual sizes of the nearest that count, before it and after it.
+fn nearest_sizes(surveys: [Survey], counts: fn(Survey) -> Bool) -> List<List<F64>> {
+  counted = List.filled_by(surveys.size, page => Size(page)).filter(page => counts(surveys[page]))
+  List.filled_by(surveys.size, page => {
+    before = counted[..counted.partition_point(other => other < page)].last()
+    after = counted[counted.partition_point(other => other <= page)..].first()
+    [before, after].filter_map(other => surveys[try other].usual)
+  })
+}
 
-  sizes
+fn first_among(choices: [F64], sizes: [F64]) -> F64? {
+  choices.first_where(choice => sizes.any(size => is_same_size(size, choice)))
 }
 
 fn Survey.new(page: [Block]) -> Survey {
@@ -46,19 +53,14 @@ fn Survey.new(page: [Block]) -> Survey {
     page.flat_map(block => block.lines.flat_map(line => line.words.map(word => word.rect.height())))
   )
   larger = page.filter(block => is_smaller(usual, block.size))
-  with_notes = sizes_where(larger, block => has_notes_in(usual, block, page))
-  paragraphs = sizes_where(
-    larger,
-    block => block.lines.size >= paragraph_lines and is_wide(block.rect, block.size),
-  )
-
-  // Any larger size would make a footnote of numbered text.
-  numbered =
-    page.first_where(block => not is_smaller(usual, block.size) and is_numbered(block, page))
   Survey {
     usual,
-    shows: with_notes.is_empty() and paragraphs.is_empty(),
-    choices: with_notes + [usual] + if numbered is some(block) { [block.size] } else { paragraphs },
+    with_notes: sizes_where(larger, block => has_notes_in(usual, block, page)),
+    paragraphs: sizes_where(
+      larger,
+      block => block.lines.size >= paragraph_lines and is_wide(block.rect, block.size),
+    ),
+    numbered: page.first_where(block => is_numbered(block, usual, page))?.size,
   }
 }
 
@@ -75,13 +77,23 @@ fn has_notes_in(size: F64, text: Block, page: [Block]) -> Bool {
   refers_to_note(size, text, page) or is_above_rest(size, text, page)
 }
 
+// If still smaller type has the mark too, that's the note.
 fn refers_to_note(size: F64, text: Block, page: [Block]) -> Bool {
   alone = [text]
-  page.any(
-    block => block.rect.top > text.rect.top
-      and is_same_size(block.size, size)
-      and block.lines.any(line => mark_starting(line) is some(mark) and is_referred_to(mark, alone))
-  )
+  smaller = marks_where(page, block => block.is_smaller_than(size))
+  marks_where(page, block => block.rect.top > text.rect.top and is_same_size(block.size, size))
+    .any(mark => not smaller.has(mark) and is_referred_to(mark, alone))
+}
+
+fn marks_where(page: [Block], is_wanted: fn(Block) -> Bool) -> List<Mark> {
+  var marks = List<Mark>()
+  for block in page {
+    if is_wanted(block) {
+      marks.append(block.lines.filter_map(line => mark_starting(line)))
+    }
+  }
+
+  marks
 }
 
 // A running head may be above the middle of a sentence too.
@@ -100,14 +112,13 @@ fn is_above_rest(size: F64, text: Block, page: [Block]) -> Bool {
   is_same_size(page[next].size, size) and page[next].first_word().begins_with(:lowercase_letter)
 }
 
-// Whether it begins with a mark that no larger type refers to. A bare one, such as "1", is still
-// likely to be a footnote's if that type takes more than a line.
-fn is_numbered(block: Block, page: [Block]) -> Bool {
-  mark = mark_starting(block.lines[0]) else return false
-  if not is_list_mark(block.first_word().text)
-      and page.any(other => block.is_smaller_than(other.size) and other.lines.size > 1) {
-    return false
-  }
+// Whether it begins with a mark, and yet may be main text. A bare mark, such as "1", is likelier to
+// be a footnote's if some larger text takes more than a line.
+fn is_numbered(block: Block, usual: F64, page: [Block]) -> Bool {
+  if is_smaller(usual, block.size) { return false }
 
-  not page.any(other => block.is_smaller_than(other.size) and is_referred_to(mark, [other]))
+  mark = mark_starting(block.lines[0]) else return false
+  looks_like_note = not is_list_mark(block.first_word().text)
+    and page.any(other => block.is_smaller_than(other.size) and other.lines.size > 1)
+  not looks_like_note and not (block.is_smaller_than(usual) and is_referred_to(mark, page))
 }

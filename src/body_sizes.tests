@@ -72,6 +72,16 @@ test "so do pages that are mostly the rest of one, however little text they have
     == ["footnote {run_on(["1 See the", rest, "xx", rest, "xxx"])} @bend.¹"]
 }
 
+test "so does one whose only ordinary page has an opening in larger type" {
+  var pages = Pages {}
+  pages.put_text(lakes, top: 40.0, size: 12.0)
+  pages.put_text("{glaciers} / {deltas} / {deltas}")
+  pages.page = 2
+  pages.put_text(rivers)
+  pages.put_note(long_note)
+  expect detours_of(layout.analyze(pages.words)) == ["footnote {run_on([long_note])} @bend.¹"]
+}
+
 test "a page that's mostly a sidebar keeps it" {
   found = among_pages_in(10.0, (edit pages) => {
     pages.fill(72.0, 100.0, 300.0, 3, "sedimentation")
@@ -93,6 +103,16 @@ test "numbered text stays main text below an opening, a heading or names in the 
   })
 
   expect found.is_empty()
+}
+
+test "so it does if the opening refers to a real footnote with that number" {
+  found = among_pages_in(12.0, (edit pages) => {
+    pages.put_text(rivers, top: 40.0, size: 12.0)
+    pages.put_text("1. {plain} / {deltas} / {deltas}")
+    pages.put_note("1 See the atlas.", top: 240.0)
+  })
+
+  expect found == ["footnote 1 See the atlas. @bend.¹"]
 }
 
 test "so it does below a heading that's most of its page" {
