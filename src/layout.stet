@@ -281,13 +281,16 @@ fn PageLayout.ending(self, body_size: F64) -> Ending? {
 fn join_rests(edit pages: List<PageLayout>) {
   claim have_same_words(pages, old pages)
 
-  for page in reverse 0..pages.size {
+  // The last footnote that took a rest from a later page. That rest may run on in its turn.
+  var running: (Size, Size)? = none
+  for page in 0..pages.size {
     invariant have_same_words(pages, old pages)
 
     for at in reverse 0..pages[page].asides.size {
       invariant have_same_words(pages, old pages)
 
-      (note_page, note) = note_continued_by(pages, page, at) else continue
+      (note_page, note) = note_continued_by(pages, page, at, running) else continue
+      if note_page < page { running = (note_page, note) }
       rest = copy pages[page].asides[at].blocks
       pages[note_page].asides[note].blocks.append(rest)
       _ = pages[page].asides.remove(at)
@@ -296,7 +299,12 @@ fn join_rests(edit pages: List<PageLayout>) {
 }
 
 // The page and the position of the footnote that this one is the rest of.
-fn note_continued_by(pages: [PageLayout], page: Size, at: Size) -> (Size, Size)? {
+fn note_continued_by(
+  pages: [PageLayout],
+  page: Size,
+  at: Size,
+  running: (Size, Size)?,
+) -> (Size, Size)? {
   claim if result is some((note_page, note)) {
     (note_page, note) != (page, at)
       and pages[page].asides[at].role is :footnote
@@ -316,7 +324,9 @@ fn note_continued_by(pages: [PageLayout], page: Size, at: Size) -> (Size, Size)?
     }
   }
 
-  none
+  // It goes on from a rest that has been moved.
+  (note_page, note) = try running
+  if note_page < page and pages[note_page].asides[note].role is :footnote { running } else { none }
 }
 
 // A broken word shows which footnote it is, even if a column with none comes between them.

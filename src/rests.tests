@@ -209,3 +209,16 @@ test "whatever is at the foot of each column, just the rests are read with their
   found = reading.detours.map(detour => detour.passage.words).sorted_by(words => words[0].id)
   expect found.map(words => spelled(words)) == set.notes.map(words => spelled(words))
 }
+
+test "a footnote may run on for thousands of pages" {
+  set_time_limit(120s)
+  var pages = rivers_with("1 See the")
+  for page in 2..=2000 {
+    pages.page = page
+    pages.put_text("Deltas grow by {7 * page} / feet in a year.")
+    pages.put_note("map {7 * page}")
+  }
+
+  [note] = layout.analyze(pages.words).detours else panic("there's one footnote")
+  expect note.passage.words == pages.words.filter(word => word.rect.top == 220.0)
+}
