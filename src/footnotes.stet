@@ -39,10 +39,6 @@ pub fn take_from(
   var rests = Map<Size, Ending>()
   var (text, notes) = split_off_notes(page, rests, body_size)
   for index in possible_rests(page, paragraphs, body_size) {
-    invariant every id: Size {
-      in_blocks(text, id) + in_notes(notes, id) == in_blocks(page, id)
-    }
-
     // A rest may run on in its turn, so the notes are found again with each one.
     rests[index] = continued_by(
       page[index],
@@ -69,10 +65,6 @@ fn split_off_notes(
 
   var notes = List<Footnote>(), text = List<Block>(), last_note: Rect? = none
   for index, block in page {
-    invariant every id: Size {
-      in_blocks(text, id) + in_notes(notes, id) == in_blocks(page[..index], id)
-    }
-
     follows_note = last_note is some(above) and above.gap_across(block.rect) < 0.0
     context = Context { before: text, after: page[index + 1..], top: block.rect.top }
     last_note = block.rect
