@@ -1,7 +1,7 @@
 # Notes
 
 ## Open questions about the spec
-None.
+Should a footer in small type, such as "vii" or a web address, be kept out of footnotes? For now it's read with a footnote that's right above it. If there's none, and the column before ends in an unfinished one, it may fit the rule for a rest, and then it's taken for one.
 
 ## Rules that must always hold
 1. Every word of my reading is in exactly one block. None is lost, and none is there twice. A joined word is in the block of its first piece.
