@@ -1,7 +1,7 @@
 # Notes
 
 ## Open questions about the spec
-Should a footer in small type, such as "vii" or a web address, be kept out of footnotes? For now it's read with a footnote that's right above it. If there's none, and the column before ends in an unfinished one, it may fit the rule for a rest, and then it's taken for one.
+None.
 
 ## Rules that must always hold
 1. Every word of my reading is in exactly one block. None is lost, and none is there twice. A joined word is in the block of its first piece.
@@ -22,7 +22,7 @@ Should a footer in small type, such as "vii" or a web address, be kept out of fo
 
 ## Other rules
 ### The file
-- A row with blank text isn't a word. A file with no words, or with a bad row, is refused with exit code 1.
+- A file with no words, or with a bad row, is refused with exit code 1. A row with blank text isn't a word, but the file is still refused if that row's numbers are bad.
 - Pages are read in the order of their numbers. Only pages that have words count toward "most pages".
 
 ### Layout
@@ -87,7 +87,7 @@ Should a footer in small type, such as "vii" or a web address, be kept out of fo
 - A footnote is offered at the first word that refers to it, or else at the end of its page. A unit such as km² looks like a reference.
 - It takes a paragraph of two lines to show that a column with no footnote comes between a footnote and small type. A rest that's in a block of notes is still read with the last footnote, on its page or the one before, if a word is broken between them.
 - A line in a footnote's rest begins a new note only if a word refers to its mark, or it has the next number.
-- A footer in small letters, such as "vii", may fit the rule for a rest. On the footnote's own page, it isn't joined to a broken word unless it ends a sentence or takes several lines.
+- A footer in small type, such as "vii" or a web address, may be read at a footnote's end, if it's right below one or fits the rule for a rest. That's a limit. On the footnote's own page, it isn't joined to a broken word unless it ends a sentence or takes several lines.
 - A repeated footnote needs a letter after its mark, so "1 / 30" is skipped. Its reference may be anywhere but in skipped text. Of two with the same mark, the higher is the footnote. A running foot such as "2 Rivers" is taken for one on a page that has km² and no note 2.
 - A sidebar is text beside a column, in less than three quarters of a column's width. It has at least three lines, or three words of small type. It's offered at the end of the block beside its top.
 - The room beside a column goes by the usual page in that size of type. So a sidebar may be read as main text if most such pages are from a wider excerpt.
@@ -126,4 +126,4 @@ Should a footer in small type, such as "vii" or a web address, be kept out of fo
 - A change of magnification in the help lasts only until it's closed.
 - A ► or a ∎ in the reading itself looks just like the sign for a detour or for the end.
 - The map needs a window of 60 columns by 16 rows, and the text needs 19 by 7.
-- The font has Latin letters with their common accents, and the Greek letters and symbols that are common in formulas. Anything else is drawn as a box, such as a raised letter or a second accent above one, and the status line has the word in ordinary letters.
+- The font has Latin letters with their common accents, and some Greek letters and symbols. It lacks ∑ √ ∞ ∫ ∂ ∈ η ν κ ψ, which are common in formulas. What it lacks is drawn as a box, as is a raised letter or a second accent above one, and the status line has the word in ordinary letters.
