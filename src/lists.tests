@@ -6,7 +6,8 @@ import ./readings { blocks_of }
 import ./typesetter { Pages, Type }
 
 test "each mark is just before its item, on a page with no other paragraph" {
-  marks = each("1. 2. 3.", "(1) (2) (3)", "(i) (ii) (iii)", "I. II. III.", "— — —").words().list()
+  listed = each("1. 2. 3.", "(1) (2) (3)", "(i) (ii) (iii)", "I. II. III.", "— — —", "-- -- --")
+  marks = listed.words().list()
   var pages = Pages {}
   pages.put_text("Answer all three questions.", top: 76.0)
   pages.put_text("{plain} / {deltas} / {lakes}", 108.0)

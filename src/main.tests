@@ -50,6 +50,13 @@ test "a damaged file is refused before the screen is taken over" {
   expect Log.lines.any(line => line.contains("reading.csv") and line.contains("line 2"))
 }
 
+test "a row with bad numbers has the file refused, though its text is blank" {
+  run_as_written()
+  rows = "page,left,top,width,height,text\n1,72,100,30,10,Rivers\n1,105,100,0,0,\n"
+  Fs.files["reading.csv"] = copy rows.bytes
+  expect main() == 1 and Log.lines.any(line => line.contains("line 3") and line.contains("height"))
+}
+
 test "it says so if the file is missing" {
   run_as_written()
   Fs.files.clear()

@@ -1,5 +1,6 @@
 // Short paragraphs for the tests. A slash ends a line.
 import ./document { Document }
+import ./typesetter { Pages }
 import ./words { Word }
 
 pub const rivers = "Rivers wander, and the driver of / that change is the bend.¹ Sand is / "
@@ -15,6 +16,17 @@ pub const lakes = "Lakes fill with mud in time, and / marsh plants take root in 
 
 pub const glaciers = "Glaciers carve a wider valley and / leave a wall of stones where they / "
   + "stop and melt in the summer sun."
+
+// Two pages, with a footnote that runs on from the first to the second.
+pub fn note_over_page() -> Pages {
+  var pages = Pages {}
+  pages.put_text(rivers)
+  pages.put_note("1 See the river atlas")
+  pages.page = 2
+  pages.put_text(deltas)
+  pages.put_note("of Europe.")
+  pages
+}
 
 // The words of these texts, one after another.
 pub fn run_on(texts: [Str]) -> Text { texts.join(" ").replace(" / ", " ") }

@@ -4,6 +4,7 @@ import server/scenarios {
 }
 import extra/tui
 import ./main
+import ./passages { note_over_page }
 import ./river_studies
 
 fn at_home(scene: fn()) {
@@ -70,6 +71,25 @@ test "however it's ended, a renamed reading reopens as it was left" with scenari
     expect screen_of(second) == left and not left.contains("▒")
     press(second, "\x1b", "Page 11   wander,")
     quit(second)
+  })
+}
+
+test "it reopens in a footnote's rest, with its way back on the page before" with scenarios {
+  at_home(() => {
+    write_file("rest.csv", note_over_page().as_file())
+    first = open_on("rest.csv", "Page 1   Rivers")
+    press(first, "/europe\r", "Page 2   Footnote   Europe.   1 of 1")
+    quit(first)
+    second = open_on("rest.csv", "Page 2   Footnote   Europe.")
+    press(second, "\x1b", "Page 1   bend.¹")
+    quit(second)
+  })
+}
+
+test "a file may begin with a byte order mark" with scenarios {
+  at_home(() => {
+    write_file("marked.csv", "\u{feff}{note_over_page().as_file()}")
+    quit(open_on("marked.csv", "Page 1   Rivers"))
   })
 }
 

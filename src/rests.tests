@@ -1,6 +1,7 @@
 // A footnote that runs on to the next column or page is offered whole.
+import ./geometry { Rect }
 import ./layout
-import ./passages { deltas, main_text, rivers, run_on, spelled }
+import ./passages { deltas, glaciers, lakes, main_text, note_over_page, rivers, run_on, spelled }
 import ./readings { detours_of }
 import ./typesetter { Pages }
 import ./words { Word }
@@ -50,6 +51,35 @@ test "so is one that has another footnote right below it" {
   expect main_text(reading) == run_on([rivers, "{deltas}²"])
   expect detours_of(reading)
     == ["footnote 1 See the river atlas of Europe. @bend.¹", "footnote 2 See the map. @sea.²"]
+}
+
+test "a rest is found whatever unit the file uses" {
+  scale = each(0.01, 100.0)
+  var pages = note_over_page()
+  for edit word in pages.words {
+    Rect { left, top, right, bottom } = word.rect
+    word.rect = Rect {
+      left: scale * left,
+      top: scale * top,
+      right: scale * right,
+      bottom: scale * bottom,
+    }
+  }
+
+  reading = layout.analyze(pages.words)
+  expect main_text(reading) == run_on([rivers, deltas])
+  expect detours_of(reading) == ["footnote 1 See the river atlas of Europe. @bend.¹"]
+}
+
+test "a rest is found past a footer, and before an excerpt in larger type" {
+  var pages = note_over_page()
+  pages.page = 1
+  pages.put_text("vii", top: 700.0)
+  pages.page = 3
+  pages.put_text("{lakes} / {glaciers}", size: 11.0)
+  reading = layout.analyze(pages.words)
+  expect main_text(reading) == run_on([rivers, "vii", deltas, lakes, glaciers])
+  expect detours_of(reading) == ["footnote 1 See the river atlas of Europe. @bend.¹"]
 }
 
 test "small type is main text if it follows a full stop, or begins with a capital" {

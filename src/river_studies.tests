@@ -1,6 +1,7 @@
 // A short reading for the tests of finding, going to a page and reopening.
+import ./typesetter { Pages }
 
-const pages: List<(Int, Text)> = [
+const texts: List<(Int, Text)> = [
   (
     11,
     """
@@ -29,22 +30,14 @@ const pages: List<(Int, Text)> = [
 
 // Each page has a running head, and the first has a footnote.
 pub fn file() -> Text {
-  var rows = "page,left,top,width,height,text\n"
-  for (page, text) in pages {
-    rows.add(rows_for(page, 50, 9, "River Studies"))
-    for index, line in text.lines() { rows.add(rows_for(page, 100 + 12 * index, 10, line)) }
+  var pages = Pages {}
+  for (page, text) in texts {
+    pages.page = page
+    pages.put_text("River Studies", top: 50.0, size: 9.0)
+    pages.put_text(text.replace("\n", " / "))
   }
 
-  rows + rows_for(11, 220, 8, "1 See the river atlas.")
-}
-
-fn rows_for(page: Int, top: Int, height: Int, line: Str) -> Text {
-  var rows = "", left = 72
-  for word in line.words() {
-    width = 5 * word.char_count()
-    rows.add("{page},{left},{top},{width},{height},\"{word}\"\n")
-    left += width + 3
-  }
-
-  rows
+  pages.page = 11
+  pages.put_note("1 See the river atlas.")
+  pages.as_file()
 }

@@ -128,6 +128,17 @@ pub fn Pages.tilt(edit self, degrees: F64) {
   }
 }
 
+// As the disability office would supply it.
+pub fn Pages.as_file(self) -> Text {
+  var rows = "page,left,top,width,height,text\n"
+  for word in @words {
+    rect = word.rect
+    rows.add("{word.page},{rect.left},{rect.top},{rect.width()},{rect.height()},\"{word.text}\"\n")
+  }
+
+  rows
+}
+
 fn Pages.put_between(edit self, left: F64, right: F64, top: F64, text: Str, size: F64) {
   rect = Rect { left, top, right, bottom: top + size }
   @words.push(Word { id: @words.size, page: @page, rect, text })

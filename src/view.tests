@@ -1,6 +1,7 @@
 // A Session runs the view with no terminal.
 import ./font
 import ./layout
+import ./passages { note_over_page }
 import ./river_studies
 import ./words
 import ./typesetter { Pages }
@@ -528,4 +529,18 @@ test "the map marks a joined word's first piece, and shades the same as if it we
     frame => frame.text().lines()[..14].map(line => copy line.char_list().last_items(20))
   )
   expect maps[0] == maps[1] and maps[0].any(line => line.has('█'))
+}
+
+test "a match may run on into a footnote's rest, and Esc and u lead back from there" {
+  var desk = desk_with(note_over_page())
+  expect desk.status_after("/atlas of\r") == "Page 1 Footnote atlas 1 of 1"
+  expect desk.status_after(right) == "Page 2 Footnote of"
+  expect desk.status_after("\x1b") == "Page 1 bend.¹"
+  expect desk.status_after("u") == "Page 1 Rivers"
+}
+
+test "a footnote's rest isn't offered on its own page" {
+  var desk = desk_with(note_over_page())
+  expect desk.status_after("g2\r") == "Page 2 Deltas"
+  expect desk.status_after("\r") == "Page 2 This page has no footnote or sidebar."
 }
