@@ -1,12 +1,6 @@
 // Tells whether a band of white space across the columns is a picture in each of them.
 part of order
 
-import ./columns { is_wide }
-import ./sidebars { narrow_share }
-
-// It takes this many lines to show a column. Authors' names side by side may have two.
-const column_lines = 3
-
 // Pictures come with the index of the tile that each column goes on with.
 type Band = pictures(List<Size>) | new_article | other
 
@@ -23,7 +17,7 @@ fn band_between(above: [Tile], below: [List<Tile>], body_size: F64) -> Band {
   firsts = stacks.filter_map(stack => lower.first_where(tile => stack.overlaps(tile))?.index)
 
   // The other columns may have ended. But a line by itself may belong to text across them below.
-  has_columns_below = firsts.size >= 2 or lower.any(tile => tile.is_paragraph())
+  has_columns_below = firsts.size >= 2 or lower.any(tile => tile.is_paragraph_or_small_print())
   if full.size < 2 or not has_columns_below { return :other }
 
   first_column = stacks
@@ -38,7 +32,8 @@ fn band_between(above: [Tile], below: [List<Tile>], body_size: F64) -> Band {
   }
 }
 
-fn Tile.is_paragraph(self) -> Bool { @line_widths.size > 1 and not @is_heading }
+// Unlike `Block.is_body_paragraph`, this counts several lines in small type, such as a caption.
+fn Tile.is_paragraph_or_small_print(self) -> Bool { @line_widths.size > 1 and not @is_heading }
 
 // Tiles that are one above another, with white space down both sides. `width` is the widest one's.
 data Stack { rect: Rect, width: F64, line_count: Int }
@@ -53,7 +48,7 @@ fn Stack.may_be_column(self, body_size: F64) -> Bool {
 fn Stack.has_full_lines(self, tiles: [Tile], body_size: F64) -> Bool {
   count = tiles
     .filter(tile => @overlaps(tile))
-    .sum(tile => tile.line_widths.count(width => width >= narrow_share * @width))
+    .sum(tile => tile.line_widths.count(width => width >= column_share * @width))
   count >= column_lines and @may_be_column(body_size)
 }
 

@@ -5,19 +5,11 @@ part cells, crossings, strays, stretched, tally, tilt
 
 import ./clusters
 import ./geometry { Rect, around, gap_between, median }
+import ./measures {
+  alignment, deepest_indent, is_much_larger, is_roughly_same_size, is_smaller, paragraph_gap, slack,
+  widest_leading, widest_space,
+}
 import ./words { Word }
-
-// Spaces are up to 0.6 wide, and the tightest gutters between columns are 1.
-pub const widest_space = 0.8
-
-// Double spacing leaves about 1.3 between lines.
-pub const widest_leading = 1.6
-
-// A gap that's this much wider than the page's usual one ends a block.
-pub const paragraph_gap = 0.3
-
-// Two sizes of type count as different if one is this many times the other.
-const size_step = 1.15
 
 // Words from left to right. `size` is the height of most of them. `stretches` outline the parts
 // whose wide spaces are known to come from justification.
@@ -127,11 +119,13 @@ fn lines_of(blocks: [Block]) -> List<Line> {
 
 pub fn Block.text(self) -> Text { @words().map(word => word.text).join(" ") }
 
-// Notes may be in 9 points below text in 10.
-pub fn is_smaller(size: F64, than: F64) -> Bool { size <= 0.93 * than }
-
 pub fn Block.is_smaller_than(self, size: F64) -> Bool { is_smaller(@size, size) }
-pub fn Block.is_larger_than(self, size: F64) -> Bool { @size >= size_step * size }
+pub fn Block.is_much_larger_than(self, size: F64) -> Bool { is_much_larger(@size, size) }
+
+// Whether it's several lines, and neither in small type nor a heading.
+pub fn Block.is_body_paragraph(self, body_size: F64) -> Bool {
+  @lines.size >= 2 and not @is_smaller_than(body_size) and not @is_much_larger_than(body_size)
+}
 
 // The rectangle that holds them all.
 pub fn extent(blocks: [Block]) -> Rect { around(blocks.map(block => block.rect)) }
@@ -212,11 +206,7 @@ fn are_in_one_run(a: Rect, b: Rect, usual_size: F64) -> Bool {
 }
 
 fn is_stacked(upper: Line, lower: Line) -> Bool {
-  upper.rect.gap_across(lower.rect) < 0.0 and have_same_size(upper, lower)
-}
-
-fn have_same_size(a: Line, b: Line) -> Bool {
-  max(a.size, b.size) < size_step * min(a.size, b.size)
+  upper.rect.gap_across(lower.rect) < 0.0 and is_roughly_same_size(upper.size, lower.size)
 }
 
 // The gap that most lines on the page leave below them. `pieces` go from the top down.

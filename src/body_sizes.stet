@@ -1,8 +1,8 @@
 // Works out the size of the body's type on each page, since a reading's excerpts needn't share one.
-import ./blocks { Block, is_list_mark, is_smaller }
-import ./columns { is_same_size, is_wide }
+import ./blocks { Block, is_list_mark }
 import ./footnotes { Mark, is_referred_to, mark_starting }
 import ./margins { Page }
+import ./measures { is_same_size, is_smaller, is_wide }
 
 // A title may take two.
 const paragraph_lines = 3

@@ -21,9 +21,9 @@ pub fn Block.cells(self, is_set_aside: Bool, are_parted: fn(Rect, Rect) -> Bool)
   claim every id: Size { in_cells(result, id) == in_lines(@lines, id) }
 
   var cells = List<Cell>()
-  is_paragraph = @lines.any(line => line.end_of_cell(0) == line.words.size and is_long(line))
+  has_unbroken_line = @lines.any(line => line.end_of_cell(0) == line.words.size and is_long(line))
   for index, line in @lines {
-    is_whole = is_paragraph and @may_be_stretched(index)
+    is_whole = has_unbroken_line and @may_be_stretched(index)
     var start = 0
     while start < line.words.size {
       invariant every id: Size {

@@ -4,26 +4,19 @@
 part levels
 
 import unicode
-import ./blocks {
-  Block, Cell, alignment, deepest_indent, in_cells, in_words, is_smaller, slack, widest_leading,
-  widest_space,
-}
+import ./blocks { Block, Cell, in_cells, in_words }
 import ./clusters
 import ./geometry { Rect, around }
-import ./sidebars { narrow_share }
-
-// Anything wider than this may be running text. It's a little over 8, for rounding.
-const widest_label = 8.001
+import ./measures {
+  alignment, column_share, deepest_indent, is_same_size, is_wide, slack, widest_leading,
+  widest_space,
+}
 
 // How far short of its column's right edge all of a ragged paragraph's lines may end.
 const raggedness = 3.0
 
 // How far to the left of its speech a speaker's name may begin.
 const name_reach = 16.0
-
-pub fn is_wide(rect: Rect, size: F64) -> Bool { rect.width() > widest_label * size }
-
-pub fn is_same_size(a: F64, b: F64) -> Bool { not is_smaller(a, b) and not is_smaller(b, a) }
 
 // `rect` holds the paragraphs that show it, and `size` and `line_count` are theirs too.
 pub data Column { rect: Rect, size: F64, line_count: Size, is_justified: Bool }
@@ -32,7 +25,7 @@ pub data Column { rect: Rect, size: F64, line_count: Size, is_justified: Bool }
 // within another, as a quotation's does.
 pub fn find(main: [Block], body_size: F64) -> List<Column> {
   wide = main.filter(block => block.lines.any(line => is_wide(line.text_rect(), block.size)))
-  paragraphs = wide.filter(block => is_paragraph(block, body_size))
+  paragraphs = wide.filter(block => shows_column_edges(block, body_size))
   shown_by = if paragraphs.is_empty() { wide } else { paragraphs }
   var measures = List<List<Block>>()
   for block in take shown_by.sorted_by(each => -text_extent(each).width()) {
@@ -60,8 +53,8 @@ fn Column.new(paragraphs: [Block]) -> Column {
 
 // A title or a note may run across a column and its sidebar. But text that's a little larger than
 // the body's may be a paragraph, since a long table in small type can set the body's size.
-fn is_paragraph(block: Block, body_size: F64) -> Bool {
-  least_lines = if block.is_larger_than(body_size) { 3 } else { 2 }
+fn shows_column_edges(block: Block, body_size: F64) -> Bool {
+  least_lines = if block.is_much_larger_than(body_size) { 3 } else { 2 }
   block.lines.size >= least_lines
     and not block.is_smaller_than(body_size)
     and block.size < 1.4 * body_size
@@ -118,7 +111,7 @@ pub fn find_spread(columns: [Column], cells: [Cell]) -> Spread? {
   if side_by_side.is_empty() { side_by_side.push(try columns.first()) }
 
   page = around(cells.map(cell => cell.rect))
-  least_line = narrow_share * side_by_side[0].rect.width()
+  least_line = column_share * side_by_side[0].rect.width()
   var rect = around(side_by_side.map(column => column.rect))
   if page.right - rect.right >= least_line { rect.right = page.right }
   if rect.left - page.left >= least_line { rect.left = page.left }

@@ -56,7 +56,7 @@ fn are_pair(left: Line, right: Line) -> Bool {
   (a, b) = (left.rect.width(), right.rect.width())
   left.rect.right < right.rect.left
     and left.rect.gap_down(right.rect) < 0.0
-    and have_same_size(left, right)
+    and is_roughly_same_size(left.size, right.size)
     and min(a, b) >= pair_share * max(a, b)
 }
 

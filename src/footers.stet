@@ -2,8 +2,7 @@
 // rest.
 import ./blocks { Block, extent, in_blocks }
 import ./footnotes
-import ./margins { least_margin, margin_share }
-import ./order { header_gap }
+import ./measures { header_gap, margin_depth }
 
 // `page` is all of the page's text that isn't skipped.
 pub fn mark(edit page: List<Block>, body_size: F64) {
@@ -18,7 +17,7 @@ fn top_of_footer(page: [Block], body_size: F64) -> F64? {
   if page.is_empty() { return none }
 
   whole = extent(page)
-  margin = whole.bottom - max(margin_share * whole.height(), least_margin * body_size)
+  margin = whole.bottom - margin_depth(whole.height(), body_size)
   var found: F64? = none, covered_to: F64? = none
   for index in page.sorted_indexes((a, b) => a.rect.top < b.rect.top) {
     block = page[index]
@@ -37,6 +36,6 @@ fn top_of_footer(page: [Block], body_size: F64) -> F64? {
 fn may_be_footer(block: Block, body_size: F64) -> Bool {
   (block.lines.size == 1 or block.is_smaller_than(body_size))
     and not block.is_table()
-    and not block.is_larger_than(body_size)
+    and not block.is_much_larger_than(body_size)
     and not footnotes.begins_like_note(block, body_size)
 }

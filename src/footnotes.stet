@@ -4,6 +4,7 @@ part rests
 import unicode
 import ./blocks { Block, Line, extent, in_blocks, in_lines }
 import ./geometry { Rect }
+import ./measures { is_same_size, is_smaller, is_wide }
 import ./words { Word }
 
 // What ties a note to the text: a number such as "12", or a sign such as "*" or "††".
@@ -268,7 +269,7 @@ fn has_raised_mark(line: Line) -> Bool {
 }
 
 fn is_raised(word: Word, line: Line) -> Bool {
-  line.words.any(other => blocks.is_smaller(word.rect.height(), other.rect.height()))
+  line.words.any(other => is_smaller(word.rect.height(), other.rect.height()))
 }
 
 fn is_mark_char(char: Char) -> Bool {

@@ -1,7 +1,7 @@
 // Works out a whole reading's layout from its words.
 part layout_tally
 
-import ./blocks { Block, extent, in_blocks, in_lines, in_stacks, in_words, is_numbered, is_smaller }
+import ./blocks { Block, extent, in_blocks, in_lines, in_stacks, in_words, is_numbered }
 import ./body_sizes
 import ./document {
   Detour, Document, Passage, Role, hold_each_word_once, in_detours, in_margin_text, in_passage,
@@ -11,6 +11,7 @@ import ./footnotes { Ending, Footnote, in_notes }
 import ./geometry { Rect, median }
 import ./hyphens
 import ./margins { BlockId, Page }
+import ./measures { is_smaller }
 import ./order
 import ./sidebars
 import ./tables

@@ -4,6 +4,7 @@ part margin_rule, sightings
 
 import ./blocks { Block, extent }
 import ./geometry { Rect, median }
+import ./measures { margin_depth }
 
 // How far, in sizes of the body's type, a repeat may be from where it usually is, as in a scan.
 const drift = 3.0

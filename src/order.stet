@@ -4,13 +4,11 @@ part bands
 import ./blocks { Block, in_blocks, in_lines }
 import ./clusters { is_grouping }
 import ./geometry { Rect, around }
+import ./measures { column_lines, column_share, header_gap, is_wide }
 
-// White space this tall, right across the columns, is either pictures or a fresh start. Like the
-// next, it's a multiple of the size of the body's type.
+// White space this tall, right across the columns, is either pictures or a fresh start. It's a
+// multiple of the size of the body's type.
 const section_gap = 3.0
-
-// This much is enough to set off a header or a footer.
-pub const header_gap = 1.5
 
 // What the order depends on, for the block at `index`. It's far cheaper to copy than the block.
 // It `is_at_foot` if it's below all of the page's paragraphs and headings, as a footer is.
@@ -31,7 +29,7 @@ pub fn arrange(blocks: [Block], body_size: F64) -> List<Block> {
     index,
     rect: blocks[index].rect,
     line_widths: Frozen.of(blocks[index].lines.map(line => line.rect.width())),
-    is_heading: blocks[index].is_larger_than(body_size),
+    is_heading: blocks[index].is_much_larger_than(body_size),
     is_at_foot: blocks[index].rect.top >= foot,
     is_footer: blocks[index].is_footer,
   })
@@ -53,7 +51,7 @@ pub fn arrange(blocks: [Block], body_size: F64) -> List<Block> {
 fn foot_of_text(blocks: [Block], body_size: F64) -> F64 {
   var foot = -F64.infinity()
   for block in blocks {
-    if block.lines.size > 1 or block.is_larger_than(body_size) {
+    if block.lines.size > 1 or block.is_much_larger_than(body_size) {
       foot = max(foot, block.rect.bottom)
     }
   }

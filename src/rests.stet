@@ -2,8 +2,6 @@
 part of footnotes
 
 import unicode
-import ./columns { is_same_size, is_wide }
-import ./sidebars { is_prose }
 
 // The footnote that a column ends in. `first_word` is an id.
 pub data Ending { first_word: Size, mark: Mark?, size: F64, is_finished: Bool }
@@ -102,11 +100,13 @@ fn is_closing(char: Char) -> Bool {
 }
 
 fn paragraphs_in(page: [Block], body_size: F64) -> List<Rect> {
-  page.filter_map(block => if is_prose(block, body_size) and is_wide(block.rect, body_size) {
-    block.rect
-  } else {
-    none
-  })
+  page.filter_map(
+    block => if block.is_body_paragraph(body_size) and is_wide(block.rect, body_size) {
+      block.rect
+    } else {
+      none
+    }
+  )
 }
 
 // A note may be far narrower than its column, which the paragraph above it shows.

@@ -6,15 +6,10 @@
 import ./blocks { Block, extent, in_blocks, in_lines, in_stacks }
 import ./clusters
 import ./geometry { Rect, median }
-
-// A sidebar has less than this share of a column's width, gutters included.
-pub const narrow_share = 0.75
+import ./measures { column_share, is_too_narrow_for_column }
 
 // The most white space between two blocks of one sidebar, in sizes of the body's type.
 const widest_gap = 2.5
-
-// Anything narrower, in the same unit, may be a table's cell or part of a formula.
-const narrowest_column = 8.0
 
 // A block, and what it could be.
 data Candidate { block: Block, is_squeezed: Bool, is_inset: Bool, may_join: Bool }
@@ -31,14 +26,14 @@ pub fn take_from(edit page: List<Block>, usual_extent: Rect, body_size: F64) -> 
   }
 
   prose = page.filter(
-    block => is_prose(block, body_size) and not is_inset_in(block.rect, page, body_size)
+    block => block.is_body_paragraph(body_size) and not is_inset_in(block.rect, page, body_size)
   )
   if prose.is_empty() { return [] }
 
   whole = extent(page).joined(usual_extent)
   column_width = median(prose.flat_map(block => block.words().map(_ => block.rect.width())))
   candidates = page.map(block => {
-    is_narrow = block.rect.width() < narrow_share * column_width and not block.is_table()
+    is_narrow = block.rect.width() < column_share * column_width and not block.is_table()
     is_squeezed = is_narrow and is_squeezed_in(block.rect, prose, whole, column_width, body_size)
     is_inset = is_inset_in(block.rect, page, body_size) and not block.is_table()
 
@@ -84,12 +79,6 @@ pub fn take_from(edit page: List<Block>, usual_extent: Rect, body_size: F64) -> 
   found
 }
 
-pub fn is_prose(block: Block, body_size: F64) -> Bool {
-  block.lines.size >= 2
-    and not block.is_smaller_than(body_size)
-    and not block.is_larger_than(body_size)
-}
-
 // Whether the prose beside `rect`, and the edges of the page's text, leave it little room.
 fn is_squeezed_in(
   rect: Rect,
@@ -110,7 +99,7 @@ fn is_squeezed_in(
     widest_neighbor = max(widest_neighbor, block.rect.width())
   }
 
-  right - left < narrow_share * min(widest_neighbor, column_width)
+  right - left < column_share * min(widest_neighbor, column_width)
 }
 
 // Whether `rect` lies across a gutter, and the columns go on down both sides of it. However wide or
@@ -118,7 +107,7 @@ fn is_squeezed_in(
 fn is_inset_in(rect: Rect, page: [Block], body_size: F64) -> Bool {
   var columns = List<Rect>()
   for block in page {
-    if block.rect.width() < narrowest_column * body_size { continue }
+    if is_too_narrow_for_column(block.rect, body_size) { continue }
 
     is_close = block.rect.gap_across(rect) < 0.0
       and block.rect.top < rect.bottom

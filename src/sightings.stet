@@ -4,11 +4,6 @@ part of margins
 import unicode
 import ./numerals
 
-// The file doesn't give the paper's size, so a margin is the outer part of a page's text: this
-// share of it, or `least_margin` times the size of the body's type if that's more.
-pub const margin_share = 0.15
-pub const least_margin = 4.0
-
 type Side = top | bottom | left | right
 
 // A pattern's text may leave out a number that's the page's own. That's either a fixed amount more
@@ -112,8 +107,8 @@ fn blocks_in_margins(page: [Block], body_size: F64) -> List<(Size, Side)> {
   }
 
   whole = extent(page)
-  across = max(margin_share * whole.width(), least_margin * body_size)
-  down = max(margin_share * whole.height(), least_margin * body_size)
+  across = margin_depth(whole.width(), body_size)
+  down = margin_depth(whole.height(), body_size)
   middle = Rect {
     left: whole.left + across,
     top: whole.top + down,
@@ -170,7 +165,8 @@ fn patterns_of(block: Block, side: Side, page_number: Size, body_size: F64) -> L
   ]
 
   // A heading such as "Exercise 3" may count along with the pages.
-  is_heading = block.is_larger_than(body_size) and text.chars.any(char => unicode.is_letter(char))
+  is_heading =
+    block.is_much_larger_than(body_size) and text.chars.any(char => unicode.is_letter(char))
   if is_heading { return patterns }
 
   for numeral in numerals.find(text) {

@@ -186,7 +186,7 @@ fn is_rest_of_line(scrap: Block, host: Block, pieces: [Line]) -> Bool {
   if line.rect.gap_across(piece.rect) > stray_reach * line.size { return false }
 
   is_within = line.rect.left < piece.rect.left and piece.rect.right < line.rect.right
-  if is_within and have_same_size(line, piece) { return true }
+  if is_within and is_roughly_same_size(line.size, piece.size) { return true }
 
   gap = gap_between(line.rect, piece.rect)
   reach = bridge_reach * line.size

@@ -8,15 +8,6 @@ part of blocks
 // The widest space in a stretched line, with a little over for rounding.
 const widest_stretch = 3.01
 
-// A column's full lines end this close to its edge, and a line's spaces differ by no more.
-pub const slack = 0.25
-
-// Two edges line up if they're this close.
-pub const alignment = 0.1
-
-// How far a paragraph's first line may be indented.
-pub const deepest_indent = 4.0
-
 // How far short of the others a ragged line may end, since its next word didn't fit.
 const ragged_slack = 6.0
 
@@ -59,7 +50,7 @@ fn ends_within_indent(upper: Line, lower: Line, outlines: Outlines, lines: [Line
   size = upper.size
   end_slack = if is_long(upper) { ragged_slack } else { slack }
   lower.rect.right <= upper.rect.left <= lower.rect.left + deepest_indent * size
-    and have_same_size(upper, lower)
+    and is_roughly_same_size(upper.size, lower.size)
     and outlines.show_column(upper.rect.joined(lower.rect), size, end_slack)
     and pieces_starting_in(lines, lower.rect.top - size / 2.0, lower.rect.top + size / 2.0)
       .all(line => line.rect.gap_across(upper.rect) >= 0.0)

@@ -3,12 +3,10 @@
 // Distances here are multiples of the size of the table's type.
 part rows, runs
 
-import ./blocks {
-  Block, Cell, Line, in_blocks, in_cells, in_lines, in_words, paragraph_gap, slack, widest_space,
-}
-import ./columns { Column, Level, Spread, in_levels, is_same_size, is_wide }
+import ./blocks { Block, Cell, Line, in_blocks, in_cells, in_lines, in_words }
+import ./columns { Column, Level, Spread, in_levels }
 import ./geometry { Rect, around }
-import ./sidebars { narrow_share }
+import ./measures { column_share, is_same_size, is_wide, paragraph_gap, slack, widest_space }
 
 // The least between a table and the columns that it runs across, with a little under.
 const least_band = 0.999
@@ -215,7 +213,7 @@ fn is_column_and_sidebar(run: Run, levels: [Level], column: Column) -> Bool {
 // Speakers' names are stacked too, but only for a few quick turns, and those end short.
 fn may_be_names(stack: Rect, strip: Rect, cells: [Cell], column: Column) -> Bool {
   beside = cells.filter(cell => cell.block != stack and cell.rect.gap_down(stack) < 0.0)
-  full_width = narrow_share * (column.rect.right - strip.right)
+  full_width = column_share * (column.rect.right - strip.right)
   short = beside.count(cell => cell.rect.width() < full_width)
   2.0 * stack.height() < strip.height() or 4 * short > beside.size
 }

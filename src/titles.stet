@@ -1,13 +1,8 @@
 // Finds a page's title. A short one crosses no gutter, so white space alone would put it in a
 // column.
-import ./blocks { Block, alignment, deepest_indent, extent, in_blocks, in_stacks, is_smaller }
+import ./blocks { Block, extent, in_blocks, in_stacks }
 import ./geometry { Rect }
-
-// Text that's at least this share of a column's width may be part of one.
-const column_share = 0.75
-
-// It takes this many such lines to show that the columns have begun. A journal's name may have two.
-const column_lines = 3
+import ./measures { alignment, column_lines, column_share, deepest_indent, is_smaller }
 
 // Cuts the main text into parts that are read one after another. Each block of a title is a part by
 // itself. `page` is the outlines of all the page's blocks, with its sidebars and skipped text.
