@@ -11,7 +11,8 @@ fn band_between(above: [Tile], below: [List<Tile>], body_size: F64) -> Band {
   upper = until_crossed(above.sorted_by(tile => -tile.rect.bottom), edit stacks, body_size)
   if stacks.size < 2 { return :other }
 
-  text_below = below.flat_map(strip => strip.filter(tile => not tile.is_at_foot))
+  // Single lines at the very end don't show that the columns go on.
+  text_below = below.flat_map(strip => strip.filter(tile => not tile.is_trailing))
   lower = until_crossed(text_below, edit stacks, body_size)
   full = stacks.filter(stack => stack.has_full_lines(upper, body_size))
   firsts = stacks.filter_map(stack => lower.first_where(tile => stack.overlaps(tile))?.index)

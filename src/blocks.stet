@@ -35,7 +35,7 @@ pub fn Line.new(words: [Word], stretches: [Rect] = []) -> Line {
 }
 
 // Lines from top to bottom. While a page is being laid out, a whole table is one block, and
-// `row_starts` has the line at which each of its rows begins.
+// `row_starts` has the line at which each of its rows begins. footers.stet explains `is_footer`.
 pub type Block {
   pub readonly lines: List<Line>,
   pub readonly rect: Rect,
@@ -71,6 +71,7 @@ pub fn Block.of_table(lines: [Line], row_starts: [Size], rect: Rect) -> Block {
 pub fn Block.is_table(self) -> Bool { not @row_starts.is_empty() }
 
 pub fn Block.as_footer(self) -> Block { Block { ..self, is_footer: true } }
+pub fn Block.without_footer_flag(self) -> Block { Block { ..self, is_footer: false } }
 
 // Its lines from `start` up to `end`.
 pub fn Block.part(self, start: Size, end: Size) -> Block {

@@ -1,5 +1,12 @@
 // Finds a page's footer: the single lines or the small type at its very foot, set off from the
 // rest.
+//
+// This is the only place that works out a footer. The later steps read `Block.is_footer`:
+// - sections.stet reads it after the columns, if it's far below them.
+// - footnotes.stet looks for notes above it, and doesn't take it for the end of the text.
+// - rests.stet gives it no say in whether a note is finished. It also clears the flag on a block
+//   that turns out to be the rest of a footnote.
+// - hyphens.stet joins no word of its page to it.
 import ./blocks { Block, extent, in_blocks }
 import ./footnotes
 import ./measures { header_gap, margin_depth }

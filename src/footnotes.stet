@@ -70,7 +70,7 @@ fn split_off_notes(
     context = Context { before: text, after: page[index + 1..], top: block.rect.top }
     last_note = block.rect
     if rests.get(index) is some(ending) {
-      add_notes(edit notes, as_rest(block), false, context, ending)
+      add_notes(edit notes, with_footer_flag_corrected(block), false, context, ending)
     } else if may_be_note(block, page, body_size) and (follows_note or has_mark(block, context)) {
       add_notes(edit notes, block, follows_note, context)
     } else {
@@ -83,7 +83,9 @@ fn split_off_notes(
 }
 
 fn may_be_note(block: Block, page: [Block], body_size: F64) -> Bool {
-  is_set_like_note(block, body_size) and not block.is_table() and is_at_foot(block, page, body_size)
+  is_set_like_note(block, body_size)
+    and not block.is_table()
+    and is_under_body_text(block, page, body_size)
 }
 
 // Takes the footnotes out of a page's `repeated` text. A running foot such as "12 Rivers" is set
@@ -111,7 +113,7 @@ pub fn take_repeated(
     }
 
     is_note = begins_like_note(block, body_size)
-      and is_at_foot(block, main, body_size)
+      and is_under_body_text(block, main, body_size)
       and block.lines.any(
         line => mark_starting(line) is some(mark)
           and has_letters(line)
@@ -159,9 +161,9 @@ fn has_mark(block: Block, text: Context) -> Bool {
     or block.lines.any(line => mark_starting(line) is some(mark) and text.refers_to(mark))
 }
 
-// Whether it's below the body's text, with none of that further down. A footer doesn't count as
+// Whether its column has the body's text above it, and none further down. A footer doesn't count as
 // text, and nor does a lone number, since it may be the page's.
-fn is_at_foot(block: Block, page: [Block], body_size: F64) -> Bool {
+fn is_under_body_text(block: Block, page: [Block], body_size: F64) -> Bool {
   var has_text_above = false
   for other in page {
     if other.rect.gap_across(block.rect) >= 0.0 or is_set_like_note(other, body_size) { continue }

@@ -52,7 +52,7 @@ fn ending_before(
   paragraphs: [Rect],
   page_before: Ending?,
 ) -> Ending? {
-  outlines = notes.map(note => extent(without_footer(note)))
+  outlines = notes.map(note => extent(blocks_above_footer(note)))
   earlier = paragraphs.filter(rect => rect.right <= edge)
   lowest = outlines.filter(
     rect => rect.right <= edge
@@ -67,7 +67,7 @@ fn ending_before(
   )
   if has_later_column { return none }
 
-  note = without_footer(notes[outlines.find(last) else panic("it's one of them")])
+  note = blocks_above_footer(notes[outlines.find(last) else panic("it's one of them")])
   end = note[note.size - 1]
   Ending {
     first_word: note[0].first_word().id,
@@ -78,13 +78,14 @@ fn ending_before(
 }
 
 // A footer in small type is read with the note above it, but doesn't say how that note ends.
-fn without_footer(note: [Block]) -> [Block] {
+fn blocks_above_footer(note: [Block]) -> [Block] {
   note[..1 + (note.find_last_where(block => not block.is_footer) else 0)]
 }
 
-// A rest may be as far down as a footer. But a line that ends no sentence could still be one.
-fn as_rest(block: Block) -> Block {
-  if block.lines.size > 1 or ends_sentence(block) { Block(block.lines) } else { block }
+// A rest may be so far down that it was taken for a footer, and then no word could be joined to it.
+// But a single line that ends no sentence, such as "vii", may really be one, so it keeps the flag.
+fn with_footer_flag_corrected(rest: Block) -> Block {
+  if rest.lines.size > 1 or ends_sentence(rest) { rest.without_footer_flag() } else { rest }
 }
 
 fn ends_sentence(block: Block) -> Bool {
