@@ -138,9 +138,9 @@ pub fn find(words: [Word], tables: [Block] = []) -> List<Block> {
 
   claim every id: Size { in_blocks(result, id) == in_words(words, id) }
 
-  pieces = straight_pieces(words)
-  widest_gap = usual_leading(pieces) + paragraph_gap
-  (lines, outlines, gutters) = find_lines(pieces, tables, widest_gap)
+  segments = straight_segments(words)
+  widest_gap = usual_leading(segments) + paragraph_gap
+  (lines, outlines, gutters) = find_lines(segments, tables, widest_gap)
   rejoin_strays(stack_lines(lines, outlines, gutters, widest_gap), lines, gutters)
 }
 
@@ -166,26 +166,26 @@ fn stack_lines(
 }
 
 fn find_lines(
-  pieces: [Line],
+  segments: [Line],
   tables: [Block],
   widest_gap: F64,
 ) -> (List<Line>, Outlines, List<Gutter>) {
-  claim every id: Size { in_lines(result.0, id) == in_lines(pieces, id) }
+  claim every id: Size { in_lines(result.0, id) == in_lines(segments, id) }
 
-  (joined, outlines) = join_stretched(pieces, tables, widest_gap)
+  (joined, outlines) = join_stretched(segments, tables, widest_gap)
   gutters = find_gutters(joined)
   count = joined.size
   lines = cut_overruns(joined, gutters, widest_gap)
   if lines.size == count { return (lines, outlines, gutters) }
 
-  // A stretched line can't be put together while one of its pieces is joined to the next column.
+  // A stretched line can't be put together while one of its segments is joined to the next column.
   (rejoined, new_outlines) = join_stretched(lines, tables, widest_gap)
   (cut_overruns(rejoined, gutters, widest_gap), new_outlines, gutters)
 }
 
-// A *piece* is a run of words with ordinary spaces between them. It's usually a whole line, but a
+// A *segment* is a run of words with ordinary spaces between them. It's usually a whole line, but a
 // justified line may be stretched into several.
-fn find_pieces(words: [Word]) -> List<Line> {
+fn find_segments(words: [Word]) -> List<Line> {
   claim every id: Size { in_lines(result, id) == in_words(words, id) }
 
   usual_size = median(words.map(word => word.rect.height()))
@@ -210,11 +210,11 @@ fn is_stacked(upper: Line, lower: Line) -> Bool {
   upper.rect.gap_across(lower.rect) < 0.0 and is_roughly_same_size(upper.size, lower.size)
 }
 
-// The gap that most lines on the page leave below them. `pieces` go from the top down.
-fn usual_leading(pieces: [Line]) -> F64 {
+// The gap that most lines on the page leave below them. `segments` go from the top down.
+fn usual_leading(segments: [Line]) -> F64 {
   var gaps = List<F64>()
-  for index, upper in pieces {
-    for lower in pieces[index + 1..] {
+  for index, upper in segments {
+    for lower in segments[index + 1..] {
       gap = upper.rect.gap_down(lower.rect) / upper.size
       if gap > widest_leading { break }
       if is_stacked(upper, lower) {
@@ -229,17 +229,17 @@ fn usual_leading(pieces: [Line]) -> F64 {
   if gaps.is_empty() { 0.0 } else { gaps.sorted_by(gap => gap)[gaps.size / 4] }
 }
 
-// Joins the pieces that are level with each other into lines.
-fn block_of(pieces: [Line]) -> Block {
-  claim every id: Size { in_lines(result.lines, id) == in_lines(pieces, id) }
+// Joins the segments that are level with each other into lines.
+fn block_of(segments: [Line]) -> Block {
+  claim every id: Size { in_lines(result.lines, id) == in_lines(segments, id) }
 
-  rows = clusters.by_level(pieces, piece => piece.rect)
-  proof grouped_lines(rows, pieces)
+  rows = clusters.by_level(segments, segment => segment.rect)
+  proof grouped_lines(rows, segments)
   Block(rows.map(row => line_of(row)))
 }
 
-fn line_of(pieces: [Line]) -> Line {
-  claim every id: Size { in_words(result.words, id) == in_lines(pieces, id) }
+fn line_of(segments: [Line]) -> Line {
+  claim every id: Size { in_words(result.words, id) == in_lines(segments, id) }
 
-  Line(words_in(pieces), pieces.flat_map(piece => piece.stretches))
+  Line(words_in(segments), segments.flat_map(segment => segment.stretches))
 }

@@ -125,7 +125,7 @@ fn is_among_columns(line: Line, gutter: Gutter, lines: [Line], widest_gap: F64) 
 }
 
 fn lines_near(line: Line, lines: [Line], reach: F64) -> [Line] {
-  pieces_starting_in(lines, line.rect.top - reach * line.size, line.rect.bottom + reach * line.size)
+  lines_starting_in(lines, line.rect.top - reach * line.size, line.rect.bottom + reach * line.size)
 }
 
 // Whether one is close enough above the other for them to be in one block.

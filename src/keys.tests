@@ -70,7 +70,7 @@ fn letters_of(passage: Passage) -> List<Glyph> {
 fn App.letters_shown(self, window: Window) -> List<Glyph> {
   cues = font.spell("►∎")
   @reader.screen(window)
-    .flat_map(row => row.flat_map(piece => piece.glyphs))
+    .flat_map(row => row.flat_map(portion => portion.glyphs))
     .filter(glyph => not cues.has(glyph))
 }
 
@@ -156,7 +156,8 @@ test "whichever keys are pressed, and however the window changes, the word is on
     window = Window { columns, rows }
     expect app.press(all_keys[key % all_keys.size], window)
     place = app.reader.place()
-    expect app.reader.screen(window).any(row => row.any(piece => piece.start.word == place.word))
+    expect app.reader.screen(window)
+      .any(row => row.any(portion => portion.start.word == place.word))
   }
 }
 

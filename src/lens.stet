@@ -11,7 +11,7 @@ import ./font { Glyph }
 const least_width = 16
 pub const terminal_rows_per_line = font.height / 2
 
-// Besides the blank column at each side of a piece.
+// Besides the blank column at each side of a portion.
 const word_space = 2
 const hyphen: Glyph = font.spell("-")[0]
 
@@ -42,10 +42,10 @@ pub fn Place.is_before(self, other: Place) -> Bool {
 
 // A word, or as much of it as a row can hold, or the cues that follow it. `is_cut` means that it
 // goes on in the next row.
-pub data Piece { start: Place, left: Size, glyphs: List<Glyph>, is_cut: Bool }
+pub data Portion { start: Place, left: Size, glyphs: List<Glyph>, is_cut: Bool }
 
-// The piece's dots from left to right, with a blank column at each side of every letter.
-pub fn Piece.columns(self) -> List<font.Column> {
+// The portion's dots from left to right, with a blank column at each side of every letter.
+pub fn Portion.columns(self) -> List<font.Column> {
   claim result.size == @width()
 
   shown = if @is_cut { @glyphs + [hyphen] } else { @glyphs }
@@ -53,7 +53,7 @@ pub fn Piece.columns(self) -> List<font.Column> {
   [font.Column(0)] + shown.flat_map(glyph => glyph + [font.Column(0)])
 }
 
-pub type Wrapped { rows: List<List<Piece>>, rows_per_screen: Size }
+pub type Wrapped { rows: List<List<Portion>>, rows_per_screen: Size }
   claim @rows_per_screen > 0
   claim are_rows_in_order(@rows)
 
@@ -65,25 +65,25 @@ pub fn wrap(passage: Passage, block: Span, window: Window, zoom: Zoom) -> Wrappe
   claim result.rows_per_screen * terminal_rows_per_line * zoom <= window.rows
 
   width = window.columns / zoom
-  var rows = List<List<Piece>>(), next_left = width
+  var rows = List<List<Portion>>(), next_left = width
   for word in block.start..block.end {
     invariant rows_cover(rows, passage, Place { word }) and rows_fit(rows, width)
     invariant row_start(rows, 0, Place { word }) == Place { word: block.start }
 
-    pieces = pieces_of(passage, word, width)
-    spec all = pieces
+    portions = portions_of(passage, word, width)
+    spec all = portions
     spec end = Place { word: word + 1 }
-    for index, piece in take pieces {
-      invariant rows_cover(rows, passage, piece_start(all, index, end)) and rows_fit(rows, width)
-      invariant row_start(rows, 0, piece_start(all, index, end)) == Place { word: block.start }
+    for index, portion in take portions {
+      invariant rows_cover(rows, passage, portion_start(all, index, end)) and rows_fit(rows, width)
+      invariant row_start(rows, 0, portion_start(all, index, end)) == Place { word: block.start }
 
-      piece_width = if piece.is_cut { width } else { width_of(piece.glyphs) }
-      is_new_row = next_left + piece_width > width
+      portion_width = if portion.is_cut { width } else { width_of(portion.glyphs) }
+      is_new_row = next_left + portion_width > width
       if is_new_row { next_left = 0 }
-      placed = Piece { ..piece, left: next_left }
-      prove placed.covers(passage, piece_start(all, index + 1, end))
-      add_piece(edit rows, placed, is_new_row)
-      next_left += piece_width + word_space
+      placed = Portion { ..portion, left: next_left }
+      prove placed.covers(passage, portion_start(all, index + 1, end))
+      add_portion(edit rows, placed, is_new_row)
+      next_left += portion_width + word_space
     }
   }
 
@@ -91,42 +91,42 @@ pub fn wrap(passage: Passage, block: Span, window: Window, zoom: Zoom) -> Wrappe
   Wrapped { rows, rows_per_screen: window.rows / (terminal_rows_per_line * zoom) }
 }
 
-fn add_piece(edit rows: List<List<Piece>>, take piece: Piece, is_new_row: Bool) {
+fn add_portion(edit rows: List<List<Portion>>, take portion: Portion, is_new_row: Bool) {
   claim every passage: Passage {
     every end: Place {
-      if rows_cover(old rows, passage, (old piece).start) and (old piece).covers(passage, end) {
+      if rows_cover(old rows, passage, (old portion).start) and (old portion).covers(passage, end) {
         rows_cover(rows, passage, end)
-          and row_start(rows, 0, end) == row_start(old rows, 0, (old piece).start)
+          and row_start(rows, 0, end) == row_start(old rows, 0, (old portion).start)
       }
     }
   }
 
   claim every width: Size {
-    if rows_fit(old rows, width) and (old piece).left + (old piece).width() <= width {
+    if rows_fit(old rows, width) and (old portion).left + (old portion).width() <= width {
       rows_fit(rows, width)
     }
   }
 
-  if is_new_row { rows.push([piece]) } else { rows[rows.size - 1].push(piece) }
+  if is_new_row { rows.push([portion]) } else { rows[rows.size - 1].push(portion) }
 }
 
-// Cues are a piece of their own, so that they never cause a word to be cut.
-fn pieces_of(passage: Passage, word: Size, width: Size) -> List<Piece> {
+// Cues are a portion of their own, so that they never cause a word to be cut.
+fn portions_of(passage: Passage, word: Size, width: Size) -> List<Portion> {
   claim result.size > 0 and result[0].start == Place { word }
-  claim every index, piece in result {
-    piece.covers(passage, piece_start(result, index + 1, Place { word: word + 1 }))
+  claim every index, portion in result {
+    portion.covers(passage, portion_start(result, index + 1, Place { word: word + 1 }))
   }
 
   claim if width >= least_width {
-    every piece in result { piece.width() <= width }
+    every portion in result { portion.width() <= width }
   }
 
   glyphs = font.spell(passage.words[word].text)
-  var pieces = cut(word, glyphs, width), cues = List<Glyph>()
+  var portions = cut(word, glyphs, width), cues = List<Glyph>()
   if passage.anchors.has(word) { cues.push(detour_cue) }
   if word == passage.words.size - 1 { cues.push(end_cue) }
   if not cues.is_empty() {
-    pieces.push(Piece {
+    portions.push(Portion {
       start: Place { word, letter: glyphs.size },
       left: 0,
       glyphs: cues,
@@ -134,24 +134,24 @@ fn pieces_of(passage: Passage, word: Size, width: Size) -> List<Piece> {
     })
   }
 
-  pieces
+  portions
 }
 
 fn width_of(glyphs: [Glyph]) -> Int { 1 + glyphs.sum(glyph => glyph.size + 1) }
 
-// Cuts a word into pieces that are each at most `width` wide.
-fn cut(word: Size, glyphs: [Glyph], width: Size) -> List<Piece> {
+// Cuts a word into portions that are each at most `width` wide.
+fn cut(word: Size, glyphs: [Glyph], width: Size) -> List<Portion> {
   claim are_cut_from(result, word, glyphs, glyphs.size)
-  claim every piece in result { piece.width() <= width }
+  claim every portion in result { portion.width() <= width }
 
-  var pieces = List<Piece>(), start = 0
+  var portions = List<Portion>(), start = 0
   while start < glyphs.size {
     rest = glyphs[start..]
     is_cut = count_fitting(rest, width) < rest.size
     count = if is_cut { count_fitting(rest, width - hyphen.size - 1) } else { rest.size }
     if count == 0 { panic("a letter is wider than the narrowest window") }
 
-    pieces.push(Piece {
+    portions.push(Portion {
       start: Place { word, letter: start },
       left: 0,
       glyphs: rest[..count],
@@ -161,7 +161,7 @@ fn cut(word: Size, glyphs: [Glyph], width: Size) -> List<Piece> {
     start += count
   }
 
-  pieces
+  portions
 }
 
 fn count_fitting(glyphs: [Glyph], width: Int) -> Size {
@@ -178,7 +178,7 @@ fn count_fitting(glyphs: [Glyph], width: Int) -> Size {
 
 // The rows of the screen that shows this place. Screens are counted from the top of the block, so
 // the text holds still while the student moves along it.
-pub fn Wrapped.screen_at(self, place: Place) -> [List<Piece>] {
+pub fn Wrapped.screen_at(self, place: Place) -> [List<Portion>] {
   row = @row_at(place)
   @rows[row - row % @rows_per_screen..].first_items(@rows_per_screen)
 }
@@ -188,7 +188,12 @@ fn Wrapped.row_at(self, place: Place) -> Int {
 }
 
 // The rows of the screen that shows this place of a passage.
-pub fn screen_of(passage: Passage, place: Place, window: Window, zoom: Zoom) -> List<List<Piece>> {
+pub fn screen_of(
+  passage: Passage,
+  place: Place,
+  window: Window,
+  zoom: Zoom,
+) -> List<List<Portion>> {
   require place.word < passage.words.size
 
   claim screen_shows(result, passage, place) and screen_fits(result, window, zoom)
@@ -221,6 +226,6 @@ pub fn Wrapped.screen_starts(self) -> List<Place> {
 }
 
 pub fn Wrapped.words_shown_at(self, place: Place) -> Span {
-  words = @screen_at(place).flat_map(row => row.map(piece => piece.start.word))
+  words = @screen_at(place).flat_map(row => row.map(portion => portion.start.word))
   Span { start: words[0], end: words[words.size - 1] + 1 }
 }

@@ -42,7 +42,7 @@ test "a cue follows the last word, on the next row if there's no room for it" {
   (columns, row_count) = each((31, 1), (30, 2))
   rows = wrap(passage, passage.block_at(1), Window { columns, rows: 5 }, 1).rows
   expect rows.size == row_count
-  expect rows.flat_map(row => row.map(piece => piece.glyphs)) == [font.spell("next"), [end_cue]]
+  expect rows.flat_map(row => row.map(portion => portion.glyphs)) == [font.spell("next"), [end_cue]]
 }
 
 test "the narrowest window holds every letter" {
@@ -66,12 +66,12 @@ test "every letter is shown once, in order, inside the window" (
   zoom = 1 + zoom_choice % window.largest_zoom()
   rows = wrapped(texts.join(" "), window.columns, window.rows, zoom).rows
 
-  expect rows.flat_map(row => row.flat_map(piece => piece.glyphs)) == font.spell(texts.join(""))
+  expect rows.flat_map(row => row.flat_map(portion => portion.glyphs)) == font.spell(texts.join(""))
   for row in rows {
     var free_from = 0
-    for piece in row {
-      expect piece.left >= free_from
-      free_from = piece.left + piece.columns().size
+    for portion in row {
+      expect portion.left >= free_from
+      free_from = portion.left + portion.columns().size
     }
 
     expect free_from * zoom <= window.columns

@@ -1,18 +1,18 @@
 // Draws rows of large letters with block characters.
 import extra/tui { Frame, Style }
 import ./font
-import ./lens { Piece, Zoom }
+import ./lens { Portion, Zoom }
 
 // The student's word is drawn in reverse. The colors are the terminal's own, since a student with
 // low vision will have chosen those.
-pub fn draw(edit frame: Frame, rows: [List<Piece>], zoom: Zoom, current_word: Size) {
+pub fn draw(edit frame: Frame, rows: [List<Portion>], zoom: Zoom, current_word: Size) {
   row_height = lens.terminal_rows_per_line * zoom
   for index, row in rows {
-    for piece in row {
-      columns = piece.columns()
-      style = Style { reverse: piece.start.word == current_word }
+    for portion in row {
+      columns = portion.columns()
+      style = Style { reverse: portion.start.word == current_word }
       for y in 0..row_height {
-        frame.put(piece.left * zoom, index * row_height + y, cells(columns, y, zoom), style)
+        frame.put(portion.left * zoom, index * row_height + y, cells(columns, y, zoom), style)
       }
     }
   }

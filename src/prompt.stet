@@ -4,7 +4,7 @@ import ./blocks { Block, Line }
 import ./document { Passage }
 import ./font
 import ./geometry { Rect }
-import ./lens { Piece, Place, Window, Zoom }
+import ./lens { Portion, Place, Window, Zoom }
 import ./words { Word }
 
 pub table Question | label: Str | failure: Str {
@@ -16,7 +16,7 @@ pub table Question | label: Str | failure: Str {
 pub data Prompt { question: Question, typed: Text = "", has_failed: Bool = false }
 
 // What to draw. `marked_word` is the one in reverse.
-pub data Sign { rows: List<List<Piece>>, zoom: Zoom, marked_word: Size }
+pub data Sign { rows: List<List<Portion>>, zoom: Zoom, marked_word: Size }
 
 // In ordinary letters.
 pub fn Prompt.text(self) -> Text {

@@ -40,5 +40,5 @@ test "Tab leads to the end of each footnote and sidebar of the sample, and Space
 }
 
 fn is_on_screen(student: App, word: Place, window: Window) -> Bool {
-  student.reader.screen(window).any(row => row.any(piece => piece.start == word))
+  student.reader.screen(window).any(row => row.any(portion => portion.start == word))
 }

@@ -1,6 +1,6 @@
 // Where the student is in a reading, and what each command does to that.
 import ./document { Detour, Document, Kind, Passage, Span }
-import ./lens { Piece, Place, Window, Wrapped, Zoom }
+import ./lens { Portion, Place, Window, Wrapped, Zoom }
 import ./travel { Step }
 import ./words { Word }
 
@@ -101,7 +101,7 @@ pub fn Reader.wrapped(self, window: Window) -> Wrapped {
 }
 
 // The rows of large letters that the student sees.
-pub fn Reader.screen(self, window: Window) -> List<List<Piece>> {
+pub fn Reader.screen(self, window: Window) -> List<List<Portion>> {
   lens.screen_of(@passage(), @place(), window, @zoom(window))
 }
 

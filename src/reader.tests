@@ -123,7 +123,7 @@ fn letters_shown(take reader: Reader, command: Command, screen: Window) -> List<
     for row in reader.wrapped(screen).screen_at(reader.place()) {
       if seen.has((reader.visit?.detour, row[0].start)) { continue }
       seen.add((reader.visit?.detour, row[0].start))
-      for piece in row { letters.extend(piece.glyphs) }
+      for portion in row { letters.extend(portion.glyphs) }
     }
 
     reader.apply(command, screen) catch _ {

@@ -102,10 +102,10 @@ fn may_end_at(end: Size, levels: [Level]) -> Bool {
 
 // Returns the strips with this level added, unless it doesn't belong with them.
 fn with_level(strips: [Rect], level: Level, size: F64, strip_limit: F64) -> List<Rect>? {
-  pieces = merged(level.word_rects(), size)
-  if level.is_running_text() and is_outside_labels(pieces[0], strips, size) { return none }
+  own_strips = merged(level.word_rects(), size)
+  if level.is_running_text() and is_outside_labels(own_strips[0], strips, size) { return none }
 
-  joined = merged(pieces + strips, size)
+  joined = merged(own_strips + strips, size)
   if are_table_strips(joined, size, strip_limit) { joined } else { none }
 }
 

@@ -6,8 +6,8 @@ pub fn letter_at(passage: Passage, place: Place) -> Glyph? {
   font.spell(try passage.words.get(place.word)?.text).get(place.letter)
 }
 
-// Whether the piece is part of that word, and has that letter where it belongs.
-spec fn Piece.shows(self, passage: Passage, place: Place) -> Bool {
+// Whether the portion is part of that word, and has that letter where it belongs.
+spec fn Portion.shows(self, passage: Passage, place: Place) -> Bool {
   @start.word == place.word
     and @start.letter <= place.letter
     and if letter_at(passage, place) is some(glyph) {
@@ -17,11 +17,11 @@ spec fn Piece.shows(self, passage: Passage, place: Place) -> Bool {
     }
 }
 
-spec fn row_shows(row: [Piece], passage: Passage, place: Place) -> Bool {
-  any piece in row { piece.shows(passage, place) }
+spec fn row_shows(row: [Portion], passage: Passage, place: Place) -> Bool {
+  any portion in row { portion.shows(passage, place) }
 }
 
-pub spec fn screen_shows(screen: [List<Piece>], passage: Passage, place: Place) -> Bool {
+pub spec fn screen_shows(screen: [List<Portion>], passage: Passage, place: Place) -> Bool {
   opaque
 
   any row in screen { row_shows(row, passage, place) }
@@ -37,30 +37,30 @@ pub spec fn are_in_order(places: [Place]) -> Bool {
   }
 }
 
-// Where the piece at `index` starts, or `end` if there are no more.
-spec fn piece_start(pieces: [Piece], index: Int, end: Place) -> Place {
-  pieces.get(index)?.start else end
+// Where the portion at `index` starts, or `end` if there are no more.
+spec fn portion_start(portions: [Portion], index: Int, end: Place) -> Place {
+  portions.get(index)?.start else end
 }
 
-spec fn row_start(rows: [List<Piece>], index: Int, end: Place) -> Place {
-  if rows.get(index) is some(row) { piece_start(row, 0, end) } else { end }
+spec fn row_start(rows: [List<Portion>], index: Int, end: Place) -> Place {
+  if rows.get(index) is some(row) { portion_start(row, 0, end) } else { end }
 }
 
-// Whether the piece shows every place from its start up to `end`.
-spec fn Piece.covers(self, passage: Passage, end: Place) -> Bool {
+// Whether the portion shows every place from its start up to `end`.
+spec fn Portion.covers(self, passage: Passage, end: Place) -> Bool {
   @start.is_before(end) and every place: Place {
     if place.is_between(@start, end) { @shows(passage, place) }
   }
 }
 
-spec fn row_covers(row: [Piece], passage: Passage, end: Place) -> Bool {
+spec fn row_covers(row: [Portion], passage: Passage, end: Place) -> Bool {
   row.size > 0 and row[0].start.is_before(end) and every place: Place {
     if place.is_between(row[0].start, end) { row_shows(row, passage, place) }
   }
 }
 
 // Whether each row shows every place up to the start of the next, and the last goes on to `end`.
-spec fn rows_cover(rows: [List<Piece>], passage: Passage, end: Place) -> Bool {
+spec fn rows_cover(rows: [List<Portion>], passage: Passage, end: Place) -> Bool {
   every index, row in rows { row_covers(row, passage, row_start(rows, index + 1, end)) }
 }
 
@@ -71,23 +71,23 @@ pub spec fn Wrapped.covers(self, passage: Passage, block: Span) -> Bool {
     and rows_cover(@rows, passage, Place { word: block.end })
 }
 
-// Whether the pieces have the word's letters before `end`, in order and each once.
-spec fn are_cut_from(pieces: [Piece], word: Size, glyphs: [Glyph], end: Int) -> Bool {
-  (pieces.first()?.start.letter else end) == 0 and every index, piece in pieces {
-    next = pieces.get(index + 1)?.start.letter else end
-    piece.start.word == word
-      and piece.start.letter < next <= glyphs.size
-      and piece.glyphs == glyphs[piece.start.letter..next]
+// Whether the portions have the word's letters before `end`, in order and each once.
+spec fn are_cut_from(portions: [Portion], word: Size, glyphs: [Glyph], end: Int) -> Bool {
+  (portions.first()?.start.letter else end) == 0 and every index, portion in portions {
+    next = portions.get(index + 1)?.start.letter else end
+    portion.start.word == word
+      and portion.start.letter < next <= glyphs.size
+      and portion.glyphs == glyphs[portion.start.letter..next]
   }
 }
 
-spec fn are_rows_in_order(rows: [List<Piece>]) -> Bool {
+spec fn are_rows_in_order(rows: [List<Portion>]) -> Bool {
   (every row in rows { row.size > 0 }) and every later in 0..rows.size {
     every earlier in 0..later { rows[earlier][0].start.is_before(rows[later][0].start) }
   }
 }
 
-proof fn covering_rows_are_in_order(rows: [List<Piece>], passage: Passage, end: Place) {
+proof fn covering_rows_are_in_order(rows: [List<Portion>], passage: Passage, end: Place) {
   require rows_cover(rows, passage, end)
 
   claim are_rows_in_order(rows)
@@ -142,18 +142,18 @@ pub proof fn screen_shows_until_next(
 spec fn dots_across(glyphs: [Glyph]) -> Int { 1 + glyphs.sum(glyph => glyph.size + 1) }
 
 // With its hyphen, if it has one.
-spec fn Piece.width(self) -> Int {
+spec fn Portion.width(self) -> Int {
   dots_across(@glyphs) + if @is_cut { hyphen.size + 1 } else { 0 }
 }
 
-spec fn rows_fit(rows: [List<Piece>], width: Int) -> Bool {
+spec fn rows_fit(rows: [List<Portion>], width: Int) -> Bool {
   every row in rows {
-    every piece in row { piece.left + piece.width() <= width }
+    every portion in row { portion.left + portion.width() <= width }
   }
 }
 
 // Whether nothing sticks out of the window, at the right or at the foot.
-pub spec fn screen_fits(screen: [List<Piece>], window: Window, zoom: Zoom) -> Bool {
+pub spec fn screen_fits(screen: [List<Portion>], window: Window, zoom: Zoom) -> Bool {
   screen.size * terminal_rows_per_line * zoom <= window.rows
     and rows_fit(screen, window.columns / zoom)
 }

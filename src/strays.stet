@@ -23,12 +23,12 @@ const least_line_numbers = 8
 // A line of running text is at least this wide.
 const running_line = 15.0
 
-// `pieces` are all of the page's, from the top down.
-fn rejoin_strays(blocks: [Block], pieces: [Line], gutters: [Gutter]) -> List<Block> {
+// `segments` are all of the page's, from the top down.
+fn rejoin_strays(blocks: [Block], segments: [Line], gutters: [Gutter]) -> List<Block> {
   claim every id: Size { in_blocks(result, id) == in_blocks(blocks, id) }
 
   // Line numbers make one block, which can be skipped or offered as a sidebar.
-  numbers = find_line_numbers(pieces)
+  numbers = find_line_numbers(segments)
   groups = clusters.gather(
     blocks,
     block => block.rect,
@@ -37,7 +37,7 @@ fn rejoin_strays(blocks: [Block], pieces: [Line], gutters: [Gutter]) -> List<Blo
       is_inside(a, numbers) and is_inside(b, numbers)
     } else {
       a.rect.gap_down(b.rect) < 0.0
-        and (is_stray_of(a, b, pieces, gutters) or is_stray_of(b, a, pieces, gutters))
+        and (is_stray_of(a, b, segments, gutters) or is_stray_of(b, a, segments, gutters))
     },
   )
   proof grouped_blocks(groups, blocks)
@@ -46,10 +46,10 @@ fn rejoin_strays(blocks: [Block], pieces: [Line], gutters: [Gutter]) -> List<Blo
 
 // The outline of the numbers down the left of a page of running text, if there's one for each line.
 // A list's items differ in being short, beginning with a capital or taking several lines.
-fn find_line_numbers(pieces: [Line]) -> Rect? {
-  numbers = pieces.filter_map(
-    piece => if piece.words is [word] and word.text.to_int() is some(number) {
-      (piece.rect, number)
+fn find_line_numbers(segments: [Line]) -> Rect? {
+  numbers = segments.filter_map(
+    segment => if segment.words is [word] and word.text.to_int() is some(number) {
+      (segment.rect, number)
     } else {
       none
     }
@@ -61,11 +61,11 @@ fn find_line_numbers(pieces: [Line]) -> Rect? {
   outline = around(stack.map(each => each.0))
   steps =
     List.filled_by(stack.size - 1, index => stack[index].1.checked_add(1) == stack[index + 1].1)
-  beside = pieces.count(piece => piece.rect.gap_down(outline) < 0.0) - stack.size
-  running = pieces.count(
-    piece => piece.rect.gap_down(outline) < 0.0
-      and piece.rect.left > outline.right
-      and is_mid_sentence(piece)
+  beside = segments.count(segment => segment.rect.gap_down(outline) < 0.0) - stack.size
+  running = segments.count(
+    segment => segment.rect.gap_down(outline) < 0.0
+      and segment.rect.left > outline.right
+      and is_mid_sentence(segment)
   )
   is_counting = 4 * steps.count(is_next => is_next) >= 3 * beside
   if is_counting and 2 * running > beside { outline } else { none }
@@ -81,25 +81,25 @@ fn is_inside(block: Block, outline: Rect?) -> Bool {
   outline is some(rect) and rect.joined(block.rect) == rect
 }
 
-fn is_stray_of(stray: Block, host: Block, pieces: [Line], gutters: [Gutter]) -> Bool {
-  if reach_of(stray, pieces).gap_across(host.rect) > stray_reach * host.size { return false }
+fn is_stray_of(stray: Block, host: Block, segments: [Line], gutters: [Gutter]) -> Bool {
+  if reach_of(stray, segments).gap_across(host.rect) > stray_reach * host.size { return false }
 
   together = stray.rect.joined(host.rect)
   if gutters.any(gutter => gutter.is_crossed_by(together) and not gutter.is_crossed_by(host.rect)) {
     return false
   }
 
-  (is_label_of(stray, host) and not is_equation_number(stray, host, pieces))
-    or is_rest_of_line(stray, host, pieces)
+  (is_label_of(stray, host) and not is_equation_number(stray, host, segments))
+    or is_rest_of_line(stray, host, segments)
 }
 
 // The room that a stray takes across the page. A list's marks all reach as far as the widest
 // nearby.
-fn reach_of(stray: Block, pieces: [Line]) -> Rect {
+fn reach_of(stray: Block, segments: [Line]) -> Rect {
   if not is_list_mark(stray.first_word().text) { return stray.rect }
 
   var rect = room_of(stray.first_word()).joined(stray.rect)
-  for line in lines_near(stray.lines[0], pieces, gutter_reach) {
+  for line in lines_near(stray.lines[0], segments, gutter_reach) {
     if line.rect.gap_across(stray.rect) < 0.0 and line.words is [word] and is_list_mark(word.text) {
       rect = rect.joined(line.rect)
     }
@@ -118,11 +118,11 @@ fn room_of(word: Word) -> Rect {
 }
 
 // "(1)" may number an equation. Then it's at the right of a column whose lines end before `host`.
-fn is_equation_number(label: Block, host: Block, pieces: [Line]) -> Bool {
+fn is_equation_number(label: Block, host: Block, segments: [Line]) -> Bool {
   text = label.first_word().text
   if not text.starts_with("(") { return false }
 
-  across = lines_near(label.lines[0], pieces, gutter_reach)
+  across = lines_near(label.lines[0], segments, gutter_reach)
     .filter_map(
       line => if line.rect.gap_across(label.rect) < 0.0
           and line.rect.left < label.rect.left - deepest_indent * label.size {
@@ -180,24 +180,24 @@ fn is_drop_cap(label: Block, host: Block) -> Bool {
 
 // Whether `scrap` is one line that fills a hole in a line of `host`, or carries it on after a gap
 // that isn't a gutter.
-fn is_rest_of_line(scrap: Block, host: Block, pieces: [Line]) -> Bool {
-  [piece] = scrap.lines else return false
-  line = host.lines.first_where(each => each.rect.is_level_with(piece.rect)) else return false
-  if line.rect.gap_across(piece.rect) > stray_reach * line.size { return false }
+fn is_rest_of_line(scrap: Block, host: Block, segments: [Line]) -> Bool {
+  [segment] = scrap.lines else return false
+  line = host.lines.first_where(each => each.rect.is_level_with(segment.rect)) else return false
+  if line.rect.gap_across(segment.rect) > stray_reach * line.size { return false }
 
-  is_within = line.rect.left < piece.rect.left and piece.rect.right < line.rect.right
-  if is_within and is_roughly_same_size(line.size, piece.size) { return true }
+  is_within = line.rect.left < segment.rect.left and segment.rect.right < line.rect.right
+  if is_within and is_roughly_same_size(line.size, segment.size) { return true }
 
-  gap = gap_between(line.rect, piece.rect)
+  gap = gap_between(line.rect, segment.rect)
   reach = bridge_reach * line.size
-  above = pieces_starting_in(pieces, gap.top - reach - line.size, gap.top)
-  below = pieces_starting_in(pieces, gap.bottom - line.size / 2.0, gap.bottom + reach)
+  above = lines_starting_in(segments, gap.top - reach - line.size, gap.top)
+  below = lines_starting_in(segments, gap.bottom - line.size / 2.0, gap.bottom + reach)
   is_closed(gap, above) and is_closed(gap, below) and not (above.is_empty() and below.is_empty())
 }
 
-fn pieces_starting_in(pieces: [Line], top: F64, bottom: F64) -> [Line] {
-  rest = pieces[pieces.partition_point(piece => piece.rect.top < top)..]
-  rest[..rest.partition_point(piece => piece.rect.top < bottom)]
+fn lines_starting_in(lines: [Line], top: F64, bottom: F64) -> [Line] {
+  rest = lines[lines.partition_point(line => line.rect.top < top)..]
+  rest[..rest.partition_point(line => line.rect.top < bottom)]
 }
 
 // A gutter runs on between the lines nearby. A wide space is soon bridged by one of them.

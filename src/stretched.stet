@@ -1,8 +1,8 @@
-// The spaces of a justified line may be wider than a gutter, and then they cut it into pieces. This
-// part puts the line back together, if it fills a column and isn't a row of a table.
+// The spaces of a justified line may be wider than a gutter, and then they cut it into segments.
+// This part puts the line back together, if it fills a column and isn't a row of a table.
 //
-// A *row* here is pieces that are side by side, from left to right. `pieces` are all of the page's,
-// from the top down, and `widest_gap` is the most that's between two lines of a block.
+// A *row* here is segments that are side by side, from left to right. `segments` are all of the
+// page's, from the top down, and `widest_gap` is the most that's between two lines of a block.
 part of blocks
 
 // The widest space in a stretched line, with a little over for rounding.
@@ -11,7 +11,7 @@ const widest_stretch = 3.01
 // How far short of the others a ragged line may end, since its next word didn't fit.
 const ragged_slack = 6.0
 
-// A piece that's this wide is likelier to be a line of a column than a word of a stretched line.
+// A segment that's this wide is likelier to be a line of a column than a word of a stretched line.
 const shortest_line = 6.0
 
 // How far above and below a gap to look for the rest of a gutter, and for the rest of a table.
@@ -22,20 +22,20 @@ const table_reach = 5.0
 const firm_support = 5
 const weak_support = 2
 
-// What a long piece adds to it. A short one adds 1, since it's likelier to line up by chance.
+// What a long segment adds to it. A short one adds 1, since it's likelier to line up by chance.
 const line_support = 3
 
-// Returns the pieces with each stretched line made into one, from the top down.
-fn join_stretched(pieces: [Line], tables: [Block], widest_gap: F64) -> (List<Line>, Outlines) {
-  claim every id: Size { in_lines(result.0, id) == in_lines(pieces, id) }
+// Returns the segments with each stretched line made into one, from the top down.
+fn join_stretched(segments: [Line], tables: [Block], widest_gap: F64) -> (List<Line>, Outlines) {
+  claim every id: Size { in_lines(result.0, id) == in_lines(segments, id) }
 
-  rows = cut_beside_tables(cut_rows(rows_of(pieces, widest_stretch), pieces), pieces, tables)
+  rows = cut_beside_tables(cut_rows(rows_of(segments, widest_stretch), segments), segments, tables)
   outlines = Outlines(rows)
-  var lines = rows.flat_map(row => lines_in(row, outlines, pieces, widest_gap))
+  var lines = rows.flat_map(row => lines_in(row, outlines, segments, widest_gap))
   prove every id: Size { in_lines(lines, id) == in_rows(rows, id) } by {
     sum_of_joined(
       rows,
-      row => lines_in(row, outlines, pieces, widest_gap),
+      row => lines_in(row, outlines, segments, widest_gap),
       line => in_words(line.words, id),
     )
   }
@@ -52,16 +52,16 @@ fn ends_within_indent(upper: Line, lower: Line, outlines: Outlines, lines: [Line
   lower.rect.right <= upper.rect.left <= lower.rect.left + deepest_indent * size
     and is_roughly_same_size(upper.size, lower.size)
     and outlines.show_column(upper.rect.joined(lower.rect), size, end_slack)
-    and pieces_starting_in(lines, lower.rect.top - size / 2.0, lower.rect.top + size / 2.0)
+    and lines_starting_in(lines, lower.rect.top - size / 2.0, lower.rect.top + size / 2.0)
       .all(line => line.rect.gap_across(upper.rect) >= 0.0)
 }
 
 // A row is usually one line. But it may have a bullet, or a gutter that was too short to find, so
 // this looks for the longest line in it.
-fn lines_in(row: [Line], outlines: Outlines, pieces: [Line], widest_gap: F64) -> List<Line> {
+fn lines_in(row: [Line], outlines: Outlines, segments: [Line], widest_gap: F64) -> List<Line> {
   claim every id: Size { in_lines(result, id) == in_lines(row, id) }
 
-  if row.size <= 1 or is_table_row(row, pieces, widest_gap) { return copy row }
+  if row.size <= 1 or is_table_row(row, segments, widest_gap) { return copy row }
 
   for count in reverse 2..=row.size {
     for start in 0..=row.size - count {
@@ -71,11 +71,11 @@ fn lines_in(row: [Line], outlines: Outlines, pieces: [Line], widest_gap: F64) ->
           == in_lines(row[..start], id) + in_lines(run, id) + in_lines(row[start + count..], id)
       }
 
-      if looks_stretched(run, count == row.size, outlines, pieces)
-          and not is_table_row(run, pieces, widest_gap) {
-        return lines_in(row[..start], outlines, pieces, widest_gap)
+      if looks_stretched(run, count == row.size, outlines, segments)
+          and not is_table_row(run, segments, widest_gap) {
+        return lines_in(row[..start], outlines, segments, widest_gap)
           + [Line(words_in(run), [extent_of(run)])]
-          + lines_in(row[start + count..], outlines, pieces, widest_gap)
+          + lines_in(row[start + count..], outlines, segments, widest_gap)
       }
     }
   }
@@ -83,7 +83,7 @@ fn lines_in(row: [Line], outlines: Outlines, pieces: [Line], widest_gap: F64) ->
   copy row
 }
 
-fn looks_stretched(row: [Line], is_whole_row: Bool, outlines: Outlines, pieces: [Line]) -> Bool {
+fn looks_stretched(row: [Line], is_whole_row: Bool, outlines: Outlines, segments: [Line]) -> Bool {
   outline = extent_of(row)
   fills_column = outlines.show_column(outline, row[0].size)
 
@@ -97,7 +97,7 @@ fn looks_stretched(row: [Line], is_whole_row: Bool, outlines: Outlines, pieces: 
   // A space may be doubled or left unstretched. But parts of two columns can get this far by
   // chance, so a hint of a gutter rules it out.
   for index in 1..row.size {
-    (left, right) = gutter_support(row, index, pieces)
+    (left, right) = gutter_support(row, index, segments)
     if max(left, right) >= weak_support { return false }
   }
 
@@ -115,9 +115,9 @@ const enough_weight = 3
 fn Outlines.new(rows: [List<Line>]) -> Outlines {
   var outlines = List<Outline>()
   for row in rows {
-    for piece in row {
-      if is_long(piece) {
-        outlines.push(Outline { rect: piece.rect, weight: enough_weight })
+    for segment in row {
+      if is_long(segment) {
+        outlines.push(Outline { rect: segment.rect, weight: enough_weight })
       }
     }
 
@@ -150,18 +150,18 @@ fn near(outlines: [Outline], value: F64, distance: F64, key: fn(Rect) -> F64) ->
   rest[..rest.partition_point(outline => key(outline.rect) <= value + distance)]
 }
 
-fn cut_rows(rows: [List<Line>], pieces: [Line]) -> List<List<Line>> {
+fn cut_rows(rows: [List<Line>], segments: [Line]) -> List<List<Line>> {
   claim every id: Size { in_rows(result, id) == in_rows(rows, id) } by {
-    sum_of_joined(rows, row => cut_at_gutters(row, pieces), row => in_lines(row, id))
+    sum_of_joined(rows, row => cut_at_gutters(row, segments), row => in_lines(row, id))
   }
 
-  rows.flat_map(row => cut_at_gutters(row, pieces))
+  rows.flat_map(row => cut_at_gutters(row, segments))
 }
 
 // This is a second look, since a table may also run across a gutter and hide the rest of it.
 fn cut_beside_tables(
   take rows: List<List<Line>>,
-  pieces: [Line],
+  segments: [Line],
   tables: [Block],
 ) -> List<List<Line>> {
   claim every id: Size { in_rows(result, id) == in_rows(old rows, id) }
@@ -169,7 +169,7 @@ fn cut_beside_tables(
   edges = tables.map(block => around(block.lines.map(line => line.rect)))
   if edges.is_empty() or not rows.any(row => has_gap_along(row, edges)) { return rows }
 
-  var with_tables = pieces + lines_of(tables), parts = List<List<Line>>()
+  var with_tables = segments + lines_of(tables), parts = List<List<Line>>()
   with_tables.sort_by(line => line.rect.top)
   for row in take rows {
     if has_gap_along(row, edges) {
@@ -191,12 +191,12 @@ fn has_gap_along(row: [Line], edges: [Rect]) -> Bool {
   )
 }
 
-fn cut_at_gutters(row: [Line], pieces: [Line]) -> List<List<Line>> {
+fn cut_at_gutters(row: [Line], segments: [Line]) -> List<List<Line>> {
   claim every id: Size { in_rows(result, id) == in_lines(row, id) }
 
   var parts = List<List<Line>>(), start = 0
   for index in 1..row.size {
-    if is_after_gutter(row[start..], index - start, pieces) {
+    if is_after_gutter(row[start..], index - start, segments) {
       parts.push(copy row[start..index])
       start = index
     }
@@ -206,8 +206,8 @@ fn cut_at_gutters(row: [Line], pieces: [Line]) -> List<List<Line>> {
   parts
 }
 
-fn is_after_gutter(row: [Line], index: Size, pieces: [Line]) -> Bool {
-  (left, right) = gutter_support(row, index, pieces)
+fn is_after_gutter(row: [Line], index: Size, segments: [Line]) -> Bool {
+  (left, right) = gutter_support(row, index, segments)
   if is_long(row[index - 1]) and is_long(row[index]) { return max(left, right) >= weak_support }
 
   // A gap that's like the one beside it needs more than the ends of two paragraphs, or a table's
@@ -220,17 +220,17 @@ fn is_after_gutter(row: [Line], index: Size, pieces: [Line]) -> Bool {
   }
 }
 
-// Counts the pieces that line up along each side of the gap before `row[index]`.
-fn gutter_support(row: [Line], index: Size, pieces: [Line]) -> (Int, Int) {
+// Counts the segments that line up along each side of the gap before `row[index]`.
+fn gutter_support(row: [Line], index: Size, segments: [Line]) -> (Int, Int) {
   gap = gap_between(row[index - 1].rect, row[index].rect)
   size = row[index].size
   var left = 0, right = 0
-  for piece in pieces_along([gap], gutter_reach, size, pieces) {
-    if piece.rect.is_level_with(gap) { continue }
+  for segment in segments_along([gap], gutter_reach, size, segments) {
+    if segment.rect.is_level_with(gap) { continue }
 
-    weight = if is_long(piece) { line_support } else { 1 }
-    if is_near(piece.rect.right, gap.left, alignment * size) { left += weight }
-    if is_near(piece.rect.left, gap.right, alignment * size) { right += weight }
+    weight = if is_long(segment) { line_support } else { 1 }
+    if is_near(segment.rect.right, gap.left, alignment * size) { left += weight }
+    if is_near(segment.rect.left, gap.right, alignment * size) { right += weight }
   }
 
   // Lines that start this near the row's own start may just be indented, unless many end along the
@@ -240,12 +240,13 @@ fn gutter_support(row: [Line], index: Size, pieces: [Line]) -> (Int, Int) {
 }
 
 // Whether rows nearby have their gaps in the same places, and not by chance.
-fn is_table_row(row: [Line], pieces: [Line], widest_gap: F64) -> Bool {
+fn is_table_row(row: [Line], segments: [Line], widest_gap: F64) -> Bool {
   size = row[0].size
   whole = extent_of(row)
   gaps = gaps_in(row)
-  nearby = pieces_along(gaps, table_reach, size, pieces)
-    .filter(piece => piece.rect.gap_across(whole) < 0.0 and not piece.rect.is_level_with(whole))
+  nearby = segments_along(gaps, table_reach, size, segments).filter(
+    segment => segment.rect.gap_across(whole) < 0.0 and not segment.rect.is_level_with(whole)
+  )
   alike = rows_of(nearby, F64.infinity())
     .filter(other => gaps_match(other, gaps, (a, b) => -a.gap_across(b) > widest_space * size))
   if alike.is_empty() { return false }
@@ -264,7 +265,7 @@ fn is_table_row(row: [Line], pieces: [Line], widest_gap: F64) -> Bool {
   has_twin = alike.any(other => gaps_match(other, gaps, (a, b) => shared_edges(a, b, size) == 2))
   area = around(alike.map(other => extent_of(other))).joined(whole)
   (has_twin or (row.size == 2 and alike.size + lined_up >= 2))
-    and is_set_apart(area, size, pieces, widest_gap)
+    and is_set_apart(area, size, segments, widest_gap)
 }
 
 // Whether `row` has a gap for each of `gaps`, and no others.
@@ -281,23 +282,23 @@ fn shared_edges(a: Rect, b: Rect, size: F64) -> Int {
   [a.left - b.left, a.right - b.right].count(offset => offset.abs() <= alignment * size)
 }
 
-fn is_set_apart(area: Rect, size: F64, pieces: [Line], widest_gap: F64) -> Bool {
-  nearby = pieces_starting_in(
-    pieces,
+fn is_set_apart(area: Rect, size: F64, segments: [Line], widest_gap: F64) -> Bool {
+  nearby = lines_starting_in(
+    segments,
     area.top - (widest_gap + 1.0) * size,
     area.bottom + widest_gap * size,
   )
-  nearby.all(piece => piece.rect.gap_across(area) >= 0.0 or piece.rect.is_level_with(area))
+  nearby.all(segment => segment.rect.gap_across(area) >= 0.0 or segment.rect.is_level_with(area))
 }
 
-// Gathers pieces into rows, with at most `widest` between neighbors.
-fn rows_of(pieces: [Line], widest: F64) -> List<List<Line>> {
-  claim every id: Size { in_rows(result, id) == in_lines(pieces, id) }
+// Gathers segments into rows, with at most `widest` between neighbors.
+fn rows_of(segments: [Line], widest: F64) -> List<List<Line>> {
+  claim every id: Size { in_rows(result, id) == in_lines(segments, id) }
 
   var rows =
-    clusters.gather(pieces, piece => piece.rect, _ => 0.0, (a, b) => are_in_row(a, b, widest))
-  proof grouped_lines(rows, pieces)
-  for edit row in rows { row.sort_by(piece => piece.rect.left) }
+    clusters.gather(segments, segment => segment.rect, _ => 0.0, (a, b) => are_in_row(a, b, widest))
+  proof grouped_lines(rows, segments)
+  for edit row in rows { row.sort_by(segment => segment.rect.left) }
 
   rows
 }
@@ -311,12 +312,13 @@ fn are_in_row(a: Line, b: Line, widest: F64) -> Bool {
     and a.rect.gap_across(b.rect) <= widest * larger
 }
 
-// The pieces from above a row's `gaps` to below them, as far as the first that closes one of them.
-fn pieces_along(gaps: [Rect], reach: F64, size: F64, pieces: [Line]) -> [Line] {
+// The segments from above a row's `gaps` to below them, as far as the first that closes one of
+// them.
+fn segments_along(gaps: [Rect], reach: F64, size: F64, segments: [Line]) -> [Line] {
   row = around(gaps)
   var top = row.top - reach * size, bottom = row.bottom + reach * size
-  for piece in pieces_starting_in(pieces, top, bottom) {
-    rect = piece.rect
+  for segment in lines_starting_in(segments, top, bottom) {
+    rect = segment.rect
     if gaps.all(gap => max(rect.left - gap.left, gap.right - rect.right) >= size / 2.0) { continue }
 
     if rect.top < row.top {
@@ -327,7 +329,7 @@ fn pieces_along(gaps: [Rect], reach: F64, size: F64, pieces: [Line]) -> [Line] {
     }
   }
 
-  pieces_starting_in(pieces, top, bottom)
+  lines_starting_in(segments, top, bottom)
 }
 
 // The space after a sentence is left out, since it may be doubled.
@@ -338,7 +340,7 @@ fn is_evenly_spaced(row: [Line]) -> Bool {
 
 data Space { width: F64, ends_sentence: Bool }
 
-// Between words, and so within pieces too.
+// Between words, and so within segments too.
 fn spaces_in(row: [Line]) -> List<Space> {
   words = words_in(row)
   List.filled_by(words.size - 1, index => Space {
@@ -353,6 +355,6 @@ fn gaps_in(row: [Line]) -> List<Rect> {
 
 fn extent_of(row: [Line]) -> Rect { row[0].rect.joined(row[row.size - 1].rect) }
 
-fn is_long(piece: Line) -> Bool { piece.rect.width() >= shortest_line * piece.size }
+fn is_long(segment: Line) -> Bool { segment.rect.width() >= shortest_line * segment.size }
 
 fn is_near(a: F64, b: F64, distance: F64) -> Bool { (a - b).abs() <= distance }

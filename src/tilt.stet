@@ -11,19 +11,19 @@ const steepest_step = 0.35
 // It takes this many lines to show a tilt.
 const least_sloping = 3
 
-// Returns the page's pieces, with their words where they'd be if it were straight.
-fn straight_pieces(words: [Word]) -> List<Line> {
+// Returns the page's segments, with their words where they'd be if it were straight.
+fn straight_segments(words: [Word]) -> List<Line> {
   claim every id: Size { in_lines(result, id) == in_words(words, id) }
 
-  pieces = find_pieces(words)
-  angle = tilt_of(pieces) else return pieces
+  segments = find_segments(words)
+  angle = tilt_of(segments) else return segments
   page = around(words.map(word => word.rect))
-  find_pieces(words.map(word => Word { ..word, rect: turned(word.rect, page, -angle) }))
+  find_segments(words.map(word => Word { ..word, rect: turned(word.rect, page, -angle) }))
 }
 
-// Three quarters of the long pieces have to slope the same way, so that uneven words don't count.
-fn tilt_of(pieces: [Line]) -> F64? {
-  slopes = pieces.filter_map(piece => slope_of(piece))
+// Three quarters of the long segments have to slope the same way, so that uneven words don't count.
+fn tilt_of(segments: [Line]) -> F64? {
+  slopes = segments.filter_map(segment => slope_of(segment))
   rising = slopes.count(slope => slope < -least_slope)
   falling = slopes.count(slope => slope > least_slope)
   agreeing = max(rising, falling)
@@ -34,15 +34,16 @@ fn tilt_of(pieces: [Line]) -> F64? {
   }
 }
 
-// A raised mark, or a change of size, would make a level piece seem to slope.
-fn slope_of(piece: Line) -> F64? {
-  [first, .., last] = piece.words else return none
+// A raised mark, or a change of size, would make a level segment seem to slope.
+fn slope_of(segment: Line) -> F64? {
+  [first, .., last] = segment.words else return none
   run = last.rect.middle_across() - first.rect.middle_across()
-  if run <= shortest_line * piece.size { return none }
+  if run <= shortest_line * segment.size { return none }
 
   var before = first.rect
-  for word in piece.words {
-    is_in_line = is_near(word.rect.middle_down(), before.middle_down(), steepest_step * piece.size)
+  for word in segment.words {
+    is_in_line =
+      is_near(word.rect.middle_down(), before.middle_down(), steepest_step * segment.size)
     if not is_in_line { return none }
     before = word.rect
   }
