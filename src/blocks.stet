@@ -139,27 +139,27 @@ pub fn find(words: [Word], tables: [Block] = []) -> List<Block> {
   claim every id: Size { in_blocks(result, id) == in_words(words, id) }
 
   segments = straight_segments(words)
-  widest_gap = usual_leading(segments) + paragraph_gap
-  (lines, outlines, gutters) = find_lines(segments, tables, widest_gap)
-  rejoin_strays(stack_lines(lines, outlines, gutters, widest_gap), lines, gutters)
+  block_reach = usual_leading(segments) + paragraph_gap
+  (lines, outlines, gutters) = find_lines(segments, tables, block_reach)
+  rejoin_strays(stack_lines(lines, outlines, gutters, block_reach), lines, gutters)
 }
 
 fn stack_lines(
   lines: [Line],
   outlines: Outlines,
   gutters: [Gutter],
-  widest_gap: F64,
+  block_reach: F64,
 ) -> List<Block> {
   claim every id: Size { in_blocks(result, id) == in_lines(lines, id) }
 
   stacks = clusters.gather(
     lines,
     line => line.rect,
-    line => widest_gap * line.size,
+    line => block_reach * line.size,
     (upper, lower) => (is_stacked(upper, lower)
         or ends_within_indent(upper, lower, outlines, lines))
-      and not ends_column(upper, lower, lines, gutters, widest_gap)
-      and not ends_column(lower, upper, lines, gutters, widest_gap),
+      and not ends_column(upper, lower, lines, gutters, block_reach)
+      and not ends_column(lower, upper, lines, gutters, block_reach),
   )
   proof grouped_lines(stacks, lines)
   stacks.map(stack => block_of(stack))
@@ -168,19 +168,19 @@ fn stack_lines(
 fn find_lines(
   segments: [Line],
   tables: [Block],
-  widest_gap: F64,
+  block_reach: F64,
 ) -> (List<Line>, Outlines, List<Gutter>) {
   claim every id: Size { in_lines(result.0, id) == in_lines(segments, id) }
 
-  (joined, outlines) = join_stretched(segments, tables, widest_gap)
+  (joined, outlines) = join_stretched(segments, tables, block_reach)
   gutters = find_gutters(joined)
   count = joined.size
-  lines = cut_overruns(joined, gutters, widest_gap)
+  lines = cut_overruns(joined, gutters, block_reach)
   if lines.size == count { return (lines, outlines, gutters) }
 
   // A stretched line can't be put together while one of its segments is joined to the next column.
-  (rejoined, new_outlines) = join_stretched(lines, tables, widest_gap)
-  (cut_overruns(rejoined, gutters, widest_gap), new_outlines, gutters)
+  (rejoined, new_outlines) = join_stretched(lines, tables, block_reach)
+  (cut_overruns(rejoined, gutters, block_reach), new_outlines, gutters)
 }
 
 // A *segment* is a run of words with ordinary spaces between them. It's usually a whole line, but a

@@ -60,7 +60,7 @@ fn Survey.new(page: [Block]) -> Survey {
       larger,
       block => block.lines.size >= paragraph_lines and is_wide(block.rect, block.size),
     ),
-    numbered: page.first_where(block => is_numbered(block, usual, page))?.size,
+    numbered: page.first_where(block => may_be_numbered_text(block, usual, page))?.size,
   }
 }
 
@@ -114,7 +114,7 @@ fn is_above_rest(size: F64, text: Block, page: [Block]) -> Bool {
 
 // Whether it begins with a mark, and yet may be main text. A bare mark, such as "1", is likelier to
 // be a footnote's if some larger text takes more than a line.
-fn is_numbered(block: Block, usual: F64, page: [Block]) -> Bool {
+fn may_be_numbered_text(block: Block, usual: F64, page: [Block]) -> Bool {
   if is_smaller(usual, block.size) { return false }
 
   mark = mark_starting(block.lines[0]) else return false

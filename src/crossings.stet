@@ -1,7 +1,7 @@
 // A single line that reaches across a gutter would make one block of two columns. This part knows
 // the gutter by the page's other lines, which are side by side.
 //
-// `lines` are all of the page's, from the top down. `widest_gap` is the most that's between two
+// `lines` are all of the page's, from the top down. `block_reach` is the most that's between two
 // lines of a block.
 part of blocks
 
@@ -66,10 +66,10 @@ fn Gutter.ends_at(self, rect: Rect) -> Bool { is_near(rect.left, @right, slack *
 
 // A line that sticks out into a gutter may have been joined to the next column's. This cuts them
 // apart again, and returns the lines from the top down.
-fn cut_overruns(take lines: List<Line>, gutters: [Gutter], widest_gap: F64) -> List<Line> {
+fn cut_overruns(take lines: List<Line>, gutters: [Gutter], block_reach: F64) -> List<Line> {
   claim every id: Size { in_lines(result, id) == in_lines(old lines, id) }
 
-  cuts = lines.map(line => end_of_overrun(line, lines, gutters, widest_gap))
+  cuts = lines.map(line => end_of_overrun(line, lines, gutters, block_reach))
   if cuts.all(cut => cut is none) { return lines }
 
   var parts = List<Line>()
@@ -86,16 +86,16 @@ fn cut_overruns(take lines: List<Line>, gutters: [Gutter], widest_gap: F64) -> L
 
   // The line may reach into a third column, or be next to another like it.
   parts.sort_by(line => (line.rect.top, line.rect.left))
-  cut_overruns(parts, gutters, widest_gap)
+  cut_overruns(parts, gutters, block_reach)
 }
 
 // The position in `line` of the word that begins the next column's text.
-fn end_of_overrun(line: Line, lines: [Line], gutters: [Gutter], widest_gap: F64) -> Size? {
+fn end_of_overrun(line: Line, lines: [Line], gutters: [Gutter], block_reach: F64) -> Size? {
   for gutter in gutters {
     if gutter.is_crossed_by(line.rect)
         and line.words.find_where(word => gutter.ends_at(word.rect)) is some(start)
         and start > 0
-        and is_among_columns(line, gutter, lines, widest_gap) {
+        and is_among_columns(line, gutter, lines, block_reach) {
       return start
     }
   }
@@ -105,10 +105,10 @@ fn end_of_overrun(line: Line, lines: [Line], gutters: [Gutter], widest_gap: F64)
 
 // Text that's meant to run across may have a word at the column's edge by chance. But it has white
 // space around it or more lines like itself, and the next column doesn't pass through it.
-fn is_among_columns(line: Line, gutter: Gutter, lines: [Line], widest_gap: F64) -> Bool {
+fn is_among_columns(line: Line, gutter: Gutter, lines: [Line], block_reach: F64) -> Bool {
   var in_columns = 0, is_next_to_column = false
-  for other in lines_near(line, lines, widest_gap + 1.0) {
-    if not are_neighbors(line, other, widest_gap) { continue }
+  for other in lines_near(line, lines, block_reach + 1.0) {
+    if not are_neighbors(line, other, block_reach) { continue }
 
     if not gutter.is_crossed_by(other.rect) {
       in_columns += 1
@@ -129,10 +129,10 @@ fn lines_near(line: Line, lines: [Line], reach: F64) -> [Line] {
 }
 
 // Whether one is close enough above the other for them to be in one block.
-fn are_neighbors(a: Line, b: Line, widest_gap: F64) -> Bool {
+fn are_neighbors(a: Line, b: Line, block_reach: F64) -> Bool {
   is_stacked(a, b)
     and not a.rect.is_level_with(b.rect)
-    and a.rect.gap_down(b.rect) <= widest_gap * a.size
+    and a.rect.gap_down(b.rect) <= block_reach * a.size
 }
 
 // Whether `wide` runs across the columns, and `narrow` is the first or the last line of one.
@@ -141,14 +141,14 @@ fn ends_column(
   wide: Line,
   lines: [Line],
   gutters: [Gutter],
-  widest_gap: F64,
+  block_reach: F64,
 ) -> Bool {
   if not crosses_any(wide.rect, gutters) or crosses_any(narrow.rect, gutters) { return false }
 
   // A paragraph's short last line is narrow too, but it doesn't lead on to a pair of lines.
   step = if narrow.rect.top > wide.rect.top { 1 } else { -1 }
   var passed = narrow.rect, index = lines.partition_point(line => line.rect.top < narrow.rect.top)
-  while lines.get(index) is some(line) and line.rect.gap_down(passed) <= widest_gap * line.size {
+  while lines.get(index) is some(line) and line.rect.gap_down(passed) <= block_reach * line.size {
     if crosses_any(line.rect, gutters) { return false }
     if pair_ending(line, lines) is not none { return true }
 

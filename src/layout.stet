@@ -1,7 +1,7 @@
 // Works out a whole reading's layout from its words.
 part layout_tally
 
-import ./blocks { Block, extent, in_blocks, in_lines, in_stacks, in_words, is_numbered }
+import ./blocks { Block, extent, has_each_id_once, in_blocks, in_lines, in_stacks, in_words }
 import ./body_sizes
 import ./document {
   Detour, Document, Passage, Role, hold_each_word_once, in_detours, in_margin_text, in_passage,
@@ -27,7 +27,7 @@ data PageLayout { main: List<Block>, asides: List<Aside> }
 // The words may come in any order.
 pub fn analyze(words: [Word]) -> Document {
   require not words.is_empty()
-  proved require is_numbered(words, words.size)
+  proved require has_each_id_once(words, words.size)
 
   // No word is lost, and none is there twice.
   claim hold_each_word_once(words.size, result.main, result.detours)

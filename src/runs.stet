@@ -4,7 +4,7 @@ part of tables
 const least_lines = 3
 
 // The most white space between two lines, with a little over for rounding.
-const widest_gap = 1.501
+const widest_table_leading = 1.501
 
 // The levels from `start` up to `end`, which make a table in type of this size.
 data Run { start: Size, end: Size, size: F64, strips: List<Rect> }
@@ -87,7 +87,7 @@ fn seed_length(levels: [Level], size: F64) -> Size? {
 fn is_next(level: Level, neighbor: Level, size: F64) -> Bool {
   level.size is some(its_size)
     and is_same_size(its_size, size)
-    and level.rect.gap_down(neighbor.rect) <= widest_gap * size
+    and level.rect.gap_down(neighbor.rect) <= widest_table_leading * size
 }
 
 // A list, a footnote or a running head that's close to a table isn't part of it, and nor is half of

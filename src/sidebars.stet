@@ -9,7 +9,7 @@ import ./geometry { Rect, median }
 import ./measures { column_share, is_too_narrow_for_column }
 
 // The most white space between two blocks of one sidebar, in sizes of the body's type.
-const widest_gap = 2.5
+const sidebar_reach = 2.5
 
 // A block, and what it could be.
 data Candidate { block: Block, is_squeezed: Bool, is_inset: Bool, may_join: Bool }
@@ -49,7 +49,7 @@ pub fn take_from(edit page: List<Block>, usual_extent: Rect, body_size: F64) -> 
   stacks = clusters.gather(
     candidates,
     each => each.block.rect,
-    _ => widest_gap * body_size,
+    _ => sidebar_reach * body_size,
     (a, b) => a.may_join and b.may_join and a.block.rect.gap_across(b.block.rect) < 0.0,
   )
 
@@ -111,7 +111,7 @@ fn is_inset_in(rect: Rect, page: [Block], body_size: F64) -> Bool {
 
     is_close = block.rect.gap_across(rect) < 0.0
       and block.rect.top < rect.bottom
-      and block.rect.gap_down(rect) <= widest_gap * body_size
+      and block.rect.gap_down(rect) <= sidebar_reach * body_size
     if is_close and goes_on_beside(block.rect, rect, page) { columns.push(block.rect) }
   }
 
@@ -132,7 +132,7 @@ fn goes_on_beside(column: Rect, rect: Rect, page: [Block]) -> Bool {
 
 // That's all of the block, unless its lines wrap around `rect`.
 fn part_beside(block: Block, rect: Rect, body_size: F64) -> Rect? {
-  if block.rect.gap_down(rect) > widest_gap * body_size { return none }
+  if block.rect.gap_down(rect) > sidebar_reach * body_size { return none }
   if block.rect.gap_across(rect) >= 0.0 { return block.rect }
 
   level = block.lines.map(line => line.rect).filter(line => line.gap_down(rect) < 0.0)

@@ -2,7 +2,7 @@
 // This part puts the line back together, if it fills a column and isn't a row of a table.
 //
 // A *row* here is segments that are side by side, from left to right. `segments` are all of the
-// page's, from the top down, and `widest_gap` is the most that's between two lines of a block.
+// page's, from the top down, and `block_reach` is the most that's between two lines of a block.
 part of blocks
 
 // The widest space in a stretched line, with a little over for rounding.
@@ -26,16 +26,16 @@ const weak_support = 2
 const line_support = 3
 
 // Returns the segments with each stretched line made into one, from the top down.
-fn join_stretched(segments: [Line], tables: [Block], widest_gap: F64) -> (List<Line>, Outlines) {
+fn join_stretched(segments: [Line], tables: [Block], block_reach: F64) -> (List<Line>, Outlines) {
   claim every id: Size { in_lines(result.0, id) == in_lines(segments, id) }
 
   rows = cut_beside_tables(cut_rows(rows_of(segments, widest_stretch), segments), segments, tables)
   outlines = Outlines(rows)
-  var lines = rows.flat_map(row => lines_in(row, outlines, segments, widest_gap))
+  var lines = rows.flat_map(row => lines_in(row, outlines, segments, block_reach))
   prove every id: Size { in_lines(lines, id) == in_rows(rows, id) } by {
     sum_of_joined(
       rows,
-      row => lines_in(row, outlines, segments, widest_gap),
+      row => lines_in(row, outlines, segments, block_reach),
       line => in_words(line.words, id),
     )
   }
@@ -58,10 +58,10 @@ fn ends_within_indent(upper: Line, lower: Line, outlines: Outlines, lines: [Line
 
 // A row is usually one line. But it may have a bullet, or a gutter that was too short to find, so
 // this looks for the longest line in it.
-fn lines_in(row: [Line], outlines: Outlines, segments: [Line], widest_gap: F64) -> List<Line> {
+fn lines_in(row: [Line], outlines: Outlines, segments: [Line], block_reach: F64) -> List<Line> {
   claim every id: Size { in_lines(result, id) == in_lines(row, id) }
 
-  if row.size <= 1 or is_table_row(row, segments, widest_gap) { return copy row }
+  if row.size <= 1 or is_table_row(row, segments, block_reach) { return copy row }
 
   for count in reverse 2..=row.size {
     for start in 0..=row.size - count {
@@ -72,10 +72,10 @@ fn lines_in(row: [Line], outlines: Outlines, segments: [Line], widest_gap: F64) 
       }
 
       if looks_stretched(run, count == row.size, outlines, segments)
-          and not is_table_row(run, segments, widest_gap) {
-        return lines_in(row[..start], outlines, segments, widest_gap)
+          and not is_table_row(run, segments, block_reach) {
+        return lines_in(row[..start], outlines, segments, block_reach)
           + [Line(words_in(run), [extent_of(run)])]
-          + lines_in(row[start + count..], outlines, segments, widest_gap)
+          + lines_in(row[start + count..], outlines, segments, block_reach)
       }
     }
   }
@@ -240,7 +240,7 @@ fn gutter_support(row: [Line], index: Size, segments: [Line]) -> (Int, Int) {
 }
 
 // Whether rows nearby have their gaps in the same places, and not by chance.
-fn is_table_row(row: [Line], segments: [Line], widest_gap: F64) -> Bool {
+fn is_table_row(row: [Line], segments: [Line], block_reach: F64) -> Bool {
   size = row[0].size
   whole = extent_of(row)
   gaps = gaps_in(row)
@@ -265,7 +265,7 @@ fn is_table_row(row: [Line], segments: [Line], widest_gap: F64) -> Bool {
   has_twin = alike.any(other => gaps_match(other, gaps, (a, b) => shared_edges(a, b, size) == 2))
   area = around(alike.map(other => extent_of(other))).joined(whole)
   (has_twin or (row.size == 2 and alike.size + lined_up >= 2))
-    and is_set_apart(area, size, segments, widest_gap)
+    and is_set_apart(area, size, segments, block_reach)
 }
 
 // Whether `row` has a gap for each of `gaps`, and no others.
@@ -282,11 +282,11 @@ fn shared_edges(a: Rect, b: Rect, size: F64) -> Int {
   [a.left - b.left, a.right - b.right].count(offset => offset.abs() <= alignment * size)
 }
 
-fn is_set_apart(area: Rect, size: F64, segments: [Line], widest_gap: F64) -> Bool {
+fn is_set_apart(area: Rect, size: F64, segments: [Line], block_reach: F64) -> Bool {
   nearby = lines_starting_in(
     segments,
-    area.top - (widest_gap + 1.0) * size,
-    area.bottom + widest_gap * size,
+    area.top - (block_reach + 1.0) * size,
+    area.bottom + block_reach * size,
   )
   nearby.all(segment => segment.rect.gap_across(area) >= 0.0 or segment.rect.is_level_with(area))
 }

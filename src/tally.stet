@@ -33,8 +33,8 @@ pub spec fn in_cells(cells: [Cell], id: Size) -> Int {
   cells.sum(cell => in_words(cell.words, id))
 }
 
-// Whether they're the words from 0 up to `count`, each once.
-pub spec fn is_numbered(words: [Word], count: Int) -> Bool {
+// Whether their ids are those from 0 up to `count`, each once.
+pub spec fn has_each_id_once(words: [Word], count: Int) -> Bool {
   every id: Size { in_words(words, id) == Int(id < count) }
 }
 

@@ -1,7 +1,7 @@
 // The file that the disability office supplies: CSV, with a row for each word.
 import csv
 import unicode
-import ./blocks { is_numbered }
+import ./blocks { has_each_id_once }
 import ./geometry { Rect }
 
 // `id` counts the file's words from 0, and tells apart two that are otherwise the same.
@@ -29,7 +29,9 @@ NoWords is Shown {
 
 // A row with blank text isn't a word, and is left out.
 pub fn parse(contents: Str) -> List<Word> {
-  claim if succeeds { not result.is_empty() and is_numbered(result, result.size) }
+  claim if succeeds {
+    not result.is_empty() and has_each_id_once(result, result.size)
+  }
 
   var words = List<Word>()
   for row in csv.decode<Row>(contents, ',', csv.RecordOptions { trim_cells: true }) {
