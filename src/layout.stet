@@ -1,6 +1,5 @@
 // Works out a whole reading's layout from its words.
-part layout_tally
-
+import ./assembly { assemble }
 import ./blocks { Block, extent, has_each_id_once, in_blocks, in_lines, in_stacks, in_words }
 import ./body_sizes
 import ./document {
@@ -13,16 +12,15 @@ import ./hyphens
 import ./margins { BlockId, Page }
 import ./measures { is_smaller }
 import ./order
+import ./page_layout {
+  Aside, PageLayout, count_by_role, have_same_words, in_asides, in_layout, in_layouts, in_margins,
+  in_role,
+}
 import ./sidebars
+import ./skipping { in_chosen, skipped_in, split_page }
 import ./tables
 import ./titles
 import ./words { Word }
-
-// A detour before the main text has been numbered. `anchor_id` is the id of a word of the page's
-// main text, or none to offer it where the page begins. The rest of a footnote `continues` it.
-data Aside { role: Role, blocks: List<Block>, anchor_id: Size?, continues: Ending? = none }
-
-data PageLayout { main: List<Block>, asides: List<Aside> }
 
 // The words may come in any order.
 pub fn analyze(words: [Word]) -> Document {
@@ -80,12 +78,18 @@ pub fn analyze(words: [Word]) -> Document {
     var layout = lay_out_page(text, repeated, sheets[index], body_size, page_before)
     proof count_by_role(layout.asides)
     offer_repeated_notes(edit layout, body_size)
-    page_before = layout.ending(body_size)
+    page_before = ending_of(layout, body_size)
     layouts.push(layout)
   }
 
   join_rests(edit layouts)
   assemble(words.size, layouts, usual_extent(extents))
+}
+
+spec fn in_pages(pages: [Page], id: Size) -> Int {
+  claim result >= 0
+
+  pages.sum(page => in_blocks(page.blocks, id))
 }
 
 fn pages_of(words: [Word]) -> List<Page> {
@@ -107,41 +111,6 @@ fn pages_of(words: [Word]) -> List<Page> {
   }
 
   pages
-}
-
-// Returns the blocks that aren't skipped, and those that are.
-fn split_page(
-  take page: Page,
-  page_index: Size,
-  skipped: Set<BlockId>,
-) -> (List<Block>, List<Block>) {
-  claim every id: Size {
-    in_blocks(result.0, id) + in_blocks(result.1, id) == in_blocks((old page).blocks, id)
-  }
-
-  claim every id: Size {
-    in_blocks(result.1, id) == in_chosen_on((old page).blocks, page_index, skipped, id)
-  }
-
-  var text = List<Block>(), repeated = List<Block>()
-  spec all = page.blocks
-  for index, block in take page.blocks {
-    invariant every id: Size {
-      in_blocks(text, id) + in_blocks(repeated, id) == in_blocks(all[..index], id)
-    }
-
-    invariant every id: Size {
-      in_blocks(repeated, id) == in_chosen_on(all[..index], page_index, skipped, id)
-    }
-
-    if skipped.has(BlockId { page: page_index, block: index }) {
-      repeated.push(block)
-    } else {
-      text.push(block)
-    }
-  }
-
-  (text, repeated)
 }
 
 // Repeated margin text goes by the whole reading's size.
@@ -171,23 +140,6 @@ fn usual_extent(extents: [Rect]) -> Rect {
     right: median(extents.map(rect => rect.right)),
     bottom: median(extents.map(rect => rect.bottom)),
   }
-}
-
-// If all of the text is repeated, each page's longest block is taken to be its main text.
-fn skipped_in(pages: [Page], body_size: F64) -> Set<BlockId> {
-  spec found = margins.find_repeated(pages, body_size)
-  claim every id in result { found.has(id) }
-  claim if found.size < pages.sum(page => page.blocks.size) { identical(result, found) }
-
-  var repeated = margins.find_repeated(pages, body_size)
-  if repeated.size < pages.sum(page => page.blocks.size) { return repeated }
-
-  for index, page in pages {
-    longest = page.blocks.find_max_by(block => block.words().size) else panic("a page has words")
-    _ = repeated.swap_remove(BlockId { page: index, block: longest })
-  }
-
-  repeated
 }
 
 // A table's cells may have been put in any blocks, and these may have been taken for anything. So
@@ -273,9 +225,9 @@ fn comes_after(aside: Aside, note: Footnote) -> Bool {
   is_later or aside.role is not :footnote
 }
 
-fn PageLayout.ending(self, body_size: F64) -> Ending? {
-  notes = @asides.filter(aside => aside.role is :footnote).map(aside => aside.blocks)
-  footnotes.ending_of(@main, notes, body_size)
+fn ending_of(page: PageLayout, body_size: F64) -> Ending? {
+  notes = page.asides.filter(aside => aside.role is :footnote).map(aside => aside.blocks)
+  footnotes.ending_of(page.main, notes, body_size)
 }
 
 // Moves the rest of each footnote, in the next column or on the next page, to that footnote's end.
@@ -353,18 +305,6 @@ fn rows_of(main: [Block]) -> List<Block> {
   }
 
   main.flat_map(block => block.rows())
-}
-
-fn PageLayout.blocks_in(self, role: Role) -> List<Block> {
-  claim every id: Size { in_blocks(result, id) == in_role(@asides, role, id) } by {
-    blocks.sum_of_joined(
-      @asides.filter(aside => aside.role == role),
-      aside => aside.blocks,
-      block => in_lines(block.lines, id),
-    )
-  }
-
-  @asides.filter(aside => aside.role == role).flat_map(aside => aside.blocks)
 }
 
 fn blocks_outside(parts: [Block], taken: Set<Size>) -> List<Block> {
@@ -516,69 +456,12 @@ fn last_id(block: Block) -> Size {
   words[words.size - 1].id
 }
 
-fn assemble(word_count: Size, pages: [PageLayout], sheet: Rect) -> Document {
-  proved require every id: Size { in_layouts(pages, id) == Int(id < word_count) }
+// Whether none of the tables that have been found so far has the word.
+spec fn is_in_no_table(id: Size) -> Bool {
+  every tables.find(_, _, _, _) returned found { in_blocks(found, id) == 0 }
+}
 
-  claim hold_each_word_once(word_count, result.main, result.detours)
-
-  claim every id: Size { in_margin_text(result.detours, id) == in_margins(pages, id) }
-
-  claim every id: Size {
-    in_detours(result.detours, id) == pages.sum(page => in_asides(page.asides, id))
-  }
-
-  main = Passage(pages.flat_map(page => page.main))
-  prove every id: Size {
-    in_passage(main, id) == pages.sum(page => in_blocks(page.main, id))
-  } by {
-    blocks.sum_of_joined(pages, page => page.main, block => in_lines(block.lines, id))
-  }
-
-  joined_to = Map.of(main.breaks, each => (each.id, each.word))
-  var detours = List<Detour>(), page_start = 0
-  for index, page in pages {
-    invariant every id: Size {
-      in_detours(detours, id) == pages[..index].sum(done => in_asides(done.asides, id))
-    }
-
-    invariant every id: Size {
-      in_margin_text(detours, id) == in_margins(pages[..index], id)
-    }
-
-    var ids = page.main.flat_map(block => block.words().map(word => word.id))
-    ids.retain(id => not joined_to.has(id))
-    spec before = detours
-    for at, aside in page.asides {
-      invariant every id: Size {
-        in_detours(detours, id) == in_detours(before, id) + in_asides(page.asides[..at], id)
-      }
-
-      invariant every id: Size {
-        in_margin_text(detours, id)
-          == in_margin_text(before, id) + in_role(page.asides[..at], :margin, id)
-      }
-
-      anchor = if aside.anchor_id is some(id) {
-        joined_to.get(id)
-          else (page_start + (ids.find(id) else panic("an anchor is in its page's main text")))
-      } else if ids.is_empty() and page_start > 0 {
-        // The page has no main text, so this is offered at the end of the one before.
-        page_start - 1
-      } else {
-        page_start
-      }
-
-      passage = Passage(aside.blocks, joins_words: aside.role is not :margin)
-      detours.push(Detour { role: aside.role, passage, anchor })
-    }
-
-    page_start += ids.size
-  }
-
-  prove every id: Size {
-    in_layouts(pages, id)
-      == pages.sum(page => in_blocks(page.main, id)) + pages.sum(page => in_asides(page.asides, id))
-  }
-
-  Document(word_count, main, detours, sheet)
+// The same, for the footnotes that have been found in repeated text.
+spec fn is_in_no_repeated_note(id: Size) -> Bool {
+  every footnotes.take_repeated(_, _, _, _, _) returned found { in_notes(found, id) == 0 }
 }
