@@ -3,7 +3,8 @@
 //
 // This is the only place that works out a footer. The later steps read `Block.is_footer`:
 // - sections.stet reads it after the columns, if it's far below them.
-// - footnotes.stet looks for notes above it, and doesn't take it for the end of the text.
+// - footnotes.stet looks for notes above it.
+// - asides.stet offers a note that nothing refers to before it, unless it's in small type.
 // - rests.stet gives it no say in whether a note is finished. It also clears the flag on a block
 //   that turns out to be the rest of a footnote.
 // - hyphens.stet joins no word of its page to it.

@@ -1,4 +1,5 @@
 // Works out a whole reading's layout from its words.
+import ./asides { footnote_aside, margin_aside, sidebar_aside }
 import ./assembly { assemble }
 import ./blocks { Block, extent, has_each_id_once, in_blocks, in_lines, in_stacks, in_words }
 import ./body_sizes
@@ -16,6 +17,7 @@ import ./page_layout {
   Aside, PageLayout, count_by_role, have_same_words, in_asides, in_layout, in_layouts, in_margins,
   in_role,
 }
+import ./repeated_notes { is_in_no_repeated_note, offer_repeated_notes }
 import ./sidebars
 import ./skipping { in_chosen, skipped_in, split_page }
 import ./tables
@@ -182,49 +184,6 @@ fn lay_out_page(
   page
 }
 
-// Moves the footnotes that were skipped for being repeated, such as "1 Ibid.", in among the others.
-fn offer_repeated_notes(edit page: PageLayout, body_size: F64) {
-  claim identical(page.main, old page.main)
-  claim every id: Size { in_asides(page.asides, id) == in_asides(old page.asides, id) }
-  claim every id: Size {
-    in_role(page.asides, :margin, id) <= in_role(old page.asides, :margin, id)
-  }
-
-  claim every id: Size {
-    if is_in_no_repeated_note(id) {
-      in_role(page.asides, :margin, id) == in_role(old page.asides, :margin, id)
-    }
-  }
-
-  var repeated = page.blocks_in(:margin)
-  (in_sidebars, other_notes) = (page.blocks_in(:sidebar), page.blocks_in(:footnote))
-  notes = footnotes.take_repeated(edit repeated, page.main, in_sidebars, other_notes, body_size)
-  if notes.is_empty() { return }
-
-  var asides = page.asides.filter(aside => aside.role is not :margin)
-  for index, note in notes {
-    invariant every id: Size {
-      in_asides(asides, id) + in_role(page.asides, :margin, id)
-        == in_asides(page.asides, id) + in_notes(notes[..index], id)
-    }
-
-    invariant every id: Size { in_role(asides, :margin, id) == 0 }
-
-    next = asides.find_where(aside => comes_after(aside, note)) else asides.size
-    asides.insert(next, footnote_aside(note, page.main, body_size))
-  }
-
-  if not repeated.is_empty() { asides.push(margin_aside(repeated, body_size)) }
-  page.asides = asides
-}
-
-// Detours at one word are taken in order: the footnotes down each column, and then the rest.
-fn comes_after(aside: Aside, note: Footnote) -> Bool {
-  (other, own) = (aside.blocks[0].rect, note.blocks[0].rect)
-  is_later = if other.gap_across(own) < 0.0 { other.top > own.top } else { other.left > own.left }
-  is_later or aside.role is not :footnote
-}
-
 fn ending_of(page: PageLayout, body_size: F64) -> Ending? {
   notes = page.asides.filter(aside => aside.role is :footnote).map(aside => aside.blocks)
   footnotes.ending_of(page.main, notes, body_size)
@@ -364,26 +323,12 @@ fn arrange_page(
 
     invariant every id: Size { in_role(asides, :margin, id) == 0 }
 
-    anchor_id = sidebar_anchor(extent(sidebar), main)
-    asides.push(Aside { role: :sidebar, blocks: order.arrange(sidebar, body_size), anchor_id })
+    asides.push(sidebar_aside(sidebar, main, body_size))
   }
 
   if not repeated.is_empty() { asides.push(margin_aside(repeated, body_size)) }
 
   PageLayout { main, asides }
-}
-
-fn footnote_aside(note: Footnote, main: [Block], body_size: F64) -> Aside {
-  Aside {
-    role: :footnote,
-    blocks: note.blocks,
-    anchor_id: footnote_anchor(note, main, body_size),
-    continues: note.continues,
-  }
-}
-
-fn margin_aside(repeated: [Block], body_size: F64) -> Aside {
-  Aside { role: :margin, blocks: order.arrange(repeated, body_size), anchor_id: none }
 }
 
 fn take_sidebars(
@@ -430,38 +375,7 @@ fn arrange_main(take main: List<Block>, page: [Rect], body_size: F64) -> List<Bl
   ordered
 }
 
-// A note that no word refers to is offered at the end of its page, unless it's the rest of an
-// earlier one. A footer in the body's type doesn't move that end.
-fn footnote_anchor(note: Footnote, main: [Block], body_size: F64) -> Size? {
-  mark = try note.mark
-  footnotes.find_reference(mark, main) else last_id(
-    try main.last_where(block => not block.is_footer or block.is_smaller_than(body_size))
-  )
-}
-
-// A sidebar is offered at the end of the block that's beside its top, and so not in mid-paragraph.
-fn sidebar_anchor(sidebar: Rect, main: [Block]) -> Size? {
-  top_edge = Rect { ..sidebar, bottom: sidebar.top }
-  level = main.filter(block => block.rect.gap_down(sidebar) < 0.0)
-  choices = if level.is_empty() { main } else { level[..] }
-  last_id(
-    try choices.min_by(
-      block => max(block.rect.gap_down(top_edge), 0.0) + max(block.rect.gap_across(sidebar), 0.0)
-    )
-  )
-}
-
-fn last_id(block: Block) -> Size {
-  words = block.lines[block.lines.size - 1].words
-  words[words.size - 1].id
-}
-
 // Whether none of the tables that have been found so far has the word.
 spec fn is_in_no_table(id: Size) -> Bool {
   every tables.find(_, _, _, _) returned found { in_blocks(found, id) == 0 }
-}
-
-// The same, for the footnotes that have been found in repeated text.
-spec fn is_in_no_repeated_note(id: Size) -> Bool {
-  every footnotes.take_repeated(_, _, _, _, _) returned found { in_notes(found, id) == 0 }
 }
