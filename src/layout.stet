@@ -1,4 +1,6 @@
-// Works out a whole reading's layout from its words.
+// Works out a whole reading's layout from its words. `analyze` has the order of the steps, and
+// page_steps.stet has those within a page.
+import ./around_tables { is_in_no_table, lay_out_page }
 import ./asides { footnote_aside, margin_aside, sidebar_aside }
 import ./assembly { assemble }
 import ./blocks { Block, extent, has_each_id_once, in_blocks, in_lines, in_stacks, in_words }
@@ -144,46 +146,6 @@ fn usual_extent(extents: [Rect]) -> Rect {
   }
 }
 
-// A table's cells may have been put in any blocks, and these may have been taken for anything. So
-// if a page has tables, the rest of it is laid out again without their words.
-fn lay_out_page(
-  take text: List<Block>,
-  repeated: [Block],
-  sheet: Rect,
-  body_size: F64,
-  page_before: Ending?,
-) -> PageLayout {
-  proved require every id: Size { in_blocks(text, id) + in_blocks(repeated, id) <= 1 }
-
-  claim every id: Size {
-    in_layout(result, id) == in_blocks(old text, id) + in_blocks(repeated, id)
-  }
-
-  claim every id: Size {
-    in_role(result.asides, :margin, id) <= in_blocks(repeated, id)
-  }
-
-  claim every id: Size {
-    if is_in_no_table(id) {
-      in_role(result.asides, :margin, id) == in_blocks(repeated, id)
-    }
-  }
-
-  draft = arrange_page(text, repeated, sheet, body_size, page_before)
-  proof count_by_role(draft.asides)
-  sidebar_blocks = draft.blocks_in(:sidebar)
-  notes = draft.blocks_in(:footnote)
-  found = tables.find(draft.main, sidebar_blocks, notes + repeated, body_size)
-  if found.is_empty() { return draft }
-
-  taken = tables.ids_in(found)
-  rest = words_outside(draft.main + sidebar_blocks + notes, taken)
-  skipped = blocks_outside(repeated, taken)
-  var page = arrange_page(blocks_of(rest, found) + found, skipped, sheet, body_size, page_before)
-  page.main = rows_of(page.main)
-  page
-}
-
 fn ending_of(page: PageLayout, body_size: F64) -> Ending? {
   notes = page.asides.filter(aside => aside.role is :footnote).map(aside => aside.blocks)
   footnotes.ending_of(page.main, notes, body_size)
@@ -256,126 +218,4 @@ fn note_broken_before(pages: [PageLayout], page: Size, at: Size) -> (Size, Size)
 
 fn last_note_in(asides: [Aside]) -> Size? {
   asides.find_last_where(aside => aside.role is :footnote)
-}
-
-fn rows_of(main: [Block]) -> List<Block> {
-  claim every id: Size { in_blocks(result, id) == in_blocks(main, id) } by {
-    blocks.sum_of_joined(main, block => block.rows(), row => in_lines(row.lines, id))
-  }
-
-  main.flat_map(block => block.rows())
-}
-
-fn blocks_outside(parts: [Block], taken: Set<Size>) -> List<Block> {
-  claim every id: Size {
-    in_blocks(result, id) == if taken.has(id) { 0 } else { in_blocks(parts, id) }
-  }
-
-  var found = List<Block>()
-  for block in parts { found.append(blocks_of(words_outside([block], taken))) }
-
-  found
-}
-
-fn words_outside(parts: [Block], taken: Set<Size>) -> List<Word> {
-  claim every id: Size {
-    in_words(result, id) == if taken.has(id) { 0 } else { in_blocks(parts, id) }
-  }
-
-  parts.flat_map(block => block.words()).filter(word => not taken.has(word.id))
-}
-
-fn blocks_of(words: [Word], found_tables: [Block] = []) -> List<Block> {
-  claim every id: Size { in_blocks(result, id) == in_words(words, id) }
-
-  if words.is_empty() { [] } else { blocks.find(words, found_tables) }
-}
-
-fn arrange_page(
-  take text: List<Block>,
-  repeated: [Block],
-  sheet: Rect,
-  body_size: F64,
-  page_before: Ending?,
-) -> PageLayout {
-  claim every id: Size {
-    in_layout(result, id) == in_blocks(old text, id) + in_blocks(repeated, id)
-  }
-
-  claim every id: Size {
-    in_role(result.asides, :margin, id) == in_blocks(repeated, id)
-  }
-
-  footers.mark(edit text, body_size)
-  page = text.map(block => block.rect) + repeated.map(block => block.rect)
-  found_sidebars = take_sidebars(edit text, page, sheet, body_size)
-  var main = arrange_main(text, page, body_size)
-  notes = footnotes.take_from(edit main, body_size, page_before)
-
-  // This is done again, since a note that's wider than its column hides the gutter.
-  if not notes.is_empty() { main = arrange_main(main, page, body_size) }
-
-  var asides = notes.map(note => footnote_aside(note, main, body_size))
-  for index, sidebar in found_sidebars {
-    invariant every id: Size {
-      in_asides(asides, id) == in_notes(notes, id) + in_stacks(found_sidebars[..index], id)
-    }
-
-    invariant every id: Size { in_role(asides, :margin, id) == 0 }
-
-    asides.push(sidebar_aside(sidebar, main, body_size))
-  }
-
-  if not repeated.is_empty() { asides.push(margin_aside(repeated, body_size)) }
-
-  PageLayout { main, asides }
-}
-
-fn take_sidebars(
-  edit text: List<Block>,
-  page: [Rect],
-  sheet: Rect,
-  body_size: F64,
-) -> List<List<Block>> {
-  claim every id: Size {
-    in_blocks(text, id) + in_stacks(result, id) == in_blocks(old text, id)
-  }
-
-  title = titles.find(text, page, body_size)
-  stacks = sidebars.take_from(edit text, sheet, body_size)
-  spec all = stacks
-  var found = List<List<Block>>()
-  for index, stack in take stacks {
-    invariant every id: Size {
-      in_blocks(text, id) + in_stacks(found, id) + in_stacks(all[index..], id)
-        == in_blocks(old text, id)
-    }
-
-    // A narrow title above a gutter has as little room as a sidebar.
-    is_title = stack.all(block => title.has(block.rect))
-    if is_title { text.append(stack) } else { found.push(stack) }
-  }
-
-  found
-}
-
-fn arrange_main(take main: List<Block>, page: [Rect], body_size: F64) -> List<Block> {
-  claim every id: Size { in_blocks(result, id) == in_blocks(old main, id) }
-
-  parts = titles.cut_around(main, page, body_size)
-  ordered = parts.flat_map(each => order.arrange(each, body_size))
-  prove every id: Size { in_blocks(ordered, id) == in_stacks(parts, id) } by {
-    blocks.sum_of_joined(
-      parts,
-      each => order.arrange(each, body_size),
-      block => in_lines(block.lines, id),
-    )
-  }
-
-  ordered
-}
-
-// Whether none of the tables that have been found so far has the word.
-spec fn is_in_no_table(id: Size) -> Bool {
-  every tables.find(_, _, _, _) returned found { in_blocks(found, id) == 0 }
 }
