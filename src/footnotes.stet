@@ -70,7 +70,7 @@ fn split_off_notes(
     context = Context { before: text, after: page[index + 1..], top: block.rect.top }
     last_note = block.rect
     if rests.get(index) is some(ending) {
-      add_notes(edit notes, with_footer_flag_corrected(block), false, context, ending)
+      add_rest(edit notes, block, ending, context)
     } else if may_be_note(block, page, body_size) and (follows_note or has_mark(block, context)) {
       add_notes(edit notes, block, follows_note, context)
     } else {
@@ -179,13 +179,7 @@ fn is_under_body_text(block: Block, page: [Block], body_size: F64) -> Bool {
 }
 
 // Notes are often set with no space between them, so this starts one at each line that has a mark.
-fn add_notes(
-  edit notes: List<Footnote>,
-  block: Block,
-  follows_note: Bool,
-  text: Context,
-  continues: Ending? = none,
-) {
+fn add_notes(edit notes: List<Footnote>, block: Block, follows_note: Bool, text: Context) {
   claim every id: Size {
     in_notes(notes, id) == in_notes(old notes, id) + in_lines(block.lines, id)
   }
@@ -214,7 +208,7 @@ fn add_notes(
     }
 
     if index > 0 { add_to_last(edit notes, block.part(start, index)) }
-    notes.push(Footnote { mark, blocks: [], continues: if index == 0 { continues } else { none } })
+    notes.push(Footnote { mark, blocks: [], continues: none })
     start = index
   }
 

@@ -82,11 +82,11 @@ pub fn analyze(words: [Word]) -> Document {
     var layout = lay_out_page(text, repeated, sheets[index], body_size, page_before)
     proof count_by_role(layout.asides)
     offer_repeated_notes(edit layout, body_size)
-    page_before = ending_of(layout, body_size)
+    page_before = footnotes.ending_of(layout, body_size)
     layouts.push(layout)
   }
 
-  join_rests(edit layouts)
+  footnotes.join_rests(edit layouts)
   assemble(words.size, layouts, usual_extent(extents))
 }
 
@@ -144,78 +144,4 @@ fn usual_extent(extents: [Rect]) -> Rect {
     right: median(extents.map(rect => rect.right)),
     bottom: median(extents.map(rect => rect.bottom)),
   }
-}
-
-fn ending_of(page: PageLayout, body_size: F64) -> Ending? {
-  notes = page.asides.filter(aside => aside.role is :footnote).map(aside => aside.blocks)
-  footnotes.ending_of(page.main, notes, body_size)
-}
-
-// Moves the rest of each footnote, in the next column or on the next page, to that footnote's end.
-fn join_rests(edit pages: List<PageLayout>) {
-  claim have_same_words(pages, old pages)
-
-  // The last footnote that took a rest from a later page. That rest may run on in its turn.
-  var running: (Size, Size)? = none
-  for page in 0..pages.size {
-    invariant have_same_words(pages, old pages)
-
-    for at in reverse 0..pages[page].asides.size {
-      invariant have_same_words(pages, old pages)
-
-      (note_page, note) = note_continued_by(pages, page, at, running) else continue
-      if note_page < page { running = (note_page, note) }
-      rest = copy pages[page].asides[at].blocks
-      pages[note_page].asides[note].blocks.append(rest)
-      _ = pages[page].asides.remove(at)
-    }
-  }
-}
-
-// The page and the position of the footnote that this one is the rest of.
-fn note_continued_by(
-  pages: [PageLayout],
-  page: Size,
-  at: Size,
-  running: (Size, Size)?,
-) -> (Size, Size)? {
-  claim if result is some((note_page, note)) {
-    (note_page, note) != (page, at)
-      and pages[page].asides[at].role is :footnote
-      and pages[note_page].asides[note].role is :footnote
-  }
-
-  rest = pages[page].asides[at]
-  if rest.role is not :footnote { return none }
-
-  ending = rest.continues else return note_broken_before(pages, page, at)
-  for note_page in max(page - 1, 0)..=page {
-    for note, aside in pages[note_page].asides {
-      has_word = aside.blocks.any(block => block.first_word().id == ending.first_word)
-      if aside.role is :footnote and has_word and (note_page, note) != (page, at) {
-        return (note_page, note)
-      }
-    }
-  }
-
-  // It goes on from a rest that has been moved.
-  (note_page, note) = try running
-  if note_page < page and pages[note_page].asides[note].role is :footnote { running } else { none }
-}
-
-// A broken word shows which footnote it is, even if a column with none comes between them.
-fn note_broken_before(pages: [PageLayout], page: Size, at: Size) -> (Size, Size)? {
-  (note_page, note) = if last_note_in(pages[page].asides[..at]) is some(before) {
-    (page, before)
-  } else {
-    (page - 1, try last_note_in((try pages.get(page - 1)).asides))
-  }
-
-  end = pages[note_page].asides[note].blocks.last() else panic("a footnote has text")
-  is_broken = hyphens.is_broken_between(end, pages[page].asides[at].blocks[0])
-  if is_broken { (note_page, note) } else { none }
-}
-
-fn last_note_in(asides: [Aside]) -> Size? {
-  asides.find_last_where(aside => aside.role is :footnote)
 }
