@@ -155,6 +155,17 @@ pub spec fn in_detours(detours: [Detour], id: Size) -> Int {
   detours.sum(detour => in_passage(detour.passage, id))
 }
 
+// A word that's in the detours only once isn't in two of them.
+pub proof fn is_in_one_detour(detours: [Detour], index: Size, id: Size) {
+  require index < detours.size and in_passage(detours[index].passage, id) >= 1
+  require in_detours(detours, id) <= 1
+
+  claim every other, detour in detours { other == index or in_passage(detour.passage, id) == 0 }
+
+  sum_without(detours, index, detour => in_passage(detour.passage, id))
+  prove every detour in detours.without(index) { in_passage(detour.passage, id) == 0 }
+}
+
 pub spec fn in_margin_text(detours: [Detour], id: Size) -> Int {
   detours.sum(detour => if detour.role is :margin { in_passage(detour.passage, id) } else { 0 })
 }
@@ -175,6 +186,8 @@ pub type Document {
 }
   claim every detour in @detours { detour.anchor < @main.words.size }
   claim every detour in @detours { detour.role is :margin or @main.anchors.has(detour.anchor) }
+  // No word is there twice, so an id is enough to find one.
+  claim every id: Size { in_passage(@main, id) + in_detours(@detours, id) <= 1 }
 
 // `word_count` is how many words the file has.
 pub fn Document.new(

@@ -2,7 +2,7 @@
 import bytes { Bytes }
 import codec
 import sha256
-import ./document { Document, Passage }
+import ./document { Document, Passage, in_passage, is_in_one_detour }
 import ./keys { App }
 import ./lens { Place, Zoom }
 import ./reader { Bookmark, Reader, Visit }
@@ -34,9 +34,7 @@ fn saved_place(passage: Passage, place: Place) -> SavedPlace {
 
 // With no save, or one whose words aren't there, it opens as a new reading does.
 pub fn open(take document: Document, save: Save?) -> App {
-  if save is some(saved)
-      and (saved.bookmark_in(document) else saved.on_whole_words(document).moved_in(document))
-        is some(bookmark) {
+  if save is some(saved) and saved.bookmark_in(document) is some(bookmark) {
     var reader = Reader(document, saved.zoom)
     reader.go_to(bookmark)
     App { reader, wants_map: saved.wants_map }
@@ -59,34 +57,35 @@ pub fn reopen(left: App) -> App {
   open(left.reader.document.value, Save.of(left))
 }
 
+// The student gets their word wherever it now is. On a detour, they keep their way back if that's
+// still in the main text.
 fn Save.bookmark_in(self, document: Document) -> Bookmark? {
-  main_place = try @main.place_in(document.main)
-  on_detour = @detour else return Bookmark { main_place }
-  for index, detour in document.detours {
-    if on_detour.place_in(detour.passage) is some(place) {
-      return Bookmark { main_place, visit: Visit { detour: index, place } }
+  way_back = @main.locate(document)
+  on_detour = @detour else return way_back
+  here = try on_detour.locate(document)
+
+  // No version saved a detour that was its own way back.
+  if way_back == some(here) { return none }
+
+  if here.visit is not none and way_back is some(back) and back.visit is none {
+    Bookmark { ..here, main_place: back.main_place }
+  } else {
+    here
+  }
+}
+
+// In a detour, it has the way back that a find would give.
+fn SavedPlace.locate(self, document: Document) -> Bookmark? {
+  claim if @place_in(document.main) is some(main_place) { result == Bookmark { main_place } }
+  claim every index, detour in document.detours {
+    if @place_in(detour.passage) is some(place) {
+      result is some(found) and found.visit == Visit { detour: index, place }
     }
   }
 
-  none
-}
-
-fn SavedPlace.place_in(self, passage: Passage) -> Place? {
-  Place { word: try passage.words.find_where(word => word.id == @word_id), letter: @letter }
-}
-
-// An earlier version may have taken a footnote for main text, or main text for a detour. The
-// student still gets their word, with the way back that a find would give.
-fn Save.moved_in(self, document: Document) -> Bookmark? {
-  if @bookmark_in(document) is some(bookmark) { return bookmark }
-
-  // No version saved a detour that was its own way back.
-  if @detour == some(@main) { return none }
-
-  word = @detour else @main
-  if word.place_in(document.main) is some(main_place) { return Bookmark { main_place } }
   for index, detour in document.detours {
-    if word.place_in(detour.passage) is some(place) {
+    if @place_in(detour.passage) is some(place) {
+      proof is_in_one_detour(document.detours, index, @word_id)
       return Bookmark {
         main_place: Place { word: detour.anchor },
         visit: Visit { detour: index, place },
@@ -94,27 +93,24 @@ fn Save.moved_in(self, document: Document) -> Bookmark? {
     }
   }
 
-  none
+  Bookmark { main_place: try @place_in(document.main) }
 }
 
-// A save from before words were joined may be on a later piece of one.
-fn Save.on_whole_words(self, document: Document) -> Save {
-  Save {
-    ..self,
-    main: @main.on_whole_word(document),
-    detour: @detour.map(place => place.on_whole_word(document)),
+// A later piece of a joined word gives the start of that word.
+fn SavedPlace.place_in(self, passage: Passage) -> Place? {
+  claim if result is not none { in_passage(passage, @word_id) >= 1 }
+  claim every position, each in passage.words {
+    if each.id == @word_id and in_passage(passage, @word_id) <= 1 {
+      result == Place { word: position, letter: @letter }
+    }
   }
-}
 
-fn SavedPlace.on_whole_word(self, document: Document) -> SavedPlace {
-  @joined_in(document.main)
-    else document.detours.filter_map(detour => @joined_in(detour.passage)).first()
-    else self
-}
+  if passage.words.find_where(word => word.id == @word_id) is some(word) {
+    return Place { word, letter: @letter }
+  }
 
-fn SavedPlace.joined_in(self, passage: Passage) -> SavedPlace? {
   piece = try passage.breaks.first_where(each => each.id == @word_id)
-  saved_place(passage, Place { word: piece.word })
+  Place { word: piece.word }
 }
 
 // The file ends in a checksum, since a damaged save might otherwise be a place that was never left.

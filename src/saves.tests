@@ -41,10 +41,17 @@ test "a save is ignored if any bit has changed, if it's cut short, or if it's an
   }
 }
 
-test "a save whose words aren't in the main text and a detour is ignored" {
+test "a save whose detour is its own way back is ignored" {
   save = Save.of(after([:forward(:word), :take_detour(:note), :zoom_in]))
   in_note = save.detour else panic("it's on a detour")
   app = open(reading(), each(Save { ..save, main: in_note }, Save { ..save, detour: save.main }))
+  expect app.reader.word().text == "Rivers" and app.reader.chosen_zoom == 1
+}
+
+test "a save whose word isn't in the reading is ignored" {
+  save = Save.of(after([:forward(:word), :zoom_in]))
+  missing = SavedPlace { word_id: 1000, letter: 0 }
+  app = open(reading(), each(Save { ..save, main: missing }, Save { ..save, detour: missing }))
   expect app.reader.word().text == "Rivers" and app.reader.chosen_zoom == 1
 }
 
