@@ -9,7 +9,7 @@ fn summaries(pages: Pages) -> List<Text> { blocks_on(pages).map(block => summary
 
 test "words make lines, and lines make a block" {
   var pages = Pages {}
-  _ = pages.put(0.0, 0.0, 70.0, "one two three four five six")
+  _ = pages.put_wrapped(0.0, 0.0, 70.0, "one two three four five six")
   [block] = blocks_on(pages) else panic("there should be one block")
   expect block.lines.map(line => summary(line.words)) == ["one two three", "four five six"]
 }
@@ -24,8 +24,8 @@ test "a gutter as narrow as the type is high parts two columns" {
 test "half a line of extra space parts two paragraphs, at any line spacing" {
   var pages = Pages {}
   style = Type { line_spacing: each(1.0, 1.2, 1.7, 2.3) }
-  below = pages.put(0.0, 0.0, 100.0, "first ".repeat(12), style)
-  _ = pages.put(0.0, below + 5.0, 100.0, "second ".repeat(12), style)
+  below = pages.put_wrapped(0.0, 0.0, 100.0, "first ".repeat(12), style)
+  _ = pages.put_wrapped(0.0, below + 5.0, 100.0, "second ".repeat(12), style)
   expect summaries(pages) == ["first", "second"]
 }
 
@@ -49,7 +49,7 @@ test "a superscript stays in its line, and so does a word that's a little crooke
 test "a stretched line is put back together" {
   var pages = Pages {}
   text = "one two three four five six seven eight unquestionably nine ten eleven twelve"
-  _ = pages.put(0.0, 0.0, 110.0, text, Type { is_justified: true })
+  _ = pages.put_wrapped(0.0, 0.0, 110.0, text, Type { is_justified: true })
   expect summaries(pages) == [text]
 }
 

@@ -8,11 +8,11 @@ const long_note = "1 " + List.filled(5, "See the river atlas of Europe and its m
 
 test "numbered text under a heading is main text, though the next excerpt is in larger type" {
   var pages = Pages {}
-  pages.put_text("Meanders", top: 70.0, size: 14.0)
-  pages.put_text("1. {plain}")
-  pages.put_text(deltas, top: 148.0)
+  pages.put_fixed_lines("Meanders", top: 70.0, size: 14.0)
+  pages.put_fixed_lines("1. {plain}")
+  pages.put_fixed_lines(deltas, top: 148.0)
   pages.page = 2
-  pages.put_text("{lakes} / {glaciers}", size: 11.0)
+  pages.put_fixed_lines("{lakes} / {glaciers}", size: 11.0)
   reading = layout.analyze(pages.words)
   expect main_text(reading) == run_on(["Meanders 1.", plain, deltas, lakes, glaciers])
   expect reading.detours.is_empty()
@@ -25,10 +25,10 @@ test "a footnote is found, though the next excerpt is in larger or smaller type"
     (10.0, "{long_note}", 8.0, "{lakes} / {glaciers} / {deltas}", 10.0),
   )
   var pages = Pages {}
-  pages.put_text(rivers, size: size)
-  pages.put_text(note, top: 220.0, size: note_size)
+  pages.put_fixed_lines(rivers, size: size)
+  pages.put_fixed_lines(note, top: 220.0, size: note_size)
   pages.page = 2
-  pages.put_text(next, size: next_size)
+  pages.put_fixed_lines(next, size: next_size)
   reading = layout.analyze(pages.words)
   expect main_text(reading) == run_on([rivers, next])
   expect detours_of(reading) == ["footnote {run_on([note])} @bend.¹"]
@@ -39,7 +39,7 @@ fn among_pages_in(size: F64, add: fn(edit Pages)) -> List<Text> {
   var pages = Pages {}
   for page, text in ["{lakes}", "", "{glaciers}"] {
     pages.page = page + 1
-    if text == "" { add(edit pages) } else { pages.put_text(text, size: size) }
+    if text == "" { add(edit pages) } else { pages.put_fixed_lines(text, size: size) }
   }
 
   detours_of(layout.analyze(pages.words))
@@ -47,7 +47,7 @@ fn among_pages_in(size: F64, add: fn(edit Pages)) -> List<Text> {
 
 test "a page that's mostly footnotes keeps them, though no word refers to them" {
   found = among_pages_in(10.0, (edit pages) => {
-    pages.put_text(plain)
+    pages.put_fixed_lines(plain)
     pages.put_note(long_note)
   })
 
@@ -56,7 +56,7 @@ test "a page that's mostly footnotes keeps them, though no word refers to them" 
 
 test "so do pages that are mostly the rest of one, however little text they have" {
   var pages = Pages {}
-  pages.put_text(rivers)
+  pages.put_fixed_lines(rivers)
   pages.put_note("1 See the")
   rest = List.filled(5, "river atlas of Europe and the maps in the").join(" / ")
   for text in [
@@ -64,7 +64,7 @@ test "so do pages that are mostly the rest of one, however little text they have
     "is more than it can carry.",
   ] {
     pages.page += 1
-    pages.put_text(text)
+    pages.put_fixed_lines(text)
     pages.put_note("{rest} / {"x".repeat(pages.page)}")
   }
 
@@ -74,10 +74,10 @@ test "so do pages that are mostly the rest of one, however little text they have
 
 test "so does one whose only ordinary page has an opening in larger type" {
   var pages = Pages {}
-  pages.put_text(lakes, top: 40.0, size: 12.0)
-  pages.put_text("{glaciers} / {deltas} / {deltas}")
+  pages.put_fixed_lines(lakes, top: 40.0, size: 12.0)
+  pages.put_fixed_lines("{glaciers} / {deltas} / {deltas}")
   pages.page = 2
-  pages.put_text(rivers)
+  pages.put_fixed_lines(rivers)
   pages.put_note(long_note)
   expect detours_of(layout.analyze(pages.words)) == ["footnote {run_on([long_note])} @bend.¹"]
 }
@@ -98,8 +98,8 @@ test "numbered text stays main text below an opening, a heading or names in the 
     ("Ada Okafor¹ and Bo Lind²", "1"),
   )
   found = among_pages_in(12.0, (edit pages) => {
-    pages.put_text(opening, top: 40.0, size: 12.0)
-    pages.put_text("{number} {plain} / {deltas} / {deltas}")
+    pages.put_fixed_lines(opening, top: 40.0, size: 12.0)
+    pages.put_fixed_lines("{number} {plain} / {deltas} / {deltas}")
   })
 
   expect found.is_empty()
@@ -107,8 +107,8 @@ test "numbered text stays main text below an opening, a heading or names in the 
 
 test "so it does if the opening refers to a real footnote with that number" {
   found = among_pages_in(12.0, (edit pages) => {
-    pages.put_text(rivers, top: 40.0, size: 12.0)
-    pages.put_text("1. {plain} / {deltas} / {deltas}")
+    pages.put_fixed_lines(rivers, top: 40.0, size: 12.0)
+    pages.put_fixed_lines("1. {plain} / {deltas} / {deltas}")
     pages.put_note("1 See the atlas.", top: 240.0)
   })
 
@@ -117,8 +117,8 @@ test "so it does if the opening refers to a real footnote with that number" {
 
 test "so it does below a heading that's most of its page" {
   found = among_pages_in(10.0, (edit pages) => {
-    pages.put_text("Questions about rivers and deltas", top: 70.0, size: 14.0)
-    pages.put_text("{each("1.", "1")} Why?")
+    pages.put_fixed_lines("Questions about rivers and deltas", top: 70.0, size: 14.0)
+    pages.put_fixed_lines("{each("1.", "1")} Why?")
   })
 
   expect found.is_empty()

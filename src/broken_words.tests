@@ -5,7 +5,7 @@ import ./typesetter { Pages }
 
 fn page_with(text: Str) -> Pages {
   var pages = Pages {}
-  pages.put_lines(72.0, 100.0, text)
+  pages.put_scaled_lines(72.0, 100.0, text)
   pages
 }
 
@@ -38,7 +38,7 @@ test "a word is joined in a sidebar, but not between that and the main text" {
   var pages = Pages {}
   pages.fill(120.0, 0.0, 300.0, 6, "a")
   pages.put_line(120.0, 72.0, "the pro-")
-  pages.put_lines(0.0, 10.0, "see the at- / las of Eu-", 8.0)
+  pages.put_scaled_lines(0.0, 10.0, "see the at- / las of Eu-", 8.0)
   pages.fill(120.0, 100.0, 300.0, 2, "vided")
   reading = layout.analyze(pages.words)
   expect text_of(reading) == "a the provided | vided"
@@ -50,16 +50,16 @@ test "a table is left as it is" {
     "Each bank was sampled in the spring of / that year, and the grains were sorted by / "
       + "size into the three kinds shown below."
   )
-  pages.put_lines(72.0, 148.0, "clay / silt / sand")
-  pages.put_lines(150.0, 148.0, "un- / fine / coarse")
+  pages.put_scaled_lines(72.0, 148.0, "clay / silt / sand")
+  pages.put_scaled_lines(150.0, 148.0, "un- / fine / coarse")
   expect reading_of(pages).ends_with("below. | clay un- | silt fine | sand coarse")
 }
 
 test "so is an interview" {
   var pages = Pages {}
   pages.put_column(72.0, 432.0, 76.0, 2, "L")
-  pages.put_lines(72.0, 112.0, "Interviewer: / Anna:")
-  pages.put_lines(
+  pages.put_scaled_lines(72.0, 112.0, "Interviewer: / Anna:")
+  pages.put_scaled_lines(
     150.0,
     112.0,
     "Why? / The sand of the river is pro- / vided by each of its banks.",
@@ -73,8 +73,8 @@ fn pages_with(texts: [Str]) -> Pages {
   var pages = Pages {}
   for index, text in texts {
     pages.page = index + 1
-    pages.put_lines(72.0, 30.0, "River stud- / ies", 9.0)
-    pages.put_lines(72.0, 100.0, text)
+    pages.put_scaled_lines(72.0, 30.0, "River stud- / ies", 9.0)
+    pages.put_scaled_lines(72.0, 100.0, text)
   }
 
   pages
@@ -122,7 +122,7 @@ fn with_running_note(end: Str, rest: Str, is_over_page: Bool) -> List<Text> {
   if is_over_page { pages.page = 2 }
   pages.fill(left, 100.0, 200.0, 5, "b")
   pages.put_line(left, 160.0, "flood.²")
-  pages.put_lines(left, 220.0, "{rest} / 2 In spring.", 8.0)
+  pages.put_scaled_lines(left, 220.0, "{rest} / 2 In spring.", 8.0)
   detours_of(layout.analyze(pages.words))
 }
 

@@ -42,7 +42,11 @@ fn put_prose(
   choices = vocabulary.words().list()
   text = List.filled_by(width * (count + 1) / 8, _ => choices[rng.below(choices.size)]).join(" ")
   start = pages.words.size
-  _ = pages.put(F64(left), F64(top), F64(width), text, Type { is_justified, is_proportional: true })
+  _ = pages.put_wrapped(F64(left), F64(top), F64(width), text, Type {
+    is_justified,
+    is_proportional: true,
+  })
+
   pages.words.retain(word => word.id < start or word.rect.top < F64(top + 12 * count - 1))
 }
 

@@ -12,7 +12,7 @@ test "pages are read in the order of their numbers, whatever order the file has"
 
 test "a page that was scanned a little crooked is read in order" {
   var pages = Pages {}
-  _ = pages.put(0.0, 0.0, 450.0, "it is so ".repeat(62))
+  _ = pages.put_wrapped(0.0, 0.0, 450.0, "it is so ".repeat(62))
   pages.tilt(1.5)
   expect analyze(pages.words).main.words.map(word => word.id) == pages.words.map(word => word.id)
 }
@@ -353,7 +353,7 @@ test "a centered title is read after what's above it, and before all of the colu
     if opening is :heading { pages.put_line(left, top + 10.0, "Methods", 14.0) }
     if opening is :last_line { pages.put_line(left, top + 10.0, "ends here.") }
     start = top + if opening is :text { 10.0 } else { 32.0 }
-    _ = pages.put(left, start, 180.0, "text ".repeat(60), Type { is_justified: true })
+    _ = pages.put_wrapped(left, start, 180.0, "text ".repeat(60), Type { is_justified: true })
   }
 
   expect analyze(pages.words).main.words.map(word => word.id) == pages.words.map(word => word.id)

@@ -3,7 +3,7 @@ import ./blocks
 
 fn passage_of(text: Str) -> Passage {
   var pages = Pages {}
-  _ = pages.put(0.0, 0.0, 300.0, text)
+  _ = pages.put_wrapped(0.0, 0.0, 300.0, text)
   pages.put_line(0.0, 1000.0, "next")
   Passage(blocks.find(pages.words))
 }

@@ -9,9 +9,9 @@ test "each mark is just before its item, on a page with no other paragraph" {
   listed = each("1. 2. 3.", "(1) (2) (3)", "(i) (ii) (iii)", "I. II. III.", "— — —", "-- -- --")
   marks = listed.words().list()
   var pages = Pages {}
-  pages.put_text("Answer all three questions.", top: 76.0)
-  pages.put_text("{plain} / {deltas} / {lakes}", 108.0)
-  for index, mark in marks { pages.put_text(mark, top: 100.0 + 36.0 * F64(index)) }
+  pages.put_fixed_lines("Answer all three questions.", top: 76.0)
+  pages.put_fixed_lines("{plain} / {deltas} / {lakes}", 108.0)
+  for index, mark in marks { pages.put_fixed_lines(mark, top: 100.0 + 36.0 * F64(index)) }
 
   reading = layout.analyze(pages.words)
   expect main_text(reading)
@@ -22,13 +22,13 @@ test "each mark is just before its item, on a page with no other paragraph" {
 test "a word is joined in a list, below a paragraph" {
   marks = each("(1) (2) (3)", "(i) (ii) (iii)", "I. II. III.", "— — —").words().list()
   var pages = Pages {}
-  pages.put_text(plain)
-  pages.put_text(
+  pages.put_fixed_lines(plain)
+  pages.put_fixed_lines(
     "The sand that is pro- / vided by each bank. / The silt that is de- / posited by the flood. / The clay.",
     107.0,
     148.0,
   )
-  for index, mark in marks { pages.put_text(mark, top: 148.0 + 24.0 * F64(index)) }
+  for index, mark in marks { pages.put_fixed_lines(mark, top: 148.0 + 24.0 * F64(index)) }
 
   text = main_text(layout.analyze(pages.words))
   expect text.contains("is provided by") and text.contains("is deposited by")
@@ -36,10 +36,10 @@ test "a word is joined in a list, below a paragraph" {
 
 test "a narrow mark stays with its item, though only the wider ones are close to theirs" {
   var pages = Pages {}
-  pages.put_text(plain)
+  pages.put_fixed_lines(plain)
   for index, mark in ["I.", "II.", "III."] {
-    pages.put_text(mark, top: 148.0 + 24.0 * F64(index))
-    pages.put_text("Why?", 119.0, 148.0 + 24.0 * F64(index))
+    pages.put_fixed_lines(mark, top: 148.0 + 24.0 * F64(index))
+    pages.put_fixed_lines("Why?", 119.0, 148.0 + 24.0 * F64(index))
   }
 
   expect main_text(layout.analyze(pages.words)).ends_with("I. Why? II. Why? III. Why?")
@@ -107,14 +107,14 @@ fn Paper.blocks_with(self, marks: Marks) -> List<List<Size>> {
   if @has_column_before { pages.put_column(-260.0, -20.0, 100.0, 20, "L") }
   match @opening {
     :nothing => {}
-    :line => top = pages.put(0.0, top, 240.0, "Answer them all.") + 12.0
-    :paragraph => top = pages.put(0.0, top, 240.0, "it is so ".repeat(20), style) + 12.0
+    :line => top = pages.put_wrapped(0.0, top, 240.0, "Answer them all.") + 12.0
+    :paragraph => top = pages.put_wrapped(0.0, top, 240.0, "it is so ".repeat(20), style) + 12.0
   }
 
   for index, count in @items {
     pages.put_word(0.0, top, marks.text(index))
     text = List.filled_by(count, _ => choices[rng.below(choices.size)]).join(" ")
-    top = pages.put(F64(@hang), top, 240.0 - F64(@hang), text, style) + F64(@spacing)
+    top = pages.put_wrapped(F64(@hang), top, 240.0 - F64(@hang), text, style) + F64(@spacing)
   }
 
   // A short list by itself beside a column is a sidebar, so this shows that it's a column too.

@@ -92,7 +92,8 @@ test "generated columns are read as they were set" (
     var top = 30.0
     for paragraph in column {
       text = paragraph.map(letters => "x".repeat(letters)).join(" ")
-      top = 6.0 + pages.put(F64(index * (200 + gutter)), top, 200.0, text, Type { is_justified })
+      top = 6.0
+        + pages.put_wrapped(F64(index * (200 + gutter)), top, 200.0, text, Type { is_justified })
     }
   }
 
@@ -137,7 +138,7 @@ fn set_handout(
         List.filled_by(6 + rng.below(14), _ => choices[rng.below(choices.size)]).join(" ")
       }
 
-      top = 8.0 + pages.put(left, top, F64(width), text, style)
+      top = 8.0 + pages.put_wrapped(left, top, F64(width), text, style)
       last_top = pages.words[pages.words.size - 1].rect.top
       if index == 7 and last_top > pages.words[start].rect.top {
         while pages.words[pages.words.size - 1].rect.top == last_top { _ = pages.words.pop() }
@@ -162,7 +163,10 @@ test "justified columns are read as they were set, with a block for each paragra
   // Its lines are as wide as all the columns, as a line that's read across the gutters would be.
   if has_abstract {
     full_width = F64(count * (width + gutter) - gutter)
-    _ = pages.put(0.0, 68.0, full_width, "it is so ".repeat(40), Type { is_justified: true })
+    _ = pages.put_wrapped(0.0, 68.0, full_width, "it is so ".repeat(40), Type {
+      is_justified: true,
+    })
+
     pages.words.retain(word => word.rect.top <= 80.0)
     expected.push(pages.words.map(word => word.id))
   }

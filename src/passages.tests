@@ -20,10 +20,10 @@ pub const glaciers = "Glaciers carve a wider valley and / leave a wall of stones
 // Two pages, with a footnote that runs on from the first to the second.
 pub fn note_over_page() -> Pages {
   var pages = Pages {}
-  pages.put_text(rivers)
+  pages.put_fixed_lines(rivers)
   pages.put_note("1 See the river atlas")
   pages.page = 2
-  pages.put_text(deltas)
+  pages.put_fixed_lines(deltas)
   pages.put_note("of Europe.")
   pages
 }

@@ -219,7 +219,7 @@ fn Sheet.put_paragraph(
   text = List.filled_by(30 * (count + 1), _ => choices[rng.below(choices.size)]).join(" ")
   (start, bottom) = (pages.words.size, top + 12.0 * F64(count))
   style = Type { is_justified: @is_justified, is_proportional: true }
-  _ = pages.put(left, top, F64(@width), text, style)
+  _ = pages.put_wrapped(left, top, F64(@width), text, style)
   pages.words.retain(word => word.id < start or word.rect.top < bottom - 1.0)
   bottom + 6.0
 }

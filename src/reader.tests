@@ -7,10 +7,10 @@ const window = Window { columns: 48, rows: 10 }
 
 fn two_pages() -> Reader {
   var pages = Pages {}
-  _ = pages.put(0.0, 0.0, 100.0, "one two red hen ten men")
-  _ = pages.put(0.0, 50.0, 100.0, "sedimentationlessness and")
+  _ = pages.put_wrapped(0.0, 0.0, 100.0, "one two red hen ten men")
+  _ = pages.put_wrapped(0.0, 50.0, 100.0, "sedimentationlessness and")
   pages.page = 2
-  _ = pages.put(0.0, 0.0, 100.0, "the end")
+  _ = pages.put_wrapped(0.0, 0.0, 100.0, "the end")
   Reader(layout.analyze(pages.words))
 }
 
@@ -66,8 +66,13 @@ test "the magnification comes back when the window does" {
 fn with_detours() -> Reader {
   var pages = Pages {}
   pages.put_line(0.0, 0.0, "Rivers")
-  _ = pages.put(0.0, 60.0, 130.0, "one a¹ b² hen ten men red sand and mud run out far off to sea")
-  _ = pages.put(140.0, 60.0, 30.0, "side bar text", Type { size: 8.0 })
+  _ = pages.put_wrapped(
+    0.0,
+    60.0,
+    130.0,
+    "one a¹ b² hen ten men red sand and mud run out far off to sea",
+  )
+  _ = pages.put_wrapped(140.0, 60.0, 30.0, "side bar text", Type { size: 8.0 })
   pages.put_line(0.0, 200.0, "1 First note", 8.0)
   pages.put_line(0.0, 210.0, "2 Second", 8.0)
   pages.page = 2

@@ -8,7 +8,7 @@ import ./words { Word }
 
 fn rivers_with(note: Str) -> Pages {
   var pages = Pages {}
-  pages.put_text(rivers)
+  pages.put_fixed_lines(rivers)
   pages.put_note(note)
   pages
 }
@@ -17,7 +17,7 @@ test "the rest of a footnote doesn't come between the pieces of a word" {
   var pages = rivers_with("1 See the river at-")
   var notes: List<Text> = ["footnote 1 See the river atlas of Europe. @bend.¹"]
   pages.page = 2
-  pages.put_text(
+  pages.put_fixed_lines(
     "Deltas grow where the water is / slow and the load² is more than / it can carry, so it is all de-"
   )
   pages.put_note("las of Europe.")
@@ -27,7 +27,7 @@ test "the rest of a footnote doesn't come between the pieces of a word" {
   }
 
   pages.page = 3
-  pages.put_text("posited at the mouth of the / river in the spring.")
+  pages.put_fixed_lines("posited at the mouth of the / river in the spring.")
   reading = layout.analyze(pages.words)
   expect main_text(reading).contains("all deposited at the mouth") and detours_of(reading) == notes
 }
@@ -36,7 +36,7 @@ test "a rest on the next page or in the next column is read at the end of its fo
   var pages = rivers_with("1 See the river atlas")
   (page, left) = each((2, 72.0), (1, 320.0))
   pages.page = page
-  pages.put_text(deltas, left)
+  pages.put_fixed_lines(deltas, left)
   pages.put_note("of Europe.", left)
   reading = layout.analyze(pages.words)
   expect main_text(reading) == run_on([rivers, deltas])
@@ -45,7 +45,7 @@ test "a rest on the next page or in the next column is read at the end of its fo
 
 test "so is one that has another footnote right below it" {
   var pages = rivers_with("1 See the river atlas")
-  pages.put_text("{deltas}²", 320.0)
+  pages.put_fixed_lines("{deltas}²", 320.0)
   pages.put_note("of Europe. / 2 See the map.", 320.0)
   reading = layout.analyze(pages.words)
   expect main_text(reading) == run_on([rivers, "{deltas}²"])
@@ -74,9 +74,9 @@ test "a rest is found whatever unit the file uses" {
 test "a rest is found past a footer, and before an excerpt in larger type" {
   var pages = note_over_page()
   pages.page = 1
-  pages.put_text("vii", top: 700.0)
+  pages.put_fixed_lines("vii", top: 700.0)
   pages.page = 3
-  pages.put_text("{lakes} / {glaciers}", size: 11.0)
+  pages.put_fixed_lines("{lakes} / {glaciers}", size: 11.0)
   reading = layout.analyze(pages.words)
   expect main_text(reading) == run_on([rivers, "vii", deltas, lakes, glaciers])
   expect detours_of(reading) == ["footnote 1 See the river atlas of Europe. @bend.¹"]
@@ -89,7 +89,7 @@ test "small type is main text if it follows a full stop, or begins with a capita
   )
   var pages = rivers_with(note)
   pages.page = 2
-  pages.put_text(deltas)
+  pages.put_fixed_lines(deltas)
   pages.put_note(small)
   reading = layout.analyze(pages.words)
   expect main_text(reading) == run_on([rivers, deltas, small])
@@ -98,7 +98,7 @@ test "small type is main text if it follows a full stop, or begins with a capita
 
 test "a rest may have a number at the start of a line, and a note below it that nothing refers to" {
   var pages = rivers_with("1 See the river atlas")
-  pages.put_text(deltas, 320.0)
+  pages.put_fixed_lines(deltas, 320.0)
   pages.put_note("of Europe, in / 12 volumes. / 2 See the map.", 320.0)
   expect detours_of(layout.analyze(pages.words)) == [
     "footnote 1 See the river atlas of Europe, in 12 volumes. @bend.¹",
@@ -108,7 +108,7 @@ test "a rest may have a number at the start of a line, and a note below it that 
 
 test "a word is joined though the rest is as far down as a footer, but not to a page's number" {
   var pages = rivers_with("1 See the river at-")
-  pages.put_text(deltas, 320.0)
+  pages.put_fixed_lines(deltas, 320.0)
   (text, end) = each(("las of Europe.", "atlas of Europe."), ("vii", "at- vii"))
   pages.put_note(text, 320.0, 700.0)
   expect detours_of(layout.analyze(pages.words)) == ["footnote 1 See the river {end} @bend.¹"]
@@ -117,9 +117,9 @@ test "a word is joined though the rest is as far down as a footer, but not to a 
 test "a footer has no say in whether a footnote is finished" {
   (note, is_rest) = each(("1 See the river atlas", true), ("1 See the atlas.", false))
   var pages = rivers_with(note)
-  pages.put_text(each("Page 7", "All rights reserved."), top: 700.0, size: each(8.0, 10.0))
+  pages.put_fixed_lines(each("Page 7", "All rights reserved."), top: 700.0, size: each(8.0, 10.0))
   pages.page = 2
-  pages.put_text(deltas)
+  pages.put_fixed_lines(deltas)
   pages.put_note("of Europe.")
   expect detours_of(layout.analyze(pages.words))[0].contains("of Europe.") == is_rest
 }
@@ -130,7 +130,7 @@ test "notes may be in two columns below text that's in one" {
   pages.put_note("1 See the river atlas")
   pages.put_note("of Europe, and / its maps of", 280.0)
   pages.page = 2
-  pages.put_text(deltas)
+  pages.put_fixed_lines(deltas)
   pages.put_note("the deltas.")
   expect detours_of(layout.analyze(pages.words))
     == ["footnote 1 See the river atlas of Europe, and its maps of the deltas. @Li"]
@@ -183,14 +183,14 @@ data Reading {
 fn Reading.add_column(edit self, foot: Foot, left: F64, name: Str) {
   marks = List.filled_by(foot.notes, index => @notes.size + index + 1)
   references = marks.map(mark => "so[{mark}]").join(" ")
-  @main.append(@put("{deltas} / {name} {references}", left, 100.0, 10.0))
+  @main.append(@add_lines("{deltas} / {name} {references}", left, 100.0, 10.0))
 
   var texts = marks.map(mark => "{mark} See the"), top = 160.0 + F64(foot.drop)
   if foot.unmarked is some(opening) { texts.insert(0, opening.text) }
   var ends_in_note = false
   for index, text in texts {
     end = if index == texts.size - 1 { foot.closing.text } else { "map." }
-    words = @put("{text} {name} {end}", left, top, if foot.is_tiny { 7.0 } else { 8.0 })
+    words = @add_lines("{text} {name} {end}", left, top, if foot.is_tiny { 7.0 } else { 8.0 })
     top = words[words.size - 1].rect.top + if foot.is_spaced { 30.0 } else { 10.0 }
     ends_in_note = true
     if index > 0 or foot.unmarked is none {
@@ -209,9 +209,9 @@ fn Reading.add_column(edit self, foot: Foot, left: F64, name: Str) {
   @last = if ends_in_note { foot } else { none }
 }
 
-fn Reading.put(edit self, text: Str, left: F64, top: F64, size: F64) -> List<Word> {
+fn Reading.add_lines(edit self, text: Str, left: F64, top: F64, size: F64) -> List<Word> {
   start = @pages.words.size
-  @pages.put_lines(left, top, text, size)
+  @pages.put_scaled_lines(left, top, text, size)
   copy @pages.words[start..]
 }
 
@@ -245,7 +245,7 @@ test "a footnote may run on for thousands of pages" {
   var pages = rivers_with("1 See the")
   for page in 2..=2000 {
     pages.page = page
-    pages.put_text("Deltas grow by {7 * page} / feet in a year.")
+    pages.put_fixed_lines("Deltas grow by {7 * page} / feet in a year.")
     pages.put_note("map {7 * page}")
   }
 

@@ -33,8 +33,8 @@ pub fn file() -> Text {
   var pages = Pages {}
   for (page, text) in texts {
     pages.page = page
-    pages.put_text("River Studies", top: 50.0, size: 9.0)
-    pages.put_text(text.replace("\n", " / "))
+    pages.put_fixed_lines("River Studies", top: 50.0, size: 9.0)
+    pages.put_fixed_lines(text.replace("\n", " / "))
   }
 
   pages.page = 11

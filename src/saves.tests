@@ -61,8 +61,12 @@ test "any save can be opened and shown" (save: Save) {
 
 test "a save that was made on any piece of a word reopens on the joined word" {
   var pages = Pages {}
-  pages.put_lines(72.0, 100.0, "The sand¹ of the bank is pro- / vid- / ed by the river in flood.")
-  pages.put_lines(72.0, 220.0, "1 See the at- / las of Europe.", 8.0)
+  pages.put_scaled_lines(
+    72.0,
+    100.0,
+    "The sand¹ of the bank is pro- / vid- / ed by the river in flood.",
+  )
+  pages.put_scaled_lines(72.0, 220.0, "1 See the at- / las of Europe.", 8.0)
   (main, main_letter) = each(("pro-", 2), ("vid-", 0), ("ed", 0))
   (note, note_letter) = each(("at-", 2), ("las", 0))
   (main_place, note_place) = (place_of(main, pages), place_of(note, pages))
@@ -80,7 +84,7 @@ test "a save that was made on any piece of a word reopens on the joined word" {
 // An earlier version took the footnote for main text, or the main text for a detour.
 test "a save reopens on its word, though that has moved into a detour or out of one" {
   var pages = Pages {}
-  pages.put_text(passages.rivers)
+  pages.put_fixed_lines(passages.rivers)
   pages.put_note("1 See the atlas.")
   (main, detour, word, way_back) = each<(Str, Str?, Str, Str)>(
     ("atlas.", none, "atlas.", "bend.¹"),

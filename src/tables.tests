@@ -412,7 +412,7 @@ fn Handout.phrase(edit self, words: Int) -> Text {
 // Adds text to the last block, and returns where its last line ends, from the top of the page.
 fn Handout.add(edit self, left: F64, top: F64, width: F64, text: Str, style: Type) -> F64 {
   start = @pages.words.size
-  _ = @pages.put(left, top, width, text, style)
+  _ = @pages.put_wrapped(left, top, width, text, style)
   @blocks[@blocks.size - 1].extend(@pages.words[start..].map(word => word.id))
   @pages.words[@pages.words.size - 1].rect.bottom
 }

@@ -17,11 +17,11 @@ const letter_widths = [
   50, 44,
 ]
 
-// `put` adds to page `page`.
+// Text is added to page `page`.
 pub data Pages { words: List<Word> = [], page: Size = 1 }
 
 // Wraps `text` to `width`, and returns the top of the line that would come next.
-pub fn Pages.put(
+pub fn Pages.put_wrapped(
   edit self,
   left: F64,
   top: F64,
@@ -54,11 +54,12 @@ pub fn Pages.put(
 }
 
 pub fn Pages.put_line(edit self, left: F64, top: F64, text: Str, size: F64 = 10.0) {
-  _ = @put(left, top, 10_000.0, text, Type { size })
+  _ = @put_wrapped(left, top, 10_000.0, text, Type { size })
 }
 
-// Adds lines that are parted by " / ", one under another.
-pub fn Pages.put_lines(edit self, left: F64, top: F64, text: Str, size: F64 = 10.0) {
+// Adds lines that are parted by " / ", one under another. Their letters, spaces and leading grow
+// with the size of the type.
+pub fn Pages.put_scaled_lines(edit self, left: F64, top: F64, text: Str, size: F64 = 10.0) {
   for row, line in text.split_text(" / ").list() {
     @put_line(left, top + (size + 2.0) * F64(row), line, size)
   }
@@ -66,14 +67,20 @@ pub fn Pages.put_lines(edit self, left: F64, top: F64, text: Str, size: F64 = 10
 
 // The same, but in any size of type each character is 5 wide, each space is 3, and lines are 12
 // apart.
-pub fn Pages.put_text(edit self, text: Str, left: F64 = 72.0, top: F64 = 100.0, size: F64 = 10.0) {
+pub fn Pages.put_fixed_lines(
+  edit self,
+  text: Str,
+  left: F64 = 72.0,
+  top: F64 = 100.0,
+  size: F64 = 10.0,
+) {
   start = @words.size
-  @put_lines(left, top, text)
+  @put_scaled_lines(left, top, text)
   for edit word in @words[start..] { word.rect.bottom = word.rect.top + size }
 }
 
 pub fn Pages.put_note(edit self, text: Str, left: F64 = 72.0, top: F64 = 220.0) {
-  @put_text(text, left, top, 8.0)
+  @put_fixed_lines(text, left, top, 8.0)
 }
 
 // Adds `rows` full lines, whose words are all `name`.
@@ -87,7 +94,7 @@ pub fn Pages.fill(
   size: F64 = 10.0,
 ) {
   per_line = wrap("{name} ".repeat(200), width, Type { size })[0].size
-  _ = @put(left, top, width, "{name} ".repeat(per_line * rows), Type { size })
+  _ = @put_wrapped(left, top, width, "{name} ".repeat(per_line * rows), Type { size })
 }
 
 pub fn Pages.put_word(edit self, left: F64, top: F64, text: Str, size: F64 = 10.0) {

@@ -32,7 +32,7 @@ fn Desk.status_after(edit self, keys: Str) -> Text {
 
 fn page_with(text: Str) -> Pages {
   var pages = Pages {}
-  _ = pages.put(0.0, 0.0, 200.0, text)
+  _ = pages.put_wrapped(0.0, 0.0, 200.0, text)
   pages
 }
 
@@ -132,7 +132,9 @@ fn three_pages() -> Pages {
   ] {
     pages.page = index + 1
     pages.put_line(0.0, 0.0, "Rivers")
-    for row, text in paragraphs { _ = pages.put(0.0, 60.0 + 50.0 * F64(row), 70.0, text) }
+    for row, text in paragraphs {
+      _ = pages.put_wrapped(0.0, 60.0 + 50.0 * F64(row), 70.0, text)
+    }
   }
 
   pages.page = 2
@@ -262,7 +264,7 @@ test "Space puts each letter on the terminal once, with the student's word in re
     text = lengths
       .map(length => "Wigméx@Q1y%z&k".char_list().last_items(length).map(char => "{char}").join(""))
       .join(" ")
-    _ = pages.put(0.0, 100.0 * F64(index), 200.0, text)
+    _ = pages.put_wrapped(0.0, 100.0 * F64(index), 200.0, text)
   }
 
   var desk = desk_with(pages, columns, rows), zoom = 1
@@ -478,7 +480,7 @@ test "the match's number is shown after a word that's wider than the window" {
 
 fn broken_desk(text: Str, columns: Int = 80, rows: Int = 24) -> Desk {
   var pages = Pages {}
-  pages.put_lines(72.0, 100.0, text)
+  pages.put_scaled_lines(72.0, 100.0, text)
   desk_with(pages, columns, rows)
 }
 

@@ -121,7 +121,7 @@ fn Setter.add_column(edit self, column: Int) {
     has_note = references.size < 3 and @rng.below(5) == 0
     mark = if has_note { " it[{@last_note + references.size + 1}]" } else { "" }
     start = @pages.words.size
-    bottom = @pages.put(left, top, F64(@design.width), "{text.trim()}{mark}", Type {
+    bottom = @pages.put_wrapped(left, top, F64(@design.width), "{text.trim()}{mark}", Type {
       is_justified: @design.is_justified,
       is_proportional: true,
       indent: if @design.is_indented { 15.0 } else { 0.0 },
@@ -143,7 +143,7 @@ fn Setter.add_footnote(edit self, left: F64, top: F64, anchor: Size) -> F64 {
   start = @pages.words.size
   style = Type { size: 8.0, is_proportional: true }
   text = "{@last_note} {@phrase(1 + @rng.below(16))}"
-  bottom = @pages.put(left, top, F64(@design.width), text, style)
+  bottom = @pages.put_wrapped(left, top, F64(@design.width), text, style)
   @offers.push(Offer { role: :footnote, anchor, ids: @ids_from(start) })
   bottom
 }
@@ -158,7 +158,7 @@ fn Setter.add_sidebar(edit self, column: Int, top: F64, anchor: Size) {
 
   start = @pages.words.size
   style = Type { size: 8.0, is_proportional: true }
-  _ = @pages.put(left, top, sidebar_width, @phrase(8 + @rng.below(12)), style)
+  _ = @pages.put_wrapped(left, top, sidebar_width, @phrase(8 + @rng.below(12)), style)
   @offers.push(Offer { role: :sidebar, anchor, ids: @ids_from(start) })
 }
 
