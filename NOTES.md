@@ -1,7 +1,7 @@
 # Notes
 
 ## Open questions about the spec
-None.
+Should a list always have the same blocks, whichever marks it has? Today, if its items have extra space between them and a wide mark such as "(iii)" is within a space of its item, they may be a block each where "1." makes them one. The words are in order either way.
 
 ## Rules that must always hold
 1. Every word of my reading is in exactly one block. None is lost, and none is there twice. A joined word is in the block of its first piece.

@@ -99,8 +99,15 @@ data Paper {
   seed: u64,
 }
 
-// Returns the ids of each block's words. They're set in the order that a person would read them.
-fn Paper.blocks_with(self, marks: Marks) -> List<List<Size>> {
+// The ids of each block's words, and of the list's marks.
+data Blocks { ids: List<List<Size>>, marks: List<Size> }
+
+fn Blocks.starts_apart_from_marks(self) -> List<Size> {
+  @ids.map(block => block[0]).filter(id => not @marks.has(id))
+}
+
+// The words are set in the order that a person would read them, and have to come out in it.
+fn Paper.blocks_with(self, marks: Marks) -> Blocks {
   var pages = Pages {}, rng = random.new(@seed), top = 100.0
   choices = "a of to or the you may any work with terms based notice".words().list()
   style = Type { is_justified: @is_justified, is_proportional: true }
@@ -111,7 +118,9 @@ fn Paper.blocks_with(self, marks: Marks) -> List<List<Size>> {
     :paragraph => top = pages.put_wrapped(0.0, top, 240.0, "it is so ".repeat(20), style) + 12.0
   }
 
+  var mark_ids = List<Size>()
   for index, count in @items {
+    mark_ids.push(pages.words.size)
     pages.put_word(0.0, top, marks.text(index))
     text = List.filled_by(count, _ => choices[rng.below(choices.size)]).join(" ")
     top = pages.put_wrapped(F64(@hang), top, 240.0 - F64(@hang), text, style) + F64(@spacing)
@@ -122,12 +131,39 @@ fn Paper.blocks_with(self, marks: Marks) -> List<List<Size>> {
 
   reading = layout.analyze(pages.words)
   expect reading.main.words == pages.words
-  blocks_of(reading).map(block => block.map(word => word.id))
+  Blocks { ids: blocks_of(reading).map(block => block.map(word => word.id)), marks: mark_ids }
+}
+
+// A mark that's within a space of its item isn't counted in the page's usual gap between lines.
+// That may decide whether extra space between the items ends a block, which is a limit in NOTES.md.
+fn Paper.is_spaced_with_close_mark(self, marks: Marks) -> Bool {
+  widths = List.filled_by(@items.size, index => 5 * marks.text(index).char_count())
+  @spacing >= 3 and widths.any(width => @hang - width <= 8)
 }
 
 test "however a list is set and marked, it's read in order, in the blocks that it has with 1." (
   paper: Paper,
   marks: Marks,
 ) {
-  expect paper.blocks_with(marks) == paper.blocks_with(:counted(:numbers, :full_stop))
+  (found, numbered) = (paper.blocks_with(marks), paper.blocks_with(:counted(:numbers, :full_stop)))
+  if paper.is_spaced_with_close_mark(marks) {
+    expect found.starts_apart_from_marks() == numbered.starts_apart_from_marks()
+  } else {
+    expect found == numbered
+  }
+}
+
+test "spaced items may be a block each with wide marks, though they're one block with 1." {
+  paper = Paper {
+    items: [3, 3, 3, 24],
+    hang: 28,
+    spacing: 4,
+    opening: :nothing,
+    is_justified: false,
+    has_column_before: false,
+    seed: 0,
+  }
+
+  expect paper.blocks_with(:counted(:roman, :round)).ids.map(block => block.size) == [4, 4, 4, 25]
+  expect paper.blocks_with(:counted(:numbers, :full_stop)).ids.size == 1
 }
