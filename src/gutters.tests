@@ -2,12 +2,9 @@
 // tests keep them that narrow.
 import random
 import ./layout
+import ./prose { Prose }
 import ./readings { detours_of, reading_of, text_of }
 import ./typesetter { Pages, Type }
-
-// None is wider than five times the type's size, so in these columns no space is over three.
-const vocabulary = "a of to or the you may any work with terms based notice license version "
-  + "modified software copyright statement derivative collective authorizes distribution"
 
 type Width = Int where 160 <= it <= 220
 type Gutter = Int where 9 <= it <= 30
@@ -29,31 +26,11 @@ fn Sheet.expect_read_down(self, lines: (Int, Int), add: fn(edit Pages, Int, Int)
   expect layout.analyze(pages.words.reversed()).main.words == pages.words
 }
 
-// Adds `count` full lines, from `top` down.
-fn put_prose(
-  edit pages: Pages,
-  edit rng: random.Rng,
-  left: Int,
-  top: Int,
-  width: Int,
-  count: Int,
-  is_justified: Bool,
-) {
-  choices = vocabulary.words().list()
-  text = List.filled_by(width * (count + 1) / 8, _ => choices[rng.below(choices.size)]).join(" ")
-  start = pages.words.size
-  _ = pages.put_wrapped(F64(left), F64(top), F64(width), text, Type {
-    is_justified,
-    is_proportional: true,
-  })
-
-  pages.words.retain(word => word.id < start or word.rect.top < F64(top + 12 * count - 1))
-}
-
 fn Sheet.expect_prose_read_down(self, lines: (Int, Int), is_justified: Bool, seed: u64) {
   var rng = random.new(seed)
+  text = Prose { vocabulary: prose.long_words, width: @width, is_justified }
   @expect_read_down(lines, (edit pages, left, count) => {
-    put_prose(edit pages, edit rng, left, 100, @width, count, is_justified)
+    text.fill(edit pages, edit rng, F64(left), 100.0, count)
   })
 }
 
@@ -234,8 +211,9 @@ test "columns are read down, whichever lines stick out into their gutter, and ho
   seed: u64,
 ) {
   var rng = random.new(seed)
+  text = Prose { vocabulary: prose.long_words, width: sheet.width, is_justified }
   sheet.expect_read_down(lines, (edit pages, left, count) => {
-    put_prose(edit pages, edit rng, left, 100, sheet.width, count, is_justified)
+    text.fill(edit pages, edit rng, F64(left), 100.0, count)
     if left > 0 { return }
 
     for overrun in overruns {
@@ -274,8 +252,9 @@ test "columns are read down, however close the text across them is, above or bel
     top += 12
   }
 
-  put_prose(edit pages, edit rng, 0, top, width, lines.0, is_justified)
-  put_prose(edit pages, edit rng, width + gutter, top, width, lines.1, is_justified)
+  text = Prose { vocabulary: prose.long_words, width, is_justified }
+  text.fill(edit pages, edit rng, 0.0, F64(top), lines.0)
+  text.fill(edit pages, edit rng, F64(width + gutter), F64(top), lines.1)
   pages.put_column(0.0, whole, F64(top + 12 * max(lines.0, lines.1)), across.1, "V")
   expect layout.analyze(pages.words.reversed()).main.words == pages.words
 }

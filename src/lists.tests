@@ -2,6 +2,7 @@
 import random
 import ./layout
 import ./passages { deltas, lakes, main_text, plain, run_on }
+import ./prose
 import ./readings { blocks_of }
 import ./typesetter { Pages, Type }
 
@@ -109,7 +110,6 @@ fn Blocks.starts_apart_from_marks(self) -> List<Size> {
 // The words are set in the order that a person would read them, and have to come out in it.
 fn Paper.blocks_with(self, marks: Marks) -> Blocks {
   var pages = Pages {}, rng = random.new(@seed), top = 100.0
-  choices = "a of to or the you may any work with terms based notice".words().list()
   style = Type { is_justified: @is_justified, is_proportional: true }
   if @has_column_before { pages.put_column(-260.0, -20.0, 100.0, 20, "L") }
   match @opening {
@@ -122,7 +122,7 @@ fn Paper.blocks_with(self, marks: Marks) -> Blocks {
   for index, count in @items {
     mark_ids.push(pages.words.size)
     pages.put_word(0.0, top, marks.text(index))
-    text = List.filled_by(count, _ => choices[rng.below(choices.size)]).join(" ")
+    text = prose.draw(edit rng, prose.short_words, count)
     top = pages.put_wrapped(F64(@hang), top, 240.0 - F64(@hang), text, style) + F64(@spacing)
   }
 

@@ -1,4 +1,5 @@
 import random
+import ./prose
 import ./typesetter { Pages, Type, summary }
 import ./words { Word }
 
@@ -100,10 +101,6 @@ test "generated columns are read as they were set" (
   expect words_in_order(pages).map(word => word.id) == pages.words.map(word => word.id)
 }
 
-// None is wider than five times the type's size, so in these columns no space is over three.
-const vocabulary = "a of to or the you may any work with terms based notice license version "
-  + "modified software copyright statement derivative collective authorizes distribution"
-
 type ColumnCount = Int where 1 <= it <= 4
 type ColumnWidth = Int where 160 <= it <= 220
 
@@ -117,7 +114,6 @@ fn set_handout(
   gutter: Gutter,
 ) -> List<List<Size>> {
   var rng = random.new(seed), paragraphs = List<List<Size>>()
-  choices = vocabulary.words().list()
   style = Type { is_justified: true, is_proportional: true }
   for column in 0..count {
     left = F64(column * (width + gutter))
@@ -135,7 +131,8 @@ fn set_handout(
       text = if index == 3 {
         "it is so ".repeat(12)
       } else {
-        List.filled_by(6 + rng.below(14), _ => choices[rng.below(choices.size)]).join(" ")
+        length = 6 + rng.below(14)
+        prose.draw(edit rng, prose.long_words, length)
       }
 
       top = 8.0 + pages.put_wrapped(left, top, F64(width), text, style)

@@ -1,6 +1,7 @@
 // A band of white space across the columns is either a picture in each of them, or a fresh start.
 import random
 import ./layout
+import ./prose { Prose }
 import ./readings { detours_of, outline_of }
 import ./typesetter { Pages, Type }
 
@@ -204,8 +205,6 @@ data Sheet {
   has_header_and_footer: Bool,
 }
 
-const vocabulary = "a of to or the you may any work with terms based notice"
-
 // Adds `count` lines that are nearly a column wide, and returns the top of what may come next.
 fn Sheet.put_paragraph(
   self,
@@ -215,13 +214,9 @@ fn Sheet.put_paragraph(
   top: F64,
   count: Int,
 ) -> F64 {
-  choices = vocabulary.words().list()
-  text = List.filled_by(30 * (count + 1), _ => choices[rng.below(choices.size)]).join(" ")
-  (start, bottom) = (pages.words.size, top + 12.0 * F64(count))
-  style = Type { is_justified: @is_justified, is_proportional: true }
-  _ = pages.put_wrapped(left, top, F64(@width), text, style)
-  pages.words.retain(word => word.id < start or word.rect.top < bottom - 1.0)
-  bottom + 6.0
+  text = Prose { vocabulary: prose.short_words, width: @width, is_justified: @is_justified }
+  text.fill(edit pages, edit rng, left, top, count)
+  top + 12.0 * F64(count) + 6.0
 }
 
 fn Sheet.put_column(self, edit pages: Pages, edit rng: random.Rng, index: Size) {

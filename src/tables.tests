@@ -1,5 +1,6 @@
 import random
 import ./layout
+import ./prose
 import ./readings { blocks_of, detours_of, reading_of, text_of }
 import ./typesetter { Pages, Type, summary }
 
@@ -401,12 +402,8 @@ fn Handout.new(seed: u64, is_justified: Bool) -> Handout {
   Handout { rng: random.new(seed), style: Type { is_justified, is_proportional: true } }
 }
 
-// None is wider than 3.2 times the size of the type.
-const vocabulary = "a of to or the you may any work with terms based notice license version"
-
 fn Handout.phrase(edit self, words: Int) -> Text {
-  choices = vocabulary.words().list()
-  List.filled_by(words, _ => choices[@rng.below(choices.size)]).join(" ")
+  prose.draw(edit @rng, prose.medium_words, words)
 }
 
 // Adds text to the last block, and returns where its last line ends, from the top of the page.

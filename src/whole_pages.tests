@@ -3,6 +3,7 @@
 import random
 import ./document { Document, Role }
 import ./layout
+import ./prose
 import ./readings { blocks_of }
 import ./typesetter { Pages, Type }
 import ./words { Word }
@@ -42,10 +43,6 @@ type Setter {
   last_note: Size = 0,
 }
 
-// None is wider than five times the type's size, so in these columns no space is over three.
-const vocabulary = "a of to or the you may any work with terms based notice license version "
-  + "modified software copyright statement derivative collective authorizes distribution"
-
 // Each page has its own, since one that was at the top of most pages would be a running head.
 const headings = ["Rights", "Terms", "Notices"]
 
@@ -53,10 +50,7 @@ const text_top = 100.0
 const page_foot = 620.0
 const sidebar_width = 70.0
 
-fn Setter.phrase(edit self, words: Int) -> Text {
-  choices = vocabulary.words().list()
-  List.filled_by(words, _ => choices[@rng.below(choices.size)]).join(" ")
-}
+fn Setter.phrase(edit self, words: Int) -> Text { prose.draw(edit @rng, prose.long_words, words) }
 
 fn Setter.ids_from(self, start: Size) -> List<Size> { @pages.words[start..].map(word => word.id) }
 
@@ -198,7 +192,7 @@ test "they're read the same, however the scanner tilted them" (
 // Puts a hyphen at the end of many words, and a digit or a capital in a few. None of them moves.
 fn Setter.add_hyphens(edit self) {
   for edit word in @pages.words {
-    if not vocabulary.words().has(word.text) { continue }
+    if not prose.long_words.words().has(word.text) { continue }
 
     start = ["", "", "", "", "", "X"][@rng.below(6)]
     word.text = "{start}{word.text}{["", "", "-", "-", "-", "0-"][@rng.below(6)]}"
