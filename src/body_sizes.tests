@@ -1,7 +1,7 @@
 // An excerpt is read the same, whatever type the reading's other excerpts are in.
 import ./layout
-import ./passages { deltas, glaciers, lakes, main_text, plain, rivers, run_on, spelled }
-import ./readings { detours_of }
+import ./passages { deltas, glaciers, lakes, plain, rivers, run_on }
+import ./readings { detours_of, main_text, spelled }
 import ./typesetter { Pages }
 
 const long_note = "1 " + List.filled(5, "See the river atlas of Europe and its maps.").join(" / ")

@@ -1,6 +1,6 @@
 // A word that's broken at the end of a line is whole, and all else is as it's printed.
 import ./layout
-import ./readings { detours_of, reading_of, text_of }
+import ./readings { detours_of, reading_of, summary_by_block }
 import ./typesetter { Pages }
 
 fn page_with(text: Str) -> Pages {
@@ -41,7 +41,7 @@ test "a word is joined in a sidebar, but not between that and the main text" {
   pages.put_scaled_lines(0.0, 10.0, "see the at- / las of Eu-", 8.0)
   pages.fill(120.0, 100.0, 300.0, 2, "vided")
   reading = layout.analyze(pages.words)
-  expect text_of(reading) == "a the provided | vided"
+  expect summary_by_block(reading) == "a the provided | vided"
   expect detours_of(reading) == ["sidebar see the atlas of Eu- @provided"]
 }
 
@@ -87,7 +87,8 @@ test "a word is joined from page to page, past a footnote and a head, which is l
   pages.page = 1
   pages.put_line(72.0, 220.0, "1 See the atlas.", 8.0)
   reading = layout.analyze(pages.words)
-  expect text_of(reading) == "The bend¹ has sand that is provided | by each bank in the flood.²"
+  expect summary_by_block(reading)
+    == "The bend¹ has sand that is provided | by each bank in the flood.²"
   expect detours_of(reading) == [
     "margin River stud- ies @The",
     "footnote 1 See the atlas. @bend¹",
@@ -99,7 +100,7 @@ test "a word is joined from page to page, past a footnote and a head, which is l
 
 test "a page with only a later piece has its detours offered with the page before" {
   reading = layout.analyze(pages_with(["It was coun-", "terrevolu-", "tionary."]).words)
-  expect text_of(reading) == "It was counterrevolutionary."
+  expect summary_by_block(reading) == "It was counterrevolutionary."
   expect reading.detours.map(detour => detour.anchor) == [0, 2, 2]
   expect reading.main.start_of_page(each(2, 3)) is none
 }

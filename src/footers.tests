@@ -1,7 +1,7 @@
 // A footer that isn't repeated is read after its page's text, and changes nothing else.
 import ./layout
-import ./passages { deltas, main_text, plain, rivers, run_on }
-import ./readings { detours_of }
+import ./passages { deltas, plain, rivers, run_on }
+import ./readings { detours_of, main_text }
 import ./typesetter { Pages }
 
 test "a footer in the body's type is read after the main text, and leaves the footnote alone" {

@@ -3,7 +3,7 @@
 import random
 import ./layout
 import ./prose { Prose }
-import ./readings { detours_of, reading_of, text_of }
+import ./readings { detours_of, reading_of, summary_by_block }
 import ./typesetter { Pages, Type }
 
 type Width = Int where 160 <= it <= 220
@@ -279,7 +279,7 @@ test "a quotation that two columns wrap around is a sidebar, and they're read do
   pages.put_column(315.0, 465.0, 156.0, 5, "T")
   pages.put_column(165.0, 300.0, 166.0, 2, "Q", 16.0)
   reading = layout.analyze(pages.words)
-  expect text_of(reading)
+  expect summary_by_block(reading)
     == "La Lb Lc Ld Ma Mb Mc Md Me | Na Nb Nc Nd | Ra Rb | Sa Sb Ta Tb Tc Td Te"
   expect detours_of(reading) == ["sidebar Qa Qb @Me"]
 }

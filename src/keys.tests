@@ -231,7 +231,7 @@ test "from anywhere, f goes to every match once before any comes again, and F go
 type Typed = x | y | zero | one | neither
 type Act = press(u8) | undo | again(Direction) | ask(Question, Typed) | cancel(Question, Typed)
 
-table text_of(typed: Typed) -> Str {
+table summary_by_block(typed: Typed) -> Str {
   :x       => "x"
   :y       => "y"
   :zero    => "0"
@@ -241,7 +241,7 @@ table text_of(typed: Typed) -> Str {
 
 fn App.begin_answer(edit self, question: Question, typed: Typed, window: Window) {
   before = @reader.bookmark()
-  @send_text("{if question is :text { "/" } else { "g" }}{text_of(typed)}", window)
+  @send_text("{if question is :text { "/" } else { "g" }}{summary_by_block(typed)}", window)
   expect @reader.bookmark() == before
 }
 

@@ -291,7 +291,7 @@ test "a column's heading isn't a title, though a sidebar puts it at the middle o
   pages.put_measured(122.0, "Rights 226-290", 14.0)
   pages.put_column(226.0, 432.0, 140.0, 6, "R")
   pages.put_column(452.0, 522.0, 150.0, 4, "S", 8.0)
-  expect readings.text_of(analyze(pages.words))
+  expect readings.summary_by_block(analyze(pages.words))
     == "La Lb | Ma Mb Mc Md Me Mf | end. | Rights | Ra Rb Rc Rd Re Rf"
 }
 

@@ -1,9 +1,9 @@
 // A list is read just as it is with 1., 2., 3., whichever marks it has.
 import random
 import ./layout
-import ./passages { deltas, lakes, main_text, plain, run_on }
+import ./passages { deltas, lakes, plain, run_on }
 import ./prose
-import ./readings { blocks_of }
+import ./readings { ids_by_block, main_text }
 import ./typesetter { Pages, Type }
 
 test "each mark is just before its item, on a page with no other paragraph" {
@@ -131,7 +131,7 @@ fn Paper.blocks_with(self, marks: Marks) -> Blocks {
 
   reading = layout.analyze(pages.words)
   expect reading.main.words == pages.words
-  Blocks { ids: blocks_of(reading).map(block => block.map(word => word.id)), marks: mark_ids }
+  Blocks { ids: ids_by_block(reading), marks: mark_ids }
 }
 
 // A mark that's within a space of its item isn't counted in the page's usual gap between lines.

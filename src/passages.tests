@@ -1,7 +1,5 @@
 // Short paragraphs for the tests. A slash ends a line.
-import ./document { Document }
 import ./typesetter { Pages }
-import ./words { Word }
 
 pub const rivers = "Rivers wander, and the driver of / that change is the bend.¹ Sand is / "
   + "left on each bank by the flood."
@@ -30,7 +28,3 @@ pub fn note_over_page() -> Pages {
 
 // The words of these texts, one after another.
 pub fn run_on(texts: [Str]) -> Text { texts.join(" ").replace(" / ", " ") }
-
-pub fn spelled(words: [Word]) -> Text { words.map(word => word.text).join(" ") }
-
-pub fn main_text(reading: Document) -> Text { spelled(reading.main.words) }

@@ -2,14 +2,8 @@
 import random
 import ./layout
 import ./prose { Prose }
-import ./readings { detours_of, outline_of }
+import ./readings { detours_of, expect_no_detours, outline_of }
 import ./typesetter { Pages, Type }
-
-fn read(pages: Pages) -> Text {
-  reading = layout.analyze(pages.words)
-  expect reading.detours.is_empty()
-  outline_of(reading)
-}
 
 // Adds lines to both columns, and calls them by the two letters of `names`.
 fn put_columns(edit pages: Pages, top: F64, rows: Size, names: Str) {
@@ -26,13 +20,13 @@ fn page_with_band() -> Pages {
 }
 
 test "each column is read on past pictures that are side by side" {
-  expect read(page_with_band()) == "L M R S"
+  expect outline_of(expect_no_detours(page_with_band())) == "L M R S"
 }
 
 test "each picture's caption is read in its column" {
   var pages = page_with_band()
   pages.put_measured(each(120.0, 220.0), "Map 72-90, Chart 306-328", 9.0)
-  expect read(pages) == "L Map M R Chart S"
+  expect outline_of(expect_no_detours(pages)) == "L Map M R Chart S"
 }
 
 test "it's a fresh start if the first column goes on with a heading" {
@@ -41,7 +35,7 @@ test "it's a fresh start if the first column goes on with a heading" {
   pages.put_measured(220.0, "Rivers 72-115", 14.0)
   pages.put_column(72.0, 288.0, 244.0, 4, "M")
   pages.put_column(306.0, 522.0, each(220.0, 196.0), 6, "S")
-  expect read(pages) == "L R Rivers M S"
+  expect outline_of(expect_no_detours(pages)) == "L R Rivers M S"
 }
 
 test "so it is if the first article's last column is short" {
@@ -51,7 +45,7 @@ test "so it is if the first article's last column is short" {
   pages.put_measured(220.0, "Rivers 72-115", 14.0)
   pages.put_column(72.0, 288.0, 244.0, 4, "M")
   pages.put_column(306.0, 522.0, 220.0, 6, "S")
-  expect read(pages) == "L N R Rivers M S"
+  expect outline_of(expect_no_detours(pages)) == "L N R Rivers M S"
 }
 
 test "a heading doesn't start afresh if it's below all of the next column's caption" {
@@ -61,13 +55,13 @@ test "a heading doesn't start afresh if it's below all of the next column's capt
   pages.put_measured(220.0, "Rivers 72-115", 14.0)
   pages.put_column(72.0, 288.0, 244.0, 4, "M")
   pages.put_column(306.0, 522.0, 220.0, 6, "S")
-  expect read(pages) == "L Rivers M R Chart S"
+  expect outline_of(expect_no_detours(pages)) == "L Rivers M R Chart S"
 }
 
 test "it's a fresh start if text crosses the gutter" {
   var pages = page_with_band()
   pages.put_column(72.0, 522.0, each(208.0, 122.0, 166.0), 2, "W")
-  expect read(pages) == "L R W M S"
+  expect outline_of(expect_no_detours(pages)) == "L R W M S"
 }
 
 test "authors' names side by side come before the columns" {
@@ -75,7 +69,7 @@ test "authors' names side by side come before the columns" {
   pages.put_measured(76.0, "Okafor 165-195, Lind 404-424")
   pages.put_measured(88.0, "Leeds 168-192, Oslo 404-424")
   put_columns(edit pages, 244.0, 4, "MS")
-  expect read(pages) == "Okafor Leeds Lind Oslo M S"
+  expect outline_of(expect_no_detours(pages)) == "Okafor Leeds Lind Oslo M S"
 }
 
 test "a line is nearly a column wide if it takes three quarters of it" {
@@ -84,7 +78,7 @@ test "a line is nearly a column wide if it takes three quarters of it" {
   pages.put_column(72.0, 288.0, 76.0, 3, "L")
   pages.put_column(306.0, right, 76.0, 3, "R")
   put_columns(edit pages, 244.0, 4, "MS")
-  expect read(pages) == expected
+  expect outline_of(expect_no_detours(pages)) == expected
 }
 
 test "the three lines may be in several paragraphs, but not above text that crosses the gutter" {
@@ -94,14 +88,14 @@ test "the three lines may be in several paragraphs, but not above text that cros
   put_columns(edit pages, 244.0, 4, "MS")
   pages.put_column(72.0, 288.0, 54.0, 2, "C")
   pages.put_column(306.0, 522.0, 54.0, 2, "D")
-  expect read(pages) == "A C L M B D R S"
+  expect outline_of(expect_no_detours(pages)) == "A C L M B D R S"
 
   pages = Pages {}
   put_columns(edit pages, 8.0, 3, "AB")
   pages.put_column(72.0, 522.0, 54.0, 2, "W")
   put_columns(edit pages, 88.0, 2, "LR")
   put_columns(edit pages, 244.0, 4, "MS")
-  expect read(pages) == "A B W L R M S"
+  expect outline_of(expect_no_detours(pages)) == "A B W L R M S"
 }
 
 test "the gap before an equation's number isn't a gutter" {
@@ -109,7 +103,7 @@ test "the gap before an equation's number isn't a gutter" {
   pages.put_column(100.0, 220.0, 120.0, 3, "E")
   pages.put_measured(132.0, "(1) 273-288", 8.0)
   pages.put_column(306.0, 522.0, 120.0, 3, "T")
-  expect read(pages) == "L E (1) M R T S"
+  expect outline_of(expect_no_detours(pages)) == "L E (1) M R T S"
 }
 
 test "it's a fresh start if a table runs across the columns" {
@@ -118,7 +112,7 @@ test "it's a fresh start if a table runs across the columns" {
     pages.put_measured(160.0 + 12.0 * F64(row), "x 72-100, y 200-230, z 400-430")
   }
 
-  expect read(pages) == "L R x y z x y z x y z M S"
+  expect outline_of(expect_no_detours(pages)) == "L R x y z x y z x y z M S"
 }
 
 test "a second article may begin below the pictures" {
@@ -126,7 +120,7 @@ test "a second article may begin below the pictures" {
   pages.put_measured(340.0, "Rivers 72-115", 14.0)
   pages.put_column(72.0, 288.0, 364.0, 4, "N")
   pages.put_column(306.0, 522.0, 340.0, 6, "T")
-  expect read(pages) == "L M R S Rivers N T"
+  expect outline_of(expect_no_detours(pages)) == "L M R S Rivers N T"
 }
 
 test "a headline over two of three columns doesn't hide the pictures above it" {
@@ -135,7 +129,7 @@ test "a headline over two of three columns doesn't hide the pictures above it" {
   pages.put_column(540.0, 756.0, 244.0, 12, "Y")
   pages.put_measured(300.0, "Rivers 72-400", 14.0)
   put_columns(edit pages, 324.0, 4, "NT")
-  expect read(pages) == "L M R S Rivers N T X Y"
+  expect outline_of(expect_no_detours(pages)) == "L M R S Rivers N T X Y"
 }
 
 test "the longest column goes on past its own picture, though a heading follows that" {
@@ -145,10 +139,10 @@ test "the longest column goes on past its own picture, though a heading follows 
   pages.put_measured(220.0, "Rivers 306-349", 14.0)
   var with_text_across = copy pages
   pages.put_column(306.0, 522.0, 244.0, 4, "S")
-  expect read(pages) == "L R Rivers S X"
+  expect outline_of(expect_no_detours(pages)) == "L R Rivers S X"
 
   with_text_across.put_column(72.0, 756.0, 244.0, 4, "W")
-  expect read(with_text_across) == "L R X Rivers W"
+  expect outline_of(expect_no_detours(with_text_across)) == "L R X Rivers W"
 }
 
 test "captions stay in their columns above text that crosses the gutter, level or not" {
@@ -157,17 +151,17 @@ test "captions stay in their columns above text that crosses the gutter, level o
   pages.put_measured(each(180.0, 210.0, 240.0), "Map 72-90", 9.0)
   pages.put_measured(180.0, "Chart 306-328", 9.0)
   pages.put_column(72.0, 522.0, 260.0, 2, "W")
-  expect read(pages) == "L Map R Chart W"
+  expect outline_of(expect_no_detours(pages)) == "L Map R Chart W"
 }
 
 test "a footer far below the columns is read after them, even if it takes two rows" {
   var pages = Pages {}
   put_columns(edit pages, 76.0, 3, "LR")
   pages.put_measured(300.0, "Journal 72-110, Spring 490-522")
-  expect read(pages) == "L R Journal Spring"
+  expect outline_of(expect_no_detours(pages)) == "L R Journal Spring"
 
   pages.put_measured(each(318.0, 340.0), "12 510-522")
-  expect read(pages) == "L R Journal Spring 12"
+  expect outline_of(expect_no_detours(pages)) == "L R Journal Spring 12"
 }
 
 test "notes far below the columns are found, whichever column refers to them" {

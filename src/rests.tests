@@ -1,8 +1,8 @@
 // A footnote that runs on to the next column or page is offered whole.
 import ./geometry { Rect }
 import ./layout
-import ./passages { deltas, glaciers, lakes, main_text, note_over_page, rivers, run_on, spelled }
-import ./readings { detours_of }
+import ./passages { deltas, glaciers, lakes, note_over_page, rivers, run_on }
+import ./readings { detours_of, main_text, spelled }
 import ./typesetter { Pages }
 import ./words { Word }
 

@@ -1,7 +1,7 @@
 import random
 import ./layout
 import ./prose
-import ./readings { blocks_of, detours_of, reading_of, text_of }
+import ./readings { detours_of, ids_by_block, reading_of, summary_by_block }
 import ./typesetter { Pages, Type, summary }
 
 test "a table between two paragraphs is read where it stands, row by row" {
@@ -76,7 +76,7 @@ test "so they are on pages that have nothing but the interview" {
     pages.put_column(132.0, 432.0, 112.0, 2, "A".repeat(page))
   }
 
-  expect text_of(layout.analyze(pages.words))
+  expect summary_by_block(layout.analyze(pages.words))
     == "Interviewer: Qa Qb | Anna: Aa Ab | Interviewer: QQa QQb | Anna: AAa AAb"
 }
 
@@ -107,7 +107,7 @@ test "a sidebar outside its column's edges isn't a strip of a table" {
   pages.put_column(72.0, 372.0, 76.0, 8, "L")
   pages.put_column(390.0, 450.0, 100.0, 3, "S")
   reading = layout.analyze(pages.words)
-  expect text_of(reading) == "La Lb Lc Ld Le Lf Lg Lh"
+  expect summary_by_block(reading) == "La Lb Lc Ld Le Lf Lg Lh"
   expect detours_of(reading) == ["sidebar Sa Sb Sc @Lh"]
 }
 
@@ -149,7 +149,7 @@ test "a sidebar in another size of type than the text beside it isn't a strip of
   pages.put_column(302.0, 372.0, 124.0, 3, "S", each(8.0, 9.0))
   pages.put_column(72.0, 372.0, 172.0, 3, "N")
   reading = layout.analyze(pages.words)
-  expect text_of(reading) == "La Lb Lc Ma Mb Mc Md Me Na Nb Nc"
+  expect summary_by_block(reading) == "La Lb Lc Ma Mb Mc Md Me Na Nb Nc"
   expect detours_of(reading) == ["sidebar Sa Sb Sc @Nc"]
 }
 
@@ -169,7 +169,7 @@ test "footnotes with hanging numbers aren't a table" {
   pages.put_measured(200.0, "2 72-76, Lind. 90-120", 8.0)
   pages.put_measured(210.0, "3 72-76, Zhao. 90-120", 8.0)
   reading = layout.analyze(pages.words)
-  expect text_of(reading) == "La Lb Lc Ld Le Lf Lg Lh"
+  expect summary_by_block(reading) == "La Lb Lc Ld Le Lf Lg Lh"
   expect detours_of(reading)
     == ["footnote 1 Okafor. @Lh", "footnote 2 Lind. @Lh", "footnote 3 Zhao. @Lh"]
 }
@@ -216,7 +216,7 @@ test "labels that are in the same margin on every page are read with their rows"
   }
 
   reading = layout.analyze(pages.words)
-  expect text_of(reading).contains("Lz | Aa BBa | Ab BBb | Ac BBc | La")
+  expect summary_by_block(reading).contains("Lz | Aa BBa | Ab BBb | Ac BBc | La")
   expect reading.detours.map(detour => summary(detour.passage.words))
     == ["Rivers", "Rivers", "Rivers"]
 }
@@ -229,7 +229,7 @@ test "a table in small type at the foot of a column is main text, and its note i
   pages.put_measured(420.0, "3 72-76, All 90-102, 3.9 200-212", 8.0)
   pages.put_measured(438.0, "* 72-76, Guessed. 80-120", 8.0)
   reading = layout.analyze(pages.words)
-  expect text_of(reading).ends_with("Lz | 1 Urban 4.1 | 2 Rural* 3.2 | 3 All 3.9")
+  expect summary_by_block(reading).ends_with("Lz | 1 Urban 4.1 | 2 Rural* 3.2 | 3 All 3.9")
   expect detours_of(reading) == ["footnote * Guessed. @Rural*"]
 }
 
@@ -463,7 +463,7 @@ fn Handout.add_excerpt(edit self, left: F64, top: F64, width: F64) -> F64 {
 
 fn Handout.expect_read_as_set(self) {
   reading = layout.analyze(@pages.words.reversed())
-  expect blocks_of(reading).map(block => block.map(word => word.id)) == @blocks
+  expect ids_by_block(reading) == @blocks
 }
 
 type Inset = table_of_two | table_of_four | excerpt

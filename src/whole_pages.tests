@@ -4,7 +4,7 @@ import random
 import ./document { Document, Role }
 import ./layout
 import ./prose
-import ./readings { blocks_of }
+import ./readings { ids_by_block }
 import ./typesetter { Pages, Type }
 import ./words { Word }
 
@@ -166,7 +166,7 @@ fn offers_of(reading: Document) -> List<Offer> {
 
 fn Setter.expect_read_as_set(self) {
   reading = layout.analyze(@pages.words.reversed())
-  expect blocks_of(reading).map(block => block.map(word => word.id)) == @blocks
+  expect ids_by_block(reading) == @blocks
   expect offers_of(reading).sorted_by(offer => offer.ids) == @offers.sorted_by(offer => offer.ids)
 }
 
