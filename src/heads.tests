@@ -1,8 +1,9 @@
-// A running head is skipped if its number is the page's own, however the pages are numbered.
+// A running head is skipped though it alternates or has the page's own number, however the pages
+// are numbered.
 import ./document { Document }
 import ./layout
 import ./readings { detours_of, outline_of }
-import ./typesetter { Pages }
+import ./typesetter { Pages, summary }
 
 // There's a page for each of the words in `numbers`.
 fn with_heads(title: Str, numbers: Str, size: F64 = 9.0) -> Document {
@@ -49,6 +50,36 @@ test "both numbers of facing pages are skipped, from the first to the last" {
   reading = layout.analyze(pages.words)
   expect outline_of(reading) == "L R L R L R"
   expect detours_of(reading) == ["margin 12 13 @La", "margin 14 15 @La", "margin 16 17 @La"]
+}
+
+// Every page but the first has a head. The even pages have the author, and the odd ones the title.
+fn with_alternating_heads(numbers: [Size]) -> Document {
+  var pages = Pages {}
+  for number in numbers {
+    pages.page = number
+    head = if number % 2 == 0 { "Okafor" } else { "Rivers" }
+    if number > 1 { pages.put_measured(50.0, "{head} 200-240", 9.0) }
+    pages.put_column(72.0, 372.0, 100.0, 6, "L")
+  }
+
+  layout.analyze(pages.words)
+}
+
+test "running heads that alternate are skipped, and kept as each page's margin text" {
+  reading = with_alternating_heads([1, 2, 3, 4, 5, 6, 7])
+  expect summary(reading.main.words) == "La Lb Lc Ld Le Lf ".repeat(7).trim()
+  [on_page_four] = reading.detours_near(3 * 6, :margin_text) else panic("there should be one")
+  expect summary(reading.detours[on_page_four].passage.words) == "Okafor"
+}
+
+test "running heads that alternate are read if each is on only two pages" {
+  reading = with_alternating_heads([1, 2, 3, 4, 5])
+  expect summary(reading.main.words.filter(word => word.text.size > 2))
+    == "Okafor Rivers Okafor Rivers"
+}
+
+test "a page is even or odd by its number, though some pages are missing" {
+  expect with_alternating_heads([1, 2, 4, 5, 7, 8, 11]).main.words.size == 7 * 6
 }
 
 type Style = arabic | small_roman | capital_roman

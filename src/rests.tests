@@ -136,6 +136,32 @@ test "notes may be in two columns below text that's in one" {
     == ["footnote 1 See the river atlas of Europe, and its maps of the deltas. @Li"]
 }
 
+// The first footnote runs on from the foot of one column to that of the next, or of the next page.
+fn with_running_note(end: Str, rest: Str, is_over_page: Bool) -> List<Text> {
+  var pages = Pages {}
+  pages.fill(72.0, 100.0, 200.0, 5, "a")
+  pages.put_line(72.0, 160.0, "bend.¹")
+  pages.put_line(72.0, 220.0, "1 See the {end}", 8.0)
+  left = if is_over_page { 72.0 } else { 300.0 }
+  if is_over_page { pages.page = 2 }
+  pages.fill(left, 100.0, 200.0, 5, "b")
+  pages.put_line(left, 160.0, "flood.²")
+  pages.put_scaled_lines(left, 220.0, "{rest} / 2 In spring.", 8.0)
+  detours_of(layout.analyze(pages.words))
+}
+
+test "the rest of a footnote is read with it if a word is broken between them" {
+  rest = each("las of Europe.", "las.")
+  expect with_running_note("at-", rest, each(false, true))
+    == ["footnote 1 See the at{rest} @bend.¹", "footnote 2 In spring. @flood.²"]
+}
+
+test "so is any other rest, with its words as they're printed" {
+  (end, rest) = each(("atlas", "of Europe."), ("Anglo-", "Saxon map."))
+  expect with_running_note(end, rest, true)
+    == ["footnote 1 See the {end} {rest} @bend.¹", "footnote 2 In spring. @flood.²"]
+}
+
 table Opening | text: Str          | is_small_letter: Bool {
   small       | "of the"           | true
   accented    | "écrit par"        | true
