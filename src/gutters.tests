@@ -4,7 +4,7 @@ import random
 import ./layout
 import ./prose { Prose }
 import ./readings { detours_of, reading_of, summary_by_block }
-import ./typesetter { Pages, Type }
+import ./typesetter { Pages }
 
 type Width = Int where 160 <= it <= 220
 type Gutter = Int where 9 <= it <= 30

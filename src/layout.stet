@@ -1,29 +1,17 @@
 // Works out a whole reading's layout from its words. `analyze` has the order of the steps, and
 // page_steps.stet has those within a page.
 import ./around_tables { is_in_no_table, lay_out_page }
-import ./asides { footnote_aside, margin_aside, sidebar_aside }
 import ./assembly { assemble }
-import ./blocks { Block, extent, has_each_id_once, in_blocks, in_lines, in_stacks, in_words }
+import ./blocks { extent, has_each_id_once, in_blocks, in_words }
 import ./body_sizes
-import ./document {
-  Detour, Document, Passage, Role, hold_each_word_once, in_detours, in_margin_text, in_passage,
-}
-import ./footers
-import ./footnotes { Ending, Footnote, in_notes }
+import ./document { Document, hold_each_word_once, in_detours, in_margin_text }
+import ./footnotes { Ending }
 import ./geometry { Rect, median }
-import ./hyphens
-import ./margins { BlockId, Page }
+import ./margins { Page }
 import ./measures { is_smaller }
-import ./order
-import ./page_layout {
-  Aside, PageLayout, count_by_role, have_same_words, in_asides, in_layout, in_layouts, in_margins,
-  in_role,
-}
+import ./page_layout { PageLayout, count_by_role, in_asides, in_layouts, in_margins }
 import ./repeated_notes { is_in_no_repeated_note, offer_repeated_notes }
-import ./sidebars
 import ./skipping { in_chosen, skipped_in, split_page }
-import ./tables
-import ./titles
 import ./words { Word }
 
 // The words may come in any order.

@@ -1,5 +1,6 @@
-import ./readings { detours_of, reading_of }
-import ./typesetter { Pages, Type, summary }
+import ./document { Passage }
+import ./readings { detours_of }
+import ./typesetter { Pages, summary }
 
 test "pages are read in the order of their numbers, whatever order the file has" {
   var pages = Pages { page: 12 }

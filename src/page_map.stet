@@ -1,6 +1,6 @@
 // Draws a small map of a page, with a mark at the student's word.
 import extra/tui { Frame, Style }
-import ./document { Document, Passage }
+import ./document { Document }
 import ./geometry { Rect, around }
 import ./words { Word }
 

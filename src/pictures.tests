@@ -3,7 +3,7 @@ import random
 import ./layout
 import ./prose { Prose }
 import ./readings { detours_of, expect_no_detours, outline_of }
-import ./typesetter { Pages, Type }
+import ./typesetter { Pages }
 
 // Adds lines to both columns, and calls them by the two letters of `names`.
 fn put_columns(edit pages: Pages, top: F64, rows: Size, names: Str) {
