@@ -546,3 +546,20 @@ test "a footnote's rest isn't offered on its own page" {
   expect desk.status_after("g2\r") == "Page 2 Deltas"
   expect desk.status_after("\r") == "Page 2 This page has no footnote or sidebar."
 }
+
+const sample: [u8] = embed "../samples/rivers.csv"
+
+test "the example in README.md runs as it's shown" {
+  var desk = desk_with(Pages { words: words.parse(sample.utf8() else panic("it's UTF-8")) })
+  for (keys, shown, status_line) in [
+    ("", "Why Rivers Wander", "Page 41 Why"),
+    (" ", "No river runs straight for long. 1", "Page 41 No"),
+    (" ", "► A fallen tree or a soft patch of bank is", "Page 41 1"),
+    ("\r", "1 Straight reaches are seldom more than ten", "Page 41 Footnote 1"),
+    (" ", "times as long as the channel is wide. ∎", "Page 41 Footnote times"),
+    ("\x1b", "► A fallen tree or a soft patch of bank is", "Page 41 1"),
+  ] {
+    expect ink_on(desk.press(keys), 1, false) == ink_in(shown.replace(" ", ""))
+    expect desk.status_after("") == status_line
+  }
+}
