@@ -6,24 +6,20 @@ Should a list always have the same blocks, whichever marks it has? Today, if its
 ## Rules that must always hold
 1. Every word of my reading is in exactly one block. None is lost, and none is there twice. A joined word is in the block of its first piece.
 2. I can get to every word, and see all of its letters at any magnification.
-3. Reading on takes me down one column and then to the next, and passes over none of the main text. In a column of ordinary text, justified or not, I get the words in the order in which they're printed, and two columns aren't read across their gutter. That has limits. Where a page fits the rule for a table, that rule wins. A justified column of three lines or fewer may be misjudged. Layout and Tables have the details.
-4. Text that's repeated in the same margin on most pages doesn't interrupt me. Nor does text that's on most of the even pages, or most of the odd ones. Nor does a running head whose number counts on. A repeated footnote is offered as any other is.
-5. When I come back from a detour, I'm on the word that I left. Finds, g, u and reopening may enter or leave a detour. If a find took me into it, I come back to the word that offers it.
-6. When I change the magnification, I'm still on the same word.
-7. Reading on shows me all of a table that fits the rule in README.md, with each row in order.
-8. Pictures that fit the rule in README.md never take me out of a column before its end.
-9. Pressing f takes me to every match once, before any comes round again.
-10. u, and reopening, put me on the very word that I left.
-11. Typing, cancelling or finding nothing never moves me.
-12. I never get only a piece of a word that fits the rule for hyphenated words in README.md.
-13. A word that doesn't fit that rule is shown as it's printed.
-14. A footnote that fits the rule for a rest in README.md is offered whole, and doesn't interrupt the main text.
-15. Another excerpt's type never makes me pass over main text. README.md has the limit, for a page that doesn't show which size is its body's.
+3. Reading on passes over none of the main text. It takes me down one column to its end, past any pictures that fit the rule in README.md, and then to the next. In a column of ordinary text, justified or not, I get the words in the order in which they're printed, and two columns aren't read across their gutter. But where a page fits the rule for a table, that rule wins. README.md and the lines below have the other limits.
+4. Text that's repeated in the same margin on most pages, or on most of the even or the odd ones, doesn't interrupt me, even if its number counts on. A repeated footnote is offered as any other is.
+5. When I come back from a detour, change the magnification, press u or reopen a reading, I'm on the very word that I left. Finds, g, u and reopening may enter or leave a detour. If a find took me into it, I come back to the word that offers it.
+6. Reading on shows me all of a table that fits the rule in README.md, with each row in order.
+7. Pressing f takes me to every match once, before any comes round again.
+8. Typing, cancelling or finding nothing never moves me.
+9. A word that fits the rule for hyphenated words in README.md is always shown whole, and any other is shown as it's printed.
+10. A footnote that runs on, by the rule for a rest in README.md, is offered whole, and doesn't interrupt the main text.
+11. Another excerpt's type never makes me pass over main text. README.md has the limit, for a page whose body's size is in doubt.
 
 ## Other rules
 ### The file
 - A file with no words, or with a bad row, is refused with exit code 1. A row with blank text isn't a word, but the file is still refused if that row's numbers are bad.
-- Pages are read in the order of their numbers. Only pages that have words count toward "most pages".
+- Pages are read in the order of their numbers. Those say which pages are even or odd, and only pages that have words count toward "most pages".
 
 ### Layout
 - Text runs from left to right.
@@ -39,21 +35,24 @@ Should a list always have the same blocks, whichever marks it has? Today, if its
 - For pictures, "nearly a column wide" is three quarters of the column's widest block, and a column is wider than eight times the size of the type. The three lines are counted from where the columns last started afresh. A paragraph in just one column is enough below the band, since the others may have ended.
 - A title may be centered on the page's main text, or on all of it with its sidebars and skipped text. An empty or very ragged last column moves that middle, so a short title above it may be read as a heading.
 - For a title, the columns have begun once there are three lines that are nearly a column wide and not in smaller type. Before that, a heading is still in its column if it's flush with text below it and with text above, which may be indented.
-- Single lines at the very top or foot of a page, and 1.5 times the size of the type from the rest, are a header or a footer. They're read before or after the columns, even if they belong to them.
-- A footer may take several rows of single lines, if they're all in the bottom margin. Then it may be read with the column above it, unless it's three times the size of the type from the main text. One in the body's type changes nothing about its page's footnotes. But a block of several lines in that type isn't a footer, so the notes above it are main text, and a word may be joined to it.
-- Captions at the very foot of a page are read after the columns, as a footer, if each is one line with nothing but single lines below. The other way around, a footer that's far below the columns and has a block of several lines may be read as captions.
 - A list's mark has to end within three times the size of the type of its item, taking it to be as wide as "1." or as the marks near it. Any further, and the list is a table or is read by columns. A mark is a number below 1,000, one letter, or a roman numeral up to c.
 - A mark in round brackets is an equation's number if it's at the right of a column, whose lines end before the next text.
 - An equation's number may be read after the next paragraph, if that's too narrow to reach under it.
+
+### Headers and footers
+- Single lines at the very top or foot of a page, and 1.5 times the size of the type from the other text, are a header or a footer. They're read before or after the columns, even if they belong to them, as captions may.
+- A footer may take several rows, if they're all in the bottom margin. Then it may be read with the column above it, unless it's three times the size of the type from the main text. Even there, one that has a block of several lines may be read as captions.
+- A footer in the body's type changes nothing about its page's footnotes. But a block of several lines in that type isn't a footer, so the notes above it are main text, and a word may be joined to it.
+- It's a limit that a footer in small type, such as "vii" or a web address, may be read at a footnote's end. That happens if it's right below the footnote, or fits the rule for a rest. It has no say in whether the footnote above it is finished.
+- A footnote's broken word isn't joined to its own page's footer, unless that's taken for a rest, and ends a sentence or takes several lines.
+- A word may be joined to a header of the next page that isn't skipped, since that looks like a paragraph's last line.
 
 ### Hyphenated words
 - A letter may have accents after it, and ʼ isn't one. A raised letter, such as ª, isn't a small letter.
 - "Just" means the whole word, so "col-" and "or," are joined, and so are "pre-" and "and/or".
 - A printed line ends where its block's line does. So a table that doesn't fit the rule for one is joined like other text. A caption that fits that rule along with its table isn't joined.
-- A word isn't joined to a footer of its own page, even one that's in a footnote, or is small type of several lines. It may be joined to a header of the next page that isn't skipped, since that looks like a paragraph's last line.
-- A joined word is on the page of its first piece. So n and g go to the word after it, and a page whose main text is only a later piece counts as having none. The map still shades where each piece is printed.
+- A joined word is on the page of its first piece. So n and g go to the word after it, and a page whose main text is only a later piece counts as having none. The map shades where each piece is printed.
 - A detour that would be offered at a later piece is offered at the joined word. If that's on the page before, Enter takes it from either page.
-- A save that was made on a later piece reopens at the start of the joined word.
 
 ### Tables
 - Two sizes of type are one if they differ by less than 7%. A head in another size isn't part of its table, and each of its cells is read as a block.
@@ -63,14 +62,12 @@ Should a list always have the same blocks, whichever marks it has? Today, if its
 - A paragraph's first and last lines stay with it, though they may fit the rule for a table beside them. A list that's above or below a table isn't part of it.
 - A sidebar that has an abstract across it and its column is outside its column's edges, if the column has at least as many lines clear of the sidebar as the abstract has.
 - A table across the columns needs a line whose ends are level. Short lines in two columns are such a table if they fit all of the rule in README.md, are level to within a quarter of the size of the type, and aren't lists or footnotes.
-- A long table may have the same head at the top of most pages. Rule 4 outranks rule 7, so a first or last line that's all repeated is skipped, and m shows it. A repeated label is read with the rest of its row.
+- A long table may have the same head at the top of most pages. Rule 4 outranks rule 6, so a first or last line that's all repeated is skipped, and m shows it. A repeated label is read with the rest of its row.
 - A caption that fits the rule along with its table is a block of its own, unless it's in one strip and no further from the table than the rows are from each other.
-- Nothing announces a table that doesn't fit the rule, or a cell that's mixed with its neighbors.
 - Columns start afresh below a table that runs across them. A caption that doesn't fit the rule along with such a table is read with the column above it.
 
 ### Margins
 - A margin is the outer 15% of a page's text on any side, or four times the size of the type if that's more, and is clear of the rest of the text.
-- "Most pages" is more than half, and at least two. Most of the even or the odd pages is more than half of those, and at least three, going by the pages' numbers in the file.
 - A head that alternates is also skipped where it stands in the same place on the other pages.
 - The repeats have to be about as far down the page, or as far across it in a side margin. Where they are along the margin doesn't matter, and their case is ignored.
 - Only one number in a block can be the page's own. So a head such as "12 Rivers 13" is read, if both of its numbers change and it's one block.
@@ -82,12 +79,11 @@ Should a list always have the same blocks, whichever marks it has? Today, if its
 - If all of a reading's text is repeated, each page's longest block is read.
 
 ### Detours
-- A footnote is at the foot of a column, begins with a number or one of * † ‡ §, and has small type or a raised mark. Small type with no mark is main text, unless it's the rest of a footnote, follows one or is in the same block as one. So a footer in small type is read with the footnote above it, but it has no say in whether that's finished.
+- A footnote is at the foot of a column, begins with a number or one of * † ‡ §, and has small type or a raised mark. Small type with no mark is main text, unless it's the rest of a footnote, follows one or is in the same block as one.
 - A number that runs into one or two small letters, as in "3rd", isn't a footnote's mark unless it's raised.
 - A footnote is offered at the first word that refers to it, or else at the end of its page. A unit such as km² looks like a reference.
 - It takes a paragraph of two lines to show that a column with no footnote comes between a footnote and small type. A rest that's in a block of notes is still read with the last footnote, on its page or the one before, if a word is broken between them.
 - A line in a footnote's rest begins a new note only if a word refers to its mark, or it has the next number.
-- A footer in small type, such as "vii" or a web address, may be read at a footnote's end, if it's right below one or fits the rule for a rest. That's a limit. On the footnote's own page, it isn't joined to a broken word unless it ends a sentence or takes several lines.
 - A repeated footnote needs a letter after its mark, so "1 / 30" is skipped. Its reference may be anywhere but in skipped text. Of two with the same mark, the higher is the footnote. A running foot such as "2 Rivers" is taken for one on a page that has km² and no note 2.
 - A sidebar is text beside a column, in less than three quarters of a column's width. It has at least three lines, or three words of small type. It's offered at the end of the block beside its top.
 - The room beside a column goes by the usual page in that size of type. So a sidebar may be read as main text if most such pages are from a wider excerpt.
@@ -99,25 +95,22 @@ Should a list always have the same blocks, whichever marks it has? Today, if its
 - On a detour, the keys other than finds, g and u move within it, and a step off either end returns to the main text.
 
 ### Typing
-- Pasted text is typed too. A key that isn't a character, such as an arrow or Tab, does nothing. Ctrl-C still quits, even at "No match".
+- Pasted text is typed too. A key that isn't a character, such as an arrow or Tab, does nothing. Ctrl-C quits, even at "No match".
 - What I type is at my magnification. "No match" and "No such page" are made smaller if that's needed to show all of them.
 - A page's number is digits, and may have spaces around it.
 - /, g, f, F and u do nothing in the help.
 
-### Finding
+### Finding and coming back
 - æ and œ are ligatures, ß is ss, and the stroke of ø, ł, đ or ħ is an accent. A raised or lowered digit isn't one of 0 to 9, and ʼ is an apostrophe.
 - A dash isn't a hyphen, but a soft hyphen is. Joining two words takes out only that hyphen, so "well - known" isn't "wellknown".
 - f and F go from my word, even if I've moved since the last match. In a footnote or a sidebar, my word is after the one that offers it, wherever I took it from. In skipped text, they go from my place in the main text.
 - The match's number stays in the status line until the next command.
-
-### Coming back
-- A jump moved me if it changed my word, my place within a long word, or my way back from a detour.
-- u leaves the magnification as it is.
+- A jump moved me if it changed my word, my place within a long word, or my way back from a detour. u restores those, and not the magnification.
 
 ### Reopening
 - Each reading has its own magnification and choice about the map.
 - A signal such as SIGTERM saves too. If a reading is open twice, the last run to quit is the one that's kept.
-- A save still opens on my word if an earlier version had that in the main text and it's now in a detour, or the other way around. If my way back has gone, it's the word that offers the detour.
+- An earlier version's save opens on my word, even if that has since moved into a detour or out of one. If my way back has gone, it's the word that offers the detour. If my word is now a later piece of a joined word, I'm at the start of that.
 - A save is kept until I remove it.
 
 ### The screen
