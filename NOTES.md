@@ -35,6 +35,7 @@ Should a list always have the same blocks, whichever marks it has? Today, if its
 - For pictures, "nearly a column wide" is three quarters of the column's widest block, and a column is wider than eight times the size of the type. The three lines are counted from where the columns last started afresh. A paragraph in just one column is enough below the band, since the others may have ended.
 - A title may be centered on the page's main text, or on all of it with its sidebars and skipped text. An empty or very ragged last column moves that middle, so a short title above it may be read as a heading.
 - For a title, the columns have begun once there are three lines that are nearly a column wide and not in smaller type. Before that, a heading is still in its column if it's flush with text below it and with text above, which may be indented.
+- A drop cap is a word by itself, as in "R ivers", so finding "rivers" misses it. One that's about 1.7 to 2 times the size of the type shuffles the words of the two lines beside it.
 - A list's mark has to end within three times the size of the type of its item, taking it to be as wide as "1." or as the marks near it. Any further, and the list is a table or is read by columns. A mark is a number below 1,000, one letter, or a roman numeral up to c.
 - A mark in round brackets is an equation's number if it's at the right of a column, whose lines end before the next text.
 - An equation's number may be read after the next paragraph, if that's too narrow to reach under it.
@@ -60,6 +61,7 @@ Should a list always have the same blocks, whichever marks it has? Today, if its
 - With no paragraph to show the column, a speaker's name has to be in the size of the speech, and begin within 16 times that size of it.
 - A table may end three times the size of the type past the right edge of ragged paragraphs, if its last strip begins within a gutter's width of that edge.
 - A paragraph's first and last lines stay with it, though they may fit the rule for a table beside them. A list that's above or below a table isn't part of it.
+- An indented paragraph may fit the rule by chance, as when a hanging word and a stretched space begin the next. Then its broken words aren't joined.
 - A sidebar that has an abstract across it and its column is outside its column's edges, if the column has at least as many lines clear of the sidebar as the abstract has.
 - A table across the columns needs a line whose ends are level. Short lines in two columns are such a table if they fit all of the rule in README.md, are level to within a quarter of the size of the type, and aren't lists or footnotes.
 - A long table may have the same head at the top of most pages. Rule 4 outranks rule 6, so a first or last line that's all repeated is skipped, and m shows it. A repeated label is read with the rest of its row.
@@ -81,7 +83,10 @@ Should a list always have the same blocks, whichever marks it has? Today, if its
 ### Detours
 - A footnote is at the foot of a column, begins with a number or one of * † ‡ §, and has small type or a raised mark. Small type with no mark is main text, unless it's the rest of a footnote, follows one or is in the same block as one.
 - A number that runs into one or two small letters, as in "3rd", isn't a footnote's mark unless it's raised.
-- A footnote is offered at the first word that refers to it, or else at the end of its page. A unit such as km² looks like a reference.
+- Notes are main text if they're marked "(1)" or with TeX's ∗ (U+2217). So are notes whose text is over three times its size from their numbers, and then the numbers may all be read first.
+- A footnote is cut short at a line that begins with a sign or the next number, such as "§ 1983" or "2 vols.", and the remainder is offered as another note.
+- Notes that share a line, with only a space between them, are one note. So are notes 1 and 3 in one block, if an excerpt leaves out 2.
+- A footnote is offered at the first word that refers to it, or else at the end of its page. A unit such as km², a citation such as "[1]" and a formula's lowered 2 all look like references. A mark before a dash, as in "flood.¹—and", isn't seen.
 - It takes a paragraph of two lines to show that a column with no footnote comes between a footnote and small type. A rest that's in a block of notes is still read with the last footnote, on its page or the one before, if a word is broken between them.
 - A line in a footnote's rest begins a new note only if a word refers to its mark, or it has the next number.
 - A repeated footnote needs a letter after its mark, so "1 / 30" is skipped. Its reference may be anywhere but in skipped text. Of two with the same mark, the higher is the footnote. A running foot such as "2 Rivers" is taken for one on a page that has km² and no note 2.
@@ -101,8 +106,8 @@ Should a list always have the same blocks, whichever marks it has? Today, if its
 - /, g, f, F and u do nothing in the help.
 
 ### Finding and coming back
-- æ and œ are ligatures, ß is ss, and the stroke of ø, ł, đ or ħ is an accent. A raised or lowered digit isn't one of 0 to 9, and ʼ is an apostrophe.
-- A dash isn't a hyphen, but a soft hyphen is. Joining two words takes out only that hyphen, so "well - known" isn't "wellknown".
+- æ and œ are ligatures, ß is ss, and the stroke of ø, ł, đ or ħ is an accent. ʼ is an apostrophe. A raised or lowered digit isn't one of 0 to 9, so "CO2" doesn't find "CO₂". But a footnote's 1 that's a word of its own has to be typed, to find a phrase around it.
+- A dash isn't a hyphen, but a soft hyphen is. Joining two words takes out only that hyphen, so "well - known" isn't "wellknown". A soft hyphen inside a word is drawn, as in "wan-der", and "wander" doesn't find it.
 - f and F go from my word, even if I've moved since the last match. In a footnote or a sidebar, my word is after the one that offers it, wherever I took it from. In skipped text, they go from my place in the main text.
 - The match's number stays in the status line until the next command.
 - A jump moved me if it changed my word, my place within a long word, or my way back from a detour. u restores those, and not the magnification.
@@ -119,4 +124,4 @@ Should a list always have the same blocks, whichever marks it has? Today, if its
 - A change of magnification in the help lasts only until it's closed.
 - A ► or a ∎ in the reading itself looks just like the sign for a detour or for the end.
 - The map needs a window of 60 columns by 16 rows, and the text needs 19 by 7.
-- The font has Latin letters with their common accents, and some Greek letters and symbols. It lacks ∑ √ ∞ ∫ ∂ ∈ η ν κ ψ, which are common in formulas. What it lacks is drawn as a box, as is a raised letter or a second accent above one, and the status line has the word in ordinary letters.
+- The font has Latin letters with their common accents, and only some Greek letters and symbols. Anything else is drawn as a box, such as a raised letter or a second accent above one.
