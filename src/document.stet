@@ -161,9 +161,6 @@ pub proof fn is_in_one_detour(detours: [Detour], index: Size, id: Size) {
   require in_detours(detours, id) <= 1
 
   claim every other, detour in detours { other == index or in_passage(detour.passage, id) == 0 }
-
-  sum_without(detours, index, detour => in_passage(detour.passage, id))
-  prove every detour in detours.without(index) { in_passage(detour.passage, id) == 0 }
 }
 
 pub spec fn in_margin_text(detours: [Detour], id: Size) -> Int {

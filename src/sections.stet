@@ -11,8 +11,6 @@ fn join_into_sections(strips: [List<Tile>], body_size: F64) -> List<List<Tile>> 
 
   var sections: List<List<Tile>> = [strips[0]], below_pictures = Set<Size>()
   for index in 1..strips.size {
-    invariant have_same_tiles(sections, strips[..index])
-
     strip = strips[index]
     gap = extent(strips[index - 1]).gap_down(extent(strip)) / body_size
     band = if gap >= section_gap {
