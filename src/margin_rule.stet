@@ -2,7 +2,7 @@
 // is all the sightings of one pattern.
 part of margins
 
-// The rule, in the words of NOTES.md: more than half of the pages and at least two, or more than
+// The rule, in the words of README.md: more than half of the pages and at least two, or more than
 // half of the even or the odd ones and at least three.
 spec fn is_on_most_pages(group: [Sighting], pages: [Page], series: Series) -> Bool {
   count = pages_with(group, pages, series)
